@@ -1,0 +1,72 @@
+import ./plain
+
+data Sample { metres: Metres, usual: UsualKmh, reading: Reading }
+
+fn measure_samples(samples: [Sample]) -> Delays {
+  var readings = Readings.gaps(samples.size)
+  for at, sample in samples { readings.set(at, sample.reading) }
+  measure(samples.map(sample => sample.metres), samples.map(sample => sample.usual), readings)
+}
+
+fn expect_plain_answers(samples: [Sample]) {
+  delays = measure_samples(samples)
+  for at, sample in samples {
+    Reading { kmh, vehicles, age } = sample.reading
+    segment = plain.Segment { metres: sample.metres, usual: sample.usual, kmh, vehicles, age }
+    expect delays.seconds[at] == segment.extra_seconds()
+    expect delays.is_slow[at] == segment.is_slow()
+  }
+}
+
+// A kilometre that usually takes 36 seconds.
+fn kilometre(kmh: u8, vehicles: u16, age: u16) -> (Int, Bool) {
+  reading = Reading { kmh, vehicles, age }
+  delays = measure_samples([Sample { metres: 1000, usual: 100, reading }])
+  (delays.seconds[0], delays.is_slow[0])
+}
+
+test kilometre {
+  100, 5, 0  => (0, false)
+  130, 5, 0  => (0, false)
+  67, 5, 0   => (18, false)
+  66, 5, 0   => (19, true)
+  20, 5, 300 => (144, true)
+  20, 900, 0 => (144, true)
+  0, 5, 0    => (1164, true)  // A standstill counts as 3 km/h.
+  20, 5, 600 => (24, true)    // With half the trust, this is taken for 60 km/h.
+  20, 2, 0   => (17, false)   // And this for 68 km/h.
+  0, 1, 0    => (9, false)    // One parked van.
+  20, 5, 900 => (0, false)
+  0, 0, 0    => (0, false)
+}
+
+test "half a second is rounded up" {
+  reading = Reading { kmh: 36, vehicles: 5 }
+  samples = [9, 10].map(metres => Sample { metres: u16(metres), usual: 72, reading })
+  expect measure_samples(samples).seconds == [0, 1]
+}
+
+test "the vector loop gives the plain version's answers" (samples: List<Sample>) {
+  expect_plain_answers(samples)
+}
+
+type Few = u16 where it <= 6
+type Recent = u16 where it <= 910
+
+test "so it does for partly trusted readings, at every speed" (
+  metres: Metres,
+  usual: UsualKmh,
+  vehicles: Few,
+  age: Recent,
+) {
+  expect_plain_answers(List.filled_by(256, kmh => {
+    Sample { metres, usual, reading: Reading { kmh: u8(kmh), vehicles, age } }
+  }))
+}
+
+test "and for the longest segment at a standstill" {
+  reading = Reading { kmh: 0, vehicles: 65_535 }
+  expect_plain_answers(List.filled_by(255, i => {
+    Sample { metres: 65_535, usual: u8(i + 1), reading }
+  }))
+}
