@@ -1,7 +1,7 @@
 import csv
 
 // Passes the text to a Splitter in pieces of this size.
-pub fn each_row(text: [u8], piece_size: Int = 1 << 16, handle: fn(Row) fails BadLine) {
+fn each_row(text: [u8], piece_size: Int = 1 << 16, handle: fn(Row) fails BadLine) {
   var splitter = Splitter.new()
   for piece in text.chunks(piece_size) { splitter.add(piece, handle) }
   splitter.finish(handle)

@@ -1,0 +1,56 @@
+import ./fixtures { parse_roads }
+
+const header = "segment,road,from,to,metres,usual\n"
+
+test "segments are gathered into stretches, which follow on only where the road does" {
+  roads = parse_roads("""
+    segment,road,from,to,metres,usual
+    70,A1,Ash,Birch,400,90
+    12,A1,Ash,Birch,65535,255
+    13,A1,Birch,Cedar,1,1
+    14,A1,Elm,Fir,300,50
+    0,B2,Fir,Gorse,300,50
+    """)
+  expect roads.metres == [400, 65_535, 1, 300, 300] and roads.usual == [90, 255, 1, 50, 50]
+  expect roads.stretches.map(stretch => stretch.follows_on) == [false, true, false, false]
+  expect List.filled_by(5, segment => Int(roads.stretch_of(segment))) == [0, 0, 1, 2, 3]
+  expect List.filled_by(4, stretch => Int(roads.end_of(stretch))) == [2, 3, 4, 5]
+  expect roads.find(70) == 0 and roads.find(0) == 4 and roads.find(15) is none
+}
+
+test "the usual speed can be chosen from several" {
+  text = "segment,road,from,to,metres,eight,noon\n1,A1,Ash,Birch,400,20,80"
+  expect parse_roads(text, "eight").usual == [20]
+  expect parse_roads(text, "noon").usual == [80]
+  expect parse_roads(text, each(none, some("metres"))) fails rows.BadLine {
+    problem: "--usual has to be one of: eight, noon",
+    ..,
+  }
+}
+
+fn refusal(text: [u8]) -> Text {
+  _ = parse_roads(text) catch e { return "{e.line}: {e.problem}" }
+  "accepted"
+}
+
+fn row_refusal(row: [u8]) -> Text { refusal(concat([header, "1,A1,Ash,Birch,400,90\n", row])) }
+
+test refusal {
+  ""                                => "1: the file has no segments"
+  header                            => "1: the file has no segments"
+  "segment,road,from,to,metres"     => "1: the header has to be segment,road,from,to,metres and then the usual speeds"
+  "segment,road,from,to,metres,a,a" => "1: two columns have the same name"
+}
+
+test row_refusal {
+  "1,A1,Ash,Birch,400,90"                     => "3: segment 1 is listed twice"
+  "2,A1,Ash,Birch,400"                        => "3: expected 6 cells, but found 5"
+  "-2,A1,Ash,Birch,400,90"                    => "3: segment has to be a whole number from 0 to 9223372036854775807"
+  "2,A1,Ash,Birch,0,90"                       => "3: metres has to be a whole number from 1 to 65535"
+  "2,A1,Ash,Birch,65536,90"                   => "3: metres has to be a whole number from 1 to 65535"
+  "2,A1,Ash,Birch,400,0"                      => "3: the usual speed has to be a whole number from 1 to 255"
+  "2,A1,Ash,Birch,400,"                       => "3: the usual speed has to be a whole number from 1 to 255"
+  "2,A1,\u{a0},Birch,400,90"                  => "3: from is blank"
+  "2,A1,Ash,\u{1b}[2J,400,90"                 => "3: to has a control character"
+  concat(["2,", [0xff], ",Ash,Birch,400,90"]) => "3: road isn't UTF-8"
+}
