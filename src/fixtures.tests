@@ -1,5 +1,7 @@
-// Helpers that make the program's values from the text of its files.
+// Makes the program's values from the text of its files, and that text from made-up roads.
+import sim
 import time
+import ./plain { Segment }
 import ./feed { Feed }
 import ./roads { Roads }
 import ./rows
@@ -22,4 +24,93 @@ pub fn parse_feed(text: [u8], roads: Roads) -> Feed {
   var parser = feed.Parser.new(roads, eight_o_clock())
   each_row(text, row => parser.add(roads, row))
   parser.finish()
+}
+
+// A segment's id is its position.
+pub fn roads_text(segments: [Segment]) -> Text {
+  var text = "segment,road,from,to,metres,usual\n"
+  for id, it in segments { text.add("{id},{it.road},{it.from},{it.to},{it.metres},{it.usual}\n") }
+  text
+}
+
+pub fn feed_text(segments: [Segment]) -> Text {
+  var text = "segment,kmh,vehicles,time\n"
+  for id, segment in reverse segments {
+    taken = eight_o_clock() - Duration.from_seconds(segment.age)
+    if segment.vehicles > 0 { text.add("{id},{segment.kmh},{segment.vehicles},{taken}\n") }
+  }
+
+  text
+}
+
+// Makes a road with a letter for each 500 m segment. A space is a
+// junction, and they're named A, B, C and so on. A slash is a piece of road that isn't covered.
+//
+//   .  as usual      s  60 seconds more      S  340 seconds more      ?  no reading
+pub fn sketch(picture: Str) -> List<Segment> {
+  var segments = List<Segment>(), place: u8 = 'A'
+  for letter in picture.bytes {
+    usual = Segment {
+      road: "the M1",
+      from: "{Char(place)}",
+      to: "{Char(place + 1)}",
+      metres: 500,
+      usual: 90,
+      kmh: 90,
+      vehicles: 10,
+    }
+    match letter {
+      ' ' => place += 1
+      '/' => place += 2
+      '.' => segments.push(usual)
+      's' => segments.push(Segment { ..usual, usual: 60, kmh: 20 })
+      'S' => segments.push(Segment { ..usual, kmh: 5 })
+      '?' => segments.push(Segment { ..usual, vehicles: 0 })
+      else => panic("that letter has no meaning")
+    }
+  }
+
+  segments
+}
+
+// Makes roads with no readings, whose lengths lie around the rules' limits.
+pub fn any_roads(size: Int) -> List<Segment> {
+  var segments = List<Segment>(), road = 0, place = 0
+  for _ in 0..size {
+    match Sim.below(12) {
+      0 => (road, place) = (road + 1, place + 1)
+      1 => place += 2
+      2..=6 => place += 1
+      else => {}
+    }
+
+    segments.push(Segment {
+      road: "R{road}",
+      from: "P{place}",
+      to: "P{place + 1}",
+      metres: sim.one_of([250, 1, 251, 500, 501, 2000]),
+      usual: sim.one_of([90, 30, 2]),
+    })
+  }
+
+  segments
+}
+
+pub fn with_any_readings(segments: [Segment]) -> List<Segment> {
+  segments.map(segment => Segment {
+    ..segment,
+    kmh: sim.one_of([90, 90, 120, 72, 60, 20, 8, 0]),
+    vehicles: sim.one_of([9, 9, 9, 9, 3, 1]),
+    age: sim.one_of([0, 0, 0, 0, 400, 700]),
+  })
+}
+
+// Loses some of the readings, and makes others thinner or older.
+pub fn with_data_lost(segments: [Segment]) -> List<Segment> {
+  segments.map(segment => match Sim.below(8) {
+    1 => Segment { ..segment, vehicles: 0 }
+    2 => Segment { ..segment, vehicles: segment.vehicles / 3 }
+    3 => Segment { ..segment, age: segment.age + Sim.below(1000) }
+    else => segment
+  })
 }

@@ -1,7 +1,16 @@
 // The plain version that the tests compare the program with. It follows README.md's words, one
 // segment at a time and in exact fractions, and calls none of the program's code.
 
-pub data Segment { metres: Int, usual: Int, kmh: Int = 0, vehicles: Int = 0, age: Int = 0 }
+pub data Segment {
+  metres: Int,
+  usual: Int,
+  kmh: Int = 0,
+  vehicles: Int = 0,
+  age: Int = 0,
+  road: Text = "",
+  from: Text = "",
+  to: Text = "",
+}
 
 // In 3,000ths.
 fn Segment.trust(self) -> Int {
@@ -25,4 +34,39 @@ pub fn Segment.extra_seconds(self) -> Int {
   usually = 36 * @metres * @believed_speed()
   extra = now - usually
   extra / denominator + Int(2 * (extra % denominator) >= denominator)
+}
+
+fn is_same_stretch(a: Segment, b: Segment) -> Bool {
+  (a.road, a.from, a.to) == (b.road, b.from, b.to)
+}
+
+// Whether the slow segments at the two ends of this piece of road are in one queue.
+fn are_joined(piece: [Segment]) -> Bool {
+  if piece.all(segment => is_same_stretch(segment, piece[0])) { return true }
+  for at in 1..piece.size {
+    (a, b) = (piece[at - 1], piece[at])
+    if not (is_same_stretch(a, b) or (a.road == b.road and a.to == b.from)) { return false }
+  }
+
+  piece[1..piece.size - 1].sum(segment => segment.metres) <= 500
+}
+
+pub data Jam { first: Int, last: Int, seconds: Int }
+
+pub fn jams(segments: [Segment]) -> List<Jam> {
+  var queues = List<Jam>()
+  for at, segment in segments {
+    if not segment.is_slow() { continue }
+    if edit queues.last() is some(queue) and are_joined(segments[queue.last..at + 1]) {
+      queue.last = at
+    } else {
+      queues.push(Jam { first: at, last: at, seconds: 0 })
+    }
+  }
+
+  for edit queue in queues {
+    queue.seconds = segments[queue.first..queue.last + 1].sum(segment => segment.extra_seconds())
+  }
+
+  queues.filter(queue => queue.seconds >= 120)
 }

@@ -1,0 +1,74 @@
+// Joins slow segments into queues.
+//
+// Whether two slow segments join depends only on the road between them, and never on its readings.
+// If gaps were bridged more readily than free-flowing road, losing a reading could make a jam.
+import ./roads { Roads }
+import ./speeds { Delays }
+
+// Slow segments join across this much road, and across any length inside one stretch, where a
+// script couldn't tell them apart. So no two queues share a stretch.
+const max_bridge_metres = 500
+
+// A queue that costs this many seconds is a jam.
+const jam_seconds = 120
+
+// The stretches from `first` to `last`, inclusive.
+pub data Span { first: Size, last: Size }
+
+// It begins and ends with a slow segment, and its delay includes any segments between them.
+pub data Queue { first: Size, last: Size, span: Span, seconds: Int }
+
+// Returns the jams in the order of the roads file.
+pub fn find_jams(roads: Roads, delays: Delays) -> List<Queue> {
+  require delays.seconds.size == roads.size()
+
+  var jams = List<Queue>(), next = next_slow(delays.is_slow, 0)
+  while next is some(first) {
+    first_stretch = roads.stretch_of(first)
+    var last = first, last_stretch = first_stretch
+    loop {
+      next = next_slow(delays.is_slow, last + 1)
+      segment = next else break
+      last_stretch = joined_stretch(roads, last, last_stretch, segment) else break
+      last = segment
+    }
+
+    seconds = total(delays.seconds[first..last + 1])
+    span = Span { first: first_stretch, last: last_stretch }
+    if seconds >= jam_seconds { jams.push(Queue { first, last, span, seconds }) }
+  }
+
+  jams
+}
+
+simd fn next_slow(is_slow: [Bool], from: Size) -> Size? {
+  for at in from..is_slow.size {
+    if is_slow[at] { return at }
+  }
+
+  none
+}
+
+simd fn total(seconds: [u32]) -> Int {
+  var sum = 0
+  for each_segment in seconds { sum += each_segment }
+  sum
+}
+
+// Returns the stretch of the slow segment `next`, if that joins a queue that ends at `last`.
+fn joined_stretch(roads: Roads, last: Size, last_stretch: Size, next: Size) -> Size? {
+  if next < roads.end_of(last_stretch) { return last_stretch }
+
+  var stretch = last_stretch, metres = 0
+  for segment in last + 1..=next {
+    if metres > max_bridge_metres { return none }
+    if segment == roads.end_of(stretch) {
+      stretch += 1
+      if not roads.stretches[stretch].follows_on { return none }
+    }
+
+    metres += roads.metres[segment]
+  }
+
+  stretch
+}
