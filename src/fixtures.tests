@@ -18,7 +18,9 @@ pub fn parse_roads(text: [u8], usual_name: Text? = none) -> Roads {
   parser.finish()
 }
 
-pub fn eight_o_clock() -> Moment { time.parse("2027-01-08T08:00:00Z") else panic("that's a time") }
+pub fn eight_o_clock() -> Moment {
+  time.parse("2027-01-08T08:00:00Z") else panic("that's a time")
+}
 
 pub fn parse_feed(text: [u8], roads: Roads) -> Feed {
   var parser = feed.Parser.new(roads, eight_o_clock())
@@ -29,7 +31,10 @@ pub fn parse_feed(text: [u8], roads: Roads) -> Feed {
 // A segment's id is its position.
 pub fn roads_text(segments: [Segment]) -> Text {
   var text = "segment,road,from,to,metres,usual\n"
-  for id, it in segments { text.add("{id},{it.road},{it.from},{it.to},{it.metres},{it.usual}\n") }
+  for id, it in segments {
+    text.add("{id},{it.road},{it.from},{it.to},{it.metres},{it.usual}\n")
+  }
+
   text
 }
 
@@ -59,6 +64,7 @@ pub fn sketch(picture: Str) -> List<Segment> {
       kmh: 90,
       vehicles: 10,
     }
+
     match letter {
       ' ' => place += 1
       '/' => place += 2

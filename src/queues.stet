@@ -2,6 +2,7 @@
 //
 // Whether two slow segments join depends only on the road between them, and never on its readings.
 // If gaps were bridged more readily than free-flowing road, losing a reading could make a jam.
+import csv
 import ./roads { Roads }
 import ./speeds { Delays }
 
@@ -71,4 +72,22 @@ fn joined_stretch(roads: Roads, last: Size, last_stretch: Size, next: Size) -> S
   }
 
   stretch
+}
+
+pub fn to_csv(roads: Roads, jams: [Queue]) -> Text {
+  var writer = csv.Writer.for_people(',', line_ending: :lf)
+  writer.write_row(["road", "from", "to", "first_segment", "last_segment", "seconds"])
+  for jam in jams {
+    start = roads.stretches[jam.span.first]
+    writer.write_row([
+      start.road,
+      start.from,
+      roads.stretches[jam.span.last].to,
+      "{roads.ids[jam.first]}",
+      "{roads.ids[jam.last]}",
+      "{jam.seconds}",
+    ])
+  }
+
+  writer.take_text()
 }
