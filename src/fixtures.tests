@@ -42,7 +42,8 @@ pub fn feed_text(segments: [Segment]) -> Text {
   var text = "segment,kmh,vehicles,time\n"
   for id, segment in reverse segments {
     taken = eight_o_clock() - Duration.from_seconds(segment.age)
-    if segment.vehicles > 0 { text.add("{id},{segment.kmh},{segment.vehicles},{taken}\n") }
+    kmh = if segment.is_closed { "closed" } else { "{segment.kmh}" }
+    if segment.vehicles > 0 { text.add("{id},{kmh},{segment.vehicles},{taken}\n") }
   }
 
   text
@@ -51,7 +52,7 @@ pub fn feed_text(segments: [Segment]) -> Text {
 // Makes a road with a letter for each 500 m segment. A space is a
 // junction, and they're named A, B, C and so on. A slash is a piece of road that isn't covered.
 //
-//   .  as usual      s  60 seconds more      S  340 seconds more      ?  no reading
+//   .  as usual     s  60 seconds more     S  340 seconds more     X  closed     ?  no reading
 pub fn sketch(picture: Str) -> List<Segment> {
   var segments = List<Segment>(), place: u8 = 'A'
   for letter in picture.bytes {
@@ -72,6 +73,7 @@ pub fn sketch(picture: Str) -> List<Segment> {
       's' => segments.push(Segment { ..usual, usual: 60, kmh: 20 })
       'S' => segments.push(Segment { ..usual, kmh: 5 })
       '?' => segments.push(Segment { ..usual, vehicles: 0 })
+      'X' => segments.push(Segment { ..usual, is_closed: true })
       else => panic("that letter has no meaning")
     }
   }
@@ -108,13 +110,14 @@ pub fn with_any_readings(segments: [Segment]) -> List<Segment> {
     kmh: sim.one_of([90, 90, 120, 72, 60, 20, 8, 0]),
     vehicles: sim.one_of([9, 9, 9, 9, 3, 1]),
     age: sim.one_of([0, 0, 0, 0, 400, 700]),
+    is_closed: Sim.below(20) == 19,
   })
 }
 
 // Loses some of the readings, and makes others thinner or older.
 pub fn with_data_lost(segments: [Segment]) -> List<Segment> {
   segments.map(segment => match Sim.below(8) {
-    1 => Segment { ..segment, vehicles: 0 }
+    1 => Segment { ..segment, vehicles: 0, is_closed: false }
     2 => Segment { ..segment, vehicles: segment.vehicles / 3 }
     3 => Segment { ..segment, age: segment.age + Sim.below(1000) }
     else => segment

@@ -2,18 +2,26 @@
 import cli
 import io
 import system
+import ./closures
 import ./feed { Feed }
 import ./queues
 import ./roads { Roads }
 import ./rows { BadLine, Row }
+import ./script { Script }
 import ./speeds
+import ./stories { Story }
+
+// Thirty seconds, at a newsreader's three words a second.
+const default_words = 90
 
 // Writes a short traffic bulletin about the delays that are unusual.
 data Options {
   roads: cli.File,
   readings: cli.FileOrDash,
+  words: Size = default_words,  // the most words that fit the slot, at about three a second
   usual: Text?,  // the column of usual speeds, if the roads file has several
   now: Moment?,  // the bulletin's time, such as 2027-01-08T08:00:00Z, in place of the clock's
+  queues: Bool,  // list every jam as CSV, in place of a script
 }
 
 Options is cli.Cli {
@@ -68,6 +76,15 @@ fn note_coverage(network: Roads, current: Feed) {
   }
 }
 
+fn note_left_out(found: [Story], bulletin: Script) {
+  left = found.size - bulletin.aired.size
+  closed = found.count(it => it.kind.is_closure) - bulletin.aired.count(it => it.kind.is_closure)
+  including = if closed > 0 { ", including {closed.with_noun("closure", "closures")}" } else { "" }
+  if left > 0 {
+    note("no room for {left.with_noun("story", "stories")}{including}")
+  }
+}
+
 fn print(text: Str) {
   io.write_stdout(text) catch e {
     fail Failure { exit_code: 3, message: "output was lost: {e}" }
@@ -82,7 +99,18 @@ fn run(options: Options) {
 
   delays = speeds.measure(network.metres, network.usual, current.readings)
   jams = queues.find_jams(network, delays)
-  print(queues.to_csv(network, jams))
+  if options.queues { return print(queues.to_csv(network, jams)) }
+
+  found = closures.find_stories(network, current)
+    + jams.map(jam => Story { kind: :new, span: jam.span, seconds: jam.seconds })
+  bulletin = if found.is_empty() {
+    script.write_quiet(current.usable, network.size(), options.words)
+  } else {
+    script.write(network, found, options.words)
+  }
+
+  print(bulletin.text)
+  note_left_out(found, bulletin)
 }
 
 fn main() -> u8 {

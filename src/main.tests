@@ -19,10 +19,30 @@ fn show(picture: Str) {
 
 test "jams are listed with their exact seconds" with scenarios {
   with_road(".s S? ..", () => {
-    expect run_command(command) == CommandResult {
+    expect run_command("{command} --queues") == CommandResult {
       stdout: "road,from,to,first_segment,last_segment,seconds\nthe M1,A,C,1,2,400\n",
       stderr: "jamnews: no usable reading for 1 of 6 segments\n",
     }
+  })
+}
+
+test "the script has closures and then jams, as far as they fit" with scenarios {
+  with_road("ss . .X X./X", () => {
+    closed = "The M1 is closed between C and E.\nThe M1 is closed between F and G.\n"
+    jam = "New delays of 2 minutes on the M1 between A and B.\n"
+    expect run_command("{command} --words 28") == CommandResult { stdout: closed + jam }
+    expect run_command("{command} --words 27")
+      == CommandResult { stdout: closed, stderr: "jamnews: no room for 1 story\n" }
+    expect run_command("{command} --words 0")
+      == CommandResult { stderr: "jamnews: no room for 3 stories, including 2 closures\n" }
+  })
+}
+
+test "a quiet day and a dead feed sound different" with scenarios {
+  with_road("..", () => {
+    expect run_command(command).stdout == "No unusual delays have been reported.\n"
+    show("??")
+    expect run_command(command).stdout == "Traffic information is limited just now.\n"
   })
 }
 
@@ -30,7 +50,7 @@ test "readings can come from standard input" with scenarios {
   with_road(".", () => {
     input = fixtures.feed_text(sketch("S."))
     result = run_command("roads.csv - --now 2027-01-08T08:00:00Z", input: input)
-    expect result.stdout.contains(",340\n")
+    expect result.stdout.contains("6 minutes")
     expect result.stderr == "jamnews: ignored 1 row for unknown segments\n"
   })
 }

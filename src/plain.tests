@@ -7,6 +7,7 @@ pub data Segment {
   kmh: Int = 0,
   vehicles: Int = 0,
   age: Int = 0,
+  is_closed: Bool = false,
   road: Text = "",
   from: Text = "",
   to: Text = "",
@@ -14,6 +15,7 @@ pub data Segment {
 
 // In 3,000ths.
 fn Segment.trust(self) -> Int {
+  if @is_closed { return 0 }
   by_count = if @vehicles >= 5 { 5 } else { @vehicles }
   by_age = if @age <= 300 { 600 } else if @age >= 900 { 0 } else { 900 - @age }
   by_count * by_age

@@ -1,0 +1,85 @@
+// Words the stories, and chooses those that fit the slot.
+import unicode
+import ./roads { Roads }
+import ./stories { Story }
+
+// The text has a line for each story that's aired, and one space or line end after each word.
+pub type Script {
+  pub readonly text: Text = "",
+  pub readonly aired: List<Story> = [],
+  words_left: Size,
+}
+
+// A story that's too long for the words that are left is skipped, and shorter ones are still tried.
+pub fn write(roads: Roads, stories: [Story], word_limit: Size) -> Script {
+  var script = Script { words_left: word_limit }, has_every_closure = true
+  ranked = stories.sorted_by(story => (story.kind.rank, -story.seconds))
+  for story in ranked {
+    if story.kind.is_closure and not script.add(roads, story) { has_every_closure = false }
+  }
+
+  if not has_every_closure { return script }
+  for story in ranked {
+    if not story.kind.is_closure { _ = script.add(roads, story) }
+  }
+
+  script
+}
+
+// The script for when there are no stories. With few readings, quiet roads are only a guess.
+pub fn write_quiet(usable: Int, segments: Size, word_limit: Size) -> Script {
+  var script = Script { words_left: word_limit }
+  _ = script.add_line(
+    if 2 * usable > segments {
+      "No unusual delays have been reported.\n"
+    } else {
+      "Traffic information is limited just now.\n"
+    }
+  )
+
+  script
+}
+
+fn Script.add(edit self, roads: Roads, story: Story) -> Bool {
+  if @words_left < shortest_story or not @add_line(as_line(sentence(roads, story))) { return false }
+  @aired.push(story)
+  true
+}
+
+fn Script.add_line(edit self, line: Str) -> Bool {
+  words = line.bytes.count(byte => byte.is_space())
+  if words > @words_left { return false }
+  @words_left -= words
+  @text.add(line)
+  true
+}
+
+// No sentence has fewer words, so once the slot is full, the rest needn't be worded.
+const shortest_story = 7
+
+fn sentence(roads: Roads, story: Story) -> Text {
+  start = roads.stretches[story.span.first]
+  road = start.road
+  place = "between {start.from} and {unicode.trim(roads.stretches[story.span.last].to)}"
+  minutes = (story.seconds + 30) / 60
+  match story.kind {
+    :closed => "{road} is closed {place}."
+    :new => "New delays of {minutes} minutes on {road} {place}."
+  }
+}
+
+// Starts with a capital, and turns each run of any kind of space into one plain space.
+fn as_line(sentence: Str) -> Text {
+  var line = "", is_after_space = false
+  for char in unicode.trim(sentence).chars {
+    if not char.is_space() {
+      if is_after_space { line.push(' ') }
+      line.push_char(if line.is_empty() { unicode.upper_char(char) } else { char })
+    }
+
+    is_after_space = char.is_space()
+  }
+
+  line.push('\n')
+  line
+}

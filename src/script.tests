@@ -1,0 +1,67 @@
+import ./fixtures { parse_roads }
+import ./queues { Span }
+import ./stories { Kind }
+
+fn three_roads() -> Roads {
+  parse_roads("""
+    segment,road,from,to,metres,usual
+    1,A1,Ash,Birch,400,90
+    2,the long and winding road,here,your door,400,90
+    3, école\u{a0}Road,Elm\u{2003} Row , Fir ,400,90
+    """)
+}
+
+fn story(kind: Kind, stretch: Size, seconds: Int = 0) -> Story {
+  Story { kind, span: Span { first: stretch, last: stretch }, seconds }
+}
+
+test "closures come first, and then the longest delays" {
+  told = [story(:new, 0, 149), story(:new, 1, 150), story(:closed, 2)]
+  expect write(three_roads(), told, 90).text == """
+    École Road is closed between Elm Row and Fir.
+    New delays of 3 minutes on the long and winding road between here and your door.
+    New delays of 2 minutes on A1 between Ash and Birch.
+
+    """
+}
+
+test "a story that's too long makes way for a shorter one, unless it's a closure" {
+  short = story(:new, 0, 120)
+  expect write(three_roads(), [story(:new, 1, 900), short], 11).aired == [short]
+  expect write(three_roads(), [short], 10).text == ""
+  expect write(three_roads(), [story(:closed, 1), short], 11).text == ""
+}
+
+test "the shortest story fits in exactly its words" {
+  expect write(three_roads(), [story(:closed, 0)], 7).aired.size == 1
+}
+
+test "a quiet script only reassures if most segments have a reading" {
+  expect write_quiet(6, 10, 90).text == "No unusual delays have been reported.\n"
+  expect write_quiet(5, 10, 90).text == "Traffic information is limited just now.\n"
+  expect write_quiet(10, 10, 5).text == ""
+}
+
+type Stretch = Int where 0 <= it < 3
+
+test "the script fits, with closures first, and wastes no room" (
+  parts: List<(Kind, Stretch, u16)>,
+  limit: u8,
+) {
+  roads = three_roads()
+  told = parts.map(((kind, stretch, seconds)) => story(kind, stretch, seconds))
+  script = write(roads, told, limit)
+  words = script.text.words().count()
+  expect words <= limit
+  expect script.text == script.aired.map(it => as_line(sentence(roads, it))).join("")
+  expect script.aired.map(it => it.kind.rank).is_sorted()
+
+  closures_left =
+    told.count(it => it.kind.is_closure) - script.aired.count(it => it.kind.is_closure)
+  if closures_left > 0 { expect script.aired.all(it => it.kind.is_closure) }
+  for left in told.filter(it => not script.aired.has(it)) {
+    if left.kind.is_closure or closures_left == 0 {
+      expect words + as_line(sentence(roads, left)).words().count() > limit
+    }
+  }
+}
