@@ -15,7 +15,7 @@ pub fn find_stories(roads: Roads, feed: Feed) -> List<Story> {
     if edit found.last() is some(story) and continues(roads, story.span, stretch) {
       story.span.last = stretch
     } else {
-      found.push(Story { kind: :closed, span: Span { first: stretch, last: stretch } })
+      found.push(Story { kind: :closed, span: Span.of(stretch) })
     }
   }
 

@@ -4,6 +4,7 @@ import io
 import system
 import ./closures
 import ./feed { Feed }
+import ./news
 import ./queues
 import ./roads { Roads }
 import ./rows { BadLine, Row }
@@ -102,7 +103,7 @@ fn run(options: Options) {
   if options.queues { return print(queues.to_csv(network, jams)) }
 
   found = closures.find_stories(network, current)
-    + jams.map(jam => Story { kind: :new, span: jam.span, seconds: jam.seconds })
+    + news.find_stories(network, current.readings, jams, [], now)
   bulletin = if found.is_empty() {
     script.write_quiet(current.usable, network.size(), options.words)
   } else {

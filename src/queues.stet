@@ -16,6 +16,13 @@ const jam_seconds = 120
 // The stretches from `first` to `last`, inclusive.
 pub data Span { first: Size, last: Size }
 
+pub fn Span.of(stretch: Size) -> Span { Span { first: stretch, last: stretch } }
+
+// The smallest span that covers both.
+pub fn Span.with_span(self, other: Span) -> Span {
+  Span { first: min(@first, other.first), last: max(@last, other.last) }
+}
+
 // It begins and ends with a slow segment, and its delay includes any segments between them.
 pub data Queue { first: Size, last: Size, span: Span, seconds: Int }
 

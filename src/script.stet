@@ -65,6 +65,10 @@ fn sentence(roads: Roads, story: Story) -> Text {
   match story.kind {
     :closed => "{road} is closed {place}."
     :new => "New delays of {minutes} minutes on {road} {place}."
+    :worse => "Delays have grown to {minutes} minutes on {road} {place}."
+    :cleared => "{road} is back to normal {place}."
+    :continuing => "Delays continue on {road} {place}."
+    :unconfirmed => "Earlier delays may remain on {road} {place}."
   }
 }
 

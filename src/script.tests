@@ -12,7 +12,7 @@ fn three_roads() -> Roads {
 }
 
 fn story(kind: Kind, stretch: Size, seconds: Int = 0) -> Story {
-  Story { kind, span: Span { first: stretch, last: stretch }, seconds }
+  Story { kind, span: Span.of(stretch), seconds }
 }
 
 test "closures come first, and then the longest delays" {

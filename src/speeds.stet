@@ -69,6 +69,15 @@ pub inline fn Reading.is_slow(self, usual: UsualKmh) -> Bool {
   3 * @speed_lost(usual) >= full_trust * i32(usual)
 }
 
+// Whether the reading shows at least four fifths of the usual speed. This can't go by the believed
+// speed, which drifts back to the usual one as data is lost.
+pub fn Reading.is_flowing(self, usual: UsualKmh) -> Bool {
+  @is_evidence() and 5 * Int(@kmh) >= 4 * Int(usual)
+}
+
+// It takes half the full trust to say that trouble is over.
+fn Reading.is_evidence(self) -> Bool { 2 * @trust() >= full_trust }
+
 // For each segment, its extra seconds and whether it's slow enough to be part of a queue.
 pub data Delays { seconds: List<u32>, is_slow: List<Bool> } where is_slow.size == seconds.size
 

@@ -40,6 +40,18 @@ test kilometre {
   0, 0, 0    => (0, false)
 }
 
+fn flows_at(kmh: u8, vehicles: u16, age: u16) -> Bool {
+  Reading { kmh, vehicles, age }.is_flowing(100)
+}
+
+test flows_at {
+  80, 3, 0    => true
+  79, 9, 0    => false
+  100, 2, 0   => false
+  100, 9, 600 => true
+  100, 9, 601 => false
+}
+
 test "half a second is rounded up" {
   reading = Reading { kmh: 36, vehicles: 5 }
   samples = [9, 10].map(metres => Sample { metres: u16(metres), usual: 72, reading })

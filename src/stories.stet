@@ -1,10 +1,36 @@
-// What there is to say in a bulletin.
+// What there is to say in a bulletin, and what listeners will know once it's been read.
 import ./queues { Span }
 
 // A lower rank is read earlier.
 pub table Kind | rank: Int | is_closure: Bool {
   closed       | 0         | true
   new          | 2         | false
+  worse        | 2         | false
+  cleared      | 4         | false
+  continuing   | 5         | false
+  unconfirmed  | 6         | false  // It's no longer found, but the readings don't show that it's gone.
 }
 
-pub data Story { kind: Kind, span: Span, seconds: Int = 0 }
+// Trouble that listeners have heard about, with the last delay that they were given for it.
+pub data Told { span: Span, seconds: Int = 0, last_seen: Moment }
+
+pub data Story {
+  kind: Kind,
+  span: Span,
+  seconds: Int = 0,
+  if_aired: Told? = none,  // what to remember for the next bulletin
+  if_left_out: Told? = none,
+}
+
+pub data Memory { jams: List<Told> = [] }
+
+pub fn remember(stories: [Story], aired: [Story]) -> Memory {
+  was_aired = Set.of(aired)
+  var memory = Memory {}
+  for story in stories {
+    told = (if was_aired.has(story) { story.if_aired } else { story.if_left_out }) else continue
+    memory.jams.push(told)
+  }
+
+  memory
+}

@@ -1,0 +1,75 @@
+import sim
+import ./fixtures { any_roads, eight_o_clock, sketch, with_any_readings, with_data_lost }
+import ./plain { Segment }
+import ./stories { Kind }
+
+fn stories_on(segments: [Segment], told: [Told]) -> List<Story> {
+  roads = fixtures.parse_roads(fixtures.roads_text(segments))
+  readings = fixtures.parse_feed(fixtures.feed_text(segments), roads).readings
+  jams = queues.find_jams(roads, speeds.measure(roads.metres, roads.usual, readings))
+  find_stories(roads, readings, jams, told, eight_o_clock())
+}
+
+// Takes a picture for each bulletin, and returns each one's kinds of story and their stretches.
+// Nothing is aired after a picture that starts with a minus.
+fn bulletins(pictures: Str) -> Text {
+  var told = List<Told>(), said = List<Text>()
+  for picture in pictures.split('|') {
+    found = stories_on(sketch(picture.trim_prefix("-")), told)
+    told = stories.remember(found, if picture.starts_with("-") { [] } else { found }).jams
+    said.push(found.map(it => "{it.kind} {it.span.first}-{it.span.last}").join(", "))
+  }
+
+  said.join("|")
+}
+
+test "a jam is new, gets worse and clears, once each" {
+  expect bulletins("ss..|ssss|ssss|....|....") == "new 0-0|worse 0-0|continuing 0-0|cleared 0-0|"
+}
+
+test "it has to grow by two minutes and a quarter, but may take its time" {
+  expect bulletins("ss..|sss.|ssss") == "new 0-0|continuing 0-0|worse 0-0"
+  expect bulletins("SS...|SSss.|SSsss") == "new 0-0|continuing 0-0|worse 0-0"
+}
+
+test "an outage neither clears a jam nor makes it news again" {
+  expect bulletins("SS|??|SS") == "new 0-0|unconfirmed 0-0|continuing 0-0"
+  expect bulletins("SS|S?|SS") == "new 0-0|continuing 0-0|continuing 0-0"
+  expect bulletins("SS|.?|..") == "new 0-0|unconfirmed 0-0|cleared 0-0"
+  expect bulletins("S SS S|S ?? S|S SS S") == "new 0-2|continuing 0-2|continuing 0-2"
+  expect bulletins("S S|S ?|. ?") == "new 0-1|continuing 0-0|unconfirmed 0-1"
+}
+
+test "a jam hasn't cleared while it's only smaller, or the road is closed" {
+  expect bulletins("ss|s.") == "new 0-0|unconfirmed 0-0"
+  expect bulletins("ss|X.") == "new 0-0|unconfirmed 0-0"
+}
+
+test "jams that creep or merge are the same jams" {
+  expect bulletins("S S .|. S S|. . .") == "new 0-1|continuing 1-2|cleared 1-2"
+  expect bulletins("S .. S|S s. S") == "new 0-0, new 2-2|continuing 0-2"
+}
+
+test "news that's left out is still news, and a jam that nobody heard of doesn't clear" {
+  expect bulletins("-S.|S.|-SS|SS|-..|..")
+    == "new 0-0|new 0-0|worse 0-0|worse 0-0|cleared 0-0|cleared 0-0"
+  expect bulletins("-S|.") == "new 0-0|"
+}
+
+type Count = Int where 1 <= it <= 40
+
+test "whatever is called clear with data missing is clear with all of it" (size: Count) {
+  road = any_roads(size)
+  first = stories_on(with_any_readings(road), [])
+  told = stories.remember(first, first).jams
+
+  // Most of the road has to recover, or hardly any jam would clear.
+  real = with_any_readings(road)
+    .map(it => Segment { ..it, kmh: if Sim.below(4) < 3 { 90 } else { it.kmh } })
+  with_all = stories_on(real, told)
+  for story in stories_on(with_data_lost(real), told) {
+    if story.kind is :cleared { expect with_all.has(story) }
+  }
+
+  expect stories_on(road, told).map(it => it.kind) == List.filled(told.size, Kind.unconfirmed)
+}
