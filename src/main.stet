@@ -102,7 +102,7 @@ fn run(options: Options) {
   jams = queues.find_jams(network, delays)
   if options.queues { return print(queues.to_csv(network, jams)) }
 
-  found = closures.find_stories(network, current)
+  found = closures.find_stories(network, current, [], now)
     + news.find_stories(network, current.readings, jams, [], now)
   bulletin = if found.is_empty() {
     script.write_quiet(current.usable, network.size(), options.words)

@@ -64,6 +64,8 @@ fn sentence(roads: Roads, story: Story) -> Text {
   minutes = (story.seconds + 30) / 60
   match story.kind {
     :closed => "{road} is closed {place}."
+    :was_closed => "{road} was closed {place} at last report."
+    :reopened => "{road} has reopened {place}."
     :new => "New delays of {minutes} minutes on {road} {place}."
     :worse => "Delays have grown to {minutes} minutes on {road} {place}."
     :cleared => "{road} is back to normal {place}."

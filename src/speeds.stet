@@ -75,6 +75,9 @@ pub fn Reading.is_flowing(self, usual: UsualKmh) -> Bool {
   @is_evidence() and 5 * Int(@kmh) >= 4 * Int(usual)
 }
 
+// Vehicles that stand still may be trapped by a closure, so they don't show that it's over.
+pub fn Reading.is_moving(self) -> Bool { @is_evidence() and @kmh > crawl_kmh }
+
 // It takes half the full trust to say that trouble is over.
 fn Reading.is_evidence(self) -> Bool { 2 * @trust() >= full_trust }
 

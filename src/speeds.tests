@@ -52,6 +52,10 @@ test flows_at {
   100, 9, 601 => false
 }
 
+expect Reading { kmh: 4, vehicles: 3 }.is_moving()
+expect not Reading { kmh: 3, vehicles: 9 }.is_moving()
+expect not Reading { kmh: 50, vehicles: 2 }.is_moving()
+
 test "half a second is rounded up" {
   reading = Reading { kmh: 36, vehicles: 5 }
   samples = [9, 10].map(metres => Sample { metres: u16(metres), usual: 72, reading })

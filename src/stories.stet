@@ -4,8 +4,10 @@ import ./queues { Span }
 // A lower rank is read earlier.
 pub table Kind | rank: Int | is_closure: Bool {
   closed       | 0         | true
+  was_closed   | 1         | true  // It's no longer reported, but the readings don't show traffic there.
   new          | 2         | false
   worse        | 2         | false
+  reopened     | 3         | false
   cleared      | 4         | false
   continuing   | 5         | false
   unconfirmed  | 6         | false  // It's no longer found, but the readings don't show that it's gone.
@@ -22,14 +24,15 @@ pub data Story {
   if_left_out: Told? = none,
 }
 
-pub data Memory { jams: List<Told> = [] }
+pub data Memory { jams: List<Told> = [], closures: List<Told> = [] }
 
 pub fn remember(stories: [Story], aired: [Story]) -> Memory {
   was_aired = Set.of(aired)
   var memory = Memory {}
   for story in stories {
     told = (if was_aired.has(story) { story.if_aired } else { story.if_left_out }) else continue
-    memory.jams.push(told)
+    is_jam = not (story.kind.is_closure or story.kind is :reopened)
+    if is_jam { memory.jams.push(told) } else { memory.closures.push(told) }
   }
 
   memory

@@ -1,0 +1,36 @@
+import ./fixtures { eight_o_clock, sketch }
+
+// Takes a picture for each bulletin, and returns each one's kinds of story and their stretches.
+// Nothing is aired after a picture that starts with a minus.
+fn bulletins(pictures: Str) -> Text {
+  var told = List<Told>(), said = List<Text>()
+  for picture in pictures.split('|') {
+    segments = sketch(picture.trim_prefix("-"))
+    roads = fixtures.parse_roads(fixtures.roads_text(segments))
+    feed = fixtures.parse_feed(fixtures.feed_text(segments), roads)
+    found = find_stories(roads, feed, told, eight_o_clock())
+    told = stories.remember(found, if picture.starts_with("-") { [] } else { found }).closures
+    said.push(found.map(it => "{it.kind} {it.span.first}-{it.span.last}").join(", "))
+  }
+
+  said.join("|")
+}
+
+test "a closure is repeated until traffic moves, however slowly" {
+  expect bulletins("XX|X.|S.|..") == "closed 0-0|closed 0-0|reopened 0-0|"
+}
+
+test "missing readings don't reopen a road" {
+  expect bulletins("X.|??|?.|.?|..")
+    == "closed 0-0|was_closed 0-0|was_closed 0-0|was_closed 0-0|reopened 0-0"
+}
+
+test "each part of a closure has its own story" {
+  expect bulletins("X X X X|X . . ?") == "closed 0-3|closed 0-0, reopened 1-2, was_closed 3-3"
+  expect bulletins("X/X . X") == "closed 0-0, closed 1-1, closed 3-3"
+}
+
+test "only a closure that listeners heard of reopens" {
+  expect bulletins("-X|.") == "closed 0-0|"
+  expect bulletins("X|-X|-.|.") == "closed 0-0|closed 0-0|reopened 0-0|reopened 0-0"
+}
