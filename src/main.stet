@@ -5,12 +5,13 @@ import system
 import ./closures
 import ./feed { Feed }
 import ./news
-import ./queues
+import ./queues { Queue }
 import ./roads { Roads }
 import ./rows { BadLine, Row }
+import ./saved
 import ./script { Script }
 import ./speeds
-import ./stories { Story }
+import ./stories { Memory, Story }
 
 // Thirty seconds, at a newsreader's three words a second.
 const default_words = 90
@@ -20,6 +21,8 @@ data Options {
   roads: cli.File,
   readings: cli.FileOrDash,
   words: Size = default_words,  // the most words that fit the slot, at about three a second
+  state: cli.File?,  // a folder that remembers earlier bulletins. Without it, every jam is new
+  dry_run: Bool,  // don't remember this bulletin
   usual: Text?,  // the column of usual speeds, if the roads file has several
   now: Moment?,  // the bulletin's time, such as 2027-01-08T08:00:00Z, in place of the clock's
   queues: Bool,  // list every jam as CSV, in place of a script
@@ -92,7 +95,10 @@ fn print(text: Str) {
   }
 }
 
-fn run(options: Options) {
+// The state of the roads at the bulletin's time.
+data Survey { now: Moment, roads: Roads, feed: Feed, jams: List<Queue> }
+
+fn take_survey(options: Options) -> Survey {
   now = options.now else Clock.now()
   network = read_roads(options)
   current = read_feed(options.readings, network, now)
@@ -100,18 +106,54 @@ fn run(options: Options) {
 
   delays = speeds.measure(network.metres, network.usual, current.readings)
   jams = queues.find_jams(network, delays)
-  if options.queues { return print(queues.to_csv(network, jams)) }
+  Survey { now, roads: network, feed: current, jams }
+}
 
-  found = closures.find_stories(network, current, [], now)
-    + news.find_stories(network, current.readings, jams, [], now)
+// Prints the script, and returns what listeners will know once it's been read.
+fn announce(survey: Survey, told: Memory, word_limit: Size) -> Memory {
+  found = closures.find_stories(survey.roads, survey.feed, told.closures, survey.now)
+    + news.find_stories(survey.roads, survey.feed.readings, survey.jams, told.jams, survey.now)
   bulletin = if found.is_empty() {
-    script.write_quiet(current.usable, network.size(), options.words)
+    script.write_quiet(survey.feed.usable, survey.roads.size(), word_limit)
   } else {
-    script.write(network, found, options.words)
+    script.write(survey.roads, found, word_limit)
   }
 
   print(bulletin.text)
   note_left_out(found, bulletin)
+  stories.remember(found, bulletin.aired)
+}
+
+fn memory_file(folder: Path) -> Path { "{folder}/told.json" }
+
+fn read_memory(folder: Path, survey: Survey) -> Memory {
+  bytes = io.read(memory_file(folder)) catch io.Error { reason: :missing, .. } { return Memory {} }
+  saved.decode(survey.roads, bytes, survey.now) catch e {
+    fail Failure { exit_code: 1, message: "{memory_file(folder)}: {e}" }
+  }
+}
+
+fn run(options: Options) {
+  survey = take_survey(options)
+  if options.queues { return print(queues.to_csv(survey.roads, survey.jams)) }
+
+  folder = options.state?.path() else {
+    _ = announce(survey, Memory {}, options.words)
+    return
+  }
+
+  if options.dry_run {
+    _ = announce(survey, read_memory(folder, survey), options.words)
+    return
+  }
+
+  io.make_folders(folder)
+  _lock = io.lock("{folder}/")
+  told = read_memory(folder, survey)
+
+  // The script is printed first. If the save then fails, news is repeated, which beats losing it.
+  memory = announce(survey, told, options.words)
+  io.save(memory_file(folder), saved.encode(survey.roads, memory))
 }
 
 fn main() -> u8 {

@@ -1,8 +1,9 @@
 // These tests run the real main on a simulated machine.
-import server/scenarios { CommandResult, run_command, start_command, write_file }
+import server/scenarios { CommandResult, read_file, run_command, start_command, write_file }
 import ./fixtures { sketch }
 
 const command = "roads.csv now.csv --now 2027-01-08T08:00:00Z"
+const remembering = "{command} --state state"
 
 // Runs the scene on a machine whose two files hold this picture (see `sketch`).
 fn with_road(picture: Str, scene: fn()) {
@@ -15,6 +16,13 @@ fn with_road(picture: Str, scene: fn()) {
 fn show(picture: Str) {
   write_file("roads.csv", fixtures.roads_text(sketch(picture)))
   write_file("now.csv", fixtures.feed_text(sketch(picture)))
+}
+
+fn bulletin(picture: Str, options: Str = "") -> Text {
+  show(picture)
+  result = run_command("{remembering} {options}")
+  expect result.exit_code == 0
+  result.stdout.trim()
 }
 
 test "jams are listed with their exact seconds" with scenarios {
@@ -74,10 +82,55 @@ test "a file that's wrong or missing stops the command" with scenarios {
   })
 }
 
-test "lost output is reported" with scenarios {
+test "lost output is reported, and its news isn't remembered" with scenarios {
   with_road("S", () => {
-    process = start_command(command)
+    process = start_command(remembering)
     process.close_output()
     expect process.wait_for_exit(1m) == 3
+    expect bulletin("S").starts_with("New delays")
+  })
+}
+
+test "a morning's bulletins" with scenarios {
+  with_road("..", () => {
+    place = "between A and B"
+    expect bulletin("S.") == "New delays of 6 minutes on the M1 {place}."
+    expect bulletin("S.") == "Delays continue on the M1 {place}."
+    expect bulletin("SS") == "Delays have grown to 11 minutes on the M1 {place}."
+    expect bulletin("??") == "Earlier delays may remain on the M1 {place}."
+    expect bulletin("..") == "The M1 is back to normal {place}."
+    expect bulletin("X.") == "The M1 is closed {place}."
+    expect bulletin("?.") == "The M1 was closed {place} at last report."
+    expect bulletin("..") == "The M1 has reopened {place}."
+    expect bulletin("..") == "No unusual delays have been reported."
+  })
+}
+
+test "a story stays new until it's really been aired" with scenarios {
+  with_road("..", () => {
+    expect bulletin("S", "--words 5") == ""
+    expect bulletin("S", "--dry-run").starts_with("New delays")
+    expect bulletin("S").starts_with("New delays")
+    expect bulletin("S", "--dry-run").starts_with("Delays continue")
+  })
+}
+
+test "a damaged memory is reported, and left alone" with scenarios {
+  with_road("S", () => {
+    write_file("state/told.json", "[")
+    result = run_command(remembering)
+    expect result.exit_code == 1 and result.stdout == ""
+    expect result.stderr.starts_with("jamnews: state/told.json: ")
+    expect read_file("state/told.json") == "["
+  })
+}
+
+test "two bulletins at once act as if one came after the other" with scenarios {
+  with_road("S X", () => scenarios.check_concurrent(remembering, remembering))
+}
+
+test "whatever fails, the memory is the old one or the new one" with scenarios {
+  with_road("S X", () => {
+    scenarios.check_all_or_nothing(remembering, reads: ["{remembering} --dry-run"])
   })
 }

@@ -1,0 +1,22 @@
+import ./fixtures { eight_o_clock, parse_roads, roads_text, sketch }
+
+fn road(picture: Str) -> Roads { parse_roads(roads_text(sketch(picture))) }
+
+fn memory_of(first: Size, last: Size) -> Memory {
+  told = Told { span: Span { first, last }, seconds: 300, last_seen: eight_o_clock() }
+  Memory { jams: [told], closures: [Told { ..told, seconds: 0 }] }
+}
+
+fn recalled(picture: Str, later: Duration) -> Memory {
+  decode(road(picture), encode(road(". .. .."), memory_of(1, 2)), eight_o_clock() + later)
+}
+
+test "memory lasts for two hours" {
+  expect recalled(". .. ..", each(0s, 2h)) == memory_of(1, 2)
+  expect recalled(". .. ..", each(2h + 1s, -3h)) == Memory {}
+}
+
+test "it follows its segments when the roads file changes, or else is dropped" {
+  expect recalled("... . . .", 0s) == memory_of(0, 2)
+  expect recalled(each(". .. .", ". ../.."), 0s) == Memory {}
+}
