@@ -1,0 +1,99 @@
+#!/usr/bin/env python3
+"""Runs the built program on a country's worth of segments, and checks every jam's seconds against
+exact fractions. Unlike the other tests, this runs the real vector instructions.
+
+To time another size, run it in an empty folder as `PROGRAM=... country.py SEGMENTS`."""
+import os
+import random
+import subprocess
+import sys
+import time
+from fractions import Fraction
+
+SEGMENTS = int(sys.argv[1]) if len(sys.argv) > 1 else 1_000_003
+PER_STRETCH = 10
+PER_ROAD = 200
+TIMES = [f"2027-01-08T07:{(3600 - age) // 60}:{-age % 60:02}Z" for age in range(1, 1001)]
+
+
+def make_segments():
+    """Returns (id, metres, usual, kmh, vehicles, age) for each segment."""
+    rng = random.Random(1)
+    segments, jam_left = [], 0
+    for id in rng.sample(range(2_000_000_000), SEGMENTS):
+        usual = rng.randint(20, 120)
+        jam_left = rng.randint(1, 30) if rng.random() < 0.003 else jam_left - 1
+        kmh = rng.randint(0, usual // 2) if jam_left > 0 else usual + rng.randint(-4, 10)
+        age = rng.randint(1, 1000 if rng.random() < 0.2 else 300)
+        segments.append((id, rng.randint(50, 600), usual, kmh, rng.randint(0, 30), age))
+    return segments
+
+
+def names(first, last):
+    return f"Route {first // PER_ROAD},Exit {first // PER_STRETCH},Exit {last // PER_STRETCH + 1}"
+
+
+def write_files(segments):
+    with open("roads.csv", "w") as file:
+        file.write("segment,road,from,to,metres,usual\n")
+        file.writelines(f"{s[0]},{names(at, at)},{s[1]},{s[2]}\n" for at, s in enumerate(segments))
+    rows = [f"{s[0]},{s[3]},{s[4]},{TIMES[s[5] - 1]}\n" for s in segments if s[4] > 0]
+    for name in ["ordered.csv", "shuffled.csv"]:
+        with open(name, "w") as file:
+            file.writelines(["segment,kmh,vehicles,time\n"] + rows)
+        random.Random(2).shuffle(rows)
+
+
+def believed_speed(segment):
+    _, _, usual, kmh, vehicles, age = segment
+    trust = Fraction(min(vehicles, 5), 5) * Fraction(min(max(900 - age, 0), 600), 600)
+    return trust * min(max(kmh, 3), usual) + (1 - trust) * usual
+
+
+def extra_seconds(segment):
+    hours_per_km = 1 / believed_speed(segment) - Fraction(1, segment[2])
+    return int(Fraction(segment[1], 1000) * hours_per_km * 3600 + Fraction(1, 2))
+
+
+def expected_jams(segments):
+    def joins(last, at):
+        return last // PER_STRETCH == at // PER_STRETCH or (
+            last // PER_ROAD == at // PER_ROAD and sum(s[1] for s in segments[last + 1:at]) <= 500)
+
+    queues = []
+    for at, s in enumerate(segments):
+        if 3 * s[3] <= 2 * s[2] and 3 * believed_speed(s) <= 2 * s[2]:
+            if queues and joins(queues[-1][1], at):
+                queues[-1][1] = at
+            else:
+                queues.append([at, at])
+
+    lines = ["road,from,to,first_segment,last_segment,seconds"]
+    for first, last in queues:
+        seconds = sum(map(extra_seconds, segments[first:last + 1]))
+        if seconds >= 120:
+            lines.append(f"{names(first, last)},{segments[first][0]},{segments[last][0]},{seconds}")
+    return lines
+
+
+def run(arguments):
+    command = [os.environ["PROGRAM"], "roads.csv", "--now", "2027-01-08T08:00:00Z"]
+    start = time.monotonic()
+    result = subprocess.run(command + arguments.split(), capture_output=True, text=True)
+    print(f"{time.monotonic() - start:.2f} s: {arguments}")
+    assert result.returncode == 0, result.stderr
+    return result.stdout
+
+
+segments = make_segments()
+write_files(segments)
+jams = expected_jams(segments)
+assert len(jams) > SEGMENTS // 1000
+assert run("ordered.csv --queues").splitlines() == jams
+assert run("shuffled.csv --queues").splitlines() == jams
+assert 80 <= len(run("ordered.csv").split()) <= 90
+
+# With room for everything, each jam is new exactly once.
+unlimited = "ordered.csv --state state --words 1000000000"
+assert run(unlimited).count("New delays") == len(jams) - 1
+assert run(unlimited).count("Delays continue") == len(jams) - 1
