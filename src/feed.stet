@@ -17,7 +17,13 @@ pub data Feed {
   unknown: Int = 0,         // how many rows were for segments that the roads file doesn't have
 }
 
-pub type Parser { now: Moment, feed: Feed, is_listed: List<Bool>, has_header: Bool = false }
+pub type Parser {
+  now: Moment,
+  feed: Feed,
+  is_listed: List<Bool>,
+  has_header: Bool = false,
+  likely_next: Size = 0,  // Most feeds are in the order of the roads file.
+}
 
 pub fn Parser.new(roads: Roads, now: Moment) -> Parser {
   feed = Feed { readings: Readings.gaps(roads.size()) }
@@ -35,13 +41,14 @@ pub fn Parser.add(edit self, roads: Roads, row: Row) {
   id = row.number(0, "segment", 0, Int.max_value())
   report = read_report(row)
   taken = read_time(row.cell(3)) else fail row.error("time has to be like 2027-01-08T08:00:00Z")
-  segment = roads.find(id) else {
+  segment = roads.find_near(id, @likely_next) else {
     @feed.unknown += 1
     return
   }
 
   if @is_listed[segment] { fail row.error("segment {id} is listed twice") }
   @is_listed[segment] = true
+  @likely_next = segment + 1
   age = usable_age(taken, @now) else return
   match report {
     :gap => return

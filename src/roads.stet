@@ -1,5 +1,6 @@
 // The roads file: each segment in driving order, with its length and its usual speed.
 import unicode
+import ./id_index { IdIndex }
 import ./rows { Row }
 import ./speeds { Metres, UsualKmh }
 
@@ -20,12 +21,21 @@ pub type Roads {
   pub readonly metres: List<Metres> = [],
   pub readonly usual: List<UsualKmh> = [],
   pub readonly stretches: List<Stretch> = [],
-  positions: Map<Int, Size> = Map(),
+  index: IdIndex = IdIndex.empty(),  // built once every segment has been read
 }
 
 pub fn Roads.size(self) -> Size { @ids.size }
 
-pub fn Roads.find(self, id: Int) -> Size? { @positions.get(id) }
+pub fn Roads.find(self, id: Int) -> Size? { @index.find(@ids, id) }
+
+// Like `find`, but quicker if the segment is at `guess` or just after it.
+pub fn Roads.find_near(self, id: Int, guess: Size) -> Size? {
+  for segment in guess..min(guess + 4, @size()) {
+    if @ids[segment] == id { return segment }
+  }
+
+  @find(id)
+}
 
 pub fn Roads.stretch_of(self, segment: Size) -> Size {
   @stretches.partition_point(stretch => stretch.first_segment <= segment) - 1
@@ -38,7 +48,12 @@ pub fn Roads.end_of(self, stretch: Size) -> Size {
 
 data Layout { size: Size, usual_column: Size }
 
-pub type Parser { usual_name: Text?, layout: Layout? = none, roads: Roads = Roads {} }
+pub type Parser {
+  usual_name: Text?,
+  layout: Layout? = none,
+  roads: Roads = Roads {},
+  lines: List<Int> = [],  // each segment's line in the file
+}
 
 // `usual_name` chooses a column of usual speeds, and is only needed if the file has several.
 pub fn Parser.new(take usual_name: Text?) -> Parser { Parser { usual_name } }
@@ -47,6 +62,7 @@ pub fn Parser.add(edit self, row: Row) {
   if @layout is some(layout) {
     row.check_size(layout.size)
     @roads.add(row, layout.usual_column)
+    @lines.push(row.line)
   } else {
     @layout = read_header(row, @usual_name)
   }
@@ -55,6 +71,11 @@ pub fn Parser.add(edit self, row: Row) {
 pub fn Parser.finish(take self) -> Roads {
   if @roads.size() == 0 {
     fail rows.BadLine { line: 1, problem: "the file has no segments" }
+  }
+
+  @roads.index = IdIndex.of(@roads.ids) catch repeated {
+    problem = "segment {@roads.ids[repeated.position]} is listed twice"
+    fail rows.BadLine { line: @lines[repeated.position], problem }
   }
 
   take @roads
@@ -81,11 +102,6 @@ fn Roads.add(edit self, row: Row, usual_column: Size) {
   id = row.number(0, "segment", 0, Int.max_value())
   metres = row.number(4, "metres", 1, u16.max_value())
   usual = row.number(usual_column, "the usual speed", 1, u8.max_value())
-  position = @size()
-  if @positions.get_or_insert(id, position) != position {
-    fail row.error("segment {id} is listed twice")
-  }
-
   if not (@stretches.last() is some(last) and last.is_named_by(row)) { @start_stretch(row) }
   @ids.push(id)
   @metres.push(u16(metres))

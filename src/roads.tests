@@ -16,6 +16,9 @@ test "segments are gathered into stretches, which follow on only where the road 
   expect List.filled_by(5, segment => Int(roads.stretch_of(segment))) == [0, 0, 1, 2, 3]
   expect List.filled_by(4, stretch => Int(roads.end_of(stretch))) == [2, 3, 4, 5]
   expect roads.find(70) == 0 and roads.find(0) == 4 and roads.find(15) is none
+  for id in 0..=70 {
+    for guess in 0..=5 { expect roads.find_near(id, guess) == roads.ids.find(id) }
+  }
 }
 
 test "the usual speed can be chosen from several" {
