@@ -18,6 +18,10 @@ pub fn find_stories(
   told: [Told],
   now: Moment,
 ) -> List<Story> {
+  claim every story in result {
+    if story.kind is :cleared { is_seen_flowing(roads, readings, story.span) }
+  }
+
   find_incidents(jams, told, now).map(incident => match (incident.told, incident.current) {
     (none, some(current)) => new_story(current)
     (some(before), some(current)) => {
@@ -105,7 +109,18 @@ fn still_affected(roads: Roads, readings: Readings, whole: Span, jammed: Span) -
   span
 }
 
+// Every segment between the two places that a script would name has a reading of normal traffic.
+spec fn is_seen_flowing(roads: Roads, readings: Readings, span: Span) -> Bool {
+  span.first < roads.stretches.size
+    and every segment in roads.stretches[span.first].first_segment..roads.end_of(span.last) {
+      segment < min(readings.size(), roads.usual.size)
+        and readings.get(segment).is_flowing(roads.usual[segment])
+    }
+}
+
 fn is_flowing(roads: Roads, readings: Readings, span: Span) -> Bool {
+  claim result == is_seen_flowing(roads, readings, span)
+
   for segment in roads.stretches[span.first].first_segment..roads.end_of(span.last) {
     if not readings.get(segment).is_flowing(roads.usual[segment]) { return false }
   }

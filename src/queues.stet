@@ -29,6 +29,13 @@ pub data Queue { first: Size, last: Size, span: Span, seconds: Int }
 // Returns the jams in the order of the roads file.
 pub fn find_jams(roads: Roads, delays: Delays) -> List<Queue> {
   require delays.seconds.size == roads.size()
+  claim every jam in result {
+    jam.first <= jam.last < delays.seconds.size
+      and delays.is_slow[jam.first]
+      and delays.is_slow[jam.last]
+      and jam.seconds == delays.seconds[jam.first..jam.last + 1].sum()
+      and jam.seconds >= 120
+  }
 
   var jams = List<Queue>(), next = next_slow(delays.is_slow, 0)
   while next is some(first) {
@@ -50,6 +57,8 @@ pub fn find_jams(roads: Roads, delays: Delays) -> List<Queue> {
 }
 
 simd fn next_slow(is_slow: [Bool], from: Size) -> Size? {
+  claim if result is some(at) { from <= at < is_slow.size and is_slow[at] }
+
   for at in from..is_slow.size {
     if is_slow[at] { return at }
   }
@@ -58,6 +67,8 @@ simd fn next_slow(is_slow: [Bool], from: Size) -> Size? {
 }
 
 simd fn total(seconds: [u32]) -> Int {
+  claim result == seconds.sum()
+
   var sum = 0
   for each_segment in seconds { sum += each_segment }
   sum

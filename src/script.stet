@@ -10,16 +10,44 @@ pub type Script {
   words_left: Size,
 }
 
+// Every word is followed by a space or a line end.
+spec fn word_count(text: [u8]) -> Int { text.count(byte => byte.is_space()) }
+
 // A story that's too long for the words that are left is skipped, and shorter ones are still tried.
 pub fn write(roads: Roads, stories: [Story], word_limit: Size) -> Script {
+  claim word_count(result.text) <= word_limit
+
+  // Nothing is aired ahead of a closure, or in place of one.
+  claim every i in 1..result.aired.size {
+    if result.aired[i].kind.is_closure { result.aired[i - 1].kind.is_closure }
+  }
+
+  claim if result.aired.any(story => not story.kind.is_closure) {
+    every story in stories {
+      if story.kind.is_closure { result.aired.has(story) }
+    }
+  }
+
   var script = Script { words_left: word_limit }, has_every_closure = true
   ranked = stories.sorted_by(story => (story.kind.rank, -story.seconds))
-  for story in ranked {
+  for at, story in ranked {
+    invariant word_count(script.text) + script.words_left == word_limit
+    invariant if has_every_closure {
+      every done in ranked[..at] {
+        if done.kind.is_closure { script.aired.has(done) }
+      }
+    }
+
     if story.kind.is_closure and not script.add(roads, story) { has_every_closure = false }
   }
 
   if not has_every_closure { return script }
   for story in ranked {
+    invariant word_count(script.text) + script.words_left == word_limit
+    invariant every it in stories {
+      if it.kind.is_closure { script.aired.has(it) }
+    }
+
     if not story.kind.is_closure { _ = script.add(roads, story) }
   }
 
@@ -28,6 +56,8 @@ pub fn write(roads: Roads, stories: [Story], word_limit: Size) -> Script {
 
 // The script for when there are no stories. With few readings, quiet roads are only a guess.
 pub fn write_quiet(usable: Int, segments: Size, word_limit: Size) -> Script {
+  claim word_count(result.text) <= word_limit
+
   var script = Script { words_left: word_limit }
   _ = script.add_line(
     if 2 * usable > segments {

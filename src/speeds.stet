@@ -66,26 +66,55 @@ inline fn Reading.speed_lost(self, usual: UsualKmh) -> i32 {
 
 // Whether the speed that we believe is at most two thirds of the usual one.
 pub inline fn Reading.is_slow(self, usual: UsualKmh) -> Bool {
+  // A gap, a stale reading, a single vehicle and a speed near the usual one are never slow.
+  claim if result {
+    @vehicles >= 2 and @age < 900 and 3 * Int(@kmh) <= 2 * Int(usual)
+  }
+
+  // A fresh reading from enough vehicles is taken at its word.
+  claim if @vehicles >= 5 and @age <= 300 { result == (3 * max(Int(@kmh), 3) <= 2 * Int(usual)) }
+
   3 * @speed_lost(usual) >= full_trust * i32(usual)
 }
 
 // Whether the reading shows at least four fifths of the usual speed. This can't go by the believed
 // speed, which drifts back to the usual one as data is lost.
 pub fn Reading.is_flowing(self, usual: UsualKmh) -> Bool {
+  claim if result {
+    @vehicles >= 3 and @age <= 600 and 5 * Int(@kmh) >= 4 * Int(usual)
+  }
+
+  claim if @vehicles >= 3 and @age <= 300 and @kmh >= usual { result }
+
   @is_evidence() and 5 * Int(@kmh) >= 4 * Int(usual)
 }
 
 // Vehicles that stand still may be trapped by a closure, so they don't show that it's over.
-pub fn Reading.is_moving(self) -> Bool { @is_evidence() and @kmh > crawl_kmh }
+pub fn Reading.is_moving(self) -> Bool {
+  claim if result { @vehicles >= 3 and @age <= 600 and @kmh > 3 }
+  claim if @vehicles >= 3 and @age <= 300 and @kmh > 3 { result }
+
+  @is_evidence() and @kmh > crawl_kmh
+}
 
 // It takes half the full trust to say that trouble is over.
 fn Reading.is_evidence(self) -> Bool { 2 * @trust() >= full_trust }
+
+// A reading that gets thinner or older never shows anything that it didn't before.
+pub proof fn less_data_says_less(full: Reading, less: Reading, usual: UsualKmh) {
+  require less.kmh == full.kmh, less.vehicles <= full.vehicles, less.age >= full.age
+  claim if less.is_slow(usual) { full.is_slow(usual) }
+  claim if less.is_flowing(usual) { full.is_flowing(usual) }
+  claim if less.is_moving() { full.is_moving() }
+}
 
 // For each segment, its extra seconds and whether it's slow enough to be part of a queue.
 pub data Delays { seconds: List<u32>, is_slow: List<Bool> } where is_slow.size == seconds.size
 
 pub simd fn measure(metres: [Metres], usual: [UsualKmh], readings: Readings) -> Delays {
   require usual.size == metres.size, readings.size() == metres.size
+  claim result.is_slow.size == metres.size
+  claim every at in 0..metres.size { result.is_slow[at] == readings.get(at).is_slow(usual[at]) }
 
   var seconds = List.filled(metres.size, u32(0)), is_slow = List.filled(metres.size, false)
   for at in 0..metres.size {
