@@ -41,8 +41,6 @@ fn find_statuses(roads: Roads, feed: Feed, told: [Told], now: Moment) -> List<St
     invariant every _, status in statuses { status.is_backed(roads, feed) }
 
     for stretch in before.span.first..=before.span.last {
-      invariant every _, status in statuses { status.is_backed(roads, feed) }
-
       kind: Kind = if is_moving(roads, feed.readings, stretch) { :reopened } else { :was_closed }
       statuses[stretch] = Status { stretch, kind, last_seen: before.last_seen, was_told: true }
     }

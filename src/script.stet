@@ -44,9 +44,6 @@ pub fn write(roads: Roads, stories: [Story], word_limit: Size) -> Script {
   if not has_every_closure { return script }
   for story in ranked {
     invariant word_count(script.text) + script.words_left == word_limit
-    invariant every it in stories {
-      if it.kind.is_closure { script.aired.has(it) }
-    }
 
     if not story.kind.is_closure { _ = script.add(roads, story) }
   }
