@@ -13,8 +13,8 @@ const max_clock_error = 1m
 pub data Feed {
   readings: Readings,       // A closed segment has a gap here.
   closed: List<Size> = [],  // in no particular order
-  usable: Int = 0,          // how many segments have a reading or a closure that counts
-  unknown: Int = 0,         // how many rows were for segments that the roads file doesn't have
+  known: Int = 0,           // how many segments have a closure, or a reading that's good evidence
+  ignored: Int = 0,         // how many rows were for segments that the roads file doesn't have
 }
 
 pub type Parser {
@@ -42,7 +42,7 @@ pub fn Parser.add(edit self, roads: Roads, row: Row) {
   report = read_report(row)
   taken = read_time(row.cell(3)) else fail row.error("time has to be like 2027-01-08T08:00:00Z")
   segment = roads.find_near(id, @likely_next) else {
-    @feed.unknown += 1
+    @feed.ignored += 1
     return
   }
 
@@ -51,12 +51,12 @@ pub fn Parser.add(edit self, roads: Roads, row: Row) {
   @likely_next = segment + 1
   age = usable_age(taken, @now) else return
   match report {
-    :gap => return
+    :gap => {}
     :closed => @feed.closed.push(segment)
     :speed(kmh, vehicles) => @feed.readings.set(segment, Reading { kmh, vehicles, age })
   }
 
-  @feed.usable += 1
+  if report is :closed or @feed.readings.get(segment).is_evidence() { @feed.known += 1 }
 }
 
 pub fn Parser.finish(take self) -> Feed { take @feed }

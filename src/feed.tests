@@ -32,15 +32,15 @@ test "a blank, unsupported, stale or future row is a gap" {
       "3,closed,,2027-01-08T07:45:00Z",
     )
   )
-  expect found.readings.get(1) == Reading {} and found.closed.is_empty() and found.usable == 0
+  expect found.readings.get(1) == Reading {} and found.closed.is_empty() and found.known == 0
 }
 
 test "a closure needs no vehicles, and rows for other roads are counted" {
   found = feed_of("3,closed,,2027-01-08T07:50:00Z\n99,50,5,2027-01-08T08:00:00Z")
-  expect found.closed == [1] and found.usable == 1 and found.unknown == 1
+  expect found.closed == [1] and found.known == 1 and found.ignored == 1
 }
 
-test "an empty file has no readings" { expect parse_feed("", two_segments()).usable == 0 }
+test "an empty file has no readings" { expect parse_feed("", two_segments()).known == 0 }
 
 test "a row that's cut off is refused, and not read as a lower speed" {
   row = "3,95,12,2027-01-08T08:00:00+01:00"

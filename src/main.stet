@@ -71,12 +71,12 @@ fn read_feed(file: cli.FileOrDash, network: Roads, now: Moment) -> Feed {
 fn note(message: Str) { io.print_error("jamnews: {message}") }
 
 fn note_coverage(network: Roads, current: Feed) {
-  if current.usable < network.size() {
-    note("no usable reading for {network.size() - current.usable} of {network.size()} segments")
+  if current.known < network.size() {
+    note("little or no data for {network.size() - current.known} of {network.size()} segments")
   }
 
-  if current.unknown > 0 {
-    note("ignored {current.unknown.with_noun("row", "rows")} for unknown segments")
+  if current.ignored > 0 {
+    note("ignored {current.ignored.with_noun("row", "rows")} for unknown segments")
   }
 }
 
@@ -114,7 +114,7 @@ fn announce(survey: Survey, told: Memory, word_limit: Size) -> Memory {
   found = closures.find_stories(survey.roads, survey.feed, told.closures, survey.now)
     + news.find_stories(survey.roads, survey.feed.readings, survey.jams, told.jams, survey.now)
   bulletin = if found.is_empty() {
-    script.write_quiet(survey.feed.usable, survey.roads.size(), word_limit)
+    script.write_quiet(survey.feed.known, survey.roads.size(), word_limit)
   } else {
     script.write(survey.roads, found, word_limit)
   }

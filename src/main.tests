@@ -1,6 +1,7 @@
 // These tests run the real main on a simulated machine.
 import server/scenarios { CommandResult, read_file, run_command, start_command, write_file }
 import ./fixtures { sketch }
+import ./plain
 
 const command = "roads.csv now.csv --now 2027-01-08T08:00:00Z"
 const remembering = "{command} --state state"
@@ -29,7 +30,7 @@ test "jams are listed with their exact seconds" with scenarios {
   with_road(".s S? ..", () => {
     expect run_command("{command} --queues") == CommandResult {
       stdout: "road,from,to,first_segment,last_segment,seconds\nthe M1,A,C,1,2,400\n",
-      stderr: "jamnews: no usable reading for 1 of 6 segments\n",
+      stderr: "jamnews: little or no data for 1 of 6 segments\n",
     }
   })
 }
@@ -51,6 +52,19 @@ test "a quiet day and a dead feed sound different" with scenarios {
     expect run_command(command).stdout == "No unusual delays have been reported.\n"
     show("??")
     expect run_command(command).stdout == "Traffic information is limited just now.\n"
+  })
+}
+
+test "readings too old or thin to show a jam aren't taken for quiet roads" with scenarios {
+  with_road("SS", () => {
+    write_file("now.csv", fixtures.feed_text(sketch("SS").map(it => {
+      each(plain.Segment { ..it, age: 780 }, plain.Segment { ..it, vehicles: 1 })
+    })))
+
+    expect run_command(command) == CommandResult {
+      stdout: "Traffic information is limited just now.\n",
+      stderr: "jamnews: little or no data for 2 of 2 segments\n",
+    }
   })
 }
 

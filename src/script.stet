@@ -52,12 +52,12 @@ pub fn write(roads: Roads, stories: [Story], word_limit: Size) -> Script {
 }
 
 // The script for when there are no stories. With few readings, quiet roads are only a guess.
-pub fn write_quiet(usable: Int, segments: Size, word_limit: Size) -> Script {
+pub fn write_quiet(known: Int, segments: Size, word_limit: Size) -> Script {
   claim word_count(result.text) <= word_limit
 
   var script = Script { words_left: word_limit }
   _ = script.add_line(
-    if 2 * usable > segments {
+    if 2 * known > segments {
       "No unusual delays have been reported.\n"
     } else {
       "Traffic information is limited just now.\n"

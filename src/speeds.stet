@@ -97,8 +97,8 @@ pub fn Reading.is_moving(self) -> Bool {
   @is_evidence() and @kmh > crawl_kmh
 }
 
-// It takes half the full trust to say that trouble is over.
-fn Reading.is_evidence(self) -> Bool { 2 * @trust() >= full_trust }
+// It takes half the full trust to say that all is well.
+pub fn Reading.is_evidence(self) -> Bool { 2 * @trust() >= full_trust }
 
 // A reading that gets thinner or older never shows anything that it didn't before.
 pub proof fn less_data_says_less(full: Reading, less: Reading, usual: UsualKmh) {
