@@ -5,8 +5,9 @@ SPEC.md is a brief. These are the choices that its owner is likeliest to want ch
 
 - **What do the files look like?** It names no format. There are two CSV files, one of roads and one of readings, so that a reading can go missing without its piece of road going too.
 - **Do usual speeds have vehicle counts?** Only current readings have them here. A usual speed is taken as given.
-- **How slow is a jam, and how thin or stale is too much?** It gives no numbers. Ours are guesses that haven't been tried on a real feed.
+- **How slow is a jam, and how thin or stale is too much?** It gives no numbers. Ours, which README.md lists, are guesses that haven't been tried on a real feed.
 - **Should a jam that hasn't changed be read again?** It lists new, worsening and cleared jams. An unchanged one is mentioned last, if there's room, since silence would sound like an all-clear.
+- **Is the all-clear too strict?** One dead sensor between two places means that trouble there is never announced as over. It's read as unconfirmed until it expires.
 
 ## Rules that must always hold
 1. A road that's no slower than usual isn't news, however slow that is.
@@ -16,3 +17,18 @@ SPEC.md is a brief. These are the choices that its owner is likeliest to want ch
 5. The script never runs over its word limit.
 6. Closures come first, and nothing else is read out while a closure is left out.
 7. News that didn't fit isn't lost: it's still news next time.
+
+## Other rules that a user would notice
+- Trouble that hasn't been seen for two hours is forgotten without a word. So is trouble whose end segments have left the roads file, or are no longer on one unbroken road.
+- A closure is read in every bulletin. If its rows go missing or stale, the road "was closed at last report", which still ranks as a closure.
+- One closed segment closes its whole stretch, and neighboring closed stretches are one story.
+- A row that's 15 minutes old, or dated over a minute ahead, is a gap, even if it says `closed`.
+- Jams that share a stretch with the same earlier jam are one story, with their delays added up.
+- A jam that has eased keeps its last figure, so it isn't worse again until it passes that.
+- With no stories, the script says that no unusual delays have been reported, but only if over half of the segments have a closure or a reading with half of full trust. Otherwise it says that information is limited.
+- If nothing fits, the script is empty. Stories that were left out are counted on standard error, and the exit code is still 0.
+- Delays are read to the nearest minute. A word is anything between spaces.
+- A malformed row, or a segment that's listed twice, stops the command. Readings for unknown segments are counted and ignored, and an empty readings file is all gaps.
+- Names can't be blank or hold control characters, and no cell can hold a line break.
+- A script is remembered after it's printed, so a failed save repeats news. A damaged memory file stops the command, and is left alone.
+- `--queues` neither reads nor changes the memory, and doesn't list closures.

@@ -9,3 +9,24 @@ road,from,to,first_segment,last_segment,seconds
 the M7 eastbound,Ashby,Cedar Park,203,207,305
 the Ring Road clockwise,the hospital,Station Road,304,306,390
 END
+
+# The morning that README.md shows.
+bulletin() {
+  "$PROGRAM" "$example/roads.csv" "$example/$1$2.csv" --usual rush_hour --words 45 --state state \
+    --now "2027-01-08T$1:$2:00Z"
+}
+
+{ bulletin 08 00; bulletin 08 20; bulletin 08 40; } > out
+diff - out <<'END'
+New delays of 7 minutes on the Ring Road clockwise between the hospital and Station Road.
+New delays of 5 minutes on the M7 eastbound between Ashby and Cedar Park.
+Castle Street is closed between the market and the river.
+Delays have grown to 17 minutes on the M7 eastbound between Ashby and Cedar Park.
+The Ring Road clockwise is back to normal between the hospital and Station Road.
+Castle Street has reopened between the market and the river.
+Earlier delays may remain on the M7 eastbound between Ashby and Cedar Park.
+END
+
+# The bridge is as slow as ever, which would only be news at midday.
+cat "$example/0800.csv" | "$PROGRAM" "$example/roads.csv" - --usual midday --now 2027-01-08T08:00:00Z > out
+grep -q "New delays of 3 minutes on the Harbour Bridge" out
