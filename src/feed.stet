@@ -2,7 +2,7 @@
 import time
 import ./roads { Roads }
 import ./rows { Row }
-import ./speeds { Reading, Readings }
+import ./speeds { Entry, Reading, Readings }
 
 // The time comes last, so that a file that's cut off inside a row is refused.
 const columns: List<Text> = ["segment", "kmh", "vehicles", "time"]
@@ -11,55 +11,84 @@ const columns: List<Text> = ["segment", "kmh", "vehicles", "time"]
 const max_clock_error = 1m
 
 pub data Feed {
-  readings: Readings,       // A closed segment has a gap here.
-  closed: List<Size> = [],  // in no particular order
-  known: Int = 0,           // how many segments have a closure, or a reading that's good evidence
-  ignored: Int = 0,         // how many rows were for segments that the roads file doesn't have
+  readings: Readings,  // A closed segment has a gap here.
+  closed: List<Size>,
+  known: Int,    // how many segments have a closure, or a reading that's good evidence
+  ignored: Int,  // how many rows were for segments that the roads file doesn't have
+}
+
+pub fn Feed.of(take entries: List<Entry>, ignored: Int) -> Feed {
+  closed = find_closed(entries, 0)
+  known = count_evidence(entries) + closed.size
+  Feed { readings: Readings { entries }, closed, known, ignored }
+}
+
+// `first` is the segment of the first entry.
+pub simd fn find_closed(entries: [Entry], first: Size) -> List<Size> {
+  var closed = List<Size>(), at = 0
+  while entries[at..].find(speeds.closed) is some(ahead) {
+    closed.push(first + at + ahead)
+    at += ahead + 1
+  }
+
+  closed
+}
+
+pub simd fn count_evidence(entries: [Entry]) -> Int {
+  var count = 0
+  for entry in entries { count += Int(Reading.of(entry).is_evidence()) }
+  count
 }
 
 pub type Parser {
   now: Moment,
-  feed: Feed,
-  is_listed: List<Bool>,
+  entries: List<Entry>,
+  ignored: Int = 0,
   has_header: Bool = false,
   likely_next: Size = 0,  // Most feeds are in the order of the roads file.
 }
 
 pub fn Parser.new(roads: Roads, now: Moment) -> Parser {
-  feed = Feed { readings: Readings.gaps(roads.size()) }
-  Parser { now, feed, is_listed: List.filled(roads.size(), false) }
+  Parser { now, entries: List.filled(roads.size(), speeds.no_row) }
 }
 
 pub fn Parser.add(edit self, roads: Roads, row: Row) {
   if not @has_header {
-    if row.cells() != columns { fail row.error("the header has to be {columns.join(",")}") }
+    check_header(row)
     @has_header = true
     return
   }
 
+  (id, entry) = read_row(row, @now)
+  segment = roads.find_near(id, @likely_next) else {
+    @ignored += 1
+    return
+  }
+
+  if @entries[segment] != speeds.no_row { fail row.error("segment {id} is listed twice") }
+  @entries[segment] = entry
+  @likely_next = segment + 1
+}
+
+pub fn Parser.finish(take self) -> Feed { Feed.of(take @entries, @ignored) }
+
+pub fn check_header(row: Row) {
+  if row.cells() != columns { fail row.error("the header has to be {columns.join(",")}") }
+}
+
+// Returns the segment's id, and what the row says about it.
+pub fn read_row(row: Row, now: Moment) -> (Int, Entry) {
   row.check_size(columns.size)
   id = row.number(0, "segment", 0, Int.max_value())
   report = read_report(row)
   taken = read_time(row.cell(3)) else fail row.error("time has to be like 2027-01-08T08:00:00Z")
-  segment = roads.find_near(id, @likely_next) else {
-    @feed.ignored += 1
-    return
-  }
-
-  if @is_listed[segment] { fail row.error("segment {id} is listed twice") }
-  @is_listed[segment] = true
-  @likely_next = segment + 1
-  age = usable_age(taken, @now) else return
+  age = usable_age(taken, now) else return (id, speeds.gap)
   match report {
-    :gap => {}
-    :closed => @feed.closed.push(segment)
-    :speed(kmh, vehicles) => @feed.readings.set(segment, Reading { kmh, vehicles, age })
+    :gap => (id, speeds.gap)
+    :closed => (id, speeds.closed)
+    :speed(kmh, vehicles) => (id, Reading { kmh, vehicles, age }.entry())
   }
-
-  if report is :closed or @feed.readings.get(segment).is_evidence() { @feed.known += 1 }
 }
-
-pub fn Parser.finish(take self) -> Feed { take @feed }
 
 type Report = gap | closed | speed(kmh: u8, vehicles: u16)
 

@@ -11,10 +11,11 @@ fn feed_of(lines: Str) -> Feed {
 fn reading_of(cells: Str) -> Reading { feed_of("3,{cells}").readings.get(1) }
 
 test reading_of {
-  "40,9,2027-01-08T07:58:00Z"      => Reading { kmh: 40, vehicles: 9, age: 120 }
-  "40,9,2027-01-08T08:58:00+01:00" => Reading { kmh: 40, vehicles: 9, age: 120 }
-  "40,9,2027-01-08T07:45:01Z"      => Reading { kmh: 40, vehicles: 9, age: 899 }
-  "40,9,2027-01-08T08:01:00Z"      => Reading { kmh: 40, vehicles: 9, age: 0 }
+  "40,4,2027-01-08T07:58:00Z"      => Reading { kmh: 40, vehicles: 4, age: 120 }
+  "40,9,2027-01-08T07:58:00Z"      => Reading { kmh: 40, vehicles: 5, age: 120 }
+  "40,9,2027-01-08T08:58:00+01:00" => Reading { kmh: 40, vehicles: 5, age: 120 }
+  "40,9,2027-01-08T07:45:01Z"      => Reading { kmh: 40, vehicles: 5, age: 899 }
+  "40,9,2027-01-08T08:01:00Z"      => Reading { kmh: 40, vehicles: 5, age: 0 }
 }
 
 test "a blank, unsupported, stale or future row is a gap" {

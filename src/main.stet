@@ -10,7 +10,6 @@ import ./roads { Roads }
 import ./rows { BadLine, Row }
 import ./saved
 import ./script { Script }
-import ./speeds
 import ./stories { Memory, Story }
 
 // Thirty seconds, at a newsreader's three words a second.
@@ -104,8 +103,7 @@ fn take_survey(options: Options) -> Survey {
   current = read_feed(options.readings, network, now)
   note_coverage(network, current)
 
-  delays = speeds.measure(network.metres, network.usual, current.readings)
-  jams = queues.find_jams(network, delays)
+  jams = queues.find_jams(network, current.readings)
   Survey { now, roads: network, feed: current, jams }
 }
 

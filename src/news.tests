@@ -6,7 +6,7 @@ import ./stories { Kind }
 fn stories_on(segments: [Segment], told: [Told]) -> List<Story> {
   roads = fixtures.parse_roads(fixtures.roads_text(segments))
   readings = fixtures.parse_feed(fixtures.feed_text(segments), roads).readings
-  jams = queues.find_jams(roads, speeds.measure(roads.metres, roads.usual, readings))
+  jams = queues.find_jams(roads, readings)
   find_stories(roads, readings, jams, told, eight_o_clock())
 }
 

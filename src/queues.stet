@@ -4,7 +4,7 @@
 // If gaps were bridged more readily than free-flowing road, losing a reading could make a jam.
 import csv
 import ./roads { Roads }
-import ./speeds { Delays }
+import ./speeds { Readings }
 
 // Slow segments join across this much road, and across any length inside one stretch, where a
 // script couldn't tell them apart. So no two queues share a stretch.
@@ -27,33 +27,39 @@ pub fn Span.with_span(self, other: Span) -> Span {
 pub data Queue { first: Size, last: Size, span: Span, seconds: Int }
 
 // Returns the jams in the order of the roads file.
-pub fn find_jams(roads: Roads, delays: Delays) -> List<Queue> {
-  require delays.seconds.size == roads.size()
-  claim every jam in result {
-    jam.first <= jam.last < delays.seconds.size
-      and delays.is_slow[jam.first]
-      and delays.is_slow[jam.last]
-      and jam.seconds == delays.seconds[jam.first..jam.last + 1].sum()
+pub fn find_jams(roads: Roads, readings: Readings) -> List<Queue> {
+  require readings.size() == roads.size()
+  tested claim every jam in result {
+    jam.first <= jam.last < readings.size()
+      and readings.get(jam.first).is_slow(roads.usual[jam.first])
+      and readings.get(jam.last).is_slow(roads.usual[jam.last])
+      and jam.seconds == seconds_in(roads, readings, jam.first, jam.last + 1).sum()
       and jam.seconds >= 120
   }
 
-  var jams = List<Queue>(), next = next_slow(delays.is_slow, 0)
+  is_slow = speeds.find_slow(roads.usual, readings.entries)
+  var jams = List<Queue>(), next = next_slow(is_slow, 0)
   while next is some(first) {
     first_stretch = roads.stretch_of(first)
     var last = first, last_stretch = first_stretch
     loop {
-      next = next_slow(delays.is_slow, last + 1)
+      next = next_slow(is_slow, last + 1)
       segment = next else break
       last_stretch = joined_stretch(roads, last, last_stretch, segment) else break
       last = segment
     }
 
-    seconds = total(delays.seconds[first..last + 1])
+    seconds = total(seconds_in(roads, readings, first, last + 1))
     span = Span { first: first_stretch, last: last_stretch }
     if seconds >= jam_seconds { jams.push(Queue { first, last, span, seconds }) }
   }
 
   jams
+}
+
+// Few segments are in a queue, so only theirs are worked out.
+fn seconds_in(roads: Roads, readings: Readings, start: Size, end: Size) -> List<u32> {
+  speeds.measure(roads.metres[start..end], roads.usual[start..end], readings.entries[start..end])
 }
 
 simd fn next_slow(is_slow: [Bool], from: Size) -> Size? {

@@ -4,7 +4,7 @@ import ./plain { Jam, Segment }
 fn jams_on(segments: [Segment]) -> List<Jam> {
   roads = fixtures.parse_roads(fixtures.roads_text(segments))
   feed = fixtures.parse_feed(fixtures.feed_text(segments), roads)
-  jams = find_jams(roads, speeds.measure(roads.metres, roads.usual, feed.readings))
+  jams = find_jams(roads, feed.readings)
   for jam in jams {
     expect jam.span == Span { first: roads.stretch_of(jam.first), last: roads.stretch_of(jam.last) }
   }

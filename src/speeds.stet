@@ -12,7 +12,7 @@ const crawl_kmh = 3
 
 // A reading is fully trusted with this many vehicles, up to the first age in seconds. By the second
 // age, it's as good as a gap.
-const enough_vehicles = 5
+pub const enough_vehicles = 5
 const fresh_age = 300
 pub const stale_age = 900
 
@@ -24,32 +24,40 @@ const max_seconds = 65_535 * 18 / (5 * crawl_kmh)
 // A gap is a reading with no vehicles. The age is in seconds.
 pub data Reading { kmh: u8 = 0, vehicles: u16 = 0, age: u16 = 0 }
 
-// A reading for each segment, stored by columns for the vector loop.
-pub type Readings { kmh: List<u8>, vehicles: List<u16>, ages: List<u16> }
-  where vehicles.size == kmh.size and ages.size == kmh.size
+// What the readings file says about a segment, in `entry_bits` bits: 8 for the speed, then 10 for
+// the age and 3 for the vehicles. An entry with no vehicles is one of the three constants below.
+pub type Entry = u32
 
-pub fn Readings.gaps(size: Size) -> Readings {
-  Readings {
-    kmh: List.filled(size, u8(0)),
-    vehicles: List.filled(size, u16(0)),
-    ages: List.filled(size, u16(0)),
-  }
+pub const entry_bits = 21
+pub const no_row: Entry = 0
+pub const gap: Entry = 1
+pub const closed: Entry = 2
+
+// Each number has to fit its bits.
+pub inline fn pack(kmh: u32, vehicles: u32, age: u32) -> Entry {
+  kmh | (age <<% 8) | (vehicles <<% 18)
 }
 
-pub fn Readings.size(self) -> Size { @kmh.size }
+// More vehicles than are enough earn no more trust, so they aren't counted.
+pub fn Reading.entry(self) -> Entry {
+  if @vehicles == 0 or @age >= stale_age { return gap }
+  pack(@kmh, min(@vehicles, enough_vehicles), @age)
+}
+
+pub inline fn Reading.of(entry: Entry) -> Reading {
+  bits = if entry > closed { entry } else { 0 }
+  Reading { kmh: u8(bits & 0xff), vehicles: u16((bits >> 18) & 7), age: u16((bits >> 8) & 0x3ff) }
+}
+
+// An entry for each segment.
+pub data Readings { entries: List<Entry> }
+
+pub fn Readings.size(self) -> Size { @entries.size }
 
 pub fn Readings.get(self, at: Size) -> Reading {
   require at < @size()
 
-  Reading { kmh: @kmh[at], vehicles: @vehicles[at], age: @ages[at] }
-}
-
-pub fn Readings.set(edit self, at: Size, reading: Reading) {
-  require at < @size()
-
-  @kmh[at] = reading.kmh
-  @vehicles[at] = reading.vehicles
-  @ages[at] = reading.age
+  Reading.of(@entries[at])
 }
 
 // From 0 to full_trust.
@@ -108,22 +116,29 @@ pub proof fn less_data_says_less(full: Reading, less: Reading, usual: UsualKmh) 
   claim if less.is_moving() { full.is_moving() }
 }
 
-// For each segment, its extra seconds and whether it's slow enough to be part of a queue.
-pub data Delays { seconds: List<u32>, is_slow: List<Bool> } where is_slow.size == seconds.size
-
-pub simd fn measure(metres: [Metres], usual: [UsualKmh], readings: Readings) -> Delays {
-  require usual.size == metres.size, readings.size() == metres.size
-  claim result.is_slow.size == metres.size
-  claim every at in 0..metres.size { result.is_slow[at] == readings.get(at).is_slow(usual[at]) }
-
-  var seconds = List.filled(metres.size, u32(0)), is_slow = List.filled(metres.size, false)
-  for at in 0..metres.size {
-    reading = readings.get(at)
-    seconds[at] = extra_seconds(metres[at], usual[at], reading)
-    is_slow[at] = reading.is_slow(usual[at])
+// Says whether each segment is slow enough to be part of a queue.
+pub simd fn find_slow(usual: [UsualKmh], entries: [Entry]) -> List<Bool> {
+  require entries.size == usual.size
+  tested claim result.size == usual.size
+  tested claim every at in 0..usual.size {
+    result[at] == Reading.of(entries[at]).is_slow(usual[at])
   }
 
-  Delays { seconds, is_slow }
+  var is_slow = List.filled(usual.size, false)
+  for at in 0..usual.size { is_slow[at] = Reading.of(entries[at]).is_slow(usual[at]) }
+  is_slow
+}
+
+// Returns each segment's extra seconds.
+pub simd fn measure(metres: [Metres], usual: [UsualKmh], entries: [Entry]) -> List<u32> {
+  require usual.size == metres.size, entries.size == metres.size
+
+  var seconds = List.filled(metres.size, u32(0))
+  for at in 0..metres.size {
+    seconds[at] = extra_seconds(metres[at], usual[at], Reading.of(entries[at]))
+  }
+
+  seconds
 }
 
 // The time at the believed speed less the time at the usual one, to the nearest second.

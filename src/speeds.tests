@@ -2,10 +2,13 @@ import ./plain
 
 data Sample { metres: Metres, usual: UsualKmh, reading: Reading }
 
+data Delays { seconds: List<u32>, is_slow: List<Bool> }
+
 fn measure_samples(samples: [Sample]) -> Delays {
-  var readings = Readings.gaps(samples.size)
-  for at, sample in samples { readings.set(at, sample.reading) }
-  measure(samples.map(sample => sample.metres), samples.map(sample => sample.usual), readings)
+  usual = samples.map(sample => sample.usual)
+  entries = samples.map(sample => sample.reading.entry())
+  seconds = measure(samples.map(sample => sample.metres), usual, entries)
+  Delays { seconds, is_slow: find_slow(usual, entries) }
 }
 
 fn expect_plain_answers(samples: [Sample]) {
@@ -55,6 +58,15 @@ test flows_at {
 expect Reading { kmh: 4, vehicles: 3 }.is_moving()
 expect not Reading { kmh: 3, vehicles: 9 }.is_moving()
 expect not Reading { kmh: 50, vehicles: 2 }.is_moving()
+
+test "an entry shows all that its reading did" (reading: Reading, age: Recent, usual: UsualKmh) {
+  before = each(reading, Reading { ..reading, age })
+  after = Reading.of(before.entry())
+  expect no_row < before.entry() < 1 << entry_bits and before.entry() != closed
+  expect after.speed_lost(usual) == before.speed_lost(usual)
+  expect after.is_flowing(usual) == before.is_flowing(usual)
+  expect after.is_moving() == before.is_moving()
+}
 
 test "half a second is rounded up" {
   reading = Reading { kmh: 36, vehicles: 5 }
