@@ -9,7 +9,7 @@ data Status { stretch: Size, kind: Kind, last_seen: Moment, was_told: Bool }
 
 // A stretch is closed if any of its segments is. Neighbors in the same state make one story.
 pub fn find_stories(roads: Roads, feed: Feed, told: [Told], now: Moment) -> List<Story> {
-  claim every story in result { is_backed(story, roads, feed) }
+  tested claim every story in result { is_backed(story, roads, feed) }
 
   statuses = find_statuses(roads, feed, told, now)
   var found = List<Story>(), start = 0
@@ -34,7 +34,7 @@ pub fn find_stories(roads: Roads, feed: Feed, told: [Told], now: Moment) -> List
 
 // Returns each stretch that's closed, or that listeners were told is closed, in order.
 fn find_statuses(roads: Roads, feed: Feed, told: [Told], now: Moment) -> List<Status> {
-  claim every status in result { status.is_backed(roads, feed) }
+  tested claim every status in result { status.is_backed(roads, feed) }
 
   var statuses = Map<Size, Status>()
   for before in told {
@@ -59,7 +59,7 @@ fn find_statuses(roads: Roads, feed: Feed, told: [Told], now: Moment) -> List<St
 
 fn is_one_story(roads: Roads, before: Status, after: Status) -> Bool {
   after.stretch == before.stretch + 1
-    and roads.stretches[after.stretch].follows_on
+    and roads.follows_on(after.stretch)
     and after.kind == before.kind
     and after.last_seen == before.last_seen
 }
@@ -90,16 +90,16 @@ spec fn Status.is_backed(self, roads: Roads, feed: Feed) -> Bool {
 
 // Every segment of the stretch has a reading of moving traffic.
 spec fn is_seen_moving(roads: Roads, readings: Readings, stretch: Size) -> Bool {
-  stretch < roads.stretches.size
-    and every segment in roads.stretches[stretch].first_segment..roads.end_of(stretch) {
+  stretch < roads.stretch_count()
+    and every segment in roads.start_of(stretch)..roads.end_of(stretch) {
       segment < readings.size() and readings.get(segment).is_moving()
     }
 }
 
 fn is_moving(roads: Roads, readings: Readings, stretch: Size) -> Bool {
-  claim result == is_seen_moving(roads, readings, stretch)
+  tested claim result == is_seen_moving(roads, readings, stretch)
 
-  for segment in roads.stretches[stretch].first_segment..roads.end_of(stretch) {
+  for segment in roads.start_of(stretch)..roads.end_of(stretch) {
     if not readings.get(segment).is_moving() { return false }
   }
 

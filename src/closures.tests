@@ -6,8 +6,7 @@ fn bulletins(pictures: Str) -> Text {
   var told = List<Told>(), said = List<Text>()
   for picture in pictures.split('|') {
     segments = sketch(picture.trim_prefix("-"))
-    roads = fixtures.parse_roads(fixtures.roads_text(segments))
-    feed = fixtures.parse_feed(fixtures.feed_text(segments), roads)
+    (roads, feed) = fixtures.parse_both(segments)
     found = find_stories(roads, feed, told, eight_o_clock())
     told = stories.remember(found, if picture.starts_with("-") { [] } else { found }).closures
     said.push(found.map(it => "{it.kind} {it.span.first}-{it.span.last}").join(", "))

@@ -1,6 +1,6 @@
 // The readings file: at most one row for each segment, in any order.
 import time
-import ./roads { Roads }
+import ./id_index { IdIndex }
 import ./rows { Row }
 import ./speeds { Entry, Reading, Readings }
 
@@ -48,11 +48,11 @@ pub type Parser {
   likely_next: Size = 0,  // Most feeds are in the order of the roads file.
 }
 
-pub fn Parser.new(roads: Roads, now: Moment) -> Parser {
-  Parser { now, entries: List.filled(roads.size(), speeds.no_row) }
+pub fn Parser.new(index: IdIndex, now: Moment) -> Parser {
+  Parser { now, entries: List.filled(index.ids.size, speeds.no_row) }
 }
 
-pub fn Parser.add(edit self, roads: Roads, row: Row) {
+pub fn Parser.add(edit self, index: IdIndex, row: Row) {
   if not @has_header {
     check_header(row)
     @has_header = true
@@ -60,7 +60,7 @@ pub fn Parser.add(edit self, roads: Roads, row: Row) {
   }
 
   (id, entry) = read_row(row, @now)
-  segment = roads.find_near(id, @likely_next) else {
+  segment = index.find_near(id, @likely_next) else {
     @ignored += 1
     return
   }

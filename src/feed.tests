@@ -1,7 +1,7 @@
-import ./fixtures { parse_feed, parse_roads }
+import ./fixtures { parse_feed }
 
-fn two_segments() -> Roads {
-  parse_roads("segment,road,from,to,metres,usual\n7,A1,Ash,Birch,400,90\n3,A1,Ash,Birch,400,90")
+fn two_segments() -> IdIndex {
+  IdIndex.of([7, 3]) catch _ { panic("they differ") }
 }
 
 fn feed_of(lines: Str) -> Feed {

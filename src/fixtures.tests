@@ -3,6 +3,8 @@ import sim
 import time
 import ./plain { Segment }
 import ./feed { Feed }
+import ./id_index { IdIndex }
+import ./listing { Listing }
 import ./roads { Roads }
 import ./rows
 
@@ -12,20 +14,30 @@ fn each_row(text: [u8], handle: fn(rows.Row) fails rows.BadLine) {
   splitter.finish(handle)
 }
 
-pub fn parse_roads(text: [u8], usual_name: Text? = none) -> Roads {
-  var parser = roads.Parser.new(usual_name)
+// The sections are tiny, so that stretches and jams cross from one to the next.
+pub fn parse_listing(text: [u8], usual_name: Text? = none, section_size: Size = 3) -> Listing {
+  var parser = listing.Parser.new(usual_name, section_size)
   each_row(text, row => parser.add(row))
   parser.finish()
+}
+
+pub fn parse_roads(text: [u8], usual_name: Text? = none) -> Roads {
+  Roads.of(parse_listing(text, usual_name).sections)
 }
 
 pub fn eight_o_clock() -> Moment {
   time.parse("2027-01-08T08:00:00Z") else panic("that's a time")
 }
 
-pub fn parse_feed(text: [u8], roads: Roads) -> Feed {
-  var parser = feed.Parser.new(roads, eight_o_clock())
-  each_row(text, row => parser.add(roads, row))
+pub fn parse_feed(text: [u8], index: IdIndex) -> Feed {
+  var parser = feed.Parser.new(index, eight_o_clock())
+  each_row(text, row => parser.add(index, row))
   parser.finish()
+}
+
+pub fn parse_both(segments: [Segment]) -> (Roads, Feed) {
+  listed = parse_listing(roads_text(segments))
+  (Roads.of(listed.sections), parse_feed(feed_text(segments), listed.index))
 }
 
 // A segment's id is its position.

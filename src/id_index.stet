@@ -5,33 +5,42 @@
 const lookahead = 16
 
 // A hash table with linear probing, at most half full. A slot has a position plus one, or else 0.
-pub type IdIndex { slots: List<u32> }
+pub type IdIndex { pub readonly ids: List<Int>, slots: List<u32> }
 
-pub data Repeated { position: Size }
+pub data Repeated { id: Int, position: Size }
 
-pub fn IdIndex.empty() -> IdIndex { IdIndex { slots: [0] } }
+pub fn IdIndex.of(take ids: List<Int>) -> IdIndex {
+  slots = List.filled(2 * ids.size + 1, u32(0))
+  var index = IdIndex { ids, slots }
+  for position in 0..index.ids.size {
+    if index.ids.get(position + lookahead) is some(later) {
+      index.slots.prefetch(index.home_of(later))
+    }
 
-pub fn IdIndex.of(ids: [Int]) -> IdIndex {
-  var index = IdIndex { slots: List.filled(2 * ids.size + 1, u32(0)) }
-  for position, id in ids {
-    if ids.get(position + lookahead) is some(later) { index.slots.prefetch(index.home_of(later)) }
-    slot = index.slot_of(ids, id)
-    if index.slots[slot] != 0 { fail Repeated { position } }
+    id = index.ids[position]
+    slot = index.slot_of(id)
+    if index.slots[slot] != 0 { fail Repeated { id, position } }
     index.slots[slot] = u32(position + 1)
   }
 
   index
 }
 
-// `ids` is the list that the index was built from.
-pub fn IdIndex.find(self, ids: [Int], id: Int) -> Size? {
-  Size.of(Int(@slots[@slot_of(ids, id)]) - 1)
+pub fn IdIndex.find(self, id: Int) -> Size? { Size.of(Int(@slots[@slot_of(id)]) - 1) }
+
+// Like `find`, but quicker if the id is at `guess` or just after it.
+pub fn IdIndex.find_near(self, id: Int, guess: Size) -> Size? {
+  for position in guess..min(guess + 4, @ids.size) {
+    if @ids[position] == id { return position }
+  }
+
+  @find(id)
 }
 
 // Returns the slot that has the id, or the empty one where it belongs.
-inline fn IdIndex.slot_of(self, ids: [Int], id: Int) -> Size {
+inline fn IdIndex.slot_of(self, id: Int) -> Size {
   var slot = @home_of(id)
-  while @slots[slot] != 0 and ids[@slots[slot] - 1] != id {
+  while @slots[slot] != 0 and @ids[@slots[slot] - 1] != id {
     slot = if slot + 1 == @slots.size { 0 } else { slot + 1 }
   }
 

@@ -4,6 +4,8 @@ import io
 import system
 import ./closures
 import ./feed { Feed }
+import ./id_index { IdIndex }
+import ./listing { Listing }
 import ./news
 import ./queues { Queue }
 import ./roads { Roads }
@@ -47,8 +49,8 @@ fn each_row(take input: io.Reader, handle: fn(Row) fails BadLine) {
   splitter.finish(handle)
 }
 
-fn read_roads(options: Options) -> Roads {
-  var parser = roads.Parser.new(options.usual)
+fn read_roads(options: Options) -> Listing {
+  var parser = listing.Parser.new(options.usual)
   {
     each_row(io.reader(options.roads.path()), row => parser.add(row))
     parser.finish()
@@ -57,9 +59,9 @@ fn read_roads(options: Options) -> Roads {
   }
 }
 
-fn read_feed(file: cli.FileOrDash, network: Roads, now: Moment) -> Feed {
-  var parser = feed.Parser.new(network, now)
-  each_row(io.reader_or_stdin(file.path()), row => parser.add(network, row)) catch BadLine(bad) {
+fn read_feed(file: cli.FileOrDash, index: IdIndex, now: Moment) -> Feed {
+  var parser = feed.Parser.new(index, now)
+  each_row(io.reader_or_stdin(file.path()), row => parser.add(index, row)) catch BadLine(bad) {
     fail bad_file(file.text(), bad)
   }
 
@@ -95,16 +97,19 @@ fn print(text: Str) {
 }
 
 // The state of the roads at the bulletin's time.
-data Survey { now: Moment, roads: Roads, feed: Feed, jams: List<Queue> }
+data Survey { now: Moment, roads: Roads, index: IdIndex, feed: Feed, jams: List<Queue> }
+
+fn Survey.ids_of(self, segments: [Size]) -> List<Int> { segments.map(it => @index.ids[it]) }
 
 fn take_survey(options: Options) -> Survey {
   now = options.now else Clock.now()
-  network = read_roads(options)
-  current = read_feed(options.readings, network, now)
+  Listing { sections, index } = take read_roads(options)
+  network = Roads.of(sections)
+  current = read_feed(options.readings, index, now)
   note_coverage(network, current)
 
   jams = queues.find_jams(network, current.readings)
-  Survey { now, roads: network, feed: current, jams }
+  Survey { now, roads: network, index, feed: current, jams }
 }
 
 // Prints the script, and returns what listeners will know once it's been read.
@@ -126,14 +131,21 @@ fn memory_file(folder: Path) -> Path { "{folder}/told.json" }
 
 fn read_memory(folder: Path, survey: Survey) -> Memory {
   bytes = io.read(memory_file(folder)) catch io.Error { reason: :missing, .. } { return Memory {} }
-  saved.decode(survey.roads, bytes, survey.now) catch e {
+  saved.decode(
+    survey.roads,
+    bytes,
+    survey.now,
+    ids => ids.map(id => survey.index.find(id)),
+  ) catch e {
     fail Failure { exit_code: 1, message: "{memory_file(folder)}: {e}" }
   }
 }
 
 fn run(options: Options) {
   survey = take_survey(options)
-  if options.queues { return print(queues.to_csv(survey.roads, survey.jams)) }
+  if options.queues {
+    return print(queues.to_csv(survey.roads, survey.jams, it => survey.ids_of(it)))
+  }
 
   folder = options.state?.path() else {
     _ = announce(survey, Memory {}, options.words)
@@ -151,7 +163,7 @@ fn run(options: Options) {
 
   // The script is printed first. If the save then fails, news is repeated, which beats losing it.
   memory = announce(survey, told, options.words)
-  io.save(memory_file(folder), saved.encode(survey.roads, memory))
+  io.save(memory_file(folder), saved.encode(survey.roads, memory, it => survey.ids_of(it)))
 }
 
 fn main() -> u8 {

@@ -18,7 +18,7 @@ pub fn find_stories(
   told: [Told],
   now: Moment,
 ) -> List<Story> {
-  claim every story in result {
+  tested claim every story in result {
     if story.kind is :cleared { is_seen_flowing(roads, readings, story.span) }
   }
 
@@ -111,18 +111,18 @@ fn still_affected(roads: Roads, readings: Readings, whole: Span, jammed: Span) -
 
 // Every segment between the two places that a script would name has a reading of normal traffic.
 spec fn is_seen_flowing(roads: Roads, readings: Readings, span: Span) -> Bool {
-  span.first < roads.stretches.size
-    and every segment in roads.stretches[span.first].first_segment..roads.end_of(span.last) {
-      segment < min(readings.size(), roads.usual.size)
-        and readings.get(segment).is_flowing(roads.usual[segment])
+  span.first < roads.stretch_count()
+    and every segment in roads.start_of(span.first)..roads.end_of(span.last) {
+      segment < min(readings.size(), roads.size())
+        and readings.get(segment).is_flowing(roads.usual_of(segment))
     }
 }
 
 fn is_flowing(roads: Roads, readings: Readings, span: Span) -> Bool {
-  claim result == is_seen_flowing(roads, readings, span)
+  tested claim result == is_seen_flowing(roads, readings, span)
 
-  for segment in roads.stretches[span.first].first_segment..roads.end_of(span.last) {
-    if not readings.get(segment).is_flowing(roads.usual[segment]) { return false }
+  for segment in roads.start_of(span.first)..roads.end_of(span.last) {
+    if not readings.get(segment).is_flowing(roads.usual_of(segment)) { return false }
   }
 
   true

@@ -4,10 +4,9 @@ import ./plain { Segment }
 import ./stories { Kind }
 
 fn stories_on(segments: [Segment], told: [Told]) -> List<Story> {
-  roads = fixtures.parse_roads(fixtures.roads_text(segments))
-  readings = fixtures.parse_feed(fixtures.feed_text(segments), roads).readings
-  jams = queues.find_jams(roads, readings)
-  find_stories(roads, readings, jams, told, eight_o_clock())
+  (roads, feed) = fixtures.parse_both(segments)
+  jams = queues.find_jams(roads, feed.readings)
+  find_stories(roads, feed.readings, jams, told, eight_o_clock())
 }
 
 // Takes a picture for each bulletin, and returns each one's kinds of story and their stretches.

@@ -3,6 +3,7 @@
 // Whether two slow segments join depends only on the road between them, and never on its readings.
 // If gaps were bridged more readily than free-flowing road, losing a reading could make a jam.
 import csv
+import parallel
 import ./roads { Roads }
 import ./speeds { Readings }
 
@@ -26,25 +27,36 @@ pub fn Span.with_span(self, other: Span) -> Span {
 // It begins and ends with a slow segment, and its delay includes any segments between them.
 pub data Queue { first: Size, last: Size, span: Span, seconds: Int }
 
-// Returns the jams in the order of the roads file.
+// Returns the jams in the order of the roads file. No queue crosses a break in the road, so the
+// parts between breaks are searched on all cores.
 pub fn find_jams(roads: Roads, readings: Readings) -> List<Queue> {
   require readings.size() == roads.size()
-  tested claim every jam in result {
-    jam.first <= jam.last < readings.size()
-      and readings.get(jam.first).is_slow(roads.usual[jam.first])
-      and readings.get(jam.last).is_slow(roads.usual[jam.last])
-      and jam.seconds == seconds_in(roads, readings, jam.first, jam.last + 1).sum()
-      and jam.seconds >= 120
-  }
+  tested claim every jam in result { is_measured(jam, roads, readings) }
 
-  is_slow = speeds.find_slow(roads.usual, readings.entries)
+  breaks = roads.breaks()
+  parallel
+    .filled_by(breaks.size - 1, at => jams_in(roads, readings, breaks[at], breaks[at + 1]))
+    .flatten()
+}
+
+spec fn is_measured(jam: Queue, roads: Roads, readings: Readings) -> Bool {
+  jam.first <= jam.last < readings.size()
+    and readings.get(jam.first).is_slow(roads.usual_of(jam.first))
+    and readings.get(jam.last).is_slow(roads.usual_of(jam.last))
+    and jam.seconds == seconds_in(roads, readings, jam.first, jam.last + 1).sum()
+    and jam.seconds >= 120
+}
+
+fn jams_in(roads: Roads, readings: Readings, start: Size, end: Size) -> List<Queue> {
+  is_slow = speeds.find_slow(roads.usual_in(start, end), readings.entries[start..end])
   var jams = List<Queue>(), next = next_slow(is_slow, 0)
-  while next is some(first) {
+  while next is some(offset) {
+    first = start + offset
     first_stretch = roads.stretch_of(first)
     var last = first, last_stretch = first_stretch
     loop {
-      next = next_slow(is_slow, last + 1)
-      segment = next else break
+      next = next_slow(is_slow, last - start + 1)
+      segment = start + (next else break)
       last_stretch = joined_stretch(roads, last, last_stretch, segment) else break
       last = segment
     }
@@ -59,7 +71,11 @@ pub fn find_jams(roads: Roads, readings: Readings) -> List<Queue> {
 
 // Few segments are in a queue, so only theirs are worked out.
 fn seconds_in(roads: Roads, readings: Readings, start: Size, end: Size) -> List<u32> {
-  speeds.measure(roads.metres[start..end], roads.usual[start..end], readings.entries[start..end])
+  speeds.measure(
+    roads.metres_in(start, end),
+    roads.usual_in(start, end),
+    readings.entries[start..end],
+  )
 }
 
 simd fn next_slow(is_slow: [Bool], from: Size) -> Size? {
@@ -89,26 +105,28 @@ fn joined_stretch(roads: Roads, last: Size, last_stretch: Size, next: Size) -> S
     if metres > max_bridge_metres { return none }
     if segment == roads.end_of(stretch) {
       stretch += 1
-      if not roads.stretches[stretch].follows_on { return none }
+      if not roads.follows_on(stretch) { return none }
     }
 
-    metres += roads.metres[segment]
+    metres += roads.metres_of(segment)
   }
 
   stretch
 }
 
-pub fn to_csv(roads: Roads, jams: [Queue]) -> Text {
+// `ids_of` returns the id of each segment.
+pub fn to_csv<E>(roads: Roads, jams: [Queue], ids_of: fn([Size]) -> List<Int> fails E) -> Text {
+  ids = ids_of(jams.flat_map(jam => [jam.first, jam.last]))
   var writer = csv.Writer.for_people(',', line_ending: :lf)
   writer.write_row(["road", "from", "to", "first_segment", "last_segment", "seconds"])
-  for jam in jams {
-    start = roads.stretches[jam.span.first]
+  for at, jam in jams {
+    start = roads.place(jam.span.first)
     writer.write_row([
       start.road,
       start.from,
-      roads.stretches[jam.span.last].to,
-      "{roads.ids[jam.first]}",
-      "{roads.ids[jam.last]}",
+      roads.place(jam.span.last).to,
+      "{ids[2 * at]}",
+      "{ids[2 * at + 1]}",
       "{jam.seconds}",
     ])
   }

@@ -2,8 +2,7 @@ import ./fixtures { any_roads, sketch, with_any_readings, with_data_lost }
 import ./plain { Jam, Segment }
 
 fn jams_on(segments: [Segment]) -> List<Jam> {
-  roads = fixtures.parse_roads(fixtures.roads_text(segments))
-  feed = fixtures.parse_feed(fixtures.feed_text(segments), roads)
+  (roads, feed) = fixtures.parse_both(segments)
   jams = find_jams(roads, feed.readings)
   for jam in jams {
     expect jam.span == Span { first: roads.stretch_of(jam.first), last: roads.stretch_of(jam.last) }

@@ -1,30 +1,62 @@
 import ./fixtures { parse_roads }
+import ./plain
+import ./rows
 
 const header = "segment,road,from,to,metres,usual\n"
 
 test "segments are gathered into stretches, which follow on only where the road does" {
-  roads = parse_roads("""
-    segment,road,from,to,metres,usual
-    70,A1,Ash,Birch,400,90
-    12,A1,Ash,Birch,65535,255
-    13,A1,Birch,Cedar,1,1
-    14,A1,Elm,Fir,300,50
-    0,B2,Fir,Gorse,300,50
-    """)
-  expect roads.metres == [400, 65_535, 1, 300, 300] and roads.usual == [90, 255, 1, 50, 50]
-  expect roads.stretches.map(stretch => stretch.follows_on) == [false, true, false, false]
+  listed = fixtures.parse_listing(
+    """
+      segment,road,from,to,metres,usual
+      70,A1,Ash,Birch,400,90
+      12,A1,Ash,Birch,65535,255
+      13,A1,Birch,Cedar,1,1
+      14,A1,Elm,Fir,300,50
+      0,B2,Fir,Gorse,300,50
+      """,
+    section_size: each(1..=5),
+  )
+  roads = Roads.of(listed.sections)
+  expect roads.metres_in(0, 5) == [400, 65_535, 1, 300, 300]
+  expect roads.usual_in(0, 5) == [90, 255, 1, 50, 50]
+  expect List.filled_by(4, stretch => roads.follows_on(stretch)) == [false, true, false, false]
   expect List.filled_by(5, segment => Int(roads.stretch_of(segment))) == [0, 0, 1, 2, 3]
   expect List.filled_by(4, stretch => Int(roads.end_of(stretch))) == [2, 3, 4, 5]
-  expect roads.find(70) == 0 and roads.find(0) == 4 and roads.find(15) is none
+  index = listed.index
+  expect index.find(70) == 0 and index.find(0) == 4 and index.find(15) is none
   for id in 0..=70 {
-    for guess in 0..=5 { expect roads.find_near(id, guess) == roads.ids.find(id) }
+    for guess in 0..=5 { expect index.find_near(id, guess) == index.ids.find(id) }
   }
+}
+
+type Count = Int where 1 <= it <= 40
+
+test "the roads are what the rows say, wherever the sections end" (size: Count, part: Count) {
+  segments = fixtures.any_roads(size)
+  roads = Roads.of(fixtures.parse_listing(fixtures.roads_text(segments), none, part).sections)
+  var stretch = -1
+  for at, it in segments {
+    before = segments.get(at - 1) else plain.Segment { metres: 0, usual: 0 }
+    follows_on = it.road == before.road and it.from == before.to
+    if (it.road, it.from, it.to) != (before.road, before.from, before.to) {
+      stretch += 1
+      expect roads.start_of(stretch) == at and roads.follows_on(stretch) == follows_on
+      expect roads.place(stretch) == Place { road: it.road, from: it.from, to: it.to }
+    }
+
+    expect roads.stretch_of(at) == stretch
+    expect roads.metres_of(at) == it.metres and roads.usual_of(at) == it.usual
+    expect roads.metres_in(at / 2, at) == segments[at / 2..at].map(part_of => u16(part_of.metres))
+    if roads.breaks().has(at) { expect roads.start_of(stretch) == at and not follows_on }
+  }
+
+  expect roads.stretch_count() == stretch + 1 and roads.size() == size
 }
 
 test "the usual speed can be chosen from several" {
   text = "segment,road,from,to,metres,eight,noon\n1,A1,Ash,Birch,400,20,80"
-  expect parse_roads(text, "eight").usual == [20]
-  expect parse_roads(text, "noon").usual == [80]
+  expect parse_roads(text, "eight").usual_in(0, 1) == [20]
+  expect parse_roads(text, "noon").usual_in(0, 1) == [80]
   expect parse_roads(text, each(none, some("metres"))) fails rows.BadLine {
     problem: "--usual has to be one of: eight, noon",
     ..,

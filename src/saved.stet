@@ -14,39 +14,56 @@ data Saved { jams: List<Entry>, closures: List<Entry> }
 
 Saved is Json { is_saved = true }
 
-pub fn encode(roads: Roads, memory: Memory) -> Text {
-  json.encode(Saved {
-    jams: memory.jams.map(told => to_entry(roads, told)),
-    closures: memory.closures.map(told => to_entry(roads, told)),
-  }) + "\n"
+// `ids_of` returns the id of each segment.
+pub fn encode<E>(roads: Roads, memory: Memory, ids_of: fn([Size]) -> List<Int> fails E) -> Text {
+  all = memory.jams + memory.closures
+  ids = ids_of(all.flat_map(it => [roads.start_of(it.span.first), roads.end_of(it.span.last) - 1]))
+  var jams = List.filled_by(all.size, at => Entry {
+    first_segment: ids[2 * at],
+    last_segment: ids[2 * at + 1],
+    seconds: all[at].seconds,
+    last_seen: all[at].last_seen,
+  })
+
+  closures = jams.split_off(memory.jams.size)
+  json.encode(Saved { jams, closures }) + "\n"
 }
 
-pub fn decode(roads: Roads, bytes: [u8], now: Moment) -> Memory {
+// `find_all` returns the segment that has each id.
+pub fn decode<E>(
+  roads: Roads,
+  bytes: [u8],
+  now: Moment,
+  find_all: fn([Int]) -> List<Size?> fails E,
+) -> Memory {
   saved = json.decode_saved<Saved>(bytes)
-  Memory {
-    jams: saved.jams.filter_map(entry => from_entry(roads, entry, now)),
-    closures: saved.closures.filter_map(entry => from_entry(roads, entry, now)),
+  entries = saved.jams + saved.closures
+  segments = find_all(entries.flat_map(entry => [entry.first_segment, entry.last_segment]))
+  var memory = Memory {}
+  for at, entry in entries {
+    span = span_between(roads, segments[2 * at], segments[2 * at + 1]) else continue
+    if entry.has_expired(now) { continue }
+    told = Told { span, seconds: entry.seconds, last_seen: entry.last_seen }
+    if at < saved.jams.size { memory.jams.push(told) } else { memory.closures.push(told) }
   }
+
+  memory
 }
 
-fn to_entry(roads: Roads, told: Told) -> Entry {
-  Entry {
-    first_segment: roads.ids[roads.stretches[told.span.first].first_segment],
-    last_segment: roads.ids[roads.end_of(told.span.last) - 1],
-    seconds: told.seconds,
-    last_seen: told.last_seen,
-  }
+// An entry from the future expires too, or a single run with a wrong clock would leave it there for
+// years.
+fn Entry.has_expired(self, now: Moment) -> Bool {
+  not (now - memory_span <= @last_seen <= now + memory_span)
 }
 
-// Returns none if the entry has expired, or is no longer one piece of road. One from the future
-// expires too, or a single run with a wrong clock would leave it there for years.
-fn from_entry(roads: Roads, entry: Entry, now: Moment) -> Told? {
-  if not (now - memory_span <= entry.last_seen <= now + memory_span) { return none }
-  first = roads.stretch_of(try roads.find(entry.first_segment))
-  last = roads.stretch_of(try roads.find(entry.last_segment))
-  if first > last or roads.stretches[first + 1..last + 1].any(it => not it.follows_on) {
-    return none
+// Returns none if the segments are gone, or are no longer on one piece of road.
+fn span_between(roads: Roads, first_segment: Size?, last_segment: Size?) -> Span? {
+  first = roads.stretch_of(try first_segment)
+  last = roads.stretch_of(try last_segment)
+  if first > last { return none }
+  for stretch in first + 1..=last {
+    if not roads.follows_on(stretch) { return none }
   }
 
-  Told { span: Span { first, last }, seconds: entry.seconds, last_seen: entry.last_seen }
+  Span { first, last }
 }

@@ -8,7 +8,12 @@ fn memory_of(first: Size, last: Size) -> Memory {
 }
 
 fn recalled(picture: Str, later: Duration) -> Memory {
-  decode(road(picture), encode(road(". .. .."), memory_of(1, 2)), eight_o_clock() + later)
+  // In a sketch, a segment's id is its position.
+  text = encode(road(". .. .."), memory_of(1, 2), segments => segments.map(it => Int(it)))
+  roads = road(picture)
+  decode(roads, text, eight_o_clock() + later, ids => {
+    ids.map(id => if id < roads.size() { Size.of(id) } else { none })
+  })
 }
 
 test "memory lasts for two hours" {

@@ -85,9 +85,9 @@ fn Script.add_line(edit self, line: Str) -> Bool {
 const shortest_story = 7
 
 fn sentence(roads: Roads, story: Story) -> Text {
-  start = roads.stretches[story.span.first]
+  start = roads.place(story.span.first)
   road = start.road
-  place = "between {start.from} and {unicode.trim(roads.stretches[story.span.last].to)}"
+  place = "between {start.from} and {unicode.trim(roads.place(story.span.last).to)}"
   minutes = (story.seconds + 30) / 60
   match story.kind {
     :closed => "{road} is closed {place}."
