@@ -8,7 +8,7 @@ import ./speeds { Entry, Reading, Readings }
 const columns: List<Text> = ["segment", "kmh", "vehicles", "time"]
 
 // A feed's clock may be this far ahead of ours. A reading from further in the future is a gap.
-const max_clock_error = 1m
+pub const max_clock_error = 1m
 
 pub data Feed {
   readings: Readings,  // A closed segment has a gap here.
@@ -102,7 +102,7 @@ fn read_report(row: Row) -> Report {
 }
 
 // `time.parse` also takes an offset of hours alone, which is what's left if +05:30 is cut short.
-fn read_time(cell: [u8]) -> Moment? {
+pub fn read_time(cell: [u8]) -> Moment? {
   if cell.get(cell.size - 3) is some('+' | '-') { none } else { time.parse(cell) }
 }
 

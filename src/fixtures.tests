@@ -1,17 +1,25 @@
 // Makes the program's values from the text of its files, and that text from made-up roads.
+import io
 import sim
 import time
 import ./plain { Segment }
 import ./feed { Feed }
 import ./id_index { IdIndex }
+import ./lines { Source }
 import ./listing { Listing }
 import ./roads { Roads }
 import ./rows
 
-fn each_row(text: [u8], handle: fn(rows.Row) fails rows.BadLine) {
+pub fn each_row(text: [u8], handle: fn(rows.Row) fails rows.BadLine) {
   var splitter = rows.Splitter.new()
   splitter.add(text, handle)
   splitter.finish(handle)
+}
+
+// The test has to provide a disk.
+pub fn source_of(text: [u8]) -> Source {
+  io.save("file.csv", text, durable: false)
+  Source.open("file.csv")
 }
 
 // The sections are tiny, so that stretches and jams cross from one to the next.
@@ -134,4 +142,29 @@ pub fn with_data_lost(segments: [Segment]) -> List<Segment> {
     3 => Segment { ..segment, age: segment.age + Sim.below(1000) }
     else => segment
   })
+}
+
+// From 1 to 19 digits.
+pub fn any_id() -> Int {
+  limit = 10.pow(sim.one_of([1, 2, 8, 9, 10, 10, 16, 17, 18]))
+  if Sim.below(30) == 29 { Int.max_value() - Sim.below(1000) } else { Sim.below(limit) }
+}
+
+pub data TimeStyle { offset: Duration, zone: Text, line_end: Text }
+
+pub fn any_time_style() -> TimeStyle {
+  (offset, zone) =
+    sim.one_of([(0h, "Z"), (0h, "Z"), (0h, ".5Z"), (0h, ".12345678Z"), (-90m, "-01:30")])
+  TimeStyle { offset, zone, line_end: sim.one_of(["\n", "\r\n"]) }
+}
+
+// A valid row of a readings file, which is usually in the given style.
+pub fn any_reading_line(id: Int, now: Moment, usual_style: TimeStyle) -> Text {
+  style = if Sim.below(10) == 9 { any_time_style() } else { usual_style }
+  age = sim.one_of([Sim.below(900), Sim.below(900), 899, 900, -60, -61, 90_000])
+  clock = "{now + style.offset - Duration.from_seconds(age)}".first_bytes(19)
+  kmh = sim.one_of(["{Sim.below(256)}", "{Sim.below(256)}", "7", "", "closed", "007", "0090"])
+  vehicles = sim.one_of(["{Sim.below(7)}", "{Sim.below(1100)}", "10", "", "003", "65535", "\"4\""])
+  blank = if Sim.below(20) == 19 { copy style.line_end } else { "" }
+  "{id},{kmh},{vehicles},{clock}{style.zone}{style.line_end}{blank}"
 }

@@ -55,6 +55,12 @@ pub fn Splitter.add(edit self, piece: [u8], handle: fn(Row) fails BadLine) {
 
 pub fn Splitter.finish(edit self, handle: fn(Row) fails BadLine) { @add("\n", handle) }
 
+// The line has its line end. It's passed on unless it's blank, and isn't numbered.
+pub fn split_line(line: [u8], handle: fn(Row) fails BadLine) {
+  var lines_done = 0
+  split_lines(line, edit lines_done, handle)
+}
+
 fn without_byte_order_mark(line: [u8]) -> [u8] { line.strip_prefix("\u{feff}") else line }
 
 // The text is whole lines, each with its line end.

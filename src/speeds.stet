@@ -34,14 +34,14 @@ pub const gap: Entry = 1
 pub const closed: Entry = 2
 
 // Each number has to fit its bits.
-pub inline fn pack(kmh: u32, vehicles: u32, age: u32) -> Entry {
+pub inline fn pack(kmh: u64, vehicles: u64, age: u64) -> u64 {
   kmh | (age <<% 8) | (vehicles <<% 18)
 }
 
 // More vehicles than are enough earn no more trust, so they aren't counted.
 pub fn Reading.entry(self) -> Entry {
   if @vehicles == 0 or @age >= stale_age { return gap }
-  pack(@kmh, min(@vehicles, enough_vehicles), @age)
+  Entry(pack(@kmh, min(@vehicles, enough_vehicles), @age))
 }
 
 pub inline fn Reading.of(entry: Entry) -> Reading {
