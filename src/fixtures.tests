@@ -48,11 +48,11 @@ pub fn parse_both(segments: [Segment]) -> (Roads, Feed) {
   (Roads.of(listed.sections), parse_feed(feed_text(segments), listed.index))
 }
 
-// A segment's id is its position.
-pub fn roads_text(segments: [Segment]) -> Text {
+// Unless there are ids, a segment's id is its position.
+pub fn roads_text(segments: [Segment], ids: [Int] = []) -> Text {
   var text = "segment,road,from,to,metres,usual\n"
-  for id, it in segments {
-    text.add("{id},{it.road},{it.from},{it.to},{it.metres},{it.usual}\n")
+  for at, it in segments {
+    text.add("{ids.get(at) else at},{it.road},{it.from},{it.to},{it.metres},{it.usual}\n")
   }
 
   text
@@ -148,6 +148,18 @@ pub fn with_data_lost(segments: [Segment]) -> List<Segment> {
 pub fn any_id() -> Int {
   limit = 10.pow(sim.one_of([1, 2, 8, 9, 10, 10, 16, 17, 18]))
   if Sim.below(30) == 29 { Int.max_value() - Sim.below(1000) } else { Sim.below(limit) }
+}
+
+// They all differ.
+pub fn any_ids(count: Size) -> List<Int> {
+  var ids = Set<Int>()
+  for _ in 0..count {
+    var id = any_id()
+    while ids.has(id) { id = id % 1000 + 1 }
+    ids.add(id)
+  }
+
+  ids.keys()
 }
 
 pub data TimeStyle { offset: Duration, zone: Text, line_end: Text }

@@ -1,9 +1,21 @@
 // Reads the roads file a row at a time, and says which line has its first mistake.
+import ./catalog { Catalog, Draft, Packed }
 import ./id_index { IdIndex }
 import ./rows { BadLine, Row }
 import ./section { Builder, Layout, Section }
+import ./store { Store }
 
 pub data Listing { sections: List<Section>, index: IdIndex }
+
+pub fn Listing.into_catalog(take self) -> Catalog {
+  var draft = Draft.new(Store.in_memory()), start = 0
+  for it in take @sections {
+    draft.add(Packed.of(it, @index.ids[start..start + it.usual.size]))
+    start += it.usual.size
+  }
+
+  draft.finish() catch catalog.RepeatedId(_) { panic("the index has each id once") }
+}
 
 pub type Parser {
   usual_name: Text?,

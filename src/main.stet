@@ -2,10 +2,11 @@
 import cli
 import io
 import system
+import ./catalog { Catalog }
 import ./closures
 import ./feed { Feed }
 import ./id_index { IdIndex }
-import ./listing { Listing }
+import ./listing
 import ./news
 import ./queues { Queue }
 import ./roads { Roads }
@@ -49,17 +50,21 @@ fn each_row(take input: io.Reader, handle: fn(Row) fails BadLine) {
   splitter.finish(handle)
 }
 
-fn read_roads(options: Options) -> Listing {
+fn read_roads(options: Options) -> Catalog {
   var parser = listing.Parser.new(options.usual)
   {
     each_row(io.reader(options.roads.path()), row => parser.add(row))
-    parser.finish()
+    parser.finish().into_catalog()
   } catch BadLine(bad) {
     fail bad_file(options.roads.text(), bad)
   }
 }
 
-fn read_feed(file: cli.FileOrDash, index: IdIndex, now: Moment) -> Feed {
+fn read_feed(file: cli.FileOrDash, known: Catalog, now: Moment) -> Feed {
+  index = IdIndex.of(known.all_ids()) catch id_index.Repeated(_) {
+    panic("a catalog has each id once")
+  }
+
   var parser = feed.Parser.new(index, now)
   each_row(io.reader_or_stdin(file.path()), row => parser.add(index, row)) catch BadLine(bad) {
     fail bad_file(file.text(), bad)
@@ -97,19 +102,17 @@ fn print(text: Str) {
 }
 
 // The state of the roads at the bulletin's time.
-data Survey { now: Moment, roads: Roads, index: IdIndex, feed: Feed, jams: List<Queue> }
-
-fn Survey.ids_of(self, segments: [Size]) -> List<Int> { segments.map(it => @index.ids[it]) }
+data Survey { now: Moment, roads: Roads, catalog: Catalog, feed: Feed, jams: List<Queue> }
 
 fn take_survey(options: Options) -> Survey {
   now = options.now else Clock.now()
-  Listing { sections, index } = take read_roads(options)
-  network = Roads.of(sections)
-  current = read_feed(options.readings, index, now)
+  known = read_roads(options)
+  current = read_feed(options.readings, known, now)
+  network = known.roads()
   note_coverage(network, current)
 
   jams = queues.find_jams(network, current.readings)
-  Survey { now, roads: network, index, feed: current, jams }
+  Survey { now, roads: network, catalog: known, feed: current, jams }
 }
 
 // Prints the script, and returns what listeners will know once it's been read.
@@ -131,12 +134,7 @@ fn memory_file(folder: Path) -> Path { "{folder}/told.json" }
 
 fn read_memory(folder: Path, survey: Survey) -> Memory {
   bytes = io.read(memory_file(folder)) catch io.Error { reason: :missing, .. } { return Memory {} }
-  saved.decode(
-    survey.roads,
-    bytes,
-    survey.now,
-    ids => ids.map(id => survey.index.find(id)),
-  ) catch e {
+  saved.decode(survey.roads, bytes, survey.now, ids => survey.catalog.find_all(ids)) catch e {
     fail Failure { exit_code: 1, message: "{memory_file(folder)}: {e}" }
   }
 }
@@ -144,7 +142,7 @@ fn read_memory(folder: Path, survey: Survey) -> Memory {
 fn run(options: Options) {
   survey = take_survey(options)
   if options.queues {
-    return print(queues.to_csv(survey.roads, survey.jams, it => survey.ids_of(it)))
+    return print(queues.to_csv(survey.roads, survey.jams, it => survey.catalog.ids_of(it)))
   }
 
   folder = options.state?.path() else {
@@ -163,7 +161,7 @@ fn run(options: Options) {
 
   // The script is printed first. If the save then fails, news is repeated, which beats losing it.
   memory = announce(survey, told, options.words)
-  io.save(memory_file(folder), saved.encode(survey.roads, memory, it => survey.ids_of(it)))
+  io.save(memory_file(folder), saved.encode(survey.roads, memory, it => survey.catalog.ids_of(it)))
 }
 
 fn main() -> u8 {

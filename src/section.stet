@@ -1,6 +1,7 @@
 // A section is some thousands of consecutive rows of the roads file. Each is read without the
 // others, so that all cores can share the file.
 import unicode
+import ./columns
 import ./rows { Row }
 import ./speeds { Metres, UsualKmh }
 
@@ -37,6 +38,31 @@ pub fn Section.place(self, stretch: Size) -> Place {
   }
 
   Place { road: after else before, from, to: rest.cut('\n').0 }
+}
+
+pub simd fn Section.encode(self) -> List<u8> {
+  var bytes = List<u8>()
+  columns.put(edit bytes, @metres.size, 2, at => @metres[at])
+  columns.put(edit bytes, @usual.size, 1, at => @usual[at])
+  columns.put(edit bytes, @stretches.size, 8, at => {
+    it = @stretches[at]
+    u64(it.first_segment) | (u64(it.road_start) << 16) | (u64(it.from_at) << 32)
+  })
+
+  columns.put_bytes(edit bytes, @names)
+  bytes
+}
+
+pub simd fn Section.decode(bytes: [u8]) -> Section {
+  var at: Size = 0
+  metres = columns.next(bytes, edit at).bytes().load_le16s(it => Metres(it))
+  usual = columns.next(bytes, edit at).bytes().map(it => UsualKmh(it))
+  stretches = columns.next(bytes, edit at).bytes().load_le64s(it => {
+    Stretch { first_segment: u16.wrap(it), road_start: u16.wrap(it >> 16), from_at: u32(it >> 32) }
+  })
+
+  names = columns.next(bytes, edit at).bytes().utf8() else panic("the names were text")
+  Section { metres, usual, stretches, names }
 }
 
 pub data Layout { size: Size, usual_column: Size }
