@@ -42,6 +42,8 @@ pub inline fn Batch.of(size: Size, groups: Size, item: fn(Size) -> Item) -> Batc
   Batch { width, starts, bytes }
 }
 
+pub fn Batch.size(self) -> Size { @starts[@starts.size - 1] }
+
 pub fn Batch.count(self, group: Size) -> Size { @starts[group + 1] - @starts[group] }
 
 inline fn Batch.bytes_of(self, group: Size) -> [u8] {

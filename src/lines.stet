@@ -41,6 +41,22 @@ pub fn Source.read_header(self, handle: fn(Row) fails BadLine) {
   if is_blank { fail GaveUp {} }
 }
 
+// The lines that begin from `start` up to `end`.
+pub data Share { start: Size, end: Size }
+
+// Cuts the rows into whole windows. The shares get smaller, so that the cores finish together.
+pub fn Source.shares(self, window_size: Size, core_count: Int) -> List<Share> {
+  var shares = List<Share>(), start = @start
+  while start < @end {
+    windows = (@end - start).ceil_div(2 * core_count * window_size)
+    end = min(start + windows * window_size, @end)
+    shares.push(Share { start, end })
+    start = end
+  }
+
+  shares
+}
+
 // `ends` has the position of the line end before the first line, and then that of each line.
 pub type Window { pub readonly text: List<u8> = [], ends: List<u32> = [], count: Size = 0 }
 

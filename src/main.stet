@@ -5,6 +5,8 @@ import system
 import ./catalog { Catalog }
 import ./closures
 import ./feed { Feed }
+import ./feed_file
+import ./lines { GaveUp, Source }
 import ./id_index { IdIndex }
 import ./listing
 import ./news
@@ -61,6 +63,10 @@ fn read_roads(options: Options) -> Catalog {
 }
 
 fn read_feed(file: cli.FileOrDash, known: Catalog, now: Moment) -> Feed {
+  if file.path() is some(path) {
+    { return feed_file.read(Source.open(path), known, now) } catch _ {}
+  }
+
   index = IdIndex.of(known.all_ids()) catch id_index.Repeated(_) {
     panic("a catalog has each id once")
   }
