@@ -21,7 +21,7 @@ pub type Parser {
   usual_name: Text?,
   section_size: Size,
   layout: Layout? = none,
-  builder: Builder = Builder.new(),
+  builder: Builder = Builder.new(0),
   sections: List<Section> = [],
   ids: List<Int> = [],
   lines: List<Int> = [],  // each segment's line in the file
@@ -46,7 +46,7 @@ pub fn Parser.add(edit self, row: Row) {
 fn Parser.end_section(edit self) {
   @ids.extend(@builder.ids)
   @sections.push(@builder.section)
-  @builder = Builder.new()
+  @builder = Builder.new(0)
 }
 
 pub fn Parser.finish(take self) -> Listing {

@@ -12,9 +12,11 @@ import ./listing
 import ./news
 import ./queues { Queue }
 import ./roads { Roads }
+import ./roads_file
 import ./rows { BadLine, Row }
 import ./saved
 import ./script { Script }
+import ./store { Store }
 import ./stories { Memory, Story }
 
 // Thirty seconds, at a newsreader's three words a second.
@@ -53,6 +55,10 @@ fn each_row(take input: io.Reader, handle: fn(Row) fails BadLine) {
 }
 
 fn read_roads(options: Options) -> Catalog {
+  {
+    return roads_file.read(Source.open(options.roads.path()), options.usual, Store.in_memory())
+  } catch _ {}
+
   var parser = listing.Parser.new(options.usual)
   {
     each_row(io.reader(options.roads.path()), row => parser.add(row))

@@ -7,6 +7,8 @@ import ./speeds { Metres, UsualKmh }
 
 const fixed_columns: List<Text> = ["segment", "road", "from", "to", "metres"]
 
+pub const metres_column = 4
+
 // A section's segments and stretches are numbered by u16s.
 pub const max_segments = 1 << 16
 
@@ -91,55 +93,57 @@ data Name { start: Size = 0, end: Size = 0 }
 pub type Builder {
   pub readonly ids: List<Int> = [],
   pub readonly section: Section = Section {},
-  // These are the last stretch's. They're empty at first, which no name is.
+  // These are the last stretch's.
   road: Name = Name {},
   from: Name = Name {},
   to: Name = Name {},
 }
 
-pub fn Builder.new() -> Builder { Builder {} }
+// It has room for this many segments, and can grow.
+pub fn Builder.new(room: Size) -> Builder {
+  var builder = Builder {}
+  builder.ids.reserve_exact(room)
+  builder.section.metres.reserve_exact(room)
+  builder.section.usual.reserve_exact(room)
+  builder
+}
 
 pub fn Builder.add_row(edit self, row: Row, layout: Layout) {
   row.check_size(layout.size)
   id = row.number(0, "segment", 0, Int.max_value())
-  metres = row.number(4, "metres", 1, u16.max_value())
+  metres = row.number(metres_column, "metres", 1, u16.max_value())
   usual = row.number(layout.usual_column, "the usual speed", 1, u8.max_value())
-  is_same_stretch = @ids.size > 0
-    and row.cell(3) == @name(@to)
-    and row.cell(2) == @name(@from)
-    and row.cell(1) == @name(@road)
-  if not is_same_stretch {
-    @start_stretch(Place {
-      road: read_name(row, 1),
-      from: read_name(row, 2),
-      to: read_name(row, 3),
-    })
+  @enter(row.cell(1), row.cell(2), row.cell(3)) catch bad { fail row.error(bad.problem) }
+  @add_segment(id, u16(metres), u8(usual))
+}
+
+pub data BadName { problem: Text }
+
+// Says where the next segment is. That starts a stretch, unless it has the last one's names.
+pub fn Builder.enter(edit self, road: [u8], from: [u8], to: [u8]) {
+  is_same_road = @ids.size > 0 and road == @name(@road)
+  if is_same_road and to == @name(@to) and from == @name(@from) { return }
+
+  var road_start = u16(@section.stretches.size)
+  if is_same_road and from == @name(@to) {
+    road_start = @section.stretches[road_start - 1].road_start
+    @from = @to
+  } else {
+    @road = @add_name(read_name(road, "road"))
+    @from = @add_name(read_name(from, "from"))
   }
 
-  @add_segment(id, u16(metres), u8(usual))
+  @to = @add_name(read_name(to, "to"))
+  first_segment = u16(@ids.size)
+  @section.stretches.push(Stretch { first_segment, road_start, from_at: u32(@from.start) })
 }
 
 inline fn Builder.name(self, name: Name) -> [u8] { @section.names.bytes[name.start..name.end] }
 
-inline fn Builder.add_segment(edit self, id: Int, metres: Metres, usual: UsualKmh) {
+pub inline fn Builder.add_segment(edit self, id: Int, metres: Metres, usual: UsualKmh) {
   @ids.push(id)
   @section.metres.push(metres)
   @section.usual.push(usual)
-}
-
-fn Builder.start_stretch(edit self, place: Place) {
-  var road_start = u16(@section.stretches.size)
-  if place.road.bytes == @name(@road) and place.from.bytes == @name(@to) {
-    road_start = @section.stretches[road_start - 1].road_start
-    @from = @to
-  } else {
-    @road = @add_name(place.road)
-    @from = @add_name(place.from)
-  }
-
-  @to = @add_name(place.to)
-  first_segment = u16(@ids.size)
-  @section.stretches.push(Stretch { first_segment, road_start, from_at: u32(@from.start) })
 }
 
 fn Builder.add_name(edit self, name: Str) -> Name {
@@ -149,13 +153,11 @@ fn Builder.add_name(edit self, name: Str) -> Name {
   Name { start, end: start + name.size }
 }
 
-fn read_name(row: Row, column: Size) -> Str {
-  name = row.cell(column).utf8() else fail row.error("{fixed_columns[column]} isn't UTF-8")
-  if unicode.trim(name).is_empty() { fail row.error("{fixed_columns[column]} is blank") }
+fn read_name(cell: [u8], column: Str) -> Str {
+  name = cell.utf8() else fail BadName { problem: "{column} isn't UTF-8" }
+  if unicode.trim(name).is_empty() { fail BadName { problem: "{column} is blank" } }
   for char in name.chars {
-    if char.is_unsafe_to_print() {
-      fail row.error("{fixed_columns[column]} has a control character")
-    }
+    if char.is_unsafe_to_print() { fail BadName { problem: "{column} has a control character" } }
   }
 
   name

@@ -1,0 +1,77 @@
+import sim
+import system { FakeDisk }
+import ./fixtures
+import ./roads { Roads }
+
+with Fs, Disk, FileInfo, FileControl = FakeDisk.new()
+
+// All that can be asked about each segment.
+fn describe(listed: Catalog) -> List<Text> {
+  found: Roads = listed.roads()
+  ids = listed.all_ids()
+  List.filled_by(found.size(), at => {
+    stretch = found.stretch_of(at)
+    place = found.place(stretch)
+    numbers = [ids[at], found.metres_of(at), found.usual_of(at), stretch, found.end_of(stretch)]
+    "{numbers} {found.follows_on(stretch)} {place.road}/{place.from}/{place.to}"
+  })
+}
+
+fn plain_roads(text: [u8], usual: Str) -> List<Text>? {
+  describe(fixtures.parse_listing(text, "{usual}").into_catalog()) catch _ { none }
+}
+
+fn fast_roads(text: [u8], usual: Str, window_size: Size) -> List<Text>? {
+  describe(read(fixtures.source_of(text), "{usual}", Store.in_memory(), window_size)) catch _ {
+    none
+  }
+}
+
+const header = "segment,road,from,to,metres,a,b,c"
+const places: List<Text> = ["Ash", "Ash ", "Pont-à-Mousson", `"Kew, ""North"""`, `"Ash"`, "1"]
+
+type Count = Int where 1 <= it <= 50
+
+test "any roads are read as the plain reader does" (size: Count) {
+  ending = sim.one_of(["\n", "\r\n"])
+  var text = sim.one_of(["", "\u{feff}"]) + header, road = "A1", from = "Ash", to = "Elm"
+  for id in fixtures.any_ids(size) {
+    match Sim.below(8) {
+      1 => road = sim.one_of(["A1", "A11", "the road ".repeat(12)])
+      2 => from = places[Sim.below(places.size)]
+      3 | 4 => (from, to) = (copy to, copy places[Sim.below(places.size)])
+      5 => text.add(ending)
+      else => {}
+    }
+
+    metres = sim.one_of(["400", "1", "65535", "0012", `"7"`])
+    unused = sim.one_of(["50", "", "n/a", "x".repeat(60)])
+    text.add("{ending}{id},{road},{from},{to},{metres},{1 + Sim.below(255)},{unused},255")
+  }
+
+  usual = sim.one_of(["a", "c"])
+  expected = plain_roads(text, usual)
+  expect expected is not none
+  expect fast_roads(text, usual, sim.one_of([default_window, 300, 20])) == expected
+}
+
+test "so is a row with any byte changed, added or taken out" {
+  set_time_limit(120s)
+  row = "12,A,B,C,6553,25,1,2\n".bytes
+  for at in 0..row.size {
+    var changed = [concat([row[..at], row[at + 1..]])].list()
+    for byte in concat(["016,\"\r\n +", [0x7f, 0xff]]) {
+      changed.push(concat([row[..at], [byte], row[at + 1..]]))
+      changed.push(concat([row[..at], [byte], row[at..]]))
+    }
+
+    for it in changed {
+      text = concat(["{header}\n1,A,B,C,9,9,9,9\n", it, "2,A,B,C,9,9,9,9"])
+      expect fast_roads(text, "a", default_window) == plain_roads(text, "a")
+    }
+  }
+}
+
+test "a file with no segments is given up on" {
+  expect fast_roads(header + each("", "\n", "\n\n"), "a", default_window) is none
+}
