@@ -1,6 +1,7 @@
 // The roads file in the form that a bulletin needs, as parts that are each read alone: the
 // sections, each section's ids, and the tables that find an id's segment.
 import cores
+import io
 import ./batch { Batch, Item }
 import ./columns
 import ./id_table { Bits, Table }
@@ -78,6 +79,15 @@ fn build_table(batches: [Batch], number: Size, starts: [Size]) -> List<u8>? {
   })
 
   id_table.build(keys, segments)
+}
+
+// Finishes the store's file, if it has one.
+pub fn Catalog.seal(self, label: Str) { @store.seal(label, @starts.map(start => u64(start))) }
+
+// Returns none if the file was sealed with another label.
+pub fn Catalog.reopen(take file: io.File, label: Str) -> Catalog? {
+  (parts, starts) = try store.reopen(file, label)
+  Catalog { store: parts, starts: starts.map(start => Size(start)) }
 }
 
 pub fn numbers_below(count: Size) -> List<Size> { List.filled_by(count, at => Size(at)) }

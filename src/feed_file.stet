@@ -12,11 +12,20 @@ import ./feed_rows { Rows }
 import ./id_table { Table }
 import ./lines { GaveUp, Share, Source, Window }
 import ./speeds { Entry, Readings }
+import ./store { Damaged }
 
 // Tests make these smaller.
 pub data Sizes { window: Size = 1 << 19, block_bits: id_table.Bits = 15 }
 
-pub fn read(source: Source, roads: Catalog, now: Moment, sizes: Sizes = Sizes {}) -> Feed {
+// Returns none if the file has to be read a row at a time.
+pub fn try_read(path: Path, roads: Catalog, now: Moment) -> Feed? {
+  read(Source.open(path), roads, now) catch e {
+    if e is Damaged(damage) { fail damage }
+    none
+  }
+}
+
+fn read(source: Source, roads: Catalog, now: Moment, sizes: Sizes = Sizes {}) -> Feed {
   source.read_header(feed.check_header)
   by_table = cores
     .map(source.shares(sizes.window, cores.count()), share => {

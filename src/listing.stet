@@ -9,12 +9,16 @@ pub data Listing { sections: List<Section>, index: IdIndex }
 
 pub fn Listing.into_catalog(take self) -> Catalog {
   var draft = Draft.new(Store.in_memory()), start = 0
-  for it in take @sections {
-    draft.add(Packed.of(it, @index.ids[start..start + it.usual.size]))
-    start += it.usual.size
-  }
+  {
+    for it in take @sections {
+      draft.add(Packed.of(it, @index.ids[start..start + it.usual.size]))
+      start += it.usual.size
+    }
 
-  draft.finish() catch catalog.RepeatedId(_) { panic("the index has each id once") }
+    draft.finish()
+  } catch _ {
+    panic("the store is in memory, and the index has each id once")
+  }
 }
 
 pub type Parser {

@@ -1,22 +1,19 @@
 // The command: it reads the options and the files, and prints the result.
 import cli
 import io
+import json
 import system
-import ./catalog { Catalog }
 import ./closures
 import ./feed { Feed }
 import ./feed_file
-import ./lines { GaveUp, Source }
 import ./id_index { IdIndex }
-import ./listing
+import ./network { Cache, Network }
 import ./news
 import ./queues { Queue }
 import ./roads { Roads }
-import ./roads_file
-import ./rows { BadLine, Row }
+import ./rows { BadLine }
 import ./saved
 import ./script { Script }
-import ./store { Store }
 import ./stories { Memory, Story }
 
 // Thirty seconds, at a newsreader's three words a second.
@@ -44,41 +41,31 @@ fn bad_file(name: Str, bad: BadLine) -> Failure {
   Failure { exit_code: 1, message: "{name}: line {bad.line}: {bad.problem}" }
 }
 
-fn each_row(take input: io.Reader, handle: fn(Row) fails BadLine) {
-  var splitter = rows.Splitter.new()
-  while input.fill(1) > 0 {
-    splitter.add(input.buffered(), handle)
-    input.skip(input.buffered().size)
+fn open_roads(options: Options) -> Network {
+  may_write = not (options.dry_run or options.queues)
+  cache: Cache? = if options.state?.path() is some(folder) {
+    Cache { folder, may_write }
+  } else {
+    none
   }
 
-  splitter.finish(handle)
-}
-
-fn read_roads(options: Options) -> Catalog {
-  {
-    return roads_file.read(Source.open(options.roads.path()), options.usual, Store.in_memory())
-  } catch _ {}
-
-  var parser = listing.Parser.new(options.usual)
-  {
-    each_row(io.reader(options.roads.path()), row => parser.add(row))
-    parser.finish().into_catalog()
-  } catch BadLine(bad) {
+  network.open(options.roads.path(), options.usual, cache) catch BadLine(bad) {
     fail bad_file(options.roads.text(), bad)
   }
 }
 
-fn read_feed(file: cli.FileOrDash, known: Catalog, now: Moment) -> Feed {
-  if file.path() is some(path) {
-    { return feed_file.read(Source.open(path), known, now) } catch _ {}
+fn read_feed(file: cli.FileOrDash, edit known: Network, now: Moment) -> Feed {
+  if file.path() is some(path)
+      and known.ask(it => feed_file.try_read(path, it, now)) is some(found) {
+    return found
   }
 
-  index = IdIndex.of(known.all_ids()) catch id_index.Repeated(_) {
+  index = IdIndex.of(known.ask(it => it.all_ids())) catch id_index.Repeated(_) {
     panic("a catalog has each id once")
   }
 
   var parser = feed.Parser.new(index, now)
-  each_row(io.reader_or_stdin(file.path()), row => parser.add(index, row)) catch BadLine(bad) {
+  rows.each_row(io.reader_or_stdin(file.path()), row => parser.add(index, row)) catch BadLine(bad) {
     fail bad_file(file.text(), bad)
   }
 
@@ -88,9 +75,10 @@ fn read_feed(file: cli.FileOrDash, known: Catalog, now: Moment) -> Feed {
 // Tells the reporter something that isn't to be read out.
 fn note(message: Str) { io.print_error("jamnews: {message}") }
 
-fn note_coverage(network: Roads, current: Feed) {
-  if current.known < network.size() {
-    note("little or no data for {network.size() - current.known} of {network.size()} segments")
+fn note_coverage(current: Feed) {
+  size = current.readings.size()
+  if current.known < size {
+    note("little or no data for {size - current.known} of {size} segments")
   }
 
   if current.ignored > 0 {
@@ -114,17 +102,15 @@ fn print(text: Str) {
 }
 
 // The state of the roads at the bulletin's time.
-data Survey { now: Moment, roads: Roads, catalog: Catalog, feed: Feed, jams: List<Queue> }
+data Survey { now: Moment, roads: Roads, feed: Feed, jams: List<Queue> }
 
-fn take_survey(options: Options) -> Survey {
-  now = options.now else Clock.now()
-  known = read_roads(options)
-  current = read_feed(options.readings, known, now)
-  network = known.roads()
-  note_coverage(network, current)
+fn take_survey(readings: cli.FileOrDash, edit known: Network, now: Moment) -> Survey {
+  current = read_feed(readings, edit known, now)
+  note_coverage(current)
 
-  jams = queues.find_jams(network, current.readings)
-  Survey { now, roads: network, catalog: known, feed: current, jams }
+  all_roads = known.ask(it => it.roads())
+  jams = queues.find_jams(all_roads, current.readings)
+  Survey { now, roads: all_roads, feed: current, jams }
 }
 
 // Prints the script, and returns what listeners will know once it's been read.
@@ -144,17 +130,24 @@ fn announce(survey: Survey, told: Memory, word_limit: Size) -> Memory {
 
 fn memory_file(folder: Path) -> Path { "{folder}/told.json" }
 
-fn read_memory(folder: Path, survey: Survey) -> Memory {
+fn read_memory(folder: Path, survey: Survey, edit known: Network) -> Memory {
   bytes = io.read(memory_file(folder)) catch io.Error { reason: :missing, .. } { return Memory {} }
-  saved.decode(survey.roads, bytes, survey.now, ids => survey.catalog.find_all(ids)) catch e {
+  saved.decode(
+    survey.roads,
+    bytes,
+    survey.now,
+    ids => known.ask(it => it.find_all(ids)),
+  ) catch json.Error(e) {
     fail Failure { exit_code: 1, message: "{memory_file(folder)}: {e}" }
   }
 }
 
 fn run(options: Options) {
-  survey = take_survey(options)
+  now = options.now else Clock.now()
+  var known = open_roads(options)
+  survey = take_survey(options.readings, edit known, now)
   if options.queues {
-    return print(queues.to_csv(survey.roads, survey.jams, it => survey.catalog.ids_of(it)))
+    return print(queues.to_csv(survey.roads, survey.jams, ends => known.ask(it => it.ids_of(ends))))
   }
 
   folder = options.state?.path() else {
@@ -163,17 +156,18 @@ fn run(options: Options) {
   }
 
   if options.dry_run {
-    _ = announce(survey, read_memory(folder, survey), options.words)
+    _ = announce(survey, read_memory(folder, survey, edit known), options.words)
     return
   }
 
   io.make_folders(folder)
   _lock = io.lock("{folder}/")
-  told = read_memory(folder, survey)
+  told = read_memory(folder, survey, edit known)
 
   // The script is printed first. If the save then fails, news is repeated, which beats losing it.
   memory = announce(survey, told, options.words)
-  io.save(memory_file(folder), saved.encode(survey.roads, memory, it => survey.catalog.ids_of(it)))
+  text = saved.encode(survey.roads, memory, ends => known.ask(it => it.ids_of(ends)))
+  io.save(memory_file(folder), text)
 }
 
 fn main() -> u8 {

@@ -1,6 +1,7 @@
 // Splits CSV into rows without copying them. Commas and line ends are found 64 bytes at a time, and
 // only a line with a quote in it goes to the general CSV reader. A cell can't hold a line break.
 import csv
+import io
 import masks
 
 const block_size = 64
@@ -54,6 +55,16 @@ pub fn Splitter.add(edit self, piece: [u8], handle: fn(Row) fails BadLine) {
 }
 
 pub fn Splitter.finish(edit self, handle: fn(Row) fails BadLine) { @add("\n", handle) }
+
+pub fn each_row(take input: io.Reader, handle: fn(Row) fails BadLine) {
+  var splitter = Splitter.new()
+  while input.fill(1) > 0 {
+    splitter.add(input.buffered(), handle)
+    input.skip(input.buffered().size)
+  }
+
+  splitter.finish(handle)
+}
 
 // The line has its line end. It's passed on unless it's blank, and isn't numbered.
 pub fn split_line(line: [u8], handle: fn(Row) fails BadLine) {

@@ -1,7 +1,7 @@
 import csv
 
 // Passes the text to a Splitter in pieces of this size.
-fn each_row(text: [u8], piece_size: Int = 1 << 16, handle: fn(Row) fails BadLine) {
+fn split_in_pieces(text: [u8], piece_size: Int = 1 << 16, handle: fn(Row) fails BadLine) {
   var splitter = Splitter.new()
   for piece in text.chunks(piece_size) { splitter.add(piece, handle) }
   splitter.finish(handle)
@@ -9,7 +9,7 @@ fn each_row(text: [u8], piece_size: Int = 1 << 16, handle: fn(Row) fails BadLine
 
 fn split(text: [u8], piece_size: Int = 1 << 16) -> List<List<Text>> {
   var found = List<List<Text>>()
-  each_row(text, piece_size, row => found.push(row.cells()))
+  split_in_pieces(text, piece_size, row => found.push(row.cells()))
   found
 }
 
