@@ -1,79 +1,90 @@
-// Sorts items into groups, so that each group's work can be done later in a core's own cache. An
-// access at random to a table of all the segments takes longer than parsing a whole row.
-import ./columns
+// Sorts ids by the table that would have them, so that each table's searches can be done together,
+// in a core's own cache. An access at random to a table of all the segments takes longer than
+// parsing a whole row.
+import cpu/simd512
+import ./id_table { Shape }
 import ./speeds
 
+// An item is a word with its payload in the lowest bits, and as much of its key as fits above that.
 const payload_bits = speeds.entry_bits
+const low_key_bits = 64 - payload_bits
 
-// An item is written a word at a time, which may spill this far past the end of its group.
-const spill = 8
+const words_per_cache_line = 8
 
-const cache_line = 64
+// `starts` has where each table's items begin. `high_keys` is empty if every key fits its word.
+pub type Batch { starts: List<u32>, words: List<u64>, high_keys: List<u32> }
 
-// The payload has to fit `payload_bits`.
-pub data Item { group: Size, key: u64, payload: u32 }
+// Each payload has to fit `payload_bits`. A table's items stay in order.
+pub simd fn Batch.of(ids: [u64], payloads: [u32], shape: Shape) -> Batch {
+  require payloads.size == ids.size
 
-// Each item takes `width` bytes, with its payload in the lowest bits and its key above that.
-pub type Batch { width: Width, starts: List<u32>, bytes: List<u8> }
-
-type Width = Int where 1 <= it <= 11
-
-// Items stay in order within a group.
-pub inline fn Batch.of(size: Size, groups: Size, item: fn(Size) -> Item) -> Batch {
-  var starts = List.filled(groups + 1, u32(0)), all_keys: u64 = 0
-  for at in 0..size {
-    it = item(at)
-    starts[it.group + 1] += 1
-    all_keys |= it.key
+  simd512.enable()
+  var tables = List.filled(ids.size, u8(0)), words = List.filled(ids.size, u64(0)), all_ids: u64 = 0
+  for at in 0..ids.size {
+    (number, key) = shape.split(ids[at])
+    tables[at] = number
+    words[at] = u64(payloads[at]) | (key <<% payload_bits)
+    all_ids |= ids[at]
   }
 
-  for group in 0..groups { starts[group + 1] += starts[group] }
-  width = Width((payload_bits + all_keys.bit_width()).ceil_div(8))
-  var places = List.filled_by(groups, group => starts[group] * width + group * spill)
-  var bytes = List.filled(size * width + groups * spill, u8(0))
-  for at in 0..size {
-    it = item(at)
-    place = places[it.group]
-    places[it.group] = place + width
-    bytes.store_le64(place, u64(it.payload) | (it.key <<% payload_bits))
-    if width > 8 { bytes.store_le64(place + 8, it.key >> (64 - payload_bits)) }
+  var counts = [u32(0); 256]
+  for number in tables { counts[number] +%= 1 }
+  var starts: List<u32> = [0]
+  for number in 0..shape.table_count() { starts.push(starts[number] + counts[number]) }
+
+  high_shift = shape.table_bits + low_key_bits
+  high_keys = if (all_ids >> high_shift) == 0 {
+    List<u32>()
+  } else {
+    sort(ids.map(id => u32(id >> high_shift)), tables, starts, 0)
   }
 
-  Batch { width, starts, bytes }
+  Batch { words: sort(words, tables, starts, 0), starts, high_keys }
 }
 
-pub fn Batch.size(self) -> Size { @starts[@starts.size - 1] }
+fn sort<T: Plain>(items: [T], tables: [u8], starts: [u32], blank: T) -> List<T> {
+  require tables.size == items.size
 
-pub fn Batch.count(self, group: Size) -> Size { @starts[group + 1] - @starts[group] }
+  var places = [u32(0); 256], sorted = List.filled(items.size, blank)
+  places[..starts.size - 1].copy_from(starts[..starts.size - 1])
+  for at, number in tables {
+    place = places[number]
+    places[number] = place +% 1
+    sorted[place] = items[at]
+  }
 
-inline fn Batch.bytes_of(self, group: Size) -> [u8] {
-  start = @starts[group] * @width + group * spill
-  @bytes[start..start + @count(group) * @width + spill]
+  sorted
 }
 
-// Passes on the number of each batch, with the key and the payload of each of its items in the
-// group.
-pub inline fn each_in(batches: [Batch], group: Size, handle: fn(Size, u64, u32)) {
+pub fn Batch.size(self) -> Size { @words.size }
+
+pub fn Batch.count(self, table_number: Size) -> Size {
+  @starts[table_number + 1] - @starts[table_number]
+}
+
+// Passes on the number of each batch, with the key and the payload of each of its items for a
+// table.
+pub inline fn each_in(batches: [Batch], table_number: Size, handle: fn(Size, u64, u32)) {
   for number, it in batches {
-    // A group's items in one batch are too few for the processor to see that they're read in order.
+    // A table's items in one batch are too few for the processor to see that they're read in order.
+    if batches.get(number + 4) is some(later) { later.starts.prefetch(table_number) }
     if batches.get(number + 2) is some(later) {
-      ahead = later.bytes_of(group)
-      for at in 0..ahead.size by cache_line { ahead.prefetch(at) }
+      for at in Int(later.starts[table_number])..later.starts[table_number
+          + 1] by words_per_cache_line {
+        later.words.prefetch(at)
+      }
     }
 
-    bytes = it.bytes_of(group)
-    width = it.width
-    (low_mask, high_mask) = (columns.mask_of(min(width, 8)), columns.mask_of(max(width - 8, 0)))
-    var at: Size = 0
-    while at + spill < bytes.size {
-      word = bytes.load_le64(at) & low_mask
-      var key = word >> payload_bits
-      if width > 8 {
-        key |= (bytes.load_le64(at + 8) & high_mask) <<% (64 - payload_bits)
+    (start, end) = (it.starts[table_number], it.starts[table_number + 1])
+    if it.high_keys.is_empty() {
+      for word in it.words[start..end] { handle(number, word >> payload_bits, payload_of(word)) }
+    } else {
+      for at in start..end {
+        key = (it.words[at] >> payload_bits) | (u64(it.high_keys[at]) <<% low_key_bits)
+        handle(number, key, payload_of(it.words[at]))
       }
-
-      handle(number, key, u32(word & ((1 << payload_bits) - 1)))
-      at += width
     }
   }
 }
+
+inline fn payload_of(word: u64) -> u32 { u32(word & ((1 << payload_bits) - 1)) }

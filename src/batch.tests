@@ -1,17 +1,17 @@
-type Group = Int where 0 <= it < 3
 type Payload = u32 where it < 1 << 21
 type Shift = Int where 0 <= it < 64
 
-test "each group has its items, in order" (parts: List<(Shift, List<(Group, u64, Payload)>)>) {
-  lists = parts.map(((shift, items)) => {
-    items.map(((group, key, payload)) => Item { group, key: key >> shift, payload })
-  })
+test "each table gets its items, in order" (parts: List<(Shift, List<(u64, Payload)>)>) {
+  shape = Shape.of(each(1, 50_000, 10_000_000))
+  lists = parts.map(((shift, items)) => items.map(((id, payload)) => (id >> shift, u32(payload))))
+  batches = lists.map(items => Batch.of(items.map(it => it.0), items.map(it => it.1), shape))
+  for number in 0..shape.table_count() {
+    var found = List.filled(lists.size, List<(u64, u32)>())
+    each_in(batches, number, (at, key, payload) => found[at].push((key, payload)))
+    expect found == lists.map(items => items.filter_map(((id, payload)) => {
+      if shape.split(id).0 == number { (shape.split(id).1, payload) } else { none }
+    }))
 
-  batches = lists.map(items => Batch.of(items.size, 3, at => items[at]))
-  for group in 0..3 {
-    var found = List.filled(lists.size, List<Item>())
-    each_in(batches, group, (at, key, payload) => found[at].push(Item { group, key, payload }))
-    expect found == lists.map(items => items.filter(it => it.group == group))
-    expect batches.map(it => it.count(group)) == found.map(it => it.size)
+    expect batches.map(it => it.count(number)) == found.map(it => it.size)
   }
 }

@@ -2,17 +2,12 @@
 // sections, each section's ids, and the tables that find an id's segment.
 import cores
 import io
-import ./batch { Batch, Item }
+import ./batch { Batch }
 import ./columns
-import ./id_table { Bits, Table }
+import ./id_table { Shape, Table }
 import ./roads { Roads }
 import ./section { Section }
 import ./store { Store }
-
-// The ids are dealt among tables of up to about this size, which fit a core's cache. But there's a
-// limit to the tables, since a batch has a group for each.
-const table_size = 1 << 14
-const max_table_bits = 8
 
 // A section as it's stored.
 pub data Packed { size: Size, section: List<u8>, ids: List<u8> }
@@ -25,7 +20,7 @@ pub fn Packed.of(it: Section, ids: [Int]) -> Packed {
 
 // The store has two parts for each section, and then the tables. `starts` has each section's first
 // segment, and then the number of segments.
-pub type Catalog { store: Store, starts: List<Size> }
+pub type Catalog { store: Store, starts: List<Size>, pub readonly shape: Shape }
 
 pub data RepeatedId {}
 
@@ -43,42 +38,41 @@ pub fn Draft.add(edit self, take packed: Packed) {
 
 pub fn Draft.is_empty(self) -> Bool { @starts.size == 1 }
 
-pub fn Draft.finish(take self) -> Catalog {
-  var catalog = Catalog { store: take @store, starts: take @starts }
-  bits = catalog.table_bits()
-  batches = cores.map(numbers_below(catalog.section_count()), at => {
-    ids = catalog.ids_in(at)
-    deal(ids, bits, offset => u32(offset))
+pub fn Draft.finish(take self, block_size: Size = id_table.default_block_size) -> Catalog {
+  Draft { store, starts } = take self
+  shape = Shape.of(starts[starts.size - 1], block_size)
+  batches = cores.map(numbers_below(starts.size - 1), number => {
+    ids = read_ids(store, number)
+    Batch.of(ids, List.filled_by(ids.size, offset => u32(offset)), shape)
   })
 
-  Catalog { store, starts } = take catalog
   filled = cores.fold(
-    numbers_below(1 << bits),
+    numbers_below(shape.table_count()),
     :in_order,
     store,
-    number => build_table(batches, number, starts) else fail RepeatedId {},
+    number => build_table(batches, number, starts, shape) else fail RepeatedId {},
     (edit parts, take bytes) => parts.add(bytes),
   )
 
-  Catalog { store: filled, starts }
+  Catalog { store: filled, starts, shape }
 }
 
-// Sorts ids by the table that would have them, which is then searched for the item's key.
-pub inline fn deal(ids: [u64], table_bits: Bits, payload: fn(Size) -> u32) -> Batch {
-  Batch.of(ids.size, 1 << table_bits, at => {
-    (group, key) = id_table.split(ids[at], table_bits)
-    Item { group, key, payload: payload(at) }
-  })
-}
-
-fn build_table(batches: [Batch], number: Size, starts: [Size]) -> List<u8>? {
-  var keys = List<u64>(), segments = List<u64>()
+fn build_table(batches: [Batch], number: Size, starts: [Size], shape: Shape) -> List<u8>? {
+  size = batches.sum(it => it.count(number))
+  var keys = List<u64>(), segments = List<u32>()
+  keys.reserve_exact(size)
+  segments.reserve_exact(size)
   batch.each_in(batches, number, (at, key, offset) => {
     keys.push(key)
-    segments.push(u64(starts[at] + offset))
+    segments.push(u32(starts[at] + offset))
   })
 
-  id_table.build(keys, segments)
+  id_table.build(keys, segments, shape)
+}
+
+fn read_ids(parts: Store, section_number: Size) -> List<u64> {
+  var at: Size = 0
+  columns.next(parts.read(2 * section_number + 1), edit at).numbers()
 }
 
 // Finishes the store's file, if it has one.
@@ -87,7 +81,8 @@ pub fn Catalog.seal(self, label: Str) { @store.seal(label, @starts.map(start => 
 // Returns none if the file was sealed with another label.
 pub fn Catalog.reopen(take file: io.File, label: Str) -> Catalog? {
   (parts, starts) = try store.reopen(file, label)
-  Catalog { store: parts, starts: starts.map(start => Size(start)) }
+  shape = Shape.of(Size(starts[starts.size - 1]))
+  Catalog { store: parts, starts: starts.map(start => Size(start)), shape }
 }
 
 pub fn numbers_below(count: Size) -> List<Size> { List.filled_by(count, at => Size(at)) }
@@ -102,18 +97,11 @@ pub fn Catalog.section_of(self, segment: Size) -> Size {
   @starts.partition_point(start => start <= segment) - 1
 }
 
-pub fn Catalog.table_bits(self) -> Bits {
-  min(u64(@size() / table_size).bit_width(), max_table_bits)
-}
-
 pub fn Catalog.table_bytes(self, number: Size) -> List<u8> {
   @store.read(2 * @section_count() + number)
 }
 
-pub fn Catalog.ids_in(self, section_number: Size) -> List<u64> {
-  var at: Size = 0
-  columns.next(@store.read(2 * section_number + 1), edit at).numbers()
-}
+pub fn Catalog.ids_in(self, section_number: Size) -> List<u64> { read_ids(@store, section_number) }
 
 pub fn Catalog.roads(self) -> Roads {
   Roads.of(cores.map(numbers_below(@section_count()), at => Section.decode(@store.read(2 * at))))
@@ -140,10 +128,10 @@ pub fn Catalog.ids_of(self, segments: [Size]) -> List<Int> {
 // Returns the segment that has each id.
 pub fn Catalog.find_all(self, ids: [Int]) -> List<Size?> {
   // A negative id becomes one that's too large for any segment.
-  splits = ids.map(id => id_table.split(u64.wrap(id), @table_bits()))
-  answer_by_part<Size?>(splits.map(it => it.0), none, (number, asked) => {
+  splits = ids.map(id => @shape.split(u64.wrap(id)))
+  answer_by_part<Size?>(splits.map(it => Size(it.0)), none, (number, asked) => {
     bytes = @table_bytes(number)
-    found = Table.of(bytes)
+    found = Table.of(bytes, @shape)
     asked.map(at => found.find(splits[at].1))
   })
 }

@@ -16,12 +16,13 @@ test "it has the roads and the ids that were put in" (size: Count) {
 }
 
 test "many ids are shared among several tables" {
-  ids = List.filled_by(3 * table_size, at => 1_000_000_000 + 7000 * at)
+  ids = List.filled_by(50_000, at => 1_000_000_000 + 7000 * at)
   var draft = Draft.new(Store.in_memory())
   for part in ids.chunks(10_000) { draft.add(Packed.of(Section {}, part)) }
   made = draft.finish()
-  expect made.table_bits() == 2
-  expect made.find_all(ids) == List.filled_by(ids.size, at => Size.of(at))
+  expect made.shape.table_count() == 4
+  asked = List.filled_by(500, at => 100 * at + at % 100)
+  expect made.find_all(asked.map(at => ids[at])) == asked.map(at => Size.of(at))
 }
 
 test "an id that's in two sections is noticed" {

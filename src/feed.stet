@@ -1,5 +1,6 @@
 // The readings file: at most one row for each segment, in any order.
 import time
+import cpu/simd512
 import ./id_index { IdIndex }
 import ./rows { Row }
 import ./speeds { Entry, Reading, Readings }
@@ -17,27 +18,32 @@ pub data Feed {
   ignored: Int,  // how many rows were for segments that the roads file doesn't have
 }
 
-pub fn Feed.of(take entries: List<Entry>, ignored: Int) -> Feed {
-  closed = find_closed(entries, 0)
-  known = count_evidence(entries) + closed.size
+// The tallies have to cover each entry once.
+pub fn Feed.of(take entries: List<Entry>, tallies: [Tally], ignored: Int) -> Feed {
+  closed = tallies.flat_map(it => it.closed)
+  known = tallies.sum(it => it.evidence) + closed.size
   Feed { readings: Readings { entries }, closed, known, ignored }
 }
 
+// Of some segments, those that are closed, and how many have a row or good evidence.
+pub data Tally { closed: List<Size>, listed: Int, evidence: Int }
+
 // `first` is the segment of the first entry.
-pub simd fn find_closed(entries: [Entry], first: Size) -> List<Size> {
+pub simd fn Tally.of(entries: [Entry], first: Size) -> Tally {
+  simd512.enable()
+  var listed: u32 = 0, evidence: u32 = 0
+  for entry in entries {
+    listed +%= u32(entry != speeds.no_row)
+    evidence +%= u32(Reading.of(entry).is_evidence())
+  }
+
   var closed = List<Size>(), at = 0
   while entries[at..].find(speeds.closed) is some(ahead) {
     closed.push(first + at + ahead)
     at += ahead + 1
   }
 
-  closed
-}
-
-pub simd fn count_evidence(entries: [Entry]) -> Int {
-  var count = 0
-  for entry in entries { count += Int(Reading.of(entry).is_evidence()) }
-  count
+  Tally { closed, listed, evidence }
 }
 
 pub type Parser {
@@ -70,7 +76,10 @@ pub fn Parser.add(edit self, index: IdIndex, row: Row) {
   @likely_next = segment + 1
 }
 
-pub fn Parser.finish(take self) -> Feed { Feed.of(take @entries, @ignored) }
+pub fn Parser.finish(take self) -> Feed {
+  tally = Tally.of(@entries, 0)
+  Feed.of(take @entries, [tally], @ignored)
+}
 
 pub fn check_header(row: Row) {
   if row.cells() != columns { fail row.error("the header has to be {columns.join(",")}") }

@@ -1,21 +1,20 @@
 // Reads a readings file on all cores, and gives the same feed as `feed.Parser` or gives up.
 //
 // Nothing that's larger than a core's cache is accessed at random. Rows are sorted by the table
-// that has their id, looked up a table at a time, and sorted again by the block of segments they're
-// in.
+// that has their id, looked up a table at a time, and then merged a block of segments at a time.
 import cores
 import parallel
-import ./batch { Batch, Item }
+import cpu/simd512
+import ./batch { Batch }
 import ./catalog { Catalog }
 import ./feed { Feed }
 import ./feed_rows { Rows }
-import ./id_table { Table }
+import ./id_table { Ranked, Shape, Table }
 import ./lines { GaveUp, Share, Source, Window }
 import ./speeds { Entry, Readings }
 import ./store { Damaged }
 
-// Tests make these smaller.
-pub data Sizes { window: Size = 1 << 19, block_bits: id_table.Bits = 15 }
+const default_window = 1 << 19
 
 // Returns none if the file has to be read a row at a time.
 pub fn try_read(path: Path, roads: Catalog, now: Moment) -> Feed? {
@@ -25,19 +24,23 @@ pub fn try_read(path: Path, roads: Catalog, now: Moment) -> Feed? {
   }
 }
 
-fn read(source: Source, roads: Catalog, now: Moment, sizes: Sizes = Sizes {}) -> Feed {
+fn read(source: Source, roads: Catalog, now: Moment, window_size: Size = default_window) -> Feed {
   source.read_header(feed.check_header)
-  by_table = cores
-    .map(source.shares(sizes.window, cores.count()), share => {
-      read_share(source, share, roads, now, sizes.window)
-    })
-    .flat_map(it => it)
+  shares = cores.map(source.shares(window_size, cores.count()), share => {
+    read_share(source, share, roads, now, window_size)
+  })
 
-  (by_block, ignored) = look_up(by_table, roads, sizes.block_bits)
-  assemble(by_block, roads.size(), ignored, sizes.block_bits)
+  var batches = List<Batch>()
+  for share in take shares { batches.append(share) }
+  row_count = batches.sum(it => it.size())
+  tables = look_up(batches, roads)
+  ignored = tables.sum(it => it.ignored)
+  (found, listed) = merge(tables, roads.shape, ignored)
+  if listed + ignored != row_count { fail GaveUp {} }  // A segment is listed twice.
+  found
 }
 
-simd fn read_share(
+fn read_share(
   source: Source,
   share: Share,
   roads: Catalog,
@@ -48,73 +51,46 @@ simd fn read_share(
   for start in share.start..share.end by window_size {
     window.load(source, start, min(start + window_size, share.end))
     parsed.parse(window, now)
-    entries = parsed.all_entries()
-    batches.push(catalog.deal(parsed.all_ids(), roads.table_bits(), at => entries[at]))
+    batches.push(Batch.of(parsed.all_ids(), parsed.all_entries(), roads.shape))
   }
 
   batches
 }
 
-// Returns a batch for each table, and how many ids weren't found.
-fn look_up(
-  take by_table: List<Batch>,
-  roads: Catalog,
-  block_bits: id_table.Bits,
-) -> (List<Batch>, Int) {
-  blocks = roads.size().ceil_div(1 << block_bits)
-  by_block = cores.map(catalog.numbers_below(1 << roads.table_bits()), number => {
-    look_up_in(Table.of(roads.table_bytes(number)), by_table, number, blocks, block_bits)
-  })
+// The entries for one table's segments, and how many of its rows had an unknown id.
+data Matches { ranked: Ranked, ignored: Int }
 
-  ignored = by_table.sum(it => it.size()) - by_block.sum(it => it.size())
-  (by_block, ignored)
-}
-
-simd fn look_up_in(
-  ids: Table,
-  by_table: [Batch],
-  number: Size,
-  blocks: Size,
-  block_bits: id_table.Bits,
-) -> Batch {
-  var found = List.filled(by_table.sum(it => it.count(number)), (u32(0), speeds.no_row)), count = 0
-  batch.each_in(by_table, number, (_, key, entry) => {
-    if ids.find(key) is some(segment) {
-      found[count] = (u32(segment), entry)
-      count += 1
-    }
-  })
-
-  Batch.of(count, blocks, at => {
-    (segment, entry) = found[at]
-    Item {
-      group: Size(segment) >> block_bits,
-      key: u64(segment) & ((1 << block_bits) - 1),
-      payload: entry,
-    }
+fn look_up(take batches: List<Batch>, roads: Catalog) -> List<Matches> {
+  needed = catalog.numbers_below(roads.shape.table_count())
+    .filter(number => batches.any(it => it.count(number) > 0))
+  cores.map(needed, number => {
+    look_up_in(Table.of(roads.table_bytes(number), roads.shape), batches, number)
   })
 }
 
-data Tally { closed: List<Size>, evidence: Int }
+simd fn look_up_in(ids: Table, batches: [Batch], number: Size) -> Matches {
+  simd512.enable()
+  var ranked = Ranked.of(ids), ignored = 0
+  batch.each_in(batches, number, (_, key, entry) => {
+    if ids.find_rank(key) is some(rank) { ranked.set(rank, entry) } else { ignored += 1 }
+  })
 
-fn assemble(by_block: [Batch], size: Size, ignored: Int, block_bits: id_table.Bits) -> Feed {
-  var entries = List.filled(size, speeds.no_row)
-  bounds = List.filled_by(size.ceil_div(1 << block_bits) + 1, at => min(at << block_bits, size))
+  Matches { ranked, ignored }
+}
+
+// Also returns how many segments have a row.
+fn merge(take tables: List<Matches>, shape: Shape, ignored: Int) -> (Feed, Int) {
+  var entries = List.filled(shape.size, speeds.no_row)
+  bounds = List.filled_by(shape.block_count() + 1, at => min(at * shape.block_size, shape.size))
   tallies = parallel.map_parts(edit entries, bounds, (number, edit block) => {
-    fill_block(edit block, by_block, number)
-    Tally { closed: feed.find_closed(block, bounds[number]), evidence: feed.count_evidence(block) }
+    block.fill(speeds.no_row)
+    for at, it in tables {
+      if tables.get(at + 2) is some(later) { later.ranked.prefetch(number) }
+      it.ranked.copy_to(edit block, number, bounds[number])
+    }
+
+    feed.Tally.of(block, bounds[number])
   })
 
-  closed = tallies.flat_map(it => it.closed)
-  known = tallies.sum(it => it.evidence) + closed.size
-  Feed { readings: Readings { entries }, closed, known, ignored }
-}
-
-simd fn fill_block(edit block: [Entry], by_block: [Batch], number: Size) {
-  var overwritten = speeds.no_row
-  batch.each_in(by_block, number, (_, offset, entry) => {
-    overwritten |= replace(edit block[Size(offset)], entry)
-  })
-
-  if overwritten != speeds.no_row { fail GaveUp {} }  // A segment is listed twice.
+  (Feed.of(entries, tallies, ignored), tallies.sum(it => it.listed))
 }

@@ -5,22 +5,24 @@ import ./fixtures { any_reading_line, any_roads, eight_o_clock }
 with Fs, Disk, FileInfo, FileControl = FakeDisk.new()
 
 // Expects the same feed as the plain reader's, and gives up only if that refuses the file.
-fn expect_plain_feed(ids: [Int], listed: [Int], sizes: Sizes) {
+fn expect_plain_feed(ids: [Int], listed: [Int]) {
   listing = fixtures.parse_listing(fixtures.roads_text(any_roads(ids.size), ids), none, 7)
   style = fixtures.any_time_style()
   text = "segment,kmh,vehicles,time\n"
     + listed.map(id => any_reading_line(id, eight_o_clock(), style)).join("")
   expected: Feed? = fixtures.parse_feed(text, listing.index) catch _ { none }
-  roads = listing.into_catalog()
-  found: Feed? = read(fixtures.source_of(text), roads, eight_o_clock(), sizes) catch GaveUp(_) {
+  roads = listing.into_catalog(block_size: sim.one_of([1 << 15, 8, 1]))
+  window_size = sim.one_of([default_window, 1000, 400, 30])
+  found: Feed? = read(
+    fixtures.source_of(text),
+    roads,
+    eight_o_clock(),
+    window_size,
+  ) catch GaveUp(_) {
     none
   }
 
   expect found == expected
-}
-
-fn any_sizes() -> Sizes {
-  Sizes { window: sim.one_of([1 << 19, 1000, 400, 30]), block_bits: sim.one_of([15, 3, 0]) }
 }
 
 // Some of the ids, and a few that are unknown, in order or not.
@@ -39,7 +41,7 @@ type Count = Int where 1 <= it <= 100
 
 test "the feed is the plain reader's" (size: Count) {
   ids = fixtures.any_ids(size + sim.one_of([0, 0, 3]))
-  expect_plain_feed(ids[..size], any_listed(ids[..size], ids[size..]), any_sizes())
+  expect_plain_feed(ids[..size], any_listed(ids[..size], ids[size..]))
 }
 
 test "a segment that's listed twice is never missed" (size: Count) {
@@ -47,7 +49,7 @@ test "a segment that's listed twice is never missed" (size: Count) {
   var listed = any_listed(ids, [])
   twice = ids[Sim.below(size)]
   while listed.count(id => id == twice) < 2 { listed.insert(Sim.below(listed.size + 1), twice) }
-  expect_plain_feed(ids, listed, any_sizes())
+  expect_plain_feed(ids, listed)
 }
 
-test "an unknown segment may be listed twice" { expect_plain_feed([1, 2], [1, 9, 9, 2], Sizes {}) }
+test "an unknown segment may be listed twice" { expect_plain_feed([1, 2], [1, 9, 9, 2]) }

@@ -1,89 +1,233 @@
-// A hash table from keys to segments, which is searched in the bytes that it's kept in.
+// Hash tables from ids to segments, which are searched in the bytes that they're kept in.
 //
-// A key is split into a bucket and a tag, which together say exactly what it was. So only the tag
-// is stored, and a search compares the low 16 bits of all a bucket's tags at once.
+// An id is split into a table, a bucket and a tag, which together say exactly what it was. So only
+// the tag is stored, and a search compares the low 16 bits of all a bucket's tags at once.
+//
+// A search finds a *rank*, which is the segment's place among the table's own segments. So what's
+// stored by rank is in the order of the roads file, and can be merged with other tables' by walking
+// along it. Each rank has a *step*, which is how far its segment is past the one before.
+import hint
 import masks
 import ./columns { Column }
+import ./speeds { Entry }
 
-// A bucket has up to this many keys on average, so that few need a second vector.
-const keys_per_bucket = 8
+// A table has up to about this many ids, so as to fit a core's cache, unless that would take more
+// tables than a byte can number.
+const table_size = 1 << 14
+const max_table_bits = 8
+
+// A bucket has up to this many ids on average, so that few need a second vector.
+const bucket_size = 8
 const lanes = 16
 
-pub type Bits = Int where 0 <= it < 64
+// A step shares 32 bits with an entry. A longer one is made of several, by ranks that have no id.
+const max_step = (1 << (32 - speeds.entry_bits)) - 1
 
-// Returns a well-spread number of this many bits, and the rest of the key. No two keys give the
-// same pair. Ids are often evenly spaced, and one multiplication would crowd some spacings
-// together.
-pub inline fn split(key: u64, bits: Bits) -> (Size, u64) {
-  rest = key >> bits
-  mixed = rest *% 0x9e37_79b9_7f4a_7c15
-  hash = ((mixed ^ (mixed >> 32)) *% 0xd6e8_feb8_6659_fd93) >> 32
-  (Size((key ^ hash) & ((1 << bits) - 1)), rest)
+// A walk can start at any multiple of this many segments.
+pub const default_block_size = 1 << 15
+
+type TableBits = Int where 0 <= it <= max_table_bits
+type BucketBits = Int where 0 <= it <= 24
+
+// How a number of segments is divided.
+pub data Shape { size: Size, table_bits: TableBits, bucket_bits: BucketBits, block_size: Size }
+
+pub fn Shape.of(size: Size, block_size: Size = default_block_size) -> Shape {
+  table_bits = min(u64(size / table_size).bit_width(), max_table_bits)
+  bucket_bits = u64((size >> table_bits) / bucket_size).bit_width()
+  Shape { size, table_bits, bucket_bits, block_size }
 }
 
-pub type Table { bits: Bits, starts: Column, low_tags: [u8], high_tags: Column, segments: Column }
+pub fn Shape.table_count(self) -> Size { 1 << @table_bits }
 
-// Returns the bytes of a table that has a segment for each key, or none if a key is repeated.
-pub simd fn build(keys: [u64], segments: [u64]) -> List<u8>? {
+pub fn Shape.block_count(self) -> Size { @size.ceil_div(@block_size) }
+
+// Returns the id's table, and its key there, whose low bits are its bucket.
+pub inline fn Shape.split(self, id: u64) -> (u8, u64) {
+  number = scramble(id, @table_bits) & ((1 << @table_bits) - 1)
+  (u8.wrap(number), scramble(id >> @table_bits, @bucket_bits))
+}
+
+// Changes the low bits by a hash of the others. Doing that again undoes it, so nothing is lost.
+inline fn scramble(key: u64, bits: BucketBits) -> u64 {
+  key ^ (u64(hash(key >> bits)) & ((1 << bits) - 1))
+}
+
+// Ids are often evenly spaced. A single multiplication would crowd some spacings together.
+inline fn hash(rest: u64) -> u32 {
+  once = u32.wrap(rest) *% 0x9e37_79b1 +% u32(rest >> 32) *% 0x85eb_ca6b
+  twice = (once ^ (once >> 15)) *% 0xc2b2_ae35
+  twice ^ (twice >> 16)
+}
+
+// Where a walk is as it enters a block: the next rank, and the segment of the one before.
+pub data Mark { rank: u32, segment: u32 }
+
+type RankBits = Int where 0 <= it <= 32
+
+// `starts` has each bucket's first slot. A slot has 16 bits in `low_tags`, and in `slots` the rest
+// of its tag above its rank.
+pub type Table {
+  bucket_bits: BucketBits,
+  rank_bits: RankBits,
+  starts: [u8],
+  low_tags: [u8],
+  slots: Column,
+  steps: Column,
+  marks: Column,
+}
+
+// Returns a table's bytes, or none if a key is repeated. The segments have to be in order.
+pub simd fn build(keys: [u64], segments: [u32], shape: Shape) -> List<u8>? {
   require segments.size == keys.size
 
-  bits = Bits(u64(keys.size / keys_per_bucket).bit_width())
-  var starts = List.filled((1 << bits) + 1, u64(0))
-  for key in keys { starts[split(key, bits).0] += 1 }
+  (ranks, steps, marks) = rank_all(segments, shape)
+  rank_bits = RankBits(u64(steps.size).bit_width())
+  bucket_mask = (u64(1) << shape.bucket_bits) - 1
+  var starts = List.filled(Size(bucket_mask) + 2, u32(0))
+  for key in keys { starts[Size(key & bucket_mask)] += 1 }
   for bucket in 1..starts.size { starts[bucket] += starts[bucket - 1] }
 
   // Each bucket is filled from its end, which leaves `starts` at its start.
-  var tags = List.filled(keys.size, u64(0)), sorted = List.filled(keys.size, u64(0))
+  var low_tags = List.filled(keys.size, u16(0)), slots = List.filled(keys.size, u64(0))
   for at, key in keys {
-    (bucket, tag) = split(key, bits)
-    starts[bucket] -= 1
-    tags[Size(starts[bucket])] = tag
-    sorted[Size(starts[bucket])] = segments[at]
+    edit slot = starts[Size(key & bucket_mask)]
+    slot -= 1
+    low_tags[slot] = u16.wrap(key >> shape.bucket_bits)
+    slots[slot] = ((key >> (shape.bucket_bits + 16)) << rank_bits) | u64(ranks[at])
   }
 
   var bytes = List<u8>()
-  columns.put_numbers(edit bytes, starts)
-  columns.put(edit bytes, tags.size, 2, at => tags[at] & 0xffff)
-  columns.put(
-    edit bytes,
-    tags.size,
-    columns.width_of((tags.max() else 0) >> 16),
-    at => tags[at] >> 16,
-  )
-  columns.put_numbers(edit bytes, sorted)
+  columns.put(edit bytes, starts.size, 4, at => starts[at])
+  columns.put(edit bytes, low_tags.size, 2, at => low_tags[at])
+  columns.put_numbers(edit bytes, slots)
+  columns.put(edit bytes, steps.size, 2, at => steps[at])
+  columns.put_numbers(edit bytes, marks.map(it => u64(it.rank) | (u64(it.segment) << 32)))
 
-  built = Table.of(bytes)
+  built = Table.of(bytes, shape)
   for at, key in keys {
-    if built.find(key) != Size(segments[at]) { return none }
+    if built.find_rank(key) != ranks[at] { return none }
   }
 
   bytes
 }
 
-pub fn Table.of(bytes: [u8]) -> Table {
-  var at: Size = 0
-  starts = columns.next(bytes, edit at)
-  low_tags = columns.next(bytes, edit at).padded
-  high_tags = columns.next(bytes, edit at)
-  segments = columns.next(bytes, edit at)
-  Table { bits: u64(starts.size - 1).trailing_zeros(), starts, low_tags, high_tags, segments }
-}
+// Returns each segment's rank, each rank's step, and a mark for each block and for the end.
+fn rank_all(segments: [u32], shape: Shape) -> (List<u32>, List<u16>, List<Mark>) {
+  var ranks = List<u32>(), steps = List<u16>(), marks = List<Mark>(), reached: u32 = 0
+  ranks.reserve_exact(segments.size)
+  steps.reserve_exact(segments.size)
+  for segment in segments {
+    loop {
+      step = min(segment - reached, max_step)
+      while marks.size * shape.block_size <= reached + step {
+        marks.push(Mark { rank: u32(steps.size), segment: reached })
+      }
 
-pub inline fn Table.find(self, key: u64) -> Size? {
-  (bucket, tag) = split(key, @bits)
-  var at = Size(@starts.get(bucket))
-  end = Size(@starts.get(bucket + 1))
-  loop {
-    window = @low_tags[2 * at..2 * (at + lanes)]
-    var hits = u64(masks.bitmask_x16(lane => window.load_le16(2 * lane) == u16.wrap(tag)))
-    while hits != 0 {
-      slot = at + masks.first_set_bit(hits)
-      if slot >= end { return none }
-      if @high_tags.get(slot) == tag >> 16 { return Size(@segments.get(slot)) }
-      hits = masks.clear_first_set_bit(hits)
+      steps.push(u16(step))
+      reached += step
+      if reached == segment { break }
     }
 
-    at += lanes
-    if at >= end { return none }
+    ranks.push(u32(steps.size - 1))
+  }
+
+  marks.grow_to(shape.block_count() + 1, Mark { rank: u32(steps.size), segment: reached })
+  (ranks, steps, marks)
+}
+
+pub fn Table.of(bytes: [u8], shape: Shape) -> Table {
+  var at: Size = 0
+  starts = columns.next(bytes, edit at).padded
+  low_tags = columns.next(bytes, edit at).padded
+  slots = columns.next(bytes, edit at)
+  steps = columns.next(bytes, edit at)
+  marks = columns.next(bytes, edit at)
+  rank_bits = u64(steps.size).bit_width()
+  Table { bucket_bits: shape.bucket_bits, rank_bits, starts, low_tags, slots, steps, marks }
+}
+
+// Nearly every key that's in the table is the first in its bucket to have its low tag.
+pub inline fn Table.find_rank(self, key: u64) -> u32? {
+  (start, end) = @bucket_of(key)
+  hits = @find_low_tag(start, key)
+  slot = start + masks.first_set_bit(hits)
+  if hits != 0 and slot < end and @rank_in(slot, key) is some(rank) { return rank }
+  hint.cold_path()
+  @search(key)
+}
+
+fn Table.search(self, key: u64) -> u32? {
+  hint.no_inline()
+  (start, end) = @bucket_of(key)
+  for first in start..end by lanes {
+    var hits = @find_low_tag(first, key)
+    while hits != 0 and first + masks.first_set_bit(hits) < end {
+      if @rank_in(first + masks.first_set_bit(hits), key) is some(rank) { return rank }
+      hits = masks.clear_first_set_bit(hits)
+    }
+  }
+
+  none
+}
+
+inline fn Table.bucket_of(self, key: u64) -> (Size, Size) {
+  both = @starts.load_le64(4 * Int(key & ((1 << @bucket_bits) - 1)))
+  (Size(both & 0xffff_ffff), Size(both >> 32))
+}
+
+// Returns a bit for each slot from `first` on that has the key's low tag, even in a later bucket.
+inline fn Table.find_low_tag(self, first: Size, key: u64) -> u64 {
+  window = @low_tags[2 * first..2 * (first + lanes)]
+  u64(masks.bitmask_x16(lane => window.load_le16(2 * lane) == u16.wrap(key >> @bucket_bits)))
+}
+
+inline fn Table.rank_in(self, slot: Size, key: u64) -> u32? {
+  value = @slots.get(slot)
+  if (value >> @rank_bits) != (key >> @bucket_bits) >> 16 { return none }
+  u32.wrap(value & ((1 << @rank_bits) - 1))
+}
+
+fn Table.all_marks(self) -> List<Mark> {
+  @marks.numbers().map(it => Mark { rank: u32.wrap(it), segment: u32(it >> 32) })
+}
+
+pub fn Table.find(self, key: u64) -> Size? {
+  rank = try @search(key)
+  var (low, high) = (0, @marks.size)
+  while high - low > 1 {
+    middle = (low + high) / 2
+    if u32.wrap(@marks.get(middle)) <= rank { low = middle } else { high = middle }
+  }
+
+  var segment = @marks.get(low) >> 32
+  for at in Size(u32.wrap(@marks.get(low)))..=rank { segment += @steps.get(at) }
+  Size(segment)
+}
+
+// An entry for each of a table's ranks, with that rank's step above it.
+pub type Ranked { words: List<u32>, marks: List<Mark> }
+
+// At first, each entry is `no_row`.
+pub simd fn Ranked.of(ids: Table) -> Ranked {
+  words = ids.steps.bytes().load_le16s(step => u32(step) <<% speeds.entry_bits)
+  Ranked { words, marks: ids.all_marks() }
+}
+
+// A second entry for a rank leaves a mix of the two.
+pub inline fn Ranked.set(edit self, rank: u32, entry: Entry) { @words[rank] |= entry }
+
+pub fn Ranked.prefetch(self, block_number: Size) {
+  for at in Int(@marks[block_number].rank)..@marks[block_number + 1].rank by 16 {
+    @words.prefetch(at)
+  }
+}
+
+// Merges in the entries for a block, whose first segment is `first`.
+pub fn Ranked.copy_to(self, edit block: [Entry], block_number: Size, first: Size) {
+  var at = @marks[block_number].segment - first
+  for word in @words[@marks[block_number].rank..@marks[block_number + 1].rank] {
+    at +%= Int(word >> speeds.entry_bits)
+    block[at] |= word & ((1 << speeds.entry_bits) - 1)
   }
 }

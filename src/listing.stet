@@ -4,10 +4,11 @@ import ./id_index { IdIndex }
 import ./rows { BadLine, Row }
 import ./section { Builder, Layout, Section }
 import ./store { Store }
+import ./id_table
 
 pub data Listing { sections: List<Section>, index: IdIndex }
 
-pub fn Listing.into_catalog(take self) -> Catalog {
+pub fn Listing.into_catalog(take self, block_size: Size = id_table.default_block_size) -> Catalog {
   var draft = Draft.new(Store.in_memory()), start = 0
   {
     for it in take @sections {
@@ -15,7 +16,7 @@ pub fn Listing.into_catalog(take self) -> Catalog {
       start += it.usual.size
     }
 
-    draft.finish()
+    draft.finish(block_size)
   } catch _ {
     panic("the store is in memory, and the index has each id once")
   }

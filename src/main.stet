@@ -1,5 +1,6 @@
 // The command: it reads the options and the files, and prints the result.
 import cli
+import cores
 import io
 import json
 import system
@@ -171,6 +172,7 @@ fn run(options: Options) {
 }
 
 fn main() -> u8 {
+  cores.use_huge_pages()
   options = cli.read<Options>("jamnews") catch e { return cli.report(e) }
   run(options) catch e {
     return match e {
