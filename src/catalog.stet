@@ -38,9 +38,9 @@ pub fn Draft.add(edit self, take packed: Packed) {
 
 pub fn Draft.is_empty(self) -> Bool { @starts.size == 1 }
 
-pub fn Draft.finish(take self, block_size: Size = id_table.default_block_size) -> Catalog {
+pub fn Draft.finish(take self) -> Catalog {
   Draft { store, starts } = take self
-  shape = Shape.of(starts[starts.size - 1], block_size)
+  shape = Shape.of(starts[starts.size - 1])
   batches = cores.map(numbers_below(starts.size - 1), number => {
     ids = read_ids(store, number)
     Batch.of(ids, List.filled_by(ids.size, offset => u32(offset)), shape)
@@ -67,7 +67,7 @@ fn build_table(batches: [Batch], number: Size, starts: [Size], shape: Shape) -> 
     segments.push(u32(starts[at] + offset))
   })
 
-  id_table.build(keys, segments, shape)
+  id_table.build(keys, segments, starts, shape)
 }
 
 fn read_ids(parts: Store, section_number: Size) -> List<u64> {
@@ -123,6 +123,11 @@ pub fn Catalog.ids_of(self, segments: [Size]) -> List<Int> {
     ids = @ids_in(number)
     asked.map(at => Int(ids[segments[at] - @starts[number]]))
   })
+}
+
+pub fn Catalog.find(self, id: u64) -> Size? {
+  (number, key) = @shape.split(id)
+  Table.of(@table_bytes(number), @shape).find(key)
 }
 
 // Returns the segment that has each id.

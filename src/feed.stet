@@ -19,14 +19,14 @@ pub data Feed {
 }
 
 // The tallies have to cover each entry once.
-pub fn Feed.of(take entries: List<Entry>, tallies: [Tally], ignored: Int) -> Feed {
+pub fn Feed.of(take blocks: List<List<Entry>>, tallies: [Tally], ignored: Int) -> Feed {
   closed = tallies.flat_map(it => it.closed)
   known = tallies.sum(it => it.evidence) + closed.size
-  Feed { readings: Readings { entries }, closed, known, ignored }
+  Feed { readings: Readings.of(blocks), closed, known, ignored }
 }
 
 // Of some segments, those that are closed, and how many have a row or good evidence.
-pub data Tally { closed: List<Size>, listed: Int, evidence: Int }
+pub data Tally { closed: List<Size> = [], listed: Int = 0, evidence: Int = 0 }
 
 // `first` is the segment of the first entry.
 pub simd fn Tally.of(entries: [Entry], first: Size) -> Tally {
@@ -78,7 +78,7 @@ pub fn Parser.add(edit self, index: IdIndex, row: Row) {
 
 pub fn Parser.finish(take self) -> Feed {
   tally = Tally.of(@entries, 0)
-  Feed.of(take @entries, [tally], @ignored)
+  Feed.of([take @entries], [tally], @ignored)
 }
 
 pub fn check_header(row: Row) {

@@ -1,20 +1,24 @@
 // Reads a readings file on all cores, and gives the same feed as `feed.Parser` or gives up.
 //
-// Nothing that's larger than a core's cache is accessed at random. Rows are sorted by the table
-// that has their id, looked up a table at a time, and then merged a block of segments at a time.
+// Rows that are in the roads file's order are placed as they come. The others are sorted by the
+// table that has their id, looked up a table at a time, and then merged a section at a time. So
+// nothing that's larger than a core's cache is accessed at random.
 import cores
-import parallel
 import cpu/simd512
 import ./batch { Batch }
 import ./catalog { Catalog }
 import ./feed { Feed }
 import ./feed_rows { Rows }
-import ./id_table { Ranked, Shape, Table }
+import ./id_table { Ranked, Table }
+import ./in_order { Follower, Run }
 import ./lines { GaveUp, Share, Source, Window }
-import ./speeds { Entry, Readings }
+import ./speeds { Entry }
 import ./store { Damaged }
 
-const default_window = 1 << 19
+const default_window = 1 << 17
+
+// Rows are sorted this many windows at a time, so that each table gets a good run of them.
+const windows_per_batch = 4
 
 // Returns none if the file has to be read a row at a time.
 pub fn try_read(path: Path, roads: Catalog, now: Moment) -> Feed? {
@@ -26,19 +30,30 @@ pub fn try_read(path: Path, roads: Catalog, now: Moment) -> Feed? {
 
 fn read(source: Source, roads: Catalog, now: Moment, window_size: Size = default_window) -> Feed {
   source.read_header(feed.check_header)
-  shares = cores.map(source.shares(window_size, cores.count()), share => {
+  shares = cores.map(source.shares(windows_per_batch * window_size, cores.count()), share => {
     read_share(source, share, roads, now, window_size)
   })
 
-  var batches = List<Batch>()
-  for share in take shares { batches.append(share) }
-  row_count = batches.sum(it => it.size())
+  var runs = List.filled(roads.section_count(), List<Run>()), batches = List<Batch>(), row_count = 0
+  for share in take shares {
+    for run in take share.runs { runs[run.section].push(run) }
+    batches.append(take share.batches)
+    row_count += share.row_count
+  }
+
   tables = look_up(batches, roads)
+  blocks = merge(runs, tables, roads)
+  tallies = blocks.map(it => it.tally)
   ignored = tables.sum(it => it.ignored)
-  (found, listed) = merge(tables, roads.shape, ignored)
-  if listed + ignored != row_count { fail GaveUp {} }  // A segment is listed twice.
-  found
+
+  // Two rows for one segment leave only one entry.
+  if tallies.sum(it => it.listed) + ignored != row_count { fail GaveUp {} }
+  var entries = List<List<Entry>>()
+  for block in take blocks { entries.push(take block.entries) }
+  Feed.of(entries, tallies, ignored)
 }
+
+data Parsed { runs: List<Run>, batches: List<Batch>, row_count: Int }
 
 fn read_share(
   source: Source,
@@ -46,15 +61,27 @@ fn read_share(
   roads: Catalog,
   now: Moment,
   window_size: Size,
-) -> List<Batch> {
-  var window = Window.new(), parsed = Rows.new(), batches = List<Batch>()
-  for start in share.start..share.end by window_size {
-    window.load(source, start, min(start + window_size, share.end))
-    parsed.parse(window, now)
-    batches.push(Batch.of(parsed.all_ids(), parsed.all_entries(), roads.shape))
+) -> Parsed {
+  var window = Window.new(), parsed = Rows.new(), follower = Follower.new()
+  var batches = List<Batch>(), row_count = 0
+  for batch_start in share.start..share.end by windows_per_batch * window_size {
+    batch_end = min(batch_start + windows_per_batch * window_size, share.end)
+    parsed.clear()
+    for start in batch_start..batch_end by window_size {
+      window.load(source, start, min(start + window_size, batch_end))
+      parsed.add(window, now)
+    }
+
+    (ids, entries) = (parsed.all_ids(), parsed.all_entries())
+    placed = follower.add(roads, ids, entries)
+    if placed < ids.size {
+      batches.push(Batch.of(ids[placed..], entries[placed..], roads.shape))
+    }
+
+    row_count += ids.size
   }
 
-  batches
+  Parsed { runs: follower.finish(), batches, row_count }
 }
 
 // The entries for one table's segments, and how many of its rows had an unknown id.
@@ -78,19 +105,32 @@ simd fn look_up_in(ids: Table, batches: [Batch], number: Size) -> Matches {
   Matches { ranked, ignored }
 }
 
-// Also returns how many segments have a row.
-fn merge(take tables: List<Matches>, shape: Shape, ignored: Int) -> (Feed, Int) {
-  var entries = List.filled(shape.size, speeds.no_row)
-  bounds = List.filled_by(shape.block_count() + 1, at => min(at * shape.block_size, shape.size))
-  tallies = parallel.map_parts(edit entries, bounds, (number, edit block) => {
-    block.fill(speeds.no_row)
+data Block { runs: List<Run>, entries: List<Entry> = [], tally: feed.Tally = feed.Tally {} }
+
+// Returns a block for each section, given each one's runs.
+fn merge(take runs: List<List<Run>>, tables: [Matches], roads: Catalog) -> List<Block> {
+  var blocks = List<Block>()
+  for it in take runs { blocks.push(Block { runs: it }) }
+  starts = List.filled_by(blocks.size + 1, section => roads.start_of(section))
+  blocks.parallel_each((section, edit block) => {
+    block.entries = merge_runs(block.runs.take(), starts[section + 1] - starts[section])
     for at, it in tables {
-      if tables.get(at + 2) is some(later) { later.ranked.prefetch(number) }
-      it.ranked.copy_to(edit block, number, bounds[number])
+      if tables.get(at + 2) is some(later) { later.ranked.prefetch(section) }
+      it.ranked.copy_to(edit block.entries, section, starts[section])
     }
 
-    feed.Tally.of(block, bounds[number])
+    block.tally = feed.Tally.of(block.entries, starts[section])
   })
 
-  (Feed.of(entries, tallies, ignored), tallies.sum(it => it.listed))
+  blocks
+}
+
+simd fn merge_runs(take runs: List<Run>, size: Size) -> List<Entry> {
+  last = runs.pop() else return List.filled(size, speeds.no_row)
+  var entries = take last.entries
+  for run in runs {
+    for at in 0..size { entries[at] |= run.entries[at] }
+  }
+
+  entries
 }

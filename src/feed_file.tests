@@ -4,14 +4,19 @@ import ./fixtures { any_reading_line, any_roads, eight_o_clock }
 
 with Fs, Disk, FileInfo, FileControl = FakeDisk.new()
 
+fn describe(it: Feed) -> (List<Entry>, List<Size>, Int, Int) {
+  (it.readings.entries_in(0, it.readings.size()), it.closed, it.known, it.ignored)
+}
+
 // Expects the same feed as the plain reader's, and gives up only if that refuses the file.
 fn expect_plain_feed(ids: [Int], listed: [Int]) {
-  listing = fixtures.parse_listing(fixtures.roads_text(any_roads(ids.size), ids), none, 7)
+  roads_text = fixtures.roads_text(any_roads(ids.size), ids)
+  listing = fixtures.parse_listing(roads_text, none, sim.one_of([100, 40, 7, 1]))
   style = fixtures.any_time_style()
   text = "segment,kmh,vehicles,time\n"
     + listed.map(id => any_reading_line(id, eight_o_clock(), style)).join("")
   expected: Feed? = fixtures.parse_feed(text, listing.index) catch _ { none }
-  roads = listing.into_catalog(block_size: sim.one_of([1 << 15, 8, 1]))
+  roads = listing.into_catalog()
   window_size = sim.one_of([default_window, 1000, 400, 30])
   found: Feed? = read(
     fixtures.source_of(text),
@@ -22,7 +27,7 @@ fn expect_plain_feed(ids: [Int], listed: [Int]) {
     none
   }
 
-  expect found == expected
+  expect found.map(describe) == expected.map(describe)
 }
 
 // Some of the ids, and a few that are unknown, in order or not.

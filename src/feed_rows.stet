@@ -56,25 +56,28 @@ pub fn Rows.all_ids(self) -> [u64] { @ids[..@count] }
 
 pub fn Rows.all_entries(self) -> [Entry] { @entries[..@count] }
 
-pub fn Rows.parse(edit self, window: Window, now: Moment) {
-  @count = window.size()
+pub fn Rows.clear(edit self) { @count = 0 }
+
+pub fn Rows.add(edit self, window: Window, now: Moment) {
+  first = @count
+  @count += window.size()
   @ids.grow_to(@count, 0)
   @entries.grow_to(@count, speeds.no_row)
-  var done = 0
-  if @count >= lanes and Day.of(window.line(0), now) is some(day) {
-    parse_usual(window.text, window.line_ends(), day, edit @ids[..@count], edit @entries[..@count])
-    done = @count
+  edit entries = @entries[first..@count]
+  if window.size() >= lanes and Day.of(window.line(0), now) is some(day) {
+    parse_usual(window.text, window.line_ends(), day, edit @ids[first..@count], edit entries)
+  } else {
+    entries.fill(speeds.no_row)
   }
 
-  @entries[done..@count].fill(speeds.no_row)
-  @parse_others(window, now)
+  @parse_others(window, first, now)
 }
 
-fn Rows.parse_others(edit self, window: Window, now: Moment) {
-  var at = 0, has_blank_line = false
+fn Rows.parse_others(edit self, window: Window, first: Size, now: Moment) {
+  var at = first, has_blank_line = false
   while @entries[at..@count].find(speeds.no_row) is some(ahead) {
     at += ahead
-    rows.split_line(window.line(at), row => {
+    rows.split_line(window.line(at - first), row => {
       (id, entry) = feed.read_row(row, now)
       @ids[at] = u64(id)
       @entries[at] = entry
@@ -84,12 +87,12 @@ fn Rows.parse_others(edit self, window: Window, now: Moment) {
     at += 1
   }
 
-  if has_blank_line { @drop_blank_lines() }
+  if has_blank_line { @drop_blank_lines(first) }
 }
 
-fn Rows.drop_blank_lines(edit self) {
-  var kept = 0
-  for at in 0..@count {
+fn Rows.drop_blank_lines(edit self, first: Size) {
+  var kept = first
+  for at in first..@count {
     @ids[kept] = @ids[at]
     @entries[kept] = @entries[at]
     kept += Int(@entries[at] != speeds.no_row)

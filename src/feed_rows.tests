@@ -21,7 +21,7 @@ fn plain_rows(body: [u8], now: Moment) -> List<(Int, Entry)>? {
 fn vector_rows(body: [u8], now: Moment) -> List<(Int, Entry)>? {
   window = window_of(body)
   var parsed = Rows.new()
-  parsed.parse(window, now) catch _ { return none }
+  parsed.add(window, now) catch _ { return none }
   List.filled_by(parsed.count, at => (Int(parsed.ids[at]), parsed.entries[at]))
 }
 

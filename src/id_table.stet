@@ -23,24 +23,18 @@ const lanes = 16
 // A step shares 32 bits with an entry. A longer one is made of several, by ranks that have no id.
 const max_step = (1 << (32 - speeds.entry_bits)) - 1
 
-// A walk can start at any multiple of this many segments.
-pub const default_block_size = 1 << 15
-
 type TableBits = Int where 0 <= it <= max_table_bits
 type BucketBits = Int where 0 <= it <= 24
 
-// How a number of segments is divided.
-pub data Shape { size: Size, table_bits: TableBits, bucket_bits: BucketBits, block_size: Size }
+// How the ids of a number of segments are divided.
+pub data Shape { table_bits: TableBits, bucket_bits: BucketBits }
 
-pub fn Shape.of(size: Size, block_size: Size = default_block_size) -> Shape {
+pub fn Shape.of(size: Size) -> Shape {
   table_bits = min(u64(size / table_size).bit_width(), max_table_bits)
-  bucket_bits = u64((size >> table_bits) / bucket_size).bit_width()
-  Shape { size, table_bits, bucket_bits, block_size }
+  Shape { table_bits, bucket_bits: u64((size >> table_bits) / bucket_size).bit_width() }
 }
 
 pub fn Shape.table_count(self) -> Size { 1 << @table_bits }
-
-pub fn Shape.block_count(self) -> Size { @size.ceil_div(@block_size) }
 
 // Returns the id's table, and its key there, whose low bits are its bucket.
 pub inline fn Shape.split(self, id: u64) -> (u8, u64) {
@@ -60,7 +54,7 @@ inline fn hash(rest: u64) -> u32 {
   twice ^ (twice >> 16)
 }
 
-// Where a walk is as it enters a block: the next rank, and the segment of the one before.
+// Where a walk is as it enters a section: the next rank, and the segment of the one before.
 pub data Mark { rank: u32, segment: u32 }
 
 type RankBits = Int where 0 <= it <= 32
@@ -78,10 +72,11 @@ pub type Table {
 }
 
 // Returns a table's bytes, or none if a key is repeated. The segments have to be in order.
-pub simd fn build(keys: [u64], segments: [u32], shape: Shape) -> List<u8>? {
+// `bounds` has each section's first segment, and then the number of segments.
+pub simd fn build(keys: [u64], segments: [u32], bounds: [Size], shape: Shape) -> List<u8>? {
   require segments.size == keys.size
 
-  (ranks, steps, marks) = rank_all(segments, shape)
+  (ranks, steps, marks) = rank_all(segments, bounds)
   rank_bits = RankBits(u64(steps.size).bit_width())
   bucket_mask = (u64(1) << shape.bucket_bits) - 1
   var starts = List.filled(Size(bucket_mask) + 2, u32(0))
@@ -112,15 +107,15 @@ pub simd fn build(keys: [u64], segments: [u32], shape: Shape) -> List<u8>? {
   bytes
 }
 
-// Returns each segment's rank, each rank's step, and a mark for each block and for the end.
-fn rank_all(segments: [u32], shape: Shape) -> (List<u32>, List<u16>, List<Mark>) {
+// Returns each segment's rank, each rank's step, and a mark for each bound.
+fn rank_all(segments: [u32], bounds: [Size]) -> (List<u32>, List<u16>, List<Mark>) {
   var ranks = List<u32>(), steps = List<u16>(), marks = List<Mark>(), reached: u32 = 0
   ranks.reserve_exact(segments.size)
   steps.reserve_exact(segments.size)
   for segment in segments {
     loop {
       step = min(segment - reached, max_step)
-      while marks.size * shape.block_size <= reached + step {
+      while bounds[marks.size] <= reached + step {
         marks.push(Mark { rank: u32(steps.size), segment: reached })
       }
 
@@ -132,7 +127,7 @@ fn rank_all(segments: [u32], shape: Shape) -> (List<u32>, List<u16>, List<Mark>)
     ranks.push(u32(steps.size - 1))
   }
 
-  marks.grow_to(shape.block_count() + 1, Mark { rank: u32(steps.size), segment: reached })
+  marks.grow_to(bounds.size, Mark { rank: u32(steps.size), segment: reached })
   (ranks, steps, marks)
 }
 
@@ -217,17 +212,15 @@ pub simd fn Ranked.of(ids: Table) -> Ranked {
 // A second entry for a rank leaves a mix of the two.
 pub inline fn Ranked.set(edit self, rank: u32, entry: Entry) { @words[rank] |= entry }
 
-pub fn Ranked.prefetch(self, block_number: Size) {
-  for at in Int(@marks[block_number].rank)..@marks[block_number + 1].rank by 16 {
-    @words.prefetch(at)
-  }
+pub fn Ranked.prefetch(self, section: Size) {
+  for at in Int(@marks[section].rank)..@marks[section + 1].rank by 16 { @words.prefetch(at) }
 }
 
-// Merges in the entries for a block, whose first segment is `first`.
-pub fn Ranked.copy_to(self, edit block: [Entry], block_number: Size, first: Size) {
-  var at = @marks[block_number].segment - first
-  for word in @words[@marks[block_number].rank..@marks[block_number + 1].rank] {
+// Merges in the entries for a section, whose first segment is `first`.
+pub fn Ranked.copy_to(self, edit entries: [Entry], section: Size, first: Size) {
+  var at = @marks[section].segment - first
+  for word in @words[@marks[section].rank..@marks[section + 1].rank] {
     at +%= Int(word >> speeds.entry_bits)
-    block[at] |= word & ((1 << speeds.entry_bits) - 1)
+    entries[at] |= word & ((1 << speeds.entry_bits) - 1)
   }
 }

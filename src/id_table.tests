@@ -14,8 +14,10 @@ fn any_segments(count: Size) -> List<u32> {
 fn expect_plain_answers(keys: [u64], others: [u64]) {
   segments = any_segments(keys.size)
   size = Size(segments.last() else 0) + 1
-  shape = Shape { size, table_bits: 0, bucket_bits: 3, block_size: sim.one_of([1 << 15, 1000]) }
-  bytes = build(keys, segments, shape) else panic("the keys differ")
+  section_size = sim.one_of([1 << 15, 1000])
+  bounds = List.filled_by(size.ceil_div(section_size) + 1, at => Size(min(at * section_size, size)))
+  shape = Shape { table_bits: 0, bucket_bits: 3 }
+  bytes = build(keys, segments, bounds, shape) else panic("the keys differ")
   built = Table.of(bytes, shape)
   for key in keys + others {
     expect built.find(key) == keys.find(key).map(at => Size(segments[at]))
@@ -29,12 +31,8 @@ fn expect_plain_answers(keys: [u64], others: [u64]) {
 
   for key in others { expect (built.find_rank(key) is none) == not keys.has(key) }
   var merged = List.filled(size, speeds.no_row)
-  for number in 0..shape.block_count() {
-    ranked.copy_to(
-      edit merged.chunk_up_to(number, shape.block_size),
-      number,
-      number * shape.block_size,
-    )
+  for at in 0..bounds.size - 1 {
+    ranked.copy_to(edit merged[bounds[at]..bounds[at + 1]], at, bounds[at])
   }
 
   expect merged == expected
@@ -54,7 +52,7 @@ test "keys that crowd one bucket are told apart, with the same low tag or the sa
 
 test "a repeated key is noticed" (numbers: List<u8>) {
   keys = numbers.map(number => u64(number))
-  built = build(keys, List.filled_by(keys.size, at => u32(at)), Shape.of(keys.size))
+  built = build(keys, List.filled_by(keys.size, at => u32(at)), [0, keys.size], Shape.of(keys.size))
   expect (built is none) == (Set.of(keys).size < keys.size)
 }
 

@@ -4,11 +4,10 @@ import ./id_index { IdIndex }
 import ./rows { BadLine, Row }
 import ./section { Builder, Layout, Section }
 import ./store { Store }
-import ./id_table
 
 pub data Listing { sections: List<Section>, index: IdIndex }
 
-pub fn Listing.into_catalog(take self, block_size: Size = id_table.default_block_size) -> Catalog {
+pub fn Listing.into_catalog(take self) -> Catalog {
   var draft = Draft.new(Store.in_memory()), start = 0
   {
     for it in take @sections {
@@ -16,7 +15,7 @@ pub fn Listing.into_catalog(take self, block_size: Size = id_table.default_block
       start += it.usual.size
     }
 
-    draft.finish(block_size)
+    draft.finish()
   } catch _ {
     panic("the store is in memory, and the index has each id once")
   }

@@ -48,7 +48,7 @@ spec fn is_measured(jam: Queue, roads: Roads, readings: Readings) -> Bool {
 }
 
 fn jams_in(roads: Roads, readings: Readings, start: Size, end: Size) -> List<Queue> {
-  is_slow = speeds.find_slow(roads.usual_in(start, end), readings.entries[start..end])
+  is_slow = speeds.find_slow(roads.usual_in(start, end), readings.entries_in(start, end))
   var jams = List<Queue>(), next = next_slow(is_slow, 0)
   while next is some(offset) {
     first = start + offset
@@ -74,7 +74,7 @@ fn seconds_in(roads: Roads, readings: Readings, start: Size, end: Size) -> List<
   speeds.measure(
     roads.metres_in(start, end),
     roads.usual_in(start, end),
-    readings.entries[start..end],
+    readings.entries_in(start, end),
   )
 }
 

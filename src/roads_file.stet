@@ -10,7 +10,7 @@ import ./speeds { Metres, UsualKmh }
 import ./store { Store }
 
 // Each window becomes a section. A row has at least 12 bytes, so it can't have too many.
-const default_window = 1 << 19
+const default_window = 12 * section.max_segments
 
 pub fn read(
   source: Source,

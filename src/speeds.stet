@@ -49,15 +49,37 @@ pub inline fn Reading.of(entry: Entry) -> Reading {
   Reading { kmh: u8(bits & 0xff), vehicles: u16((bits >> 18) & 7), age: u16((bits >> 8) & 0x3ff) }
 }
 
-// An entry for each segment.
-pub data Readings { entries: List<Entry> }
+// An entry for each segment, in blocks. `ends` has the segment that's after each block.
+pub type Readings { blocks: List<List<Entry>>, ends: List<Size> }
 
-pub fn Readings.size(self) -> Size { @entries.size }
+pub fn Readings.of(take blocks: List<List<Entry>>) -> Readings {
+  var ends = List<Size>()
+  for block in blocks { ends.push((ends.last() else 0) + block.size) }
+  Readings { blocks, ends }
+}
 
-pub fn Readings.get(self, at: Size) -> Reading {
-  require at < @size()
+pub fn Readings.size(self) -> Size { @ends.last() else 0 }
 
-  Reading.of(@entries[at])
+// Returns the entries from this segment's to the end of its block.
+inline fn Readings.entries_from(self, segment: Size) -> [Entry] {
+  at = @ends.partition_point(end => end <= segment)
+  @blocks[at][@blocks[at].size - (@ends[at] - segment)..]
+}
+
+pub fn Readings.get(self, segment: Size) -> Reading {
+  require segment < @size()
+
+  Reading.of(@entries_from(segment)[0])
+}
+
+pub fn Readings.entries_in(self, start: Size, end: Size) -> List<Entry> {
+  var entries = List<Entry>()
+  entries.reserve_exact(end - start)
+  while start + entries.size < end {
+    entries.extend(@entries_from(start + entries.size).first_items(end - start - entries.size))
+  }
+
+  entries
 }
 
 // From 0 to full_trust.
