@@ -19,21 +19,16 @@ pub simd fn Batch.of(ids: [u64], payloads: [u32], shape: Shape) -> Batch {
   require payloads.size == ids.size
 
   simd512.enable()
-  var tables = List.filled(ids.size, u8(0)), words = List.filled(ids.size, u64(0)), all_ids: u64 = 0
-  for at in 0..ids.size {
-    (number, key) = shape.split(ids[at])
-    tables[at] = number
-    words[at] = u64(payloads[at]) | (key <<% payload_bits)
-    all_ids |= ids[at]
-  }
-
+  tables = ids.map(id => shape.table_of(id))
+  words =
+    List.filled_by(ids.size, at => u64(payloads[at]) | (shape.key_of(ids[at]) <<% payload_bits))
   var counts = [u32(0); 256]
-  for number in tables { counts[number] +%= 1 }
+  for number in tables { counts[u8.wrap(number)] +%= 1 }
   var starts: List<u32> = [0]
   for number in 0..shape.table_count() { starts.push(starts[number] + counts[number]) }
 
   high_shift = shape.table_bits + low_key_bits
-  high_keys = if (all_ids >> high_shift) == 0 {
+  high_keys = if ((ids.max() else 0) >> high_shift) == 0 {
     List<u32>()
   } else {
     sort(ids.map(id => u32(id >> high_shift)), tables, starts, 0)
@@ -42,14 +37,14 @@ pub simd fn Batch.of(ids: [u64], payloads: [u32], shape: Shape) -> Batch {
   Batch { words: sort(words, tables, starts, 0), starts, high_keys }
 }
 
-fn sort<T: Plain>(items: [T], tables: [u8], starts: [u32], blank: T) -> List<T> {
+fn sort<T: Plain>(items: [T], tables: [u32], starts: [u32], blank: T) -> List<T> {
   require tables.size == items.size
 
   var places = [u32(0); 256], sorted = List.filled(items.size, blank)
   places[..starts.size - 1].copy_from(starts[..starts.size - 1])
   for at, number in tables {
-    place = places[number]
-    places[number] = place +% 1
+    place = places[u8.wrap(number)]
+    places[u8.wrap(number)] = place +% 1
     sorted[place] = items[at]
   }
 
@@ -62,29 +57,35 @@ pub fn Batch.count(self, table_number: Size) -> Size {
   @starts[table_number + 1] - @starts[table_number]
 }
 
-// Passes on the number of each batch, with the key and the payload of each of its items for a
-// table.
-pub inline fn each_in(batches: [Batch], table_number: Size, handle: fn(Size, u64, u32)) {
+// Passes on the number of each batch, with the keys and the payloads of its items for a table.
+pub inline fn each_in(batches: [Batch], table_number: Size, handle: fn(Size, [u64], [u32])) {
+  var keys = List<u64>(), payloads = List<u32>()
   for number, it in batches {
     // A table's items in one batch are too few for the processor to see that they're read in order.
     if batches.get(number + 4) is some(later) { later.starts.prefetch(table_number) }
     if batches.get(number + 2) is some(later) {
-      for at in Int(later.starts[table_number])..later.starts[table_number
-          + 1] by words_per_cache_line {
-        later.words.prefetch(at)
+      ahead = later.words_for(table_number)
+      for at in 0..ahead.size by words_per_cache_line { ahead.prefetch(at) }
+    }
+
+    words = it.words_for(table_number)
+    keys.grow_to(words.size, 0)
+    payloads.grow_to(words.size, 0)
+    for at, word in words {
+      keys[at] = word >> payload_bits
+      payloads[at] = u32(word & ((1 << payload_bits) - 1))
+    }
+
+    if not it.high_keys.is_empty() {
+      for at, high in it.high_keys[it.starts[table_number]..][..words.size] {
+        keys[at] |= u64(high) <<% low_key_bits
       }
     }
 
-    (start, end) = (it.starts[table_number], it.starts[table_number + 1])
-    if it.high_keys.is_empty() {
-      for word in it.words[start..end] { handle(number, word >> payload_bits, payload_of(word)) }
-    } else {
-      for at in start..end {
-        key = (it.words[at] >> payload_bits) | (u64(it.high_keys[at]) <<% low_key_bits)
-        handle(number, key, payload_of(it.words[at]))
-      }
-    }
+    handle(number, keys[..words.size], payloads[..words.size])
   }
 }
 
-inline fn payload_of(word: u64) -> u32 { u32(word & ((1 << payload_bits) - 1)) }
+inline fn Batch.words_for(self, table_number: Size) -> [u64] {
+  @words[@starts[table_number]..@starts[table_number + 1]]
+}

@@ -7,9 +7,12 @@ test "each table gets its items, in order" (parts: List<(Shift, List<(u64, Paylo
   batches = lists.map(items => Batch.of(items.map(it => it.0), items.map(it => it.1), shape))
   for number in 0..shape.table_count() {
     var found = List.filled(lists.size, List<(u64, u32)>())
-    each_in(batches, number, (at, key, payload) => found[at].push((key, payload)))
+    each_in(batches, number, (at, keys, payloads) => {
+      for item, key in keys { found[at].push((key, payloads[item])) }
+    })
+
     expect found == lists.map(items => items.filter_map(((id, payload)) => {
-      if shape.split(id).0 == number { (shape.split(id).1, payload) } else { none }
+      if shape.table_of(id) == number { (shape.key_of(id), payload) } else { none }
     }))
 
     expect batches.map(it => it.count(number)) == found.map(it => it.size)

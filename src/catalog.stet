@@ -62,17 +62,16 @@ fn build_table(batches: [Batch], number: Size, starts: [Size], shape: Shape) -> 
   var keys = List<u64>(), segments = List<u32>()
   keys.reserve_exact(size)
   segments.reserve_exact(size)
-  batch.each_in(batches, number, (at, key, offset) => {
-    keys.push(key)
-    segments.push(u32(starts[at] + offset))
+  batch.each_in(batches, number, (at, more_keys, offsets) => {
+    keys.extend(more_keys)
+    for offset in offsets { segments.push(u32(starts[at] + offset)) }
   })
 
   id_table.build(keys, segments, starts, shape)
 }
 
 fn read_ids(parts: Store, section_number: Size) -> List<u64> {
-  var at: Size = 0
-  columns.next(parts.read(2 * section_number + 1), edit at).numbers()
+  columns.first(parts.read(2 * section_number + 1)).numbers()
 }
 
 // Finishes the store's file, if it has one.
@@ -120,25 +119,29 @@ pub fn Catalog.all_ids(self) -> List<Int> {
 // Returns the id of each segment.
 pub fn Catalog.ids_of(self, segments: [Size]) -> List<Int> {
   answer_by_part(segments.map(it => @section_of(it)), 0, (number, asked) => {
-    ids = @ids_in(number)
-    asked.map(at => Int(ids[segments[at] - @starts[number]]))
+    bytes = @store.read(2 * number + 1)
+    ids = columns.first(bytes)
+    asked.map(at => Int(ids.get(segments[at] - @starts[number])))
   })
 }
 
 pub fn Catalog.find(self, id: u64) -> Size? {
-  (number, key) = @shape.split(id)
-  Table.of(@table_bytes(number), @shape).find(key)
+  Table.of(@table_bytes(@shape.table_of(id)), @shape).find(@shape.key_of(id))
 }
 
 // Returns the segment that has each id.
 pub fn Catalog.find_all(self, ids: [Int]) -> List<Size?> {
   // A negative id becomes one that's too large for any segment.
-  splits = ids.map(id => @shape.split(u64.wrap(id)))
-  answer_by_part<Size?>(splits.map(it => Size(it.0)), none, (number, asked) => {
-    bytes = @table_bytes(number)
-    found = Table.of(bytes, @shape)
-    asked.map(at => found.find(splits[at].1))
-  })
+  keys = ids.map(id => @shape.key_of(u64.wrap(id)))
+  answer_by_part<Size?>(
+    ids.map(id => Size(@shape.table_of(u64.wrap(id)))),
+    none,
+    (number, asked) => {
+      bytes = @table_bytes(number)
+      found = Table.of(bytes, @shape)
+      asked.map(at => found.find(keys[at]))
+    },
+  )
 }
 
 // Each question needs one part. `answer` gets each part's number once, with its questions.

@@ -1,5 +1,6 @@
 // Lists of numbers inside bytes. Each number takes only as many bytes as its column's largest, and
 // is read where it lies.
+import cpu/simd512
 
 // A column has a byte for its width and eight for its size, and then its numbers.
 const header_size = 9
@@ -52,8 +53,45 @@ pub fn next(bytes: [u8], edit at: Size) -> Column {
   Column { size, padded: bytes[start..at], width, mask: mask_of(width) }
 }
 
+pub fn first(bytes: [u8]) -> Column {
+  var at: Size = 0
+  next(bytes, edit at)
+}
+
 pub inline fn Column.get(self, at: Size) -> u64 { @padded.load_le64(at * @width) & @mask }
 
 pub fn Column.bytes(self) -> [u8] { @padded[..@size * @width] }
 
-pub fn Column.numbers(self) -> List<u64> { List.filled_by(@size, at => @get(at)) }
+pub simd fn Column.numbers(self) -> List<u64> {
+  simd512.enable()
+  var numbers = List.filled(@size, u64(0))
+
+  // With a constant width, the compiler can spread eight numbers by one shuffle.
+  done = match @width {
+    3 => spread(@padded, 3, edit numbers)
+    4 => spread(@padded, 4, edit numbers)
+    5 => spread(@padded, 5, edit numbers)
+    6 => spread(@padded, 6, edit numbers)
+    else => 0
+  }
+
+  for at in done..@size { numbers[at] = @get(at) }
+  numbers
+}
+
+// Returns how many it has done, which is all but the last few.
+inline fn spread(bytes: [u8], width: Width, edit numbers: [u64]) -> Size {
+  var at: Size = 0
+  while at + 8 <= numbers.size and at * width + 64 <= bytes.size {
+    var packed = [u8(0); 64], wide = [u8(0); 64]
+    for k in 0..64 { packed[k] = bytes[at * width + k] }
+    for k in 0..64 {
+      wide[k] = if k % 8 < width { packed[k / 8 * width + k % 8] } else { 0 }
+    }
+
+    for lane in 0..8 { numbers[at + lane] = wide.load_le64(8 * lane) }
+    at += 8
+  }
+
+  at
+}

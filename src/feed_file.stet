@@ -4,6 +4,7 @@
 // table that has their id, looked up a table at a time, and then merged a section at a time. So
 // nothing that's larger than a core's cache is accessed at random.
 import cores
+import hint
 import cpu/simd512
 import ./batch { Batch }
 import ./catalog { Catalog }
@@ -97,12 +98,46 @@ fn look_up(take batches: List<Batch>, roads: Catalog) -> List<Matches> {
 
 simd fn look_up_in(ids: Table, batches: [Batch], number: Size) -> Matches {
   simd512.enable()
-  var ranked = Ranked.of(ids), ignored = 0
-  batch.each_in(batches, number, (_, key, entry) => {
-    if ids.find_rank(key) is some(rank) { ranked.set(rank, entry) } else { ignored += 1 }
+  var ranked = Ranked.of(ids), guesses = List<u32>(), ignored = 0
+  batch.each_in(batches, number, (_, keys, entries) => {
+    guesses.grow_to(keys.size, 0)
+    guess_slots(ids, keys, edit guesses[..keys.size])
+    ignored += set_entries(ids, keys, guesses[..keys.size], entries, edit ranked)
   })
 
   Matches { ranked, ignored }
+}
+
+simd fn guess_slots(ids: Table, keys: [u64], edit guesses: [u32]) {
+  require guesses.size == keys.size
+
+  hint.no_inline()
+  simd512.enable()
+  for at, key in keys { guesses[at] = ids.guess_slot(key) }
+}
+
+// Returns how many keys weren't found.
+simd fn set_entries(
+  ids: Table,
+  keys: [u64],
+  guesses: [u32],
+  entries: [Entry],
+  edit ranked: Ranked,
+) -> Int {
+  require guesses.size == keys.size, entries.size == keys.size
+
+  hint.no_inline()
+  simd512.enable()
+  var ignored = 0
+  for at, key in keys {
+    if ids.find_rank(key, guesses[at]) is some(rank) {
+      ranked.set(rank, entries[at])
+    } else {
+      ignored += 1
+    }
+  }
+
+  ignored
 }
 
 data Block { runs: List<Run>, entries: List<Entry> = [], tally: feed.Tally = feed.Tally {} }

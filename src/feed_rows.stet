@@ -11,6 +11,13 @@ import ./speeds { Entry }
 
 const lanes = 8
 
+// Rows go through each stage this many at a time. One loop with every stage would wait on its own
+// results for most of its time.
+const group_size = 64
+
+// About a group's bytes.
+const prefetch_distance = 2500
+
 // The cells before the time are loaded as this many bytes.
 const numbers_size = 24
 
@@ -64,7 +71,7 @@ pub fn Rows.add(edit self, window: Window, now: Moment) {
   @ids.grow_to(@count, 0)
   @entries.grow_to(@count, speeds.no_row)
   edit entries = @entries[first..@count]
-  if window.size() >= lanes and Day.of(window.line(0), now) is some(day) {
+  if window.size() >= group_size and Day.of(window.line(0), now) is some(day) {
     parse_usual(window.text, window.line_ends(), day, edit @ids[first..@count], edit entries)
   } else {
     entries.fill(speeds.no_row)
@@ -101,42 +108,73 @@ fn Rows.drop_blank_lines(edit self, first: Size) {
   @count = kept
 }
 
+// A word for each row of a group.
+type Words = [u64; group_size]
+
 // A row that isn't of the usual kind gets `no_row`.
 simd fn parse_usual(text: [u8], ends: [u32], day: Day, edit ids: [u64], edit entries: [Entry]) {
-  require ids.size >= lanes, entries.size == ids.size, ends.size == ids.size + 1
+  require ids.size >= group_size, entries.size == ids.size, ends.size == ids.size + 1
 
   simd512.enable()
   after_numbers = 1 + date_size + clock_size + day.zone_size
-  for next in 0..ids.size by lanes {
-    first = min(next, ids.size - lanes)  // The last rows overlap those before them.
+  around_numbers = u32(after_numbers + 1)
+  var words = [[u64(0); group_size]; 7], bad: Words = [0; group_size], ages = [0; group_size]
+  var id_low: Words = [0; group_size]
+  var id_high: Words = [0; group_size]
+  var after_id: Words = [0; group_size]
+  var kmh: Words = [0; group_size], vehicles: Words = [0; group_size]
+  for next in 0..ids.size by group_size {
+    first = min(next, ids.size - group_size)  // The last rows overlap those before them.
+    line_ends = ends[first..=first + group_size]
+    load_words(text, line_ends[1..], after_numbers, edit words)
+    for row in 0..group_size {
+      (ages[row], bad[row]) =
+        read_age(words[3][row], words[4][row], words[5][row], words[6][row], day)
+    }
+
+    for row in 0..group_size {
+      report = read_report(words[2][row])
+      (kmh[row], vehicles[row], after_id[row]) = (report.kmh, report.vehicles, report.bits)
+      bad[row] |= report.bad
+    }
+
+    for row in 0..group_size {
+      size = u64(line_ends[row + 1] -% line_ends[row] -% around_numbers)
+      digits = find_id(words[0][row], words[1][row], words[2][row], size, after_id[row])
+      (id_high[row], id_low[row]) = (digits.high, digits.low)
+      bad[row] |= digits.bad
+    }
+
+    edit found_ids = ids[first..first + group_size]
+    for row in 0..group_size {
+      found_ids[row] = to_number(id_high[row]) *% 100_000_000 +% to_number(id_low[row])
+    }
+
+    edit found = entries[first..first + group_size]
+    for row in 0..group_size {
+      found[row] =
+        u32.wrap(if bad[row] == 0 { entry_of(kmh[row], vehicles[row], ages[row]) } else { 0 })
+    }
+  }
+}
+
+// Loads three words that end before each row's time, and then its month, date, clock and zone.
+inline fn load_words(text: [u8], ends: [u32], after_numbers: Size, edit words: [Words; 7]) {
+  require ends.size == group_size
+
+  for part in 0..group_size / lanes {
     var loaded = [[u64(0); 8]; lanes]
     for lane in 0..lanes {
-      start = ends[first + lane + 1] - after_numbers - numbers_size
+      start = ends[part * lanes + lane] - after_numbers - numbers_size
       row = text[start..start + 64]
+      text.prefetch(start + prefetch_distance)
       for word in 0..4 { loaded[lane][word] = row.load_le64(8 * word) }
       for word in 4..8 { loaded[lane][word] = row.load_le64(8 * word - 4) }
     }
 
-    var words = [[u64(0); lanes]; 7]
     for word in 0..7 {
-      for lane in 0..lanes { words[word][lane] = loaded[lane][word] }
+      for lane in 0..lanes { words[word][part * lanes + lane] = loaded[lane][word] }
     }
-
-    var sizes = [u32(0); lanes], found_ids = [u64(0); lanes], found = [u32(0); lanes]
-    for lane in 0..lanes {
-      sizes[lane] = ends[first + lane + 1] -% ends[first + lane] -% u32(after_numbers + 1)
-    }
-
-    for lane in 0..lanes {
-      (age, bad_time) =
-        read_age(words[3][lane], words[4][lane], words[5][lane], words[6][lane], day)
-      numbers = read_numbers(words[0][lane], words[1][lane], words[2][lane], u64(sizes[lane]))
-      found_ids[lane] = numbers.id
-      found[lane] = u32.wrap(if (bad_time | numbers.bad) == 0 { entry_of(numbers, age) } else { 0 })
-    }
-
-    for lane in 0..lanes { ids[first + lane] = found_ids[lane] }
-    for lane in 0..lanes { entries[first + lane] = found[lane] }
   }
 }
 
@@ -171,14 +209,15 @@ inline fn to_number(digits: u64) -> u64 {
   pairs = to_pairs(digits) & 0x00ff_00ff_00ff_00ff
   high = (((pairs & 0xffff_ffff) *% 0x64_0001) >> 16) & 0xffff  // 0x64 is 100.
   low = (((pairs >> 32) *% 0x64_0001) >> 16) & 0xffff
-  high *% 10_000 +% low
+  (high *% 10_000 +% low) & 0xffff_ffff
 }
 
 // Returns the age in whole seconds, rounded down, and a `bad` word.
 inline fn read_age(month: u64, date: u64, clock: u64, zone: u64, day: Day) -> (Int, u64) {
   digits = clock ^ 0x3030_3a30_303a_3030  // "00:00:00"
   pairs = to_pairs(digits)
-  seconds = (pairs & 0xff) *% 3600 +% ((pairs >> 24) & 0xff) *% 60 +% ((pairs >> 48) & 0xff)
+  minutes = (((pairs & 0xff00_00ff) *% (1 + (60 << 24))) >> 24) & 0xff_ffff
+  seconds = minutes *% 60 +% ((pairs >> 48) & 0xff)
   bad = (month ^ day.month)
     | (date ^ day.date)
     | ((zone & day.zone_mask) ^ day.zone)
@@ -187,42 +226,47 @@ inline fn read_age(month: u64, date: u64, clock: u64, zone: u64, day: Day) -> (I
   (day.now -% Int.wrap(seconds), bad)
 }
 
-data Numbers { id: u64, kmh: u64, vehicles: u64, is_blank: Bool, bad: u64 }
+// `vehicles` is 0 if either cell is blank. `bits` is the size of the cells, with their commas.
+data Report { kmh: u64, vehicles: u64, bits: u64, bad: u64 }
 
-// The cells before the time take `size` bytes, and end with the third word.
-inline fn read_numbers(first: u64, second: u64, third: u64, size: u64) -> Numbers {
-  (far, middle, near) = (first ^ zero_digits, second ^ zero_digits, third ^ zero_digits)
-  others = find_non_digits(near)
+// The word ends with the speed and the vehicles.
+inline fn read_report(word: u64) -> Report {
+  digits = word ^ zero_digits
+  others = find_non_digits(digits)
   vehicle_bits = u64(others.leading_zeros())
-  kmh_bits = u64(shift_up(others, vehicle_bits +% 8).leading_zeros())
-  before_vehicles = shift_up(near, vehicle_bits)
+  kmh_bits = u64(shift_up(others <<% 8, vehicle_bits).leading_zeros())
+  before_vehicles = shift_up(digits, vehicle_bits)
   before_kmh = shift_up(before_vehicles <<% 8, kmh_bits)
-  vehicles = top_of(near, vehicle_bits)
+  vehicles = top_of(digits, vehicle_bits)
   kmh_digits = top_of(before_vehicles <<% 8, kmh_bits)
   kmh = ((kmh_digits >> 40) & 0xff) *% 100 +% ((to_pairs(kmh_digits) >> 48) & 0xff)
 
-  after_id = vehicle_bits +% kmh_bits +% 16
-  id_bits = (size <<% 3) -% after_id
-  low = top_of(shift_up(near, after_id) | shift_down(middle, 64 -% after_id), id_bits)
-  high =
-    top_of(shift_up(middle, after_id) | shift_down(far, 64 -% after_id), max(id_bits, 64) -% 64)
-  Numbers {
-    id: to_number(high) *% 100_000_000 +% to_number(low),
+  // Any tens or hundreds come out above the units, so they make it more than enough.
+  counted = min(vehicles.rotate_left(8), speeds.enough_vehicles)
+  Report {
     kmh,
-    vehicles: if (vehicles <<% 8) == 0 { vehicles >> 56 } else { 10 },
-    is_blank: (kmh_bits == 0) | (vehicles == 0),
+    vehicles: if kmh_bits == 0 { 0 } else { counted },
+    bits: vehicle_bits +% kmh_bits +% 16,
     bad: ((before_vehicles >> 56) ^ comma)
       | ((before_kmh >> 56) ^ comma)
       | ((vehicle_bits | kmh_bits) >> 5)
-      | (kmh >> 8)
-      | ((id_bits -% 8) >> 7)
-      | find_non_digits(low)
-      | find_non_digits(high),
+      | (kmh >> 8),
   }
 }
 
-inline fn entry_of(numbers: Numbers, age: Int) -> u64 {
-  is_gap = numbers.is_blank | (age < -feed.max_clock_error.seconds()) | (age >= speeds.stale_age)
-  vehicles = min(numbers.vehicles, speeds.enough_vehicles)
-  if is_gap { u64(speeds.gap) } else { speeds.pack(numbers.kmh, vehicles, u64.wrap(max(age, 0))) }
+data IdDigits { high: u64, low: u64, bad: u64 }
+
+// The cells before the time take `size` bytes, and end with the third word.
+inline fn find_id(first: u64, second: u64, third: u64, size: u64, after_id: u64) -> IdDigits {
+  bits = (size <<% 3) -% after_id
+  low_text = shift_up(third, after_id) | shift_down(second, 64 -% after_id)
+  high_text = shift_up(second, after_id) | shift_down(first, 64 -% after_id)
+  low = top_of(low_text ^ zero_digits, bits)
+  high = top_of(high_text ^ zero_digits, max(bits, 64) -% 64)
+  IdDigits { high, low, bad: ((bits -% 8) >> 7) | find_non_digits(low) | find_non_digits(high) }
+}
+
+inline fn entry_of(kmh: u64, vehicles: u64, age: Int) -> u64 {
+  is_gap = (vehicles == 0) | (age < -feed.max_clock_error.seconds()) | (age >= speeds.stale_age)
+  if is_gap { u64(speeds.gap) } else { speeds.pack(kmh, vehicles, u64.wrap(max(age, 0))) }
 }

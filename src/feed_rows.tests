@@ -25,7 +25,7 @@ fn vector_rows(body: [u8], now: Moment) -> List<(Int, Entry)>? {
   List.filled_by(parsed.count, at => (Int(parsed.ids[at]), parsed.entries[at]))
 }
 
-type Count = Int where 1 <= it <= 60
+type Count = Int where 1 <= it <= 200
 
 test "any rows are read as the plain reader does" (count: Count) {
   now = eight_o_clock() + sim.one_of([0s, 1us, 999_999us, -8h, -8h + 5m, 16h - 30s])
@@ -48,7 +48,7 @@ test "so is a row with any byte changed, added or taken out" {
     }
 
     for row in changed {
-      body = concat([good_row.repeat(4), row, good_row.repeat(4)])
+      body = concat([good_row.repeat(4), row, good_row.repeat(group_size - 4)])
       expect vector_rows(body, eight_o_clock()) == plain_rows(body, eight_o_clock())
     }
   }
@@ -58,7 +58,7 @@ test "and one at any limit" {
   numbers =
     each("1,255,1", "1,256,1", "1,999,", "1,,x", "1,0,999", "1,1,65536", ",1,1", "1,1", "1,1,1,1")
   clock = each("07:45:00", "07:45:01", "08:01:00", "08:01:01", "23:59:59", "24:00:00", "07:59:60")
-  body = good_row.repeat(8) + "{numbers},2027-01-08T{clock}Z\n"
+  body = good_row.repeat(group_size) + "{numbers},2027-01-08T{clock}Z\n"
   now = eight_o_clock() + each(0s, 1us, -1us)
   expect vector_rows(body, now) == plain_rows(body, now)
 }
@@ -68,9 +68,9 @@ test "the vector code takes the usual rows itself" {
   numbers = [
     "0,0,0", "1,2,3", "7,,", "8,50,", "9,,4", "10,5,12", "11,255,999", "9999999999999999,100,100",
   ]
-  window = window_of(numbers.map(it => "{it},2027-01-08T{ending}").join(""))
+  window = window_of(numbers.map(it => "{it},2027-01-08T{ending}").join("").repeat(8))
   day = Day.of(window.line(0), eight_o_clock()) else panic("that's a time")
-  var ids = List.filled(8, u64(0)), entries = List.filled(8, speeds.no_row)
+  var ids = List.filled(64, u64(0)), entries = List.filled(64, speeds.no_row)
   parse_usual(window.text, window.line_ends(), day, edit ids, edit entries)
   expect not entries.has(speeds.no_row)
 }

@@ -23,6 +23,8 @@ const lanes = 16
 // A step shares 32 bits with an entry. A longer one is made of several, by ranks that have no id.
 const max_step = (1 << (32 - speeds.entry_bits)) - 1
 
+const no_slot = u32.max_value()
+
 type TableBits = Int where 0 <= it <= max_table_bits
 type BucketBits = Int where 0 <= it <= 24
 
@@ -36,11 +38,12 @@ pub fn Shape.of(size: Size) -> Shape {
 
 pub fn Shape.table_count(self) -> Size { 1 << @table_bits }
 
-// Returns the id's table, and its key there, whose low bits are its bucket.
-pub inline fn Shape.split(self, id: u64) -> (u8, u64) {
-  number = scramble(id, @table_bits) & ((1 << @table_bits) - 1)
-  (u8.wrap(number), scramble(id >> @table_bits, @bucket_bits))
+pub inline fn Shape.table_of(self, id: u64) -> u32 {
+  (u32.wrap(id) ^ hash(id >> @table_bits)) & ((1 << @table_bits) - 1)
 }
+
+// What the id's table knows it by. The low bits are its bucket.
+pub inline fn Shape.key_of(self, id: u64) -> u64 { scramble(id >> @table_bits, @bucket_bits) }
 
 // Changes the low bits by a hash of the others. Doing that again undoes it, so nothing is lost.
 inline fn scramble(key: u64, bits: BucketBits) -> u64 {
@@ -100,8 +103,9 @@ pub simd fn build(keys: [u64], segments: [u32], bounds: [Size], shape: Shape) ->
   columns.put_numbers(edit bytes, marks.map(it => u64(it.rank) | (u64(it.segment) << 32)))
 
   built = Table.of(bytes, shape)
+  guesses = keys.map(key => built.guess_slot(key))
   for at, key in keys {
-    if built.find_rank(key) != ranks[at] { return none }
+    if built.find_rank(key, guesses[at]) != ranks[at] { return none }
   }
 
   bytes
@@ -142,12 +146,21 @@ pub fn Table.of(bytes: [u8], shape: Shape) -> Table {
   Table { bucket_bits: shape.bucket_bits, rank_bits, starts, low_tags, slots, steps, marks }
 }
 
-// Nearly every key that's in the table is the first in its bucket to have its low tag.
-pub inline fn Table.find_rank(self, key: u64) -> u32? {
+// Returns the first slot in the key's bucket that has its low tag, or else `no_slot`. It's nearly
+// always the key's own.
+pub inline fn Table.guess_slot(self, key: u64) -> u32 {
   (start, end) = @bucket_of(key)
   hits = @find_low_tag(start, key)
   slot = start + masks.first_set_bit(hits)
-  if hits != 0 and slot < end and @rank_in(slot, key) is some(rank) { return rank }
+  if hits != 0 and slot < end { return u32.wrap(slot) }
+  hint.cold_path()
+  no_slot
+}
+
+// `guess` is what `guess_slot` returned. Each step waits for the cache, so many keys are quicker if
+// they all take the first step before any takes the second.
+pub inline fn Table.find_rank(self, key: u64, guess: u32) -> u32? {
+  if guess != no_slot and @rank_in(guess, key) is some(rank) { return rank }
   hint.cold_path()
   @search(key)
 }
@@ -173,8 +186,10 @@ inline fn Table.bucket_of(self, key: u64) -> (Size, Size) {
 
 // Returns a bit for each slot from `first` on that has the key's low tag, even in a later bucket.
 inline fn Table.find_low_tag(self, first: Size, key: u64) -> u64 {
-  window = @low_tags[2 * first..2 * (first + lanes)]
-  u64(masks.bitmask_x16(lane => window.load_le16(2 * lane) == u16.wrap(key >> @bucket_bits)))
+  window = @low_tags[2 * first..][..2 * lanes]
+  var tags = [u16(0); lanes]
+  for lane in 0..lanes { tags[lane] = window.load_le16(2 * lane) }
+  u64(masks.bitmask_x16(lane => tags[lane] == u16.wrap(key >> @bucket_bits)))
 }
 
 inline fn Table.rank_in(self, slot: Size, key: u64) -> u32? {

@@ -25,11 +25,14 @@ fn expect_plain_answers(keys: [u64], others: [u64]) {
 
   var ranked = Ranked.of(built), expected = List.filled(size, speeds.no_row)
   for at, key in keys {
-    ranked.set(built.find_rank(key) else panic("it's there"), u32(at + 1))
+    ranked.set(built.find_rank(key, built.guess_slot(key)) else panic("it's there"), u32(at + 1))
     expected[segments[at]] = u32(at + 1)
   }
 
-  for key in others { expect (built.find_rank(key) is none) == not keys.has(key) }
+  for key in others {
+    expect (built.find_rank(key, built.guess_slot(key)) is none) == not keys.has(key)
+  }
+
   var merged = List.filled(size, speeds.no_row)
   for at in 0..bounds.size - 1 {
     ranked.copy_to(edit merged[bounds[at]..bounds[at + 1]], at, bounds[at])
@@ -58,7 +61,7 @@ test "a repeated key is noticed" (numbers: List<u8>) {
 
 test "an id can be worked out from its table and its key" (id: u64, size: u32) {
   shape = Shape.of(size)
-  (number, key) = shape.split(id)
+  (number, key) = (shape.table_of(id), shape.key_of(id))
   high = scramble(key, shape.bucket_bits) << shape.table_bits
   expect scramble(high | u64(number), shape.table_bits) == id
   expect number < shape.table_count()
@@ -67,6 +70,6 @@ test "an id can be worked out from its table and its key" (id: u64, size: u32) {
 test "evenly spaced ids are spread out" {
   step = each(1, 10, 128, 1000, 65_536, 1_000_000, 1 << 32)
   var counts = List.filled(128, 0)
-  for at in 0..6400 { counts[Shape.of(2_000_000).split(u64(at * step)).0] += 1 }
+  for at in 0..6400 { counts[Shape.of(2_000_000).table_of(u64(at * step))] += 1 }
   expect counts.all(count => 20 <= count <= 90)
 }

@@ -74,6 +74,12 @@ simd fn place(
   simd512.enable()
   var segment = at, row: Size = 0
   while segment + lanes < ids.size and row + lanes <= rows.size {
+    // Each step waits for the one before, so it can't afford to wait for the cache too.
+    for ahead in [64, 72] {
+      ids.prefetch(segment + ahead)
+      row_ids.prefetch(row + ahead)
+    }
+
     differences = masks.bitmask_x16(lane => ids[segment + lane] != row_ids[row + lane])
     matched = differences.trailing_zeros()
 

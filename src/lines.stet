@@ -86,24 +86,33 @@ pub fn Window.line_ends(self) -> [u32] { @ends[..=@count] }
 pub fn Window.line(self, at: Size) -> [u8] { @text[@ends[at] + 1..=@ends[at + 1]] }
 
 // Returns how many it found, after the margin. It skips a last block that isn't whole.
-simd fn find_ends(text: [u8], edit ends: List<u32>) -> Size {
-  simd512.enable()
+fn find_ends(text: [u8], edit ends: List<u32>) -> Size {
   var count: Size = 0, at: Size = margin
-  while at + block_size <= text.size {
-    if count + block_size > ends.size { ends.grow_by(count + block_size, 0) }
-    edit found = ends[count..count + block_size]
+  loop {
+    (at, count) = fill_ends(text, at, edit ends, count)
+    if at + block_size > text.size { return count }
+    ends.grow_by(ends.size + text.size / 32 + block_size, 0)
+  }
+}
+
+// Goes on from `start` until the text ends or `ends` is nearly full, and returns how far each got.
+simd fn fill_ends(text: [u8], start: Size, edit ends: [u32], filled: Size) -> (Size, Size) {
+  require text.size <= u32.max_value()
+
+  simd512.enable()
+  var count = filled, at = start
+  while at + block_size <= text.size and count + block_size <= ends.size {
     var marks = masks.bitmask_x64(lane => text[at + lane] == '\n')
     in_block = marks.count_ones()
-    block = u32(at)
 
     // Few blocks have more than two, and writing one too many costs less than a branch.
     for k in 0..2 {
-      found[k] = block +% u32(masks.first_set_bit(marks))
+      ends[count + k] = u32(at + masks.first_set_bit(marks))
       marks = masks.clear_first_set_bit(marks)
     }
 
     for k in 2..in_block {
-      found[k] = block +% u32(masks.first_set_bit(marks))
+      ends[count + k] = u32(at + masks.first_set_bit(marks))
       marks = masks.clear_first_set_bit(marks)
     }
 
@@ -111,5 +120,5 @@ simd fn find_ends(text: [u8], edit ends: List<u32>) -> Size {
     at += block_size
   }
 
-  count
+  (at, count)
 }
