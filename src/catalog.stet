@@ -10,12 +10,12 @@ import ./section { Section }
 import ./store { Store }
 
 // A section as it's stored.
-pub data Packed { size: Size, section: List<u8>, ids: List<u8> }
+pub data Packed { size: Size, section: Section, ids: List<u8> }
 
-pub fn Packed.of(it: Section, ids: [Int]) -> Packed {
+pub fn Packed.of(take it: Section, ids: [Int]) -> Packed {
   var bytes = List<u8>()
   columns.put(edit bytes, ids.size, columns.width_of(u64(ids.max() else 0)), at => u64(ids[at]))
-  Packed { size: ids.size, section: it.encode(), ids: bytes }
+  Packed { size: ids.size, section: it, ids: bytes }
 }
 
 // The store has two parts for each section, and then the tables. `starts` has each section's first
@@ -32,7 +32,7 @@ pub fn Draft.new(take store: Store) -> Draft { Draft { store } }
 pub fn Draft.add(edit self, take packed: Packed) {
   if packed.size == 0 { return }
   @starts.push(@starts[@starts.size - 1] + packed.size)
-  @store.add(take packed.section)
+  @store.add(packed.section.bytes)
   @store.add(take packed.ids)
 }
 
@@ -103,7 +103,7 @@ pub fn Catalog.table_bytes(self, number: Size) -> List<u8> {
 pub fn Catalog.ids_in(self, section_number: Size) -> List<u64> { read_ids(@store, section_number) }
 
 pub fn Catalog.roads(self) -> Roads {
-  Roads.of(cores.map(numbers_below(@section_count()), at => Section.decode(@store.read(2 * at))))
+  Roads.of(cores.map(numbers_below(@section_count()), at => Section.of(@store.read(2 * at))))
 }
 
 pub fn Catalog.all_ids(self) -> List<Int> {

@@ -1,3 +1,4 @@
+import ./section
 import ./fixtures { any_roads, parse_listing }
 
 type Count = Int where 1 <= it <= 60
@@ -18,7 +19,7 @@ test "it has the roads and the ids that were put in" (size: Count) {
 test "many ids are shared among several tables" {
   ids = List.filled_by(50_000, at => 1_000_000_000 + 7000 * at)
   var draft = Draft.new(Store.in_memory())
-  for part in ids.chunks(10_000) { draft.add(Packed.of(Section {}, part)) }
+  for part in ids.chunks(10_000) { draft.add(Packed.of(section.Builder.new().section(), part)) }
   made = draft.finish()
   expect made.shape.table_count() == 4
   asked = List.filled_by(500, at => 100 * at + at % 100)
@@ -27,7 +28,7 @@ test "many ids are shared among several tables" {
 
 test "an id that's in two sections is noticed" {
   var draft = Draft.new(Store.in_memory())
-  draft.add(Packed.of(Section {}, [1, 2]))
-  draft.add(Packed.of(Section {}, [3, 2]))
+  draft.add(Packed.of(section.Builder.new().section(), [1, 2]))
+  draft.add(Packed.of(section.Builder.new().section(), [3, 2]))
   expect draft.finish() fails RepeatedId {}
 }

@@ -11,8 +11,9 @@ pub fn Listing.into_catalog(take self) -> Catalog {
   var draft = Draft.new(Store.in_memory()), start = 0
   {
     for it in take @sections {
-      draft.add(Packed.of(it, @index.ids[start..start + it.usual.size]))
-      start += it.usual.size
+      end = start + it.size
+      draft.add(Packed.of(it, @index.ids[start..end]))
+      start = end
     }
 
     draft.finish()
@@ -25,7 +26,7 @@ pub type Parser {
   usual_name: Text?,
   section_size: Size,
   layout: Layout? = none,
-  builder: Builder = Builder.new(0),
+  builder: Builder = Builder.new(),
   sections: List<Section> = [],
   ids: List<Int> = [],
   lines: List<Int> = [],  // each segment's line in the file
@@ -49,8 +50,8 @@ pub fn Parser.add(edit self, row: Row) {
 
 fn Parser.end_section(edit self) {
   @ids.extend(@builder.ids)
-  @sections.push(@builder.section)
-  @builder = Builder.new(0)
+  @sections.push(@builder.section())
+  @builder = Builder.new()
 }
 
 pub fn Parser.finish(take self) -> Listing {

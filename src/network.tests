@@ -93,9 +93,9 @@ test "damage that's found after the file has changed is a failure, and not a mix
 }
 
 test "a full disk only loses the cache" {
-  write_roads([7, 8, 9])
-  settle()
-  Fs.free_bytes = each(0, 300, 600)
+  size = make_cache().size
+  io.remove(cache_file)
+  Fs.free_bytes = each(0, size / 2, size - 1)
   expect not expect_roads([7, 8, 9])
   expect not Fs.files.has("{cache_file}.new")
 }

@@ -48,16 +48,21 @@ spec fn is_measured(jam: Queue, roads: Roads, readings: Readings) -> Bool {
 }
 
 fn jams_in(roads: Roads, readings: Readings, start: Size, end: Size) -> List<Queue> {
+  roads.prefetch(start, end)
   is_slow = speeds.find_slow(roads.usual_in(start, end), readings.entries_in(start, end))
   var jams = List<Queue>(), next = next_slow(is_slow, 0)
   while next is some(offset) {
     first = start + offset
     first_stretch = roads.stretch_of(first)
-    var last = first, last_stretch = first_stretch
+    var last = first, last_stretch = first_stretch, stretch_end = roads.end_of(first_stretch)
     loop {
       next = next_slow(is_slow, last - start + 1)
       segment = start + (next else break)
-      last_stretch = joined_stretch(roads, last, last_stretch, segment) else break
+      if segment >= stretch_end {
+        last_stretch = joined_stretch(roads, last, last_stretch, segment) else break
+        stretch_end = roads.end_of(last_stretch)
+      }
+
       last = segment
     }
 
@@ -96,22 +101,21 @@ simd fn total(seconds: [u32]) -> Int {
   sum
 }
 
-// Returns the stretch of the slow segment `next`, if that joins a queue that ends at `last`.
+// Returns the stretch of the slow segment `next`, if that joins a queue that ends at `last`, in an
+// earlier stretch.
 fn joined_stretch(roads: Roads, last: Size, last_stretch: Size, next: Size) -> Size? {
-  if next < roads.end_of(last_stretch) { return last_stretch }
-
-  var stretch = last_stretch, metres = 0
-  for segment in last + 1..=next {
-    if metres > max_bridge_metres { return none }
-    if segment == roads.end_of(stretch) {
-      stretch += 1
-      if not roads.follows_on(stretch) { return none }
-    }
-
+  var metres = 0
+  for segment in last + 1..next {
     metres += roads.metres_of(segment)
+    if metres > max_bridge_metres { return none }
   }
 
-  stretch
+  next_stretch = roads.stretch_of(next)
+  for stretch in last_stretch + 1..=next_stretch {
+    if not roads.follows_on(stretch) { return none }
+  }
+
+  next_stretch
 }
 
 // `ids_of` returns the id of each segment.

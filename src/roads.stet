@@ -20,12 +20,12 @@ pub fn Roads.of(take sections: List<Section>) -> Roads {
   for at, it in sections {
     var follows_on = false
     if at > 0 {
-      before = sections[at - 1].place(sections[at - 1].stretches.size - 1)
+      before = sections[at - 1].place(sections[at - 1].stretch_count - 1)
       if it.place(0) == before { first_stretch -= 1 }
       follows_on = it.place(0).follows(before)
     }
 
-    (end_segment, end_stretch) = (first_segment + it.usual.size, first_stretch + it.stretches.size)
+    (end_segment, end_stretch) = (first_segment + it.size, first_stretch + it.stretch_count)
     extents.push(Extent { first_segment, end_segment, first_stretch, end_stretch, follows_on })
     (first_segment, first_stretch) = (end_segment, end_stretch)
   }
@@ -55,24 +55,29 @@ inline fn Roads.locate_stretch(self, stretch: Size) -> (Size, Size) {
 
 pub fn Roads.metres_of(self, segment: Size) -> Metres {
   (at, offset) = @locate_segment(segment)
-  @sections[at].metres[offset]
+  @sections[at].metres_of(offset)
 }
 
 pub fn Roads.usual_of(self, segment: Size) -> UsualKmh {
   (at, offset) = @locate_segment(segment)
-  @sections[at].usual[offset]
+  @sections[at].usual_of(offset)
 }
 
 pub fn Roads.metres_in(self, start: Size, end: Size) -> List<Metres> {
   var metres = List<Metres>()
-  @each_part(start, end, (it, from, to) => metres.extend(it.metres[from..to]))
+  @each_part(start, end, (it, from, to) => metres.append(it.metres_in(from, to)))
   metres
 }
 
 pub fn Roads.usual_in(self, start: Size, end: Size) -> List<UsualKmh> {
   var usual = List<UsualKmh>()
-  @each_part(start, end, (it, from, to) => usual.extend(it.usual[from..to]))
+  @each_part(start, end, (it, from, to) => usual.append(it.usual_in(from, to)))
   usual
+}
+
+// Says that the stretches of many of these segments are about to be asked for.
+pub fn Roads.prefetch(self, start: Size, end: Size) {
+  @each_part(start, end, (it, _, _) => it.prefetch_stretches())
 }
 
 // Passes on each section that has some of these segments, and where they start and end in it.
@@ -88,13 +93,12 @@ inline fn Roads.each_part(self, start: Size, end: Size, handle: fn(Section, Size
 
 pub fn Roads.stretch_of(self, segment: Size) -> Size {
   (at, offset) = @locate_segment(segment)
-  begun = @sections[at].stretches.partition_point(stretch => stretch.first_segment <= offset)
-  @extents[at].first_stretch + begun - 1
+  @extents[at].first_stretch + @sections[at].stretch_of(offset)
 }
 
 pub fn Roads.start_of(self, stretch: Size) -> Size {
   (at, offset) = @locate_stretch(stretch)
-  @extents[at].first_segment + @sections[at].stretches[offset].first_segment
+  @extents[at].first_segment + @sections[at].start_of(offset)
 }
 
 // The position after the stretch's last segment.
@@ -106,7 +110,7 @@ pub fn Roads.end_of(self, stretch: Size) -> Size {
 pub fn Roads.follows_on(self, stretch: Size) -> Bool {
   (at, offset) = @locate_stretch(stretch)
   if offset == 0 { return @extents[at].follows_on }
-  @sections[at].stretches[offset].road_start != offset
+  @sections[at].road_start(offset) != offset
 }
 
 pub fn Roads.place(self, stretch: Size) -> Place {
@@ -118,8 +122,9 @@ pub fn Roads.place(self, stretch: Size) -> Place {
 pub fn Roads.breaks(self) -> List<Size> {
   var breaks: List<Size> = [0]
   for at, it in @sections {
-    if it.stretches.last() is some(last) and last.road_start > 0 {
-      breaks.push(@extents[at].first_segment + it.stretches[last.road_start].first_segment)
+    last_road = it.road_start(it.stretch_count - 1)
+    if last_road > 0 {
+      breaks.push(@extents[at].first_segment + it.start_of(last_road))
     }
   }
 

@@ -3,34 +3,35 @@ import cores
 import masks
 import cpu/simd512
 import ./catalog { Catalog, Draft, Packed }
-import ./lines { GaveUp, Source, Window }
+import ./lines { GaveUp, Share, Source, Window }
 import ./rows
 import ./section { Builder, Layout }
 import ./speeds { Metres, UsualKmh }
 import ./store { Store }
 
-// Each window becomes a section. A row has at least 12 bytes, so it can't have too many.
-const default_window = 12 * section.max_segments
+// The rows in this many bytes become a section. A row has at least 12, so it can't have too many.
+const default_section_bytes = 12 * section.max_segments
+
+// A section is read a part at a time, to stay in the cache.
+const windows_per_section = 6
 
 pub fn read(
   source: Source,
   usual_name: Text?,
   take parts: Store,
-  window_size: Size = default_window,
+  section_bytes: Size = default_section_bytes,
 ) -> Catalog {
   var header: Layout? = none
   source.read_header(row => { header = section.read_header(row, usual_name) })
   layout = header else panic("there's a header")
 
   draft = cores.fold(
-    catalog.numbers_below((source.end - source.start).ceil_div(window_size)),
+    catalog.numbers_below((source.end - source.start).ceil_div(section_bytes)),
     :in_order,
     Draft.new(parts),
     number => {
-      start = source.start + number * window_size
-      var window = Window.new()
-      window.load(source, start, min(start + window_size, source.end))
-      read_section(window, layout)
+      start = source.start + number * section_bytes
+      read_section(source, Share { start, end: min(start + section_bytes, source.end) }, layout)
     },
     (edit so_far, take packed) => so_far.add(packed),
   )
@@ -39,11 +40,23 @@ pub fn read(
   draft.finish()
 }
 
-simd fn read_section(window: Window, layout: Layout) -> Packed {
+fn read_section(source: Source, share: Share, layout: Layout) -> Packed {
+  window_size = (share.end - share.start).ceil_div(windows_per_section)
+  var window = Window.new(), builder = Builder.new()
+  for start in share.start..share.end by window_size {
+    window.load(source, start, min(start + window_size, share.end))
+    if start == share.start { builder.reserve((windows_per_section + 1) * window.size()) }
+    add_rows(edit builder, window, layout)
+  }
+
+  Packed.of(builder.section(), builder.ids)
+}
+
+simd fn add_rows(edit builder: Builder, window: Window, layout: Layout) {
   simd512.enable()
   text = window.text[..]
   ends = window.line_ends()
-  var builder = Builder.new(window.size()), names = text[..0]
+  var names = text[..0]
   for at in 0..window.size() {
     start = Size(ends[at]) + 1
     end = ends[at + 1] - Int(text[ends[at + 1] - 1] == '\r')
@@ -59,8 +72,6 @@ simd fn read_section(window: Window, layout: Layout) -> Packed {
       names = text[..0]
     }
   }
-
-  Packed.of(builder.section, builder.ids)
 }
 
 fn enter_place(edit builder: Builder, names: [u8]) {

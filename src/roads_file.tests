@@ -21,8 +21,8 @@ fn plain_roads(text: [u8], usual: Str) -> List<Text>? {
   describe(fixtures.parse_listing(text, "{usual}").into_catalog()) catch _ { none }
 }
 
-fn fast_roads(text: [u8], usual: Str, window_size: Size) -> List<Text>? {
-  describe(read(fixtures.source_of(text), "{usual}", Store.in_memory(), window_size)) catch _ {
+fn fast_roads(text: [u8], usual: Str, section_bytes: Size) -> List<Text>? {
+  describe(read(fixtures.source_of(text), "{usual}", Store.in_memory(), section_bytes)) catch _ {
     none
   }
 }
@@ -52,7 +52,7 @@ test "any roads are read as the plain reader does" (size: Count) {
   usual = sim.one_of(["a", "c"])
   expected = plain_roads(text, usual)
   expect expected is not none
-  expect fast_roads(text, usual, sim.one_of([default_window, 300, 20])) == expected
+  expect fast_roads(text, usual, sim.one_of([default_section_bytes, 300, 20])) == expected
 }
 
 test "so is a row with any byte changed, added or taken out" {
@@ -67,11 +67,11 @@ test "so is a row with any byte changed, added or taken out" {
 
     for it in changed {
       text = concat(["{header}\n1,A,B,C,9,9,9,9\n", it, "2,A,B,C,9,9,9,9"])
-      expect fast_roads(text, "a", default_window) == plain_roads(text, "a")
+      expect fast_roads(text, "a", default_section_bytes) == plain_roads(text, "a")
     }
   }
 }
 
 test "a file with no segments is given up on" {
-  expect fast_roads(header + each("", "\n", "\n\n"), "a", default_window) is none
+  expect fast_roads(header + each("", "\n", "\n\n"), "a", default_section_bytes) is none
 }

@@ -1,7 +1,6 @@
 // A section is some thousands of consecutive rows of the roads file. Each is read without the
 // others, so that all cores can share the file.
 import unicode
-import ./columns
 import ./rows { Row }
 import ./speeds { Metres, UsualKmh }
 
@@ -13,7 +12,7 @@ pub const metres_column = 4
 pub const max_segments = 1 << 16
 
 // The segments between two places that listeners know. It's the smallest thing a script can name.
-pub data Stretch {
+data Stretch {
   first_segment: u16,
   road_start: u16,  // the earliest stretch that leads to this one with no break in the road
   from_at: u32,     // where the name of its first place is
@@ -24,48 +23,90 @@ pub data Place { road: Str, from: Str, to: Str }
 // Whether drivers enter this stretch from the other.
 pub fn Place.follows(self, before: Place) -> Bool { @road == before.road and @from == before.to }
 
-// `names` has a line for each unbroken road, followed by a line for each place on it.
-pub data Section {
-  metres: List<Metres> = [],
-  usual: List<UsualKmh> = [],
-  stretches: List<Stretch> = [],
-  names: Text = "",
+// A bulletin looks at little of a section, so it's read in the bytes that it's stored as. They
+// hold:
+// - how many segments and stretches it has, in four bytes each
+// - each stretch's `first_segment`, then each one's `road_start`, then each one's `from_at`
+// - each segment's usual speed, then each one's metres
+// - the names: a line for each unbroken road, followed by a line for each place on it
+pub type Section {
+  pub readonly bytes: List<u8>,
+  pub readonly size: Size,
+  pub readonly stretch_count: Size,
+}
+
+const header_size = 8
+const cache_line = 64
+
+pub fn Section.of(take bytes: List<u8>) -> Section {
+  (size, stretch_count) = (bytes.load_le32(0), bytes.load_le32(4))
+  Section { bytes, size, stretch_count }
+}
+
+inline fn Section.stretch_bytes(self) -> [u8] { @bytes[header_size..][..8 * @stretch_count] }
+
+inline fn Section.segment_bytes(self) -> [u8] {
+  @bytes[header_size + 8 * @stretch_count..][..3 * @size]
+}
+
+fn Section.names(self) -> [u8] { @bytes[header_size + 8 * @stretch_count + 3 * @size..] }
+
+pub inline fn Section.start_of(self, stretch: Size) -> Size {
+  require stretch < @stretch_count
+
+  @stretch_bytes().load_le16(2 * stretch)
+}
+
+pub fn Section.road_start(self, stretch: Size) -> Size {
+  require stretch < @stretch_count
+
+  @stretch_bytes().load_le16(2 * (@stretch_count + stretch))
+}
+
+fn Section.from_at(self, stretch: Size) -> Size {
+  @stretch_bytes().load_le32(4 * (@stretch_count + stretch))
+}
+
+pub fn Section.stretch_of(self, segment: Size) -> Size {
+  var stretch: Size = 0, candidates = @stretch_count
+  while candidates > 1 {
+    half = candidates / 2
+    stretch += half * Int(@start_of(stretch + half) <= segment)
+    candidates -= half
+  }
+
+  stretch
+}
+
+// Fetches all that `stretch_of` searches, which is quicker than missing the cache at each step.
+pub fn Section.prefetch_stretches(self) {
+  for at in 0..4 * @stretch_count by cache_line { @stretch_bytes().prefetch(at) }
+}
+
+pub fn Section.usual_of(self, segment: Size) -> UsualKmh { @segment_bytes()[..@size][segment] }
+
+pub fn Section.metres_of(self, segment: Size) -> Metres {
+  @segment_bytes()[@size..].load_le16(2 * segment)
+}
+
+pub simd fn Section.usual_in(self, start: Size, end: Size) -> List<UsualKmh> {
+  @segment_bytes()[..@size][start..end].map(kmh => UsualKmh(kmh))
+}
+
+pub fn Section.metres_in(self, start: Size, end: Size) -> List<Metres> {
+  @segment_bytes()[@size..][2 * start..2 * end].load_le16s(metres => Metres(metres))
 }
 
 pub fn Section.place(self, stretch: Size) -> Place {
-  start = @stretches[@stretches[stretch].road_start]
-  (before, after) = @names[..start.from_at - 1].cut_last('\n')
-  (from, some(rest)) = @names[@stretches[stretch].from_at..].cut('\n') else {
+  (before, after) = @names()[..@from_at(@road_start(stretch)) - 1].cut_last('\n')
+  (from, some(rest)) = @names()[@from_at(stretch)..].cut('\n') else {
     panic("each name has a line end")
   }
 
-  Place { road: after else before, from, to: rest.cut('\n').0 }
+  Place { road: as_text(after else before), from: as_text(from), to: as_text(rest.cut('\n').0) }
 }
 
-pub simd fn Section.encode(self) -> List<u8> {
-  var bytes = List<u8>()
-  columns.put(edit bytes, @metres.size, 2, at => @metres[at])
-  columns.put(edit bytes, @usual.size, 1, at => @usual[at])
-  columns.put(edit bytes, @stretches.size, 8, at => {
-    it = @stretches[at]
-    u64(it.first_segment) | (u64(it.road_start) << 16) | (u64(it.from_at) << 32)
-  })
-
-  columns.put_bytes(edit bytes, @names)
-  bytes
-}
-
-pub simd fn Section.decode(bytes: [u8]) -> Section {
-  var at: Size = 0
-  metres = columns.next(bytes, edit at).bytes().load_le16s(it => Metres(it))
-  usual = columns.next(bytes, edit at).bytes().map(it => UsualKmh(it))
-  stretches = columns.next(bytes, edit at).bytes().load_le64s(it => {
-    Stretch { first_segment: u16.wrap(it), road_start: u16.wrap(it >> 16), from_at: u32(it >> 32) }
-  })
-
-  names = columns.next(bytes, edit at).bytes().utf8() else panic("the names were text")
-  Section { metres, usual, stretches, names }
-}
+fn as_text(name: [u8]) -> Str { name.utf8() else panic("a name is checked as it's added") }
 
 pub data Layout { size: Size, usual_column: Size }
 
@@ -92,20 +133,36 @@ data Name { start: Size = 0, end: Size = 0 }
 
 pub type Builder {
   pub readonly ids: List<Int> = [],
-  pub readonly section: Section = Section {},
+  metres: List<Metres> = [],
+  usual: List<UsualKmh> = [],
+  stretches: List<Stretch> = [],
+  names: Text = "",
   // These are the last stretch's.
   road: Name = Name {},
   from: Name = Name {},
   to: Name = Name {},
 }
 
-// It has room for this many segments, and can grow.
-pub fn Builder.new(room: Size) -> Builder {
-  var builder = Builder {}
-  builder.ids.reserve_exact(room)
-  builder.section.metres.reserve_exact(room)
-  builder.section.usual.reserve_exact(room)
-  builder
+pub fn Builder.new() -> Builder { Builder {} }
+
+pub fn Builder.reserve(edit self, segments: Size) {
+  @ids.reserve_exact(segments)
+  @metres.reserve_exact(segments)
+  @usual.reserve_exact(segments)
+}
+
+pub simd fn Builder.section(self) -> Section {
+  var bytes = List<u8>()
+  bytes.reserve_exact(header_size + 8 * @stretches.size + 3 * @usual.size + @names.size)
+  bytes.put_le32(u32(@usual.size))
+  bytes.put_le32(u32(@stretches.size))
+  bytes.put_le16s(@stretches, it => it.first_segment)
+  bytes.put_le16s(@stretches, it => it.road_start)
+  bytes.put_le32s(@stretches, it => it.from_at)
+  bytes.extend(@usual.map(kmh => u8(kmh)))
+  bytes.put_le16s(@metres, metres => metres)
+  bytes.extend(@names)
+  Section.of(bytes)
 }
 
 pub fn Builder.add_row(edit self, row: Row, layout: Layout) {
@@ -124,9 +181,9 @@ pub fn Builder.enter(edit self, road: [u8], from: [u8], to: [u8]) {
   is_same_road = @ids.size > 0 and road == @name(@road)
   if is_same_road and to == @name(@to) and from == @name(@from) { return }
 
-  var road_start = u16(@section.stretches.size)
+  var road_start = u16(@stretches.size)
   if is_same_road and from == @name(@to) {
-    road_start = @section.stretches[road_start - 1].road_start
+    road_start = @stretches[road_start - 1].road_start
     @from = @to
   } else {
     @road = @add_name(read_name(road, "road"))
@@ -135,21 +192,21 @@ pub fn Builder.enter(edit self, road: [u8], from: [u8], to: [u8]) {
 
   @to = @add_name(read_name(to, "to"))
   first_segment = u16(@ids.size)
-  @section.stretches.push(Stretch { first_segment, road_start, from_at: u32(@from.start) })
+  @stretches.push(Stretch { first_segment, road_start, from_at: u32(@from.start) })
 }
 
-inline fn Builder.name(self, name: Name) -> [u8] { @section.names.bytes[name.start..name.end] }
+inline fn Builder.name(self, name: Name) -> [u8] { @names.bytes[name.start..name.end] }
 
 pub inline fn Builder.add_segment(edit self, id: Int, metres: Metres, usual: UsualKmh) {
   @ids.push(id)
-  @section.metres.push(metres)
-  @section.usual.push(usual)
+  @metres.push(metres)
+  @usual.push(usual)
 }
 
 fn Builder.add_name(edit self, name: Str) -> Name {
-  start = @section.names.size
-  @section.names.add(name)
-  @section.names.push('\n')
+  start = @names.size
+  @names.add(name)
+  @names.push('\n')
   Name { start, end: start + name.size }
 }
 
