@@ -12,7 +12,7 @@ import ./store { Store }
 // A section as it's stored.
 pub data Packed { size: Size, section: Section, ids: List<u8> }
 
-pub fn Packed.of(take it: Section, ids: [Int]) -> Packed {
+pub simd fn Packed.of(take it: Section, ids: [Int]) -> Packed {
   var bytes = List<u8>()
   columns.put(edit bytes, ids.size, columns.width_of(u64(ids.max() else 0)), at => u64(ids[at]))
   Packed { size: ids.size, section: it, ids: bytes }

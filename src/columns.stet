@@ -24,8 +24,18 @@ pub inline fn put(edit out: List<u8>, size: Size, width: Width, number: fn(Size)
   for at in 0..size { bytes.store_le64(at * width, number(at)) }
 }
 
-pub fn put_numbers(edit out: List<u8>, numbers: [u64]) {
+pub simd fn put_numbers(edit out: List<u8>, numbers: [u64]) {
   put(edit out, numbers.size, width_of(numbers.max() else 0), at => numbers[at])
+}
+
+pub simd fn put_u16s(edit out: List<u8>, numbers: [u16]) {
+  edit bytes = out[make_room(edit out, numbers.size, 2)..][..2 * numbers.size]
+  for at, number in numbers { bytes.store_le16(2 * at, number) }
+}
+
+pub simd fn put_u32s(edit out: List<u8>, numbers: [u32]) {
+  edit bytes = out[make_room(edit out, numbers.size, 4)..][..4 * numbers.size]
+  for at, number in numbers { bytes.store_le32(4 * at, number) }
 }
 
 pub fn put_bytes(edit out: List<u8>, bytes: [u8]) {

@@ -4,6 +4,9 @@
 // rows that have the window's date and time zone, an id of up to 16 digits, and up to three digits
 // each for the speed and the vehicles. It leaves any other row to `feed.read_row`.
 import cpu/simd512
+import ./digits {
+  find_non_digits, find_over, shift_down, shift_up, to_number, to_pairs, top_of, zero_digits,
+}
 import ./feed
 import ./lines { Window }
 import ./rows
@@ -146,9 +149,7 @@ simd fn parse_usual(text: [u8], ends: [u32], day: Day, edit ids: [u64], edit ent
     }
 
     edit found_ids = ids[first..first + group_size]
-    for row in 0..group_size {
-      found_ids[row] = to_number(id_high[row]) *% 100_000_000 +% to_number(id_low[row])
-    }
+    for row in 0..group_size { found_ids[row] = to_number(id_high[row], id_low[row]) }
 
     edit found = entries[first..first + group_size]
     for row in 0..group_size {
@@ -178,39 +179,10 @@ inline fn load_words(text: [u8], ends: [u32], after_numbers: Size, edit words: [
   }
 }
 
-// The rest of this file works on eight characters in a word, with the last of them at the top. A
-// `bad` word is zero unless something is wrong, and then the other results mean nothing.
+// The rest of this file works on words of text, as in digits.stet. A `bad` word is zero unless
+// something is wrong, and then the other results mean nothing.
 
-const zero_digits: u64 = 0x3030_3030_3030_3030
-const top_bits: u64 = 0x8080_8080_8080_8080
 const comma = u64(',' ^ '0')
-
-inline fn shift_up(word: u64, bits: u64) -> u64 {
-  if bits < 64 { word <<% Int(bits) } else { 0 }
-}
-
-inline fn shift_down(word: u64, bits: u64) -> u64 {
-  if bits < 64 { word >> Int(bits) } else { 0 }
-}
-
-inline fn top_of(word: u64, bits: u64) -> u64 { word & ~shift_down(u64.max_value(), bits) }
-
-// Sets the top bit of each byte that's over its limit, and perhaps of the next if it's over 127.
-inline fn find_over(word: u64, limits: u64) -> u64 {
-  ((word +% (0x7f7f_7f7f_7f7f_7f7f -% limits)) | word) & top_bits
-}
-
-inline fn find_non_digits(digits: u64) -> u64 { find_over(digits, 0x0909_0909_0909_0909) }
-
-// Each byte becomes the two-digit number that starts there.
-inline fn to_pairs(digits: u64) -> u64 { (digits <<% 3) +% (digits +% digits) +% (digits >> 8) }
-
-inline fn to_number(digits: u64) -> u64 {
-  pairs = to_pairs(digits) & 0x00ff_00ff_00ff_00ff
-  high = (((pairs & 0xffff_ffff) *% 0x64_0001) >> 16) & 0xffff  // 0x64 is 100.
-  low = (((pairs >> 32) *% 0x64_0001) >> 16) & 0xffff
-  (high *% 10_000 +% low) & 0xffff_ffff
-}
 
 // Returns the age in whole seconds, rounded down, and a `bad` word.
 inline fn read_age(month: u64, date: u64, clock: u64, zone: u64, day: Day) -> (Int, u64) {

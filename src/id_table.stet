@@ -8,6 +8,7 @@
 // along it. Each rank has a *step*, which is how far its segment is past the one before.
 import hint
 import masks
+import cpu/simd512
 import ./columns { Column }
 import ./speeds { Entry }
 
@@ -79,6 +80,7 @@ pub type Table {
 pub simd fn build(keys: [u64], segments: [u32], bounds: [Size], shape: Shape) -> List<u8>? {
   require segments.size == keys.size
 
+  simd512.enable()
   (ranks, steps, marks) = rank_all(segments, bounds)
   rank_bits = RankBits(u64(steps.size).bit_width())
   bucket_mask = (u64(1) << shape.bucket_bits) - 1
@@ -96,10 +98,10 @@ pub simd fn build(keys: [u64], segments: [u32], bounds: [Size], shape: Shape) ->
   }
 
   var bytes = List<u8>()
-  columns.put(edit bytes, starts.size, 4, at => starts[at])
-  columns.put(edit bytes, low_tags.size, 2, at => low_tags[at])
+  columns.put_u32s(edit bytes, starts)
+  columns.put_u16s(edit bytes, low_tags)
   columns.put_numbers(edit bytes, slots)
-  columns.put(edit bytes, steps.size, 2, at => steps[at])
+  columns.put_u16s(edit bytes, steps)
   columns.put_numbers(edit bytes, marks.map(it => u64(it.rank) | (u64(it.segment) << 32)))
 
   built = Table.of(bytes, shape)

@@ -37,14 +37,14 @@ test "any roads are read as the plain reader does" (size: Count) {
   var text = sim.one_of(["", "\u{feff}"]) + header, road = "A1", from = "Ash", to = "Elm"
   for id in fixtures.any_ids(size) {
     match Sim.below(8) {
-      1 => road = sim.one_of(["A1", "A11", "the road ".repeat(12)])
+      1 => road = sim.one_of(["A1", "A11", "the road ".repeat(7), "the road ".repeat(12)])
       2 => from = places[Sim.below(places.size)]
       3 | 4 => (from, to) = (copy to, copy places[Sim.below(places.size)])
       5 => text.add(ending)
       else => {}
     }
 
-    metres = sim.one_of(["400", "1", "65535", "0012", `"7"`])
+    metres = sim.one_of(["400", "1", "65535", "0012", "000000012", `"7"`])
     unused = sim.one_of(["50", "", "n/a", "x".repeat(60)])
     text.add("{ending}{id},{road},{from},{to},{metres},{1 + Sim.below(255)},{unused},255")
   }
@@ -70,6 +70,13 @@ test "so is a row with any byte changed, added or taken out" {
       expect fast_roads(text, "a", default_section_bytes) == plain_roads(text, "a")
     }
   }
+}
+
+test "and one at any limit" {
+  metres = each("0", "1", "65535", "65536", "", "100000001")
+  usual = each("0", "1", "255", "256", "", "100000001")
+  text = "{header}\n1,A,B,C,{metres},{usual},9,9"
+  expect fast_roads(text, "a", default_section_bytes) == plain_roads(text, "a")
 }
 
 test "a file with no segments is given up on" {

@@ -171,14 +171,15 @@ pub fn Builder.add_row(edit self, row: Row, layout: Layout) {
   metres = row.number(metres_column, "metres", 1, u16.max_value())
   usual = row.number(layout.usual_column, "the usual speed", 1, u8.max_value())
   @enter(row.cell(1), row.cell(2), row.cell(3)) catch bad { fail row.error(bad.problem) }
-  @add_segment(id, u16(metres), u8(usual))
+  @add_segments([id], [Metres(metres)], [UsualKmh(usual)])
 }
 
 pub data BadName { problem: Text }
 
-// Says where the next segment is. That starts a stretch, unless it has the last one's names.
-pub fn Builder.enter(edit self, road: [u8], from: [u8], to: [u8]) {
-  is_same_road = @ids.size > 0 and road == @name(@road)
+// Says where a segment is. That starts a stretch, unless it has the last one's names. It's the next
+// segment, after `waiting` others that are still to be added.
+pub fn Builder.enter(edit self, road: [u8], from: [u8], to: [u8], waiting: Size = 0) {
+  is_same_road = @stretches.size > 0 and road == @name(@road)
   if is_same_road and to == @name(@to) and from == @name(@from) { return }
 
   var road_start = u16(@stretches.size)
@@ -191,16 +192,18 @@ pub fn Builder.enter(edit self, road: [u8], from: [u8], to: [u8]) {
   }
 
   @to = @add_name(read_name(to, "to"))
-  first_segment = u16(@ids.size)
+  first_segment = u16(@ids.size + waiting)
   @stretches.push(Stretch { first_segment, road_start, from_at: u32(@from.start) })
 }
 
 inline fn Builder.name(self, name: Name) -> [u8] { @names.bytes[name.start..name.end] }
 
-pub inline fn Builder.add_segment(edit self, id: Int, metres: Metres, usual: UsualKmh) {
-  @ids.push(id)
-  @metres.push(metres)
-  @usual.push(usual)
+pub inline fn Builder.add_segments(edit self, ids: [Int], metres: [Metres], usual: [UsualKmh]) {
+  require metres.size == ids.size, usual.size == ids.size
+
+  @ids.extend(ids)
+  @metres.extend(metres)
+  @usual.extend(usual)
 }
 
 fn Builder.add_name(edit self, name: Str) -> Name {
@@ -210,7 +213,12 @@ fn Builder.add_name(edit self, name: Str) -> Name {
   Name { start, end: start + name.size }
 }
 
+const printable = ascii_set_where(byte => byte is ' '..='~')
+
 fn read_name(cell: [u8], column: Str) -> Str {
+  plain = cell.span(printable)
+  if plain.size == cell.size and cell.first() is some('!'..='~') { return plain.as_str() }
+
   name = cell.utf8() else fail BadName { problem: "{column} isn't UTF-8" }
   if unicode.trim(name).is_empty() { fail BadName { problem: "{column} is blank" } }
   for char in name.chars {
