@@ -1,3 +1,4 @@
+import sim
 import system { FakeDisk }
 import tasks
 import ./fixtures { roads_text, sketch }
@@ -98,4 +99,19 @@ test "a full disk only loses the cache" {
   Fs.free_bytes = each(0, size / 2, size - 1)
   expect not expect_roads([7, 8, 9])
   expect not Fs.files.has("{cache_file}.new")
+}
+
+test "whatever fails as a cache is made, the next run has the right roads" {
+  write_roads([7, 8, 9])
+  settle()
+  simulate(() => sim.with_crashes(() => {
+    _ = open_roads() catch _ { return }
+  }))
+
+  Disk.restart(Sim.below(9))
+
+  // If the clock was put back, nothing is cached until it has caught up with the file.
+  while not is_settled(Source.open("roads.csv")) { _ = tasks.sleep(1h) }
+  _ = expect_roads([7, 8, 9])
+  expect expect_roads([7, 8, 9])
 }

@@ -118,12 +118,13 @@ pub fn Roads.place(self, stretch: Size) -> Place {
   @sections[at].place(offset)
 }
 
-// Returns a segment in each section where a road begins, if there is one, from 0 up to `size()`.
+// Returns 0, some of the segments where a road begins, and `size()`. There's at most one for each
+// section, so a small file isn't divided.
 pub fn Roads.breaks(self) -> List<Size> {
   var breaks: List<Size> = [0]
   for at, it in @sections {
     last_road = it.road_start(it.stretch_count - 1)
-    if last_road > 0 {
+    if at > 0 and last_road > 0 {
       breaks.push(@extents[at].first_segment + it.start_of(last_road))
     }
   }

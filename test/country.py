@@ -3,6 +3,7 @@
 exact fractions. Unlike the other tests, this runs the real vector instructions.
 
 To time another size, run it in an empty folder as `PROGRAM=... country.py SEGMENTS`."""
+import concurrent.futures
 import os
 import random
 import subprocess
@@ -76,10 +77,10 @@ def expected_jams(segments):
     return lines
 
 
-def run(arguments):
+def run(arguments, stdin=None):
     command = [os.environ["PROGRAM"], "roads.csv", "--now", "2027-01-08T08:00:00Z"]
     start = time.monotonic()
-    result = subprocess.run(command + arguments.split(), capture_output=True, text=True)
+    result = subprocess.run(command + arguments.split(), stdin=stdin, capture_output=True, text=True)
     print(f"{time.monotonic() - start:.2f} s: {arguments}")
     assert result.returncode == 0, result.stderr
     return result.stdout
@@ -87,13 +88,45 @@ def run(arguments):
 
 segments = make_segments()
 write_files(segments)
+settled = time.monotonic() + 3.1  # A roads file is only cached once it has stopped changing.
 jams = expected_jams(segments)
 assert len(jams) > SEGMENTS // 1000
 assert run("ordered.csv --queues").splitlines() == jams
 assert run("shuffled.csv --queues").splitlines() == jams
+with open("shuffled.csv") as file:
+    assert run("- --queues", file).splitlines() == jams
 assert 80 <= len(run("ordered.csv").split()) <= 90
 
-# With room for everything, each jam is new exactly once.
+# With room for everything, each jam is new exactly once, even if several runs start together.
+time.sleep(max(settled - time.monotonic(), 0))
 unlimited = "ordered.csv --state state --words 1000000000"
-assert run(unlimited).count("New delays") == len(jams) - 1
-assert run(unlimited).count("Delays continue") == len(jams) - 1
+with concurrent.futures.ThreadPoolExecutor() as pool:
+    scripts = list(pool.map(run, [unlimited] * 3))
+assert sorted(it.count("New delays") for it in scripts) == [0, 0, len(jams) - 1]
+assert sorted(it.count("Delays continue") for it in scripts) == [0, len(jams) - 1, len(jams) - 1]
+assert sorted(os.listdir("state")) == ["roads.cache", "told.json"]
+
+# The cache gives the same jams, and isn't made again.
+made = os.stat("state/roads.cache").st_ctime_ns
+assert run("ordered.csv --state state --queues").splitlines() == jams
+assert run("shuffled.csv --state state --queues").splitlines() == jams
+continuing = run(unlimited)
+assert os.stat("state/roads.cache").st_ctime_ns == made
+
+# Damage to it changes nothing.
+for tenths in [1, 5, 9]:
+    with open("state/roads.cache", "r+b") as file:
+        file.seek(os.path.getsize(file.name) * tenths // 10)
+        file.write(b"damage")
+    assert run("shuffled.csv --state state --queues").splitlines() == jams
+    assert run(unlimited) == continuing
+    assert run(unlimited) == continuing
+
+# An edit is seen, even if it keeps the file's size and puts its time back.
+before = os.stat("roads.csv")
+with open("roads.csv", "r+b") as file:
+    edited = file.read().replace(b"Route", b"Drive")
+    file.seek(0)
+    file.write(edited)
+os.utime("roads.csv", ns=(before.st_atime_ns, before.st_mtime_ns))
+assert run(unlimited) == continuing.replace("Route", "Drive")
