@@ -9,7 +9,7 @@ data Status { stretch: Size, kind: Kind, last_seen: Moment, was_told: Bool }
 
 // A stretch is closed if any of its segments is. Neighbors in the same state make one story.
 pub fn find_stories(roads: Roads, feed: Feed, told: [Told], now: Moment) -> List<Story> {
-  tested claim every story in result { is_backed(story, roads, feed) }
+  claim every story in result { is_backed(story, roads, feed) }
 
   statuses = find_statuses(roads, feed, told, now)
   var found = List<Story>(), start = 0
@@ -34,7 +34,7 @@ pub fn find_stories(roads: Roads, feed: Feed, told: [Told], now: Moment) -> List
 
 // Returns each stretch that's closed, or that listeners were told is closed, in order.
 fn find_statuses(roads: Roads, feed: Feed, told: [Told], now: Moment) -> List<Status> {
-  tested claim every status in result { status.is_backed(roads, feed) }
+  claim every status in result { status.is_backed(roads, feed) }
 
   var statuses = Map<Size, Status>()
   for before in told {
@@ -97,7 +97,7 @@ spec fn is_seen_moving(roads: Roads, readings: Readings, stretch: Size) -> Bool 
 }
 
 fn is_moving(roads: Roads, readings: Readings, stretch: Size) -> Bool {
-  tested claim result == is_seen_moving(roads, readings, stretch)
+  claim result == is_seen_moving(roads, readings, stretch)
 
   for segment in roads.start_of(stretch)..roads.end_of(stretch) {
     if not readings.get(segment).is_moving() { return false }

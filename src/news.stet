@@ -18,7 +18,7 @@ pub fn find_stories(
   told: [Told],
   now: Moment,
 ) -> List<Story> {
-  tested claim every story in result {
+  claim every story in result {
     if story.kind is :cleared { is_seen_flowing(roads, readings, story.span) }
   }
 
@@ -119,7 +119,7 @@ spec fn is_seen_flowing(roads: Roads, readings: Readings, span: Span) -> Bool {
 }
 
 fn is_flowing(roads: Roads, readings: Readings, span: Span) -> Bool {
-  tested claim result == is_seen_flowing(roads, readings, span)
+  claim result == is_seen_flowing(roads, readings, span)
 
   for segment in roads.start_of(span.first)..roads.end_of(span.last) {
     if not readings.get(segment).is_flowing(roads.usual_of(segment)) { return false }

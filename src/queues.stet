@@ -31,7 +31,11 @@ pub data Queue { first: Size, last: Size, span: Span, seconds: Int }
 // parts between breaks are searched on all cores.
 pub fn find_jams(roads: Roads, readings: Readings) -> List<Queue> {
   require readings.size() == roads.size()
-  tested claim every jam in result { is_measured(jam, roads, readings) }
+  claim every jam in result { is_summed(jam, roads, readings) }
+  tested claim every jam in result {
+    readings.get(jam.first).is_slow(roads.usual_of(jam.first))
+      and readings.get(jam.last).is_slow(roads.usual_of(jam.last))
+  }
 
   breaks = roads.breaks()
   parallel
@@ -39,17 +43,23 @@ pub fn find_jams(roads: Roads, readings: Readings) -> List<Queue> {
     .flatten()
 }
 
-spec fn is_measured(jam: Queue, roads: Roads, readings: Readings) -> Bool {
+spec fn is_summed(jam: Queue, roads: Roads, readings: Readings) -> Bool {
   jam.first <= jam.last < readings.size()
-    and readings.get(jam.first).is_slow(roads.usual_of(jam.first))
-    and readings.get(jam.last).is_slow(roads.usual_of(jam.last))
     and jam.seconds == seconds_in(roads, readings, jam.first, jam.last + 1).sum()
     and jam.seconds >= 120
 }
 
 fn jams_in(roads: Roads, readings: Readings, start: Size, end: Size) -> List<Queue> {
+  require start <= end <= readings.size()
+  claim every jam in result { is_summed(jam, roads, readings) }
+  claim every jam in result {
+    start <= jam.first <= jam.last < end
+      and find_slow_in(roads, readings, start, end)[jam.first - start]
+      and find_slow_in(roads, readings, start, end)[jam.last - start]
+  }
+
   roads.prefetch(start, end)
-  is_slow = speeds.find_slow(roads.usual_in(start, end), readings.entries_in(start, end))
+  is_slow = find_slow_in(roads, readings, start, end)
   var jams = List<Queue>(), next = next_slow(is_slow, 0)
   while next is some(offset) {
     first = start + offset
@@ -72,6 +82,12 @@ fn jams_in(roads: Roads, readings: Readings, start: Size, end: Size) -> List<Que
   }
 
   jams
+}
+
+fn find_slow_in(roads: Roads, readings: Readings, start: Size, end: Size) -> List<Bool> {
+  claim result.size == end - start
+
+  speeds.find_slow(roads.usual_in(start, end), readings.entries_in(start, end))
 }
 
 // Few segments are in a queue, so only theirs are worked out.

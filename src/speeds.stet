@@ -73,6 +73,9 @@ pub fn Readings.get(self, segment: Size) -> Reading {
 }
 
 pub fn Readings.entries_in(self, start: Size, end: Size) -> List<Entry> {
+  require start <= end
+  claim result.size == end - start
+
   var entries = List<Entry>()
   entries.reserve_exact(end - start)
   while start + entries.size < end {
@@ -141,10 +144,8 @@ pub proof fn less_data_says_less(full: Reading, less: Reading, usual: UsualKmh) 
 // Says whether each segment is slow enough to be part of a queue.
 pub simd fn find_slow(usual: [UsualKmh], entries: [Entry]) -> List<Bool> {
   require entries.size == usual.size
-  tested claim result.size == usual.size
-  tested claim every at in 0..usual.size {
-    result[at] == Reading.of(entries[at]).is_slow(usual[at])
-  }
+  claim result.size == usual.size
+  claim every at in 0..usual.size { result[at] == Reading.of(entries[at]).is_slow(usual[at]) }
 
   var is_slow = List.filled(usual.size, false)
   for at in 0..usual.size { is_slow[at] = Reading.of(entries[at]).is_slow(usual[at]) }
