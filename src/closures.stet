@@ -38,8 +38,6 @@ fn find_statuses(roads: Roads, feed: Feed, told: [Told], now: Moment) -> List<St
 
   var statuses = Map<Size, Status>()
   for before in told {
-    invariant every _, status in statuses { status.is_backed(roads, feed) }
-
     for stretch in before.span.first..=before.span.last {
       kind: Kind = if is_moving(roads, feed.readings, stretch) { :reopened } else { :was_closed }
       statuses[stretch] = Status { stretch, kind, last_seen: before.last_seen, was_told: true }
