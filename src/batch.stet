@@ -51,8 +51,6 @@ fn sort<T: Plain>(items: [T], tables: [u32], starts: [u32], blank: T) -> List<T>
   sorted
 }
 
-pub fn Batch.size(self) -> Size { @words.size }
-
 pub fn Batch.count(self, table_number: Size) -> Size {
   @starts[table_number + 1] - @starts[table_number]
 }

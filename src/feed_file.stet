@@ -4,7 +4,6 @@
 // table that has their id, looked up a table at a time, and then merged a section at a time. So
 // nothing that's larger than a core's cache is accessed at random.
 import cores
-import hint
 import cpu/simd512
 import ./batch { Batch }
 import ./catalog { Catalog }
@@ -96,6 +95,7 @@ fn look_up(take batches: List<Batch>, roads: Catalog) -> List<Matches> {
   })
 }
 
+// Each batch goes through two short loops, which wait for the cache less than one long one does.
 simd fn look_up_in(ids: Table, batches: [Batch], number: Size) -> Matches {
   simd512.enable()
   var ranked = Ranked.of(ids), guesses = List<u32>(), ignored = 0
@@ -111,7 +111,6 @@ simd fn look_up_in(ids: Table, batches: [Batch], number: Size) -> Matches {
 simd fn guess_slots(ids: Table, keys: [u64], edit guesses: [u32]) {
   require guesses.size == keys.size
 
-  hint.no_inline()
   simd512.enable()
   for at, key in keys { guesses[at] = ids.guess_slot(key) }
 }
@@ -126,7 +125,6 @@ simd fn set_entries(
 ) -> Int {
   require guesses.size == keys.size, entries.size == keys.size
 
-  hint.no_inline()
   simd512.enable()
   var ignored = 0
   for at, key in keys {

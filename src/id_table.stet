@@ -6,7 +6,6 @@
 // A search finds a *rank*, which is the segment's place among the table's own segments. So what's
 // stored by rank is in the order of the roads file, and can be merged with other tables' by walking
 // along it. Each rank has a *step*, which is how far its segment is past the one before.
-import hint
 import masks
 import cpu/simd512
 import ./columns { Column }
@@ -155,7 +154,6 @@ pub inline fn Table.guess_slot(self, key: u64) -> u32 {
   hits = @find_low_tag(start, key)
   slot = start + masks.first_set_bit(hits)
   if hits != 0 and slot < end { return u32.wrap(slot) }
-  hint.cold_path()
   no_slot
 }
 
@@ -163,12 +161,10 @@ pub inline fn Table.guess_slot(self, key: u64) -> u32 {
 // they all take the first step before any takes the second.
 pub inline fn Table.find_rank(self, key: u64, guess: u32) -> u32? {
   if guess != no_slot and @rank_in(guess, key) is some(rank) { return rank }
-  hint.cold_path()
   @search(key)
 }
 
 fn Table.search(self, key: u64) -> u32? {
-  hint.no_inline()
   (start, end) = @bucket_of(key)
   for first in start..end by lanes {
     var hits = @find_low_tag(first, key)

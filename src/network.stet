@@ -1,5 +1,5 @@
 // Opens the roads file. A large one is parsed once, and its catalog is then kept in the state
-// folder for as long as the file is unchanged. Trouble with that cache never stops a bulletin.
+// folder for as long as the file is unchanged. If that cache fails, the file is parsed instead.
 import file_details
 import io
 import ./catalog { Catalog }
@@ -58,8 +58,9 @@ fn read_on_all_cores(path: Path, usual: Text?, cache: Cache?) -> (Catalog, Text?
 // `modified`.
 fn label_of(source: Source, usual: Text?) -> Text {
   it = file_details.metadata_of(source.file)
+  identity = "{it.device} {it.inode} {source.end} {it.size} {it.modified} {it.changed}"
   column = usual.map(name => "={name}") else ""
-  "{cache_version} {it.device} {it.inode} {source.end} {it.size} {it.modified} {it.changed} {column}"
+  "{cache_version} {identity} {column}"
 }
 
 fn is_settled(source: Source) -> Bool {
