@@ -8,6 +8,7 @@ SPEC.md is a brief. These are the choices that its owner is likeliest to want ch
 - **How slow is a jam, and how thin or stale is too much?** It gives no numbers. Ours, which README.md lists, are guesses that haven't been tried on a real feed.
 - **Should a jam that hasn't changed be read again?** It lists new, worsening and cleared jams. An unchanged one is mentioned last, if there's room, since silence would sound like an all-clear.
 - **Is the all-clear too strict?** One dead sensor between two places means that trouble there is never announced as over. It's read as unconfirmed until it expires.
+- **Can the roads file's times be trusted?** Its cache is used without reading the file, for as long as the system reports the same identity, size and times. An ordinary edit changes those, even if it puts the modification time back. A program that keeps the file mapped and writes to it may not, and nor may a disk that keeps no change time. Then roads.cache has to be deleted.
 
 ## Rules that must always hold
 1. A road that's no slower than usual isn't news, however slow that is.
@@ -17,6 +18,7 @@ SPEC.md is a brief. These are the choices that its owner is likeliest to want ch
 5. The script never runs over its word limit.
 6. Closures come first, and nothing else is read out while a closure is left out.
 7. News that didn't fit isn't lost: it's still news next time.
+8. Neither the cache nor the number of cores changes a bulletin.
 
 ## Other rules that a user would notice
 - Trouble that hasn't been seen for two hours is forgotten without a word. So is trouble whose end segments have left the roads file, or are no longer on one unbroken road.
@@ -32,3 +34,6 @@ SPEC.md is a brief. These are the choices that its owner is likeliest to want ch
 - Names can't be blank or hold control characters, and no cell can hold a line break.
 - A script is remembered after it's printed, so a failed save repeats news. A damaged memory file stops the command, and is left alone.
 - `--queues` neither reads nor changes the memory, and doesn't list closures.
+- A roads file isn't cached until it has been unchanged for three seconds. `--dry-run` and `--queues` use a cache, but never make or remove one.
+- The cache is made before the readings are read, so a run that then fails may still have made the state folder.
+- A cache that's damaged or can't be saved is done without, and nothing is said. But if damage is found in a run during which the roads file has changed, the command stops with code 2.
