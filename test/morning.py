@@ -1,0 +1,144 @@
+#!/usr/bin/env python3
+"""Runs the built program through a morning on a large, irregular road network, and compares every
+script with the plain version's. It does that on several numbers of cores, with and without the
+cache, and with the readings in order, shuffled and on standard input."""
+import os
+import random
+import shutil
+import subprocess
+import sys
+import time
+from collections import Counter
+from datetime import datetime, timedelta
+from itertools import zip_longest
+
+sys.dont_write_bytecode = True
+from plain import KINDS, Reporter, Row, Segment, is_closed, is_closure, trust
+
+SEGMENTS = 100_000
+CORE_COUNTS = [1, 2, 3, 4, 7]
+
+# Each one's minute and word limit. Some leave out closures, some jams, and some nothing. By the
+# last two, the earliest trouble has expired.
+BULLETINS = [(0, 9000), (10, 10**9), (20, 90), (30, 20_000), (40, 10**9), (135, 10**9), (160, 9000)]
+
+rng = random.Random(1)
+
+
+def make_segments():
+    """One road is longer than two of the program's sections, and some have pieces missing."""
+    ids = rng.sample(range(10**12), SEGMENTS)
+    segments, number = [], 0
+    while len(segments) < SEGMENTS:
+        number += 1
+        road = rng.choice(["the A{}", "école\u00a0 {}", " B{}", "Route {}, north"]).format(number)
+        place = 0
+        for _ in range(6000 if number == 100 else rng.randint(1, 40)):
+            place += 2 if number != 100 and rng.random() < 0.05 else 1
+            names = (road, f"Exit {place}", f"Exit {place + 1}")
+            for _ in range(min(rng.randint(1, 12), SEGMENTS - len(segments))):
+                metres = rng.choice([250, 251, 500, 501, rng.randint(1, 900)])
+                segments.append(Segment(ids[len(segments)], names, metres, rng.randint(20, 130)))
+    return segments
+
+
+def make_trouble():
+    """Returns the first segment, the length, the bulletins and the kind of each."""
+    kinds = ["slow"] * 6 + ["closed", "outage"]
+    starts = [rng.randint(-2, len(BULLETINS)) for _ in range(SEGMENTS // 25)]
+    return [(rng.randrange(SEGMENTS), rng.randint(1, 12), range(at, at + 3), rng.choice(kinds))
+            for at in starts]
+
+
+def make_row(segment, kind):
+    if kind == "outage" or rng.random() < 0.02:
+        return None
+    kmh = {"closed": "closed", "slow": rng.randint(0, segment.usual // 2)}.get(kind, segment.usual)
+    if rng.random() < 0.9:
+        return Row(kmh, 12, rng.randrange(300))
+    return Row(rng.choice([kmh, kmh, segment.usual * 4 // 5, None]),
+               rng.choice([None, 0, 1, 2, 3, 4, 5, 1000]),
+               rng.choice([-61, -60, 400, 600, 601, 899, 900, 90_000]))
+
+
+def make_rows(number):
+    kinds = {at: kind for first, length, bulletins, kind in troubles if number in bulletins
+             for at in range(first, first + length)}
+    return [make_row(segment, kinds.get(at)) for at, segment in enumerate(segments)]
+
+
+def cells(*values):
+    texts = ["" if it is None else str(it) for it in values]
+    return ",".join(f'"{it}"' if "," in it else it for it in texts) + "\n"
+
+
+def clock(minute, age=0):
+    return f"{datetime(2027, 1, 8, 8) + timedelta(minutes=minute, seconds=-age):%Y-%m-%dT%H:%M:%SZ}"
+
+
+def write_readings(rows, minute):
+    times = {age: clock(minute, age) for age in {row.age for row in rows if row}}
+    lines = [cells(segment.id, row.kmh, row.vehicles, times[row.age])
+             for segment, row in zip(segments, rows) if row]
+    for name in ["ordered.csv", "shuffled.csv"]:
+        with open(name, "w") as file:
+            file.writelines(["segment,kmh,vehicles,time\n"] + lines)
+        rng.shuffle(lines)
+
+
+def expected_notes(rows, left_out):
+    def count(number, one, many):
+        return f"{number:,} {one if number == 1 else many}"
+
+    unknown = sum(not is_closed(row) and trust(row) < 1500 for row in rows)
+    notes = f"jamnews: little or no data for {unknown} of {SEGMENTS} segments\n"
+    closures = sum(map(is_closure, left_out))
+    including = f", including {count(closures, 'closure', 'closures')}" if closures else ""
+    if left_out:
+        notes += f"jamnews: no room for {count(len(left_out), 'story', 'stories')}{including}\n"
+    return notes
+
+
+def check(expected, cores, readings, options):
+    with open("shuffled.csv") as file:
+        result = subprocess.run([os.environ["PROGRAM"], "roads.csv", readings, *options.split()],
+                                stdin=file, capture_output=True, encoding="utf-8",
+                                env={**os.environ, "STET_CORES": str(cores)})
+    assert result.returncode == 0, result.stderr
+    for found, wanted in zip([result.stdout, result.stderr], expected):
+        for pair in zip_longest(found.splitlines(True), wanted.splitlines(True)):
+            assert pair[0] == pair[1], f"on {cores} cores, {readings} {options}: {pair}"
+
+
+segments = make_segments()
+with open("roads.csv", "w", encoding="utf-8") as file:
+    file.write("segment,road,from,to,metres,usual\n")
+    file.writelines(cells(it.id, *it.names, it.metres, it.usual) for it in segments)
+time.sleep(3.1)  # A roads file is only cached once it has stopped changing.
+
+troubles, reporter, seen = make_trouble(), Reporter(segments), Counter()
+os.mkdir("uncached")
+for number, (minute, word_limit) in enumerate(BULLETINS):
+    rows = make_rows(number)
+    write_readings(rows, minute)
+    aired, left_out = reporter.bulletin(rows, minute, word_limit)
+    seen.update([(it.kind, "aired") for it in aired] + [(it.kind, "left out") for it in left_out])
+    script = "".join(" ".join(reporter.words(it)) + "\n" for it in aired)
+    expected = (script, expected_notes(rows, left_out))
+
+    options, memories = f"--now {clock(minute)} --words {word_limit}", set()
+    for cores in CORE_COUNTS:
+        for readings in ["ordered.csv", "shuffled.csv", "-"]:
+            for state in ["uncached", f"state{cores}"]:
+                check(expected, cores, readings, f"{options} --state {state} --dry-run")
+
+        check(expected, cores, "ordered.csv", f"{options} --state state{cores}")
+        assert os.path.exists(f"state{cores}/roads.cache")
+        with open(f"state{cores}/told.json") as file:
+            memories.add(file.read())
+
+    assert len(memories) == 1
+    shutil.copy("state1/told.json", "uncached")
+
+assert os.listdir("uncached") == ["told.json"]
+assert len(seen) == 2 * len(KINDS), f"some kind wasn't both aired and left out: {seen}"

@@ -1,0 +1,178 @@
+"""A plain version of the whole command, for scripts to compare the built program with. It follows
+the words of README.md and NOTES.md, in exact fractions, and is given values in place of files."""
+from collections import namedtuple
+from fractions import Fraction
+from itertools import groupby
+
+# `names` has the road and its two places. `kmh` may be "closed", and a blank cell is None.
+Segment = namedtuple("Segment", "id names metres usual")
+Row = namedtuple("Row", "kmh vehicles age")
+
+# `first` and `last` are stretches, and `seen` is in minutes.
+Trouble = namedtuple("Trouble", "first last seconds seen")
+Story = namedtuple("Story", "kind about if_aired if_left_out")
+
+# Each kind's rank and words.
+KINDS = {
+    "closed": (0, "{road} is closed {place}."),
+    "was_closed": (1, "{road} was closed {place} at last report."),
+    "new": (2, "New delays of {minutes} minutes on {road} {place}."),
+    "worse": (2, "Delays have grown to {minutes} minutes on {road} {place}."),
+    "reopened": (3, "{road} has reopened {place}."),
+    "cleared": (4, "{road} is back to normal {place}."),
+    "continuing": (5, "Delays continue on {road} {place}."),
+    "unconfirmed": (6, "Earlier delays may remain on {road} {place}."),
+}
+
+
+def is_current(row):
+    return row is not None and -60 <= row.age < 900
+
+
+def is_closed(row):
+    return is_current(row) and row.kmh == "closed"
+
+
+def trust(row):
+    """In 3,000ths."""
+    if not is_current(row) or row.kmh in (None, "closed") or row.vehicles is None:
+        return 0
+    return min(row.vehicles, 5) * min(900 - row.age, 600)
+
+
+def believed_speed(segment, row):
+    if trust(row) == 0 or row.kmh >= segment.usual:
+        return segment.usual
+    seen = min(max(row.kmh, 3), segment.usual)
+    return Fraction(trust(row) * seen + (3000 - trust(row)) * segment.usual, 3000)
+
+
+def extra_seconds(segment, row):
+    hours_per_km = 1 / Fraction(believed_speed(segment, row)) - Fraction(1, segment.usual)
+    return int(Fraction(segment.metres, 1000) * hours_per_km * 3600 + Fraction(1, 2))
+
+
+def is_closure(story):
+    return story.kind in ("closed", "was_closed")
+
+
+def stretches_of(trouble):
+    return range(trouble.first, trouble.last + 1)
+
+
+def added_up(troubles):
+    first, last, seconds, seen = zip(*troubles)
+    return Trouble(min(first), max(last), sum(seconds), max(seen))
+
+
+class Reporter:
+    def __init__(self, segments):
+        self.segments = segments
+        by_names = groupby(range(len(segments)), lambda at: segments[at].names)
+        self.stretches = [list(members) for _, members in by_names]
+        self.stretch_of = [number for number, members in enumerate(self.stretches) for _ in members]
+        self.told_closures, self.told_jams = [], []
+
+    def names(self, stretch):
+        return self.segments[self.stretches[stretch][0]].names
+
+    def follows_on(self, stretch):
+        (road, _, end), (next_road, start, _) = self.names(stretch - 1), self.names(stretch)
+        return (road, end) == (next_road, start)
+
+    def are_joined(self, a, b):
+        entered = range(self.stretch_of[a] + 1, self.stretch_of[b] + 1)
+        between = sum(it.metres for it in self.segments[a + 1:b])
+        return not entered or (between <= 500 and all(map(self.follows_on, entered)))
+
+    def jams(self, rows, now):
+        queues = []
+        for at, segment in enumerate(self.segments):
+            if 3 * believed_speed(segment, rows[at]) <= 2 * segment.usual:
+                if queues and self.are_joined(queues[-1][-1], at):
+                    queues[-1].append(at)
+                else:
+                    queues.append([at])
+
+        for slow in queues:
+            members = range(slow[0], slow[-1] + 1)
+            seconds = sum(extra_seconds(self.segments[at], rows[at]) for at in members)
+            if seconds >= 120:
+                yield Trouble(self.stretch_of[slow[0]], self.stretch_of[slow[-1]], seconds, now)
+
+    def is_moving(self, stretch, rows):
+        return all(trust(rows[at]) >= 1500 and rows[at].kmh > 3 for at in self.stretches[stretch])
+
+    def is_flowing(self, stretch, rows):
+        return all(trust(rows[at]) >= 1500 and 5 * rows[at].kmh >= 4 * self.segments[at].usual
+                   for at in self.stretches[stretch])
+
+    def closure_stories(self, rows, now):
+        told = {stretch: it.seen for it in self.told_closures for stretch in stretches_of(it)}
+        states = {stretch: ("reopened" if self.is_moving(stretch, rows) else "was_closed", seen)
+                  for stretch, seen in told.items()}
+        states.update({self.stretch_of[at]: ("closed", now)
+                       for at, row in enumerate(rows) if is_closed(row)})
+        for first in sorted(states):
+            if states.get(first - 1) == states[first] and self.follows_on(first):
+                continue
+            last = first
+            while states.get(last + 1) == states[first] and self.follows_on(last + 1):
+                last += 1
+            kind, seen = states[first]
+            it = Trouble(first, last, 0, seen)
+            was_told = any(stretch in told for stretch in stretches_of(it))
+            yield Story(kind, it, None if kind == "reopened" else it, it if was_told else None)
+
+    def jam_stories(self, rows, now):
+        jams = list(self.jams(rows, now))
+        covered = {stretch for it in jams + self.told_jams for stretch in stretches_of(it)}
+        tied_to_next = {stretch for it in jams + self.told_jams for stretch in stretches_of(it)[:-1]}
+        for first in sorted(it for it in covered if it - 1 not in tied_to_next):
+            last = first
+            while last in tied_to_next:
+                last += 1
+            old, new = ([it for it in side if first <= it.first <= last]
+                        for side in (self.told_jams, jams))
+            unclear = [it for it in range(first, last + 1) if not self.is_flowing(it, rows)]
+            if not old:
+                yield Story("new", added_up(new), added_up(new), None)
+            elif not new:
+                before = added_up(old)
+                yield Story("unconfirmed" if unclear else "cleared", before,
+                            before if unclear else None, before)
+            else:
+                before, jam = added_up(old), added_up(new)
+                unchanged = Trouble(min(unclear), max(unclear), before.seconds, now)
+                if jam.seconds >= max(before.seconds + 120, before.seconds * Fraction(5, 4)):
+                    yield Story("worse", jam, unchanged._replace(seconds=jam.seconds), unchanged)
+                else:
+                    yield Story("continuing", jam, unchanged, unchanged)
+
+    def words(self, story):
+        (road, start, _), (_, _, end) = self.names(story.about.first), self.names(story.about.last)
+        minutes = int(Fraction(story.about.seconds, 60) + Fraction(1, 2))
+        place = f"between {start} and {end.strip()}"
+        words = KINDS[story.kind][1].format(road=road, place=place, minutes=minutes).split()
+        return [words[0][0].upper() + words[0][1:]] + words[1:]
+
+    def bulletin(self, rows, now, word_limit):
+        """Takes a row or None for each segment. Returns the stories that are aired, and the rest."""
+        self.told_closures = [it for it in self.told_closures if now - it.seen <= 120]
+        self.told_jams = [it for it in self.told_jams if now - it.seen <= 120]
+        closures, jams = list(self.closure_stories(rows, now)), list(self.jam_stories(rows, now))
+
+        aired, left_out, is_closure_left = [], [], False
+        for story in sorted(closures + jams, key=lambda it: (KINDS[it.kind][0], -it.about.seconds)):
+            if len(self.words(story)) <= word_limit and (is_closure(story) or not is_closure_left):
+                word_limit -= len(self.words(story))
+                aired.append(story)
+            else:
+                left_out.append(story)
+                is_closure_left |= is_closure(story)
+
+        heard = set(aired)
+        self.told_closures, self.told_jams = (
+            list(filter(None, (it.if_aired if it in heard else it.if_left_out for it in stories)))
+            for stories in (closures, jams))
+        return aired, left_out
