@@ -18,11 +18,42 @@ pub const stale_age = 900
 
 const full_trust = enough_vehicles * (stale_age - fresh_age)
 
-// The longest segment takes this many seconds at a crawl.
-const max_seconds = 65_535 * 18 / (5 * crawl_kmh)
-
 // A gap is a reading with no vehicles. The age is in seconds.
 pub data Reading { kmh: u8 = 0, vehicles: u16 = 0, age: u16 = 0 }
+
+// The plain version, in README.md's words and in exact fractions. Trust is in 3,000ths.
+pub spec fn Reading.plain_trust(self) -> Int {
+  by_count = if @vehicles >= 5 { 5 } else { Int(@vehicles) }
+  by_age = if @age <= 300 { 600 } else if @age >= 900 { 0 } else { 900 - Int(@age) }
+  by_count * by_age
+}
+
+// In 3,000ths of a km/h.
+pub spec fn Reading.believed_speed(self, usual: UsualKmh) -> Int {
+  opaque
+
+  claim 3000 <= result <= 3000 * Int(usual)
+
+  seen = min(max(Int(@kmh), 3), Int(usual))
+  @plain_trust() * seen + (3000 - @plain_trust()) * Int(usual)
+}
+
+pub spec fn Reading.plain_is_slow(self, usual: UsualKmh) -> Bool {
+  @believed_speed(usual) <= 2000 * Int(usual)
+}
+
+// A metre takes 36 / (10 * km/h) seconds. Both times are put over one denominator, and half a
+// second is rounded up.
+pub spec fn Reading.plain_seconds(self, metres: Metres, usual: UsualKmh) -> Int {
+  opaque
+
+  claim result >= 0
+
+  denominator = 10 * @believed_speed(usual) * Int(usual)
+  now = 36 * Int(metres) * 3000 * Int(usual)
+  usually = 36 * Int(metres) * @believed_speed(usual)
+  (2 * (now - usually) + denominator) / (2 * denominator)
+}
 
 // What the readings file says about a segment, in `entry_bits` bits: 8 for the speed, then 10 for
 // the age and 3 for the vehicles. An entry with no vehicles is one of the three constants below.
@@ -94,11 +125,15 @@ inline fn Reading.trust(self) -> i32 {
 // How far the speed that we believe is below the usual one, in km/h times full_trust. Faster
 // traffic earns no credit, or losing its reading would add to a queue's delay.
 inline fn Reading.speed_lost(self, usual: UsualKmh) -> i32 {
+  claim result == 3000 * Int(usual) - @believed_speed(usual)
+
   @trust() * max(i32(usual) - max(i32(@kmh), crawl_kmh), 0)
 }
 
 // Whether the speed that we believe is at most two thirds of the usual one.
 pub inline fn Reading.is_slow(self, usual: UsualKmh) -> Bool {
+  claim result == @plain_is_slow(usual)
+
   // A gap, a stale reading, a single vehicle and a speed near the usual one are never slow.
   claim if result {
     @vehicles >= 2 and @age < 900 and 3 * Int(@kmh) <= 2 * Int(usual)
@@ -155,6 +190,10 @@ pub simd fn find_slow(usual: [UsualKmh], entries: [Entry]) -> List<Bool> {
 // Returns each segment's extra seconds.
 pub simd fn measure(metres: [Metres], usual: [UsualKmh], entries: [Entry]) -> List<u32> {
   require usual.size == metres.size, entries.size == metres.size
+  claim result.size == metres.size
+  claim every at in 0..metres.size {
+    result[at] == Reading.of(entries[at]).plain_seconds(metres[at], usual[at])
+  }
 
   var seconds = List.filled(metres.size, u32(0))
   for at in 0..metres.size {
@@ -165,13 +204,39 @@ pub simd fn measure(metres: [Metres], usual: [UsualKmh], entries: [Entry]) -> Li
 }
 
 // The time at the believed speed less the time at the usual one, to the nearest second.
-//
-// Vectors can't divide integers, so this uses floats. It's still exact: both sides of the division
-// are whole numbers under 2^42, so the quotient can't be rounded up to the next whole number.
 inline fn extra_seconds(metres: Metres, usual: UsualKmh, reading: Reading) -> u32 {
+  claim result == reading.plain_seconds(metres, usual)
+
   lost = reading.speed_lost(usual)
   believed = full_trust * i32(usual) - lost
-  half_divisor = F64(believed) * F64(5 * i32(usual))
-  dividend = F64(36 * i32(metres)) * F64(lost) + half_divisor
-  u32((dividend / (half_divisor + half_divisor)).to_int_clamped(0, max_seconds))
+  half_divisor = Int(believed) * (5 * Int(usual))
+  dividend = 36 * Int(metres) * Int(lost) + half_divisor
+  proof seconds_in_lower_terms(metres, usual, reading, dividend, 2 * half_divisor)
+  quotient(dividend, 2 * half_divisor)
+}
+
+proof fn seconds_in_lower_terms(
+  metres: Metres,
+  usual: UsualKmh,
+  it: Reading,
+  top: Int,
+  bottom: Int,
+) {
+  require bottom == 10 * it.believed_speed(usual) * Int(usual)
+  require 2 * top == 72 * Int(metres) * (3000 * Int(usual) - it.believed_speed(usual)) + bottom
+  claim it.plain_seconds(metres, usual) == top / bottom
+
+  unfold it.plain_seconds(metres, usual)
+  prove (2 * top) / (2 * bottom) == top / bottom
+}
+
+// Vectors can't divide integers, so this estimates with floats, and the remainder then says whether
+// that's one out. Nothing really wraps, but a guard would stop the loop from being vectorized.
+inline fn quotient(dividend: Int, divisor: Int) -> u32 {
+  proved require 0 <= dividend < 1 << 42, 1 << 12 <= divisor < 1 << 32
+  claim result == dividend / divisor
+
+  estimate = (F64(dividend) / F64(divisor)).to_int_clamped(0, i32.max_value())
+  remainder = dividend -% estimate *% divisor
+  u32.wrap(estimate + Int(remainder >= divisor) - Int(remainder < 0))
 }
