@@ -55,10 +55,22 @@ pub type Parser {
 }
 
 pub fn Parser.new(index: IdIndex, now: Moment) -> Parser {
+  claim result.entries.size == index.ids.size and result.now == now
+  claim every entry in result.entries { entry == speeds.no_row }
+
   Parser { now, entries: List.filled(index.ids.size, speeds.no_row) }
 }
 
 pub fn Parser.add(edit self, index: IdIndex, row: Row) {
+  claim @entries.size == old @entries.size and @now == old @now
+
+  // Only the row's own segment changes, so one that has no row is left as a gap.
+  claim every segment, entry in @entries {
+    if entry != (old @entries)[segment] {
+      read_row(row, @now) returns said and index.ids.get(segment) == said.0 and entry == said.1
+    }
+  }
+
   if not @has_header {
     check_header(row)
     @has_header = true
@@ -85,8 +97,30 @@ pub fn check_header(row: Row) {
   if row.cells() != columns { fail row.error("the header has to be {columns.join(",")}") }
 }
 
+// Whether the entry is right for a row with these cells, and this age in microseconds.
+pub spec fn is_entry_for(entry: Int, kmh: [u8], vehicles: [u8], age: Int) -> Bool {
+  is_current = -60_000_000 <= age < 900_000_000
+  if is_current and kmh == "closed".bytes {
+    entry == speeds.closed
+  } else if not is_current or kmh.is_empty() or vehicles.is_empty() {
+    entry == speeds.gap
+  } else if vehicles.parse_digits(10) == 0 {
+    entry == speeds.gap
+  } else {
+    kmh.parse_digits(10) is some(speed)
+      and vehicles.parse_digits(10) is some(count)
+      and speeds.holds(entry, speed, min(count, 5), max(age, 0) / 1_000_000)
+  }
+}
+
 // Returns the segment's id, and what the row says about it.
 pub fn read_row(row: Row, now: Moment) -> (Int, Entry) {
+  claim if succeeds { row.size() == 4 and row.cell(0).parse_digits(10) == result.0 }
+  claim if succeeds {
+    time.parse(row.cell(3)) is some(taken)
+      and is_entry_for(result.1, row.cell(1), row.cell(2), now.micros() - taken.micros())
+  }
+
   row.check_size(columns.size)
   id = row.number(0, "segment", 0, Int.max_value())
   report = read_report(row)

@@ -64,18 +64,47 @@ pub const no_row: Entry = 0
 pub const gap: Entry = 1
 pub const closed: Entry = 2
 
-// Each number has to fit its bits.
+// Whether the entry reads back as this speed, count and age, and so isn't one of the constants.
+pub spec fn holds(entry: Int, kmh: Int, vehicles: Int, age: Int) -> Bool {
+  closed < entry < 1 << entry_bits
+    and Reading.of(Entry(entry)).kmh == kmh
+    and Reading.of(Entry(entry)).vehicles == vehicles
+    and Reading.of(Entry(entry)).age == age
+}
+
 pub inline fn pack(kmh: u64, vehicles: u64, age: u64) -> u64 {
+  claim if kmh < 256 and 1 <= vehicles < 8 and age < 1024 { holds(result, kmh, vehicles, age) }
+
   kmh | (age <<% 8) | (vehicles <<% 18)
 }
 
 // More vehicles than are enough earn no more trust, so they aren't counted.
 pub fn Reading.entry(self) -> Entry {
+  claim if @plain_trust() == 0 {
+    result == gap
+  } else {
+    holds(result, @kmh, min(@vehicles, 5), @age)
+  }
+
   if @vehicles == 0 or @age >= stale_age { return gap }
   Entry(pack(@kmh, min(@vehicles, enough_vehicles), @age))
 }
 
+// Packing a reading changes nothing that a bulletin could say of it.
+pub proof fn packing_loses_nothing(it: Reading, metres: Metres, usual: UsualKmh) {
+  spec after = Reading.of(it.entry())
+  claim after.plain_seconds(metres, usual) == it.plain_seconds(metres, usual)
+  claim after.is_slow(usual) == it.is_slow(usual)
+  claim after.is_flowing(usual) == it.is_flowing(usual)
+  claim after.is_moving() == it.is_moving() and after.is_evidence() == it.is_evidence()
+
+  prove after.plain_trust() == it.plain_trust()
+  prove after.believed_speed(usual) == it.believed_speed(usual)
+}
+
 pub inline fn Reading.of(entry: Entry) -> Reading {
+  claim if entry == no_row or entry == gap or entry == closed { result == Reading {} }
+
   bits = if entry > closed { entry } else { 0 }
   Reading { kmh: u8(bits & 0xff), vehicles: u16((bits >> 18) & 7), age: u16((bits >> 8) & 0x3ff) }
 }
