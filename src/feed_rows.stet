@@ -3,6 +3,8 @@
 // A row is read backward from its end, where its time has a fixed length. The vector code takes
 // rows that have the window's date and time zone, an id of up to 16 digits, and up to three digits
 // each for the speed and the vehicles. It leaves any other row to `feed.read_row`.
+part proofs/feed_rows
+
 import cpu/simd512
 import ./digits {
   find_non_digits, find_over, shift_down, shift_up, to_number, to_pairs, top_of, zero_digits,
@@ -28,7 +30,7 @@ const date_size = "2027-01-08T".size
 const clock_size = "08:00:00".size
 
 // What the times in a window are expected to share. The texts are little-endian words.
-data Day {
+type Day {
   month: u64,  // ",2027-01"
   date: u64,   // "7-01-08T"
   zone: u64,   // all that's between the seconds and the line end
@@ -36,6 +38,7 @@ data Day {
   zone_size: Size,
   now: Int,  // the bulletin's time, in whole seconds from this day's midnight
 }
+  claim -(1 << 48) <= @now <= 1 << 48
 
 fn Day.of(line: [u8], now: Moment) -> Day? {
   cell = try line[..line.size - 1].cut_last(',').1
@@ -114,9 +117,49 @@ fn Rows.drop_blank_lines(edit self, first: Size) {
 // A word for each row of a group.
 type Words = [u64; group_size]
 
+// Whether the line that ends at `end` has the day's date and zone, and the entry is the one that
+// `feed.read_row` has to give for its two cells before the time, and for its time of day.
+spec fn is_read_right(text: [u8], end: Int, day: Day, entry: Int) -> Bool {
+  opaque
+
+  cells_end = end - day.zone_size - ",2027-01-08T08:00:00".size
+  8 <= cells_end <= text.size - 28
+    and is_on_day(
+      day,
+      text.load_le64(cells_end),
+      text.load_le64(cells_end + 4),
+      text.load_le64(cells_end + 20),
+    )
+    and is_clock(text.load_le64(cells_end + 12))
+    and has_entry(
+      text[cells_end - 8..cells_end],
+      day.now - clock_seconds(text.load_le64(cells_end + 12)),
+      entry,
+    )
+}
+
+// Whether the text ends with a speed and a count that give this entry, at this age in seconds.
+spec fn has_entry(cells: [u8], age: Int, entry: Int) -> Bool {
+  any second in 0..cells.size {
+    any first in 0..second {
+      cells[first] == ','
+        and cells[second] == ','
+        and (every at in first + 1..cells.size { at == second or '0' <= cells[at] <= '9' })
+        and feed.is_entry_for(entry, cells[first + 1..second], cells[second + 1..], 1_000_000 * age)
+    }
+  }
+}
+
+spec fn is_on_day(day: Day, month: u64, date: u64, zone: u64) -> Bool {
+  month == day.month and date == day.date and zone & day.zone_mask == day.zone
+}
+
 // A row that isn't of the usual kind gets `no_row`.
 simd fn parse_usual(text: [u8], ends: [u32], day: Day, edit ids: [u64], edit entries: [Entry]) {
   require ids.size >= group_size, entries.size == ids.size, ends.size == ids.size + 1
+  claim every row, entry in entries {
+    entry == speeds.no_row or is_read_right(text, ends[row + 1], day, entry)
+  }
 
   simd512.enable()
   after_numbers = 1 + date_size + clock_size + day.zone_size
@@ -127,21 +170,37 @@ simd fn parse_usual(text: [u8], ends: [u32], day: Day, edit ids: [u64], edit ent
   var after_id: Words = [0; group_size]
   var kmh: Words = [0; group_size], vehicles: Words = [0; group_size]
   for next in 0..ids.size by group_size {
+    invariant every row in 0..min(next, ids.size) {
+      entries[row] == speeds.no_row or is_read_right(text, ends[row + 1], day, entries[row])
+    }
+
     first = min(next, ids.size - group_size)  // The last rows overlap those before them.
     line_ends = ends[first..=first + group_size]
     load_words(text, line_ends[1..], after_numbers, edit words)
     for row in 0..group_size {
+      invariant every done in 0..row { bad[done] != 0 or has_age(words, done, day, ages[done]) }
+
       (ages[row], bad[row]) =
         read_age(words[3][row], words[4][row], words[5][row], words[6][row], day)
     }
 
     for row in 0..group_size {
+      invariant every it in 0..group_size { bad[it] != 0 or has_age(words, it, day, ages[it]) }
+      invariant every done in 0..row {
+        bad[done] != 0 or is_report(words[2][done], kmh[done], vehicles[done])
+      }
+
       report = read_report(words[2][row])
       (kmh[row], vehicles[row], after_id[row]) = (report.kmh, report.vehicles, report.bits)
       bad[row] |= report.bad
     }
 
     for row in 0..group_size {
+      invariant every it in 0..group_size { bad[it] != 0 or has_age(words, it, day, ages[it]) }
+      invariant every it in 0..group_size {
+        bad[it] != 0 or is_report(words[2][it], kmh[it], vehicles[it])
+      }
+
       size = u64(line_ends[row + 1] -% line_ends[row] -% around_numbers)
       digits = find_id(words[0][row], words[1][row], words[2][row], size, after_id[row])
       (id_high[row], id_low[row]) = (digits.high, digits.low)
@@ -153,8 +212,25 @@ simd fn parse_usual(text: [u8], ends: [u32], day: Day, edit ids: [u64], edit ent
 
     edit found = entries[first..first + group_size]
     for row in 0..group_size {
+      invariant every done in 0..row {
+        found[done] == speeds.no_row or is_read_right(text, line_ends[done + 1], day, found[done])
+      }
+
       found[row] =
         u32.wrap(if bad[row] == 0 { entry_of(kmh[row], vehicles[row], ages[row]) } else { 0 })
+      proof if bad[row] == 0 {
+        lane_is_right(
+          text,
+          line_ends[row + 1],
+          day,
+          words,
+          row,
+          kmh[row],
+          vehicles[row],
+          ages[row],
+          found[row],
+        )
+      }
     }
   }
 }
@@ -162,20 +238,61 @@ simd fn parse_usual(text: [u8], ends: [u32], day: Day, edit ids: [u64], edit ent
 // Loads three words that end before each row's time, and then its month, date, clock and zone.
 inline fn load_words(text: [u8], ends: [u32], after_numbers: Size, edit words: [Words; 7]) {
   require ends.size == group_size
+  claim every row in 0..group_size {
+    are_words_at(text, ends[row] - after_numbers, in_row(words, row))
+  }
 
   for part in 0..group_size / lanes {
-    var loaded = [[u64(0); 8]; lanes]
-    for lane in 0..lanes {
-      start = ends[part * lanes + lane] - after_numbers - numbers_size
-      row = text[start..start + 64]
-      text.prefetch(start + prefetch_distance)
-      for word in 0..4 { loaded[lane][word] = row.load_le64(8 * word) }
-      for word in 4..8 { loaded[lane][word] = row.load_le64(8 * word - 4) }
+    invariant every row in 0..part * lanes {
+      are_words_at(text, ends[row] - after_numbers, in_row(words, row))
     }
 
-    for word in 0..7 {
-      for lane in 0..lanes { words[word][part * lanes + lane] = loaded[lane][word] }
+    var loaded = [[u64(0); 8]; lanes]
+    for lane in 0..lanes {
+      invariant every done in 0..lane {
+        are_words_at(text, ends[part * lanes + done] - after_numbers, in_lane(loaded[done]))
+      }
+
+      load_row(text, ends[part * lanes + lane] - after_numbers, edit loaded[lane])
     }
+
+    spec before = words
+    transpose(loaded, part * lanes, edit words)
+    prove every row in 0..(part + 1) * lanes {
+      are_words_at(text, ends[row] - after_numbers, in_row(words, row))
+    } by {
+      if row < part * lanes {
+        prove in_row(words, row) == in_row(before, row)
+      } else {
+        prove in_row(words, row) == in_lane(loaded[row - part * lanes])
+        prove are_words_at(text, ends[row] - after_numbers, in_lane(loaded[row - part * lanes]))
+      }
+    }
+  }
+}
+
+inline fn load_row(text: [u8], comma_at: Int, edit words: [u64; 8]) {
+  claim are_words_at(text, comma_at, in_lane(words))
+
+  start = comma_at - numbers_size
+  row = text[start..start + 64]
+  text.prefetch(start + prefetch_distance)
+  for word in 0..4 { words[word] = row.load_le64(8 * word) }
+  for word in 4..8 { words[word] = row.load_le64(8 * word - 4) }
+}
+
+// Stores a vector's rows, from the row `first` on.
+inline fn transpose(loaded: [[u64; 8]; lanes], first: Size, edit words: [Words; 7]) {
+  require first + lanes <= group_size
+  claim every word in 0..7 {
+    every row in 0..first + lanes {
+      words[word][row]
+        == if row < first { (old words)[word][row] } else { loaded[row - first][word] }
+    }
+  }
+
+  for word in 0..7 {
+    for lane in 0..lanes { words[word][first + lane] = loaded[lane][word] }
   }
 }
 
@@ -186,10 +303,20 @@ const comma = u64(',' ^ '0')
 
 // Returns the age in whole seconds, rounded down, and a `bad` word.
 inline fn read_age(month: u64, date: u64, clock: u64, zone: u64, day: Day) -> (Int, u64) {
+  claim if result.1 == 0 { is_on_day(day, month, date, zone) }
+  claim if result.1 == 0 {
+    is_clock(clock) and result.0 == day.now - clock_seconds(clock)
+  }
+
   digits = clock ^ 0x3030_3a30_303a_3030  // "00:00:00"
   pairs = to_pairs(digits)
   minutes = (((pairs & 0xff00_00ff) *% (1 + (60 << 24))) >> 24) & 0xff_ffff
   seconds = minutes *% 60 +% ((pairs >> 48) & 0xff)
+  prove if find_over(digits, 0x0905_0009_0500_0902) == 0 { is_clock(clock) } by bits
+  prove if is_clock(clock) { pairs & 0xff == two_digits(clock, 0) } by bits
+  prove if is_clock(clock) { (pairs >> 24) & 0xff == two_digits(clock, 3) } by bits
+  prove if is_clock(clock) { (pairs >> 48) & 0xff == two_digits(clock, 6) } by bits
+  prove minutes == 60 * (pairs & 0xff) + ((pairs >> 24) & 0xff) by bits
   bad = (month ^ day.month)
     | (date ^ day.date)
     | ((zone & day.zone_mask) ^ day.zone)
@@ -203,6 +330,8 @@ data Report { kmh: u64, vehicles: u64, bits: u64, bad: u64 }
 
 // The word ends with the speed and the vehicles.
 inline fn read_report(word: u64) -> Report {
+  claim if result.bad == 0 { is_report(word, result.kmh, result.vehicles) }
+
   digits = word ^ zero_digits
   others = find_non_digits(digits)
   vehicle_bits = u64(others.leading_zeros())
@@ -212,6 +341,16 @@ inline fn read_report(word: u64) -> Report {
   vehicles = top_of(digits, vehicle_bits)
   kmh_digits = top_of(before_vehicles <<% 8, kmh_bits)
   kmh = ((kmh_digits >> 40) & 0xff) *% 100 +% ((to_pairs(kmh_digits) >> 48) & 0xff)
+
+  spec is_good = ((before_vehicles >> 56) ^ comma) == 0
+    and ((before_kmh >> 56) ^ comma) == 0
+    and ((vehicle_bits | kmh_bits) >> 5) == 0
+  prove if is_good { vehicle_bits == 8 * cell_size(word) } by bits
+  prove if is_good { has_cell(word) } by bits
+  prove if is_good { kmh_bits == 8 * cell_size(before_cell(word)) } by bits
+  prove if is_good { has_cell(before_cell(word)) } by bits
+  prove if is_good { min(vehicles.rotate_left(8), 5) == min(cell_value(word), 5) } by bits
+  prove if is_good { kmh == cell_value(before_cell(word)) } by bits
 
   // Any tens or hundreds come out above the units, so they make it more than enough.
   counted = min(vehicles.rotate_left(8), speeds.enough_vehicles)
@@ -239,6 +378,8 @@ inline fn find_id(first: u64, second: u64, third: u64, size: u64, after_id: u64)
 }
 
 inline fn entry_of(kmh: u64, vehicles: u64, age: Int) -> u64 {
+  claim if kmh < 256 and vehicles <= 5 { is_packed(result, kmh, vehicles, age) }
+
   is_gap = (vehicles == 0) | (age < -feed.max_clock_error.seconds()) | (age >= speeds.stale_age)
   if is_gap { u64(speeds.gap) } else { speeds.pack(kmh, vehicles, u64.wrap(max(age, 0))) }
 }
