@@ -11,39 +11,86 @@ const columns: List<Text> = ["segment", "kmh", "vehicles", "time"]
 // A feed's clock may be this far ahead of ours. A reading from further in the future is a gap.
 pub const max_clock_error = 1m
 
-pub data Feed {
-  readings: Readings,  // A closed segment has a gap here.
+pub type Feed {
+  pub readonly readings: Readings,  // A closed segment has a gap here.
+  pub readonly closed: List<Size>,
+  pub readonly known: Int,
+  pub readonly ignored: Int,  // how many rows were for segments that the roads file doesn't have
+}
+  claim lists_closed(@closed, @readings.entries)
+  claim @known == @readings.entries.count(entry => is_known(entry))
+
+// The list has the position of each entry that's closed, and no other.
+pub spec fn lists_closed(closed: [Size], entries: [Entry]) -> Bool {
+  (every at in closed { entries.get(at) == speeds.closed })
+    and every at, entry in entries { entry != speeds.closed or closed.has(at) }
+}
+
+// A closure, or a reading with half of full trust.
+spec fn is_known(entry: Entry) -> Bool {
+  entry == speeds.closed or Reading.of(entry).plain_trust() >= 1500
+}
+
+pub fn Feed.of(take blocks: List<Block>, ignored: Int) -> Feed {
+  claim result.readings.entries == blocks.flat_map(block => block.entries)
+
+  var parts = List<List<Entry>>(), closed = List<Size>(), known = 0, start = 0
+  spec var done = List<Entry>()
+  for at, block in take blocks {
+    invariant done == parts.flat_map(it => it)
+      and done == (old blocks)[..at].flat_map(it => it.entries)
+    invariant start == done.size and lists_closed(closed, done)
+    invariant known == done.count(entry => is_known(entry))
+
+    closed.extend(block.closed.map(offset => Size(start + offset)))
+    known += block.known
+    start += block.entries.size
+    spec done = done + block.entries
+    parts.push(take block.entries)
+  }
+
+  Feed { readings: Readings.of(parts), closed, known, ignored }
+}
+
+// The entries of some consecutive segments, with a tally that's made while they're in the cache.
+pub type Block {
+  pub readonly entries: List<Entry>,
   closed: List<Size>,
-  known: Int,    // how many segments have a closure, or a reading that's good evidence
-  ignored: Int,  // how many rows were for segments that the roads file doesn't have
+  known: Int,
+  pub readonly listed: Int,  // how many of them had a row
 }
+  claim lists_closed(@closed, @entries)
+  claim @known == @entries.count(entry => is_known(entry))
 
-// The tallies have to cover each entry once.
-pub fn Feed.of(take blocks: List<List<Entry>>, tallies: [Tally], ignored: Int) -> Feed {
-  closed = tallies.flat_map(it => it.closed)
-  known = tallies.sum(it => it.evidence) + closed.size
-  Feed { readings: Readings.of(blocks), closed, known, ignored }
-}
+pub simd fn Block.of(take entries: List<Entry>) -> Block {
+  require entries.size <= u32.max_value()
+  claim result.entries == entries
 
-// Of some segments, those that are closed, and how many have a row or good evidence.
-pub data Tally { closed: List<Size> = [], listed: Int = 0, evidence: Int = 0 }
-
-// `first` is the segment of the first entry.
-pub simd fn Tally.of(entries: [Entry], first: Size) -> Tally {
   simd512.enable()
   var listed: u32 = 0, evidence: u32 = 0
-  for entry in entries {
+  for at, entry in entries {
+    invariant evidence == entries[..at].count(it => Reading.of(it).is_evidence())
+
     listed +%= u32(entry != speeds.no_row)
     evidence +%= u32(Reading.of(entry).is_evidence())
   }
 
   var closed = List<Size>(), at = 0
   while entries[at..].find(speeds.closed) is some(ahead) {
-    closed.push(first + at + ahead)
+    invariant at <= entries.size and lists_closed(closed, entries[..at])
+    invariant closed.size == entries[..at].count(it => it == speeds.closed)
+
+    closed.push(at + ahead)
     at += ahead + 1
   }
 
-  Tally { closed, listed, evidence }
+  proof known_is_closed_or_evidence(entries)
+  Block { known: evidence + closed.size, entries, closed, listed }
+}
+
+proof fn known_is_closed_or_evidence(entries: [Entry]) {
+  claim entries.count(it => is_known(it))
+    == entries.count(it => it == speeds.closed) + entries.count(it => Reading.of(it).is_evidence())
 }
 
 pub type Parser {
@@ -89,8 +136,9 @@ pub fn Parser.add(edit self, index: IdIndex, row: Row) {
 }
 
 pub fn Parser.finish(take self) -> Feed {
-  tally = Tally.of(@entries, 0)
-  Feed.of([take @entries], [tally], @ignored)
+  claim result.readings.entries == @entries
+
+  Feed.of([Block.of(take @entries)], @ignored)
 }
 
 pub fn check_header(row: Row) {

@@ -7,7 +7,7 @@ import cores
 import cpu/simd512
 import ./batch { Batch }
 import ./catalog { Catalog }
-import ./feed { Feed }
+import ./feed { Block, Feed }
 import ./feed_rows { Rows }
 import ./id_table { Ranked, Table }
 import ./in_order { Follower, Run }
@@ -43,14 +43,11 @@ fn read(source: Source, roads: Catalog, now: Moment, window_size: Size = default
 
   tables = look_up(batches, roads)
   blocks = merge(runs, tables, roads)
-  tallies = blocks.map(it => it.tally)
   ignored = tables.sum(it => it.ignored)
 
   // Two rows for one segment leave only one entry.
-  if tallies.sum(it => it.listed) + ignored != row_count { fail GaveUp {} }
-  var entries = List<List<Entry>>()
-  for block in take blocks { entries.push(take block.entries) }
-  Feed.of(entries, tallies, ignored)
+  if blocks.sum(it => it.listed) + ignored != row_count { fail GaveUp {} }
+  Feed.of(blocks, ignored)
 }
 
 data Parsed { runs: List<Run>, batches: List<Batch>, row_count: Int }
@@ -138,23 +135,25 @@ simd fn set_entries(
   ignored
 }
 
-data Block { runs: List<Run>, entries: List<Entry> = [], tally: feed.Tally = feed.Tally {} }
+data Merging { runs: List<Run>, block: Block }
 
 // Returns a block for each section, given each one's runs.
 fn merge(take runs: List<List<Run>>, tables: [Matches], roads: Catalog) -> List<Block> {
-  var blocks = List<Block>()
-  for it in take runs { blocks.push(Block { runs: it }) }
-  starts = List.filled_by(blocks.size + 1, section => roads.start_of(section))
-  blocks.parallel_each((section, edit block) => {
-    block.entries = merge_runs(block.runs.take(), starts[section + 1] - starts[section])
+  var parts = List<Merging>()
+  for it in take runs { parts.push(Merging { runs: it, block: Block.of([]) }) }
+  starts = List.filled_by(parts.size + 1, section => roads.start_of(section))
+  parts.parallel_each((section, edit part) => {
+    var entries = merge_runs(part.runs.take(), starts[section + 1] - starts[section])
     for at, it in tables {
       if tables.get(at + 2) is some(later) { later.ranked.prefetch(section) }
-      it.ranked.copy_to(edit block.entries, section, starts[section])
+      it.ranked.copy_to(edit entries, section, starts[section])
     }
 
-    block.tally = feed.Tally.of(block.entries, starts[section])
+    part.block = Block.of(entries)
   })
 
+  var blocks = List<Block>()
+  for part in take parts { blocks.push(take part.block) }
   blocks
 }
 

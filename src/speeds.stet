@@ -110,35 +110,73 @@ pub inline fn Reading.of(entry: Entry) -> Reading {
 }
 
 // An entry for each segment, in blocks. `ends` has the segment that's after each block.
-pub type Readings { blocks: List<List<Entry>>, ends: List<Size> }
+pub type Readings {
+  blocks: List<List<Entry>>,
+  ends: List<Size>,
+  pub readonly entries: ProofOnly<List<Entry>>,
+}
+  claim are_blocks_of(@entries, @blocks, @ends)
 
-pub fn Readings.of(take blocks: List<List<Entry>>) -> Readings {
-  var ends = List<Size>()
-  for block in blocks { ends.push((ends.last() else 0) + block.size) }
-  Readings { blocks, ends }
+spec fn are_blocks_of(entries: [Entry], blocks: [List<Entry>], ends: [Size]) -> Bool {
+  ends.size == blocks.size and entries.size == (ends.last() else 0) and every at, block in blocks {
+    start = if at == 0 { 0 } else { ends[at - 1] }
+    ends[at] == start + block.size
+      and ends[at] <= entries.size
+      and block == entries[start..ends[at]]
+  }
 }
 
-pub fn Readings.size(self) -> Size { @ends.last() else 0 }
+// Beyond the segments, there are only gaps.
+pub spec fn Readings.at(self, segment: Int) -> Reading {
+  opaque
+
+  Reading.of(@entries.get(segment) else no_row)
+}
+
+pub fn Readings.of(take blocks: List<List<Entry>>) -> Readings {
+  claim result.entries == blocks.flat_map(block => block)
+
+  var ends = List<Size>()
+  for at, block in blocks {
+    invariant are_blocks_of(blocks[..at].flat_map(it => it), blocks[..at], ends)
+
+    ends.push((ends.last() else 0) + block.size)
+  }
+
+  Readings { entries: proof_only(blocks.flat_map(block => block)), blocks, ends }
+}
+
+pub fn Readings.size(self) -> Size {
+  claim result == @entries.size
+
+  @ends.last() else 0
+}
 
 // Returns the entries from this segment's to the end of its block.
 inline fn Readings.entries_from(self, segment: Size) -> [Entry] {
+  claim 0 < result.size <= @entries.size - segment
+  claim result == @entries[segment..segment + result.size]
+
   at = @ends.partition_point(end => end <= segment)
   @blocks[at][@blocks[at].size - (@ends[at] - segment)..]
 }
 
 pub fn Readings.get(self, segment: Size) -> Reading {
   require segment < @size()
+  claim result == @at(segment)
 
   Reading.of(@entries_from(segment)[0])
 }
 
 pub fn Readings.entries_in(self, start: Size, end: Size) -> List<Entry> {
-  require start <= end
-  claim result.size == end - start
+  require start <= end <= @size()
+  claim result == @entries[start..end]
 
   var entries = List<Entry>()
   entries.reserve_exact(end - start)
   while start + entries.size < end {
+    invariant start + entries.size <= end and entries == @entries[start..start + entries.size]
+
     entries.extend(@entries_from(start + entries.size).first_items(end - start - entries.size))
   }
 
@@ -195,7 +233,11 @@ pub fn Reading.is_moving(self) -> Bool {
 }
 
 // It takes half the full trust to say that all is well.
-pub fn Reading.is_evidence(self) -> Bool { 2 * @trust() >= full_trust }
+pub fn Reading.is_evidence(self) -> Bool {
+  claim result == (@plain_trust() >= 1500)
+
+  2 * @trust() >= full_trust
+}
 
 // A reading that gets thinner or older never shows anything that it didn't before.
 pub proof fn less_data_says_less(full: Reading, less: Reading, usual: UsualKmh) {
