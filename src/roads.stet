@@ -1,5 +1,7 @@
 // The roads: each segment in driving order, with its length and its usual speed. Outside this
 // module, a segment or a stretch is known by its position in the whole roads file.
+part proofs/roads
+
 import ./section { Place, Section }
 import ./speeds { Metres, UsualKmh }
 
@@ -13,11 +15,91 @@ data Extent {
 }
 
 pub type Roads { sections: List<Section>, extents: List<Extent> }
+  claim @extents.size == @sections.size and are_laid_out(@sections, @extents)
 
-// No section may be empty.
+// The sections lie end to end, and each begins in the last stretch of the one before, or the next.
+spec fn are_laid_out(sections: [Section], extents: [Extent]) -> Bool {
+  extents.size <= sections.size
+    and (every at, it in extents {
+      sections[at].size > 0
+        and it.end_segment == it.first_segment + sections[at].size
+        and it.end_stretch == it.first_stretch + sections[at].stretch_count
+        and if at == 0 {
+          it.first_segment == 0 and it.first_stretch == 0
+        } else {
+          it.first_segment == extents[at - 1].end_segment
+            and extents[at - 1].end_stretch - 1 <= it.first_stretch <= extents[at - 1].end_stretch
+        }
+    })
+    and every later in 0..extents.size {
+      every at in 0..later {
+        extents[at].end_segment <= extents[later].first_segment
+          and extents[at].end_stretch - 1 <= extents[later].first_stretch
+      }
+    }
+}
+
+// Claims describe the roads by the functions from here to `Roads.of`, which say what the sections
+// hold without the searches that the code uses. Beyond the roads, their answers mean nothing.
+
+pub spec fn Roads.segments(self) -> Int { @extents.last()?.end_segment else 0 }
+
+pub spec fn Roads.stretches(self) -> Int { @extents.last()?.end_stretch else 0 }
+
+spec fn Roads.section_at(self, segment: Int) -> Int {
+  opaque
+
+  require 0 <= segment < @segments()
+  claim 0 <= result < @extents.size
+  claim @extents[result].first_segment <= segment < @extents[result].end_segment
+
+  @extents.find_where(it => it.end_segment > segment) else never
+}
+
+pub spec fn Roads.metres_at(self, segment: Int) -> Metres {
+  opaque
+
+  if not (0 <= segment < @segments()) { return 1 }
+  at = @section_at(segment)
+  @sections[at].metres_at(segment - @extents[at].first_segment)
+}
+
+pub spec fn Roads.usual_at(self, segment: Int) -> UsualKmh {
+  opaque
+
+  if not (0 <= segment < @segments()) { return 1 }
+  at = @section_at(segment)
+  @sections[at].usual_at(segment - @extents[at].first_segment)
+}
+
+pub spec fn Roads.stretch_at(self, segment: Int) -> Int {
+  opaque
+
+  claim if 0 <= segment < @segments() { 0 <= result < @stretches() }
+
+  if not (0 <= segment < @segments()) { return -1 }
+  at = @section_at(segment)
+  @extents[at].first_stretch + @sections[at].stretch_at(segment - @extents[at].first_segment)
+}
+
+pub spec fn Roads.follows_at(self, stretch: Int) -> Bool {
+  opaque
+
+  at = @extents.find_where(it => it.end_stretch > stretch) else return false
+  offset = stretch - @extents[at].first_stretch
+  if offset == 0 { @extents[at].follows_on } else { @sections[at].road_start_at(offset) != offset }
+}
+
 pub fn Roads.of(take sections: List<Section>) -> Roads {
+  require every it in sections { it.size > 0 }
+  claim result.sections == sections
+
   var extents = List<Extent>(), first_segment = 0, first_stretch = 0
   for at, it in sections {
+    invariant extents.size == at and are_laid_out(sections, extents)
+    invariant first_segment == (extents.last()?.end_segment else 0)
+    invariant first_stretch == (extents.last()?.end_stretch else 0)
+
     var follows_on = false
     if at > 0 {
       before = sections[at - 1].place(sections[at - 1].stretch_count - 1)
@@ -33,13 +115,18 @@ pub fn Roads.of(take sections: List<Section>) -> Roads {
   Roads { sections, extents }
 }
 
-pub fn Roads.size(self) -> Size { @extents.last()?.end_segment else 0 }
+pub fn Roads.size(self) -> Size {
+  claim result == @segments()
+
+  @extents.last()?.end_segment else 0
+}
 
 pub fn Roads.stretch_count(self) -> Size { @extents.last()?.end_stretch else 0 }
 
 // Returns the segment's section, and its position there.
 inline fn Roads.locate_segment(self, segment: Size) -> (Size, Size) {
   require segment < @size()
+  claim result.0 == @section_at(segment) and result.1 == segment - @extents[result.0].first_segment
 
   at = @extents.partition_point(it => it.end_segment <= segment)
   (at, segment - @extents[at].first_segment)
@@ -48,66 +135,112 @@ inline fn Roads.locate_segment(self, segment: Size) -> (Size, Size) {
 // Returns the section where the stretch begins, and its position there.
 inline fn Roads.locate_stretch(self, stretch: Size) -> (Size, Size) {
   require stretch < @stretch_count()
+  claim result.0 == @extents.find_where(it => it.end_stretch > stretch)
+  claim result.1 == stretch - @extents[result.0].first_stretch
 
   at = @extents.partition_point(it => it.end_stretch <= stretch)
   (at, stretch - @extents[at].first_stretch)
 }
 
 pub fn Roads.metres_of(self, segment: Size) -> Metres {
+  claim segment < @segments() and result == @metres_at(segment)
+
   (at, offset) = @locate_segment(segment)
   @sections[at].metres_of(offset)
 }
 
 pub fn Roads.usual_of(self, segment: Size) -> UsualKmh {
+  claim segment < @segments() and result == @usual_at(segment)
+
   (at, offset) = @locate_segment(segment)
   @sections[at].usual_of(offset)
 }
 
 pub fn Roads.metres_in(self, start: Size, end: Size) -> List<Metres> {
+  require start <= end
+  claim result.size == end - start
+  claim every at, it in result { it == @metres_at(start + at) }
+
   var metres = List<Metres>()
-  @each_part(start, end, (it, from, to) => metres.append(it.metres_in(from, to)))
+  while start + metres.size < end {
+    invariant start + metres.size <= end
+    invariant every at, it in metres { it == @metres_at(start + at) }
+
+    (at, from, to) = @first_part(start + metres.size, end)
+    metres.append(@sections[at].metres_in(from, to))
+  }
+
   metres
 }
 
 pub fn Roads.usual_in(self, start: Size, end: Size) -> List<UsualKmh> {
+  require start <= end
+  claim result.size == end - start
+  claim every at, it in result { it == @usual_at(start + at) }
+
   var usual = List<UsualKmh>()
-  @each_part(start, end, (it, from, to) => usual.append(it.usual_in(from, to)))
+  while start + usual.size < end {
+    invariant start + usual.size <= end
+    invariant every at, it in usual { it == @usual_at(start + at) }
+
+    (at, from, to) = @first_part(start + usual.size, end)
+    usual.append(@sections[at].usual_in(from, to))
+  }
+
   usual
 }
 
 // Says that the stretches of many of these segments are about to be asked for.
 pub fn Roads.prefetch(self, start: Size, end: Size) {
-  @each_part(start, end, (it, _, _) => it.prefetch_stretches())
-}
-
-// Passes on each section that has some of these segments, and where they start and end in it.
-inline fn Roads.each_part(self, start: Size, end: Size, handle: fn(Section, Size, Size)) {
   var segment = start
   while segment < end {
-    (at, offset) = @locate_segment(segment)
-    count = min(end, @extents[at].end_segment) - segment
-    handle(@sections[at], offset, offset + count)
-    segment += count
+    (at, from, to) = @first_part(segment, end)
+    @sections[at].prefetch_stretches()
+    segment += to - from
   }
 }
 
+// Returns the section that has the first of these segments, and where they start and end in it.
+inline fn Roads.first_part(self, start: Size, end: Size) -> (Size, Size, Size) {
+  require start < end
+  claim result.0 < @sections.size and result.1 < result.2 <= result.1 + end - start
+  claim every it in result.1..result.2 {
+    @metres_at(start + it - result.1) == @sections[result.0].metres_at(it)
+      and @usual_at(start + it - result.1) == @sections[result.0].usual_at(it)
+  }
+
+  (at, offset) = @locate_segment(start)
+  (at, offset, offset + min(end, @extents[at].end_segment) - start)
+}
+
 pub fn Roads.stretch_of(self, segment: Size) -> Size {
+  claim segment < @segments() and result == @stretch_at(segment)
+
   (at, offset) = @locate_segment(segment)
   @extents[at].first_stretch + @sections[at].stretch_of(offset)
 }
 
 pub fn Roads.start_of(self, stretch: Size) -> Size {
+  claim result < @segments() and @stretch_at(result) == stretch
+  claim every it in 0..@segments() { (it < result) == (@stretch_at(it) < stretch) }
+
   (at, offset) = @locate_stretch(stretch)
+  proof stretch_starts_here(self, at, offset)
   @extents[at].first_segment + @sections[at].start_of(offset)
 }
 
 // The position after the stretch's last segment.
 pub fn Roads.end_of(self, stretch: Size) -> Size {
+  claim result <= @segments()
+  claim every it in 0..@segments() { (it < result) == (@stretch_at(it) <= stretch) }
+
   if stretch + 1 < @stretch_count() { @start_of(stretch + 1) } else { @size() }
 }
 
 // Whether drivers enter the stretch from the one before it in the file.
 pub fn Roads.follows_on(self, stretch: Size) -> Bool {
+  claim result == @follows_at(stretch)
+
   (at, offset) = @locate_stretch(stretch)
   if offset == 0 { return @extents[at].follows_on }
   @sections[at].road_start(offset) != offset
@@ -118,17 +251,44 @@ pub fn Roads.place(self, stretch: Size) -> Place {
   @sections[at].place(offset)
 }
 
+// Whether drivers can't reach this segment from the one before it.
+pub spec fn Roads.is_break(self, segment: Int) -> Bool {
+  segment == 0
+    or segment == @segments()
+    or (0 < segment < @segments()
+      and @stretch_at(segment - 1) < @stretch_at(segment)
+      and not @follows_at(@stretch_at(segment)))
+}
+
 // Returns 0, some of the segments where a road begins, and `size()`. There's at most one for each
 // section, so a small file isn't divided.
 pub fn Roads.breaks(self) -> List<Size> {
+  claim result.size >= 2 and result[0] == 0 and result[result.size - 1] == @segments()
+  claim every at in 1..result.size { result[at - 1] <= result[at] }
+  claim every it in result { @is_break(it) }
+
   var breaks: List<Size> = [0]
   for at, it in @sections {
+    invariant breaks.size >= 1 and breaks[0] == 0
+    invariant breaks[breaks.size - 1] <= if at == 0 { 0 } else { @extents[at - 1].end_segment }
+    invariant every i in 1..breaks.size { breaks[i - 1] <= breaks[i] }
+    invariant every found in breaks { @is_break(found) }
+
     last_road = it.road_start(it.stretch_count - 1)
     if at > 0 and last_road > 0 {
+      proof road_starts_at_break(self, at, last_road)
       breaks.push(@extents[at].first_segment + it.start_of(last_road))
     }
   }
 
   breaks.push(@size())
   breaks
+}
+
+pub proof fn stretches_are_in_order(roads: Roads, earlier: Int, later: Int) {
+  require 0 <= earlier <= later < roads.segments()
+  claim roads.stretch_at(earlier) <= roads.stretch_at(later)
+
+  unfold roads.stretch_at(earlier)
+  unfold roads.stretch_at(later)
 }

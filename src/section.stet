@@ -34,13 +34,116 @@ pub type Section {
   pub readonly size: Size,
   pub readonly stretch_count: Size,
 }
+  claim is_well_formed(@bytes, @size, @stretch_count)
+
+// Each stretch has some segments, and each segment is in one stretch. The road that a stretch is on
+// starts with it, or with an earlier one.
+spec fn is_well_formed(bytes: [u8], size: Int, count: Int) -> Bool {
+  0 <= count <= size
+    and 8 + 8 * count + 3 * size <= bytes.size
+    and (size == 0 or (count > 0 and u16_at(bytes, 0) == 0))
+    and (every it in 0..count { u16_at(bytes, it) < size })
+    and (every later in 0..count {
+      every it in 0..later { u16_at(bytes, it) < u16_at(bytes, later) }
+    })
+    and (count == 0 or starts_road(bytes, count, u16_at(bytes, 2 * count - 1)))
+}
+
+spec fn starts_road(bytes: [u8], count: Int, stretch: Int) -> Bool {
+  stretch < count and u16_at(bytes, count + stretch) == stretch
+}
+
+// The number at this position among the u16s that follow the header.
+spec fn u16_at(bytes: [u8], at: Int) -> Int {
+  opaque
+
+  claim 0 <= result < 1 << 16
+
+  bytes.le16(8 + 2 * at) else 0
+}
+
+pub spec fn Section.start_at(self, stretch: Int) -> Int { u16_at(@bytes, stretch) }
+
+pub spec fn Section.road_start_at(self, stretch: Int) -> Int {
+  u16_at(@bytes, @stretch_count + stretch)
+}
+
+// A zero is never stored, and the code would panic on one.
+pub spec fn Section.usual_at(self, segment: Int) -> UsualKmh {
+  opaque
+
+  max(@bytes.get(8 + 8 * @stretch_count + segment) else 1, 1)
+}
+
+pub spec fn Section.metres_at(self, segment: Int) -> Metres {
+  opaque
+
+  max(@bytes.le16(8 + 8 * @stretch_count + @size + 2 * segment) else 1, 1)
+}
+
+// The last of the first `count` stretches that starts at or before the segment.
+spec fn Section.last_started(self, segment: Int, count: Int) -> Int {
+  require 0 <= segment, 1 <= count <= @stretch_count
+  decreases count
+  claim 0 <= result < count
+  claim every it in 0..count { (it <= result) == (@start_at(it) <= segment) }
+
+  if count == 1 or @start_at(count - 1) <= segment {
+    count - 1
+  } else {
+    @last_started(segment, count - 1)
+  }
+}
+
+pub spec fn Section.stretch_at(self, segment: Int) -> Int {
+  opaque
+
+  require 0 <= segment < @size
+  claim 0 <= result < @stretch_count
+  claim every it in 0..@stretch_count { (it <= result) == (@start_at(it) <= segment) }
+
+  @last_started(segment, @stretch_count)
+}
 
 const header_size = 8
 const cache_line = 64
 
 pub fn Section.of(take bytes: List<u8>) -> Section {
+  claim result.bytes == bytes
+  claim result.size == bytes.le32(0) and result.stretch_count == bytes.le32(4)
+
   (size, stretch_count) = (bytes.load_le32(0), bytes.load_le32(4))
+  if not check_stretches(bytes, size, stretch_count) { panic("a builder made these bytes") }
   Section { bytes, size, stretch_count }
+}
+
+// The bytes may have come from the cache, where no proof can follow them.
+simd fn check_stretches(bytes: [u8], size: Size, count: Size) -> Bool {
+  claim if result { is_well_formed(bytes, size, count) }
+
+  if count > size or header_size + 8 * count + 3 * size > bytes.size { return false }
+  if count == 0 { return size == 0 }
+
+  starts = bytes[header_size..][..2 * count].load_le16s(start => start)
+  prove every it in 0..count { starts[it] == u16_at(bytes, it) }
+  var is_rising = true
+  for at in 1..starts.size {
+    invariant if is_rising {
+      every later in 0..at {
+        every it in 0..later { starts[it] < starts[later] }
+      }
+    }
+
+    is_rising &= starts[at - 1] < starts[at]
+  }
+
+  road_starts = bytes[header_size + 2 * count..][..2 * count]
+  last_road = road_starts.load_le16(2 * (count - 1))
+  prove last_road == u16_at(bytes, 2 * count - 1)
+  is_rising
+    and starts[0] == 0
+    and starts[count - 1] < size
+    and road_starts.le16(2 * Int(last_road)) == last_road
 }
 
 inline fn Section.stretch_bytes(self) -> [u8] { @bytes[header_size..][..8 * @stretch_count] }
@@ -53,12 +156,14 @@ fn Section.names(self) -> [u8] { @bytes[header_size + 8 * @stretch_count + 3 * @
 
 pub inline fn Section.start_of(self, stretch: Size) -> Size {
   require stretch < @stretch_count
+  claim result == @start_at(stretch)
 
   @stretch_bytes().load_le16(2 * stretch)
 }
 
 pub fn Section.road_start(self, stretch: Size) -> Size {
   require stretch < @stretch_count
+  claim result == @road_start_at(stretch)
 
   @stretch_bytes().load_le16(2 * (@stretch_count + stretch))
 }
@@ -68,8 +173,13 @@ fn Section.from_at(self, stretch: Size) -> Size {
 }
 
 pub fn Section.stretch_of(self, segment: Size) -> Size {
+  require segment < @size
+  claim result == @stretch_at(segment)
+
   var stretch: Size = 0, candidates = @stretch_count
   while candidates > 1 {
+    invariant stretch <= @stretch_at(segment) < stretch + candidates <= @stretch_count
+
     half = candidates / 2
     stretch += half * Int(@start_of(stretch + half) <= segment)
     candidates -= half
@@ -83,17 +193,29 @@ pub fn Section.prefetch_stretches(self) {
   for at in 0..4 * @stretch_count by cache_line { @stretch_bytes().prefetch(at) }
 }
 
-pub fn Section.usual_of(self, segment: Size) -> UsualKmh { @segment_bytes()[..@size][segment] }
+pub fn Section.usual_of(self, segment: Size) -> UsualKmh {
+  claim result == @usual_at(segment)
+
+  @segment_bytes()[..@size][segment]
+}
 
 pub fn Section.metres_of(self, segment: Size) -> Metres {
+  claim result == @metres_at(segment)
+
   @segment_bytes()[@size..].load_le16(2 * segment)
 }
 
 pub simd fn Section.usual_in(self, start: Size, end: Size) -> List<UsualKmh> {
+  claim result.size == end - start
+  claim every at, it in result { it == @usual_at(start + at) }
+
   @segment_bytes()[..@size][start..end].map(kmh => UsualKmh(kmh))
 }
 
 pub fn Section.metres_in(self, start: Size, end: Size) -> List<Metres> {
+  claim result.size == end - start
+  claim every at, it in result { it == @metres_at(start + at) }
+
   @segment_bytes()[@size..][2 * start..2 * end].load_le16s(metres => Metres(metres))
 }
 
@@ -152,6 +274,18 @@ pub fn Builder.reserve(edit self, segments: Size) {
 }
 
 pub simd fn Builder.section(self) -> Section {
+  require @metres.size == @usual.size
+
+  // What's stored reads back.
+  claim result.size == @usual.size and result.stretch_count == @stretches.size
+  claim every at in 0..@usual.size {
+    result.usual_at(at) == @usual[at] and result.metres_at(at) == @metres[at]
+  }
+
+  claim every at, it in @stretches {
+    result.start_at(at) == it.first_segment and result.road_start_at(at) == it.road_start
+  }
+
   var bytes = List<u8>()
   bytes.reserve_exact(header_size + 8 * @stretches.size + 3 * @usual.size + @names.size)
   bytes.put_le32(u32(@usual.size))

@@ -1,0 +1,33 @@
+// Why a section's own numbers give the right positions in the whole file.
+part of roads
+
+// A stretch starts where the first section that has it says.
+proof fn stretch_starts_here(roads: Roads, at: Int, offset: Int) {
+  require 0 <= at < roads.extents.size, 0 <= offset < roads.sections[at].stretch_count
+
+  spec stretch = roads.extents[at].first_stretch + offset
+  spec start = roads.extents[at].first_segment + roads.sections[at].start_at(offset)
+
+  require every before in 0..at { roads.extents[before].end_stretch <= stretch }
+
+  claim 0 <= start < roads.segments() and roads.stretch_at(start) == stretch
+  claim every it in 0..roads.segments() { (it < start) == (roads.stretch_at(it) < stretch) }
+
+  prove roads.section_at(start) == at
+  unfold roads.stretch_at(start)
+  prove every it in 0..roads.segments() { (it < start) == (roads.stretch_at(it) < stretch) } by {
+    unfold roads.stretch_at(it)
+    cases roads.section_at(it) < at, roads.section_at(it) == at
+  }
+}
+
+proof fn road_starts_at_break(roads: Roads, at: Int, offset: Int) {
+  require 0 <= at < roads.extents.size, 0 < offset < roads.sections[at].stretch_count
+  require roads.sections[at].road_start_at(offset) == offset
+  claim roads.is_break(roads.extents[at].first_segment + roads.sections[at].start_at(offset))
+
+  stretch = roads.extents[at].first_stretch + offset
+  stretch_starts_here(roads, at, offset)
+  prove roads.extents.find_where(it => it.end_stretch > stretch) == at
+  unfold roads.follows_at(stretch)
+}
