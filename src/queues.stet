@@ -2,9 +2,11 @@
 //
 // Whether two slow segments join depends only on the road between them, and never on its readings.
 // If gaps were bridged more readily than free-flowing road, losing a reading could make a jam.
+part proofs/queues
+
 import csv
 import parallel
-import ./roads { Roads }
+import ./roads { Roads, stretches_are_in_order }
 import ./speeds { Readings }
 
 // Slow segments join across this much road, and across any length inside one stretch, where a
@@ -27,47 +29,163 @@ pub fn Span.with_span(self, other: Span) -> Span {
 // It begins and ends with a slow segment, and its delay includes any segments between them.
 pub data Queue { first: Size, last: Size, span: Span, seconds: Int }
 
-// Returns the jams in the order of the roads file. No queue crosses a break in the road, so the
-// parts between breaks are searched on all cores.
+// The plain version, in README.md's words. A queue begins and ends with a slow segment, is bridged
+// all the way along, and isn't bridged to anything before or after it.
+pub spec fn is_queue(roads: Roads, readings: Readings, first: Int, last: Int) -> Bool {
+  0 <= first <= last < roads.segments()
+    and is_slow_at(roads, readings, first)
+    and is_slow_at(roads, readings, last)
+    and (every cut in first + 1..last + 1 { is_bridged(roads, readings, cut) })
+    and not is_bridged(roads, readings, first)
+    and not is_bridged(roads, readings, last + 1)
+}
+
+pub spec fn is_slow_at(roads: Roads, readings: Readings, segment: Int) -> Bool {
+  opaque
+
+  readings.at(segment).plain_is_slow(roads.usual_at(segment))
+}
+
+// Whether some slow segment before `cut` joins one at or after it.
+spec fn is_bridged(roads: Roads, readings: Readings, cut: Int) -> Bool {
+  opaque
+
+  any before in 0..cut {
+    any later in cut..roads.segments() {
+      is_slow_at(roads, readings, before)
+        and is_slow_at(roads, readings, later)
+        and are_near(roads, before, later)
+    }
+  }
+}
+
+// They're in one stretch, or at most 500 m apart on an unbroken road.
+spec fn are_near(roads: Roads, before: Int, later: Int) -> Bool {
+  opaque
+
+  roads.stretch_at(before) == roads.stretch_at(later)
+    or (metres_between(roads, before, later) <= 500
+      and every stretch in roads.stretch_at(before) + 1..roads.stretch_at(later) + 1 {
+        roads.follows_at(stretch)
+      })
+}
+
+spec fn metres_between(roads: Roads, before: Int, later: Int) -> Int {
+  range_list(before + 1, later).sum(segment => Int(roads.metres_at(segment)))
+}
+
+pub spec fn delay_of(roads: Roads, readings: Readings, first: Int, last: Int) -> Int {
+  opaque
+
+  range_list(first, last + 1).sum(segment => seconds_at(roads, readings, segment))
+}
+
+spec fn seconds_at(roads: Roads, readings: Readings, segment: Int) -> Int {
+  readings.at(segment).plain_seconds(roads.metres_at(segment), roads.usual_at(segment))
+}
+
+pub spec fn is_jam(roads: Roads, readings: Readings, first: Int, last: Int) -> Bool {
+  opaque
+
+  is_queue(roads, readings, first, last) and delay_of(roads, readings, first, last) >= 120
+}
+
+pub spec fn Queue.is_right(self, roads: Roads, readings: Readings) -> Bool {
+  @first <= @last
+    and is_jam(roads, readings, @first, @last)
+    and @seconds == delay_of(roads, readings, @first, @last)
+    and @span.first == roads.stretch_at(@first)
+    and @span.last == roads.stretch_at(@last)
+}
+
+// Whether the list has every jam that begins from `start` up to `end`.
+pub spec fn has_all(jams: [Queue], roads: Roads, readings: Readings, start: Int, end: Int) -> Bool {
+  every first in start..end {
+    every last in first..roads.segments() {
+      if is_jam(roads, readings, first, last) {
+        any jam in jams { jam.first == first and jam.last == last }
+      }
+    }
+  }
+}
+
+spec fn are_in_order(jams: [Queue]) -> Bool {
+  every later in 0..jams.size {
+    every at in 0..later { jams[at].last < jams[later].first }
+  }
+}
+
+// No queue crosses a break in the road, so the parts between breaks are searched on all cores.
 pub fn find_jams(roads: Roads, readings: Readings) -> List<Queue> {
   require readings.size() == roads.size()
-  claim every jam in result { is_summed(jam, roads, readings) }
-  tested claim every jam in result {
-    readings.get(jam.first).is_slow(roads.usual_of(jam.first))
+
+  // These are exactly the plain version's jams, each once and in the order of the roads file.
+  claim every jam in result { jam.is_right(roads, readings) }
+  claim has_all(result, roads, readings, 0, roads.segments())
+  claim are_in_order(result)
+
+  claim every jam in result {
+    jam.last < readings.size()
+      and readings.get(jam.first).is_slow(roads.usual_of(jam.first))
       and readings.get(jam.last).is_slow(roads.usual_of(jam.last))
+  } by {
+    ends_are_slow(roads, readings, jam)
   }
 
   breaks = roads.breaks()
-  parallel
-    .filled_by(breaks.size - 1, at => jams_in(roads, readings, breaks[at], breaks[at + 1]))
-    .flatten()
+  parts =
+    parallel.filled_by(breaks.size - 1, at => jams_in(roads, readings, breaks[at], breaks[at + 1]))
+  proof parts_add_up(roads, readings, breaks, parts, parts.size)
+  parts.flatten()
 }
 
-spec fn is_summed(jam: Queue, roads: Roads, readings: Readings) -> Bool {
-  jam.first <= jam.last < readings.size()
-    and jam.seconds == seconds_in(roads, readings, jam.first, jam.last + 1).sum()
-    and jam.seconds >= 120
+spec fn are_jams_in(jams: [Queue], roads: Roads, readings: Readings, start: Int, end: Int) -> Bool {
+  opaque
+
+  (every jam in jams {
+    jam.is_right(roads, readings) and start <= jam.first and jam.last < end
+  })
+    and has_all(jams, roads, readings, start, end)
+    and are_in_order(jams)
 }
 
 fn jams_in(roads: Roads, readings: Readings, start: Size, end: Size) -> List<Queue> {
-  require start <= end <= readings.size()
-  claim every jam in result { is_summed(jam, roads, readings) }
-  claim every jam in result {
-    start <= jam.first <= jam.last < end
-      and find_slow_in(roads, readings, start, end)[jam.first - start]
-      and find_slow_in(roads, readings, start, end)[jam.last - start]
-  }
+  require start <= end <= readings.size(), readings.size() == roads.size()
+  proved require roads.is_break(start), roads.is_break(end)
+  claim are_jams_in(result, roads, readings, start, end)
 
   roads.prefetch(start, end)
   is_slow = find_slow_in(roads, readings, start, end)
   var jams = List<Queue>(), next = next_slow(is_slow, 0)
+  spec var done = Int(start)
+  proof break_is_not_bridged(roads, readings, start)
+  proof break_is_not_bridged(roads, readings, end)
   while next is some(offset) {
+    invariant start <= done <= start + (next else is_slow.size) <= end
+    invariant if next is some(it) {
+      it < is_slow.size and is_slow_at(roads, readings, start + it)
+    }
+
+    invariant is_clear(roads, readings, done, start + (next else is_slow.size))
+    invariant are_jams_in(jams, roads, readings, start, done)
+      and not is_bridged(roads, readings, done)
+
     first = start + offset
     first_stretch = roads.stretch_of(first)
     var last = first, last_stretch = first_stretch, stretch_end = roads.end_of(first_stretch)
     loop {
+      invariant first <= last < end and is_slow_at(roads, readings, last)
+      invariant every cut in first + 1..last + 1 { is_bridged(roads, readings, cut) }
+      invariant last_stretch == roads.stretch_at(last)
+      invariant every it in 0..roads.segments() {
+        (it < stretch_end) == (roads.stretch_at(it) <= last_stretch)
+      }
+
       next = next_slow(is_slow, last - start + 1)
+      prove is_clear(roads, readings, last + 1, start + (next else is_slow.size))
+      proof if next is none { clear_road_is_bridged_alike(roads, readings, last + 1, end) }
       segment = start + (next else break)
+      proof neighbors_decide(roads, readings, last, segment)
       if segment >= stretch_end {
         last_stretch = joined_stretch(roads, last, last_stretch, segment) else break
         stretch_end = roads.end_of(last_stretch)
@@ -76,22 +194,35 @@ fn jams_in(roads: Roads, readings: Readings, start: Size, end: Size) -> List<Que
       last = segment
     }
 
+    proof clear_road_is_bridged_alike(roads, readings, done, first)
+    prove is_queue(roads, readings, first, last)
     seconds = total(seconds_in(roads, readings, first, last + 1))
     span = Span { first: first_stretch, last: last_stretch }
-    if seconds >= jam_seconds { jams.push(Queue { first, last, span, seconds }) }
+    queue = Queue { first, last, span, seconds }
+    proof queue_comes_next(roads, readings, jams, start, done, queue)
+    spec done = last + 1
+    if seconds >= jam_seconds { jams.push(queue) }
   }
 
+  proof clear_road_has_no_jams(roads, readings, jams, start, done, end)
   jams
 }
 
 fn find_slow_in(roads: Roads, readings: Readings, start: Size, end: Size) -> List<Bool> {
   claim result.size == end - start
+  claim every segment in start..end {
+    result[segment - start] == is_slow_at(roads, readings, segment)
+  }
 
   speeds.find_slow(roads.usual_in(start, end), readings.entries_in(start, end))
 }
 
 // Few segments are in a queue, so only theirs are worked out.
 fn seconds_in(roads: Roads, readings: Readings, start: Size, end: Size) -> List<u32> {
+  claim result.size == end - start
+  claim every at, it in result { it == seconds_at(roads, readings, start + at) }
+  claim result.sum() == delay_of(roads, readings, start, end - 1)
+
   speeds.measure(
     roads.metres_in(start, end),
     roads.usual_in(start, end),
@@ -101,6 +232,7 @@ fn seconds_in(roads: Roads, readings: Readings, start: Size, end: Size) -> List<
 
 simd fn next_slow(is_slow: [Bool], from: Size) -> Size? {
   claim if result is some(at) { from <= at < is_slow.size and is_slow[at] }
+  claim every at in from..(result else is_slow.size) { not is_slow[at] }
 
   for at in from..is_slow.size {
     if is_slow[at] { return at }
@@ -120,9 +252,18 @@ simd fn total(seconds: [u32]) -> Int {
 // Returns the stretch of the slow segment `next`, if that joins a queue that ends at `last`, in an
 // earlier stretch.
 fn joined_stretch(roads: Roads, last: Size, last_stretch: Size, next: Size) -> Size? {
+  proved require last < next < roads.segments()
+  proved require last_stretch == roads.stretch_at(last), last_stretch < roads.stretch_at(next)
+  claim (result is not none) == are_near(roads, last, next)
+  claim if result is some(stretch) { stretch == roads.stretch_at(next) }
+
+  proof unfold are_near(roads, last, next)
   var metres = 0
   for segment in last + 1..next {
+    invariant metres == metres_between(roads, last, segment) and metres <= 500
+
     metres += roads.metres_of(segment)
+    proof less_road_is_shorter(roads, last, next, last, segment + 1)
     if metres > max_bridge_metres { return none }
   }
 

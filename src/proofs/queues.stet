@@ -1,0 +1,193 @@
+// Why a search that only looks at each slow segment and the next one finds the plain version's
+// jams.
+part of queues
+
+// No segment from `start` up to `end` is slow.
+spec fn is_clear(roads: Roads, readings: Readings, start: Int, end: Int) -> Bool {
+  every segment in start..end { not is_slow_at(roads, readings, segment) }
+}
+
+proof fn less_road_is_shorter(roads: Roads, before: Int, later: Int, from: Int, to: Int) {
+  require before <= from < to <= later
+  claim metres_between(roads, from, to) <= metres_between(roads, before, later)
+}
+
+proof fn less_road_is_nearer(roads: Roads, before: Int, later: Int, from: Int, to: Int) {
+  require 0 <= before <= from < to <= later < roads.segments()
+  claim if are_near(roads, before, later) { are_near(roads, from, to) }
+
+  less_road_is_shorter(roads, before, later, from, to)
+  stretches_are_in_order(roads, before, from)
+  stretches_are_in_order(roads, from, to)
+  stretches_are_in_order(roads, to, later)
+  unfold are_near(roads, before, later)
+  unfold are_near(roads, from, to)
+}
+
+proof fn break_is_not_bridged(roads: Roads, readings: Readings, cut: Int) {
+  require roads.is_break(cut)
+  claim not is_bridged(roads, readings, cut)
+
+  prove every before in 0..cut {
+    every later in cut..roads.segments() { not are_near(roads, before, later) }
+  } by {
+    less_road_is_nearer(roads, before, later, cut - 1, cut)
+    unfold are_near(roads, cut - 1, cut)
+  }
+}
+
+proof fn clear_road_is_bridged_alike(roads: Roads, readings: Readings, start: Int, end: Int) {
+  require 0 <= start <= end <= roads.segments(), is_clear(roads, readings, start, end)
+  claim is_bridged(roads, readings, start) == is_bridged(roads, readings, end)
+
+  unfold is_bridged(roads, readings, start)
+  unfold is_bridged(roads, readings, end)
+}
+
+// If two neighboring slow segments don't join, no others join across them.
+proof fn neighbors_decide(roads: Roads, readings: Readings, last: Int, next: Int) {
+  require 0 <= last < next < roads.segments(), is_clear(roads, readings, last + 1, next)
+  require is_slow_at(roads, readings, last), is_slow_at(roads, readings, next)
+  claim every cut in last + 1..next + 1 {
+    is_bridged(roads, readings, cut) == are_near(roads, last, next)
+  }
+
+  claim roads.stretch_at(last) <= roads.stretch_at(next)
+  claim if roads.stretch_at(last) == roads.stretch_at(next) { are_near(roads, last, next) }
+
+  stretches_are_in_order(roads, last, next)
+  prove every before in 0..last + 1 {
+    every later in next..roads.segments() {
+      if are_near(roads, before, later) { are_near(roads, last, next) }
+    }
+  } by {
+    less_road_is_nearer(roads, before, later, last, next)
+  }
+
+  prove every cut in last + 1..next + 1 {
+    is_bridged(roads, readings, cut) == are_near(roads, last, next)
+  } by {
+    unfold is_bridged(roads, readings, cut)
+  }
+}
+
+proof fn clear_road_has_no_jams(
+  roads: Roads,
+  readings: Readings,
+  jams: [Queue],
+  start: Int,
+  done: Int,
+  end: Int,
+) {
+  require start <= done <= end, is_clear(roads, readings, done, end)
+  require are_jams_in(jams, roads, readings, start, done)
+  claim are_jams_in(jams, roads, readings, start, end)
+
+  unfold are_jams_in(jams, roads, readings, start, done)
+  prove every first in done..end {
+    every last in first..roads.segments() { not is_jam(roads, readings, first, last) }
+  }
+
+  unfold are_jams_in(jams, roads, readings, start, end)
+}
+
+proof fn queue_comes_next(
+  roads: Roads,
+  readings: Readings,
+  jams: [Queue],
+  start: Int,
+  done: Int,
+  queue: Queue,
+) {
+  require start <= done <= queue.first, is_clear(roads, readings, done, queue.first)
+  require are_jams_in(jams, roads, readings, start, done)
+  require is_queue(roads, readings, queue.first, queue.last)
+  require queue.seconds == delay_of(roads, readings, queue.first, queue.last)
+  require queue.span.first == roads.stretch_at(queue.first),
+    queue.span.last == roads.stretch_at(queue.last)
+  claim if queue.seconds >= 120 {
+    are_jams_in(jams + [queue], roads, readings, start, queue.last + 1)
+  } else {
+    are_jams_in(jams, roads, readings, start, queue.last + 1)
+  }
+
+  clear_road_has_no_jams(roads, readings, jams, start, done, queue.first)
+  prove is_jam(roads, readings, queue.first, queue.last) == (queue.seconds >= 120)
+  prove every first in queue.first..queue.last + 1 {
+    every last in first..roads.segments() {
+      if is_jam(roads, readings, first, last) { first == queue.first and last == queue.last }
+    }
+  } by {
+    unfold is_jam(roads, readings, first, last)
+  }
+
+  if queue.seconds >= 120 {
+    prove are_jams_in([queue], roads, readings, queue.first, queue.last + 1)
+    jams_join(roads, readings, jams, [queue], start, queue.first, queue.last + 1)
+  } else {
+    unfold are_jams_in(jams, roads, readings, start, queue.first)
+    unfold are_jams_in(jams, roads, readings, start, queue.last + 1)
+  }
+}
+
+proof fn jams_join(
+  roads: Roads,
+  readings: Readings,
+  a: [Queue],
+  b: [Queue],
+  start: Int,
+  middle: Int,
+  end: Int,
+) {
+  require start <= middle <= end
+  require are_jams_in(a, roads, readings, start, middle),
+    are_jams_in(b, roads, readings, middle, end)
+  claim are_jams_in(a + b, roads, readings, start, end)
+
+  unfold are_jams_in(a, roads, readings, start, middle)
+  unfold are_jams_in(b, roads, readings, middle, end)
+  prove has_all(a + b, roads, readings, start, end)
+  prove are_in_order(a + b)
+  unfold are_jams_in(a + b, roads, readings, start, end)
+}
+
+proof fn parts_add_up(
+  roads: Roads,
+  readings: Readings,
+  breaks: [Size],
+  parts: [List<Queue>],
+  count: Int,
+) {
+  require 0 <= count <= parts.size, breaks.size == parts.size + 1, breaks[0] == 0
+  require every at in 0..parts.size {
+    breaks[at] <= breaks[at + 1]
+      and are_jams_in(parts[at], roads, readings, breaks[at], breaks[at + 1])
+  }
+
+  decreases count
+  claim are_jams_in(parts[..count].flat_map(it => it), roads, readings, 0, breaks[count])
+
+  if count > 0 {
+    parts_add_up(roads, readings, breaks, parts, count - 1)
+    jams_join(
+      roads,
+      readings,
+      parts[..count - 1].flat_map(it => it),
+      parts[count - 1],
+      0,
+      breaks[count - 1],
+      breaks[count],
+    )
+  }
+}
+
+proof fn ends_are_slow(roads: Roads, readings: Readings, jam: Queue) {
+  require jam.is_right(roads, readings)
+  claim jam.last < roads.segments()
+  claim readings.at(jam.first).plain_is_slow(roads.usual_at(jam.first))
+  claim readings.at(jam.last).plain_is_slow(roads.usual_at(jam.last))
+
+  unfold is_jam(roads, readings, jam.first, jam.last)
+  unfold is_slow_at(roads, readings, jam.first)
+  unfold is_slow_at(roads, readings, jam.last)
+}
