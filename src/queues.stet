@@ -2,7 +2,7 @@
 //
 // Whether two slow segments join depends only on the road between them, and never on its readings.
 // If gaps were bridged more readily than free-flowing road, losing a reading could make a jam.
-part proofs/queues
+part proofs/queues, proofs/lost_data
 
 import csv
 import parallel
@@ -137,6 +137,49 @@ pub fn find_jams(roads: Roads, readings: Readings) -> List<Queue> {
     parallel.filled_by(breaks.size - 1, at => jams_in(roads, readings, breaks[at], breaks[at + 1]))
   proof parts_add_up(roads, readings, breaks, parts, parts.size)
   parts.flatten()
+}
+
+// However slow it is, a road has no jam if each segment has a gap or its usual speed.
+pub proof fn usual_roads_have_no_jams(roads: Roads, readings: Readings) {
+  require readings.size() == roads.size()
+  require every segment in 0..roads.segments() {
+    readings.at(segment).plain_trust() == 0 or readings.at(segment).kmh >= roads.usual_at(segment)
+  }
+
+  claim find_jams(roads, readings).is_empty()
+
+  if find_jams(roads, readings).first() is some(jam) {
+    ends_are_slow(roads, readings, jam)
+    speeds.usual_traffic_is_no_delay(readings.at(jam.first), 1, roads.usual_at(jam.first))
+  }
+}
+
+// If readings go missing, or get thinner or older, each jam that's found is part of one that would
+// have been found anyway, and has no more delay.
+pub proof fn losing_data_makes_no_jam(roads: Roads, full: Readings, less: Readings) {
+  require full.size() == roads.size(), less.size() == roads.size()
+  require is_part_of(roads, less, full)
+  claim if find_jams(roads, less) returns found and find_jams(roads, full) returns all {
+    every jam in found {
+      any real in all {
+        real.first <= jam.first and jam.last <= real.last and jam.seconds <= real.seconds
+      }
+    }
+  }
+
+  if find_jams(roads, less) returns found and find_jams(roads, full) returns all {
+    prove every jam in found {
+      any real in all {
+        real.first <= jam.first and jam.last <= real.last and jam.seconds <= real.seconds
+      }
+    } by {
+      jam_is_real(roads, full, less, jam, all)
+    }
+  }
+}
+
+spec fn is_part_of(roads: Roads, less: Readings, full: Readings) -> Bool {
+  every segment in 0..roads.segments() { less.at(segment).is_part_of(full.at(segment)) }
 }
 
 spec fn are_jams_in(jams: [Queue], roads: Roads, readings: Readings, start: Int, end: Int) -> Bool {

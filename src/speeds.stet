@@ -3,6 +3,7 @@
 // A reading earns trust from the vehicles behind it, and loses it with age. The speed that we
 // believe lies between the usual speed and the reading, in proportion to that trust. So a gap,
 // which has no trust at all, counts as the usual speed.
+part proofs/speeds
 
 pub type Metres = u16 where it >= 1
 pub type UsualKmh = u8 where it >= 1
@@ -49,9 +50,15 @@ pub spec fn Reading.plain_seconds(self, metres: Metres, usual: UsualKmh) -> Int 
 
   claim result >= 0
 
-  denominator = 10 * @believed_speed(usual) * Int(usual)
-  now = 36 * Int(metres) * 3000 * Int(usual)
-  usually = 36 * Int(metres) * @believed_speed(usual)
+  seconds_lost(Int(metres), Int(usual), @believed_speed(usual))
+}
+
+spec fn seconds_lost(metres: Int, usual: Int, believed: Int) -> Int {
+  require usual >= 1, believed >= 1
+
+  denominator = 10 * believed * usual
+  now = 36 * metres * 3000 * usual
+  usually = 36 * metres * believed
   (2 * (now - usually) + denominator) / (2 * denominator)
 }
 
@@ -247,6 +254,40 @@ pub proof fn less_data_says_less(full: Reading, less: Reading, usual: UsualKmh) 
   claim if less.is_moving() { full.is_moving() }
 }
 
+// Whether this is what's left of `full` if it goes missing, or gets thinner or older.
+pub spec fn Reading.is_part_of(self, full: Reading) -> Bool {
+  @plain_trust() == 0 or (@kmh == full.kmh and @vehicles <= full.vehicles and @age >= full.age)
+}
+
+pub proof fn less_data_adds_no_delay(
+  full: Reading,
+  less: Reading,
+  metres: Metres,
+  usual: UsualKmh,
+) {
+  require less.is_part_of(full)
+  claim less.believed_speed(usual) >= full.believed_speed(usual)
+  claim less.plain_seconds(metres, usual) <= full.plain_seconds(metres, usual)
+
+  prove less.plain_trust() <= full.plain_trust()
+  prove less.believed_speed(usual) >= full.believed_speed(usual) by {
+    unfold less.believed_speed(usual)
+    unfold full.believed_speed(usual)
+  }
+
+  faster_takes_less(Int(metres), Int(usual), full.believed_speed(usual), less.believed_speed(usual))
+  unfold less.plain_seconds(metres, usual)
+  unfold full.plain_seconds(metres, usual)
+}
+
+// A gap, and traffic that's no slower than usual, cost nothing.
+pub proof fn usual_traffic_is_no_delay(it: Reading, metres: Metres, usual: UsualKmh) {
+  require it.plain_trust() == 0 or it.kmh >= usual
+  claim it.plain_seconds(metres, usual) == 0 and not it.plain_is_slow(usual)
+
+  prove it.believed_speed(usual) == 3000 * Int(usual)
+}
+
 // Says whether each segment is slow enough to be part of a queue.
 pub simd fn find_slow(usual: [UsualKmh], entries: [Entry]) -> List<Bool> {
   require entries.size == usual.size
@@ -284,21 +325,6 @@ inline fn extra_seconds(metres: Metres, usual: UsualKmh, reading: Reading) -> u3
   dividend = 36 * Int(metres) * Int(lost) + half_divisor
   proof seconds_in_lower_terms(metres, usual, reading, dividend, 2 * half_divisor)
   quotient(dividend, 2 * half_divisor)
-}
-
-proof fn seconds_in_lower_terms(
-  metres: Metres,
-  usual: UsualKmh,
-  it: Reading,
-  top: Int,
-  bottom: Int,
-) {
-  require bottom == 10 * it.believed_speed(usual) * Int(usual)
-  require 2 * top == 72 * Int(metres) * (3000 * Int(usual) - it.believed_speed(usual)) + bottom
-  claim it.plain_seconds(metres, usual) == top / bottom
-
-  unfold it.plain_seconds(metres, usual)
-  prove (2 * top) / (2 * bottom) == top / bottom
 }
 
 // Vectors can't divide integers, so this estimates with floats, and the remainder then says whether
