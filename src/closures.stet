@@ -7,14 +7,38 @@ import ./stories { Kind, Story, Told }
 
 data Status { stretch: Size, kind: Kind, last_seen: Moment, was_told: Bool }
 
+// Whether each closed segment is in a story that says so.
+pub spec fn has_every_closure(stories: [Story], roads: Roads, readings: Readings) -> Bool {
+  every segment, entry in readings.entries {
+    if entry == speeds.closed {
+      any story in stories {
+        story.kind is :closed and story.span.has(roads.stretch_at(segment))
+      }
+    }
+  }
+}
+
 // A stretch is closed if any of its segments is. Neighbors in the same state make one story.
 pub fn find_stories(roads: Roads, feed: Feed, told: [Told], now: Moment) -> List<Story> {
-  claim every story in result { is_backed(story, roads, feed) }
+  claim has_every_closure(result, roads, feed.readings)
+  claim every story in result { is_backed(story, roads, feed, told) }
+
+  // A closure that listeners know of is only forgotten once they've heard that it has reopened.
+  claim every before in told {
+    every stretch in before.span.first..=before.span.last {
+      any story in result { story.span.has(stretch) and is_kept(story) }
+    }
+  }
 
   statuses = find_statuses(roads, feed, told, now)
   var found = List<Story>(), start = 0
   for end in 1..=statuses.size {
-    invariant every story in found { is_backed(story, roads, feed) }
+    invariant start < end and (end <= statuses.size or start == statuses.size)
+    invariant every story in found { is_backed(story, roads, feed, told) }
+    invariant every at in 0..start {
+      any story in found { statuses[at].is_in(story) }
+    }
+
     invariant every at in start..min(end, statuses.size) {
       statuses[at].kind == statuses[start].kind
         and statuses[at].stretch == statuses[start].stretch + at - start
@@ -25,8 +49,14 @@ pub fn find_stories(roads: Roads, feed: Feed, told: [Told], now: Moment) -> List
       statuses[start + stretch - statuses[start].stretch].stretch == stretch
     }
 
-    found.push(story_of(statuses[start..end]))
+    story = story_of(statuses[start..end])
+    prove every at in start..end { statuses[at].is_in(story) }
+    found.push(story)
     start = end
+  }
+
+  prove every status in statuses {
+    any story in found { status.is_in(story) }
   }
 
   found
@@ -34,18 +64,40 @@ pub fn find_stories(roads: Roads, feed: Feed, told: [Told], now: Moment) -> List
 
 // Returns each stretch that's closed, or that listeners were told is closed, in order.
 fn find_statuses(roads: Roads, feed: Feed, told: [Told], now: Moment) -> List<Status> {
-  claim every status in result { status.is_backed(roads, feed) }
+  claim every status in result { is_shown(status.kind, status.stretch, roads, feed, told) }
+  claim every segment in feed.closed {
+    any status in result {
+      status.kind is :closed and status.stretch == roads.stretch_at(segment)
+    }
+  }
+
+  claim every before in told {
+    every stretch in before.span.first..=before.span.last {
+      any status in result { status.was_told and status.stretch == stretch }
+    }
+  }
 
   var statuses = Map<Size, Status>()
-  for before in told {
-    for stretch in before.span.first..=before.span.last {
+  for at, before in told {
+    invariant are_shown(statuses, roads, feed, told)
+    invariant every done in told[..at] { are_told(statuses, done.span.first, done.span.last + 1) }
+
+    for stretch in before.span.first..before.span.last + 1 {
+      invariant are_shown(statuses, roads, feed, told)
+      invariant every done in told[..at] { are_told(statuses, done.span.first, done.span.last + 1) }
+      invariant are_told(statuses, before.span.first, stretch)
+
       kind: Kind = if is_moving(roads, feed.readings, stretch) { :reopened } else { :was_closed }
       statuses[stretch] = Status { stretch, kind, last_seen: before.last_seen, was_told: true }
     }
   }
 
-  for segment in feed.closed {
-    invariant every _, status in statuses { status.is_backed(roads, feed) }
+  for at, segment in feed.closed {
+    invariant are_shown(statuses, roads, feed, told)
+    invariant every done in told { are_told(statuses, done.span.first, done.span.last + 1) }
+    invariant every done in feed.closed[..at] {
+      statuses.get(roads.stretch_at(done)) is some(status) and status.kind is :closed
+    }
 
     stretch = roads.stretch_of(segment)
     was_told = statuses.get(stretch)?.was_told else false
@@ -73,24 +125,53 @@ fn story_of(run: [Status]) -> Story {
   }
 }
 
-// Stretches are only said to have reopened if traffic is seen moving on all of them.
-spec fn is_backed(story: Story, roads: Roads, feed: Feed) -> Bool {
-  if story.kind is :reopened {
-    every stretch in story.span.first..=story.span.last {
-      is_seen_moving(roads, feed.readings, stretch)
-    }
+spec fn is_backed(story: Story, roads: Roads, feed: Feed, told: [Told]) -> Bool {
+  story.span.first <= story.span.last and every stretch in story.span.first..=story.span.last {
+    is_shown(story.kind, stretch, roads, feed, told)
   }
 }
 
-spec fn Status.is_backed(self, roads: Roads, feed: Feed) -> Bool {
-  if @kind is :reopened { is_seen_moving(roads, feed.readings, @stretch) }
+// What it takes to say this of a stretch.
+spec fn is_shown(kind: Kind, stretch: Int, roads: Roads, feed: Feed, told: [Told]) -> Bool {
+  opaque
+
+  was_told = any before in told { before.span.has(stretch) }
+  match kind {
+    :closed => any segment, entry in feed.readings.entries {
+      entry == speeds.closed and roads.stretch_at(segment) == stretch
+    }
+    :was_closed => was_told
+    :reopened => was_told and is_seen_moving(roads, feed.readings, stretch)
+    else => false
+  }
 }
 
-// Every segment of the stretch has a reading of moving traffic.
-spec fn is_seen_moving(roads: Roads, readings: Readings, stretch: Size) -> Bool {
-  stretch < roads.stretch_count()
-    and every segment in roads.start_of(stretch)..roads.end_of(stretch) {
-      segment < readings.size() and readings.get(segment).is_moving()
+// The story's stretches will be remembered as closed, unless it says that they've reopened and is
+// aired.
+spec fn is_kept(story: Story) -> Bool {
+  story.if_left_out?.span == story.span
+    and (story.kind is :reopened or story.if_aired?.span == story.span)
+}
+
+spec fn Status.is_in(self, story: Story) -> Bool {
+  story.kind == @kind and story.span.has(@stretch) and (not @was_told or is_kept(story))
+}
+
+spec fn are_shown(statuses: Map<Size, Status>, roads: Roads, feed: Feed, told: [Told]) -> Bool {
+  every stretch, status in statuses {
+    status.stretch == stretch and is_shown(status.kind, stretch, roads, feed, told)
+  }
+}
+
+spec fn are_told(statuses: Map<Size, Status>, start: Int, end: Int) -> Bool {
+  every stretch in start..end { statuses.get(stretch) is some(status) and status.was_told }
+}
+
+// The stretch has segments, and each has a reading of moving traffic.
+spec fn is_seen_moving(roads: Roads, readings: Readings, stretch: Int) -> Bool {
+  (any segment in 0..roads.segments() { roads.stretch_at(segment) == stretch })
+    and every segment in 0..roads.segments() {
+      if roads.stretch_at(segment) == stretch { readings.at(segment).is_moving() }
     }
 }
 

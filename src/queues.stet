@@ -21,6 +21,8 @@ pub data Span { first: Size, last: Size }
 
 pub fn Span.of(stretch: Size) -> Span { Span { first: stretch, last: stretch } }
 
+pub spec fn Span.has(self, stretch: Int) -> Bool { @first <= stretch <= @last }
+
 // The smallest span that covers both.
 pub fn Span.with_span(self, other: Span) -> Span {
   Span { first: min(@first, other.first), last: max(@last, other.last) }
