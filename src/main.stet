@@ -114,19 +114,38 @@ fn take_survey(readings: cli.FileOrDash, edit known: Network, now: Moment) -> Su
   Survey { now, roads: all_roads, feed: current, jams }
 }
 
-// Prints the script, and returns what listeners will know once it's been read.
-fn announce(survey: Survey, told: Memory, word_limit: Size) -> Memory {
+data Bulletin { found: List<Story>, script: Script }
+
+fn compose(survey: Survey, told: Memory, word_limit: Size) -> Bulletin {
+  claim script.word_count(result.script.text) <= word_limit
+  claim closures.has_every_closure(result.found, survey.roads, survey.feed.readings)
+  claim if not result.found.is_empty() {
+    result.script.reads_out(survey.roads)
+      and script.puts_closures_first(result.script.aired, result.found)
+  }
+
+  // Nothing else is read out while a closed segment goes unmentioned.
+  claim if result.script.aired.any(story => not story.kind.is_closure) {
+    closures.has_every_closure(result.script.aired, survey.roads, survey.feed.readings)
+  }
+
   found = closures.find_stories(survey.roads, survey.feed, told.closures, survey.now)
     + news.find_stories(survey.roads, survey.feed.readings, survey.jams, told.jams, survey.now)
-  bulletin = if found.is_empty() {
+  written = if found.is_empty() {
     script.write_quiet(survey.feed.known, survey.roads.size(), word_limit)
   } else {
     script.write(survey.roads, found, word_limit)
   }
 
-  print(bulletin.text)
-  note_left_out(found, bulletin)
-  stories.remember(found, bulletin.aired)
+  Bulletin { found, script: written }
+}
+
+// Prints the script, and returns what listeners will know once it's been read.
+fn announce(survey: Survey, told: Memory, word_limit: Size) -> Memory {
+  bulletin = compose(survey, told, word_limit)
+  print(bulletin.script.text)
+  note_left_out(bulletin.found, bulletin.script)
+  stories.remember(bulletin.found, bulletin.script.aired)
 }
 
 fn memory_file(folder: Path) -> Path { "{folder}/told.json" }
@@ -144,6 +163,19 @@ fn read_memory(folder: Path, survey: Survey, edit known: Network) -> Memory {
 }
 
 fn run(options: Options) {
+  // All that's printed for a bulletin is one composed script, which is within --words.
+  claim never uses Stdout except [io.write_stdout]
+  claim io.write_stdout.calls.size <= 1
+  claim before io.write_stdout(text) {
+    options.queues
+      or (script.word_count(text) <= options.words
+        and last compose returned bulletin
+        and text == bulletin.script.text.bytes)
+  }
+
+  // Nothing is remembered as told unless it has been printed.
+  claim before io.save(_, _) { io.write_stdout returned _ and not options.dry_run }
+
   now = options.now else Clock.now()
   var known = open_roads(options)
   survey = take_survey(options.readings, edit known, now)

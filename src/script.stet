@@ -1,59 +1,95 @@
 // Words the stories, and chooses those that fit the slot.
+part proofs/script
+
 import unicode
 import ./roads { Roads }
 import ./stories { Story }
 
-// The text has a line for each story that's aired, and one space or line end after each word.
+// The text has one space or line end after each word.
 pub type Script {
   pub readonly text: Text = "",
   pub readonly aired: List<Story> = [],
+  pub readonly lines: ProofOnly<List<Text>> = proof_only([]),
   words_left: Size,
 }
+  claim @text.bytes == @lines.flat_map(line => line.bytes)
+  claim @text.is_empty() or @text[@text.size - 1] == '\n'
 
-// Every word is followed by a space or a line end.
-spec fn word_count(text: [u8]) -> Int { text.count(byte => byte.is_space()) }
+pub spec fn word_count(text: [u8]) -> Int { text.word_list().size }
+
+spec fn space_count(text: [u8]) -> Int { text.count(byte => byte.is_space()) }
+
+// Whether the text is each aired story's line, in order, and nothing else.
+pub spec fn Script.reads_out(self, roads: Roads) -> Bool {
+  @lines.size == @aired.size and every at, story in @aired { @lines[at] == line_of(roads, story) }
+}
+
+// Nothing is aired ahead of a closure, or in place of one.
+pub spec fn puts_closures_first(aired: [Story], stories: [Story]) -> Bool {
+  (every at in 1..aired.size {
+    not aired[at].kind.is_closure or aired[at - 1].kind.is_closure
+  }) and (aired.all(story => story.kind.is_closure) or has_closures(aired, stories))
+}
+
+spec fn has_closures(aired: [Story], stories: [Story]) -> Bool {
+  every story in stories { not story.kind.is_closure or aired.has(story) }
+}
+
+spec fn closure_count(stories: [Story]) -> Int { stories.count(story => story.kind.is_closure) }
+
+// Whether the story is aired, or is too long for the words that are left.
+spec fn Script.has_tried(self, roads: Roads, story: Story) -> Bool {
+  @aired.has(story) or @words_left < 7 or @words_left < space_count(line_of(roads, story))
+}
 
 // A story that's too long for the words that are left is skipped, and shorter ones are still tried.
 pub fn write(roads: Roads, stories: [Story], word_limit: Size) -> Script {
   claim word_count(result.text) <= word_limit
+  claim result.reads_out(roads) and every story in result.aired { stories.has(story) }
+  claim puts_closures_first(result.aired, stories)
 
-  // Nothing is aired ahead of a closure, or in place of one.
-  claim every i in 1..result.aired.size {
-    if result.aired[i].kind.is_closure { result.aired[i - 1].kind.is_closure }
-  }
-
-  claim if result.aired.any(story => not story.kind.is_closure) {
-    every story in stories {
-      if story.kind.is_closure { result.aired.has(story) }
+  // A story is only left out for lack of room, or because a closure is.
+  claim result.words_left == word_limit - space_count(result.text)
+  claim every story in stories {
+    if story.kind.is_closure or closure_count(result.aired) == closure_count(stories) {
+      result.has_tried(roads, story)
     }
   }
 
   var script = Script { words_left: word_limit }, has_every_closure = true
   ranked = stories.sorted_by(story => (story.kind.rank, -story.seconds))
   for at, story in ranked {
-    invariant word_count(script.text) + script.words_left == word_limit
-    invariant if has_every_closure {
-      every done in ranked[..at] {
-        if done.kind.is_closure { script.aired.has(done) }
-      }
+    invariant space_count(script.text) + script.words_left == word_limit and script.reads_out(roads)
+    invariant every it in script.aired { it.kind.is_closure and stories.has(it) }
+    invariant closure_count(script.aired) + Int(not has_every_closure)
+      <= closure_count(ranked[..at])
+    invariant if has_every_closure { has_closures(script.aired, ranked[..at]) }
+    invariant every done in ranked[..at] {
+      not done.kind.is_closure or script.has_tried(roads, done)
     }
 
     if story.kind.is_closure and not script.add(roads, story) { has_every_closure = false }
   }
 
+  proof a_space_follows_each_word(script.text)
   if not has_every_closure { return script }
-  for story in ranked {
-    invariant word_count(script.text) + script.words_left == word_limit
+  for at, story in ranked {
+    invariant space_count(script.text) + script.words_left == word_limit and script.reads_out(roads)
+    invariant every it in script.aired { stories.has(it) }
+    invariant has_closures(script.aired, stories) and puts_closures_first(script.aired, stories)
+    invariant every done in ranked[..at] { script.has_tried(roads, done) }
 
     if not story.kind.is_closure { _ = script.add(roads, story) }
   }
 
+  proof a_space_follows_each_word(script.text)
   script
 }
 
 // The script for when there are no stories. With few readings, quiet roads are only a guess.
 pub fn write_quiet(known: Int, segments: Size, word_limit: Size) -> Script {
-  claim word_count(result.text) <= word_limit
+  claim word_count(result.text) <= word_limit and result.aired.is_empty()
+  claim if result.text == "No unusual delays have been reported.\n" { 2 * known > segments }
 
   var script = Script { words_left: word_limit }
   _ = script.add_line(
@@ -64,25 +100,35 @@ pub fn write_quiet(known: Int, segments: Size, word_limit: Size) -> Script {
     }
   )
 
+  proof a_space_follows_each_word(script.text)
   script
 }
 
 fn Script.add(edit self, roads: Roads, story: Story) -> Bool {
-  if @words_left < shortest_story or not @add_line(as_line(sentence(roads, story))) { return false }
+  if @words_left < shortest_story or not @add_line(line_of(roads, story)) { return false }
   @aired.push(story)
   true
 }
 
 fn Script.add_line(edit self, line: Str) -> Bool {
+  proved require line.size > 0 and line[line.size - 1] == '\n'
+
   words = line.bytes.count(byte => byte.is_space())
   if words > @words_left { return false }
   @words_left -= words
   @text.add(line)
+  @lines = proof_only(@lines + [line])
   true
 }
 
 // No sentence has fewer words, so once the slot is full, the rest needn't be worded.
 const shortest_story = 7
+
+pub fn line_of(roads: Roads, story: Story) -> Text {
+  claim result.size > 0 and result[result.size - 1] == '\n'
+
+  as_line(sentence(roads, story))
+}
 
 fn sentence(roads: Roads, story: Story) -> Text {
   start = roads.place(story.span.first)
