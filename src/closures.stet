@@ -125,7 +125,7 @@ fn story_of(run: [Status]) -> Story {
   }
 }
 
-spec fn is_backed(story: Story, roads: Roads, feed: Feed, told: [Told]) -> Bool {
+pub spec fn is_backed(story: Story, roads: Roads, feed: Feed, told: [Told]) -> Bool {
   story.span.first <= story.span.last and every stretch in story.span.first..=story.span.last {
     is_shown(story.kind, stretch, roads, feed, told)
   }

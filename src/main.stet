@@ -103,7 +103,9 @@ fn print(text: Str) {
 }
 
 // The state of the roads at the bulletin's time.
-data Survey { now: Moment, roads: Roads, feed: Feed, jams: List<Queue> }
+type Survey { now: Moment, roads: Roads, feed: Feed, jams: List<Queue> }
+  claim every jam in @jams { jam.is_right(@roads, @feed.readings) }
+  claim queues.has_all(@jams, @roads, @feed.readings, 0, @roads.segments())
 
 fn take_survey(readings: cli.FileOrDash, edit known: Network, now: Moment) -> Survey {
   current = read_feed(readings, edit known, now)
@@ -129,6 +131,20 @@ fn compose(survey: Survey, told: Memory, word_limit: Size) -> Bulletin {
     closures.has_every_closure(result.script.aired, survey.roads, survey.feed.readings)
   }
 
+  // Every jam has a story, and every story is backed by the readings.
+  claim every jam in survey.jams {
+    any story in result.found { news.tells_of(story, jam) }
+  }
+
+  claim every story in result.found {
+    closures.is_backed(story, survey.roads, survey.feed, told.closures)
+      or news.is_backed(story, survey.roads, survey.feed.readings, survey.jams)
+  }
+
+  claim if result.found.is_empty() and result.script.text == script.all_quiet {
+    2 * survey.feed.known > survey.roads.segments()
+  }
+
   found = closures.find_stories(survey.roads, survey.feed, told.closures, survey.now)
     + news.find_stories(survey.roads, survey.feed.readings, survey.jams, told.jams, survey.now)
   written = if found.is_empty() {
@@ -142,6 +158,11 @@ fn compose(survey: Survey, told: Memory, word_limit: Size) -> Bulletin {
 
 // Prints the script, and returns what listeners will know once it's been read.
 fn announce(survey: Survey, told: Memory, word_limit: Size) -> Memory {
+  claim if succeeds {
+    last compose returned bulletin
+      and stories.is_kept_of(result, bulletin.found, bulletin.script.aired)
+  }
+
   bulletin = compose(survey, told, word_limit)
   print(bulletin.script.text)
   note_left_out(bulletin.found, bulletin.script)

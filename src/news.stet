@@ -19,29 +19,156 @@ pub fn find_stories(
   now: Moment,
 ) -> List<Story> {
   claim every story in result {
-    if story.kind is :cleared { is_seen_flowing(roads, readings, story.span) }
+    is_backed(story, roads, readings, jams) and stays_news(story)
   }
 
-  find_incidents(jams, told, now).map(incident => match (incident.told, incident.current) {
+  claim every jam in jams {
+    any story in result { tells_of(story, jam) }
+  }
+
+  // No part of a jam that listeners know of is forgotten until it shows normal traffic.
+  claim every before in told {
+    every stretch in before.span.first..=before.span.last {
+      any story in result {
+        keeps(story, stretch) or is_seen_flowing(roads, readings, Span.of(stretch))
+      }
+    }
+  }
+
+  incidents = find_incidents(jams, told, now)
+  found = incidents.map(incident => story_of(roads, readings, incident))
+  prove every at, incident in incidents {
+    if incident.current is some(current) {
+      is_about_jam(found[at]) and found[at].span == current.span
+    }
+  }
+
+  prove every before in told {
+    any at in 0..found.size {
+      keeps_unless_flowing(found[at], before.span, roads, readings)
+    }
+  }
+
+  found
+}
+
+pub spec fn is_about_jam(story: Story) -> Bool { story.kind is :new | :worse | :continuing }
+
+pub spec fn tells_of(story: Story, jam: Queue) -> Bool {
+  is_about_jam(story) and story.span.covers(jam.span)
+}
+
+// Delays are only reported from one jam to another, and an all-clear needs readings that show it.
+pub spec fn is_backed(story: Story, roads: Roads, readings: Readings, jams: [Queue]) -> Bool {
+  match story.kind {
+    :new | :worse | :continuing => is_span_of(story.span, jams)
+    :cleared => is_seen_flowing(roads, readings, story.span)
+    :unconfirmed => story.if_aired?.span == story.span
+    :closed | :was_closed | :reopened => false
+  }
+}
+
+spec fn is_span_of(span: Span, jams: [Queue]) -> Bool {
+  (any jam in jams { jam.span.first == span.first })
+    and any jam in jams { jam.span.last == span.last }
+}
+
+// What's remembered of a story that's left out. A new jam leaves no trace, a worse one keeps a
+// figure that it's still worse than, and any other is remembered as not over.
+spec fn stays_news(story: Story) -> Bool {
+  kept = story.if_left_out else return story.kind is :new
+  growth = story.seconds - kept.seconds
+  story.kind is not :new
+    and kept.span.covers(story.span)
+    and (story.kind is :worse) == (growth >= 120 and 4 * growth >= kept.seconds)
+}
+
+spec fn keeps(story: Story, stretch: Int) -> Bool {
+  story.if_aired is some(aired)
+    and aired.span.has(stretch)
+    and story.if_left_out is some(left)
+    and left.span.has(stretch)
+}
+
+spec fn keeps_unless_flowing(story: Story, span: Span, roads: Roads, readings: Readings) -> Bool {
+  every stretch in span.first..=span.last {
+    keeps(story, stretch) or is_seen_flowing(roads, readings, Span.of(stretch))
+  }
+}
+
+fn story_of(roads: Roads, readings: Readings, incident: Incident) -> Story {
+  proved require incident.covers_its_jams()
+  claim stays_news(result)
+  claim if incident.told is some(before) {
+    keeps_unless_flowing(result, before.span, roads, readings)
+  }
+
+  claim match incident.current {
+    some(current) => is_about_jam(result) and result.span == current.span
+    none => is_backed(result, roads, readings, []) and not is_about_jam(result)
+  }
+
+  match (incident.told, incident.current) {
     (none, some(current)) => new_story(current)
     (some(before), some(current)) => {
       follow_up(before, current, still_affected(roads, readings, incident.span, current.span))
     }
     (some(before), none) => last_story(roads, readings, before)
     (none, none) => panic("an incident has a jam")
-  })
+  }
 }
 
+spec fn Incident.is_made_of(self, jams: [Queue]) -> Bool {
+  @covers_its_jams() and if @current is some(current) { is_span_of(current.span, jams) }
+}
+
+spec fn Incident.covers_its_jams(self) -> Bool {
+  (if @current is some(it) { @span.covers(it.span) })
+    and if @told is some(it) { @span.covers(it.span) }
+}
+
+spec fn Incident.had(self, span: Span) -> Bool { @told is some(it) and it.span.covers(span) }
+
+spec fn Incident.has(self, span: Span) -> Bool { @current is some(it) and it.span.covers(span) }
+
 fn find_incidents(jams: [Queue], told: [Told], now: Moment) -> List<Incident> {
+  claim every incident in result { incident.is_made_of(jams) }
+  claim every jam in jams {
+    any incident in result { incident.has(jam.span) }
+  }
+
+  claim every before in told {
+    any incident in result { incident.had(before.span) }
+  }
+
   var parts = told.map(before => Incident { span: before.span, told: before })
-  for jam in jams {
+  for at, jam in jams {
+    invariant every part in parts { part.is_made_of(jams) }
+    invariant parts.size >= told.size and every i, before in told { parts[i].told == before }
+    invariant every done in jams[..at] {
+      any part in parts { part.current?.span == done.span }
+    }
+
     current = Told { span: jam.span, seconds: jam.seconds, last_seen: now }
     parts.push(Incident { span: jam.span, current })
   }
 
   parts.sort_by_int(part => part.span.first)
   var incidents = List<Incident>()
-  for part in parts {
+  for at, part in parts {
+    invariant every incident in incidents { incident.is_made_of(jams) }
+    invariant every done in parts[..at] {
+      if done.current is some(current) {
+        any incident in incidents { incident.has(current.span) }
+      }
+    }
+
+    invariant every done in parts[..at] {
+      if done.told is some(before) {
+        any incident in incidents { incident.had(before.span) }
+      }
+    }
+
     if edit incidents.last() is some(incident) and part.span.first <= incident.span.last {
       incident.span = incident.span.with_span(part.span)
       incident.told = combine(incident.told, part.told)
@@ -97,6 +224,13 @@ fn last_story(roads: Roads, readings: Readings, before: Told) -> Story {
 
 // Drops the stretches at each end that a jam has been seen to leave.
 fn still_affected(roads: Roads, readings: Readings, whole: Span, jammed: Span) -> Span {
+  claim if whole.covers(jammed) { result.covers(jammed) }
+
+  // A stretch is only dropped if it shows normal traffic.
+  claim every stretch in whole.first..=whole.last {
+    result.has(stretch) or is_seen_flowing(roads, readings, Span.of(stretch))
+  }
+
   var span = whole
   while span.first < jammed.first and is_flowing(roads, readings, Span.of(span.first)) {
     span.first += 1
@@ -111,10 +245,14 @@ fn still_affected(roads: Roads, readings: Readings, whole: Span, jammed: Span) -
 
 // Every segment between the two places that a script would name has a reading of normal traffic.
 spec fn is_seen_flowing(roads: Roads, readings: Readings, span: Span) -> Bool {
-  span.first < roads.stretch_count()
-    and every segment in roads.start_of(span.first)..roads.end_of(span.last) {
-      segment < min(readings.size(), roads.size())
-        and readings.get(segment).is_flowing(roads.usual_of(segment))
+  opaque
+
+  span.first < roads.stretches()
+    and span.last < roads.stretches()
+    and every segment in 0..roads.segments() {
+      if span.has(roads.stretch_at(segment)) {
+        readings.at(segment).is_flowing(roads.usual_at(segment))
+      }
     }
 }
 

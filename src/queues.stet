@@ -23,6 +23,8 @@ pub fn Span.of(stretch: Size) -> Span { Span { first: stretch, last: stretch } }
 
 pub spec fn Span.has(self, stretch: Int) -> Bool { @first <= stretch <= @last }
 
+pub spec fn Span.covers(self, other: Span) -> Bool { @first <= other.first and other.last <= @last }
+
 // The smallest span that covers both.
 pub fn Span.with_span(self, other: Span) -> Span {
   Span { first: min(@first, other.first), last: max(@last, other.last) }

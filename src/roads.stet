@@ -231,6 +231,7 @@ pub fn Roads.start_of(self, stretch: Size) -> Size {
 
 // The position after the stretch's last segment.
 pub fn Roads.end_of(self, stretch: Size) -> Size {
+  require stretch < @stretch_count()
   claim result <= @segments()
   claim every it in 0..@segments() { (it < result) == (@stretch_at(it) <= stretch) }
 

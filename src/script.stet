@@ -86,18 +86,16 @@ pub fn write(roads: Roads, stories: [Story], word_limit: Size) -> Script {
   script
 }
 
+pub const all_quiet = "No unusual delays have been reported.\n"
+
 // The script for when there are no stories. With few readings, quiet roads are only a guess.
 pub fn write_quiet(known: Int, segments: Size, word_limit: Size) -> Script {
   claim word_count(result.text) <= word_limit and result.aired.is_empty()
-  claim if result.text == "No unusual delays have been reported.\n" { 2 * known > segments }
+  claim if result.text == all_quiet { 2 * known > segments }
 
   var script = Script { words_left: word_limit }
   _ = script.add_line(
-    if 2 * known > segments {
-      "No unusual delays have been reported.\n"
-    } else {
-      "Traffic information is limited just now.\n"
-    }
+    if 2 * known > segments { all_quiet } else { "Traffic information is limited just now.\n" }
   )
 
   proof a_space_follows_each_word(script.text)

@@ -26,10 +26,25 @@ pub data Story {
 
 pub data Memory { jams: List<Told> = [], closures: List<Told> = [] }
 
+// A story only counts as told if it's aired.
+pub spec fn is_kept_of(memory: Memory, stories: [Story], aired: [Story]) -> Bool {
+  memory.jams == kept_of(stories, aired, false) and memory.closures == kept_of(stories, aired, true)
+}
+
+spec fn kept_of(stories: [Story], aired: [Story], of_closures: Bool) -> List<Told> {
+  stories
+    .filter(story => (story.kind is :closed | :was_closed | :reopened) == of_closures)
+    .filter_map(story => if aired.has(story) { story.if_aired } else { story.if_left_out })
+}
+
 pub fn remember(stories: [Story], aired: [Story]) -> Memory {
+  claim is_kept_of(result, stories, aired)
+
   was_aired = Set.of(aired)
   var memory = Memory {}
-  for story in stories {
+  for at, story in stories {
+    invariant is_kept_of(memory, stories[..at], aired)
+
     told = (if was_aired.has(story) { story.if_aired } else { story.if_left_out }) else continue
     is_jam = not (story.kind.is_closure or story.kind is :reopened)
     if is_jam { memory.jams.push(told) } else { memory.closures.push(told) }
