@@ -1,6 +1,7 @@
 // These tests run the real main on a simulated machine.
+import sim
 import server/scenarios { CommandResult, read_file, run_command, start_command, write_file }
-import ./fixtures { sketch }
+import ./fixtures { any_roads, eight_o_clock, sketch, with_any_readings, with_data_lost }
 import ./plain
 
 const command = "roads.csv now.csv --now 2027-01-08T08:00:00Z"
@@ -127,6 +128,60 @@ test "a story stays new until it's really been aired" with scenarios {
     expect bulletin("S").starts_with("New delays")
     expect bulletin("S", "--dry-run").starts_with("Delays continue")
   })
+}
+
+test "each kind of news waits for a bulletin that has room" with scenarios {
+  with_road("..", () => {
+    for (picture, words) in [
+      ("S.", "New delays"),
+      ("SS", "grown"),
+      ("..", "back to normal"),
+      ("X.", "is closed"),
+      ("..", "has reopened"),
+    ] {
+      for _ in 0..2 { expect bulletin(picture, "--words 7") == "" }
+      expect bulletin(picture).contains(words)
+    }
+  })
+}
+
+fn survey_of(segments: [plain.Segment]) -> Survey {
+  (roads, current) = fixtures.parse_both(segments)
+  jams = queues.find_jams(roads, current.readings)
+  Survey { now: eight_o_clock(), roads, feed: current, jams }
+}
+
+// What the next run reads from the memory file. A segment's id is its position.
+fn memory_after(said: Bulletin, roads: Roads) -> Memory {
+  memory = stories.remember(said.found, said.script.aired)
+  text = saved.encode(roads, memory, segments => segments.map(it => Int(it)))
+  saved.decode(roads, text, eight_o_clock(), ids => ids.map(id => Size.of(id)))
+}
+
+fn is_news(story: Story) -> Bool { story.kind is :new | :worse | :cleared | :reopened }
+
+fn headlines(found: [Story]) -> List<Text> {
+  found.map(it => "{it.kind} {it.span.first}-{it.span.last} {it.seconds}")
+}
+
+type Count = Int where 1 <= it <= 30
+
+test "after any morning, the news that's left is just what didn't fit" (size: Count) {
+  road = any_roads(size)
+  var told = Memory {}
+  for _ in 0..6 {
+    recovered = road.map(it => plain.Segment { ..it, kmh: 90, vehicles: 9 })
+    real = with_any_readings(road)
+    survey = survey_of(sim.one_of([real, with_data_lost(real), recovered]))
+    said = compose(survey, told, sim.one_of([0, 10, 25, 40, 1000]))
+    told = memory_after(said, survey.roads)
+
+    waiting = said.found.filter(it => is_news(it) and not said.script.aired.has(it))
+    again = compose(survey, told, 1000).script.aired
+    expect headlines(again.filter(is_news)).sorted() == headlines(waiting).sorted()
+    expect headlines(again.filter(it => it.kind.is_closure)).sorted()
+      == headlines(said.found.filter(it => it.kind.is_closure)).sorted()
+  }
 }
 
 test "a damaged memory is reported, and left alone" with scenarios {
