@@ -7,7 +7,7 @@ SPEC.md is a brief. These are the choices that its owner is likeliest to want ch
 - **Do usual speeds have vehicle counts?** Only current readings have them here. A usual speed is taken as given.
 - **How slow is a jam, and how thin or stale is too much?** It gives no numbers. Ours, which README.md lists, are guesses that haven't been tried on a real feed.
 - **Should a jam that hasn't changed be read again?** It lists new, worsening and cleared jams. An unchanged one is mentioned last, if there's room, since silence would sound like an all-clear.
-- **Is the all-clear too strict?** One dead sensor between two places means that trouble there is never announced as over. It's read as unconfirmed until it expires.
+- **Is the all-clear too strict?** One dead sensor between two places means that trouble there is never announced as over. If the places are at most 500 m apart, so does one just beyond each of them. It's read as unconfirmed until it expires.
 - **Can the roads file's times be trusted?** Its cache is used without reading the file, for as long as the system reports the same identity, size and times. An ordinary edit changes those, even if it puts the modification time back. A program that keeps the file mapped and writes to it may not, and nor may a disk that keeps no change time. Then roads.cache has to be deleted.
 
 ## Rules that must always hold

@@ -62,7 +62,7 @@ pub spec fn tells_of(story: Story, jam: Queue) -> Bool {
 pub spec fn is_backed(story: Story, roads: Roads, readings: Readings, jams: [Queue]) -> Bool {
   match story.kind {
     :new | :worse | :continuing => is_span_of(story.span, jams)
-    :cleared => is_seen_flowing(roads, readings, story.span)
+    :cleared => is_seen_clear(roads, readings, story.span)
     :unconfirmed => story.if_aired?.span == story.span
     :closed | :was_closed | :reopened => false
   }
@@ -213,6 +213,7 @@ fn follow_up(before: Told, current: Told, affected: Span) -> Story {
 // The story of a jam that's no longer found.
 fn last_story(roads: Roads, readings: Readings, before: Told) -> Story {
   is_cleared = is_flowing(roads, readings, before.span)
+    and not queues.could_hide_queue(roads, readings, before.span)
   Story {
     kind: if is_cleared { :cleared } else { :unconfirmed },
     span: before.span,
@@ -241,6 +242,29 @@ fn still_affected(roads: Roads, readings: Readings, whole: Span, jammed: Span) -
   }
 
   span
+}
+
+spec fn is_seen_clear(roads: Roads, readings: Readings, span: Span) -> Bool {
+  span.first <= span.last
+    and is_seen_flowing(roads, readings, span)
+    and not queues.may_be_bridged(roads, readings, span)
+}
+
+// No jam reaches a piece of road that's called clear, whatever the readings that are missing, thin
+// or stale would have shown.
+pub proof fn losing_data_clears_no_jam(
+  roads: Roads,
+  full: Readings,
+  less: Readings,
+  span: Span,
+  jam: Queue,
+) {
+  require queues.is_part_of(roads, less, full), jam.is_right(roads, full)
+  require is_seen_clear(roads, less, span)
+  claim jam.span.last < span.first or span.last < jam.span.first
+
+  unfold is_seen_flowing(roads, less, span)
+  queues.no_jam_is_hidden(roads, full, less, span, jam)
 }
 
 // Every segment between the two places that a script would name has a reading of normal traffic.

@@ -44,6 +44,16 @@ test "a jam hasn't cleared while it's only smaller, or the road is closed" {
   expect bulletins("ss|X.") == "new 0-0|unconfirmed 0-0"
 }
 
+test "a short stretch isn't clear while a queue across it could be hidden" {
+  expect bulletins(". S .|s . s") == "new 1-1|continuing 0-2"
+  expect bulletins(". S .|? . ?|? . .") == "new 1-1|unconfirmed 1-1|cleared 1-1"
+  expect bulletins(". S .|s . ?") == "new 1-1|unconfirmed 1-1"
+
+  // No queue could bridge a kilometre, or a break in the road.
+  expect bulletins(". S. .|? .. ?") == "new 1-1|cleared 1-1"
+  expect bulletins(". S/.|? ./?") == "new 1-1|cleared 1-1"
+}
+
 test "jams that creep or merge are the same jams" {
   expect bulletins("S S .|. S S|. . .") == "new 0-1|continuing 1-2|cleared 1-2"
   expect bulletins("S .. S|S s. S") == "new 0-0, new 2-2|continuing 0-2"

@@ -2,7 +2,7 @@
 //
 // Whether two slow segments join depends only on the road between them, and never on its readings.
 // If gaps were bridged more readily than free-flowing road, losing a reading could make a jam.
-part proofs/queues, proofs/lost_data
+part hidden_queues, proofs/queues, proofs/lost_data, proofs/hidden_queues
 
 import csv
 import parallel
@@ -182,7 +182,7 @@ pub proof fn losing_data_makes_no_jam(roads: Roads, full: Readings, less: Readin
   }
 }
 
-spec fn is_part_of(roads: Roads, less: Readings, full: Readings) -> Bool {
+pub spec fn is_part_of(roads: Roads, less: Readings, full: Readings) -> Bool {
   every segment in 0..roads.segments() { less.at(segment).is_part_of(full.at(segment)) }
 }
 

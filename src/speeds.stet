@@ -219,6 +219,15 @@ pub inline fn Reading.is_slow(self, usual: UsualKmh) -> Bool {
   3 * @speed_lost(usual) >= full_trust * i32(usual)
 }
 
+// Whether it would be slow with full trust, or is a gap, which could hide anything.
+pub fn Reading.may_be_slow(self, usual: UsualKmh) -> Bool {
+  claim every full: Reading {
+    if @is_part_of(full) and full.plain_is_slow(usual) { result }
+  }
+
+  @trust() == 0 or 3 * Int(@kmh) <= 2 * Int(usual)
+}
+
 // Whether the reading shows at least four fifths of the usual speed. This can't go by the believed
 // speed, which drifts back to the usual one as data is lost.
 pub fn Reading.is_flowing(self, usual: UsualKmh) -> Bool {

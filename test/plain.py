@@ -107,6 +107,15 @@ class Reporter:
         return all(trust(rows[at]) >= 1500 and 5 * rows[at].kmh >= 4 * self.segments[at].usual
                    for at in self.stretches[stretch])
 
+    def could_hide_queue(self, first, last, rows):
+        def in_doubt(segments):
+            return next((at for at in segments if trust(rows[at]) == 0
+                         or 3 * rows[at].kmh <= 2 * self.segments[at].usual), None)
+
+        before = in_doubt(reversed(range(self.stretches[first][0])))
+        after = in_doubt(range(self.stretches[last][-1] + 1, len(rows)))
+        return before is not None and after is not None and self.are_joined(before, after)
+
     def closure_stories(self, rows, now):
         told = {stretch: it.seen for it in self.told_closures for stretch in stretches_of(it)}
         states = {stretch: ("reopened" if self.is_moving(stretch, rows) else "was_closed", seen)
@@ -139,8 +148,10 @@ class Reporter:
                 yield Story("new", added_up(new), added_up(new), None)
             elif not new:
                 before = added_up(old)
-                yield Story("unconfirmed" if unclear else "cleared", before,
-                            before if unclear else None, before)
+                if unclear or self.could_hide_queue(first, last, rows):
+                    yield Story("unconfirmed", before, before, before)
+                else:
+                    yield Story("cleared", before, None, before)
             else:
                 before, jam = added_up(old), added_up(new)
                 unchanged = Trouble(min(unclear), max(unclear), before.seconds, now)

@@ -1,0 +1,130 @@
+// A queue can bridge a short stretch whose own traffic is normal. If the readings at its ends are
+// then lost, the stretch mustn't be called clear.
+part of queues
+
+// Whether segments on each side of the span would join across it, if those in doubt were slow.
+pub spec fn may_be_bridged(roads: Roads, readings: Readings, span: Span) -> Bool {
+  opaque
+
+  any before in 0..roads.segments() {
+    any later in 0..roads.segments() {
+      roads.stretch_at(before) < span.first
+        and span.last < roads.stretch_at(later)
+        and may_be_slow_at(roads, readings, before)
+        and may_be_slow_at(roads, readings, later)
+        and are_near(roads, before, later)
+    }
+  }
+}
+
+spec fn may_be_slow_at(roads: Roads, readings: Readings, segment: Int) -> Bool {
+  readings.at(segment).may_be_slow(roads.usual_at(segment))
+}
+
+// Only the nearest segment that's in doubt on each side has to be tried.
+pub fn could_hide_queue(roads: Roads, readings: Readings, span: Span) -> Bool {
+  require span.first <= span.last
+  claim result == may_be_bridged(roads, readings, span)
+
+  (start, end) = (roads.start_of(span.first), roads.end_of(span.last))
+  proof only_near_doubts_count(roads, readings, span, start, end)
+  before = doubt_before(roads, readings, start) else return false
+  later = doubt_from(roads, readings, end) else return false
+  proof nearest_doubts_decide(roads, readings, span, start, end, before, later)
+  joined_stretch(roads, before, roads.stretch_of(before), later) is not none
+}
+
+// Returns the last segment before `start` that may be slow, unless it's too far away to bridge.
+fn doubt_before(roads: Roads, readings: Readings, start: Size) -> Size? {
+  claim if result is some(found) {
+    found < start
+      and may_be_slow_at(roads, readings, found)
+      and is_sure(roads, readings, found + 1, start)
+  } else {
+    is_sure_before(roads, readings, start)
+  }
+
+  var metres = 0
+  for segment in reverse 0..start {
+    invariant is_sure(roads, readings, segment, start)
+    invariant metres == metres_between(roads, segment - 1, start)
+
+    if readings.get(segment).may_be_slow(roads.usual_of(segment)) { return segment }
+    metres += roads.metres_of(segment)
+    prove every it in 0..segment { metres <= metres_between(roads, it, start) } by {
+      less_road_is_shorter(roads, it, start, segment - 1, start)
+    }
+
+    if metres > max_bridge_metres { return none }
+  }
+
+  none
+}
+
+// The same, for the first segment from `end` on.
+fn doubt_from(roads: Roads, readings: Readings, end: Size) -> Size? {
+  claim if result is some(found) {
+    end <= found < roads.segments()
+      and may_be_slow_at(roads, readings, found)
+      and is_sure(roads, readings, end, found)
+  } else {
+    is_sure_from(roads, readings, end)
+  }
+
+  var metres = 0
+  for segment in end..roads.size() {
+    invariant is_sure(roads, readings, end, segment)
+    invariant metres == metres_between(roads, end - 1, segment)
+
+    if readings.get(segment).may_be_slow(roads.usual_of(segment)) { return segment }
+    metres += roads.metres_of(segment)
+    prove every it in segment + 1..roads.segments() {
+      metres <= metres_between(roads, end - 1, it)
+    } by {
+      less_road_is_shorter(roads, end - 1, it, end - 1, segment + 1)
+    }
+
+    if metres > max_bridge_metres { return none }
+  }
+
+  none
+}
+
+// Whatever data is missing, no jam reaches a span that has no slow segment and can't be bridged.
+pub proof fn no_jam_is_hidden(
+  roads: Roads,
+  full: Readings,
+  less: Readings,
+  span: Span,
+  jam: Queue,
+) {
+  require is_part_of(roads, less, full), jam.is_right(roads, full)
+  require span.first <= span.last < roads.stretches(), not may_be_bridged(roads, less, span)
+  require every it in 0..roads.segments() {
+    not (span.has(roads.stretch_at(it)) and may_be_slow_at(roads, less, it))
+  }
+
+  claim jam.span.last < span.first or span.last < jam.span.first
+
+  prove every it in 0..roads.segments() {
+    not is_slow_at(roads, full, it) or may_be_slow_at(roads, less, it)
+  } by {
+    unfold is_slow_at(roads, full, it)
+  }
+
+  unfold is_jam(roads, full, jam.first, jam.last)
+  if jam.span.first < span.first and span.last < jam.span.last {
+    cut = first_beyond(roads, span.last, jam.first, jam.last)
+    prove is_bridged(roads, full, cut)
+    prove every it in 0..roads.segments() { (it < cut) == (roads.stretch_at(it) <= span.last) } by {
+      if it < cut {
+        stretches_are_in_order(roads, it, cut - 1)
+      } else {
+        stretches_are_in_order(roads, cut, it)
+      }
+    }
+
+    unfold is_bridged(roads, full, cut)
+    unfold may_be_bridged(roads, less, span)
+  }
+}
