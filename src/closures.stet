@@ -34,7 +34,6 @@ pub fn find_stories(roads: Roads, feed: Feed, told: [Told], now: Moment) -> List
   var found = List<Story>(), start = 0
   for end in 1..=statuses.size {
     invariant start < end and (end <= statuses.size or start == statuses.size)
-    invariant every story in found { is_backed(story, roads, feed, told) }
     invariant every at in 0..start {
       any story in found { statuses[at].is_in(story) }
     }
@@ -50,13 +49,8 @@ pub fn find_stories(roads: Roads, feed: Feed, told: [Told], now: Moment) -> List
     }
 
     story = story_of(statuses[start..end])
-    prove every at in start..end { statuses[at].is_in(story) }
     found.push(story)
     start = end
-  }
-
-  prove every status in statuses {
-    any story in found { status.is_in(story) }
   }
 
   found
@@ -80,10 +74,8 @@ fn find_statuses(roads: Roads, feed: Feed, told: [Told], now: Moment) -> List<St
   var statuses = Map<Size, Status>()
   for at, before in told {
     invariant are_shown(statuses, roads, feed, told)
-    invariant every done in told[..at] { are_told(statuses, done.span.first, done.span.last + 1) }
 
     for stretch in before.span.first..before.span.last + 1 {
-      invariant are_shown(statuses, roads, feed, told)
       invariant every done in told[..at] { are_told(statuses, done.span.first, done.span.last + 1) }
       invariant are_told(statuses, before.span.first, stretch)
 

@@ -40,7 +40,6 @@ pub fn Feed.of(take blocks: List<Block>, ignored: Int) -> Feed {
     invariant done == parts.flat_map(it => it)
       and done == (old blocks)[..at].flat_map(it => it.entries)
     invariant start == done.size and lists_closed(closed, done)
-    invariant known == done.count(entry => is_known(entry))
 
     closed.extend(block.closed.map(offset => Size(start + offset)))
     known += block.known

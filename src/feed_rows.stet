@@ -170,10 +170,6 @@ simd fn parse_usual(text: [u8], ends: [u32], day: Day, edit ids: [u64], edit ent
   var after_id: Words = [0; group_size]
   var kmh: Words = [0; group_size], vehicles: Words = [0; group_size]
   for next in 0..ids.size by group_size {
-    invariant every row in 0..min(next, ids.size) {
-      entries[row] == speeds.no_row or is_read_right(text, ends[row + 1], day, entries[row])
-    }
-
     first = min(next, ids.size - group_size)  // The last rows overlap those before them.
     line_ends = ends[first..=first + group_size]
     load_words(text, line_ends[1..], after_numbers, edit words)
@@ -186,6 +182,8 @@ simd fn parse_usual(text: [u8], ends: [u32], day: Day, edit ids: [u64], edit ent
 
     for row in 0..group_size {
       invariant every it in 0..group_size { bad[it] != 0 or has_age(words, it, day, ages[it]) }
+
+      // Each stage adds a fact about the rows that aren't bad, which later stages keep.
       invariant every done in 0..row {
         bad[done] != 0 or is_report(words[2][done], kmh[done], vehicles[done])
       }
@@ -243,10 +241,6 @@ inline fn load_words(text: [u8], ends: [u32], after_numbers: Size, edit words: [
   }
 
   for part in 0..group_size / lanes {
-    invariant every row in 0..part * lanes {
-      are_words_at(text, ends[row] - after_numbers, in_row(words, row))
-    }
-
     var loaded = [[u64(0); 8]; lanes]
     for lane in 0..lanes {
       invariant every done in 0..lane {
@@ -256,21 +250,11 @@ inline fn load_words(text: [u8], ends: [u32], after_numbers: Size, edit words: [
       load_row(text, ends[part * lanes + lane] - after_numbers, edit loaded[lane])
     }
 
-    spec before = words
     transpose(loaded, part * lanes, edit words)
-    prove every row in 0..(part + 1) * lanes {
-      are_words_at(text, ends[row] - after_numbers, in_row(words, row))
-    } by {
-      if row < part * lanes {
-        prove in_row(words, row) == in_row(before, row)
-      } else {
-        prove in_row(words, row) == in_lane(loaded[row - part * lanes])
-        prove are_words_at(text, ends[row] - after_numbers, in_lane(loaded[row - part * lanes]))
-      }
-    }
   }
 }
 
+// `comma_at` is the comma before the row's time.
 inline fn load_row(text: [u8], comma_at: Int, edit words: [u64; 8]) {
   claim are_words_at(text, comma_at, in_lane(words))
 

@@ -46,14 +46,10 @@ fn doubt_before(roads: Roads, readings: Readings, start: Size) -> Size? {
 
   var metres = 0
   for segment in reverse 0..start {
-    invariant is_sure(roads, readings, segment, start)
     invariant metres == metres_between(roads, segment - 1, start)
 
     if readings.get(segment).may_be_slow(roads.usual_of(segment)) { return segment }
     metres += roads.metres_of(segment)
-    prove every it in 0..segment { metres <= metres_between(roads, it, start) } by {
-      less_road_is_shorter(roads, it, start, segment - 1, start)
-    }
 
     if metres > max_bridge_metres { return none }
   }
@@ -73,16 +69,10 @@ fn doubt_from(roads: Roads, readings: Readings, end: Size) -> Size? {
 
   var metres = 0
   for segment in end..roads.size() {
-    invariant is_sure(roads, readings, end, segment)
     invariant metres == metres_between(roads, end - 1, segment)
 
     if readings.get(segment).may_be_slow(roads.usual_of(segment)) { return segment }
     metres += roads.metres_of(segment)
-    prove every it in segment + 1..roads.segments() {
-      metres <= metres_between(roads, end - 1, it)
-    } by {
-      less_road_is_shorter(roads, end - 1, it, end - 1, segment + 1)
-    }
 
     if metres > max_bridge_metres { return none }
   }
@@ -108,11 +98,8 @@ pub proof fn no_jam_is_hidden(
 
   prove every it in 0..roads.segments() {
     not is_slow_at(roads, full, it) or may_be_slow_at(roads, less, it)
-  } by {
-    unfold is_slow_at(roads, full, it)
   }
 
-  unfold is_jam(roads, full, jam.first, jam.last)
   if jam.span.first < span.first and span.last < jam.span.last {
     cut = first_beyond(roads, span.last, jam.first, jam.last)
     prove is_bridged(roads, full, cut)
@@ -123,8 +110,5 @@ pub proof fn no_jam_is_hidden(
         stretches_are_in_order(roads, cut, it)
       }
     }
-
-    unfold is_bridged(roads, full, cut)
-    unfold may_be_bridged(roads, less, span)
   }
 }

@@ -37,11 +37,6 @@ pub fn find_stories(
 
   incidents = find_incidents(jams, told, now)
   found = incidents.map(incident => story_of(roads, readings, incident))
-  prove every at, incident in incidents {
-    if incident.current is some(current) {
-      is_about_jam(found[at]) and found[at].span == current.span
-    }
-  }
 
   prove every before in told {
     any at in 0..found.size {
@@ -144,7 +139,6 @@ fn find_incidents(jams: [Queue], told: [Told], now: Moment) -> List<Incident> {
   var parts = told.map(before => Incident { span: before.span, told: before })
   for at, jam in jams {
     invariant every part in parts { part.is_made_of(jams) }
-    invariant parts.size >= told.size and every i, before in told { parts[i].told == before }
     invariant every done in jams[..at] {
       any part in parts { part.current?.span == done.span }
     }
@@ -156,7 +150,6 @@ fn find_incidents(jams: [Queue], told: [Told], now: Moment) -> List<Incident> {
   parts.sort_by_int(part => part.span.first)
   var incidents = List<Incident>()
   for at, part in parts {
-    invariant every incident in incidents { incident.is_made_of(jams) }
     invariant every done in parts[..at] {
       if done.current is some(current) {
         any incident in incidents { incident.has(current.span) }
@@ -263,7 +256,6 @@ pub proof fn losing_data_clears_no_jam(
   require is_seen_clear(roads, less, span)
   claim jam.span.last < span.first or span.last < jam.span.first
 
-  unfold is_seen_flowing(roads, less, span)
   queues.no_jam_is_hidden(roads, full, less, span, jam)
 }
 

@@ -152,10 +152,7 @@ pub proof fn usual_roads_have_no_jams(roads: Roads, readings: Readings) {
 
   claim find_jams(roads, readings).is_empty()
 
-  if find_jams(roads, readings).first() is some(jam) {
-    ends_are_slow(roads, readings, jam)
-    speeds.usual_traffic_is_no_delay(readings.at(jam.first), 1, roads.usual_at(jam.first))
-  }
+  if find_jams(roads, readings).first() is some(jam) { ends_are_slow(roads, readings, jam) }
 }
 
 // If readings go missing, or get thinner or older, each jam that's found is part of one that would
@@ -205,9 +202,9 @@ fn jams_in(roads: Roads, readings: Readings, start: Size, end: Size) -> List<Que
   is_slow = find_slow_in(roads, readings, start, end)
   var jams = List<Queue>(), next = next_slow(is_slow, 0)
   spec var done = Int(start)
-  proof break_is_not_bridged(roads, readings, start)
   proof break_is_not_bridged(roads, readings, end)
   while next is some(offset) {
+    // Every jam before `done` has been found, and nothing is slow from there to the next queue.
     invariant start <= done <= start + (next else is_slow.size) <= end
     invariant if next is some(it) {
       it < is_slow.size and is_slow_at(roads, readings, start + it)
@@ -221,8 +218,9 @@ fn jams_in(roads: Roads, readings: Readings, start: Size, end: Size) -> List<Que
     first_stretch = roads.stretch_of(first)
     var last = first, last_stretch = first_stretch, stretch_end = roads.end_of(first_stretch)
     loop {
-      invariant first <= last < end and is_slow_at(roads, readings, last)
+      // So far it's a queue, except that it may go further.
       invariant every cut in first + 1..last + 1 { is_bridged(roads, readings, cut) }
+      invariant first <= last < end and is_slow_at(roads, readings, last)
       invariant last_stretch == roads.stretch_at(last)
       invariant every it in 0..roads.segments() {
         (it < stretch_end) == (roads.stretch_at(it) <= last_stretch)
@@ -230,7 +228,6 @@ fn jams_in(roads: Roads, readings: Readings, start: Size, end: Size) -> List<Que
 
       next = next_slow(is_slow, last - start + 1)
       prove is_clear(roads, readings, last + 1, start + (next else is_slow.size))
-      proof if next is none { clear_road_is_bridged_alike(roads, readings, last + 1, end) }
       segment = start + (next else break)
       proof neighbors_decide(roads, readings, last, segment)
       if segment >= stretch_end {
@@ -241,7 +238,6 @@ fn jams_in(roads: Roads, readings: Readings, start: Size, end: Size) -> List<Que
       last = segment
     }
 
-    proof clear_road_is_bridged_alike(roads, readings, done, first)
     prove is_queue(roads, readings, first, last)
     seconds = total(seconds_in(roads, readings, first, last + 1))
     span = Span { first: first_stretch, last: last_stretch }
@@ -251,7 +247,6 @@ fn jams_in(roads: Roads, readings: Readings, start: Size, end: Size) -> List<Que
     if seconds >= jam_seconds { jams.push(queue) }
   }
 
-  proof clear_road_has_no_jams(roads, readings, jams, start, done, end)
   jams
 }
 

@@ -163,9 +163,6 @@ pub fn Roads.metres_in(self, start: Size, end: Size) -> List<Metres> {
 
   var metres = List<Metres>()
   while start + metres.size < end {
-    invariant start + metres.size <= end
-    invariant every at, it in metres { it == @metres_at(start + at) }
-
     (at, from, to) = @first_part(start + metres.size, end)
     metres.append(@sections[at].metres_in(from, to))
   }
@@ -180,9 +177,6 @@ pub fn Roads.usual_in(self, start: Size, end: Size) -> List<UsualKmh> {
 
   var usual = List<UsualKmh>()
   while start + usual.size < end {
-    invariant start + usual.size <= end
-    invariant every at, it in usual { it == @usual_at(start + at) }
-
     (at, from, to) = @first_part(start + usual.size, end)
     usual.append(@sections[at].usual_in(from, to))
   }
@@ -270,10 +264,7 @@ pub fn Roads.breaks(self) -> List<Size> {
 
   var breaks: List<Size> = [0]
   for at, it in @sections {
-    invariant breaks.size >= 1 and breaks[0] == 0
     invariant breaks[breaks.size - 1] <= if at == 0 { 0 } else { @extents[at - 1].end_segment }
-    invariant every i in 1..breaks.size { breaks[i - 1] <= breaks[i] }
-    invariant every found in breaks { @is_break(found) }
 
     last_road = it.road_start(it.stretch_count - 1)
     if at > 0 and last_road > 0 {
@@ -289,7 +280,4 @@ pub fn Roads.breaks(self) -> List<Size> {
 pub proof fn stretches_are_in_order(roads: Roads, earlier: Int, later: Int) {
   require 0 <= earlier <= later < roads.segments()
   claim roads.stretch_at(earlier) <= roads.stretch_at(later)
-
-  unfold roads.stretch_at(earlier)
-  unfold roads.stretch_at(later)
 }

@@ -125,7 +125,6 @@ simd fn check_stretches(bytes: [u8], size: Size, count: Size) -> Bool {
   if count == 0 { return size == 0 }
 
   starts = bytes[header_size..][..2 * count].load_le16s(start => start)
-  prove every it in 0..count { starts[it] == u16_at(bytes, it) }
   var is_rising = true
   for at in 1..starts.size {
     invariant if is_rising {
@@ -139,7 +138,6 @@ simd fn check_stretches(bytes: [u8], size: Size, count: Size) -> Bool {
 
   road_starts = bytes[header_size + 2 * count..][..2 * count]
   last_road = road_starts.load_le16(2 * (count - 1))
-  prove last_road == u16_at(bytes, 2 * count - 1)
   is_rising
     and starts[0] == 0
     and starts[count - 1] < size

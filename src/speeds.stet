@@ -106,7 +106,6 @@ pub proof fn packing_loses_nothing(it: Reading, metres: Metres, usual: UsualKmh)
   claim after.is_moving() == it.is_moving() and after.is_evidence() == it.is_evidence()
 
   prove after.plain_trust() == it.plain_trust()
-  prove after.believed_speed(usual) == it.believed_speed(usual)
 }
 
 pub inline fn Reading.of(entry: Entry) -> Reading {
@@ -144,11 +143,7 @@ pub fn Readings.of(take blocks: List<List<Entry>>) -> Readings {
   claim result.entries == blocks.flat_map(block => block)
 
   var ends = List<Size>()
-  for at, block in blocks {
-    invariant are_blocks_of(blocks[..at].flat_map(it => it), blocks[..at], ends)
-
-    ends.push((ends.last() else 0) + block.size)
-  }
+  for block in blocks { ends.push((ends.last() else 0) + block.size) }
 
   Readings { entries: proof_only(blocks.flat_map(block => block)), blocks, ends }
 }
@@ -182,8 +177,6 @@ pub fn Readings.entries_in(self, start: Size, end: Size) -> List<Entry> {
   var entries = List<Entry>()
   entries.reserve_exact(end - start)
   while start + entries.size < end {
-    invariant start + entries.size <= end and entries == @entries[start..start + entries.size]
-
     entries.extend(@entries_from(start + entries.size).first_items(end - start - entries.size))
   }
 
@@ -279,22 +272,14 @@ pub proof fn less_data_adds_no_delay(
   claim less.plain_seconds(metres, usual) <= full.plain_seconds(metres, usual)
 
   prove less.plain_trust() <= full.plain_trust()
-  prove less.believed_speed(usual) >= full.believed_speed(usual) by {
-    unfold less.believed_speed(usual)
-    unfold full.believed_speed(usual)
-  }
 
   faster_takes_less(Int(metres), Int(usual), full.believed_speed(usual), less.believed_speed(usual))
-  unfold less.plain_seconds(metres, usual)
-  unfold full.plain_seconds(metres, usual)
 }
 
 // A gap, and traffic that's no slower than usual, cost nothing.
 pub proof fn usual_traffic_is_no_delay(it: Reading, metres: Metres, usual: UsualKmh) {
   require it.plain_trust() == 0 or it.kmh >= usual
   claim it.plain_seconds(metres, usual) == 0 and not it.plain_is_slow(usual)
-
-  prove it.believed_speed(usual) == 3000 * Int(usual)
 }
 
 // Says whether each segment is slow enough to be part of a queue.

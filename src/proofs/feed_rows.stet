@@ -119,9 +119,7 @@ proof fn lane_is_right(
 
   at = end - day.zone_size - 20
   unfold are_words_at(text, at, in_row(words, row))
-  loaded_word_has_bytes(text, at - 8)
   report_has_entry(text[at - 8..at], words[2][row], kmh, vehicles, age, entry)
-  unfold is_read_right(text, end, day, entry)
 }
 
 proof fn report_has_entry(cells: [u8], word: u64, kmh: u64, vehicles: u64, age: Int, entry: Int) {
@@ -129,15 +127,10 @@ proof fn report_has_entry(cells: [u8], word: u64, kmh: u64, vehicles: u64, age: 
   require is_report(word, kmh, vehicles), is_packed(entry, kmh, vehicles, age)
   claim has_entry(cells, age, entry)
 
-  unfold is_report(word, kmh, vehicles)
   second = 7 - cell_size(word)
-  first = second - 1 - cell_size(before_cell(word))
   shifted_has_bytes(cells, word)
   last_cell_is(cells, word)
   last_cell_is(cells[..second], before_cell(word))
-  prove cells[..second][first + 1..] == cells[first + 1..second]
-  prove feed.is_entry_for(entry, cells[first + 1..second], cells[second + 1..], 1_000_000 * age)
-  prove every at in first + 1..cells.size { at == second or '0' <= cells[at] <= '9' }
 }
 
 // The word ends with the last four bytes of the text.
@@ -152,8 +145,6 @@ spec fn ends_with(word: u64, text: [u8]) -> Bool {
 proof fn shifted_has_bytes(cells: [u8], word: u64) {
   require cells.size == 8, every at in 0..8 { byte_of(word, at) == cells[at] }
   claim ends_with(word, cells) and ends_with(before_cell(word), cells[..7 - cell_size(word)])
-
-  cases cell_size(word)
 }
 
 proof fn last_cell_is(text: [u8], word: u64) {
@@ -163,7 +154,4 @@ proof fn last_cell_is(text: [u8], word: u64) {
   claim text[text.size - cell_size(word) - 1] == ','
   claim every at in text.size - cell_size(word)..text.size { '0' <= text[at] <= '9' }
   claim cell.size == 0 or cell.parse_digits(10) == cell_value(word)
-
-  unfold value_of_digits(cell, 10) 4
-  cases cell_size(word)
 }

@@ -39,20 +39,6 @@ proof fn only_near_doubts_count(
   claim if is_sure_before(roads, readings, start) or is_sure_from(roads, readings, end) {
     not may_be_bridged(roads, readings, span)
   }
-
-  prove every a in 0..start {
-    every b in end..roads.segments() {
-      if are_near(roads, a, b) {
-        metres_between(roads, a, start) <= 500 and metres_between(roads, end - 1, b) <= 500
-      }
-    }
-  } by {
-    unfold are_near(roads, a, b)
-    less_road_is_shorter(roads, a, b, a, start)
-    less_road_is_shorter(roads, a, b, end - 1, b)
-  }
-
-  unfold may_be_bridged(roads, readings, span)
 }
 
 proof fn nearest_doubts_decide(
@@ -76,8 +62,6 @@ proof fn nearest_doubts_decide(
   } by {
     less_road_is_nearer(roads, a, b, before, later)
   }
-
-  unfold may_be_bridged(roads, readings, span)
 }
 
 // Where the road between two segments leaves the stretches up to this one.

@@ -39,12 +39,6 @@ proof fn bridges_end_when_slow(roads: Roads, readings: Readings, segment: Int) {
   claim is_slow_at(roads, readings, segment)
     or is_bridged(roads, readings, segment) == is_bridged(roads, readings, segment + 1)
   claim not is_bridged(roads, readings, 0) and not is_bridged(roads, readings, roads.segments())
-
-  break_is_not_bridged(roads, readings, 0)
-  break_is_not_bridged(roads, readings, roads.segments())
-  if not is_slow_at(roads, readings, segment) {
-    clear_road_is_bridged_alike(roads, readings, segment, segment + 1)
-  }
 }
 
 proof fn no_segment_gets_worse(roads: Roads, full: Readings, less: Readings) {

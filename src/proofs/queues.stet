@@ -16,12 +16,9 @@ proof fn less_road_is_nearer(roads: Roads, before: Int, later: Int, from: Int, t
   require 0 <= before <= from < to <= later < roads.segments()
   claim if are_near(roads, before, later) { are_near(roads, from, to) }
 
-  less_road_is_shorter(roads, before, later, from, to)
   stretches_are_in_order(roads, before, from)
   stretches_are_in_order(roads, from, to)
   stretches_are_in_order(roads, to, later)
-  unfold are_near(roads, before, later)
-  unfold are_near(roads, from, to)
 }
 
 proof fn break_is_not_bridged(roads: Roads, readings: Readings, cut: Int) {
@@ -32,16 +29,7 @@ proof fn break_is_not_bridged(roads: Roads, readings: Readings, cut: Int) {
     every later in cut..roads.segments() { not are_near(roads, before, later) }
   } by {
     less_road_is_nearer(roads, before, later, cut - 1, cut)
-    unfold are_near(roads, cut - 1, cut)
   }
-}
-
-proof fn clear_road_is_bridged_alike(roads: Roads, readings: Readings, start: Int, end: Int) {
-  require 0 <= start <= end <= roads.segments(), is_clear(roads, readings, start, end)
-  claim is_bridged(roads, readings, start) == is_bridged(roads, readings, end)
-
-  unfold is_bridged(roads, readings, start)
-  unfold is_bridged(roads, readings, end)
 }
 
 // If two neighboring slow segments don't join, no others join across them.
@@ -55,7 +43,6 @@ proof fn neighbors_decide(roads: Roads, readings: Readings, last: Int, next: Int
   claim roads.stretch_at(last) <= roads.stretch_at(next)
   claim if roads.stretch_at(last) == roads.stretch_at(next) { are_near(roads, last, next) }
 
-  stretches_are_in_order(roads, last, next)
   prove every before in 0..last + 1 {
     every later in next..roads.segments() {
       if are_near(roads, before, later) { are_near(roads, last, next) }
@@ -63,32 +50,6 @@ proof fn neighbors_decide(roads: Roads, readings: Readings, last: Int, next: Int
   } by {
     less_road_is_nearer(roads, before, later, last, next)
   }
-
-  prove every cut in last + 1..next + 1 {
-    is_bridged(roads, readings, cut) == are_near(roads, last, next)
-  } by {
-    unfold is_bridged(roads, readings, cut)
-  }
-}
-
-proof fn clear_road_has_no_jams(
-  roads: Roads,
-  readings: Readings,
-  jams: [Queue],
-  start: Int,
-  done: Int,
-  end: Int,
-) {
-  require start <= done <= end, is_clear(roads, readings, done, end)
-  require are_jams_in(jams, roads, readings, start, done)
-  claim are_jams_in(jams, roads, readings, start, end)
-
-  unfold are_jams_in(jams, roads, readings, start, done)
-  prove every first in done..end {
-    every last in first..roads.segments() { not is_jam(roads, readings, first, last) }
-  }
-
-  unfold are_jams_in(jams, roads, readings, start, end)
 }
 
 proof fn queue_comes_next(
@@ -110,24 +71,6 @@ proof fn queue_comes_next(
   } else {
     are_jams_in(jams, roads, readings, start, queue.last + 1)
   }
-
-  clear_road_has_no_jams(roads, readings, jams, start, done, queue.first)
-  prove is_jam(roads, readings, queue.first, queue.last) == (queue.seconds >= 120)
-  prove every first in queue.first..queue.last + 1 {
-    every last in first..roads.segments() {
-      if is_jam(roads, readings, first, last) { first == queue.first and last == queue.last }
-    }
-  } by {
-    unfold is_jam(roads, readings, first, last)
-  }
-
-  if queue.seconds >= 120 {
-    prove are_jams_in([queue], roads, readings, queue.first, queue.last + 1)
-    jams_join(roads, readings, jams, [queue], start, queue.first, queue.last + 1)
-  } else {
-    unfold are_jams_in(jams, roads, readings, start, queue.first)
-    unfold are_jams_in(jams, roads, readings, start, queue.last + 1)
-  }
 }
 
 proof fn jams_join(
@@ -143,12 +86,6 @@ proof fn jams_join(
   require are_jams_in(a, roads, readings, start, middle),
     are_jams_in(b, roads, readings, middle, end)
   claim are_jams_in(a + b, roads, readings, start, end)
-
-  unfold are_jams_in(a, roads, readings, start, middle)
-  unfold are_jams_in(b, roads, readings, middle, end)
-  prove has_all(a + b, roads, readings, start, end)
-  prove are_in_order(a + b)
-  unfold are_jams_in(a + b, roads, readings, start, end)
 }
 
 proof fn parts_add_up(
@@ -186,8 +123,4 @@ proof fn ends_are_slow(roads: Roads, readings: Readings, jam: Queue) {
   claim jam.last < roads.segments()
   claim readings.at(jam.first).plain_is_slow(roads.usual_at(jam.first))
   claim readings.at(jam.last).plain_is_slow(roads.usual_at(jam.last))
-
-  unfold is_jam(roads, readings, jam.first, jam.last)
-  unfold is_slow_at(roads, readings, jam.first)
-  unfold is_slow_at(roads, readings, jam.last)
 }

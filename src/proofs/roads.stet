@@ -13,7 +13,6 @@ proof fn stretch_starts_here(roads: Roads, at: Int, offset: Int) {
   claim 0 <= start < roads.segments() and roads.stretch_at(start) == stretch
   claim every it in 0..roads.segments() { (it < start) == (roads.stretch_at(it) < stretch) }
 
-  prove roads.section_at(start) == at
   unfold roads.stretch_at(start)
   prove every it in 0..roads.segments() { (it < start) == (roads.stretch_at(it) < stretch) } by {
     unfold roads.stretch_at(it)
@@ -26,8 +25,5 @@ proof fn road_starts_at_break(roads: Roads, at: Int, offset: Int) {
   require roads.sections[at].road_start_at(offset) == offset
   claim roads.is_break(roads.extents[at].first_segment + roads.sections[at].start_at(offset))
 
-  stretch = roads.extents[at].first_stretch + offset
   stretch_starts_here(roads, at, offset)
-  prove roads.extents.find_where(it => it.end_stretch > stretch) == at
-  unfold roads.follows_at(stretch)
 }
