@@ -117,6 +117,14 @@ pub fn Parser.add(edit self, index: IdIndex, row: Row) {
     }
   }
 
+  // And no row is dropped, if its segment is found.
+  claim if succeeds and old @has_header {
+    read_row(row, @now) returns said
+      and if index.find_near(said.0, old @likely_next) is some(segment) {
+        @entries.get(segment) == said.1
+      }
+  }
+
   if not @has_header {
     check_header(row)
     @has_header = true
