@@ -1,4 +1,4 @@
-"""Writes TICKET.md's morning: `python3 make_morning.py FOLDER [SEGMENTS [BULLETINS]]`.
+"""Writes the morning that README.md times: `python3 make_morning.py FOLDER [SEGMENTS [BULLETINS]]`.
 
 The folder gets roads.csv, and a readings file for each bulletin that's named for its time, such as
 0610.csv. Those on the hour and at 20 and 40 past are in order, and the others are shuffled."""
