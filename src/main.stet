@@ -187,6 +187,7 @@ fn run(options: Options) {
   // All that's printed for a bulletin is one composed script, which is within --words.
   claim never uses Stdout except [io.write_stdout]
   claim io.write_stdout.calls.size <= 1
+  claim if succeeds { io.write_stdout returned _ }
   claim before io.write_stdout(text) {
     options.queues
       or (script.word_count(text) <= options.words
