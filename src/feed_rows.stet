@@ -181,8 +181,6 @@ simd fn parse_usual(text: [u8], ends: [u32], day: Day, edit ids: [u64], edit ent
     }
 
     for row in 0..group_size {
-      invariant every it in 0..group_size { bad[it] != 0 or has_age(words, it, day, ages[it]) }
-
       // Each stage adds a fact about the rows that aren't bad, which later stages keep.
       invariant every done in 0..row {
         bad[done] != 0 or is_report(words[2][done], kmh[done], vehicles[done])

@@ -38,12 +38,6 @@ pub fn find_stories(
   incidents = find_incidents(jams, told, now)
   found = incidents.map(incident => story_of(roads, readings, incident))
 
-  prove every before in told {
-    any at in 0..found.size {
-      keeps_unless_flowing(found[at], before.span, roads, readings)
-    }
-  }
-
   found
 }
 

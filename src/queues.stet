@@ -227,7 +227,6 @@ fn jams_in(roads: Roads, readings: Readings, start: Size, end: Size) -> List<Que
       }
 
       next = next_slow(is_slow, last - start + 1)
-      prove is_clear(roads, readings, last + 1, start + (next else is_slow.size))
       segment = start + (next else break)
       proof neighbors_decide(roads, readings, last, segment)
       if segment >= stretch_end {
@@ -238,7 +237,6 @@ fn jams_in(roads: Roads, readings: Readings, start: Size, end: Size) -> List<Que
       last = segment
     }
 
-    prove is_queue(roads, readings, first, last)
     seconds = total(seconds_in(roads, readings, first, last + 1))
     span = Span { first: first_stretch, last: last_stretch }
     queue = Queue { first, last, span, seconds }

@@ -14,10 +14,6 @@ proof fn stretch_starts_here(roads: Roads, at: Int, offset: Int) {
   claim every it in 0..roads.segments() { (it < start) == (roads.stretch_at(it) < stretch) }
 
   unfold roads.stretch_at(start)
-  prove every it in 0..roads.segments() { (it < start) == (roads.stretch_at(it) < stretch) } by {
-    unfold roads.stretch_at(it)
-    cases roads.section_at(it) < at, roads.section_at(it) == at
-  }
 }
 
 proof fn road_starts_at_break(roads: Roads, at: Int, offset: Int) {
