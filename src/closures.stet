@@ -18,17 +18,24 @@ pub spec fn has_every_closure(stories: [Story], roads: Roads, readings: Readings
   }
 }
 
+// A closure that listeners know of is only forgotten once they've heard that it has reopened.
+pub spec fn forgets_nothing(stories: [Story], told: [Told]) -> Bool {
+  every before in told {
+    every stretch in before.span.first..=before.span.last {
+      any story in stories {
+        story.kind is :closed | :was_closed | :reopened
+          and story.span.has(stretch)
+          and is_kept(story)
+      }
+    }
+  }
+}
+
 // A stretch is closed if any of its segments is. Neighbors in the same state make one story.
 pub fn find_stories(roads: Roads, feed: Feed, told: [Told], now: Moment) -> List<Story> {
   claim has_every_closure(result, roads, feed.readings)
   claim every story in result { is_backed(story, roads, feed, told) }
-
-  // A closure that listeners know of is only forgotten once they've heard that it has reopened.
-  claim every before in told {
-    every stretch in before.span.first..=before.span.last {
-      any story in result { story.span.has(stretch) and is_kept(story) }
-    }
-  }
+  claim forgets_nothing(result, told)
 
   statuses = find_statuses(roads, feed, told, now)
   var found = List<Story>(), start = 0

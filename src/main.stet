@@ -138,8 +138,12 @@ fn compose(survey: Survey, told: Memory, word_limit: Size) -> Bulletin {
 
   claim every story in result.found {
     closures.is_backed(story, survey.roads, survey.feed, told.closures)
-      or news.is_backed(story, survey.roads, survey.feed.readings, survey.jams)
+      or (news.is_backed(story, survey.roads, survey.feed.readings, survey.jams)
+        and news.stays_news(story))
   }
+
+  claim closures.forgets_nothing(result.found, told.closures)
+  claim news.forgets_nothing(result.found, told.jams, survey.roads, survey.feed.readings)
 
   claim if result.found.is_empty() and result.script.text == script.all_quiet {
     2 * survey.feed.known > survey.roads.segments()

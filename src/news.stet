@@ -26,14 +26,7 @@ pub fn find_stories(
     any story in result { tells_of(story, jam) }
   }
 
-  // No part of a jam that listeners know of is forgotten until it shows normal traffic.
-  claim every before in told {
-    every stretch in before.span.first..=before.span.last {
-      any story in result {
-        keeps(story, stretch) or is_seen_flowing(roads, readings, Span.of(stretch))
-      }
-    }
-  }
+  claim forgets_nothing(result, told, roads, readings)
 
   incidents = find_incidents(jams, told, now)
   found = incidents.map(incident => story_of(roads, readings, incident))
@@ -64,7 +57,7 @@ spec fn is_span_of(span: Span, jams: [Queue]) -> Bool {
 
 // What's remembered of a story that's left out. A new jam leaves no trace, a worse one keeps a
 // figure that it's still worse than, and any other is remembered as not over.
-spec fn stays_news(story: Story) -> Bool {
+pub spec fn stays_news(story: Story) -> Bool {
   kept = story.if_left_out else return story.kind is :new
   growth = story.seconds - kept.seconds
   story.kind is not :new
@@ -72,8 +65,25 @@ spec fn stays_news(story: Story) -> Bool {
     and (story.kind is :worse) == (growth >= 120 and 4 * growth >= kept.seconds)
 }
 
+// No part of a jam that listeners know of is forgotten until it shows normal traffic.
+pub spec fn forgets_nothing(
+  stories: [Story],
+  told: [Told],
+  roads: Roads,
+  readings: Readings,
+) -> Bool {
+  every before in told {
+    every stretch in before.span.first..=before.span.last {
+      any story in stories {
+        keeps(story, stretch) or is_seen_flowing(roads, readings, Span.of(stretch))
+      }
+    }
+  }
+}
+
 spec fn keeps(story: Story, stretch: Int) -> Bool {
-  story.if_aired is some(aired)
+  story.kind is not :closed | :was_closed | :reopened
+    and story.if_aired is some(aired)
     and aired.span.has(stretch)
     and story.if_left_out is some(left)
     and left.span.has(stretch)
