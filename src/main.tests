@@ -145,6 +145,14 @@ test "each kind of news waits for a bulletin that has room" with scenarios {
   })
 }
 
+test "a closure that didn't fit is still read if its row goes missing" with scenarios {
+  with_road("...", () => {
+    expect bulletin("X..", "--words 7") == ""
+    expect bulletin("?..") == "The M1 was closed between A and B at last report."
+    expect bulletin("...") == "The M1 has reopened between A and B."
+  })
+}
+
 fn survey_of(segments: [plain.Segment]) -> Survey {
   (roads, current) = fixtures.parse_both(segments)
   jams = queues.find_jams(roads, current.readings)
