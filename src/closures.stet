@@ -3,7 +3,7 @@ import ./feed { Feed }
 import ./queues { Span }
 import ./roads { Roads }
 import ./speeds { Readings }
-import ./stories { Kind, Story, Told }
+import ./stories { Kind, Memory, Story, Told }
 
 data Status { stretch: Size, kind: Kind, last_seen: Moment, was_told: Bool }
 
@@ -27,6 +27,16 @@ pub spec fn forgets_nothing(stories: [Story], told: [Told]) -> Bool {
           and story.span.has(stretch)
           and is_kept(story)
       }
+    }
+  }
+}
+
+// The next memory has each stretch that's closed, and each that was and doesn't show traffic yet.
+pub spec fn are_remembered(next: Memory, last: Memory, roads: Roads, readings: Readings) -> Bool {
+  every stretch in 0..roads.stretches() {
+    if is_seen_closed(roads, readings, stretch)
+        or (last.has_closure(stretch) and not is_seen_moving(roads, readings, stretch)) {
+      next.has_closure(stretch)
     }
   }
 }
@@ -136,9 +146,7 @@ spec fn is_shown(kind: Kind, stretch: Int, roads: Roads, feed: Feed, told: [Told
 
   was_told = any before in told { before.span.has(stretch) }
   match kind {
-    :closed => any segment, entry in feed.readings.entries {
-      entry == speeds.closed and roads.stretch_at(segment) == stretch
-    }
+    :closed => is_seen_closed(roads, feed.readings, stretch)
     :was_closed => was_told
     :reopened => was_told and is_seen_moving(roads, feed.readings, stretch)
     else => false
@@ -164,6 +172,12 @@ spec fn are_shown(statuses: Map<Size, Status>, roads: Roads, feed: Feed, told: [
 
 spec fn are_told(statuses: Map<Size, Status>, start: Int, end: Int) -> Bool {
   every stretch in start..end { statuses.get(stretch) is some(status) and status.was_told }
+}
+
+spec fn is_seen_closed(roads: Roads, readings: Readings, stretch: Int) -> Bool {
+  any segment, entry in readings.entries {
+    entry == speeds.closed and roads.stretch_at(segment) == stretch
+  }
 }
 
 // The stretch has segments, and each has a reading of moving traffic.

@@ -167,6 +167,11 @@ fn announce(survey: Survey, told: Memory, word_limit: Size) -> Memory {
       and stories.is_kept_of(result, bulletin.found, bulletin.script.aired)
   }
 
+  // However little room there is, no closure is forgotten until it has been seen to end.
+  claim if succeeds {
+    closures.are_remembered(result, told, survey.roads, survey.feed.readings)
+  }
+
   bulletin = compose(survey, told, word_limit)
   print(bulletin.script.text)
   note_left_out(bulletin.found, bulletin.script)

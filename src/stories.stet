@@ -26,6 +26,10 @@ pub data Story {
 
 pub data Memory { jams: List<Told> = [], closures: List<Told> = [] }
 
+pub spec fn Memory.has_closure(self, stretch: Int) -> Bool {
+  any it in @closures { it.span.has(stretch) }
+}
+
 // A story only counts as told if it's aired.
 pub spec fn is_kept_of(memory: Memory, stories: [Story], aired: [Story]) -> Bool {
   memory.jams == kept_of(stories, aired, false) and memory.closures == kept_of(stories, aired, true)
