@@ -22,7 +22,7 @@ SPEC.md is a brief. These are the choices that its owner is likeliest to want ch
 
 ## Other rules that a user would notice
 - Trouble that hasn't been seen for two hours is forgotten without a word. So is trouble whose end segments have left the roads file, or are no longer on one unbroken road.
-- A closure is read in every bulletin. If its rows go missing or stale, the road "was closed at last report", which still ranks as a closure.
+- A closure is offered in every bulletin. If its rows go missing or stale, the road "was closed at last report", which still ranks as a closure. That goes for one that hasn't had room to be read yet, too.
 - One closed segment closes its whole stretch, and neighboring closed stretches are one story.
 - A row that's 15 minutes old, or dated over a minute ahead, is a gap, even if it says `closed`.
 - If a closure grows in a bulletin that has no room for it, all of it is remembered, so the part that was never read out can still be said to have reopened.

@@ -3,7 +3,7 @@ import ./feed { Feed }
 import ./queues { Span }
 import ./roads { Roads }
 import ./speeds { Readings }
-import ./stories { Kind, Memory, Story, Told }
+import ./stories { Kind, Memory, Story, Told, has_stretch }
 
 data Status { stretch: Size, kind: Kind, last_seen: Moment, was_told: Bool }
 
@@ -31,21 +31,36 @@ pub spec fn forgets_nothing(stories: [Story], told: [Told]) -> Bool {
   }
 }
 
-// The next memory has each stretch that's closed, and each that was and doesn't show traffic yet.
+// The stretch is closed, or it was and doesn't show traffic yet.
+spec fn may_be_closed(last: Memory, roads: Roads, readings: Readings, stretch: Int) -> Bool {
+  opaque
+
+  is_seen_closed(roads, readings, stretch)
+    or (last.has_closure(stretch) and not is_seen_moving(roads, readings, stretch))
+}
+
 pub spec fn are_remembered(next: Memory, last: Memory, roads: Roads, readings: Readings) -> Bool {
   every stretch in 0..roads.stretches() {
-    if is_seen_closed(roads, readings, stretch)
-        or (last.has_closure(stretch) and not is_seen_moving(roads, readings, stretch)) {
-      next.has_closure(stretch)
+    if may_be_closed(last, roads, readings, stretch) { next.has_closure(stretch) }
+  }
+}
+
+pub spec fn are_offered(stories: [Story], last: Memory, roads: Roads, readings: Readings) -> Bool {
+  every stretch in 0..roads.stretches() {
+    if may_be_closed(last, roads, readings, stretch) {
+      any story in stories {
+        story.kind.is_closure and story.if_aired is some(it) and it.span.has(stretch)
+      }
     }
   }
 }
 
 // A stretch is closed if any of its segments is. Neighbors in the same state make one story.
-pub fn find_stories(roads: Roads, feed: Feed, told: [Told], now: Moment) -> List<Story> {
+pub fn find_stories(roads: Roads, feed: Feed, told: Memory, now: Moment) -> List<Story> {
   claim has_every_closure(result, roads, feed.readings)
   claim every story in result { is_backed(story, roads, feed, told) }
-  claim forgets_nothing(result, told)
+  claim forgets_nothing(result, told.closures)
+  claim are_offered(result, told, roads, feed.readings)
 
   statuses = find_statuses(roads, feed, told, now)
   var found = List<Story>(), start = 0
@@ -73,8 +88,8 @@ pub fn find_stories(roads: Roads, feed: Feed, told: [Told], now: Moment) -> List
   found
 }
 
-// Returns each stretch that's closed, or that listeners were told is closed, in order.
-fn find_statuses(roads: Roads, feed: Feed, told: [Told], now: Moment) -> List<Status> {
+// Returns each stretch that's closed or may still be, or that listeners were told is, in order.
+fn find_statuses(roads: Roads, feed: Feed, told: Memory, now: Moment) -> List<Status> {
   claim every status in result { is_shown(status.kind, status.stretch, roads, feed, told) }
   claim every segment in feed.closed {
     any status in result {
@@ -82,18 +97,29 @@ fn find_statuses(roads: Roads, feed: Feed, told: [Told], now: Moment) -> List<St
     }
   }
 
-  claim every before in told {
+  claim every before in told.closures {
     every stretch in before.span.first..=before.span.last {
       any status in result { status.was_told and status.stretch == stretch }
     }
   }
 
-  var statuses = Map<Size, Status>()
-  for at, before in told {
+  claim every stretch in 0..roads.stretches() {
+    if may_be_closed(told, roads, feed.readings, stretch) {
+      any status in result { status.stretch == stretch and status.kind.is_closure }
+    }
+  }
+
+  var statuses = still_unread(roads, feed, told)
+  spec unread = statuses
+  for at, before in told.closures {
     invariant are_shown(statuses, roads, feed, told)
+    invariant every stretch, _ in unread { statuses.has(stretch) }
 
     for stretch in before.span.first..before.span.last + 1 {
-      invariant every done in told[..at] { are_told(statuses, done.span.first, done.span.last + 1) }
+      invariant every done in told.closures[..at] {
+        are_told(statuses, done.span.first, done.span.last + 1)
+      }
+
       invariant are_told(statuses, before.span.first, stretch)
 
       kind: Kind = if is_moving(roads, feed.readings, stretch) { :reopened } else { :was_closed }
@@ -103,7 +129,11 @@ fn find_statuses(roads: Roads, feed: Feed, told: [Told], now: Moment) -> List<St
 
   for at, segment in feed.closed {
     invariant are_shown(statuses, roads, feed, told)
-    invariant every done in told { are_told(statuses, done.span.first, done.span.last + 1) }
+    invariant every stretch, _ in unread { statuses.has(stretch) }
+    invariant every done in told.closures {
+      are_told(statuses, done.span.first, done.span.last + 1)
+    }
+
     invariant every done in feed.closed[..at] {
       statuses.get(roads.stretch_at(done)) is some(status) and status.kind is :closed
     }
@@ -113,7 +143,55 @@ fn find_statuses(roads: Roads, feed: Feed, told: [Told], now: Moment) -> List<St
     statuses[stretch] = Status { stretch, kind: :closed, last_seen: now, was_told }
   }
 
+  prove every stretch in 0..roads.stretches() {
+    if may_be_closed(told, roads, feed.readings, stretch) {
+      statuses.get(stretch) is some(status) and status.kind.is_closure
+    }
+  } by {
+    unfold may_be_closed(told, roads, feed.readings, stretch)
+    prove if has_stretch(told.closures, stretch) { statuses.has(stretch) }
+    prove if has_stretch(told.unread_closures, stretch)
+        and not is_seen_moving(roads, feed.readings, stretch) {
+      statuses.has(stretch)
+    }
+
+    prove if is_seen_closed(roads, feed.readings, stretch) {
+      statuses.get(stretch) is some(status) and status.kind is :closed
+    }
+
+    prove if statuses.get(stretch) is some(status) {
+      status.kind.is_closure or is_seen_moving(roads, feed.readings, stretch)
+    }
+  }
+
   statuses.values().sorted_by(status => status.stretch)
+}
+
+// A closure that ends before anyone has heard of it is dropped without a word.
+fn still_unread(roads: Roads, feed: Feed, told: Memory) -> Map<Size, Status> {
+  claim are_shown(result, roads, feed, told)
+  claim every before in told.unread_closures {
+    every stretch in before.span.first..=before.span.last {
+      is_seen_moving(roads, feed.readings, stretch) or result.has(stretch)
+    }
+  }
+
+  var statuses = Map<Size, Status>()
+  for before in told.unread_closures {
+    invariant are_shown(statuses, roads, feed, told)
+
+    for stretch in before.span.first..before.span.last + 1 {
+      if is_moving(roads, feed.readings, stretch) { continue }
+      statuses[stretch] = Status {
+        stretch,
+        kind: :was_closed,
+        last_seen: before.last_seen,
+        was_told: false,
+      }
+    }
+  }
+
+  statuses
 }
 
 fn is_one_story(roads: Roads, before: Status, after: Status) -> Bool {
@@ -134,21 +212,21 @@ fn story_of(run: [Status]) -> Story {
   }
 }
 
-pub spec fn is_backed(story: Story, roads: Roads, feed: Feed, told: [Told]) -> Bool {
+pub spec fn is_backed(story: Story, roads: Roads, feed: Feed, told: Memory) -> Bool {
   story.span.first <= story.span.last and every stretch in story.span.first..=story.span.last {
     is_shown(story.kind, stretch, roads, feed, told)
   }
 }
 
 // What it takes to say this of a stretch.
-spec fn is_shown(kind: Kind, stretch: Int, roads: Roads, feed: Feed, told: [Told]) -> Bool {
+spec fn is_shown(kind: Kind, stretch: Int, roads: Roads, feed: Feed, told: Memory) -> Bool {
   opaque
 
-  was_told = any before in told { before.span.has(stretch) }
   match kind {
     :closed => is_seen_closed(roads, feed.readings, stretch)
-    :was_closed => was_told
-    :reopened => was_told and is_seen_moving(roads, feed.readings, stretch)
+    :was_closed => told.has_closure(stretch)
+    :reopened =>
+      has_stretch(told.closures, stretch) and is_seen_moving(roads, feed.readings, stretch)
     else => false
   }
 }
@@ -161,10 +239,13 @@ spec fn is_kept(story: Story) -> Bool {
 }
 
 spec fn Status.is_in(self, story: Story) -> Bool {
-  story.kind == @kind and story.span.has(@stretch) and (not @was_told or is_kept(story))
+  story.kind == @kind
+    and story.span.has(@stretch)
+    and (@kind is :reopened or story.if_aired?.span == story.span)
+    and (not @was_told or is_kept(story))
 }
 
-spec fn are_shown(statuses: Map<Size, Status>, roads: Roads, feed: Feed, told: [Told]) -> Bool {
+spec fn are_shown(statuses: Map<Size, Status>, roads: Roads, feed: Feed, told: Memory) -> Bool {
   every stretch, status in statuses {
     status.stretch == stretch and is_shown(status.kind, stretch, roads, feed, told)
   }

@@ -137,11 +137,12 @@ fn compose(survey: Survey, told: Memory, word_limit: Size) -> Bulletin {
   }
 
   claim every story in result.found {
-    closures.is_backed(story, survey.roads, survey.feed, told.closures)
+    closures.is_backed(story, survey.roads, survey.feed, told)
       or (news.is_backed(story, survey.roads, survey.feed.readings, survey.jams)
         and news.stays_news(story))
   }
 
+  claim closures.are_offered(result.found, told, survey.roads, survey.feed.readings)
   claim closures.forgets_nothing(result.found, told.closures)
   claim news.forgets_nothing(result.found, told.jams, survey.roads, survey.feed.readings)
 
@@ -149,7 +150,7 @@ fn compose(survey: Survey, told: Memory, word_limit: Size) -> Bulletin {
     2 * survey.feed.known > survey.roads.segments()
   }
 
-  found = closures.find_stories(survey.roads, survey.feed, told.closures, survey.now)
+  found = closures.find_stories(survey.roads, survey.feed, told, survey.now)
     + news.find_stories(survey.roads, survey.feed.readings, survey.jams, told.jams, survey.now)
   written = if found.is_empty() {
     script.write_quiet(survey.feed.known, survey.roads.size(), word_limit)

@@ -10,13 +10,16 @@ import ./stories { Memory, Told }
 const memory_span = 2h
 
 data Entry { first_segment: Int, last_segment: Int, seconds: Size, last_seen: Moment }
-data Saved { jams: List<Entry>, closures: List<Entry> }
+data Saved { jams: List<Entry>, closures: List<Entry>, unread_closures: List<Entry> = [] }
 
-Saved is Json { is_saved = true }
+Saved is Json {
+  is_saved = true
+  omits_defaults = true
+}
 
 // `ids_of` returns the id of each segment.
 pub fn encode<E>(roads: Roads, memory: Memory, ids_of: fn([Size]) -> List<Int> fails E) -> Text {
-  all = memory.jams + memory.closures
+  all = memory.jams + memory.closures + memory.unread_closures
   ids = ids_of(all.flat_map(it => [roads.start_of(it.span.first), roads.end_of(it.span.last) - 1]))
   var jams = List.filled_by(all.size, at => Entry {
     first_segment: ids[2 * at],
@@ -25,8 +28,9 @@ pub fn encode<E>(roads: Roads, memory: Memory, ids_of: fn([Size]) -> List<Int> f
     last_seen: all[at].last_seen,
   })
 
-  closures = jams.split_off(memory.jams.size)
-  json.encode(Saved { jams, closures }) + "\n"
+  var closures = jams.split_off(memory.jams.size)
+  unread_closures = closures.split_off(memory.closures.size)
+  json.encode(Saved { jams, closures, unread_closures }) + "\n"
 }
 
 // `find_all` returns the segment that has each id.
@@ -37,14 +41,20 @@ pub fn decode<E>(
   find_all: fn([Int]) -> List<Size?> fails E,
 ) -> Memory {
   saved = json.decode_saved<Saved>(bytes)
-  entries = saved.jams + saved.closures
+  entries = saved.jams + saved.closures + saved.unread_closures
   segments = find_all(entries.flat_map(entry => [entry.first_segment, entry.last_segment]))
   var memory = Memory {}
   for at, entry in entries {
     span = span_between(roads, segments[2 * at], segments[2 * at + 1]) else continue
     if entry.has_expired(now) { continue }
     told = Told { span, seconds: entry.seconds, last_seen: entry.last_seen }
-    if at < saved.jams.size { memory.jams.push(told) } else { memory.closures.push(told) }
+    if at < saved.jams.size {
+      memory.jams.push(told)
+    } else if at < saved.jams.size + saved.closures.size {
+      memory.closures.push(told)
+    } else {
+      memory.unread_closures.push(told)
+    }
   }
 
   memory

@@ -4,7 +4,11 @@ fn road(picture: Str) -> Roads { parse_roads(roads_text(sketch(picture))) }
 
 fn memory_of(first: Size, last: Size) -> Memory {
   told = Told { span: Span { first, last }, seconds: 300, last_seen: eight_o_clock() }
-  Memory { jams: [told], closures: [Told { ..told, seconds: 0 }] }
+  Memory {
+    jams: [told],
+    closures: [Told { ..told, seconds: 0 }],
+    unread_closures: [Told { ..told, seconds: 1 }],
+  }
 }
 
 fn recalled(picture: Str, later: Duration) -> Memory {
@@ -24,4 +28,12 @@ test "memory lasts for two hours" {
 test "it follows its segments when the roads file changes, or else is dropped" {
   expect recalled("... . . .", 0s) == memory_of(0, 2)
   expect recalled(each(". .. .", ". ../.."), 0s) == Memory {}
+}
+
+test "a file with no unread closures is just as earlier builds wrote it" {
+  entry = `"first_segment":1,"last_segment":4,"seconds":300,"last_seen":"2027-01-08T08:00:00.000Z"`
+  text = "\{\"jams\":[\{{entry}}],\"closures\":[]}\n"
+  (roads, memory) = (road(". .. .."), Memory { jams: memory_of(1, 2).jams })
+  expect decode(roads, text, eight_o_clock(), ids => ids.map(id => Size.of(id))) == memory
+  expect encode(roads, memory, segments => segments.map(it => Int(it))) == text
 }

@@ -24,15 +24,28 @@ pub data Story {
   if_left_out: Told? = none,
 }
 
-pub data Memory { jams: List<Told> = [], closures: List<Told> = [] }
+pub data Memory {
+  jams: List<Told> = [],
+  closures: List<Told> = [],
+  unread_closures: List<Told> = [],  // those that the last bulletin had no room for
+}
 
 pub spec fn Memory.has_closure(self, stretch: Int) -> Bool {
-  any it in @closures { it.span.has(stretch) }
+  has_stretch(@closures, stretch) or has_stretch(@unread_closures, stretch)
+}
+
+pub spec fn has_stretch(trouble: [Told], stretch: Int) -> Bool {
+  any it in trouble { it.span.has(stretch) }
 }
 
 // A story only counts as told if it's aired.
 pub spec fn is_kept_of(memory: Memory, stories: [Story], aired: [Story]) -> Bool {
-  memory.jams == kept_of(stories, aired, false) and memory.closures == kept_of(stories, aired, true)
+  memory.jams == kept_of(stories, aired, false)
+    and memory.closures == kept_of(stories, aired, true)
+    and memory.unread_closures
+      == stories
+        .filter(story => story.kind is :closed | :was_closed and not aired.has(story))
+        .filter_map(story => story.if_aired)
 }
 
 spec fn kept_of(stories: [Story], aired: [Story], of_closures: Bool) -> List<Told> {
@@ -43,13 +56,23 @@ spec fn kept_of(stories: [Story], aired: [Story], of_closures: Bool) -> List<Tol
 
 pub fn remember(stories: [Story], aired: [Story]) -> Memory {
   claim is_kept_of(result, stories, aired)
+  claim every story in stories {
+    if story.kind.is_closure and story.if_aired is some(it) {
+      result.closures.has(it) or result.unread_closures.has(it)
+    }
+  }
 
   was_aired = Set.of(aired)
   var memory = Memory {}
   for at, story in stories {
     invariant is_kept_of(memory, stories[..at], aired)
 
-    told = (if was_aired.has(story) { story.if_aired } else { story.if_left_out }) else continue
+    is_aired = was_aired.has(story)
+    if story.kind.is_closure and not is_aired and story.if_aired is some(unread) {
+      memory.unread_closures.push(unread)
+    }
+
+    told = (if is_aired { story.if_aired } else { story.if_left_out }) else continue
     is_jam = not (story.kind.is_closure or story.kind is :reopened)
     if is_jam { memory.jams.push(told) } else { memory.closures.push(told) }
   }

@@ -71,7 +71,7 @@ class Reporter:
         by_names = groupby(range(len(segments)), lambda at: segments[at].names)
         self.stretches = [list(members) for _, members in by_names]
         self.stretch_of = [number for number, members in enumerate(self.stretches) for _ in members]
-        self.told_closures, self.told_jams = [], []
+        self.told_closures, self.told_jams, self.unread_closures = [], [], []
 
     def names(self, stretch):
         return self.segments[self.stretches[stretch][0]].names
@@ -118,8 +118,10 @@ class Reporter:
 
     def closure_stories(self, rows, now):
         told = {stretch: it.seen for it in self.told_closures for stretch in stretches_of(it)}
-        states = {stretch: ("reopened" if self.is_moving(stretch, rows) else "was_closed", seen)
-                  for stretch, seen in told.items()}
+        states = {stretch: ("was_closed", it.seen) for it in self.unread_closures
+                  for stretch in stretches_of(it) if not self.is_moving(stretch, rows)}
+        states.update({stretch: ("reopened" if self.is_moving(stretch, rows) else "was_closed", seen)
+                       for stretch, seen in told.items()})
         states.update({self.stretch_of[at]: ("closed", now)
                        for at, row in enumerate(rows) if is_closed(row)})
         for first in sorted(states):
@@ -171,6 +173,7 @@ class Reporter:
         """Takes a row or None for each segment. Returns the stories that are aired, and the rest."""
         self.told_closures = [it for it in self.told_closures if now - it.seen <= 120]
         self.told_jams = [it for it in self.told_jams if now - it.seen <= 120]
+        self.unread_closures = [it for it in self.unread_closures if now - it.seen <= 120]
         closures, jams = list(self.closure_stories(rows, now)), list(self.jam_stories(rows, now))
 
         aired, left_out, is_closure_left = [], [], False
@@ -186,4 +189,5 @@ class Reporter:
         self.told_closures, self.told_jams = (
             list(filter(None, (it.if_aired if it in heard else it.if_left_out for it in stories)))
             for stories in (closures, jams))
+        self.unread_closures = [it.about for it in left_out if is_closure(it)]
         return aired, left_out
