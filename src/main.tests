@@ -153,6 +153,33 @@ test "a closure that didn't fit is still read if its row goes missing" with scen
   })
 }
 
+test "only the part of a closure that was read out reopens" with scenarios {
+  with_road(". . .", () => {
+    expect bulletin("X . .") == "The M1 is closed between A and B."
+    expect bulletin("X X X", "--words 7") == ""
+    expect bulletin(". . .") == "The M1 has reopened between A and B."
+  })
+}
+
+test "a jam that spreads unheard is still news where it has spread to" with scenarios {
+  with_road(". . .", () => {
+    expect bulletin("S . .") == "New delays of 6 minutes on the M1 between A and B."
+    expect bulletin("S S S", "--words 7") == ""
+    expect bulletin(". . S").lines() == [
+      "New delays of 6 minutes on the M1 between C and D.",
+      "The M1 is back to normal between A and B.",
+    ]
+  })
+}
+
+test "a jam that shrinks unheard clears where listeners heard that it was" with scenarios {
+  with_road(". . .", () => {
+    expect bulletin("S S S") == "New delays of 17 minutes on the M1 between A and D."
+    expect bulletin("S . .", "--words 7") == ""
+    expect bulletin(". . .") == "The M1 is back to normal between A and D."
+  })
+}
+
 fn survey_of(segments: [plain.Segment]) -> Survey {
   (roads, current) = fixtures.parse_both(segments)
   jams = queues.find_jams(roads, current.readings)
