@@ -142,6 +142,12 @@ fn compose(survey: Survey, told: Memory, word_limit: Size) -> Bulletin {
         and news.stays_news(story))
   }
 
+  claim every story in result.found {
+    story.adds_nothing_unheard(
+      if story.kind is :closed | :was_closed | :reopened { told.closures } else { told.jams }
+    )
+  }
+
   claim closures.are_offered(result.found, told, survey.roads, survey.feed.readings)
   claim closures.forgets_nothing(result.found, told.closures)
   claim news.forgets_nothing(result.found, told.jams, survey.roads, survey.feed.readings)

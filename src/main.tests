@@ -186,6 +186,12 @@ fn survey_of(segments: [plain.Segment]) -> Survey {
   Survey { now: eight_o_clock(), roads, feed: current, jams }
 }
 
+fn any_survey(road: [plain.Segment]) -> Survey {
+  recovered = road.map(it => plain.Segment { ..it, kmh: 90, vehicles: 9 })
+  real = with_any_readings(road)
+  survey_of(sim.one_of([real, with_data_lost(real), recovered]))
+}
+
 // What the next run reads from the memory file. A segment's id is its position.
 fn memory_after(said: Bulletin, roads: Roads) -> Memory {
   memory = stories.remember(said.found, said.script.aired)
@@ -205,9 +211,7 @@ test "after any morning, the news that's left is just what didn't fit" (size: Co
   road = any_roads(size)
   var told = Memory {}
   for _ in 0..6 {
-    recovered = road.map(it => plain.Segment { ..it, kmh: 90, vehicles: 9 })
-    real = with_any_readings(road)
-    survey = survey_of(sim.one_of([real, with_data_lost(real), recovered]))
+    survey = any_survey(road)
     said = compose(survey, told, sim.one_of([0, 10, 25, 40, 1000]))
     told = memory_after(said, survey.roads)
 
@@ -216,6 +220,48 @@ test "after any morning, the news that's left is just what didn't fit" (size: Co
     expect headlines(again.filter(is_news)).sorted() == headlines(waiting).sorted()
     expect headlines(again.filter(it => it.kind.is_closure)).sorted()
       == headlines(said.found.filter(it => it.kind.is_closure)).sorted()
+  }
+}
+
+fn stretches_in(spans: [queues.Span]) -> Set<Int> {
+  Set.of(spans.flat_map(span => List.filled_by(span.last + 1 - span.first, at => span.first + at)))
+}
+
+test "a bulletin only follows up what listeners have really heard" (size: Count) {
+  road = any_roads(size)
+  var told = Memory {}, heard_closed = Set<Int>(), heard_slow = Set<Int>()
+  for _ in 0..8 {
+    survey = any_survey(road)
+    said = compose(survey, told, sim.one_of([0, 10, 25, 40, 1000]))
+    for story in said.script.aired {
+      places = stretches_in([story.span])
+      match story.kind {
+        :closed | :was_closed | :new => {}
+        :reopened => expect heard_closed.has_all(places)
+        :worse | :continuing => expect heard_slow.has_any(places)
+        :cleared | :unconfirmed => expect heard_slow.has_all(places)
+      }
+
+      match story.kind {
+        :closed | :was_closed => heard_closed.add_all(places)
+        :reopened => heard_closed = heard_closed.difference(places)
+        :cleared => heard_slow = heard_slow.difference(places)
+        else => heard_slow.add_all(places)
+      }
+    }
+
+    next = memory_after(said, survey.roads)
+    expect stretches_in(next.closures.map(it => it.span)) == heard_closed
+
+    // A jam's old places are only dropped by a story that says where it is now, or that it's over.
+    for before in told.jams {
+      places = stretches_in([before.span])
+      if not said.script.aired.any(story => stretches_in([story.span]).has_any(places)) {
+        expect stretches_in(next.jams.map(it => it.span)).has_all(places)
+      }
+    }
+
+    told = next
   }
 }
 

@@ -38,6 +38,13 @@ pub spec fn has_stretch(trouble: [Told], stretch: Int) -> Bool {
   any it in trouble { it.span.has(stretch) }
 }
 
+// If the story is left out, listeners aren't taken to know of any more places than they did.
+pub spec fn Story.adds_nothing_unheard(self, told: [Told]) -> Bool {
+  if @if_left_out is some(kept) {
+    every stretch in kept.span.first..=kept.span.last { has_stretch(told, stretch) }
+  }
+}
+
 // A story only counts as told if it's aired.
 pub spec fn is_kept_of(memory: Memory, stories: [Story], aired: [Story]) -> Bool {
   memory.jams == kept_of(stories, aired, false)
