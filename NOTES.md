@@ -25,7 +25,7 @@ SPEC.md is a brief. These are the choices that its owner is likeliest to want ch
 - A closure is offered in every bulletin. If its rows go missing or stale, the road "was closed at last report", which still ranks as a closure. That goes for one that hasn't had room to be read yet, too.
 - One closed segment closes its whole stretch, and neighboring closed stretches are one story.
 - A row that's 15 minutes old, or dated over a minute ahead, is a gap, even if it says `closed`.
-- If a closure grows in a bulletin that has no room for it, all of it is remembered, so the part that was never read out can still be said to have reopened.
+- Follow-ups go by the places that listeners heard. If trouble spreads or shrinks in a bulletin that has no room for it, it's those places that later reopen or clear. Trouble that ends unheard gets no all-clear.
 - Jams that share a stretch with the same earlier jam are one story, with their delays added up.
 - A jam that has eased keeps its last figure, so it isn't worse again until it passes that.
 - With no stories, the script says that no unusual delays have been reported, but only if over half of the segments have a closure or a reading with half of full trust. Otherwise it says that information is limited.

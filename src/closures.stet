@@ -25,7 +25,7 @@ pub spec fn forgets_nothing(stories: [Story], told: [Told]) -> Bool {
       any story in stories {
         story.kind is :closed | :was_closed | :reopened
           and story.span.has(stretch)
-          and is_kept(story)
+          and is_kept(story, stretch)
       }
     }
   }
@@ -59,6 +59,7 @@ pub spec fn are_offered(stories: [Story], last: Memory, roads: Roads, readings: 
 pub fn find_stories(roads: Roads, feed: Feed, told: Memory, now: Moment) -> List<Story> {
   claim has_every_closure(result, roads, feed.readings)
   claim every story in result { is_backed(story, roads, feed, told) }
+  claim every story in result { story.adds_nothing_unheard(told.closures) }
   claim forgets_nothing(result, told.closures)
   claim are_offered(result, told, roads, feed.readings)
 
@@ -91,6 +92,10 @@ pub fn find_stories(roads: Roads, feed: Feed, told: Memory, now: Moment) -> List
 // Returns each stretch that's closed or may still be, or that listeners were told is, in order.
 fn find_statuses(roads: Roads, feed: Feed, told: Memory, now: Moment) -> List<Status> {
   claim every status in result { is_shown(status.kind, status.stretch, roads, feed, told) }
+  claim every status in result {
+    not status.was_told or has_stretch(told.closures, status.stretch)
+  }
+
   claim every segment in feed.closed {
     any status in result {
       status.kind is :closed and status.stretch == roads.stretch_at(segment)
@@ -203,12 +208,14 @@ fn is_one_story(roads: Roads, before: Status, after: Status) -> Bool {
 
 fn story_of(run: [Status]) -> Story {
   span = Span { first: run[0].stretch, last: run[run.size - 1].stretch }
-  told = Told { span, last_seen: run[0].last_seen }
+  last_seen = run[0].last_seen
   Story {
     kind: run[0].kind,
     span,
-    if_aired: if run[0].kind is :reopened { none } else { told },
-    if_left_out: if run.any(status => status.was_told) { told } else { none },
+    if_aired: if run[0].kind is :reopened { none } else { Told { span, last_seen } },
+    if_left_out: run
+      .filter(it => it.was_told)
+      .map(it => Told { span: Span.of(it.stretch), last_seen }),
   }
 }
 
@@ -231,10 +238,10 @@ spec fn is_shown(kind: Kind, stretch: Int, roads: Roads, feed: Feed, told: Memor
   }
 }
 
-// The story's stretches will be remembered as closed, unless it says that they've reopened and is
+// The stretch will be remembered as closed, unless the story says that it has reopened and is
 // aired.
-spec fn is_kept(story: Story) -> Bool {
-  story.if_left_out?.span == story.span
+spec fn is_kept(story: Story, stretch: Int) -> Bool {
+  has_stretch(story.if_left_out, stretch)
     and (story.kind is :reopened or story.if_aired?.span == story.span)
 }
 
@@ -242,12 +249,14 @@ spec fn Status.is_in(self, story: Story) -> Bool {
   story.kind == @kind
     and story.span.has(@stretch)
     and (@kind is :reopened or story.if_aired?.span == story.span)
-    and (not @was_told or is_kept(story))
+    and (not @was_told or is_kept(story, @stretch))
 }
 
 spec fn are_shown(statuses: Map<Size, Status>, roads: Roads, feed: Feed, told: Memory) -> Bool {
   every stretch, status in statuses {
-    status.stretch == stretch and is_shown(status.kind, stretch, roads, feed, told)
+    status.stretch == stretch
+      and is_shown(status.kind, stretch, roads, feed, told)
+      and (not status.was_told or has_stretch(told.closures, stretch))
   }
 }
 

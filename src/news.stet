@@ -2,14 +2,15 @@
 import ./queues { Queue, Span }
 import ./roads { Roads }
 import ./speeds { Readings }
-import ./stories { Story, Told }
+import ./stories { Story, Told, has_stretch }
 
 // A jam is worse once it has grown by this many seconds, and by a quarter.
 const worse_seconds = 120
 
 // Old and current jams that share stretches. Queues creep, split and merge, and a gap can cut one
-// in two, so they're compared as a whole. Each side has the span and total delay of its jams.
-data Incident { span: Span, told: Told? = none, current: Told? = none }
+// in two, so they're compared as a whole. `current` has the span and total delay of the current
+// ones.
+data Incident { span: Span, told: List<Told> = [], current: Told? = none }
 
 pub fn find_stories(
   roads: Roads,
@@ -19,7 +20,9 @@ pub fn find_stories(
   now: Moment,
 ) -> List<Story> {
   claim every story in result {
-    is_backed(story, roads, readings, jams) and stays_news(story)
+    is_backed(story, roads, readings, jams)
+      and stays_news(story)
+      and story.adds_nothing_unheard(told)
   }
 
   claim every jam in jams {
@@ -55,17 +58,17 @@ spec fn is_span_of(span: Span, jams: [Queue]) -> Bool {
     and any jam in jams { jam.span.last == span.last }
 }
 
-// What's remembered of a story that's left out. A new jam leaves no trace, a worse one keeps a
-// figure that it's still worse than, and any other is remembered as not over.
+// What's remembered of a story that's left out. A new jam leaves no trace, and a worse one keeps a
+// figure that it's still worse than.
 pub spec fn stays_news(story: Story) -> Bool {
-  kept = story.if_left_out else return story.kind is :new
-  growth = story.seconds - kept.seconds
-  story.kind is not :new
-    and kept.span.covers(story.span)
-    and (story.kind is :worse) == (growth >= 120 and 4 * growth >= kept.seconds)
+  if story.if_left_out.is_empty() { return story.kind is :new }
+  kept = story.if_left_out.sum(it => it.seconds)
+  growth = story.seconds - kept
+  story.kind is not :new and (story.kind is :worse) == (growth >= 120 and 4 * growth >= kept)
 }
 
-// No part of a jam that listeners know of is forgotten until it shows normal traffic.
+// No part of a jam that listeners know of is forgotten until it shows normal traffic, and its story
+// is aired.
 pub spec fn forgets_nothing(
   stories: [Story],
   told: [Told],
@@ -73,33 +76,24 @@ pub spec fn forgets_nothing(
   readings: Readings,
 ) -> Bool {
   every before in told {
-    every stretch in before.span.first..=before.span.last {
-      any story in stories {
-        keeps(story, stretch) or is_seen_flowing(roads, readings, Span.of(stretch))
-      }
-    }
+    any story in stories { keeps(story, before.span, roads, readings) }
   }
 }
 
-spec fn keeps(story: Story, stretch: Int) -> Bool {
+spec fn keeps(story: Story, span: Span, roads: Roads, readings: Readings) -> Bool {
   story.kind is not :closed | :was_closed | :reopened
-    and story.if_aired is some(aired)
-    and aired.span.has(stretch)
-    and story.if_left_out is some(left)
-    and left.span.has(stretch)
-}
-
-spec fn keeps_unless_flowing(story: Story, span: Span, roads: Roads, readings: Readings) -> Bool {
-  every stretch in span.first..=span.last {
-    keeps(story, stretch) or is_seen_flowing(roads, readings, Span.of(stretch))
-  }
+    and (any left in story.if_left_out { left.span == span })
+    and every stretch in span.first..=span.last {
+      (story.if_aired is some(aired) and aired.span.has(stretch))
+        or is_seen_flowing(roads, readings, Span.of(stretch))
+    }
 }
 
 fn story_of(roads: Roads, readings: Readings, incident: Incident) -> Story {
-  proved require incident.covers_its_jams()
   claim stays_news(result)
-  claim if incident.told is some(before) {
-    keeps_unless_flowing(result, before.span, roads, readings)
+  claim every before in incident.told { keeps(result, before.span, roads, readings) }
+  claim every left in result.if_left_out {
+    any before in incident.told { left.span == before.span }
   }
 
   claim match incident.current {
@@ -107,42 +101,41 @@ fn story_of(roads: Roads, readings: Readings, incident: Incident) -> Story {
     none => is_backed(result, roads, readings, []) and not is_about_jam(result)
   }
 
-  match (incident.told, incident.current) {
+  match (added_up(incident.told), incident.current) {
     (none, some(current)) => new_story(current)
     (some(before), some(current)) => {
-      follow_up(before, current, still_affected(roads, readings, incident.span, current.span))
+      affected = still_affected(roads, readings, before.span.with_span(current.span), current.span)
+      unchanged = incident.told.map(it => Told { ..it, last_seen: current.last_seen })
+      Story { ..follow_up(before, current, affected), if_left_out: unchanged }
     }
-    (some(before), none) => last_story(roads, readings, before)
+    (some(before), none) => Story {
+      ..last_story(roads, readings, before),
+      if_left_out: incident.told,
+    }
     (none, none) => panic("an incident has a jam")
   }
 }
 
-spec fn Incident.is_made_of(self, jams: [Queue]) -> Bool {
-  @covers_its_jams() and if @current is some(current) { is_span_of(current.span, jams) }
+spec fn Incident.is_made_of(self, jams: [Queue], told: [Told]) -> Bool {
+  (every before in @told { told.has(before) })
+    and if @current is some(current) { is_span_of(current.span, jams) }
 }
-
-spec fn Incident.covers_its_jams(self) -> Bool {
-  (if @current is some(it) { @span.covers(it.span) })
-    and if @told is some(it) { @span.covers(it.span) }
-}
-
-spec fn Incident.had(self, span: Span) -> Bool { @told is some(it) and it.span.covers(span) }
 
 spec fn Incident.has(self, span: Span) -> Bool { @current is some(it) and it.span.covers(span) }
 
 fn find_incidents(jams: [Queue], told: [Told], now: Moment) -> List<Incident> {
-  claim every incident in result { incident.is_made_of(jams) }
+  claim every incident in result { incident.is_made_of(jams, told) }
   claim every jam in jams {
     any incident in result { incident.has(jam.span) }
   }
 
   claim every before in told {
-    any incident in result { incident.had(before.span) }
+    any incident in result { incident.told.has(before) }
   }
 
-  var parts = told.map(before => Incident { span: before.span, told: before })
+  var parts = told.map(before => Incident { span: before.span, told: [before] })
   for at, jam in jams {
-    invariant every part in parts { part.is_made_of(jams) }
+    invariant every part in parts { part.is_made_of(jams, told) }
     invariant every done in jams[..at] {
       any part in parts { part.current?.span == done.span }
     }
@@ -161,14 +154,14 @@ fn find_incidents(jams: [Queue], told: [Told], now: Moment) -> List<Incident> {
     }
 
     invariant every done in parts[..at] {
-      if done.told is some(before) {
-        any incident in incidents { incident.had(before.span) }
+      every before in done.told {
+        any incident in incidents { incident.told.has(before) }
       }
     }
 
     if edit incidents.last() is some(incident) and part.span.first <= incident.span.last {
       incident.span = incident.span.with_span(part.span)
-      incident.told = combine(incident.told, part.told)
+      incident.told.extend(part.told)
       incident.current = combine(incident.current, part.current)
     } else {
       incidents.push(part)
@@ -176,6 +169,17 @@ fn find_incidents(jams: [Queue], told: [Told], now: Moment) -> List<Incident> {
   }
 
   incidents
+}
+
+fn added_up(jams: [Told]) -> Told? {
+  claim (result is none) == jams.is_empty()
+  claim if result is some(all) {
+    all.seconds == jams.sum(it => it.seconds) and every it in jams { all.span.covers(it.span) }
+  }
+
+  var all: Told? = none
+  for it in jams { all = combine(all, it) }
+  all
 }
 
 fn combine(first: Told?, second: Told?) -> Told? {
@@ -195,15 +199,17 @@ fn new_story(current: Told) -> Story {
 // The remembered delay changes only when a new one is read out. So slow growth adds up, and a delay
 // that dips while readings are missing isn't "worse" when they return.
 fn follow_up(before: Told, current: Told, affected: Span) -> Story {
-  unchanged = Told { ..current, span: affected, seconds: before.seconds }
   growth = current.seconds - before.seconds
   is_worse = growth >= worse_seconds and 4 * growth >= before.seconds
   Story {
     kind: if is_worse { :worse } else { :continuing },
     span: current.span,
     seconds: current.seconds,
-    if_aired: if is_worse { Told { ..current, span: affected } } else { unchanged },
-    if_left_out: unchanged,
+    if_aired: Told {
+      ..current,
+      span: affected,
+      seconds: if is_worse { current.seconds } else { before.seconds },
+    },
   }
 }
 
@@ -216,7 +222,6 @@ fn last_story(roads: Roads, readings: Readings, before: Told) -> Story {
     span: before.span,
     seconds: before.seconds,
     if_aired: if is_cleared { none } else { before },
-    if_left_out: before,
   }
 }
 

@@ -20,8 +20,8 @@ pub data Story {
   kind: Kind,
   span: Span,
   seconds: Int = 0,
-  if_aired: Told? = none,  // what to remember for the next bulletin
-  if_left_out: Told? = none,
+  if_aired: Told? = none,        // what to remember for the next bulletin
+  if_left_out: List<Told> = [],  // what listeners had already heard of this trouble
 }
 
 pub data Memory {
@@ -40,7 +40,7 @@ pub spec fn has_stretch(trouble: [Told], stretch: Int) -> Bool {
 
 // If the story is left out, listeners aren't taken to know of any more places than they did.
 pub spec fn Story.adds_nothing_unheard(self, told: [Told]) -> Bool {
-  if @if_left_out is some(kept) {
+  every kept in @if_left_out {
     every stretch in kept.span.first..=kept.span.last { has_stretch(told, stretch) }
   }
 }
@@ -58,7 +58,11 @@ pub spec fn is_kept_of(memory: Memory, stories: [Story], aired: [Story]) -> Bool
 spec fn kept_of(stories: [Story], aired: [Story], of_closures: Bool) -> List<Told> {
   stories
     .filter(story => (story.kind is :closed | :was_closed | :reopened) == of_closures)
-    .filter_map(story => if aired.has(story) { story.if_aired } else { story.if_left_out })
+    .flat_map(story => if aired.has(story) { story.kept_if_aired() } else { story.if_left_out })
+}
+
+spec fn Story.kept_if_aired(self) -> List<Told> {
+  if @if_aired is some(it) { [it] } else { [] }
 }
 
 pub fn remember(stories: [Story], aired: [Story]) -> Memory {
@@ -74,14 +78,16 @@ pub fn remember(stories: [Story], aired: [Story]) -> Memory {
   for at, story in stories {
     invariant is_kept_of(memory, stories[..at], aired)
 
-    is_aired = was_aired.has(story)
-    if story.kind.is_closure and not is_aired and story.if_aired is some(unread) {
-      memory.unread_closures.push(unread)
-    }
-
-    told = (if is_aired { story.if_aired } else { story.if_left_out }) else continue
     is_jam = not (story.kind.is_closure or story.kind is :reopened)
-    if is_jam { memory.jams.push(told) } else { memory.closures.push(told) }
+    edit kept = if is_jam { memory.jams } else { memory.closures }
+    if was_aired.has(story) {
+      if story.if_aired is some(told) { kept.push(told) }
+    } else {
+      kept.extend(story.if_left_out)
+      if story.kind.is_closure and story.if_aired is some(unread) {
+        memory.unread_closures.push(unread)
+      }
+    }
   }
 
   memory

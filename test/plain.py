@@ -132,8 +132,8 @@ class Reporter:
                 last += 1
             kind, seen = states[first]
             it = Trouble(first, last, 0, seen)
-            was_told = any(stretch in told for stretch in stretches_of(it))
-            yield Story(kind, it, None if kind == "reopened" else it, it if was_told else None)
+            heard = tuple(Trouble(at, at, 0, seen) for at in stretches_of(it) if at in told)
+            yield Story(kind, it, () if kind == "reopened" else (it,), heard)
 
     def jam_stories(self, rows, now):
         jams = list(self.jams(rows, now))
@@ -147,20 +147,21 @@ class Reporter:
                         for side in (self.told_jams, jams))
             unclear = [it for it in range(first, last + 1) if not self.is_flowing(it, rows)]
             if not old:
-                yield Story("new", added_up(new), added_up(new), None)
+                yield Story("new", added_up(new), (added_up(new),), ())
             elif not new:
                 before = added_up(old)
                 if unclear or self.could_hide_queue(first, last, rows):
-                    yield Story("unconfirmed", before, before, before)
+                    yield Story("unconfirmed", before, (before,), tuple(old))
                 else:
-                    yield Story("cleared", before, None, before)
+                    yield Story("cleared", before, (), tuple(old))
             else:
                 before, jam = added_up(old), added_up(new)
                 unchanged = Trouble(min(unclear), max(unclear), before.seconds, now)
+                heard = tuple(it._replace(seen=now) for it in old)
                 if jam.seconds >= max(before.seconds + 120, before.seconds * Fraction(5, 4)):
-                    yield Story("worse", jam, unchanged._replace(seconds=jam.seconds), unchanged)
+                    yield Story("worse", jam, (unchanged._replace(seconds=jam.seconds),), heard)
                 else:
-                    yield Story("continuing", jam, unchanged, unchanged)
+                    yield Story("continuing", jam, (unchanged,), heard)
 
     def words(self, story):
         (road, start, _), (_, _, end) = self.names(story.about.first), self.names(story.about.last)
@@ -187,7 +188,7 @@ class Reporter:
 
         heard = set(aired)
         self.told_closures, self.told_jams = (
-            list(filter(None, (it.if_aired if it in heard else it.if_left_out for it in stories)))
+            [kept for it in stories for kept in (it.if_aired if it in heard else it.if_left_out)]
             for stories in (closures, jams))
         self.unread_closures = [it.about for it in left_out if is_closure(it)]
         return aired, left_out
