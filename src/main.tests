@@ -1,5 +1,6 @@
 // These tests run the real main on a simulated machine.
 import sim
+import tasks
 import server/scenarios { CommandResult, read_file, run_command, start_command, write_file }
 import ./fixtures { any_roads, eight_o_clock, sketch, with_any_readings, with_data_lost }
 import ./plain
@@ -75,6 +76,17 @@ test "readings can come from standard input" with scenarios {
     result = run_command("roads.csv - --now 2027-01-08T08:00:00Z", input: input)
     expect result.stdout.contains("6 minutes")
     expect result.stderr == "jamnews: ignored 1 row for unknown segments\n"
+  })
+}
+
+test "readings that take two minutes to arrive aren't from the future" with scenarios {
+  with_road(".", () => {
+    process = start_command("roads.csv -")
+    _ = tasks.sleep(2m)
+    process.type_text("segment,kmh,vehicles,time\n0,closed,,{Clock.now()}\n")
+    process.close_input()
+    expect process.wait_for_exit(1m) == 0
+    expect process.stdout() == "The M1 is closed between A and B.\n"
   })
 }
 
