@@ -90,6 +90,38 @@ test "readings that take two minutes to arrive aren't from the future" with scen
   })
 }
 
+// Four rows, each with the minutes that pass before it arrives, and whether it says `closed`.
+type Minutes = Int where 0 <= it <= 8
+type Arrivals = [(Minutes, Bool); 4]
+
+test "however slowly its rows arrive, a bulletin is for the time that they end" (
+  arrivals: Arrivals,
+  last_pause: Minutes,
+) with scenarios {
+  with_road("./././.", () => {
+    process = start_command("roads.csv -")
+    var text = "segment,kmh,vehicles,time\n"
+    process.type_text(text)
+    for id, (pause, is_closed) in arrivals {
+      _ = tasks.sleep(1m * pause)
+
+      // The rows are half a minute old, so that no age is near a limit.
+      row = "{id},{if is_closed { "closed" } else { "0" }},9,{Clock.now() - 30s}\n"
+      process.type_text(row)
+      text.add(row)
+    }
+
+    _ = tasks.sleep(1m * last_pause)
+    ended = Clock.now()
+    process.close_input()
+    expect process.wait_for_exit(1m) == 0
+
+    write_file("now.csv", text)
+    from_file = run_command("roads.csv now.csv --now {ended}")
+    expect (process.stdout(), process.stderr()) == (from_file.stdout, from_file.stderr)
+  })
+}
+
 test "a file that's wrong or missing stops the command" with scenarios {
   with_road(".", () => {
     write_file("now.csv", "segment,kmh,vehicles,time\n0,50")
