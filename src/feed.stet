@@ -92,36 +92,36 @@ proof fn known_is_closed_or_evidence(entries: [Entry]) {
     == entries.count(it => it == speeds.closed) + entries.count(it => Reading.of(it).is_evidence())
 }
 
+// A pipe can take any time to end, so the rows' ages aren't worked out until it has.
 pub type Parser {
-  now: Moment,
-  entries: List<Entry>,
+  reports: List<Dated?>,
   ignored: Int = 0,
   has_header: Bool = false,
   likely_next: Size = 0,  // Most feeds are in the order of the roads file.
 }
 
-pub fn Parser.new(index: IdIndex, now: Moment) -> Parser {
-  claim result.entries.size == index.ids.size and result.now == now
-  claim every entry in result.entries { entry == speeds.no_row }
+pub fn Parser.new(index: IdIndex) -> Parser {
+  claim result.reports.size == index.ids.size
+  claim every report in result.reports { report is none }
 
-  Parser { now, entries: List.filled(index.ids.size, speeds.no_row) }
+  Parser { reports: List<Dated?>.filled(index.ids.size, none) }
 }
 
 pub fn Parser.add(edit self, index: IdIndex, row: Row) {
-  claim @entries.size == old @entries.size and @now == old @now
+  claim @reports.size == old @reports.size
 
   // Only the row's own segment changes, so one that has no row is left as a gap.
-  claim every segment, entry in @entries {
-    if entry != (old @entries)[segment] {
-      read_row(row, @now) returns said and index.ids.get(segment) == said.0 and entry == said.1
+  claim every segment, report in @reports {
+    if report != (old @reports)[segment] {
+      parse_row(row) returns said and index.ids.get(segment) == said.0 and report == said.1
     }
   }
 
   // And no row is dropped, if its segment is found.
   claim if succeeds and old @has_header {
-    read_row(row, @now) returns said
+    parse_row(row) returns said
       and if index.find_near(said.0, old @likely_next) is some(segment) {
-        @entries.get(segment) == said.1
+        segment < @reports.size and @reports[segment] == said.1
       }
   }
 
@@ -131,21 +131,26 @@ pub fn Parser.add(edit self, index: IdIndex, row: Row) {
     return
   }
 
-  (id, entry) = read_row(row, @now)
+  (id, report) = parse_row(row)
   segment = index.find_near(id, @likely_next) else {
     @ignored += 1
     return
   }
 
-  if @entries[segment] != speeds.no_row { fail row.error("segment {id} is listed twice") }
-  @entries[segment] = entry
+  if @reports[segment] is not none { fail row.error("segment {id} is listed twice") }
+  @reports[segment] = report
   @likely_next = segment + 1
 }
 
-pub fn Parser.finish(take self) -> Feed {
-  claim result.readings.entries == @entries
+pub fn Parser.finish(take self, now: Moment) -> Feed {
+  claim result.readings.entries.size == @reports.size
+  claim every segment, report in @reports {
+    result.readings.entries[segment]
+      == if report is some(it) { it.entry(now) } else { speeds.no_row }
+  }
 
-  Feed.of([Block.of(take @entries)], @ignored)
+  entries = @reports.map(report => if report is some(it) { it.entry(now) } else { speeds.no_row })
+  Feed.of([Block.of(entries)], @ignored)
 }
 
 pub fn check_header(row: Row) {
@@ -176,19 +181,37 @@ pub fn read_row(row: Row, now: Moment) -> (Int, Entry) {
       and is_entry_for(result.1, row.cell(1), row.cell(2), now.micros() - taken.micros())
   }
 
+  (id, report) = parse_row(row)
+  (id, report.entry(now))
+}
+
+type Report = gap | closed | speed(kmh: u8, vehicles: u16)
+
+data Dated { report: Report, taken: Moment }
+
+fn parse_row(row: Row) -> (Int, Dated) {
+  claim if succeeds { row.size() == 4 and row.cell(0).parse_digits(10) == result.0 }
+  claim if succeeds {
+    time.parse(row.cell(3)) is some(taken) and every now: Moment {
+      is_entry_for(result.1.entry(now), row.cell(1), row.cell(2), now.micros() - taken.micros())
+    }
+  }
+
   row.check_size(columns.size)
   id = row.number(0, "segment", 0, Int.max_value())
   report = read_report(row)
   taken = read_time(row.cell(3)) else fail row.error("time has to be like 2027-01-08T08:00:00Z")
-  age = usable_age(taken, now) else return (id, speeds.gap)
-  match report {
-    :gap => (id, speeds.gap)
-    :closed => (id, speeds.closed)
-    :speed(kmh, vehicles) => (id, Reading { kmh, vehicles, age }.entry())
-  }
+  (id, Dated { report, taken })
 }
 
-type Report = gap | closed | speed(kmh: u8, vehicles: u16)
+fn Dated.entry(self, now: Moment) -> Entry {
+  age = usable_age(@taken, now) else return speeds.gap
+  match @report {
+    :gap => speeds.gap
+    :closed => speeds.closed
+    :speed(kmh, vehicles) => Reading { kmh, vehicles, age }.entry()
+  }
+}
 
 fn read_report(row: Row) -> Report {
   if row.cell(1).is_empty() { return :gap }

@@ -38,9 +38,9 @@ pub fn eight_o_clock() -> Moment {
 }
 
 pub fn parse_feed(text: [u8], index: IdIndex) -> Feed {
-  var parser = feed.Parser.new(index, eight_o_clock())
+  var parser = feed.Parser.new(index)
   each_row(text, row => parser.add(index, row))
-  parser.finish()
+  parser.finish(eight_o_clock())
 }
 
 pub fn parse_both(segments: [Segment]) -> (Roads, Feed) {

@@ -55,22 +55,24 @@ fn open_roads(options: Options) -> Network {
   }
 }
 
-fn read_feed(file: cli.FileOrDash, edit known: Network, now: Moment) -> Feed {
-  if file.path() is some(path)
-      and known.ask(it => feed_file.try_read(path, it, now)) is some(found) {
-    return found
+// Also returns the bulletin's time. Unless that's given, it's when the readings had all arrived.
+fn read_feed(file: cli.FileOrDash, edit known: Network, given: Moment?) -> (Feed, Moment) {
+  if file.path() is some(path) {
+    now = given else Clock.now()
+    if known.ask(it => feed_file.try_read(path, it, now)) is some(found) { return (found, now) }
   }
 
   index = IdIndex.of(known.ask(it => it.all_ids())) catch id_index.Repeated(_) {
     panic("a catalog has each id once")
   }
 
-  var parser = feed.Parser.new(index, now)
+  var parser = feed.Parser.new(index)
   rows.each_row(io.reader_or_stdin(file.path()), row => parser.add(index, row)) catch BadLine(bad) {
     fail bad_file(file.text(), bad)
   }
 
-  parser.finish()
+  now = given else Clock.now()
+  (parser.finish(now), now)
 }
 
 // Tells the reporter something that isn't to be read out.
@@ -107,8 +109,8 @@ type Survey { now: Moment, roads: Roads, feed: Feed, jams: List<Queue> }
   claim every jam in @jams { jam.is_right(@roads, @feed.readings) }
   claim queues.has_all(@jams, @roads, @feed.readings, 0, @roads.segments())
 
-fn take_survey(readings: cli.FileOrDash, edit known: Network, now: Moment) -> Survey {
-  current = read_feed(readings, edit known, now)
+fn take_survey(readings: cli.FileOrDash, edit known: Network, given: Moment?) -> Survey {
+  (current, now) = read_feed(readings, edit known, given)
   note_coverage(current)
 
   all_roads = known.ask(it => it.roads())
@@ -214,9 +216,8 @@ fn run(options: Options) {
   // Nothing is remembered as told unless it has been printed.
   claim before io.save(_, _) { io.write_stdout returned _ and not options.dry_run }
 
-  now = options.now else Clock.now()
   var known = open_roads(options)
-  survey = take_survey(options.readings, edit known, now)
+  survey = take_survey(options.readings, edit known, options.now)
   if options.queues {
     return print(queues.to_csv(survey.roads, survey.jams, ends => known.ask(it => it.ids_of(ends))))
   }

@@ -119,6 +119,7 @@ test "however slowly its rows arrive, a bulletin is for the time that they end" 
     write_file("now.csv", text)
     from_file = run_command("roads.csv now.csv --now {ended}")
     expect (process.stdout(), process.stderr()) == (from_file.stdout, from_file.stderr)
+    expect run_command("roads.csv now.csv") == from_file
   })
 }
 
