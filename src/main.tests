@@ -142,6 +142,17 @@ test "a file that's wrong or missing stops the command" with scenarios {
   })
 }
 
+test "a large roads file whose numbers turn blank is refused with its line" with scenarios {
+  with_road(".", () => {
+    rows_text = "1,a,b,c,1,1\n".repeat(54_614) + "1,a,b,c,,\n1,a,b,d,,\n".repeat(7000)
+    write_file("roads.csv", "segment,road,from,to,metres,usual\n{rows_text}")
+    expect run_command(command) == CommandResult {
+      exit_code: 1,
+      stderr: "jamnews: roads.csv: line 54616: metres has to be a whole number from 1 to 65535\n",
+    }
+  })
+}
+
 test "lost output is reported, and its news isn't remembered" with scenarios {
   with_road("S", () => {
     process = start_command(remembering)
