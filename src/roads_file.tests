@@ -82,3 +82,16 @@ test "and one at any limit" {
 test "a file with no segments is given up on" {
   expect fast_roads(header + each("", "\n", "\n\n"), "a", default_section_bytes) is none
 }
+
+test "a bad section of the shortest rows is given up on, whichever cells are blank at its end" {
+  set_time_limit(120s)
+  cells = ["1", "a", "b", "c", "1", "1"]
+  blanks = each(0..1 << cells.size)
+  short = List.filled_by(cells.size, at => if (blanks >> at) & 1 == 1 { "" } else { cells[at] })
+  two_stretches = short.join(",") + "\n" + short.join(",").replace("c", "d") + "\n"
+  window_size = default_section_bytes / windows_per_section
+  text = "segment,road,from,to,metres,a\n"
+    + "1,a,b,c,1,1\n".repeat((default_section_bytes - window_size) / 12 + 1)
+    + two_stretches.repeat(window_size / two_stretches.size + 1)
+  expect fast_roads(text, "a", default_section_bytes) is none
+}
