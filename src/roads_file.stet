@@ -10,7 +10,7 @@ import ./section { Builder, Layout }
 import ./speeds { Metres, UsualKmh }
 import ./store { Store }
 
-// The rows in this many bytes become a section. A row has at least 12, so it can't have too many.
+// The rows in this many bytes become a section. A valid row has at least 12, so they all fit.
 const default_section_bytes = 12 * section.max_segments
 
 // A section is read a part at a time, to stay in the cache.
@@ -46,6 +46,7 @@ fn read_section(source: Source, share: Share, layout: Layout) -> Packed {
   var window = Window.new(), builder = Builder.new(), waiting = Waiting {}
   for start in share.start..share.end by window_size {
     window.load(source, start, min(start + window_size, share.end))
+    if builder.ids.size + window.size() > section.max_segments { fail GaveUp {} }
     if start == share.start { builder.reserve((windows_per_section + 1) * window.size()) }
     add_rows(edit builder, edit waiting, window, layout)
   }
