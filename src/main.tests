@@ -331,6 +331,18 @@ test "a damaged memory is reported, and left alone" with scenarios {
   })
 }
 
+test "so is one whose delays are too long to add up" with scenarios {
+  with_road("S", () => {
+    entry = `{"first_segment":0,"last_segment":0,"seconds":72057594037927936,`
+      + `"last_seen":"2027-01-08T08:00:00Z"}`
+    write_file("state/told.json", `{"closures":[],"jams":[` + "{entry},{entry}]}")
+    expect run_command(remembering) == CommandResult {
+      exit_code: 1,
+      stderr: "jamnews: state/told.json: its delays are too long to be real\n",
+    }
+  })
+}
+
 test "two bulletins at once act as if one came after the other" with scenarios {
   with_road("S X", () => scenarios.check_concurrent(remembering, remembering))
 }
