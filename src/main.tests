@@ -343,6 +343,36 @@ test "so is one whose delays are too long to add up" with scenarios {
   })
 }
 
+// Returns a list for the memory file, and the sum of its delays.
+fn any_entries() -> (Text, Int) {
+  var entries = List<Text>(), total = 0
+  for _ in 0..Sim.below(4) {
+    ids = List.filled_by(2, _ => sim.one_of([0, 0, 1, 2, 3, 4, -1, Int.max_value()]))
+    seconds = sim.one_of([300, 0, 1 << 55, 1 << 56])
+    seen = sim.one_of(["2027-01-08T08", "2027-01-08T09", "0000-01-01T00", "9999-12-31T23"])
+    ends = "\"first_segment\":{ids[0]},\"last_segment\":{ids[1]}"
+    entries.push("\{{ends},\"seconds\":{seconds},\"last_seen\":\"{seen}:00:00Z\"}")
+    total += seconds
+  }
+
+  ("[{entries.join(",")}]", total)
+}
+
+test "any numbers in a memory file give a bulletin, unless they can't be added up" (_run: u8)
+    with scenarios {
+  with_road(sim.one_of(["S S ./X", "? S S/.", ". . ./."]), () => {
+    ((jams, total), (closures, _), (unread, _)) = (any_entries(), any_entries(), any_entries())
+    text = "\{\"jams\":{jams},\"closures\":{closures},\"unread_closures\":{unread}}"
+    write_file("state/told.json", text)
+    result = run_command("{remembering} --words {sim.one_of([90, 0])}")
+    if total <= 1 << 56 {
+      expect result.exit_code == 0
+    } else {
+      expect result.exit_code == 1 and result.stdout == "" and read_file("state/told.json") == text
+    }
+  })
+}
+
 test "two bulletins at once act as if one came after the other" with scenarios {
   with_road("S X", () => scenarios.check_concurrent(remembering, remembering))
 }
