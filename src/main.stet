@@ -191,13 +191,14 @@ fn memory_file(folder: Path) -> Path { "{folder}/told.json" }
 
 fn read_memory(folder: Path, survey: Survey, edit known: Network) -> Memory {
   bytes = io.read(memory_file(folder)) catch io.Error { reason: :missing, .. } { return Memory {} }
-  saved.decode(
-    survey.roads,
-    bytes,
-    survey.now,
-    ids => known.ask(it => it.find_all(ids)),
-  ) catch json.Error(e) {
-    fail Failure { exit_code: 1, message: "{memory_file(folder)}: {e}" }
+  saved.decode(survey.roads, bytes, survey.now, ids => known.ask(it => it.find_all(ids))) catch e {
+    problem = match e {
+      json.Error(it) => "{it}"
+      saved.TooMuchDelay(_) => "its delays are too long to be real"
+      io.Error(it) => fail it
+    }
+
+    fail Failure { exit_code: 1, message: "{memory_file(folder)}: {problem}" }
   }
 }
 

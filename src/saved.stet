@@ -33,6 +33,9 @@ pub fn encode<E>(roads: Roads, memory: Memory, ids_of: fn([Size]) -> List<Int> f
   json.encode(Saved { jams, closures, unread_closures }) + "\n"
 }
 
+// Jams that merge are saved with their delays added up, so the sum has to fit an entry too.
+pub data TooMuchDelay {}
+
 // `find_all` returns the segment that has each id.
 pub fn decode<E>(
   roads: Roads,
@@ -41,6 +44,7 @@ pub fn decode<E>(
   find_all: fn([Int]) -> List<Size?> fails E,
 ) -> Memory {
   saved = json.decode_saved<Saved>(bytes)
+  if saved.jams.sum(it => i128(it.seconds)) > Size.largest() { fail TooMuchDelay {} }
   entries = saved.jams + saved.closures + saved.unread_closures
   segments = find_all(entries.flat_map(entry => [entry.first_segment, entry.last_segment]))
   var memory = Memory {}
