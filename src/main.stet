@@ -126,6 +126,7 @@ fn compose(survey: Survey, told: Memory, word_limit: Size) -> Bulletin {
   claim if not result.found.is_empty() {
     result.script.reads_out(survey.roads)
       and script.puts_closures_first(result.script.aired, result.found)
+      and result.script.fills_the_slot(survey.roads, result.found, word_limit)
   }
 
   // Nothing else is read out while a closed segment goes unmentioned.
@@ -138,6 +139,7 @@ fn compose(survey: Survey, told: Memory, word_limit: Size) -> Bulletin {
     any story in result.found { news.tells_of(story, jam) }
   }
 
+  claim news.adds_up(result.found, survey.jams)
   claim every story in result.found {
     closures.is_backed(story, survey.roads, survey.feed, told)
       or (news.is_backed(story, survey.roads, survey.feed.readings, survey.jams)
@@ -158,7 +160,10 @@ fn compose(survey: Survey, told: Memory, word_limit: Size) -> Bulletin {
     2 * survey.feed.known > survey.roads.segments()
   }
 
-  found = closures.find_stories(survey.roads, survey.feed, told, survey.now)
+  about_closures = closures.find_stories(survey.roads, survey.feed, told, survey.now)
+  prove every story in about_closures { story.kind is :closed | :was_closed | :reopened }
+  prove news.adds_up(about_closures, [])
+  found = about_closures
     + news.find_stories(survey.roads, survey.feed.readings, survey.jams, told.jams, survey.now)
   written = if found.is_empty() {
     script.write_quiet(survey.feed.known, survey.roads.size(), word_limit)
@@ -203,14 +208,15 @@ fn read_memory(folder: Path, survey: Survey, edit known: Network) -> Memory {
 }
 
 fn run(options: Options) {
-  // All that's printed for a bulletin is one composed script, which is within --words.
+  // All that's printed for a bulletin is one script, which is composed for --words and is within
+  // it.
   claim never uses Stdout except [io.write_stdout]
   claim io.write_stdout.calls.size <= 1
   claim if succeeds { io.write_stdout returned _ }
   claim before io.write_stdout(text) {
     options.queues
       or (script.word_count(text) <= options.words
-        and last compose returned bulletin
+        and last compose(word_limit: options.words) returned bulletin
         and text == bulletin.script.text.bytes)
   }
 

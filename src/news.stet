@@ -29,6 +29,7 @@ pub fn find_stories(
     any story in result { tells_of(story, jam) }
   }
 
+  claim adds_up(result, jams)
   claim forgets_nothing(result, told, roads, readings)
 
   incidents = find_incidents(jams, told, now)
@@ -41,6 +42,12 @@ pub spec fn is_about_jam(story: Story) -> Bool { story.kind is :new | :worse | :
 
 pub spec fn tells_of(story: Story, jam: Queue) -> Bool {
   is_about_jam(story) and story.span.covers(jam.span)
+}
+
+// No second of a jam's delay is lost or counted twice, on its way into the stories.
+pub spec fn adds_up(stories: [Story], jams: [Queue]) -> Bool {
+  stories.sum(story => if is_about_jam(story) { story.seconds } else { 0 })
+    == jams.sum(jam => jam.seconds)
 }
 
 // Delays are only reported from one jam to another, and an all-clear needs readings that show it.
@@ -97,7 +104,8 @@ fn story_of(roads: Roads, readings: Readings, incident: Incident) -> Story {
   }
 
   claim match incident.current {
-    some(current) => is_about_jam(result) and result.span == current.span
+    some(current) =>
+      is_about_jam(result) and (result.span, result.seconds) == (current.span, current.seconds)
     none => is_backed(result, roads, readings, []) and not is_about_jam(result)
   }
 
@@ -123,8 +131,11 @@ spec fn Incident.is_made_of(self, jams: [Queue], told: [Told]) -> Bool {
 
 spec fn Incident.has(self, span: Span) -> Bool { @current is some(it) and it.span.covers(span) }
 
+spec fn delay_in(incidents: [Incident]) -> Int { incidents.sum(it => it.current?.seconds else 0) }
+
 fn find_incidents(jams: [Queue], told: [Told], now: Moment) -> List<Incident> {
   claim every incident in result { incident.is_made_of(jams, told) }
+  claim delay_in(result) == jams.sum(jam => jam.seconds)
   claim every jam in jams {
     any incident in result { incident.has(jam.span) }
   }
@@ -135,6 +146,7 @@ fn find_incidents(jams: [Queue], told: [Told], now: Moment) -> List<Incident> {
 
   var parts = told.map(before => Incident { span: before.span, told: [before] })
   for at, jam in jams {
+    invariant delay_in(parts) == jams[..at].sum(done => done.seconds)
     invariant every part in parts { part.is_made_of(jams, told) }
     invariant every done in jams[..at] {
       any part in parts { part.current?.span == done.span }
@@ -147,6 +159,7 @@ fn find_incidents(jams: [Queue], told: [Told], now: Moment) -> List<Incident> {
   parts.sort_by_int(part => part.span.first)
   var incidents = List<Incident>()
   for at, part in parts {
+    invariant delay_in(incidents) == delay_in(parts[..at])
     invariant every done in parts[..at] {
       if done.current is some(current) {
         any incident in incidents { incident.has(current.span) }

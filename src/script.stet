@@ -42,19 +42,21 @@ spec fn Script.has_tried(self, roads: Roads, story: Story) -> Bool {
   @aired.has(story) or @words_left < 7 or @words_left < space_count(line_of(roads, story))
 }
 
+// A story is only left out for lack of room, or because a closure is.
+pub spec fn Script.fills_the_slot(self, roads: Roads, stories: [Story], word_limit: Int) -> Bool {
+  @words_left == word_limit - space_count(@text) and every story in stories {
+    if story.kind.is_closure or closure_count(@aired) == closure_count(stories) {
+      @has_tried(roads, story)
+    }
+  }
+}
+
 // A story that's too long for the words that are left is skipped, and shorter ones are still tried.
 pub fn write(roads: Roads, stories: [Story], word_limit: Size) -> Script {
   claim word_count(result.text) <= word_limit
   claim result.reads_out(roads) and every story in result.aired { stories.has(story) }
   claim puts_closures_first(result.aired, stories)
-
-  // A story is only left out for lack of room, or because a closure is.
-  claim result.words_left == word_limit - space_count(result.text)
-  claim every story in stories {
-    if story.kind.is_closure or closure_count(result.aired) == closure_count(stories) {
-      result.has_tried(roads, story)
-    }
-  }
+  claim result.fills_the_slot(roads, stories, word_limit)
 
   var script = Script { words_left: word_limit }, has_every_closure = true
   ranked = stories.sorted_by(story => (story.kind.rank, -story.seconds))
