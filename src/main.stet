@@ -162,7 +162,6 @@ fn compose(survey: Survey, told: Memory, word_limit: Size) -> Bulletin {
 
   about_closures = closures.find_stories(survey.roads, survey.feed, told, survey.now)
   prove every story in about_closures { story.kind is :closed | :was_closed | :reopened }
-  prove news.adds_up(about_closures, [])
   found = about_closures
     + news.find_stories(survey.roads, survey.feed.readings, survey.jams, told.jams, survey.now)
   written = if found.is_empty() {

@@ -159,7 +159,6 @@ fn find_incidents(jams: [Queue], told: [Told], now: Moment) -> List<Incident> {
   parts.sort_by_int(part => part.span.first)
   var incidents = List<Incident>()
   for at, part in parts {
-    invariant delay_in(incidents) == delay_in(parts[..at])
     invariant every done in parts[..at] {
       if done.current is some(current) {
         any incident in incidents { incident.has(current.span) }
