@@ -7,7 +7,11 @@ SPEC.md is a brief. These are the choices that its owner is likeliest to want ch
 - **Do usual speeds have vehicle counts?** Only current readings have them here. A usual speed is taken as given.
 - **How slow is a jam, and how thin or stale is too much?** It gives no numbers. Ours, which README.md lists, are guesses that haven't been tried on a real feed.
 - **Should a jam that hasn't changed be read again?** It lists new, worsening and cleared jams. An unchanged one is mentioned last, if there's room, since silence would sound like an all-clear.
-- **Is the all-clear too strict?** One dead sensor between two places means that trouble there is never announced as over. If the places are at most 500 m apart, so does one just beyond each of them. It's read as unconfirmed until it expires.
+- **Is the all-clear too strict?** One dead sensor between two places means that trouble there is never announced as over. If the places are at most 500 m apart, so does one just beyond each of them. It's read as unconfirmed until it expires. On slow/make_morning.py's readings, there are about 50 "may remain" stories for each all-clear.
+- **Should trouble that nobody can see expire?** After two hours with no data, even a closure is dropped, and the script may then say that no unusual delays have been reported. That can sound like an all-clear. The alternative is to keep it until traffic is seen, however long a sensor is dead.
+- **Can a feed go back in time?** Any reading of up to ten minutes old can end trouble, even if it was taken before the trouble was last seen. So a feed that falls back to an older file, or a replay with `--now` into a live state folder, can reopen a road that's still closed. The alternative is to insist on newer readings, which delays all-clears if the feed lags.
+- **Is a closure's time when it began?** It's taken as when it was last confirmed, so a `closed` row that's 15 minutes old is a gap. A feed that keeps the starting time would need such rows to count at any age.
+- **Which closures go first, if they don't all fit?** They go in the roads file's order, so the same ones are read every time, and later ones and all jams wait for as long as those last. The alternative is to put those that haven't been heard first.
 - **Can the roads file's times be trusted?** Its cache is used without reading the file, for as long as the system reports the same identity, size and times. An ordinary edit changes those, even if it puts the modification time back. A program that keeps the file mapped and writes to it may not, and nor may a disk that keeps no change time. Then roads.cache has to be deleted.
 
 ## Rules that must always hold
@@ -31,7 +35,7 @@ SPEC.md is a brief. These are the choices that its owner is likeliest to want ch
 - With no stories, the script says that no unusual delays have been reported, but only if over half of the segments have a closure or a reading with half of full trust. Otherwise it says that information is limited.
 - If nothing fits, the script is empty. Stories that were left out are counted on standard error, and the exit code is still 0.
 - Delays are read to the nearest minute. A word is anything between spaces.
-- A malformed row, or a segment that's listed twice, stops the command. Readings for unknown segments are counted and ignored, and an empty readings file is all gaps.
+- A malformed row, or a segment that's listed twice, stops the command. Cells that aren't used aren't checked: `vehicles` beside a blank speed or `closed`, and the usual speeds that weren't chosen. Readings for unknown segments are counted and ignored, and an empty readings file is all gaps.
 - Names can't be blank or hold control characters, and no cell can hold a line break.
 - A script is remembered after it's printed, so a failed save repeats news. A damaged memory file stops the command, and is left alone.
 - `--queues` neither reads nor changes the memory, and doesn't list closures.
