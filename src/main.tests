@@ -382,3 +382,71 @@ test "whatever fails, the memory is the old one or the new one" with scenarios {
     scenarios.check_all_or_nothing(remembering, reads: ["{remembering} --dry-run"])
   })
 }
+
+fn with_town(scene: fn()) {
+  scenarios.run(main, autostart: false, () => {
+    write_file(
+      "roads.csv",
+      """
+        segment,road,from,to,metres,usual
+        1,Castle Street,the market,the river,400,30
+        2,Quay Road,the docks,the bridge,400,30
+        3,the M7 eastbound,Ashby,Cedar Park,1000,90
+        4,the M7 eastbound,Ashby,Cedar Park,1000,90
+        """,
+    )
+    scene()
+  })
+}
+
+// A row for each speed, from the segment `first` on.
+fn town_rows(speeds: Str, taken: Str, first: Int = 1) -> Text {
+  var text = ""
+  for at, kmh in speeds.words().list() { text.add("{first + at},{kmh},20,2027-01-08T{taken}Z\n") }
+  text
+}
+
+fn in_town(now: Str, readings: Str, options: Str = "") -> CommandResult {
+  result = run_command(
+    "roads.csv - --state state --now 2027-01-08T{now}Z {options}",
+    input: "segment,kmh,vehicles,time\n{readings}",
+  )
+  expect result.exit_code == 0
+  result
+}
+
+// An entry of the memory file, for a closure of one segment that was last seen at 8:00.
+fn seen_at_eight(id: Int) -> Text {
+  "\{\"first_segment\":{id},\"last_segment\":{id},"
+    + `"seconds":0,"last_seen":"2027-01-08T08:00:00Z"}`
+}
+
+const castle_is_closed = "Castle Street is closed between the market and the river.\n"
+
+const castle_was_closed =
+  "Castle Street was closed between the market and the river at last report.\n"
+
+test "an older file neither reopens a road nor clears a jam" with scenarios {
+  with_town(() => {
+    m7 = "on the M7 eastbound between Ashby and Cedar Park.\n"
+    expect in_town("08:00:00", town_rows("closed 30 10 10", "07:59:00")).stdout
+      == "{castle_is_closed}New delays of 11 minutes {m7}"
+    expect in_town("08:02:00", town_rows("30 30 90 90", "07:55:00")).stdout
+      == "{castle_was_closed}Earlier delays may remain {m7}"
+
+    readings = town_rows("30 30 90", "08:00:00") + town_rows("90", "07:59:59", first: 4)
+    expect in_town("08:04:00", readings).stdout
+      == "Castle Street has reopened between the market and the river.\n"
+        + "Earlier delays may remain {m7}"
+  })
+}
+
+test "nor does it end a closure that nobody has heard yet" with scenarios {
+  with_town(() => {
+    write_file(
+      "state/told.json",
+      `{"jams":[],"closures":[],"unread_closures":[` + "{seen_at_eight(1)}]}",
+    )
+    expect in_town("08:02:00", town_rows("30 30 90 90", "07:55:00")).stdout == castle_was_closed
+  })
+}
