@@ -450,3 +450,58 @@ test "nor does it end a closure that nobody has heard yet" with scenarios {
     expect in_town("08:02:00", town_rows("30 30 90 90", "07:55:00")).stdout == castle_was_closed
   })
 }
+
+// A picture for `sketch`, with the layout's junctions and one of the letters for each segment.
+fn any_picture(layout: Str, letters: Str) -> Text {
+  var picture = ""
+  for it in layout.bytes {
+    picture.push_char(Char(if it == '.' { letters[Sim.below(letters.size)] } else { it }))
+  }
+
+  picture
+}
+
+// Each row of normal traffic has the date that's given for its segment, and is left out if that's
+// none. The other rows are dated `now`.
+fn dated_readings(picture: Str, now: Moment, dates: [Moment?]) -> Text {
+  var text = "segment,kmh,vehicles,time\n"
+  for id, it in sketch(picture) {
+    taken = (if it.is_closed or it.kmh < it.usual { some(now) } else { dates[id] }) else continue
+    text.add("{id},{if it.is_closed { "closed" } else { "{it.kmh}" }},{it.vehicles},{taken}\n")
+  }
+
+  text
+}
+
+test "in ending trouble, readings from before it was seen are gaps, and the rest count as usual" (
+  _run: u8,
+) with scenarios {
+  layout = ". . . .. . ./. ."
+  with_road(layout, () => {
+    seen = eight_o_clock() + sim.one_of([0s, 1ms, 500ms, 999ms])
+    now = seen + sim.one_of([2m, 2m + 1us, 2m + 499ms, 2m - 1ms, 0s, -20s])
+    trouble = dated_readings(any_picture(layout, "..SSX"), seen, List.filled(9, none))
+    words = sim.one_of([1000, 1000, 8])
+    for folder in ["real", "plain"] {
+      _ = run_command("roads.csv - --state {folder} --now {seen} --words {words}", input: trouble)
+    }
+
+    offsets = [0s, 0s, 0s, 1us, 1ms, 30s, -1us, -1ms, -1s, -2m]
+    dates = List.filled_by(9, _ => some(seen + sim.one_of(offsets)))
+    plain_dates = dates.map(it => if (it else seen) < seen { none } else { some(seen + 10s) })
+    later = any_picture(layout, "......SX")
+    outcomes = [("real", dates), ("plain", plain_dates)].map(((folder, taken)) => {
+      input = dated_readings(later, now, taken)
+      said = run_command("roads.csv - --state {folder} --now {now} --words 1000", input: input)
+      expect said.exit_code == 0
+
+      // Which of the quiet scripts is read goes by all of the readings.
+      (
+        said.stdout.lines().filter(it => it.contains("between")).join("\n"),
+        read_file("{folder}/told.json"),
+      )
+    })
+
+    expect outcomes[0] == outcomes[1]
+  })
+}
