@@ -1,4 +1,4 @@
-type Payload = u32 where it < 1 << 21
+type Payload = u32 where it < 1 << 31
 type Shift = Int where 0 <= it < 64
 
 test "each table gets its items, in order" (parts: List<(Shift, List<(u64, Payload)>)>) {

@@ -3,13 +3,10 @@ import time
 import cpu/simd512
 import ./id_index { IdIndex }
 import ./rows { Row }
-import ./speeds { Entry, Reading, Readings }
+import ./speeds { Age, Entry, Reading, Readings }
 
 // The time comes last, so that a file that's cut off inside a row is refused.
 const columns: List<Text> = ["segment", "kmh", "vehicles", "time"]
-
-// A feed's clock may be this far ahead of ours. A reading from further in the future is a gap.
-pub const max_clock_error = 1m
 
 pub type Feed {
   pub readonly readings: Readings,  // A closed segment has a gap here.
@@ -157,8 +154,10 @@ pub fn check_header(row: Row) {
   if row.cells() != columns { fail row.error("the header has to be {columns.join(",")}") }
 }
 
-// Whether the entry is right for a row with these cells, and this age in microseconds.
-pub spec fn is_entry_for(entry: Int, kmh: [u8], vehicles: [u8], age: Int) -> Bool {
+// Whether the entry is right for a row with these cells, and this age in microseconds. `age_ms` is
+// the difference between the two times' whole milliseconds.
+pub spec fn is_entry_for(entry: Int, kmh: [u8], vehicles: [u8], age: Int, age_ms: Int) -> Bool {
+  seconds = age.floor_div(1_000_000)
   is_current = -60_000_000 <= age < 900_000_000
   if is_current and kmh == "closed".bytes {
     entry == speeds.closed
@@ -169,7 +168,7 @@ pub spec fn is_entry_for(entry: Int, kmh: [u8], vehicles: [u8], age: Int) -> Boo
   } else {
     kmh.parse_digits(10) is some(speed)
       and vehicles.parse_digits(10) is some(count)
-      and speeds.holds(entry, speed, min(count, 5), max(age, 0) / 1_000_000)
+      and speeds.holds(entry, speed, min(count, 5), seconds, age_ms - 1000 * seconds)
   }
 }
 
@@ -178,7 +177,13 @@ pub fn read_row(row: Row, now: Moment) -> (Int, Entry) {
   claim if succeeds { row.size() == 4 and row.cell(0).parse_digits(10) == result.0 }
   claim if succeeds {
     time.parse(row.cell(3)) is some(taken)
-      and is_entry_for(result.1, row.cell(1), row.cell(2), now.micros() - taken.micros())
+      and is_entry_for(
+        result.1,
+        row.cell(1),
+        row.cell(2),
+        now.micros() - taken.micros(),
+        now.ms() - taken.ms(),
+      )
   }
 
   (id, report) = parse_row(row)
@@ -193,7 +198,13 @@ fn parse_row(row: Row) -> (Int, Dated) {
   claim if succeeds { row.size() == 4 and row.cell(0).parse_digits(10) == result.0 }
   claim if succeeds {
     time.parse(row.cell(3)) is some(taken) and every now: Moment {
-      is_entry_for(result.1.entry(now), row.cell(1), row.cell(2), now.micros() - taken.micros())
+      is_entry_for(
+        result.1.entry(now),
+        row.cell(1),
+        row.cell(2),
+        now.micros() - taken.micros(),
+        now.ms() - taken.ms(),
+      )
     }
   }
 
@@ -209,7 +220,8 @@ fn Dated.entry(self, now: Moment) -> Entry {
   match @report {
     :gap => speeds.gap
     :closed => speeds.closed
-    :speed(kmh, vehicles) => Reading { kmh, vehicles, age }.entry()
+    :speed(kmh, vehicles) =>
+      Reading { kmh, vehicles, age, extra_ms: speeds.extra_ms_between(@taken, now) }.entry()
   }
 }
 
@@ -228,8 +240,7 @@ pub fn read_time(cell: [u8]) -> Moment? {
 }
 
 // In whole seconds, or none if the row is stale or from the future.
-fn usable_age(taken: Moment, now: Moment) -> u16? {
-  if taken > now + max_clock_error { return none }
-  age = max((now - taken).seconds(), 0)
-  if age < speeds.stale_age { u16(age) } else { none }
+fn usable_age(taken: Moment, now: Moment) -> Age? {
+  age = (now - taken).seconds()
+  if -speeds.max_lead <= age < speeds.stale_age { Age(age) } else { none }
 }

@@ -11,11 +11,14 @@ fn feed_of(lines: Str) -> Feed {
 fn reading_of(cells: Str) -> Reading { feed_of("3,{cells}").readings.get(1) }
 
 test reading_of {
-  "40,4,2027-01-08T07:58:00Z"      => Reading { kmh: 40, vehicles: 4, age: 120 }
-  "40,9,2027-01-08T07:58:00Z"      => Reading { kmh: 40, vehicles: 5, age: 120 }
-  "40,9,2027-01-08T08:58:00+01:00" => Reading { kmh: 40, vehicles: 5, age: 120 }
-  "40,9,2027-01-08T07:45:01Z"      => Reading { kmh: 40, vehicles: 5, age: 899 }
-  "40,9,2027-01-08T08:01:00Z"      => Reading { kmh: 40, vehicles: 5, age: 0 }
+  "40,4,2027-01-08T07:58:00Z"      => Reading { kmh: 40, vehicles: 4, age: 120, extra_ms: 0 }
+  "40,9,2027-01-08T07:58:00Z"      => Reading { kmh: 40, vehicles: 5, age: 120, extra_ms: 0 }
+  "40,9,2027-01-08T08:58:00+01:00" => Reading { kmh: 40, vehicles: 5, age: 120, extra_ms: 0 }
+  "40,9,2027-01-08T07:45:01Z"      => Reading { kmh: 40, vehicles: 5, age: 899, extra_ms: 0 }
+  "40,9,2027-01-08T08:01:00Z"      => Reading { kmh: 40, vehicles: 5, age: -60, extra_ms: 0 }
+  "40,9,2027-01-08T07:59:58.25Z"   => Reading { kmh: 40, vehicles: 5, age: 1, extra_ms: 750 }
+  "40,9,2027-01-08T07:59:59.0001Z" => Reading { kmh: 40, vehicles: 5, age: 0, extra_ms: 1000 }
+  "40,9,2027-01-08T08:00:00.25Z"   => Reading { kmh: 40, vehicles: 5, age: -1, extra_ms: 750 }
 }
 
 test "a blank, unsupported, stale or future row is a gap" {

@@ -12,7 +12,7 @@ import ./digits {
 import ./feed
 import ./lines { Window }
 import ./rows
-import ./speeds { Entry }
+import ./speeds { Entry, Millis }
 
 const lanes = 8
 
@@ -36,7 +36,8 @@ type Day {
   zone: u64,   // all that's between the seconds and the line end
   zone_mask: u64,
   zone_size: Size,
-  now: Int,  // the bulletin's time, in whole seconds from this day's midnight
+  now: Int,          // the bulletin's time, in whole seconds from this day's midnight
+  extra_ms: Millis,  // Every row has the same fraction of a second, since that's part of `zone`.
 }
   claim -(1 << 48) <= @now <= 1 << 48
 
@@ -57,6 +58,7 @@ fn Day.of(line: [u8], now: Moment) -> Day? {
     zone_mask: shift_down(u64.max_value(), u64(64 - 8 * zone.size)),
     zone_size: zone.size,
     now: (now - midnight).micros().floor_div(1_000_000),
+    extra_ms: speeds.extra_ms_between(midnight, now),
   }
 }
 
@@ -134,18 +136,25 @@ spec fn is_read_right(text: [u8], end: Int, day: Day, entry: Int) -> Bool {
     and has_entry(
       text[cells_end - 8..cells_end],
       day.now - clock_seconds(text.load_le64(cells_end + 12)),
+      day.extra_ms,
       entry,
     )
 }
 
 // Whether the text ends with a speed and a count that give this entry, at this age in seconds.
-spec fn has_entry(cells: [u8], age: Int, entry: Int) -> Bool {
+spec fn has_entry(cells: [u8], age: Int, extra_ms: Int, entry: Int) -> Bool {
   any second in 0..cells.size {
     any first in 0..second {
       cells[first] == ','
         and cells[second] == ','
         and (every at in first + 1..cells.size { at == second or '0' <= cells[at] <= '9' })
-        and feed.is_entry_for(entry, cells[first + 1..second], cells[second + 1..], 1_000_000 * age)
+        and feed.is_entry_for(
+          entry,
+          cells[first + 1..second],
+          cells[second + 1..],
+          1_000_000 * age,
+          1000 * age + extra_ms,
+        )
     }
   }
 }
@@ -212,8 +221,9 @@ simd fn parse_usual(text: [u8], ends: [u32], day: Day, edit ids: [u64], edit ent
         found[done] == speeds.no_row or is_read_right(text, line_ends[done + 1], day, found[done])
       }
 
-      found[row] =
-        u32.wrap(if bad[row] == 0 { entry_of(kmh[row], vehicles[row], ages[row]) } else { 0 })
+      found[row] = u32.wrap(
+        if bad[row] == 0 { entry_of(kmh[row], vehicles[row], ages[row], day.extra_ms) } else { 0 }
+      )
       proof if bad[row] == 0 {
         lane_is_right(
           text,
@@ -359,9 +369,9 @@ inline fn find_id(first: u64, second: u64, third: u64, size: u64, after_id: u64)
   IdDigits { high, low, bad: ((bits -% 8) >> 7) | find_non_digits(low) | find_non_digits(high) }
 }
 
-inline fn entry_of(kmh: u64, vehicles: u64, age: Int) -> u64 {
-  claim if kmh < 256 and vehicles <= 5 { is_packed(result, kmh, vehicles, age) }
+inline fn entry_of(kmh: u64, vehicles: u64, age: Int, extra_ms: Millis) -> u64 {
+  claim if kmh < 256 and vehicles <= 5 { is_packed(result, kmh, vehicles, age, extra_ms) }
 
-  is_gap = (vehicles == 0) | (age < -feed.max_clock_error.seconds()) | (age >= speeds.stale_age)
-  if is_gap { u64(speeds.gap) } else { speeds.pack(kmh, vehicles, u64.wrap(max(age, 0))) }
+  is_gap = (vehicles == 0) | (age < -speeds.max_lead) | (age >= speeds.stale_age)
+  if is_gap { u64(speeds.gap) } else { speeds.pack(kmh, vehicles, age, extra_ms) }
 }

@@ -20,8 +20,8 @@ const max_table_bits = 8
 const bucket_size = 8
 const lanes = 16
 
-// A step shares 32 bits with an entry. A longer one is made of several, by ranks that have no id.
-const max_step = (1 << (32 - speeds.entry_bits)) - 1
+// A longer step is made of several, by ranks that have no id.
+const max_step = 2047
 
 const no_slot = u32.max_value()
 
@@ -213,27 +213,32 @@ pub fn Table.find(self, key: u64) -> Size? {
   Size(segment)
 }
 
-// An entry for each of a table's ranks, with that rank's step above it.
-pub type Ranked { words: List<u32>, marks: List<Mark> }
+// An entry and a step for each of a table's ranks.
+pub type Ranked { entries: List<Entry>, steps: List<u16>, marks: List<Mark> }
 
 // At first, each entry is `no_row`.
 pub simd fn Ranked.of(ids: Table) -> Ranked {
-  words = ids.steps.bytes().load_le16s(step => u32(step) <<% speeds.entry_bits)
-  Ranked { words, marks: ids.all_marks() }
+  steps = ids.steps.bytes().load_le16s(step => step)
+  Ranked { entries: List.filled(steps.size, speeds.no_row), steps, marks: ids.all_marks() }
 }
 
 // A second entry for a rank leaves a mix of the two.
-pub inline fn Ranked.set(edit self, rank: u32, entry: Entry) { @words[rank] |= entry }
+pub inline fn Ranked.set(edit self, rank: u32, entry: Entry) { @entries[rank] |= entry }
 
 pub fn Ranked.prefetch(self, section: Size) {
-  for at in Int(@marks[section].rank)..@marks[section + 1].rank by 16 { @words.prefetch(at) }
+  for at in Int(@marks[section].rank)..@marks[section + 1].rank by 16 {
+    @entries.prefetch(at)
+    @steps.prefetch(at)
+  }
 }
 
 // Merges in the entries for a section, whose first segment is `first`.
 pub fn Ranked.copy_to(self, edit entries: [Entry], section: Size, first: Size) {
   var at = @marks[section].segment - first
-  for word in @words[@marks[section].rank..@marks[section + 1].rank] {
-    at +%= Int(word >> speeds.entry_bits)
-    entries[at] |= word & ((1 << speeds.entry_bits) - 1)
+  (start, end) = (@marks[section].rank, @marks[section + 1].rank)
+  steps = @steps[start..end]
+  for rank, entry in @entries[start..end] {
+    at +%= Int(steps[rank])
+    entries[at] |= entry
   }
 }

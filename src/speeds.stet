@@ -17,10 +17,24 @@ pub const enough_vehicles = 5
 const fresh_age = 300
 pub const stale_age = 900
 
+// A feed's clock may be this many seconds ahead of ours. A reading from further ahead is a gap.
+pub const max_lead = 60
+
 const full_trust = enough_vehicles * (stale_age - fresh_age)
 
-// A gap is a reading with no vehicles. The age is in seconds.
-pub data Reading { kmh: u8 = 0, vehicles: u16 = 0, age: u16 = 0 }
+pub type Age = i32 where it >= -max_lead
+pub type Millis = u16 where it < 1024
+
+// A gap is a reading with no vehicles. The age is in seconds, rounded down. Trust goes by that
+// alone, and `extra_ms` is what it lacks to date the reading to the millisecond.
+pub data Reading { kmh: u8 = 0, vehicles: u16 = 0, age: Age = 0, extra_ms: Millis = 0 }
+
+pub fn extra_ms_between(taken: Moment, now: Moment) -> Millis {
+  claim 1000 * (now.micros() - taken.micros()).floor_div(1_000_000) + result
+    == now.ms() - taken.ms()
+
+  Millis(now.ms() - taken.ms() - 1000 * (now.micros() - taken.micros()).floor_div(1_000_000))
+}
 
 // The plain version, in README.md's words and in exact fractions. Trust is in 3,000ths.
 pub spec fn Reading.plain_trust(self) -> Int {
@@ -63,26 +77,30 @@ spec fn seconds_lost(metres: Int, usual: Int, believed: Int) -> Int {
 }
 
 // What the readings file says about a segment, in `entry_bits` bits: 8 for the speed, then 10 for
-// the age and 3 for the vehicles. An entry with no vehicles is one of the three constants below.
+// the age, 3 for the vehicles and 10 for the extra milliseconds. An entry with no vehicles is one
+// of the three constants below.
 pub type Entry = u32
 
-pub const entry_bits = 21
+pub const entry_bits = 31
 pub const no_row: Entry = 0
 pub const gap: Entry = 1
 pub const closed: Entry = 2
 
 // Whether the entry reads back as this speed, count and age, and so isn't one of the constants.
-pub spec fn holds(entry: Int, kmh: Int, vehicles: Int, age: Int) -> Bool {
+pub spec fn holds(entry: Int, kmh: Int, vehicles: Int, age: Int, extra_ms: Int) -> Bool {
   closed < entry < 1 << entry_bits
     and Reading.of(Entry(entry)).kmh == kmh
     and Reading.of(Entry(entry)).vehicles == vehicles
     and Reading.of(Entry(entry)).age == age
+    and Reading.of(Entry(entry)).extra_ms == extra_ms
 }
 
-pub inline fn pack(kmh: u64, vehicles: u64, age: u64) -> u64 {
-  claim if kmh < 256 and 1 <= vehicles < 8 and age < 1024 { holds(result, kmh, vehicles, age) }
+pub inline fn pack(kmh: u64, vehicles: u64, age: Int, extra_ms: Millis) -> u64 {
+  claim if kmh < 256 and 1 <= vehicles < 8 and -60 <= age < 900 {
+    holds(result, kmh, vehicles, age, extra_ms)
+  }
 
-  kmh | (age <<% 8) | (vehicles <<% 18)
+  kmh | (u64.wrap(age +% max_lead) <<% 8) | (vehicles <<% 18) | (u64(extra_ms) << 21)
 }
 
 // More vehicles than are enough earn no more trust, so they aren't counted.
@@ -90,11 +108,11 @@ pub fn Reading.entry(self) -> Entry {
   claim if @plain_trust() == 0 {
     result == gap
   } else {
-    holds(result, @kmh, min(@vehicles, 5), @age)
+    holds(result, @kmh, min(@vehicles, 5), @age, @extra_ms)
   }
 
   if @vehicles == 0 or @age >= stale_age { return gap }
-  Entry(pack(@kmh, min(@vehicles, enough_vehicles), @age))
+  Entry(pack(@kmh, min(@vehicles, enough_vehicles), @age, @extra_ms))
 }
 
 // Packing a reading changes nothing that a bulletin could say of it.
@@ -111,8 +129,13 @@ pub proof fn packing_loses_nothing(it: Reading, metres: Metres, usual: UsualKmh)
 pub inline fn Reading.of(entry: Entry) -> Reading {
   claim if entry == no_row or entry == gap or entry == closed { result == Reading {} }
 
-  bits = if entry > closed { entry } else { 0 }
-  Reading { kmh: u8(bits & 0xff), vehicles: u16((bits >> 18) & 7), age: u16((bits >> 8) & 0x3ff) }
+  bits = if entry > closed { entry } else { max_lead << 8 }
+  Reading {
+    kmh: u8(bits & 0xff),
+    vehicles: u16((bits >> 18) & 7),
+    age: i32((bits >> 8) & 0x3ff) - max_lead,
+    extra_ms: u16((bits >> 21) & 0x3ff),
+  }
 }
 
 // An entry for each segment, in blocks. `ends` has the segment that's after each block.
@@ -185,7 +208,7 @@ pub fn Readings.entries_in(self, start: Size, end: Size) -> List<Entry> {
 
 // From 0 to full_trust.
 inline fn Reading.trust(self) -> i32 {
-  freshness = (stale_age - i32(@age)).clamp(0, stale_age - fresh_age)
+  freshness = (stale_age - @age).clamp(0, stale_age - fresh_age)
   min(i32(@vehicles), enough_vehicles) * freshness
 }
 

@@ -14,7 +14,7 @@ fn measure_samples(samples: [Sample]) -> Delays {
 fn expect_plain_answers(samples: [Sample]) {
   delays = measure_samples(samples)
   for at, sample in samples {
-    Reading { kmh, vehicles, age } = sample.reading
+    Reading { kmh, vehicles, age, .. } = sample.reading
     segment = plain.Segment { metres: sample.metres, usual: sample.usual, kmh, vehicles, age }
     expect delays.seconds[at] == segment.extra_seconds()
     expect delays.is_slow[at] == segment.is_slow()

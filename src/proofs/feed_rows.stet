@@ -64,11 +64,11 @@ spec fn is_report(word: u64, kmh: u64, vehicles: u64) -> Bool {
     and vehicles == if cell_size(before_cell(word)) == 0 { 0 } else { min(cell_value(word), 5) }
 }
 
-spec fn is_packed(entry: Int, kmh: Int, vehicles: Int, age: Int) -> Bool {
+spec fn is_packed(entry: Int, kmh: Int, vehicles: Int, age: Int, extra_ms: Int) -> Bool {
   if vehicles == 0 or not -60 <= age < 900 {
     entry == speeds.gap
   } else {
-    speeds.holds(entry, kmh, vehicles, max(age, 0))
+    speeds.holds(entry, kmh, vehicles, age, extra_ms)
   }
 }
 
@@ -114,18 +114,27 @@ proof fn lane_is_right(
 ) {
   require has_age(words, row, day, age)
   require are_words_at(text, end - day.zone_size - 20, in_row(words, row))
-  require is_report(words[2][row], kmh, vehicles), is_packed(entry, kmh, vehicles, age)
+  require is_report(words[2][row], kmh, vehicles),
+    is_packed(entry, kmh, vehicles, age, day.extra_ms)
   claim is_read_right(text, end, day, entry)
 
   at = end - day.zone_size - 20
   unfold are_words_at(text, at, in_row(words, row))
-  report_has_entry(text[at - 8..at], words[2][row], kmh, vehicles, age, entry)
+  report_has_entry(text[at - 8..at], words[2][row], kmh, vehicles, age, day.extra_ms, entry)
 }
 
-proof fn report_has_entry(cells: [u8], word: u64, kmh: u64, vehicles: u64, age: Int, entry: Int) {
+proof fn report_has_entry(
+  cells: [u8],
+  word: u64,
+  kmh: u64,
+  vehicles: u64,
+  age: Int,
+  extra_ms: Int,
+  entry: Int,
+) {
   require cells.size == 8, every at in 0..8 { byte_of(word, at) == cells[at] }
-  require is_report(word, kmh, vehicles), is_packed(entry, kmh, vehicles, age)
-  claim has_entry(cells, age, entry)
+  require is_report(word, kmh, vehicles), is_packed(entry, kmh, vehicles, age, extra_ms)
+  claim has_entry(cells, age, extra_ms, entry)
 
   second = 7 - cell_size(word)
   shifted_has_bytes(cells, word)
