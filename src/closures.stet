@@ -36,7 +36,14 @@ spec fn may_be_closed(last: Memory, roads: Roads, readings: Readings, stretch: I
   opaque
 
   is_seen_closed(roads, readings, stretch)
-    or (last.has_closure(stretch) and not is_seen_moving(roads, readings, stretch))
+    or (last.has_closure(stretch) and not has_ended(last, roads, readings, stretch))
+}
+
+// The stretch has shown traffic since each time that it's remembered as closed.
+spec fn has_ended(last: Memory, roads: Roads, readings: Readings, stretch: Int) -> Bool {
+  every before in last.closures + last.unread_closures {
+    not before.span.has(stretch) or is_seen_moving(roads, readings, before.last_seen, stretch)
+  }
 }
 
 pub spec fn are_remembered(next: Memory, last: Memory, roads: Roads, readings: Readings) -> Bool {
@@ -114,38 +121,35 @@ fn find_statuses(roads: Roads, feed: Feed, told: Memory, now: Moment) -> List<St
     }
   }
 
-  var statuses = still_unread(roads, feed, told)
-  spec unread = statuses
-  for at, before in told.closures {
-    invariant are_shown(statuses, roads, feed, told)
-    invariant every stretch, _ in unread { statuses.has(stretch) }
+  var statuses = recall(told)
+  spec recalled = statuses
+  prove every stretch in 0..roads.stretches() {
+    not told.has_closure(stretch) or recalled.has(stretch)
+  }
 
-    for stretch in before.span.first..before.span.last + 1 {
-      invariant every done in told.closures[..at] {
-        are_told(statuses, done.span.first, done.span.last + 1)
-      }
-
-      invariant are_told(statuses, before.span.first, stretch)
-
-      kind: Kind = if is_moving(roads, feed.readings, stretch) { :reopened } else { :was_closed }
-      statuses[stretch] = Status { stretch, kind, last_seen: before.last_seen, was_told: true }
-    }
+  for _, edit status in statuses {
+    if is_moving(roads, feed.readings, status.last_seen, status.stretch) { status.kind = :reopened }
   }
 
   for at, segment in feed.closed {
     invariant are_shown(statuses, roads, feed, told)
-    invariant every stretch, _ in unread { statuses.has(stretch) }
-    invariant every done in told.closures {
-      are_told(statuses, done.span.first, done.span.last + 1)
-    }
-
+    invariant every stretch, _ in recalled { statuses.has(stretch) }
     invariant every done in feed.closed[..at] {
       statuses.get(roads.stretch_at(done)) is some(status) and status.kind is :closed
     }
 
     stretch = roads.stretch_of(segment)
     was_told = statuses.get(stretch)?.was_told else false
+    prove not has_stretch(told.closures, stretch) or recalled.has(stretch)
     statuses[stretch] = Status { stretch, kind: :closed, last_seen: now, was_told }
+  }
+
+  prove every before in told.closures {
+    every stretch in before.span.first..=before.span.last {
+      statuses.get(stretch) is some(status) and status.was_told
+    }
+  } by {
+    prove recalled.has(stretch)
   }
 
   prove every stretch in 0..roads.stretches() {
@@ -154,45 +158,36 @@ fn find_statuses(roads: Roads, feed: Feed, told: Memory, now: Moment) -> List<St
     }
   } by {
     unfold may_be_closed(told, roads, feed.readings, stretch)
-    prove if has_stretch(told.closures, stretch) { statuses.has(stretch) }
-    prove if has_stretch(told.unread_closures, stretch)
-        and not is_seen_moving(roads, feed.readings, stretch) {
-      statuses.has(stretch)
-    }
-
     prove if is_seen_closed(roads, feed.readings, stretch) {
       statuses.get(stretch) is some(status) and status.kind is :closed
     }
-
-    prove if statuses.get(stretch) is some(status) {
-      status.kind.is_closure or is_seen_moving(roads, feed.readings, stretch)
-    }
   }
 
-  statuses.values().sorted_by(status => status.stretch)
+  // A closure that ends before anyone has heard of it is dropped without a word.
+  statuses.values()
+    .filter(status => status.was_told or status.kind.is_closure)
+    .sorted_by(status => status.stretch)
 }
 
-// A closure that ends before anyone has heard of it is dropped without a word.
-fn still_unread(roads: Roads, feed: Feed, told: Memory) -> Map<Size, Status> {
-  claim are_shown(result, roads, feed, told)
-  claim every before in told.unread_closures {
-    every stretch in before.span.first..=before.span.last {
-      is_seen_moving(roads, feed.readings, stretch) or result.has(stretch)
-    }
+// Returns each stretch that's remembered as closed. It can be both heard and unread, and an edit to
+// the roads file can join two, so it goes by the last time that any of them was seen.
+fn recall(told: Memory) -> Map<Size, Status> {
+  claim are_recalled(result, told)
+  claim every before in told.closures + told.unread_closures {
+    has_each(result, before, before.span.last + 1)
   }
 
   var statuses = Map<Size, Status>()
-  for before in told.unread_closures {
-    invariant are_shown(statuses, roads, feed, told)
-
+  all = told.closures + told.unread_closures
+  for at, before in all {
     for stretch in before.span.first..before.span.last + 1 {
-      if is_moving(roads, feed.readings, stretch) { continue }
-      statuses[stretch] = Status {
-        stretch,
-        kind: :was_closed,
-        last_seen: before.last_seen,
-        was_told: false,
-      }
+      invariant are_recalled(statuses, told) and has_each(statuses, before, stretch)
+      invariant every done in all[..at] { has_each(statuses, done, done.span.last + 1) }
+
+      was_told = at < told.closures.size
+      first = Status { stretch, kind: :was_closed, last_seen: before.last_seen, was_told }
+      edit status = statuses.get_or_insert(stretch, first)
+      status.last_seen = max(status.last_seen, before.last_seen)
     }
   }
 
@@ -233,7 +228,7 @@ spec fn is_shown(kind: Kind, stretch: Int, roads: Roads, feed: Feed, told: Memor
     :closed => is_seen_closed(roads, feed.readings, stretch)
     :was_closed => told.has_closure(stretch)
     :reopened =>
-      has_stretch(told.closures, stretch) and is_seen_moving(roads, feed.readings, stretch)
+      has_stretch(told.closures, stretch) and has_ended(told, roads, feed.readings, stretch)
     else => false
   }
 }
@@ -252,16 +247,32 @@ spec fn Status.is_in(self, story: Story) -> Bool {
     and (not @was_told or is_kept(story, @stretch))
 }
 
-spec fn are_shown(statuses: Map<Size, Status>, roads: Roads, feed: Feed, told: Memory) -> Bool {
+spec fn are_recalled(statuses: Map<Size, Status>, told: Memory) -> Bool {
   every stretch, status in statuses {
     status.stretch == stretch
-      and is_shown(status.kind, stretch, roads, feed, told)
-      and (not status.was_told or has_stretch(told.closures, stretch))
+      and status.kind is :was_closed
+      and told.has_closure(stretch)
+      and status.was_told == has_stretch(told.closures, stretch)
   }
 }
 
-spec fn are_told(statuses: Map<Size, Status>, start: Int, end: Int) -> Bool {
-  every stretch in start..end { statuses.get(stretch) is some(status) and status.was_told }
+// The closure's stretches up to `end` each have a status, which is no older than it is.
+spec fn has_each(statuses: Map<Size, Status>, before: Told, end: Int) -> Bool {
+  every stretch in before.span.first..end {
+    statuses.get(stretch) is some(status) and before.last_seen <= status.last_seen
+  }
+}
+
+spec fn are_shown(statuses: Map<Size, Status>, roads: Roads, feed: Feed, told: Memory) -> Bool {
+  every stretch, status in statuses {
+    status.stretch == stretch
+      and status.was_told == has_stretch(told.closures, stretch)
+      and if status.kind is :reopened {
+        has_ended(told, roads, feed.readings, stretch)
+      } else {
+        is_shown(status.kind, stretch, roads, feed, told)
+      }
+  }
 }
 
 spec fn is_seen_closed(roads: Roads, readings: Readings, stretch: Int) -> Bool {
@@ -270,19 +281,19 @@ spec fn is_seen_closed(roads: Roads, readings: Readings, stretch: Int) -> Bool {
   }
 }
 
-// The stretch has segments, and each has a reading of moving traffic.
-spec fn is_seen_moving(roads: Roads, readings: Readings, stretch: Int) -> Bool {
+// The stretch has segments, and each has a reading of moving traffic, from `seen` or later.
+spec fn is_seen_moving(roads: Roads, readings: Readings, seen: Moment, stretch: Int) -> Bool {
   (any segment in 0..roads.segments() { roads.stretch_at(segment) == stretch })
     and every segment in 0..roads.segments() {
-      if roads.stretch_at(segment) == stretch { readings.at(segment).is_moving() }
+      if roads.stretch_at(segment) == stretch { readings.at_since(segment, seen).is_moving() }
     }
 }
 
-fn is_moving(roads: Roads, readings: Readings, stretch: Size) -> Bool {
-  claim result == is_seen_moving(roads, readings, stretch)
+fn is_moving(roads: Roads, readings: Readings, seen: Moment, stretch: Size) -> Bool {
+  claim result == is_seen_moving(roads, readings, seen, stretch)
 
   for segment in roads.start_of(stretch)..roads.end_of(stretch) {
-    if not readings.get(segment).is_moving() { return false }
+    if not readings.get_since(segment, seen).is_moving() { return false }
   }
 
   true

@@ -28,8 +28,9 @@ spec fn is_known(entry: Entry) -> Bool {
   entry == speeds.closed or Reading.of(entry).plain_trust() >= 1500
 }
 
-pub fn Feed.of(take blocks: List<Block>, ignored: Int) -> Feed {
+pub fn Feed.of(take blocks: List<Block>, ignored: Int, now: Moment) -> Feed {
   claim result.readings.entries == blocks.flat_map(block => block.entries)
+  claim result.readings.now == now
 
   var parts = List<List<Entry>>(), closed = List<Size>(), known = 0, start = 0
   spec var done = List<Entry>()
@@ -45,7 +46,7 @@ pub fn Feed.of(take blocks: List<Block>, ignored: Int) -> Feed {
     parts.push(take block.entries)
   }
 
-  Feed { readings: Readings.of(parts), closed, known, ignored }
+  Feed { readings: Readings.of(parts, now), closed, known, ignored }
 }
 
 // The entries of some consecutive segments, with a tally that's made while they're in the cache.
@@ -140,14 +141,14 @@ pub fn Parser.add(edit self, index: IdIndex, row: Row) {
 }
 
 pub fn Parser.finish(take self, now: Moment) -> Feed {
-  claim result.readings.entries.size == @reports.size
+  claim result.readings.entries.size == @reports.size and result.readings.now == now
   claim every segment, report in @reports {
     result.readings.entries[segment]
       == if report is some(it) { it.entry(now) } else { speeds.no_row }
   }
 
   entries = @reports.map(report => if report is some(it) { it.entry(now) } else { speeds.no_row })
-  Feed.of([Block.of(entries)], @ignored)
+  Feed.of([Block.of(entries)], @ignored, now)
 }
 
 pub fn check_header(row: Row) {
@@ -170,6 +171,32 @@ pub spec fn is_entry_for(entry: Int, kmh: [u8], vehicles: [u8], age: Int, age_ms
       and vehicles.parse_digits(10) is some(count)
       and speeds.holds(entry, speed, min(count, 5), seconds, age_ms - 1000 * seconds)
   }
+}
+
+// In ending trouble, a row from before it was seen is a gap, and any other counts as usual. That's
+// exact, unless they're in the same millisecond and `seen` is finer than that.
+pub proof fn older_rows_are_gaps(
+  readings: Readings,
+  segment: Size,
+  kmh: [u8],
+  vehicles: [u8],
+  taken: Moment,
+  seen: Moment,
+) {
+  require readings.entries.get(segment) is some(entry)
+    and is_entry_for(
+      entry,
+      kmh,
+      vehicles,
+      readings.now.micros() - taken.micros(),
+      readings.now.ms() - taken.ms(),
+    )
+  claim if taken < seen { readings.at_since(segment, seen) == Reading {} }
+  claim if 1000 * taken.ms() >= seen.micros() {
+    readings.at_since(segment, seen) == readings.at(segment)
+  }
+
+  unfold readings.at(segment)
 }
 
 // Returns the segment's id, and what the row says about it.

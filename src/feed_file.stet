@@ -47,7 +47,7 @@ fn read(source: Source, roads: Catalog, now: Moment, window_size: Size = default
 
   // Two rows for one segment leave only one entry.
   if blocks.sum(it => it.listed) + ignored != row_count { fail GaveUp {} }
-  Feed.of(blocks, ignored)
+  Feed.of(blocks, ignored, now)
 }
 
 data Parsed { runs: List<Run>, batches: List<Batch>, row_count: Int }

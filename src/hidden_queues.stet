@@ -1,54 +1,55 @@
 // A queue can bridge a short stretch whose own traffic is normal. If the readings at its ends are
-// then lost, the stretch mustn't be called clear.
+// then lost, the stretch mustn't be called clear. Nor must it if they're from before `seen`, when
+// its jam was last seen.
 part of queues
 
 // Whether segments on each side of the span would join across it, if those in doubt were slow.
-pub spec fn may_be_bridged(roads: Roads, readings: Readings, span: Span) -> Bool {
+pub spec fn may_be_bridged(roads: Roads, readings: Readings, seen: Moment, span: Span) -> Bool {
   opaque
 
   any before in 0..roads.segments() {
     any later in 0..roads.segments() {
       roads.stretch_at(before) < span.first
         and span.last < roads.stretch_at(later)
-        and may_be_slow_at(roads, readings, before)
-        and may_be_slow_at(roads, readings, later)
+        and may_be_slow_at(roads, readings, seen, before)
+        and may_be_slow_at(roads, readings, seen, later)
         and are_near(roads, before, later)
     }
   }
 }
 
-spec fn may_be_slow_at(roads: Roads, readings: Readings, segment: Int) -> Bool {
-  readings.at(segment).may_be_slow(roads.usual_at(segment))
+spec fn may_be_slow_at(roads: Roads, readings: Readings, seen: Moment, segment: Int) -> Bool {
+  readings.at_since(segment, seen).may_be_slow(roads.usual_at(segment))
 }
 
 // Only the nearest segment that's in doubt on each side has to be tried.
-pub fn could_hide_queue(roads: Roads, readings: Readings, span: Span) -> Bool {
+pub fn could_hide_queue(roads: Roads, readings: Readings, seen: Moment, span: Span) -> Bool {
   require span.first <= span.last
-  claim result == may_be_bridged(roads, readings, span)
+  claim result == may_be_bridged(roads, readings, seen, span)
 
   (start, end) = (roads.start_of(span.first), roads.end_of(span.last))
-  proof only_near_doubts_count(roads, readings, span, start, end)
-  before = doubt_before(roads, readings, start) else return false
-  later = doubt_from(roads, readings, end) else return false
-  proof nearest_doubts_decide(roads, readings, span, start, end, before, later)
+  proof only_near_doubts_count(roads, readings, seen, span, start, end)
+  before = doubt_before(roads, readings, seen, start) else return false
+  later = doubt_from(roads, readings, seen, end) else return false
+  proof nearest_doubts_decide(roads, readings, seen, span, start, end, before, later)
   joined_stretch(roads, before, roads.stretch_of(before), later) is not none
 }
 
 // Returns the last segment before `start` that may be slow, unless it's too far away to bridge.
-fn doubt_before(roads: Roads, readings: Readings, start: Size) -> Size? {
+fn doubt_before(roads: Roads, readings: Readings, seen: Moment, start: Size) -> Size? {
   claim if result is some(found) {
     found < start
-      and may_be_slow_at(roads, readings, found)
-      and is_sure(roads, readings, found + 1, start)
+      and may_be_slow_at(roads, readings, seen, found)
+      and is_sure(roads, readings, seen, found + 1, start)
   } else {
-    is_sure_before(roads, readings, start)
+    is_sure_before(roads, readings, seen, start)
   }
 
   var metres = 0
   for segment in reverse 0..start {
     invariant metres == metres_between(roads, segment - 1, start)
 
-    if readings.get(segment).may_be_slow(roads.usual_of(segment)) { return segment }
+    if readings.get_since(segment, seen).may_be_slow(roads.usual_of(segment)) { return segment }
     metres += roads.metres_of(segment)
 
     if metres > max_bridge_metres { return none }
@@ -58,20 +59,20 @@ fn doubt_before(roads: Roads, readings: Readings, start: Size) -> Size? {
 }
 
 // The same, for the first segment from `end` on.
-fn doubt_from(roads: Roads, readings: Readings, end: Size) -> Size? {
+fn doubt_from(roads: Roads, readings: Readings, seen: Moment, end: Size) -> Size? {
   claim if result is some(found) {
     end <= found < roads.segments()
-      and may_be_slow_at(roads, readings, found)
-      and is_sure(roads, readings, end, found)
+      and may_be_slow_at(roads, readings, seen, found)
+      and is_sure(roads, readings, seen, end, found)
   } else {
-    is_sure_from(roads, readings, end)
+    is_sure_from(roads, readings, seen, end)
   }
 
   var metres = 0
   for segment in end..roads.size() {
     invariant metres == metres_between(roads, end - 1, segment)
 
-    if readings.get(segment).may_be_slow(roads.usual_of(segment)) { return segment }
+    if readings.get_since(segment, seen).may_be_slow(roads.usual_of(segment)) { return segment }
     metres += roads.metres_of(segment)
 
     if metres > max_bridge_metres { return none }
@@ -85,19 +86,20 @@ pub proof fn no_jam_is_hidden(
   roads: Roads,
   full: Readings,
   less: Readings,
+  seen: Moment,
   span: Span,
   jam: Queue,
 ) {
   require is_part_of(roads, less, full), jam.is_right(roads, full)
-  require span.first <= span.last < roads.stretches(), not may_be_bridged(roads, less, span)
+  require span.first <= span.last < roads.stretches(), not may_be_bridged(roads, less, seen, span)
   require every it in 0..roads.segments() {
-    not (span.has(roads.stretch_at(it)) and may_be_slow_at(roads, less, it))
+    not (span.has(roads.stretch_at(it)) and may_be_slow_at(roads, less, seen, it))
   }
 
   claim jam.span.last < span.first or span.last < jam.span.first
 
   prove every it in 0..roads.segments() {
-    not is_slow_at(roads, full, it) or may_be_slow_at(roads, less, it)
+    not is_slow_at(roads, full, it) or may_be_slow_at(roads, less, seen, it)
   }
 
   if jam.span.first < span.first and span.last < jam.span.last {

@@ -451,6 +451,23 @@ test "nor does it end a closure that nobody has heard yet" with scenarios {
   })
 }
 
+test "jams that merge each go by when they were last seen" with scenarios {
+  with_road(". . . . .", () => {
+    said = [
+      ("08:00:00", "S S ... S S", "08:00:00"),
+      ("08:04:00", "? ? ... S S", "08:04:00"),
+      ("08:05:00", ". S SSS S .", "08:02:00"),
+      ("08:06:00", ". . ... . .", "08:06:00"),
+    ].map(((now, picture, taken)) => {
+      show(picture)
+      input = fixtures.feed_text(sketch(picture)).replace("08:00:00", taken)
+      run_command("roads.csv - --state state --now 2027-01-08T{now}Z", input: input).stdout
+    })
+
+    expect said[3] == "The M1 is back to normal between B and F.\n"
+  })
+}
+
 // A picture for `sketch`, with the layout's junctions and one of the letters for each segment.
 fn any_picture(layout: Str, letters: Str) -> Text {
   var picture = ""

@@ -54,7 +54,9 @@ pub spec fn adds_up(stories: [Story], jams: [Queue]) -> Bool {
 pub spec fn is_backed(story: Story, roads: Roads, readings: Readings, jams: [Queue]) -> Bool {
   match story.kind {
     :new | :worse | :continuing => is_span_of(story.span, jams)
-    :cleared => is_seen_clear(roads, readings, story.span)
+    :cleared => any before in story.if_left_out {
+      is_seen_clear(roads, readings, before.last_seen, story.span)
+    }
     :unconfirmed => story.if_aired?.span == story.span
     :closed | :was_closed | :reopened => false
   }
@@ -74,8 +76,8 @@ pub spec fn stays_news(story: Story) -> Bool {
   story.kind is not :new and (story.kind is :worse) == (growth >= 120 and 4 * growth >= kept)
 }
 
-// No part of a jam that listeners know of is forgotten until it shows normal traffic, and its story
-// is aired.
+// No part of a jam that listeners know of is forgotten until it has shown normal traffic since the
+// jam was last seen, and its story is aired.
 pub spec fn forgets_nothing(
   stories: [Story],
   told: [Told],
@@ -83,22 +85,23 @@ pub spec fn forgets_nothing(
   readings: Readings,
 ) -> Bool {
   every before in told {
-    any story in stories { keeps(story, before.span, roads, readings) }
+    any story in stories { keeps(story, before, roads, readings) }
   }
 }
 
-spec fn keeps(story: Story, span: Span, roads: Roads, readings: Readings) -> Bool {
+spec fn keeps(story: Story, before: Told, roads: Roads, readings: Readings) -> Bool {
   story.kind is not :closed | :was_closed | :reopened
-    and (any left in story.if_left_out { left.span == span })
-    and every stretch in span.first..=span.last {
+    and (any left in story.if_left_out { left.span == before.span })
+    and (story.kind is not :cleared or is_seen_clear(roads, readings, before.last_seen, story.span))
+    and every stretch in before.span.first..=before.span.last {
       (story.if_aired is some(aired) and aired.span.has(stretch))
-        or is_seen_flowing(roads, readings, Span.of(stretch))
+        or is_seen_flowing(roads, readings, before.last_seen, Span.of(stretch))
     }
 }
 
 fn story_of(roads: Roads, readings: Readings, incident: Incident) -> Story {
   claim stays_news(result)
-  claim every before in incident.told { keeps(result, before.span, roads, readings) }
+  claim every before in incident.told { keeps(result, before, roads, readings) }
   claim every left in result.if_left_out {
     any before in incident.told { left.span == before.span }
   }
@@ -112,7 +115,11 @@ fn story_of(roads: Roads, readings: Readings, incident: Incident) -> Story {
   match (added_up(incident.told), incident.current) {
     (none, some(current)) => new_story(current)
     (some(before), some(current)) => {
-      affected = still_affected(roads, readings, before.span.with_span(current.span), current.span)
+      var affected = current.span
+      for it in incident.told {
+        affected = affected.with_span(still_affected(roads, readings, it, current.span))
+      }
+
       unchanged = incident.told.map(it => Told { ..it, last_seen: current.last_seen })
       Story { ..follow_up(before, current, affected), if_left_out: unchanged }
     }
@@ -186,7 +193,9 @@ fn find_incidents(jams: [Queue], told: [Told], now: Moment) -> List<Incident> {
 fn added_up(jams: [Told]) -> Told? {
   claim (result is none) == jams.is_empty()
   claim if result is some(all) {
-    all.seconds == jams.sum(it => it.seconds) and every it in jams { all.span.covers(it.span) }
+    all.seconds == jams.sum(it => it.seconds)
+      and (every it in jams { all.span.covers(it.span) and it.last_seen <= all.last_seen })
+      and any it in jams { it.last_seen == all.last_seen }
   }
 
   var all: Told? = none
@@ -227,8 +236,8 @@ fn follow_up(before: Told, current: Told, affected: Span) -> Story {
 
 // The story of a jam that's no longer found.
 fn last_story(roads: Roads, readings: Readings, before: Told) -> Story {
-  is_cleared = is_flowing(roads, readings, before.span)
-    and not queues.could_hide_queue(roads, readings, before.span)
+  is_cleared = is_flowing(roads, readings, before.last_seen, before.span)
+    and not queues.could_hide_queue(roads, readings, before.last_seen, before.span)
   Story {
     kind: if is_cleared { :cleared } else { :unconfirmed },
     span: before.span,
@@ -238,30 +247,31 @@ fn last_story(roads: Roads, readings: Readings, before: Told) -> Story {
 }
 
 // Drops the stretches at each end that a jam has been seen to leave.
-fn still_affected(roads: Roads, readings: Readings, whole: Span, jammed: Span) -> Span {
-  claim if whole.covers(jammed) { result.covers(jammed) }
+fn still_affected(roads: Roads, readings: Readings, before: Told, jammed: Span) -> Span {
+  claim result.covers(jammed)
 
   // A stretch is only dropped if it shows normal traffic.
-  claim every stretch in whole.first..=whole.last {
-    result.has(stretch) or is_seen_flowing(roads, readings, Span.of(stretch))
+  claim every stretch in before.span.first..=before.span.last {
+    result.has(stretch) or is_seen_flowing(roads, readings, before.last_seen, Span.of(stretch))
   }
 
-  var span = whole
-  while span.first < jammed.first and is_flowing(roads, readings, Span.of(span.first)) {
+  seen = before.last_seen
+  var span = before.span.with_span(jammed)
+  while span.first < jammed.first and is_flowing(roads, readings, seen, Span.of(span.first)) {
     span.first += 1
   }
 
-  while span.last > jammed.last and is_flowing(roads, readings, Span.of(span.last)) {
+  while span.last > jammed.last and is_flowing(roads, readings, seen, Span.of(span.last)) {
     span.last -= 1
   }
 
   span
 }
 
-spec fn is_seen_clear(roads: Roads, readings: Readings, span: Span) -> Bool {
+spec fn is_seen_clear(roads: Roads, readings: Readings, seen: Moment, span: Span) -> Bool {
   span.first <= span.last
-    and is_seen_flowing(roads, readings, span)
-    and not queues.may_be_bridged(roads, readings, span)
+    and is_seen_flowing(roads, readings, seen, span)
+    and not queues.may_be_bridged(roads, readings, seen, span)
 }
 
 // No jam reaches a piece of road that's called clear, whatever the readings that are missing, thin
@@ -270,34 +280,36 @@ pub proof fn losing_data_clears_no_jam(
   roads: Roads,
   full: Readings,
   less: Readings,
+  seen: Moment,
   span: Span,
   jam: Queue,
 ) {
   require queues.is_part_of(roads, less, full), jam.is_right(roads, full)
-  require is_seen_clear(roads, less, span)
+  require is_seen_clear(roads, less, seen, span)
   claim jam.span.last < span.first or span.last < jam.span.first
 
-  queues.no_jam_is_hidden(roads, full, less, span, jam)
+  queues.no_jam_is_hidden(roads, full, less, seen, span, jam)
 }
 
-// Every segment between the two places that a script would name has a reading of normal traffic.
-spec fn is_seen_flowing(roads: Roads, readings: Readings, span: Span) -> Bool {
+// Every segment between the two places that a script would name has a reading of normal traffic,
+// from `seen` or later.
+spec fn is_seen_flowing(roads: Roads, readings: Readings, seen: Moment, span: Span) -> Bool {
   opaque
 
   span.first < roads.stretches()
     and span.last < roads.stretches()
     and every segment in 0..roads.segments() {
       if span.has(roads.stretch_at(segment)) {
-        readings.at(segment).is_flowing(roads.usual_at(segment))
+        readings.at_since(segment, seen).is_flowing(roads.usual_at(segment))
       }
     }
 }
 
-fn is_flowing(roads: Roads, readings: Readings, span: Span) -> Bool {
-  claim result == is_seen_flowing(roads, readings, span)
+fn is_flowing(roads: Roads, readings: Readings, seen: Moment, span: Span) -> Bool {
+  claim result == is_seen_flowing(roads, readings, seen, span)
 
   for segment in roads.start_of(span.first)..roads.end_of(span.last) {
-    if not readings.get(segment).is_flowing(roads.usual_of(segment)) { return false }
+    if not readings.get_since(segment, seen).is_flowing(roads.usual_of(segment)) { return false }
   }
 
   true

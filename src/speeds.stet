@@ -138,8 +138,10 @@ pub inline fn Reading.of(entry: Entry) -> Reading {
   }
 }
 
-// An entry for each segment, in blocks. `ends` has the segment that's after each block.
+// An entry for each segment, in blocks. `ends` has the segment that's after each block, and the
+// ages are those at `now`.
 pub type Readings {
+  pub readonly now: Moment,
   blocks: List<List<Entry>>,
   ends: List<Size>,
   pub readonly entries: ProofOnly<List<Entry>>,
@@ -162,13 +164,20 @@ pub spec fn Readings.at(self, segment: Int) -> Reading {
   Reading.of(@entries.get(segment) else no_row)
 }
 
-pub fn Readings.of(take blocks: List<List<Entry>>) -> Readings {
-  claim result.entries == blocks.flat_map(block => block)
+// What counts in deciding whether trouble is over, if a bulletin last saw it at `seen`. A reading
+// from before then is a gap.
+pub spec fn Readings.at_since(self, segment: Int, seen: Moment) -> Reading {
+  taken_ms = @now.ms() - 1000 * @at(segment).age - @at(segment).extra_ms
+  if 1000 * taken_ms < seen.micros() { Reading {} } else { @at(segment) }
+}
+
+pub fn Readings.of(take blocks: List<List<Entry>>, now: Moment) -> Readings {
+  claim result.entries == blocks.flat_map(block => block) and result.now == now
 
   var ends = List<Size>()
   for block in blocks { ends.push((ends.last() else 0) + block.size) }
 
-  Readings { entries: proof_only(blocks.flat_map(block => block)), blocks, ends }
+  Readings { now, entries: proof_only(blocks.flat_map(block => block)), blocks, ends }
 }
 
 pub fn Readings.size(self) -> Size {
@@ -191,6 +200,15 @@ pub fn Readings.get(self, segment: Size) -> Reading {
   claim result == @at(segment)
 
   Reading.of(@entries_from(segment)[0])
+}
+
+pub fn Readings.get_since(self, segment: Size, seen: Moment) -> Reading {
+  require segment < @size()
+  claim result == @at_since(segment, seen)
+
+  reading = @get(segment)
+  age_ms = 1000 * Int(reading.age) + reading.extra_ms
+  if 1000 * (@now.ms() - age_ms) >= seen.micros() { reading } else { Reading {} }
 }
 
 pub fn Readings.entries_in(self, start: Size, end: Size) -> List<Entry> {

@@ -40,6 +40,11 @@ def trust(row):
     return min(row.vehicles, 5) * min(900 - row.age, 600)
 
 
+def since(seen, row, now):
+    """In ending trouble, a row from before the last bulletin that saw it is a gap."""
+    return row if row is not None and 60 * now - row.age >= 60 * seen else None
+
+
 def believed_speed(segment, row):
     if trust(row) == 0 or row.kmh >= segment.usual:
         return segment.usual
@@ -100,16 +105,18 @@ class Reporter:
             if seconds >= 120:
                 yield Trouble(self.stretch_of[slow[0]], self.stretch_of[slow[-1]], seconds, now)
 
-    def is_moving(self, stretch, rows):
-        return all(trust(rows[at]) >= 1500 and rows[at].kmh > 3 for at in self.stretches[stretch])
-
-    def is_flowing(self, stretch, rows):
-        return all(trust(rows[at]) >= 1500 and 5 * rows[at].kmh >= 4 * self.segments[at].usual
+    def is_moving(self, stretch, rows, seen, now):
+        return all(trust(since(seen, rows[at], now)) >= 1500 and rows[at].kmh > 3
                    for at in self.stretches[stretch])
 
-    def could_hide_queue(self, first, last, rows):
+    def is_flowing(self, stretch, rows, seen, now):
+        return all(trust(since(seen, rows[at], now)) >= 1500
+                   and 5 * rows[at].kmh >= 4 * self.segments[at].usual
+                   for at in self.stretches[stretch])
+
+    def could_hide_queue(self, first, last, rows, seen, now):
         def in_doubt(segments):
-            return next((at for at in segments if trust(rows[at]) == 0
+            return next((at for at in segments if trust(since(seen, rows[at], now)) == 0
                          or 3 * rows[at].kmh <= 2 * self.segments[at].usual), None)
 
         before = in_doubt(reversed(range(self.stretches[first][0])))
@@ -119,9 +126,10 @@ class Reporter:
     def closure_stories(self, rows, now):
         told = {stretch: it.seen for it in self.told_closures for stretch in stretches_of(it)}
         states = {stretch: ("was_closed", it.seen) for it in self.unread_closures
-                  for stretch in stretches_of(it) if not self.is_moving(stretch, rows)}
-        states.update({stretch: ("reopened" if self.is_moving(stretch, rows) else "was_closed", seen)
-                       for stretch, seen in told.items()})
+                  for stretch in stretches_of(it) if not self.is_moving(stretch, rows, it.seen, now)}
+        for stretch, seen in told.items():
+            is_over = self.is_moving(stretch, rows, seen, now)
+            states[stretch] = ("reopened" if is_over else "was_closed", seen)
         states.update({self.stretch_of[at]: ("closed", now)
                        for at, row in enumerate(rows) if is_closed(row)})
         for first in sorted(states):
@@ -145,17 +153,19 @@ class Reporter:
                 last += 1
             old, new = ([it for it in side if first <= it.first <= last]
                         for side in (self.told_jams, jams))
-            unclear = [it for it in range(first, last + 1) if not self.is_flowing(it, rows)]
+            unclear = [at for it in old for at in stretches_of(it)
+                       if not self.is_flowing(at, rows, it.seen, now)]
             if not old:
                 yield Story("new", added_up(new), (added_up(new),), ())
             elif not new:
                 before = added_up(old)
-                if unclear or self.could_hide_queue(first, last, rows):
+                if unclear or self.could_hide_queue(first, last, rows, before.seen, now):
                     yield Story("unconfirmed", before, (before,), tuple(old))
                 else:
                     yield Story("cleared", before, (), tuple(old))
             else:
                 before, jam = added_up(old), added_up(new)
+                unclear += [jam.first, jam.last]
                 unchanged = Trouble(min(unclear), max(unclear), before.seconds, now)
                 heard = tuple(it._replace(seen=now) for it in old)
                 if jam.seconds >= max(before.seconds + 120, before.seconds * Fraction(5, 4)):

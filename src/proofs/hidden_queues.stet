@@ -2,19 +2,19 @@
 part of queues
 
 // No segment from `start` up to `end` may be slow.
-spec fn is_sure(roads: Roads, readings: Readings, start: Int, end: Int) -> Bool {
-  every it in start..end { not may_be_slow_at(roads, readings, it) }
+spec fn is_sure(roads: Roads, readings: Readings, seen: Moment, start: Int, end: Int) -> Bool {
+  every it in start..end { not may_be_slow_at(roads, readings, seen, it) }
 }
 
-spec fn is_sure_before(roads: Roads, readings: Readings, start: Int) -> Bool {
+spec fn is_sure_before(roads: Roads, readings: Readings, seen: Moment, start: Int) -> Bool {
   every it in 0..start {
-    not may_be_slow_at(roads, readings, it) or metres_between(roads, it, start) > 500
+    not may_be_slow_at(roads, readings, seen, it) or metres_between(roads, it, start) > 500
   }
 }
 
-spec fn is_sure_from(roads: Roads, readings: Readings, end: Int) -> Bool {
+spec fn is_sure_from(roads: Roads, readings: Readings, seen: Moment, end: Int) -> Bool {
   every it in end..roads.segments() {
-    not may_be_slow_at(roads, readings, it) or metres_between(roads, end - 1, it) > 500
+    not may_be_slow_at(roads, readings, seen, it) or metres_between(roads, end - 1, it) > 500
   }
 }
 
@@ -31,19 +31,22 @@ spec fn lies_at(roads: Roads, span: Span, start: Int, end: Int) -> Bool {
 proof fn only_near_doubts_count(
   roads: Roads,
   readings: Readings,
+  seen: Moment,
   span: Span,
   start: Int,
   end: Int,
 ) {
   require lies_at(roads, span, start, end)
-  claim if is_sure_before(roads, readings, start) or is_sure_from(roads, readings, end) {
-    not may_be_bridged(roads, readings, span)
+  claim if is_sure_before(roads, readings, seen, start)
+      or is_sure_from(roads, readings, seen, end) {
+    not may_be_bridged(roads, readings, seen, span)
   }
 }
 
 proof fn nearest_doubts_decide(
   roads: Roads,
   readings: Readings,
+  seen: Moment,
   span: Span,
   start: Int,
   end: Int,
@@ -51,9 +54,10 @@ proof fn nearest_doubts_decide(
   later: Int,
 ) {
   require lies_at(roads, span, start, end), 0 <= before < start, end <= later < roads.segments()
-  require may_be_slow_at(roads, readings, before), is_sure(roads, readings, before + 1, start)
-  require may_be_slow_at(roads, readings, later), is_sure(roads, readings, end, later)
-  claim may_be_bridged(roads, readings, span) == are_near(roads, before, later)
+  require may_be_slow_at(roads, readings, seen, before),
+    is_sure(roads, readings, seen, before + 1, start)
+  require may_be_slow_at(roads, readings, seen, later), is_sure(roads, readings, seen, end, later)
+  claim may_be_bridged(roads, readings, seen, span) == are_near(roads, before, later)
 
   prove every a in 0..before + 1 {
     every b in later..roads.segments() {
