@@ -522,3 +522,20 @@ test "in ending trouble, readings from before it was seen are gaps, and the rest
     expect outcomes[0] == outcomes[1]
   })
 }
+
+test "a new closure is read before those that fill the slot, and then they take turns"
+    with scenarios {
+  with_town(() => {
+    write_file(
+      "state/told.json",
+      `{"jams":[],"closures":[` + "{seen_at_eight(1)},{seen_at_eight(2)}]}",
+    )
+    all_closed = "closed closed closed closed"
+    expect in_town("08:20:00", town_rows(all_closed, "08:19:00"), "--words 20").stdout
+      == "The M7 eastbound is closed between Ashby and Cedar Park.\n{castle_is_closed}"
+    expect in_town("08:40:00", town_rows(all_closed, "08:39:00"), "--words 20").stdout
+      == "Quay Road is closed between the docks and the bridge.\n{castle_is_closed}"
+    expect in_town("09:00:00", town_rows("closed closed", "08:59:00"), "--words 20").stdout
+      == "The M7 eastbound was closed between Ashby and Cedar Park at last report.\n"
+  })
+}
