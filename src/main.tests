@@ -539,3 +539,53 @@ test "a new closure is read before those that fill the slot, and then they take 
       == "The M7 eastbound was closed between Ashby and Cedar Park at last report.\n"
   })
 }
+
+// The stretches of a sketch that a line names, each by the letter that it starts at.
+fn places_in(line: Str) -> List<Int> {
+  words = line.words().list()
+  at = words.find("between") else return []
+  (from, to) = (Int(words[at + 1][0]), Int(words[at + 3][0]))
+  List.filled_by(to - from, offset => from + offset)
+}
+
+test "closures are read in the order that they've waited, as far as they fit" (_run: u8)
+    with scenarios {
+  layout = ". . ./././. ."
+  with_road(layout, () => {
+    var minute = 0, last_read = Map<Int, Int>(), last_seen = Map<Int, Int>()
+    for _ in 0..8 {
+      minute += sim.one_of([10, 10, 10, 0, 70])
+      last_read.retain((place, _) => minute - (last_seen.get(place) else minute) <= 120)
+      now = eight_o_clock() + 1m * minute
+      input = dated_readings(any_picture(layout, "XXX??."), now, List.filled(7, some(now)))
+      at_now = "roads.csv - --state state --now {now}"
+      preview = run_command("{at_now} --dry-run --words 1000", input: input).stdout
+
+      waiting = preview.lines().filter(it => it.contains("closed")).sorted_by(line => {
+        turn = places_in(line).map(it => last_read.get(it) else -1).min() else -1
+        (turn, line.contains("was closed"), places_in(line)[0])
+      })
+
+      expect preview.lines()[..waiting.size] == waiting
+
+      limit = sim.one_of([8, 11, 16, 20, 27, 0, 1000])
+      var expected = List<Text>(), room = limit
+      for line in waiting {
+        if line.contains("is closed") {
+          for place in places_in(line) { last_seen[place] = minute }
+        }
+
+        if line.words().count() > room { continue }
+        room -= line.words().count()
+        expected.push(line)
+        for place in places_in(line) { last_read[place] = minute }
+      }
+
+      said = run_command("{at_now} --words {limit}", input: input).stdout
+      expect said.lines().filter(it => it.contains("closed")).join("\n") == expected.join("\n")
+      for line in said.lines().filter(it => it.contains("reopened")) {
+        for place in places_in(line) { _ = last_read.swap_remove(place) }
+      }
+    }
+  })
+}
