@@ -10,7 +10,6 @@ SPEC.md is a brief. These are the choices that its owner is likeliest to want ch
 - **Is the all-clear too strict?** One dead sensor between two places means that trouble there is never announced as over. If the places are at most 500 m apart, so does one just beyond each of them. It's read as unconfirmed until it expires. On slow/make_morning.py's readings, there are about 50 "may remain" stories for each all-clear.
 - **Should trouble that nobody can see expire?** After two hours with no data, even a closure is dropped, and the script may then say that no unusual delays have been reported. That can sound like an all-clear. The alternative is to keep it until traffic is seen, however long a sensor is dead.
 - **Is a closure's time when it began?** It's taken as when it was last confirmed, so a `closed` row that's 15 minutes old is a gap. A feed that keeps the starting time would need such rows to count at any age.
-- **Which closures go first, if they don't all fit?** They go in the roads file's order, so the same ones are read every time, and later ones and all jams wait for as long as those last. The alternative is to put those that haven't been heard first.
 - **Can the roads file's times be trusted?** Its cache is used without reading the file, for as long as the system reports the same identity, size and times. An ordinary edit changes those, even if it puts the modification time back. A program that keeps the file mapped and writes to it may not, and nor may a disk that keeps no change time. Then roads.cache has to be deleted.
 
 ## Rules that must always hold
@@ -23,10 +22,12 @@ SPEC.md is a brief. These are the choices that its owner is likeliest to want ch
 7. News that didn't fit isn't lost: it's still news next time.
 8. Neither the cache nor the number of cores changes a bulletin.
 9. A reading from before the last bulletin that saw some trouble never ends that trouble.
+10. No closure is read again while another that has waited longer would have fitted in its place.
 
 ## Other rules that a user would notice
 - Trouble that hasn't been seen for two hours is forgotten without a word. So is trouble whose end segments have left the roads file, or are no longer on one unbroken road.
 - A closure is offered in every bulletin. If its rows go missing or stale, the road "was closed at last report", which still ranks as a closure. That goes for one that hasn't had room to be read yet, too.
+- A closure keeps its turn until listeners hear that it has reopened, or it's forgotten. If a memory file has no time that a heard closure was read, that's when it was last seen.
 - One closed segment closes its whole stretch, and neighboring closed stretches are one story.
 - A row that's 15 minutes old, or dated over a minute ahead, is a gap, even if it says `closed`.
 - In ending trouble, a reading's date is rounded down to the millisecond. So if a bulletin's time is finer than that, a reading from the same millisecond counts as before it.

@@ -1,11 +1,13 @@
-// Finds the stories about closed roads. Unlike a jam, a closure is read out in every bulletin.
+// Finds the stories about closed roads. Unlike a jam, a closure is offered in every bulletin.
 import ./feed { Feed }
 import ./queues { Span }
 import ./roads { Roads }
 import ./speeds { Readings }
 import ./stories { Kind, Memory, Story, Told, has_stretch }
 
-data Status { stretch: Size, kind: Kind, last_seen: Moment, was_told: Bool }
+data Status { stretch: Size, kind: Kind, last_seen: Moment, last_read: Moment? = none }
+
+fn Status.was_told(self) -> Bool { @last_read is not none }
 
 // Whether each closed segment is in a story that says so.
 pub spec fn has_every_closure(stories: [Story], roads: Roads, readings: Readings) -> Bool {
@@ -88,7 +90,7 @@ pub fn find_stories(roads: Roads, feed: Feed, told: Memory, now: Moment) -> List
       statuses[start + stretch - statuses[start].stretch].stretch == stretch
     }
 
-    story = story_of(statuses[start..end])
+    story = story_of(statuses[start..end], now)
     found.push(story)
     start = end
   }
@@ -100,7 +102,7 @@ pub fn find_stories(roads: Roads, feed: Feed, told: Memory, now: Moment) -> List
 fn find_statuses(roads: Roads, feed: Feed, told: Memory, now: Moment) -> List<Status> {
   claim every status in result { is_shown(status.kind, status.stretch, roads, feed, told) }
   claim every status in result {
-    not status.was_told or has_stretch(told.closures, status.stretch)
+    not status.was_told() or has_stretch(told.closures, status.stretch)
   }
 
   claim every segment in feed.closed {
@@ -111,7 +113,7 @@ fn find_statuses(roads: Roads, feed: Feed, told: Memory, now: Moment) -> List<St
 
   claim every before in told.closures {
     every stretch in before.span.first..=before.span.last {
-      any status in result { status.was_told and status.stretch == stretch }
+      any status in result { status.was_told() and status.stretch == stretch }
     }
   }
 
@@ -139,14 +141,14 @@ fn find_statuses(roads: Roads, feed: Feed, told: Memory, now: Moment) -> List<St
     }
 
     stretch = roads.stretch_of(segment)
-    was_told = statuses.get(stretch)?.was_told else false
+    last_read = statuses.get(stretch)?.last_read
     prove not has_stretch(told.closures, stretch) or recalled.has(stretch)
-    statuses[stretch] = Status { stretch, kind: :closed, last_seen: now, was_told }
+    statuses[stretch] = Status { stretch, kind: :closed, last_seen: now, last_read }
   }
 
   prove every before in told.closures {
     every stretch in before.span.first..=before.span.last {
-      statuses.get(stretch) is some(status) and status.was_told
+      statuses.get(stretch) is some(status) and status.was_told()
     }
   } by {
     prove recalled.has(stretch)
@@ -165,12 +167,12 @@ fn find_statuses(roads: Roads, feed: Feed, told: Memory, now: Moment) -> List<St
 
   // A closure that ends before anyone has heard of it is dropped without a word.
   statuses.values()
-    .filter(status => status.was_told or status.kind.is_closure)
+    .filter(status => status.was_told() or status.kind.is_closure)
     .sorted_by(status => status.stretch)
 }
 
 // Returns each stretch that's remembered as closed. It can be both heard and unread, and an edit to
-// the roads file can join two, so it goes by the last time that any of them was seen.
+// the roads file can join two, so it goes by the one that was seen last, and the one read first.
 fn recall(told: Memory) -> Map<Size, Status> {
   claim are_recalled(result, told)
   claim every before in told.closures + told.unread_closures {
@@ -184,10 +186,13 @@ fn recall(told: Memory) -> Map<Size, Status> {
       invariant are_recalled(statuses, told) and has_each(statuses, before, stretch)
       invariant every done in all[..at] { has_each(statuses, done, done.span.last + 1) }
 
-      was_told = at < told.closures.size
-      first = Status { stretch, kind: :was_closed, last_seen: before.last_seen, was_told }
+      first = Status { stretch, kind: :was_closed, last_seen: before.last_seen }
       edit status = statuses.get_or_insert(stretch, first)
       status.last_seen = max(status.last_seen, before.last_seen)
+      if at < told.closures.size {
+        last_read = before.last_read else before.last_seen
+        status.last_read = min(last_read, status.last_read else last_read)
+      }
     }
   }
 
@@ -201,17 +206,27 @@ fn is_one_story(roads: Roads, before: Status, after: Status) -> Bool {
     and after.last_seen == before.last_seen
 }
 
-fn story_of(run: [Status]) -> Story {
+fn story_of(run: [Status], now: Moment) -> Story {
   span = Span { first: run[0].stretch, last: run[run.size - 1].stretch }
   last_seen = run[0].last_seen
   Story {
     kind: run[0].kind,
     span,
-    if_aired: if run[0].kind is :reopened { none } else { Told { span, last_seen } },
+    last_read: if run[0].kind.is_closure { longest_wait(run) } else { none },
+    if_aired: if run[0].kind is :reopened { none } else { heard(span, last_seen, now) },
     if_left_out: run
-      .filter(it => it.was_told)
-      .map(it => Told { span: Span.of(it.stretch), last_seen }),
+      .filter(it => it.was_told())
+      .map(it => heard(Span.of(it.stretch), last_seen, it.last_read)),
   }
+}
+
+// A story goes by the stretch that would come first.
+fn longest_wait(run: [Status]) -> Moment? {
+  if run.all(it => it.was_told()) { run.filter_map(it => it.last_read).min() } else { none }
+}
+
+fn heard(span: Span, last_seen: Moment, last_read: Moment?) -> Told {
+  Told { span, last_seen, last_read: if last_read == last_seen { none } else { last_read } }
 }
 
 pub spec fn is_backed(story: Story, roads: Roads, feed: Feed, told: Memory) -> Bool {
@@ -244,7 +259,7 @@ spec fn Status.is_in(self, story: Story) -> Bool {
   story.kind == @kind
     and story.span.has(@stretch)
     and (@kind is :reopened or story.if_aired?.span == story.span)
-    and (not @was_told or is_kept(story, @stretch))
+    and (not @was_told() or is_kept(story, @stretch))
 }
 
 spec fn are_recalled(statuses: Map<Size, Status>, told: Memory) -> Bool {
@@ -252,7 +267,7 @@ spec fn are_recalled(statuses: Map<Size, Status>, told: Memory) -> Bool {
     status.stretch == stretch
       and status.kind is :was_closed
       and told.has_closure(stretch)
-      and status.was_told == has_stretch(told.closures, stretch)
+      and status.was_told() == has_stretch(told.closures, stretch)
   }
 }
 
@@ -266,7 +281,7 @@ spec fn has_each(statuses: Map<Size, Status>, before: Told, end: Int) -> Bool {
 spec fn are_shown(statuses: Map<Size, Status>, roads: Roads, feed: Feed, told: Memory) -> Bool {
   every stretch, status in statuses {
     status.stretch == stretch
-      and status.was_told == has_stretch(told.closures, stretch)
+      and status.was_told() == has_stretch(told.closures, stretch)
       and if status.kind is :reopened {
         has_ended(told, roads, feed.readings, stretch)
       } else {

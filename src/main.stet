@@ -127,6 +127,7 @@ fn compose(survey: Survey, told: Memory, word_limit: Size) -> Bulletin {
     result.script.reads_out(survey.roads)
       and script.puts_closures_first(result.script.aired, result.found)
       and result.script.fills_the_slot(survey.roads, result.found, word_limit)
+      and result.script.takes_turns(survey.roads, result.found)
   }
 
   // Nothing else is read out while a closed segment goes unmentioned.

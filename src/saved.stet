@@ -9,7 +9,16 @@ import ./stories { Memory, Told }
 // would keep it in the script for ever.
 const memory_span = 2h
 
-data Entry { first_segment: Int, last_segment: Int, seconds: Size, last_seen: Moment }
+data Entry {
+  first_segment: Int,
+  last_segment: Int,
+  seconds: Size,
+  last_seen: Moment,
+  last_read: Moment? = none,
+}
+
+Entry is Json { omits_defaults = true }
+
 data Saved { jams: List<Entry>, closures: List<Entry>, unread_closures: List<Entry> = [] }
 
 Saved is Json {
@@ -26,6 +35,7 @@ pub fn encode<E>(roads: Roads, memory: Memory, ids_of: fn([Size]) -> List<Int> f
     last_segment: ids[2 * at + 1],
     seconds: all[at].seconds,
     last_seen: all[at].last_seen,
+    last_read: all[at].last_read,
   })
 
   var closures = jams.split_off(memory.jams.size)
@@ -51,7 +61,13 @@ pub fn decode<E>(
   for at, entry in entries {
     span = span_between(roads, segments[2 * at], segments[2 * at + 1]) else continue
     if entry.has_expired(now) { continue }
-    told = Told { span, seconds: entry.seconds, last_seen: entry.last_seen }
+    told = Told {
+      span,
+      seconds: entry.seconds,
+      last_seen: entry.last_seen,
+      last_read: entry.last_read,
+    }
+
     if at < saved.jams.size {
       memory.jams.push(told)
     } else if at < saved.jams.size + saved.closures.size {

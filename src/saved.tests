@@ -6,7 +6,7 @@ fn memory_of(first: Size, last: Size) -> Memory {
   told = Told { span: Span { first, last }, seconds: 300, last_seen: eight_o_clock() }
   Memory {
     jams: [told],
-    closures: [Told { ..told, seconds: 0 }],
+    closures: [Told { ..told, seconds: 0, last_read: eight_o_clock() - 1h }],
     unread_closures: [Told { ..told, seconds: 1 }],
   }
 }

@@ -51,21 +51,41 @@ pub spec fn Script.fills_the_slot(self, roads: Roads, stories: [Story], word_lim
   }
 }
 
+// No closure is read while one that has waited longer is left out, and would fit in its place.
+pub spec fn Script.takes_turns(self, roads: Roads, stories: [Story]) -> Bool {
+  every left in stories {
+    if left.kind.is_closure and not @aired.has(left) {
+      every read in @aired {
+        if has_waited_longer(left, read) {
+          space_count(line_of(roads, left)) > @words_left + space_count(line_of(roads, read))
+        }
+      }
+    }
+  }
+}
+
+spec fn has_waited_longer(story: Story, other: Story) -> Bool {
+  other.last_read is some(later) and if story.last_read is some(earlier) { earlier < later }
+}
+
 // A story that's too long for the words that are left is skipped, and shorter ones are still tried.
 pub fn write(roads: Roads, stories: [Story], word_limit: Size) -> Script {
   claim word_count(result.text) <= word_limit
   claim result.reads_out(roads) and every story in result.aired { stories.has(story) }
   claim puts_closures_first(result.aired, stories)
   claim result.fills_the_slot(roads, stories, word_limit)
+  claim result.takes_turns(roads, stories)
 
   var script = Script { words_left: word_limit }, has_every_closure = true
-  ranked = stories.sorted_by(story => (story.kind.rank, -story.seconds))
+  ranked = stories.sorted_by(story => (waiting_since(story), story.kind.rank, -story.seconds))
   for at, story in ranked {
     invariant space_count(script.text) + script.words_left == word_limit and script.reads_out(roads)
     invariant every it in script.aired { it.kind.is_closure and stories.has(it) }
     invariant closure_count(script.aired) + Int(not has_every_closure)
       <= closure_count(ranked[..at])
     invariant if has_every_closure { has_closures(script.aired, ranked[..at]) }
+    invariant script.takes_turns(roads, ranked[..at])
+    invariant every it in script.aired { ranked[..at].has(it) }
     invariant every done in ranked[..at] {
       not done.kind.is_closure or script.has_tried(roads, done)
     }
@@ -87,6 +107,9 @@ pub fn write(roads: Roads, stories: [Story], word_limit: Size) -> Script {
   proof a_space_follows_each_word(script.text)
   script
 }
+
+// Closures take turns, and those that have never been read out go first.
+fn waiting_since(story: Story) -> Int { story.last_read?.micros() else Int.min_value() }
 
 pub const all_quiet = "No unusual delays have been reported.\n"
 

@@ -13,13 +13,17 @@ pub table Kind | rank: Int | is_closure: Bool {
   unconfirmed  | 6         | false  // It's no longer found, but the readings don't show that it's gone.
 }
 
-// Trouble that listeners have heard about, with the last delay that they were given for it.
-pub data Told { span: Span, seconds: Int = 0, last_seen: Moment }
+// Trouble that listeners have heard about, with the last delay that they were given for it. A
+// closure that they've heard was read out at `last_read`, or if that's none, when it was last seen.
+pub data Told { span: Span, seconds: Int = 0, last_seen: Moment, last_read: Moment? = none }
+
+fn Told.unread(self) -> Told { Told { ..self, last_read: none } }
 
 pub data Story {
   kind: Kind,
   span: Span,
   seconds: Int = 0,
+  last_read: Moment? = none,     // a closure's turn, unless some of it has never been read out
   if_aired: Told? = none,        // what to remember for the next bulletin
   if_left_out: List<Told> = [],  // what listeners had already heard of this trouble
 }
@@ -52,7 +56,7 @@ pub spec fn is_kept_of(memory: Memory, stories: [Story], aired: [Story]) -> Bool
     and memory.unread_closures
       == stories
         .filter(story => story.kind is :closed | :was_closed and not aired.has(story))
-        .filter_map(story => story.if_aired)
+        .filter_map(story => story.if_aired.map(it => it.unread()))
 }
 
 spec fn kept_of(stories: [Story], aired: [Story], of_closures: Bool) -> List<Told> {
@@ -69,7 +73,7 @@ pub fn remember(stories: [Story], aired: [Story]) -> Memory {
   claim is_kept_of(result, stories, aired)
   claim every story in stories {
     if story.kind.is_closure and story.if_aired is some(it) {
-      result.closures.has(it) or result.unread_closures.has(it)
+      result.closures.has(it) or result.unread_closures.has(it.unread())
     }
   }
 
@@ -84,8 +88,8 @@ pub fn remember(stories: [Story], aired: [Story]) -> Memory {
       if story.if_aired is some(told) { kept.push(told) }
     } else {
       kept.extend(story.if_left_out)
-      if story.kind.is_closure and story.if_aired is some(unread) {
-        memory.unread_closures.push(unread)
+      if story.kind.is_closure and story.if_aired is some(it) {
+        memory.unread_closures.push(it.unread())
       }
     }
   }

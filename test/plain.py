@@ -3,6 +3,7 @@ the words of README.md and NOTES.md, in exact fractions, and is given values in 
 from collections import namedtuple
 from fractions import Fraction
 from itertools import groupby
+from math import inf
 
 # `names` has the road and its two places. `kmh` may be "closed", and a blank cell is None.
 Segment = namedtuple("Segment", "id names metres usual")
@@ -77,6 +78,7 @@ class Reporter:
         self.stretches = [list(members) for _, members in by_names]
         self.stretch_of = [number for number, members in enumerate(self.stretches) for _ in members]
         self.told_closures, self.told_jams, self.unread_closures = [], [], []
+        self.last_read = {}  # the minute, for each stretch that listeners know to be closed
 
     def names(self, stretch):
         return self.segments[self.stretches[stretch][0]].names
@@ -180,15 +182,22 @@ class Reporter:
         words = KINDS[story.kind][1].format(road=road, place=place, minutes=minutes).split()
         return [words[0][0].upper() + words[0][1:]] + words[1:]
 
+    def order(self, story):
+        rank = KINDS[story.kind][0]
+        if not is_closure(story):
+            return (1, rank, -story.about.seconds)
+        return (0, min(self.last_read.get(at, -inf) for at in stretches_of(story.about)), rank)
+
     def bulletin(self, rows, now, word_limit):
         """Takes a row or None for each segment. Returns the stories that are aired, and the rest."""
         self.told_closures = [it for it in self.told_closures if now - it.seen <= 120]
         self.told_jams = [it for it in self.told_jams if now - it.seen <= 120]
         self.unread_closures = [it for it in self.unread_closures if now - it.seen <= 120]
+        self.last_read = {at: self.last_read[at] for it in self.told_closures for at in stretches_of(it)}
         closures, jams = list(self.closure_stories(rows, now)), list(self.jam_stories(rows, now))
 
         aired, left_out, is_closure_left = [], [], False
-        for story in sorted(closures + jams, key=lambda it: (KINDS[it.kind][0], -it.about.seconds)):
+        for story in sorted(closures + jams, key=self.order):
             if len(self.words(story)) <= word_limit and (is_closure(story) or not is_closure_left):
                 word_limit -= len(self.words(story))
                 aired.append(story)
@@ -196,6 +205,7 @@ class Reporter:
                 left_out.append(story)
                 is_closure_left |= is_closure(story)
 
+        self.last_read.update({at: now for it in aired if is_closure(it) for at in stretches_of(it.about)})
         heard = set(aired)
         self.told_closures, self.told_jams = (
             [kept for it in stories for kept in (it.if_aired if it in heard else it.if_left_out)]
