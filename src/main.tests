@@ -589,3 +589,17 @@ test "closures are read in the order that they've waited, as far as they fit" (_
     }
   })
 }
+
+test "the reporter is told when an unconfirmed closure expires" with scenarios {
+  with_town(() => {
+    write_file(
+      "state/told.json",
+      `{"jams":[],"closures":[` + "{seen_at_eight(1)},{seen_at_eight(2)}]}",
+    )
+    expect in_town("10:01:00", town_rows("30 90 90", "10:00:00", first: 2)) == CommandResult {
+      stdout: "No unusual delays have been reported.\n",
+      stderr: "jamnews: little or no data for 1 of 4 segments\n"
+        + "jamnews: dropped an unconfirmed closure: Castle Street between the market and the river\n",
+    }
+  })
+}
