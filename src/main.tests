@@ -603,3 +603,45 @@ test "the reporter is told when an unconfirmed closure expires" with scenarios {
     }
   })
 }
+
+fn dropped_in(result: CommandResult) -> List<Text> {
+  expect result.exit_code == 0
+  result.stderr.lines().filter(it => it.contains("dropped")).map(it => "{it}")
+}
+
+test "each closure that would have been read, had it not expired, is noted once" (_run: u8)
+    with scenarios {
+  layout = ". . .. ./. ./."
+  with_road(layout, () => {
+    for now in [eight_o_clock(), eight_o_clock() + 30m] {
+      input = dated_readings(any_picture(layout, "XX??.S"), now, List.filled(8, some(now)))
+      words = sim.one_of([1000, 16, 0])
+      _ = run_command("roads.csv - --state state --now {now} --words {words}", input: input)
+    }
+
+    // Nothing has expired by nine. A clock that's set far back makes trouble expire too.
+    nine = eight_o_clock() + 1h
+    now = eight_o_clock() + sim.one_of([150m + 1s, 2h + 1s, 2h, -100m, -3h])
+    later = any_picture(layout, "???.X")
+    preview = "roads.csv - --state state --words 1000 --dry-run"
+    unexpired = run_command(
+      "{preview} --now {nine}",
+      input: dated_readings(later, nine, List.filled(8, some(min(now, nine)))),
+    )
+
+    input = dated_readings(later, now, List.filled(8, some(now)))
+    dry_run = run_command("{preview} --now {now}", input: input)
+    expected = unexpired.stdout.lines()
+      .filter(it => it.contains("was closed") and not dry_run.stdout.contains(it))
+      .sorted_by(it => places_in(it)[0])
+      .map(it => {
+        named = it.replace("The M1 was closed", "the M1").replace(" at last report.", "")
+        "jamnews: dropped an unconfirmed closure: {named}"
+      })
+
+    expect dropped_in(dry_run) == expected
+    real = "roads.csv - --state state --now {now} --words {sim.one_of([1000, 0])}"
+    expect dropped_in(run_command(real, input: input)) == expected
+    expect dropped_in(run_command(real, input: input)).is_empty()
+  })
+}
