@@ -1,16 +1,7 @@
 # Notes
 
 ## Open questions about the spec
-SPEC.md is a brief. These are the choices that its owner is likeliest to want changed.
-
-- **What do the files look like?** It names no format. There are two CSV files, one of roads and one of readings, so that a reading can go missing without its piece of road going too.
-- **Do usual speeds have vehicle counts?** Only current readings have them here. A usual speed is taken as given.
-- **How slow is a jam, and how thin or stale is too much?** It gives no numbers. Ours, which README.md lists, are guesses that haven't been tried on a real feed.
-- **Should a jam that hasn't changed be read again?** It lists new, worsening and cleared jams. An unchanged one is mentioned last, if there's room, since silence would sound like an all-clear.
-- **Is the all-clear too strict?** One dead sensor between two places means that trouble there is never announced as over. If the places are at most 500 m apart, so does one just beyond each of them. It's read as unconfirmed until it expires. On slow/make_morning.py's readings, there are about 50 "may remain" stories for each all-clear.
-- **Should trouble that nobody can see expire?** After two hours with no data, even a closure is dropped, and the script may then say that no unusual delays have been reported. That can sound like an all-clear. The alternative is to keep it until traffic is seen, however long a sensor is dead.
-- **Is a closure's time when it began?** It's taken as when it was last confirmed, so a `closed` row that's 15 minutes old is a gap. A feed that keeps the starting time would need such rows to count at any age.
-- **Can the roads file's times be trusted?** Its cache is used without reading the file, for as long as the system reports the same identity, size and times. An ordinary edit changes those, even if it puts the modification time back. A program that keeps the file mapped and writes to it may not, and nor may a disk that keeps no change time. Then roads.cache has to be deleted.
+- **Should the reporter be told when an edit to the roads file loses a closure?** If its end segments have left the file, or are no longer on one unbroken road, it's forgotten without a word. That isn't expiry, and its places may no longer have names.
 
 ## Rules that must always hold
 1. A road that's no slower than usual isn't news, however slow that is.
@@ -23,9 +14,10 @@ SPEC.md is a brief. These are the choices that its owner is likeliest to want ch
 8. Neither the cache nor the number of cores changes a bulletin.
 9. A reading from before the last bulletin that saw some trouble never ends that trouble.
 10. No closure is read again while another that has waited longer would have fitted in its place.
+11. A closure that may still be there never expires without the reporter being told.
 
 ## Other rules that a user would notice
-- Trouble that hasn't been seen for two hours is forgotten without a word. So is trouble whose end segments have left the roads file, or are no longer on one unbroken road.
+- Trouble that was last seen over two hours after the bulletin's time expires too, and a closure is then noted in the same way. Trouble whose end segments have left the roads file, or are no longer on one unbroken road, is forgotten without a word.
 - A closure is offered in every bulletin. If its rows go missing or stale, the road "was closed at last report", which still ranks as a closure. That goes for one that hasn't had room to be read yet, too.
 - A closure keeps its turn until listeners hear that it has reopened, or it's forgotten. If a memory file has no time that a heard closure was read, that's when it was last seen.
 - One closed segment closes its whole stretch, and neighboring closed stretches are one story.
@@ -42,6 +34,7 @@ SPEC.md is a brief. These are the choices that its owner is likeliest to want ch
 - Names can't be blank or hold control characters, and no cell can hold a line break.
 - A script is remembered after it's printed, so a failed save repeats news. A damaged memory file stops the command, and is left alone.
 - `--queues` neither reads nor changes the memory, and doesn't list closures.
+- A change to the roads file that leaves its identity, size and times alone isn't noticed, as may happen if a program keeps it mapped. Then roads.cache has to be deleted.
 - A roads file isn't cached until it has been unchanged for three seconds. `--dry-run` and `--queues` use a cache, but never make or remove one.
 - The cache is made before the readings are read, so a run that then fails may still have made the state folder.
 - A cache that's damaged or can't be saved is done without, and nothing is said. But if damage is found in a run during which the roads file has changed, the command stops with code 2.

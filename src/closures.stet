@@ -3,7 +3,7 @@ import ./feed { Feed }
 import ./queues { Span }
 import ./roads { Roads }
 import ./speeds { Readings }
-import ./stories { Kind, Memory, Story, Told, has_stretch }
+import ./stories { Kind, Memory, Story, Told, has_expired, has_stretch }
 
 data Status { stretch: Size, kind: Kind, last_seen: Moment, last_read: Moment? = none }
 
@@ -48,9 +48,18 @@ spec fn has_ended(last: Memory, roads: Roads, readings: Readings, stretch: Int) 
   }
 }
 
-pub spec fn are_remembered(next: Memory, last: Memory, roads: Roads, readings: Readings) -> Bool {
+// Each stretch that may be closed is remembered, or else is in one of the `dropped` stories.
+pub spec fn are_remembered(
+  next: Memory,
+  dropped: [Story],
+  last: Memory,
+  roads: Roads,
+  readings: Readings,
+) -> Bool {
   every stretch in 0..roads.stretches() {
-    if may_be_closed(last, roads, readings, stretch) { next.has_closure(stretch) }
+    if may_be_closed(last, roads, readings, stretch) {
+      next.has_closure(stretch) or any story in dropped { story.span.has(stretch) }
+    }
   }
 }
 
@@ -71,6 +80,14 @@ pub fn find_stories(roads: Roads, feed: Feed, told: Memory, now: Moment) -> List
   claim every story in result { story.adds_nothing_unheard(told.closures) }
   claim forgets_nothing(result, told.closures)
   claim are_offered(result, told, roads, feed.readings)
+  claim every story in result {
+    if story.kind.is_closure and story.if_aired is some(it) {
+      it.span == story.span
+        and (story.kind is :closed or every stretch in story.span.first..=story.span.last {
+          is_unconfirmed(told, roads, feed.readings, it.last_seen, stretch)
+        })
+    }
+  }
 
   statuses = find_statuses(roads, feed, told, now)
   var found = List<Story>(), start = 0
@@ -82,6 +99,7 @@ pub fn find_stories(roads: Roads, feed: Feed, told: Memory, now: Moment) -> List
 
     invariant every at in start..min(end, statuses.size) {
       statuses[at].kind == statuses[start].kind
+        and statuses[at].last_seen == statuses[start].last_seen
         and statuses[at].stretch == statuses[start].stretch + at - start
     }
 
@@ -98,11 +116,45 @@ pub fn find_stories(roads: Roads, feed: Feed, told: Memory, now: Moment) -> List
   found
 }
 
+// Returns the stories that would have said "was closed", had they not expired.
+pub fn find_dropped(roads: Roads, feed: Feed, recalled: Memory, now: Moment) -> List<Story> {
+  claim every stretch in 0..roads.stretches() {
+    if may_be_closed(recalled, roads, feed.readings, stretch) {
+      may_be_closed(recalled.unexpired(now), roads, feed.readings, stretch)
+        or any story in result { story.span.has(stretch) }
+    }
+  } by {
+    live = recalled.unexpired(now)
+    unfold may_be_closed(live, roads, feed.readings, stretch)
+    prove every seen: Moment {
+      if is_unconfirmed(recalled, roads, feed.readings, seen, stretch)
+          and not has_expired(seen, now) {
+        may_be_closed(live, roads, feed.readings, stretch)
+      }
+    }
+  }
+
+  if not (recalled.closures + recalled.unread_closures).any(it => has_expired(it.last_seen, now)) {
+    return []
+  }
+
+  find_stories(roads, feed, recalled, now).filter(
+    story => story.kind is :was_closed
+      and story.if_aired is some(it)
+      and has_expired(it.last_seen, now)
+  )
+}
+
 // Returns each stretch that's closed or may still be, or that listeners were told is, in order.
 fn find_statuses(roads: Roads, feed: Feed, told: Memory, now: Moment) -> List<Status> {
   claim every status in result { is_shown(status.kind, status.stretch, roads, feed, told) }
   claim every status in result {
     not status.was_told() or has_stretch(told.closures, status.stretch)
+  }
+
+  claim every status in result {
+    status.kind is not :was_closed
+      or is_unconfirmed(told, roads, feed.readings, status.last_seen, status.stretch)
   }
 
   claim every segment in feed.closed {
@@ -266,7 +318,7 @@ spec fn are_recalled(statuses: Map<Size, Status>, told: Memory) -> Bool {
   every stretch, status in statuses {
     status.stretch == stretch
       and status.kind is :was_closed
-      and told.has_closure(stretch)
+      and was_seen_at(told, status.last_seen, stretch)
       and status.was_told() == has_stretch(told.closures, stretch)
   }
 }
@@ -282,11 +334,32 @@ spec fn are_shown(statuses: Map<Size, Status>, roads: Roads, feed: Feed, told: M
   every stretch, status in statuses {
     status.stretch == stretch
       and status.was_told() == has_stretch(told.closures, stretch)
+      and (status.kind is not :was_closed
+        or is_unconfirmed(told, roads, feed.readings, status.last_seen, stretch))
       and if status.kind is :reopened {
         has_ended(told, roads, feed.readings, stretch)
       } else {
         is_shown(status.kind, stretch, roads, feed, told)
       }
+  }
+}
+
+// The stretch is remembered as closed at `seen`, and hasn't shown traffic since.
+spec fn is_unconfirmed(
+  told: Memory,
+  roads: Roads,
+  readings: Readings,
+  seen: Moment,
+  stretch: Int,
+) -> Bool {
+  opaque
+
+  was_seen_at(told, seen, stretch) and not is_seen_moving(roads, readings, seen, stretch)
+}
+
+spec fn was_seen_at(told: Memory, seen: Moment, stretch: Int) -> Bool {
+  any before in told.closures + told.unread_closures {
+    before.span.has(stretch) and before.last_seen == seen
   }
 }
 

@@ -98,6 +98,13 @@ fn note_left_out(found: [Story], bulletin: Script) {
   }
 }
 
+fn note_dropped(roads: Roads, dropped: [Story]) {
+  for story in dropped {
+    (start, end) = (roads.place(story.span.first), roads.place(story.span.last))
+    note("dropped an unconfirmed closure: {start.road} between {start.from} and {end.to}")
+  }
+}
+
 fn print(text: Str) {
   io.write_stdout(text) catch e {
     fail Failure { exit_code: 3, message: "output was lost: {e}" }
@@ -175,20 +182,34 @@ fn compose(survey: Survey, told: Memory, word_limit: Size) -> Bulletin {
 }
 
 // Prints the script, and returns what listeners will know once it's been read.
-fn announce(survey: Survey, told: Memory, word_limit: Size) -> Memory {
+fn announce(survey: Survey, recalled: Memory, word_limit: Size) -> Memory {
   claim if succeeds {
     last compose returned bulletin
       and stories.is_kept_of(result, bulletin.found, bulletin.script.aired)
   }
 
-  // However little room there is, no closure is forgotten until it has been seen to end.
+  // However little room there is, no closure is forgotten until it has been seen to end, or has
+  // expired and been noted for the reporter.
   claim if succeeds {
-    closures.are_remembered(result, told, survey.roads, survey.feed.readings)
+    closures.are_remembered(
+      result,
+      [],
+      recalled.unexpired(survey.now),
+      survey.roads,
+      survey.feed.readings,
+    )
   }
 
-  bulletin = compose(survey, told, word_limit)
+  claim if succeeds {
+    last closures.find_dropped returned dropped
+      and note_dropped(dropped: dropped) called
+      and closures.are_remembered(result, dropped, recalled, survey.roads, survey.feed.readings)
+  }
+
+  bulletin = compose(survey, recalled.unexpired(survey.now), word_limit)
   print(bulletin.script.text)
   note_left_out(bulletin.found, bulletin.script)
+  note_dropped(survey.roads, closures.find_dropped(survey.roads, survey.feed, recalled, survey.now))
   stories.remember(bulletin.found, bulletin.script.aired)
 }
 
@@ -196,7 +217,7 @@ fn memory_file(folder: Path) -> Path { "{folder}/told.json" }
 
 fn read_memory(folder: Path, survey: Survey, edit known: Network) -> Memory {
   bytes = io.read(memory_file(folder)) catch io.Error { reason: :missing, .. } { return Memory {} }
-  saved.decode(survey.roads, bytes, survey.now, ids => known.ask(it => it.find_all(ids))) catch e {
+  saved.decode(survey.roads, bytes, ids => known.ask(it => it.find_all(ids))) catch e {
     problem = match e {
       json.Error(it) => "{it}"
       saved.TooMuchDelay(_) => "its delays are too long to be real"
@@ -241,10 +262,10 @@ fn run(options: Options) {
 
   io.make_folders(folder)
   _lock = io.lock("{folder}/")
-  told = read_memory(folder, survey, edit known)
+  recalled = read_memory(folder, survey, edit known)
 
   // The script is printed first. If the save then fails, news is repeated, which beats losing it.
-  memory = announce(survey, told, options.words)
+  memory = announce(survey, recalled, options.words)
   text = saved.encode(survey.roads, memory, ends => known.ask(it => it.ids_of(ends)))
   io.save(memory_file(folder), text)
 }

@@ -252,7 +252,7 @@ fn any_survey(road: [plain.Segment]) -> Survey {
 fn memory_after(said: Bulletin, roads: Roads) -> Memory {
   memory = stories.remember(said.found, said.script.aired)
   text = saved.encode(roads, memory, segments => segments.map(it => Int(it)))
-  saved.decode(roads, text, eight_o_clock(), ids => ids.map(id => Size.of(id)))
+  saved.decode(roads, text, ids => ids.map(id => Size.of(id)))
 }
 
 fn is_news(story: Story) -> Bool { story.kind is :new | :worse | :cleared | :reopened }
@@ -601,6 +601,32 @@ test "the reporter is told when an unconfirmed closure expires" with scenarios {
       stderr: "jamnews: little or no data for 1 of 4 segments\n"
         + "jamnews: dropped an unconfirmed closure: Castle Street between the market and the river\n",
     }
+  })
+}
+
+test "a dropped closure is named as in the roads file" with scenarios {
+  with_town(() => {
+    write_file(
+      "roads.csv",
+      "segment,road,from,to,metres,usual\n1,the  A1,Ash ,Elm\u{a0}Row ,400,30\n",
+    )
+    _ = in_town("08:00:00", town_rows("closed", "08:00:00"))
+    expect dropped_in(in_town("10:01:00", ""))
+      == ["jamnews: dropped an unconfirmed closure: the  A1 between Ash  and Elm\u{a0}Row "]
+  })
+}
+
+test "stretches that an edit has joined go by the one that was seen last" with scenarios {
+  with_town(() => {
+    _ = in_town("08:00:00", town_rows("closed", "08:00:00"))
+    _ = in_town("08:04:00", town_rows("closed", "08:04:00", first: 2))
+    castle = "Castle Street,the market,the river,400,30"
+    write_file("roads.csv", "segment,road,from,to,metres,usual\n1,{castle}\n2,{castle}\n")
+    expect in_town("08:05:00", town_rows("30 30", "08:02:00"), "--dry-run").stdout
+      == castle_was_closed
+
+    later = in_town("10:01:00", "")
+    expect later.stdout == castle_was_closed and dropped_in(later).is_empty()
   })
 }
 

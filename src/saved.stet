@@ -5,10 +5,6 @@ import ./queues { Span }
 import ./roads { Roads }
 import ./stories { Memory, Told }
 
-// Trouble that hasn't been seen for this long is dropped without a word. Otherwise one dead sensor
-// would keep it in the script for ever.
-const memory_span = 2h
-
 data Entry {
   first_segment: Int,
   last_segment: Int,
@@ -47,12 +43,7 @@ pub fn encode<E>(roads: Roads, memory: Memory, ids_of: fn([Size]) -> List<Int> f
 pub data TooMuchDelay {}
 
 // `find_all` returns the segment that has each id.
-pub fn decode<E>(
-  roads: Roads,
-  bytes: [u8],
-  now: Moment,
-  find_all: fn([Int]) -> List<Size?> fails E,
-) -> Memory {
+pub fn decode<E>(roads: Roads, bytes: [u8], find_all: fn([Int]) -> List<Size?> fails E) -> Memory {
   saved = json.decode_saved<Saved>(bytes)
   if saved.jams.sum(it => i128(it.seconds)) > Size.largest() { fail TooMuchDelay {} }
   entries = saved.jams + saved.closures + saved.unread_closures
@@ -60,7 +51,6 @@ pub fn decode<E>(
   var memory = Memory {}
   for at, entry in entries {
     span = span_between(roads, segments[2 * at], segments[2 * at + 1]) else continue
-    if entry.has_expired(now) { continue }
     told = Told {
       span,
       seconds: entry.seconds,
@@ -78,12 +68,6 @@ pub fn decode<E>(
   }
 
   memory
-}
-
-// An entry from the future expires too, or a single run with a wrong clock would leave it there for
-// years.
-fn Entry.has_expired(self, now: Moment) -> Bool {
-  not (now - memory_span <= @last_seen <= now + memory_span)
 }
 
 // Returns none if the segments are gone, or are no longer on one piece of road.

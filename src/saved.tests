@@ -15,9 +15,11 @@ fn recalled(picture: Str, later: Duration) -> Memory {
   // In a sketch, a segment's id is its position.
   text = encode(road(". .. .."), memory_of(1, 2), segments => segments.map(it => Int(it)))
   roads = road(picture)
-  decode(roads, text, eight_o_clock() + later, ids => {
+  memory = decode(roads, text, ids => {
     ids.map(id => if id < roads.size() { Size.of(id) } else { none })
   })
+
+  memory.unexpired(eight_o_clock() + later)
 }
 
 test "memory lasts for two hours" {
@@ -34,6 +36,6 @@ test "a file with no unread closures is just as earlier builds wrote it" {
   entry = `"first_segment":1,"last_segment":4,"seconds":300,"last_seen":"2027-01-08T08:00:00.000Z"`
   text = "\{\"jams\":[\{{entry}}],\"closures\":[]}\n"
   (roads, memory) = (road(". .. .."), Memory { jams: memory_of(1, 2).jams })
-  expect decode(roads, text, eight_o_clock(), ids => ids.map(id => Size.of(id))) == memory
+  expect decode(roads, text, ids => ids.map(id => Size.of(id))) == memory
   expect encode(roads, memory, segments => segments.map(it => Int(it))) == text
 }

@@ -1,6 +1,10 @@
 // What there is to say in a bulletin, and what listeners will know once it's been read.
 import ./queues { Span }
 
+// Trouble that hasn't been seen for this long is dropped. Otherwise one dead sensor would keep it
+// in the script for ever.
+const memory_span = 2h
+
 // A lower rank is read earlier.
 pub table Kind | rank: Int | is_closure: Bool {
   closed       | 0         | true
@@ -19,6 +23,12 @@ pub data Told { span: Span, seconds: Int = 0, last_seen: Moment, last_read: Mome
 
 fn Told.unread(self) -> Told { Told { ..self, last_read: none } }
 
+// Trouble from the future expires too, or a single run with a wrong clock would leave it there for
+// years.
+pub fn has_expired(last_seen: Moment, now: Moment) -> Bool {
+  not (now - memory_span <= last_seen <= now + memory_span)
+}
+
 pub data Story {
   kind: Kind,
   span: Span,
@@ -32,6 +42,14 @@ pub data Memory {
   jams: List<Told> = [],
   closures: List<Told> = [],
   unread_closures: List<Told> = [],  // those that the last bulletin had no room for
+}
+
+pub fn Memory.unexpired(self, now: Moment) -> Memory {
+  Memory {
+    jams: @jams.filter(it => not has_expired(it.last_seen, now)),
+    closures: @closures.filter(it => not has_expired(it.last_seen, now)),
+    unread_closures: @unread_closures.filter(it => not has_expired(it.last_seen, now)),
+  }
 }
 
 pub spec fn Memory.has_closure(self, stretch: Int) -> Bool {

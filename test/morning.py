@@ -87,7 +87,7 @@ def write_readings(rows, minute):
         rng.shuffle(lines)
 
 
-def expected_notes(rows, left_out):
+def expected_notes(rows, left_out, dropped):
     def count(number, one, many):
         return f"{number:,} {one if number == 1 else many}"
 
@@ -97,6 +97,9 @@ def expected_notes(rows, left_out):
     including = f", including {count(closures, 'closure', 'closures')}" if closures else ""
     if left_out:
         notes += f"jamnews: no room for {count(len(left_out), 'story', 'stories')}{including}\n"
+    for it in dropped:
+        (road, start, _), (_, _, end) = reporter.names(it.first), reporter.names(it.last)
+        notes += f"jamnews: dropped an unconfirmed closure: {road} between {start} and {end}\n"
     return notes
 
 
@@ -122,10 +125,10 @@ os.mkdir("uncached")
 for number, (minute, word_limit) in enumerate(BULLETINS):
     rows = make_rows(number)
     write_readings(rows, minute)
-    aired, left_out = reporter.bulletin(rows, minute, word_limit)
+    aired, left_out, dropped = reporter.bulletin(rows, minute, word_limit)
     seen.update([(it.kind, "aired") for it in aired] + [(it.kind, "left out") for it in left_out])
     script = "".join(" ".join(reporter.words(it)) + "\n" for it in aired)
-    expected = (script, expected_notes(rows, left_out))
+    expected = (script, expected_notes(rows, left_out, dropped))
 
     options, memories = f"--now {clock(minute)} --words {word_limit}", set()
     for cores in CORE_COUNTS:
@@ -142,4 +145,5 @@ for number, (minute, word_limit) in enumerate(BULLETINS):
     shutil.copy("state1/told.json", "uncached")
 
 assert os.listdir("uncached") == ["told.json"]
+assert dropped, "no closure expired in the last bulletin"
 assert len(seen) == 2 * len(KINDS), f"some kind wasn't both aired and left out: {seen}"

@@ -189,7 +189,10 @@ class Reporter:
         return (0, min(self.last_read.get(at, -inf) for at in stretches_of(story.about)), rank)
 
     def bulletin(self, rows, now, word_limit):
-        """Takes a row or None for each segment. Returns the stories that are aired, and the rest."""
+        """Takes a row or None for each segment. Returns the stories that are aired, the rest, and
+        the closures that have expired unconfirmed."""
+        dropped = [it.about for it in self.closure_stories(rows, now)
+                   if it.kind == "was_closed" and now - it.about.seen > 120]
         self.told_closures = [it for it in self.told_closures if now - it.seen <= 120]
         self.told_jams = [it for it in self.told_jams if now - it.seen <= 120]
         self.unread_closures = [it for it in self.unread_closures if now - it.seen <= 120]
@@ -211,4 +214,4 @@ class Reporter:
             [kept for it in stories for kept in (it.if_aired if it in heard else it.if_left_out)]
             for stories in (closures, jams))
         self.unread_closures = [it.about for it in left_out if is_closure(it)]
-        return aired, left_out
+        return aired, left_out, dropped
