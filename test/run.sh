@@ -30,3 +30,18 @@ END
 # The bridge is as slow as ever, which would only be news at midday.
 cat "$example/0800.csv" | "$PROGRAM" "$example/roads.csv" - --usual midday --now 2027-01-08T08:00:00Z > out
 grep -q "New delays of 3 minutes on the Harbour Bridge" out
+
+# A closure that has expired is kept until its note can be written.
+expire() {
+  echo segment,kmh,vehicles,time |
+    "$PROGRAM" "$example/roads.csv" - --usual rush_hour --state expiring --now 2027-01-08T11:00:00Z
+}
+
+"$PROGRAM" "$example/roads.csv" "$example/0820.csv" --usual rush_hour --state expiring \
+  --now 2027-01-08T08:20:00Z > out
+expire > first 2> /dev/full
+expire > second 2> notes
+cmp first second
+grep -q "dropped an unconfirmed closure: Castle Street" notes
+expire > out 2> notes
+if grep dropped notes; then exit 1; fi
