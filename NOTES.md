@@ -18,6 +18,7 @@
 
 ## Other rules that a user would notice
 - Trouble that was last seen over two hours after the bulletin's time expires too, and a closure is then noted in the same way. Trouble whose end segments have left the roads file, or are no longer on one unbroken road, is forgotten without a word.
+- If the note on an expired closure can't be written, the next run writes it. The script and the exit code are the same.
 - A closure is offered in every bulletin. If its rows go missing or stale, the road "was closed at last report", which still ranks as a closure. That goes for one that hasn't had room to be read yet, too.
 - A closure keeps its turn until listeners hear that it has reopened, or it's forgotten. If a memory file has no time that a heard closure was read, that's when it was last seen.
 - One closed segment closes its whole stretch, and neighboring closed stretches are one story.

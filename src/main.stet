@@ -98,11 +98,13 @@ fn note_left_out(found: [Story], bulletin: Script) {
   }
 }
 
-fn note_dropped(roads: Roads, dropped: [Story]) {
-  for story in dropped {
+// Returns false if the notes couldn't be written.
+fn note_dropped(roads: Roads, dropped: [Story]) -> Bool {
+  dropped.all(story => {
     (start, end) = (roads.place(story.span.first), roads.place(story.span.last))
-    note("dropped an unconfirmed closure: {start.road} between {start.from} and {end.to}")
-  }
+    place = "{start.road} between {start.from} and {end.to}"
+    Stderr.write("jamnews: dropped an unconfirmed closure: {place}\n") is :done
+  })
 }
 
 fn print(text: Str) {
@@ -185,7 +187,11 @@ fn compose(survey: Survey, told: Memory, word_limit: Size) -> Bulletin {
 fn announce(survey: Survey, recalled: Memory, word_limit: Size) -> Memory {
   claim if succeeds {
     last compose returned bulletin
-      and stories.is_kept_of(result, bulletin.found, bulletin.script.aired)
+      and last stories.remember returned kept
+      and stories.is_kept_of(kept, bulletin.found, bulletin.script.aired)
+      and last closures.find_dropped returned dropped
+      and last note_dropped(dropped: dropped) returned is_noted
+      and result == if is_noted { kept } else { kept.with_unnoted(dropped) }
   }
 
   // However little room there is, no closure is forgotten until it has been seen to end, or has
@@ -202,15 +208,15 @@ fn announce(survey: Survey, recalled: Memory, word_limit: Size) -> Memory {
 
   claim if succeeds {
     last closures.find_dropped returned dropped
-      and note_dropped(dropped: dropped) called
       and closures.are_remembered(result, dropped, recalled, survey.roads, survey.feed.readings)
   }
 
   bulletin = compose(survey, recalled.unexpired(survey.now), word_limit)
   print(bulletin.script.text)
   note_left_out(bulletin.found, bulletin.script)
-  note_dropped(survey.roads, closures.find_dropped(survey.roads, survey.feed, recalled, survey.now))
-  stories.remember(bulletin.found, bulletin.script.aired)
+  memory = stories.remember(bulletin.found, bulletin.script.aired)
+  expired = closures.find_dropped(survey.roads, survey.feed, recalled, survey.now)
+  if note_dropped(survey.roads, expired) { memory } else { memory.with_unnoted(expired) }
 }
 
 fn memory_file(folder: Path) -> Path { "{folder}/told.json" }

@@ -52,6 +52,12 @@ pub fn Memory.unexpired(self, now: Moment) -> Memory {
   }
 }
 
+// Keeps expired closures that the reporter couldn't be told of, for the next run to drop.
+pub fn Memory.with_unnoted(self, dropped: [Story]) -> Memory {
+  unnoted = dropped.filter_map(story => story.if_aired.map(it => it.unread()))
+  Memory { ..self, unread_closures: @unread_closures + unnoted }
+}
+
 pub spec fn Memory.has_closure(self, stretch: Int) -> Bool {
   has_stretch(@closures, stretch) or has_stretch(@unread_closures, stretch)
 }
