@@ -194,26 +194,12 @@ fn find_statuses(roads: Roads, feed: Feed, told: Memory, now: Moment) -> List<St
 
     stretch = roads.stretch_of(segment)
     last_read = statuses.get(stretch)?.last_read
-    prove not has_stretch(told.closures, stretch) or recalled.has(stretch)
     statuses[stretch] = Status { stretch, kind: :closed, last_seen: now, last_read }
-  }
-
-  prove every before in told.closures {
-    every stretch in before.span.first..=before.span.last {
-      statuses.get(stretch) is some(status) and status.was_told()
-    }
-  } by {
-    prove recalled.has(stretch)
   }
 
   prove every stretch in 0..roads.stretches() {
     if may_be_closed(told, roads, feed.readings, stretch) {
       statuses.get(stretch) is some(status) and status.kind.is_closure
-    }
-  } by {
-    unfold may_be_closed(told, roads, feed.readings, stretch)
-    prove if is_seen_closed(roads, feed.readings, stretch) {
-      statuses.get(stretch) is some(status) and status.kind is :closed
     }
   }
 

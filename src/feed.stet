@@ -195,8 +195,6 @@ pub proof fn older_rows_are_gaps(
   claim if 1000 * taken.ms() >= seen.micros() {
     readings.at_since(segment, seen) == readings.at(segment)
   }
-
-  unfold readings.at(segment)
 }
 
 // Returns the segment's id, and what the row says about it.
