@@ -263,6 +263,7 @@ fn longest_wait(run: [Status]) -> Moment? {
   if run.all(it => it.was_told()) { run.filter_map(it => it.last_read).min() } else { none }
 }
 
+// Leaves `last_read` out where it can, which keeps it out of the memory file.
 fn heard(span: Span, last_seen: Moment, last_read: Moment?) -> Told {
   Told { span, last_seen, last_read: if last_read == last_seen { none } else { last_read } }
 }

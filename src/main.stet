@@ -194,8 +194,7 @@ fn announce(survey: Survey, recalled: Memory, word_limit: Size) -> Memory {
       and result == if is_noted { kept } else { kept.with_unnoted(dropped) }
   }
 
-  // However little room there is, no closure is forgotten until it has been seen to end, or has
-  // expired and been noted for the reporter.
+  // However little room there is, no closure is forgotten until it has been seen to end or expires.
   claim if succeeds {
     closures.are_remembered(
       result,
@@ -206,6 +205,7 @@ fn announce(survey: Survey, recalled: Memory, word_limit: Size) -> Memory {
     )
   }
 
+  // And one that expires is among those that are noted for the reporter.
   claim if succeeds {
     last closures.find_dropped returned dropped
       and closures.are_remembered(result, dropped, recalled, survey.roads, survey.feed.readings)

@@ -19,7 +19,7 @@ SEGMENTS = 100_000
 CORE_COUNTS = [1, 2, 3, 4, 7]
 
 # Each one's minute and word limit. Some leave out closures, some jams, and some nothing. At 44,
-# some readings are from before the last bulletin. By the last two, the earliest trouble has expired.
+# some readings are older than the last bulletin. By the last two, the earliest trouble has expired.
 BULLETINS = [(0, 9000), (10, 10**9), (20, 90), (30, 20_000), (40, 10**9), (44, 10**9), (135, 10**9),
              (160, 9000)]
 

@@ -128,7 +128,8 @@ class Reporter:
     def closure_stories(self, rows, now):
         told = {stretch: it.seen for it in self.told_closures for stretch in stretches_of(it)}
         states = {stretch: ("was_closed", it.seen) for it in self.unread_closures
-                  for stretch in stretches_of(it) if not self.is_moving(stretch, rows, it.seen, now)}
+                  for stretch in stretches_of(it)
+                  if not self.is_moving(stretch, rows, it.seen, now)}
         for stretch, seen in told.items():
             is_over = self.is_moving(stretch, rows, seen, now)
             states[stretch] = ("reopened" if is_over else "was_closed", seen)
@@ -196,7 +197,8 @@ class Reporter:
         self.told_closures = [it for it in self.told_closures if now - it.seen <= 120]
         self.told_jams = [it for it in self.told_jams if now - it.seen <= 120]
         self.unread_closures = [it for it in self.unread_closures if now - it.seen <= 120]
-        self.last_read = {at: self.last_read[at] for it in self.told_closures for at in stretches_of(it)}
+        self.last_read = {at: self.last_read[at] for it in self.told_closures
+                          for at in stretches_of(it)}
         closures, jams = list(self.closure_stories(rows, now)), list(self.jam_stories(rows, now))
 
         aired, left_out, is_closure_left = [], [], False
@@ -208,7 +210,8 @@ class Reporter:
                 left_out.append(story)
                 is_closure_left |= is_closure(story)
 
-        self.last_read.update({at: now for it in aired if is_closure(it) for at in stretches_of(it.about)})
+        self.last_read.update({at: now for it in aired if is_closure(it)
+                               for at in stretches_of(it.about)})
         heard = set(aired)
         self.told_closures, self.told_jams = (
             [kept for it in stories for kept in (it.if_aired if it in heard else it.if_left_out)]
