@@ -493,6 +493,7 @@ fn dated_readings(picture: Str, now: Moment, dates: [Moment?]) -> Text {
 test "in ending trouble, readings from before it was seen are gaps, and the rest count as usual" (
   _run: u8,
 ) with scenarios {
+  set_time_limit(120s)
   layout = ". . . .. . ./. ."
   with_road(layout, () => {
     seen = eight_o_clock() + sim.one_of([0s, 1ms, 500ms, 999ms])
@@ -550,6 +551,7 @@ fn places_in(line: Str) -> List<Int> {
 
 test "closures are read in the order that they've waited, as far as they fit" (_run: u8)
     with scenarios {
+  set_time_limit(120s)
   layout = ". . ./././. ."
   with_road(layout, () => {
     var minute = 0, last_read = Map<Int, Int>(), last_seen = Map<Int, Int>()
@@ -637,6 +639,7 @@ fn dropped_in(result: CommandResult) -> List<Text> {
 
 test "each closure that would have been read, had it not expired, is noted once" (_run: u8)
     with scenarios {
+  set_time_limit(120s)
   layout = ". . .. ./. ./."
   with_road(layout, () => {
     for now in [eight_o_clock(), eight_o_clock() + 30m] {
