@@ -1,7 +1,7 @@
 # Notes
 
 ## Open questions about the spec
-- **Should the reporter be told when an edit to the roads file loses a closure?** If its end segments have left the file, or are no longer on one unbroken road, it's forgotten without a word. That isn't expiry, and its places may no longer have names.
+- **Should a big jam's all-clear be major once it has eased?** Today it goes by the last figure, as the ticket says. So with `--major 10`, a 38-minute jam that's heard to ease to 6 minutes, or to no figure, gets an all-clear that side streets can crowd out.
 
 ## Rules that must always hold
 1. A road that's no slower than usual isn't news, however slow that is.
@@ -15,9 +15,11 @@
 9. A reading from before the last bulletin that saw some trouble never ends that trouble.
 10. No closure is read again while another that has waited longer would have fitted in its place.
 11. A closure that may still be there never expires without the reporter being told.
+12. Missing data alone never says that a jam has eased. Whatever the lost readings would have shown, the delay between its places has fallen that far.
+13. Closures aside, no lesser story is read while a major one that would have fitted in its place is left out.
 
 ## Other rules that a user would notice
-- Trouble that was last seen over two hours after the bulletin's time expires too, and a closure is then noted in the same way. Trouble whose end segments have left the roads file, or are no longer on one unbroken road, is forgotten without a word.
+- Trouble that was last seen over two hours after the bulletin's time expires too, and a closure is then noted in the same way. Trouble whose end segments have left the roads file, or are no longer on one unbroken road, is forgotten without a word, even if it's a closure.
 - If the note on an expired closure can't be written, the next run writes it. The script and the exit code are the same.
 - A closure is offered in every bulletin. If its rows go missing or stale, the road "was closed at last report", which still ranks as a closure. That goes for one that hasn't had room to be read yet, too.
 - A closure keeps its turn until listeners hear that it has reopened, or it's forgotten. If a memory file has no time that a heard closure was read, that's when it was last seen.
@@ -27,7 +29,11 @@
 - The last bulletin that saw some trouble is the last one that was remembered, even if the clock was set back for it. When jams merge, each one's places go by its own last bulletin.
 - Follow-ups go by the places that listeners heard. If trouble spreads or shrinks in a bulletin that has no room for it, it's those places that later reopen or clear. Trouble that ends unheard gets no all-clear.
 - Jams that share a stretch with the same earlier jam are one story, with their delays added up.
-- A jam that has eased keeps its last figure, so it isn't worse again until it passes that.
+- A jam whose delay falls keeps its last figure until it's heard to have eased, so till then it isn't worse again unless it passes that. If its last figure is zero and it's found again, it has "grown".
+- A jam's heard places are those that are remembered: its last story's, and any earlier ones that it hadn't been seen to leave by then.
+- A bulletin that finds a jam has seen it, even if it has no room to say that it has eased. The next one then needs readings from that time on to say so.
+- It's the worst case that has to fall for a jam to ease. The figure in "eased to" is the delay that's found, which gaps can make too low, as in any other story.
+- A road that has reopened is never major, so it follows the major stories.
 - With no stories, the script says that no unusual delays have been reported, but only if over half of the segments have a closure or a reading with half of full trust. Otherwise it says that information is limited.
 - If nothing fits, the script is empty. Stories that were left out are counted on standard error, and the exit code is still 0.
 - Delays are read to the nearest minute. A word is anything between spaces.
