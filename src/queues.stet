@@ -2,7 +2,7 @@
 //
 // Whether two slow segments join depends only on the road between them, and never on its readings.
 // If gaps were bridged more readily than free-flowing road, losing a reading could make a jam.
-part hidden_queues, proofs/queues, proofs/lost_data, proofs/hidden_queues
+part hidden_queues, worst_case, proofs/queues, proofs/lost_data, proofs/hidden_queues
 
 import csv
 import parallel

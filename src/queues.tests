@@ -48,3 +48,32 @@ test "a road that's as slow as usual has no jam" (size: Count) {
   segments = with_any_readings(any_roads(size))
   expect jams_on(segments.map(it => Segment { ..it, usual: max(it.kmh, 1) })).is_empty()
 }
+
+fn worst_case_on(segments: [Segment], since: Duration) -> Int {
+  (roads, feed) = fixtures.parse_both(segments)
+  worst_case(roads, feed.readings, fixtures.eight_o_clock() - since, 0, segments.size)
+}
+
+// A kilometre that usually takes 36 seconds.
+fn worst_kilometre(kmh: Int, vehicles: Int, age: Int, since: Duration) -> Int {
+  worst_case_on([Segment { ..sketch(".")[0], metres: 1000, usual: 100, kmh, vehicles, age }], since)
+}
+
+test worst_kilometre {
+  130, 5, 0, 1h        => 0
+  20, 5, 0, 1h         => 144
+  20, 3, 0, 1h         => 144
+  20, 5, 600, 1h       => 144  // This has just half of full trust.
+  20, 5, 601, 1h       => 1164
+  100, 2, 0, 1h        => 1164
+  100, 0, 0, 1h        => 1164
+  100, 5, 60, 1m       => 0
+  100, 5, 60, 1m - 1ms => 1164
+}
+
+test "losing data never lowers the worst case, which is never below the real delay" (size: Count) {
+  real = with_any_readings(any_roads(size))
+  since = each(0s, 500s, 1h)
+  expect real.sum(it => it.extra_seconds()) <= worst_case_on(real, since)
+  expect worst_case_on(real, since) <= worst_case_on(with_data_lost(real), since)
+}

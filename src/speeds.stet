@@ -289,6 +289,11 @@ pub fn Reading.is_evidence(self) -> Bool {
   2 * @trust() >= full_trust
 }
 
+// A fully trusted reading of the same speed if this one is evidence, and otherwise of a standstill.
+pub fn Reading.at_worst(self) -> Reading {
+  Reading { kmh: if @is_evidence() { @kmh } else { 0 }, vehicles: enough_vehicles }
+}
+
 // A reading that gets thinner or older never shows anything that it didn't before.
 pub proof fn less_data_says_less(full: Reading, less: Reading, usual: UsualKmh) {
   require less.kmh == full.kmh, less.vehicles <= full.vehicles, less.age >= full.age
