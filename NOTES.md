@@ -2,6 +2,7 @@
 
 ## Open questions about the spec
 - **Should a big jam's all-clear be major once it has eased?** Today it goes by the last figure, as the ticket says. So with `--major 10`, a 38-minute jam that's heard to ease to 6 minutes, or to no figure, gets an all-clear that side streets can crowd out.
+- **Should gaps just beyond a jam's places stop it easing?** Today only the segments between them count, as the ticket says. So a jam that has moved into an outage has "eased" at its old places, even where a hidden queue across them holds back the all-clear.
 
 ## Rules that must always hold
 1. A road that's no slower than usual isn't news, however slow that is.

@@ -5,6 +5,7 @@ import io
 import json
 import system
 import ./closures
+import ./easing
 import ./feed { Feed }
 import ./feed_file
 import ./id_index { IdIndex }
@@ -172,8 +173,10 @@ fn compose(survey: Survey, told: Memory, word_limit: Size) -> Bulletin {
 
   about_closures = closures.find_stories(survey.roads, survey.feed, told, survey.now)
   prove every story in about_closures { story.kind is :closed | :was_closed | :reopened }
-  found = about_closures
-    + news.find_stories(survey.roads, survey.feed.readings, survey.jams, told.jams, survey.now)
+  closed = easing.closed_stretches(about_closures)
+  found = about_closures + news.find_stories(
+    survey.roads, survey.feed.readings, survey.jams, told.jams, closed, survey.now,
+  )
   written = if found.is_empty() {
     script.write_quiet(survey.feed.known, survey.roads.size(), word_limit)
   } else {

@@ -189,11 +189,13 @@ test "a story stays new until it's really been aired" with scenarios {
 test "each kind of news waits for a bulletin that has room" with scenarios {
   with_road("..", () => {
     for (picture, words) in [
-      ("S.", "New delays"),
-      ("SS", "grown"),
-      ("..", "back to normal"),
-      ("X.", "is closed"),
-      ("..", "has reopened"),
+      ("S..", "New delays"),
+      ("SSS", "grown"),
+      ("SS.", "eased to 11 minutes"),
+      ("s..", "eased on"),
+      ("...", "back to normal"),
+      ("X..", "is closed"),
+      ("...", "has reopened"),
     ] {
       for _ in 0..2 { expect bulletin(picture, "--words 7") == "" }
       expect bulletin(picture).contains(words)
@@ -255,10 +257,12 @@ fn memory_after(said: Bulletin, roads: Roads) -> Memory {
   saved.decode(roads, text, ids => ids.map(id => Size.of(id)))
 }
 
-fn is_news(story: Story) -> Bool { story.kind is :new | :worse | :cleared | :reopened }
+fn is_news(story: Story) -> Bool {
+  story.kind is :new | :worse | :eased | :eased_away | :cleared | :reopened
+}
 
 fn headlines(found: [Story]) -> List<Text> {
-  found.map(it => "{it.kind} {it.span.first}-{it.span.last} {it.seconds}")
+  found.map(it => "{it.kind} {it.span.first}-{it.span.last} {it.seconds} {it.last_figure}")
 }
 
 type Count = Int where 1 <= it <= 30
@@ -294,8 +298,8 @@ test "a bulletin only follows up what listeners have really heard" (size: Count)
       match story.kind {
         :closed | :was_closed | :new => {}
         :reopened => expect heard_closed.has_all(places)
-        :worse | :continuing => expect heard_slow.has_any(places)
-        :cleared | :unconfirmed => expect heard_slow.has_all(places)
+        :worse | :eased | :continuing => expect heard_slow.has_any(places)
+        :cleared | :eased_away | :unconfirmed => expect heard_slow.has_all(places)
       }
 
       match story.kind {
@@ -672,5 +676,64 @@ test "each closure that would have been read, had it not expired, is noted once"
     real = "roads.csv - --state state --now {now} --words {sim.one_of([1000, 0])}"
     expect dropped_in(run_command(real, input: input)) == expected
     expect dropped_in(run_command(real, input: input)).is_empty()
+  })
+}
+
+// The script for a picture whose readings are all dated `taken`.
+fn bulletin_at(now: Str, picture: Str, taken: Str, options: Str = "") -> Text {
+  show(picture)
+  input = fixtures.feed_text(sketch(picture)).replace("08:00:00", "{taken}:00")
+  result =
+    run_command("roads.csv - --state state --now 2027-01-08T{now}:00Z {options}", input: input)
+  expect result.exit_code == 0
+  result.stdout.trim()
+}
+
+test "a jam that has eased and is no longer found expires when it would have" with scenarios {
+  with_road("..", () => {
+    _ = bulletin("SS")
+    expect bulletin_at("09:00", "s.", "09:00") == "Delays have eased on the M1 between A and B."
+    expect bulletin_at("10:00", "s.", "10:00").starts_with("Earlier delays may remain")
+    expect bulletin_at("10:01", "s.", "10:01") == "No unusual delays have been reported."
+  })
+}
+
+test "easing needs readings from the last bulletin that saw any of the jam" with scenarios {
+  with_road(".", () => {
+    _ = bulletin("SSSS .. SSSS")
+    _ = bulletin_at("08:04", "???? .. SSSS", "08:04")
+    expect bulletin_at("08:05", "...s ss s...", "08:03").starts_with("Delays continue")
+    expect bulletin_at("08:06", "...s ss s...", "08:05")
+      == "Delays have eased to 4 minutes on the M1 between A and D."
+  })
+}
+
+test "a closure that's unheard and unconfirmed stops a jam easing, until it reopens"
+    with scenarios {
+  with_road(".", () => {
+    _ = bulletin("SSSS S")
+    expect bulletin("SSSS X", "--words 0") == ""
+    expect bulletin("S... ?").lines() == [
+      "The M1 was closed between B and C at last report.",
+      "Delays continue on the M1 between A and B.",
+    ]
+
+    expect bulletin("S... .").lines() == [
+      "The M1 has reopened between B and C.",
+      "Delays have eased to 6 minutes on the M1 between A and B.",
+    ]
+  })
+}
+
+test "eased and cleared jams go by their last figures, and then the roads file" with scenarios {
+  with_road(".", () => {
+    _ = bulletin("SS/SS/SS/SSS/S")
+    expect bulletin("s./../S./ss./S").lines() == [
+      "Delays have eased to 2 minutes on the M1 between G and H.",
+      "Delays have eased on the M1 between A and B.",
+      "The M1 is back to normal between C and D.",
+      "Delays have eased to 6 minutes on the M1 between E and F.",
+      "Delays continue on the M1 between I and J.",
+    ]
   })
 }

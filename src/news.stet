@@ -1,8 +1,9 @@
 // Compares the jams with those that listeners have been told about.
+import ./easing
 import ./queues { Queue, Span }
 import ./roads { Roads }
 import ./speeds { Readings }
-import ./stories { Story, Told, has_stretch }
+import ./stories { Kind, Story, Told, has_fallen, has_stretch }
 
 // A jam is worse once it has grown by this many seconds, and by a quarter.
 const worse_seconds = 120
@@ -12,11 +13,13 @@ const worse_seconds = 120
 // ones.
 data Incident { span: Span, told: List<Told> = [], current: Told? = none }
 
+// `closed` has the stretches that are said to be closed, or to have been at last report.
 pub fn find_stories(
   roads: Roads,
   readings: Readings,
   jams: [Queue],
   told: [Told],
+  closed: Set<Size>,
   now: Moment,
 ) -> List<Story> {
   claim every story in result {
@@ -33,12 +36,14 @@ pub fn find_stories(
   claim forgets_nothing(result, told, roads, readings)
 
   incidents = find_incidents(jams, told, now)
-  found = incidents.map(incident => story_of(roads, readings, incident))
+  found = incidents.map(incident => story_of(roads, readings, closed, incident))
 
   found
 }
 
-pub spec fn is_about_jam(story: Story) -> Bool { story.kind is :new | :worse | :continuing }
+pub spec fn is_about_jam(story: Story) -> Bool {
+  story.kind is :new | :worse | :eased | :continuing
+}
 
 pub spec fn tells_of(story: Story, jam: Queue) -> Bool {
   is_about_jam(story) and story.span.covers(jam.span)
@@ -53,11 +58,11 @@ pub spec fn adds_up(stories: [Story], jams: [Queue]) -> Bool {
 // Delays are only reported from one jam to another, and an all-clear needs readings that show it.
 pub spec fn is_backed(story: Story, roads: Roads, readings: Readings, jams: [Queue]) -> Bool {
   match story.kind {
-    :new | :worse | :continuing => is_span_of(story.span, jams)
+    :new | :worse | :eased | :continuing => is_span_of(story.span, jams)
     :cleared => any before in story.if_left_out {
       is_seen_clear(roads, readings, before.last_seen, story.span)
     }
-    :unconfirmed => story.if_aired?.span == story.span
+    :eased_away | :unconfirmed => story.if_aired?.span == story.span
     :closed | :was_closed | :reopened => false
   }
 }
@@ -99,7 +104,7 @@ spec fn keeps(story: Story, before: Told, roads: Roads, readings: Readings) -> B
     }
 }
 
-fn story_of(roads: Roads, readings: Readings, incident: Incident) -> Story {
+fn story_of(roads: Roads, readings: Readings, closed: Set<Size>, incident: Incident) -> Story {
   claim stays_news(result)
   claim every before in incident.told { keeps(result, before, roads, readings) }
   claim every left in result.if_left_out {
@@ -121,10 +126,11 @@ fn story_of(roads: Roads, readings: Readings, incident: Incident) -> Story {
       }
 
       unchanged = incident.told.map(it => Told { ..it, last_seen: current.last_seen })
-      Story { ..follow_up(before, current, affected), if_left_out: unchanged }
+      kind = trend_of(roads, readings, closed, before, current)
+      Story { ..follow_up(kind, before, current, affected), if_left_out: unchanged }
     }
     (some(before), none) => Story {
-      ..last_story(roads, readings, before),
+      ..last_story(roads, readings, closed, before),
       if_left_out: incident.told,
     }
     (none, none) => panic("an incident has a jam")
@@ -217,32 +223,50 @@ fn new_story(current: Told) -> Story {
   Story { kind: :new, span: current.span, seconds: current.seconds, if_aired: current }
 }
 
-// The remembered delay changes only when a new one is read out. So slow growth adds up, and a delay
-// that dips while readings are missing isn't "worse" when they return.
-fn follow_up(before: Told, current: Told, affected: Span) -> Story {
+// The kind of story for a jam that's still found.
+fn trend_of(
+  roads: Roads,
+  readings: Readings,
+  closed: Set<Size>,
+  before: Told,
+  current: Told,
+) -> Kind {
   growth = current.seconds - before.seconds
-  is_worse = growth >= worse_seconds and 4 * growth >= before.seconds
+  if growth >= worse_seconds and 4 * growth >= before.seconds { return :worse }
+
+  // The worst case is never below the delay that's found, so few jams need theirs worked out.
+  if not has_fallen(before.seconds, current.seconds) { return :continuing }
+  whole = Told { ..before, span: before.span.with_span(current.span) }
+  if easing.has_eased(roads, readings, closed, whole) { :eased } else { :continuing }
+}
+
+// The remembered delay changes only when it's said to have grown or eased. So slow growth adds up,
+// and a delay that dips while readings are missing isn't "worse" when they return.
+fn follow_up(kind: Kind, before: Told, current: Told, affected: Span) -> Story {
   Story {
-    kind: if is_worse { :worse } else { :continuing },
+    kind,
     span: current.span,
     seconds: current.seconds,
+    last_figure: before.seconds,
     if_aired: Told {
       ..current,
       span: affected,
-      seconds: if is_worse { current.seconds } else { before.seconds },
+      seconds: if kind is :continuing { before.seconds } else { current.seconds },
     },
   }
 }
 
 // The story of a jam that's no longer found.
-fn last_story(roads: Roads, readings: Readings, before: Told) -> Story {
+fn last_story(roads: Roads, readings: Readings, closed: Set<Size>, before: Told) -> Story {
   is_cleared = is_flowing(roads, readings, before.last_seen, before.span)
     and not queues.could_hide_queue(roads, readings, before.last_seen, before.span)
-  Story {
-    kind: if is_cleared { :cleared } else { :unconfirmed },
-    span: before.span,
-    seconds: before.seconds,
-    if_aired: if is_cleared { none } else { before },
+  (span, last_figure) = (before.span, before.seconds)
+  if is_cleared {
+    Story { kind: :cleared, span, last_figure }
+  } else if easing.has_eased(roads, readings, closed, before) {
+    Story { kind: :eased_away, span, last_figure, if_aired: Told { ..before, seconds: 0 } }
+  } else {
+    Story { kind: :unconfirmed, span, last_figure, if_aired: before }
   }
 }
 

@@ -1,12 +1,14 @@
 import sim
+import ./closures
 import ./fixtures { any_roads, eight_o_clock, sketch, with_any_readings, with_data_lost }
 import ./plain { Segment }
-import ./stories { Kind }
+import ./stories { Memory }
 
 fn stories_on(segments: [Segment], told: [Told]) -> List<Story> {
   (roads, feed) = fixtures.parse_both(segments)
   jams = queues.find_jams(roads, feed.readings)
-  find_stories(roads, feed.readings, jams, told, eight_o_clock())
+  closed = easing.closed_stretches(closures.find_stories(roads, feed, Memory {}, eight_o_clock()))
+  find_stories(roads, feed.readings, jams, told, closed, eight_o_clock())
 }
 
 // Takes a picture for each bulletin, and returns each one's kinds of story and their stretches.
@@ -46,8 +48,9 @@ test "a jam hasn't cleared while it's only smaller, or the road is closed" {
 
 test "a short stretch isn't clear while a queue across it could be hidden" {
   expect bulletins(". S .|s . s") == "new 1-1|continuing 0-2"
-  expect bulletins(". S .|? . ?|? . .") == "new 1-1|unconfirmed 1-1|cleared 1-1"
-  expect bulletins(". S .|s . ?") == "new 1-1|unconfirmed 1-1"
+  expect bulletins(". S .|? . ?|? . ?|? . .")
+    == "new 1-1|eased_away 1-1|unconfirmed 1-1|cleared 1-1"
+  expect bulletins(". S .|s . ?|s . ?") == "new 1-1|eased_away 1-1|unconfirmed 1-1"
 
   // No queue could bridge a kilometre, or a break in the road.
   expect bulletins(". S. .|? .. ?") == "new 1-1|cleared 1-1"
@@ -63,6 +66,51 @@ test "news that's left out is still news, and a jam that nobody heard of doesn't
   expect bulletins("-S.|S.|-SS|SS|-..|..")
     == "new 0-0|new 0-0|worse 0-0|worse 0-0|cleared 0-0|cleared 0-0"
   expect bulletins("-S|.") == "new 0-0|"
+}
+
+test has_fallen {
+  420, 120  => true
+  420, 121  => false
+  1200, 900 => true
+  1201, 901 => false
+  300, 0    => true
+  0, 0      => false
+}
+
+test "a jam eases once, and growth is then measured from the new figure" {
+  expect bulletins("SSS|SS.|SS.|SSS") == "new 0-0|eased 0-0|continuing 0-0|worse 0-0"
+  expect bulletins("S S S|. . S|? . .") == "new 0-2|eased 2-2|cleared 2-2"
+}
+
+test "one that's no longer found eases once, and still gets its all-clear" {
+  expect bulletins("SS|s.|s.|..") == "new 0-0|eased_away 0-0|unconfirmed 0-0|cleared 0-0"
+  expect bulletins("SS|s.|ss") == "new 0-0|eased_away 0-0|worse 0-0"
+}
+
+// In a sketch, a gap could hide 580 seconds.
+test "a gap counts as a standstill, anywhere between the places that were heard or are found" {
+  expect bulletins("SSS|S.?") == "new 0-0|continuing 0-0"
+  expect bulletins("SSSS|S..?") == "new 0-0|eased 0-0"
+  expect bulletins("SSS|..?") == "new 0-0|eased_away 0-0"
+  expect bulletins("S SS|? S.") == "new 0-1|continuing 1-1"
+  expect bulletins("SSS ..|..s s?") == "new 0-0|eased 0-1"
+  expect bulletins("SS ..|.s s?") == "new 0-0|continuing 0-1"
+  expect bulletins("? SS ?|? S. ?") == "new 1-1|eased 1-1"
+}
+
+test "jams that merge ease from their figures added up" {
+  expect bulletins("S .. S|s ss s") == "new 0-0, new 2-2|eased 0-2"
+}
+
+test "a jam can't ease while a stretch between its places is closed" {
+  expect bulletins("SSSS S|S... X|.... X") == "new 0-1|continuing 0-0|unconfirmed 0-1"
+  expect bulletins("SSSS ..|...s sX") == "new 0-0|continuing 0-1"
+  expect bulletins(". SS .|X S. X") == "new 1-1|eased 1-1"
+}
+
+test "easing that's left out leaves the last figure alone" {
+  expect bulletins("SS|-S.|SS|-s.|S.")
+    == "new 0-0|eased 0-0|continuing 0-0|eased_away 0-0|eased 0-0"
 }
 
 type Count = Int where 1 <= it <= 40

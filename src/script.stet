@@ -77,7 +77,7 @@ pub fn write(roads: Roads, stories: [Story], word_limit: Size) -> Script {
   claim result.takes_turns(roads, stories)
 
   var script = Script { words_left: word_limit }, has_every_closure = true
-  ranked = stories.sorted_by(story => (waiting_since(story), story.kind.rank, -story.seconds))
+  ranked = stories.sorted_by(story => (waiting_since(story), story.kind.rank, -weight(story)))
   for at, story in ranked {
     invariant space_count(script.text) + script.words_left == word_limit and script.reads_out(roads)
     invariant every it in script.aired { it.kind.is_closure and stories.has(it) }
@@ -110,6 +110,11 @@ pub fn write(roads: Roads, stories: [Story], word_limit: Size) -> Script {
 
 // Closures take turns, and those that have never been read out go first.
 fn waiting_since(story: Story) -> Int { story.last_read?.micros() else Int.min_value() }
+
+// Within a rank, the greater weight comes first. Good news goes by how bad things were.
+fn weight(story: Story) -> Int {
+  if story.kind is :new | :worse | :continuing { story.seconds } else { story.last_figure }
+}
 
 pub const all_quiet = "No unusual delays have been reported.\n"
 
@@ -165,6 +170,8 @@ fn sentence(roads: Roads, story: Story) -> Text {
     :new => "New delays of {minutes} minutes on {road} {place}."
     :worse => "Delays have grown to {minutes} minutes on {road} {place}."
     :cleared => "{road} is back to normal {place}."
+    :eased => "Delays have eased to {minutes} minutes on {road} {place}."
+    :eased_away => "Delays have eased on {road} {place}."
     :continuing => "Delays continue on {road} {place}."
     :unconfirmed => "Earlier delays may remain on {road} {place}."
   }

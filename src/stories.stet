@@ -5,6 +5,14 @@ import ./queues { Span }
 // in the script for ever.
 const memory_span = 2h
 
+// To ease, a jam has to fall by this many seconds, and by a quarter.
+const eased_seconds = 300
+
+pub fn has_fallen(last_figure: Int, seconds: Int) -> Bool {
+  fall = last_figure - seconds
+  fall >= eased_seconds and 4 * fall >= last_figure
+}
+
 // A lower rank is read earlier.
 pub table Kind | rank: Int | is_closure: Bool {
   closed       | 0         | true
@@ -13,6 +21,8 @@ pub table Kind | rank: Int | is_closure: Bool {
   worse        | 2         | false
   reopened     | 3         | false
   cleared      | 4         | false
+  eased        | 4         | false
+  eased_away   | 4         | false  // It's no longer found and has eased, but isn't back to normal.
   continuing   | 5         | false
   unconfirmed  | 6         | false  // It's no longer found, but the readings don't show that it's gone.
 }
@@ -32,7 +42,8 @@ pub fn has_expired(last_seen: Moment, now: Moment) -> Bool {
 pub data Story {
   kind: Kind,
   span: Span,
-  seconds: Int = 0,
+  seconds: Int = 0,              // the delay that's found now
+  last_figure: Int = 0,          // the delay that listeners were last given as news
   last_read: Moment? = none,     // a closure's turn, unless some of it has never been read out
   if_aired: Told? = none,        // what to remember for the next bulletin
   if_left_out: List<Told> = [],  // what listeners had already heard of this trouble

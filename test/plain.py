@@ -21,6 +21,8 @@ KINDS = {
     "worse": (2, "Delays have grown to {minutes} minutes on {road} {place}."),
     "reopened": (3, "{road} has reopened {place}."),
     "cleared": (4, "{road} is back to normal {place}."),
+    "eased": (4, "Delays have eased to {minutes} minutes on {road} {place}."),
+    "eased_away": (4, "Delays have eased on {road} {place}."),
     "continuing": (5, "Delays continue on {road} {place}."),
     "unconfirmed": (6, "Earlier delays may remain on {road} {place}."),
 }
@@ -69,6 +71,10 @@ def stretches_of(trouble):
 def added_up(troubles):
     first, last, seconds, seen = zip(*troubles)
     return Trouble(min(first), max(last), sum(seconds), max(seen))
+
+
+def last_figure(story):
+    return sum(it.seconds for it in story.if_left_out)
 
 
 class Reporter:
@@ -125,6 +131,14 @@ class Reporter:
         after = in_doubt(range(self.stretches[last][-1] + 1, len(rows)))
         return before is not None and after is not None and self.are_joined(before, after)
 
+    def has_eased(self, first, last, before, closed, rows, now):
+        worst_case = 0
+        for at in range(self.stretches[first][0], self.stretches[last][-1] + 1):
+            kmh = rows[at].kmh if trust(since(before.seen, rows[at], now)) >= 1500 else 0
+            worst_case += extra_seconds(self.segments[at], Row(kmh, vehicles=5, age=0))
+        return (worst_case <= min(before.seconds - 300, before.seconds * Fraction(3, 4))
+                and closed.isdisjoint(range(first, last + 1)))
+
     def closure_stories(self, rows, now):
         told = {stretch: it.seen for it in self.told_closures for stretch in stretches_of(it)}
         states = {stretch: ("was_closed", it.seen) for it in self.unread_closures
@@ -146,7 +160,8 @@ class Reporter:
             heard = tuple(Trouble(at, at, 0, seen) for at in stretches_of(it) if at in told)
             yield Story(kind, it, () if kind == "reopened" else (it,), heard)
 
-    def jam_stories(self, rows, now):
+    def jam_stories(self, closures, rows, now):
+        closed = {at for it in closures if is_closure(it) for at in stretches_of(it.about)}
         jams = list(self.jams(rows, now))
         covered = {stretch for it in jams + self.told_jams for stretch in stretches_of(it)}
         tied_to_next = {stretch for it in jams + self.told_jams for stretch in stretches_of(it)[:-1]}
@@ -162,10 +177,12 @@ class Reporter:
                 yield Story("new", added_up(new), (added_up(new),), ())
             elif not new:
                 before = added_up(old)
-                if unclear or self.could_hide_queue(first, last, rows, before.seen, now):
-                    yield Story("unconfirmed", before, (before,), tuple(old))
-                else:
+                if not unclear and not self.could_hide_queue(first, last, rows, before.seen, now):
                     yield Story("cleared", before, (), tuple(old))
+                elif self.has_eased(first, last, before, closed, rows, now):
+                    yield Story("eased_away", before, (before._replace(seconds=0),), tuple(old))
+                else:
+                    yield Story("unconfirmed", before, (before,), tuple(old))
             else:
                 before, jam = added_up(old), added_up(new)
                 unclear += [jam.first, jam.last]
@@ -173,6 +190,8 @@ class Reporter:
                 heard = tuple(it._replace(seen=now) for it in old)
                 if jam.seconds >= max(before.seconds + 120, before.seconds * Fraction(5, 4)):
                     yield Story("worse", jam, (unchanged._replace(seconds=jam.seconds),), heard)
+                elif self.has_eased(first, last, before, closed, rows, now):
+                    yield Story("eased", jam, (unchanged._replace(seconds=jam.seconds),), heard)
                 else:
                     yield Story("continuing", jam, (unchanged,), heard)
 
@@ -185,6 +204,8 @@ class Reporter:
 
     def order(self, story):
         rank = KINDS[story.kind][0]
+        if story.kind in ("cleared", "eased", "eased_away"):
+            return (1, rank, -last_figure(story))
         if not is_closure(story):
             return (1, rank, -story.about.seconds)
         return (0, min(self.last_read.get(at, -inf) for at in stretches_of(story.about)), rank)
@@ -199,7 +220,8 @@ class Reporter:
         self.unread_closures = [it for it in self.unread_closures if now - it.seen <= 120]
         self.last_read = {at: self.last_read[at] for it in self.told_closures
                           for at in stretches_of(it)}
-        closures, jams = list(self.closure_stories(rows, now)), list(self.jam_stories(rows, now))
+        closures = list(self.closure_stories(rows, now))
+        jams = list(self.jam_stories(closures, rows, now))
 
         aired, left_out, is_closure_left = [], [], False
         for story in sorted(closures + jams, key=self.order):
