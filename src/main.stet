@@ -10,7 +10,7 @@ import ./feed { Feed }
 import ./feed_file
 import ./id_index { IdIndex }
 import ./network { Cache, Network }
-import ./news
+import ./news { MajorMinutes }
 import ./queues { Queue }
 import ./roads { Roads }
 import ./rows { BadLine }
@@ -26,6 +26,7 @@ data Options {
   roads: cli.File,
   readings: cli.FileOrDash,
   words: Size = default_words,  // the most words that fit the slot, at about three a second
+  major: MajorMinutes?,  // read jams of at least this many minutes straight after closures
   state: cli.File?,  // a folder that remembers earlier bulletins. Without it, every jam is new
   dry_run: Bool,  // don't remember this bulletin
   usual: Text?,  // the column of usual speeds, if the roads file has several
@@ -34,7 +35,11 @@ data Options {
 }
 
 Options is cli.Cli {
-  roads as "ROADS", readings as "READINGS", usual as "--usual COLUMN", now as "--now TIME"
+  roads as "ROADS",
+  readings as "READINGS",
+  usual as "--usual COLUMN",
+  now as "--now TIME",
+  major as "--major MINUTES"
 }
 
 data Failure { exit_code: u8, message: Text }
@@ -130,7 +135,7 @@ fn take_survey(readings: cli.FileOrDash, edit known: Network, given: Moment?) ->
 
 data Bulletin { found: List<Story>, script: Script }
 
-fn compose(survey: Survey, told: Memory, word_limit: Size) -> Bulletin {
+fn compose(survey: Survey, told: Memory, word_limit: Size, major: MajorMinutes?) -> Bulletin {
   claim script.word_count(result.script.text) <= word_limit
   claim closures.has_every_closure(result.found, survey.roads, survey.feed.readings)
   claim if not result.found.is_empty() {
@@ -175,7 +180,7 @@ fn compose(survey: Survey, told: Memory, word_limit: Size) -> Bulletin {
   prove every story in about_closures { story.kind is :closed | :was_closed | :reopened }
   closed = easing.closed_stretches(about_closures)
   found = about_closures + news.find_stories(
-    survey.roads, survey.feed.readings, survey.jams, told.jams, closed, survey.now,
+    survey.roads, survey.feed.readings, survey.jams, told.jams, closed, major, survey.now,
   )
   written = if found.is_empty() {
     script.write_quiet(survey.feed.known, survey.roads.size(), word_limit)
@@ -187,7 +192,7 @@ fn compose(survey: Survey, told: Memory, word_limit: Size) -> Bulletin {
 }
 
 // Prints the script, and returns what listeners will know once it's been read.
-fn announce(survey: Survey, recalled: Memory, word_limit: Size) -> Memory {
+fn announce(survey: Survey, recalled: Memory, word_limit: Size, major: MajorMinutes?) -> Memory {
   claim if succeeds {
     last compose returned bulletin
       and last stories.remember returned kept
@@ -214,7 +219,7 @@ fn announce(survey: Survey, recalled: Memory, word_limit: Size) -> Memory {
       and closures.are_remembered(result, dropped, recalled, survey.roads, survey.feed.readings)
   }
 
-  bulletin = compose(survey, recalled.unexpired(survey.now), word_limit)
+  bulletin = compose(survey, recalled.unexpired(survey.now), word_limit, major)
   print(bulletin.script.text)
   note_left_out(bulletin.found, bulletin.script)
   memory = stories.remember(bulletin.found, bulletin.script.aired)
@@ -260,12 +265,12 @@ fn run(options: Options) {
   }
 
   folder = options.state?.path() else {
-    _ = announce(survey, Memory {}, options.words)
+    _ = announce(survey, Memory {}, options.words, options.major)
     return
   }
 
   if options.dry_run {
-    _ = announce(survey, read_memory(folder, survey, edit known), options.words)
+    _ = announce(survey, read_memory(folder, survey, edit known), options.words, options.major)
     return
   }
 
@@ -274,7 +279,7 @@ fn run(options: Options) {
   recalled = read_memory(folder, survey, edit known)
 
   // The script is printed first. If the save then fails, news is repeated, which beats losing it.
-  memory = announce(survey, recalled, options.words)
+  memory = announce(survey, recalled, options.words, options.major)
   text = saved.encode(survey.roads, memory, ends => known.ask(it => it.ids_of(ends)))
   io.save(memory_file(folder), text)
 }

@@ -250,6 +250,8 @@ fn any_survey(road: [plain.Segment]) -> Survey {
   survey_of(sim.one_of([real, with_data_lost(real), recovered]))
 }
 
+fn any_major() -> MajorMinutes? { MajorMinutes.of(sim.one_of([0, 1, 5, 15])) }
+
 // What the next run reads from the memory file. A segment's id is its position.
 fn memory_after(said: Bulletin, roads: Roads) -> Memory {
   memory = stories.remember(said.found, said.script.aired)
@@ -272,11 +274,11 @@ test "after any morning, the news that's left is just what didn't fit" (size: Co
   var told = Memory {}
   for _ in 0..6 {
     survey = any_survey(road)
-    said = compose(survey, told, sim.one_of([0, 10, 25, 40, 1000]))
+    said = compose(survey, told, sim.one_of([0, 10, 25, 40, 1000]), any_major())
     told = memory_after(said, survey.roads)
 
     waiting = said.found.filter(it => is_news(it) and not said.script.aired.has(it))
-    again = compose(survey, told, 1000).script.aired
+    again = compose(survey, told, 1000, any_major()).script.aired
     expect headlines(again.filter(is_news)).sorted() == headlines(waiting).sorted()
     expect headlines(again.filter(it => it.kind.is_closure)).sorted()
       == headlines(said.found.filter(it => it.kind.is_closure)).sorted()
@@ -292,7 +294,7 @@ test "a bulletin only follows up what listeners have really heard" (size: Count)
   var told = Memory {}, heard_closed = Set<Int>(), heard_slow = Set<Int>()
   for _ in 0..8 {
     survey = any_survey(road)
-    said = compose(survey, told, sim.one_of([0, 10, 25, 40, 1000]))
+    said = compose(survey, told, sim.one_of([0, 10, 25, 40, 1000]), any_major())
     for story in said.script.aired {
       places = stretches_in([story.span])
       match story.kind {
@@ -368,7 +370,7 @@ test "any numbers in a memory file give a bulletin, unless they can't be added u
     ((jams, total), (closures, _), (unread, _)) = (any_entries(), any_entries(), any_entries())
     text = "\{\"jams\":{jams},\"closures\":{closures},\"unread_closures\":{unread}}"
     write_file("state/told.json", text)
-    result = run_command("{remembering} --words {sim.one_of([90, 0])}")
+    result = run_command("{remembering} {sim.one_of(["", "--words 0", "--major 999"])}")
     if total <= 1 << 56 {
       expect result.exit_code == 0
     } else {
@@ -735,5 +737,112 @@ test "eased and cleared jams go by their last figures, and then the roads file" 
       "Delays have eased to 6 minutes on the M1 between E and F.",
       "Delays continue on the M1 between I and J.",
     ]
+  })
+}
+
+// A memory file of jams that were last seen at 8:00, each with its end segments and its seconds.
+fn write_jams(jams: [(Int, Int, Int)]) {
+  entries = jams.map(((first, last, seconds)) => {
+    "\{\"first_segment\":{first},\"last_segment\":{last},\"seconds\":{seconds},"
+      + `"last_seen":"2027-01-08T08:00:00Z"}`
+  })
+
+  write_file("state/told.json", `{"closures":[],"jams":[` + "{entries.join(",")}]}")
+}
+
+test "listeners are kept up to date on a big jam" with scenarios {
+  with_town(() => {
+    write_file(
+      "roads.csv",
+      """
+        segment,road,from,to,metres,usual
+        1,Castle Street,the market,the river,400,30
+        2,Quay Road,the docks,the bridge,1000,30
+        3,the M7 eastbound,Ashby,Cedar Park,1000,90
+        4,the M7 eastbound,Ashby,Cedar Park,1000,90
+        5,the M7 eastbound,Cedar Park,the airport,1000,90
+        6,the M7 eastbound,Cedar Park,the airport,200,90
+        """,
+    )
+    write_jams([(2, 2, 180), (3, 6, 1792)])
+    castle = "on Castle Street between the market and the river."
+    quay = "on Quay Road between the docks and the bridge."
+    quay_is_clear = "Quay Road is back to normal between the docks and the bridge."
+    m7 = "on the M7 eastbound between Ashby and the airport."
+    m7_end = "on the M7 eastbound between Cedar Park and the airport."
+
+    expect in_town(
+      "08:20:00",
+      town_rows("7 30 6 6 6 12", "08:19:00"),
+      "--major 10 --words 28",
+    ).stdout == "Delays of 29 minutes continue {m7}\nNew delays of 3 minutes {castle}\n"
+
+    thin =
+      town_rows("7 30 6 6 6 6", "08:39:00").replace("3,6,20", "3,6,3").replace("4,6,20", "4,6,3")
+    expect in_town("08:40:00", thin, "--major 10").stdout
+      == "Delays continue {m7}\n{quay_is_clear}\nDelays continue {castle}\n"
+    expect in_town("09:00:00", town_rows("30 12 90 90 10", "08:59:00")).stdout
+      == "New delays of 3 minutes {quay}\nDelays have eased to 5 minutes {m7_end}\n"
+        + "Castle Street is back to normal between the market and the river.\n"
+    expect in_town("09:20:00", town_rows("30 12 90 90 6 36", "09:19:00"), "--major 10").stdout
+      == "Delays have grown to 10 minutes {m7_end}\nDelays continue {quay}\n"
+    expect in_town("09:40:00", town_rows("7 12 90 90 90", "09:39:00"), "--major 10").stdout
+      == "Delays have eased {m7_end}\nNew delays of 3 minutes {castle}\nDelays continue {quay}\n"
+    expect in_town("10:00:00", town_rows("7 30 90 90 90", "09:59:00"), "--major 10").stdout
+      == "{quay_is_clear}\nDelays continue {castle}\nEarlier delays may remain {m7_end}\n"
+  })
+}
+
+test "major stories follow closures, in the usual order" with scenarios {
+  with_town(() => {
+    write_file(
+      "roads.csv",
+      """
+        segment,road,from,to,metres,usual
+        1,South Road,Ashby,Elm,1500,30
+        2,North Road,Ashby,Elm,1500,30
+        3,East Road,Ashby,Elm,1500,30
+        4,West Road,Ashby,Elm,1500,30
+        5,West Road,Ashby,Elm,100,30
+        6,Mill Lane,Ashby,Elm,1500,30
+        7,Dock Road,Ashby,Elm,1500,30
+        """,
+    )
+    write_jams([(1, 1, 1199), (2, 2, 1200), (3, 3, 1200), (4, 5, 1200), (7, 7, 1201)])
+    readings = town_rows("5 5", "08:03:00")
+      + town_rows("10", "07:59:59", first: 3)
+      + town_rows("30 closed 10 30", "08:03:00", first: 4)
+    expect in_town("08:04:00", readings, "--major 20").stdout.lines() == [
+      "West Road is closed between Ashby and Elm.",
+      "Dock Road is back to normal between Ashby and Elm.",
+      "Delays have eased to 15 minutes on North Road between Ashby and Elm.",
+      "Delays of 15 minutes continue on South Road between Ashby and Elm.",
+      "Delays continue on East Road between Ashby and Elm.",
+      "New delays of 6 minutes on Mill Lane between Ashby and Elm.",
+      "Earlier delays may remain on West Road between Ashby and Elm.",
+    ]
+  })
+}
+
+test "a last figure is major to the nearest minute, and then comes before a reopening"
+    with scenarios {
+  with_road(".", () => {
+    (seconds, first_words) = each((570, "The M1 is back to normal"), (569, "The M1 has reopened"))
+    _ = bulletin("X/S")
+    memory = read_file("state/told.json") else panic("the bulletin was remembered")
+    write_file("state/told.json", memory.replace("340", "{seconds}"))
+    expect bulletin("./.", "--major 10").starts_with(first_words)
+  })
+}
+
+test "--major takes a whole number from 1 to 999, and leaves --queues alone" with scenarios {
+  with_road("S", () => {
+    for minutes in ["0", "1000", "-1", "1.5", "1e1", "10m", "ten", ""] {
+      result = run_command("{command} --major {minutes}")
+      expect result.exit_code == 2 and result.stdout == "" and result.stderr.contains("major")
+    }
+
+    expect run_command("{command} --queues --major {each(1, 999)}")
+      == run_command("{command} --queues")
   })
 }

@@ -3,10 +3,12 @@ import ./easing
 import ./queues { Queue, Span }
 import ./roads { Roads }
 import ./speeds { Readings }
-import ./stories { Kind, Story, Told, has_fallen, has_stretch }
+import ./stories { Kind, Story, Told, has_fallen, has_stretch, in_minutes }
 
 // A jam is worse once it has grown by this many seconds, and by a quarter.
 const worse_seconds = 120
+
+pub type MajorMinutes = Int where 1 <= it <= 999
 
 // Old and current jams that share stretches. Queues creep, split and merge, and a gap can cut one
 // in two, so they're compared as a whole. `current` has the span and total delay of the current
@@ -20,6 +22,7 @@ pub fn find_stories(
   jams: [Queue],
   told: [Told],
   closed: Set<Size>,
+  major: MajorMinutes?,
   now: Moment,
 ) -> List<Story> {
   claim every story in result {
@@ -36,9 +39,17 @@ pub fn find_stories(
   claim forgets_nothing(result, told, roads, readings)
 
   incidents = find_incidents(jams, told, now)
-  found = incidents.map(incident => story_of(roads, readings, closed, incident))
+  found = incidents.map(incident => {
+    story = story_of(roads, readings, closed, incident)
+    Story { ..story, is_major: is_major(story, major) }
+  })
 
   found
+}
+
+fn is_major(story: Story, major: MajorMinutes?) -> Bool {
+  least = major else return false
+  story.kind is not :unconfirmed and in_minutes(max(story.seconds, story.last_figure)) >= least
 }
 
 pub spec fn is_about_jam(story: Story) -> Bool {

@@ -8,7 +8,7 @@ fn stories_on(segments: [Segment], told: [Told]) -> List<Story> {
   (roads, feed) = fixtures.parse_both(segments)
   jams = queues.find_jams(roads, feed.readings)
   closed = easing.closed_stretches(closures.find_stories(roads, feed, Memory {}, eight_o_clock()))
-  find_stories(roads, feed.readings, jams, told, closed, eight_o_clock())
+  find_stories(roads, feed.readings, jams, told, closed, none, eight_o_clock())
 }
 
 // Takes a picture for each bulletin, and returns each one's kinds of story and their stretches.

@@ -3,7 +3,7 @@ part proofs/script
 
 import unicode
 import ./roads { Roads }
-import ./stories { Story }
+import ./stories { Story, has_fallen, in_minutes }
 
 // The text has one space or line end after each word.
 pub type Script {
@@ -77,7 +77,10 @@ pub fn write(roads: Roads, stories: [Story], word_limit: Size) -> Script {
   claim result.takes_turns(roads, stories)
 
   var script = Script { words_left: word_limit }, has_every_closure = true
-  ranked = stories.sorted_by(story => (waiting_since(story), story.kind.rank, -weight(story)))
+  ranked = stories.sorted_by(story => {
+    (waiting_since(story), not story.is_major, story.kind.rank, -weight(story))
+  })
+
   for at, story in ranked {
     invariant space_count(script.text) + script.words_left == word_limit and script.reads_out(roads)
     invariant every it in script.aired { it.kind.is_closure and stories.has(it) }
@@ -162,7 +165,7 @@ fn sentence(roads: Roads, story: Story) -> Text {
   start = roads.place(story.span.first)
   road = start.road
   place = "between {start.from} and {unicode.trim(roads.place(story.span.last).to)}"
-  minutes = (story.seconds + 30) / 60
+  minutes = in_minutes(story.seconds)
   match story.kind {
     :closed => "{road} is closed {place}."
     :was_closed => "{road} was closed {place} at last report."
@@ -172,6 +175,9 @@ fn sentence(roads: Roads, story: Story) -> Text {
     :cleared => "{road} is back to normal {place}."
     :eased => "Delays have eased to {minutes} minutes on {road} {place}."
     :eased_away => "Delays have eased on {road} {place}."
+    // A much lower figure would sound like easing, which the readings haven't shown.
+    :continuing if story.is_major and not has_fallen(story.last_figure, story.seconds) =>
+      "Delays of {minutes} minutes continue on {road} {place}."
     :continuing => "Delays continue on {road} {place}."
     :unconfirmed => "Earlier delays may remain on {road} {place}."
   }

@@ -65,3 +65,28 @@ test "the script fits, with closures first, and wastes no room" (
     }
   }
 }
+
+test "a major story that's too long makes way for a shorter one of any kind" {
+  (long, short) = (Story { ..story(:cleared, 1), is_major: true }, story(:new, 0, 120))
+  expect write(three_roads(), [short, long], 14).aired == [long]
+  expect write(three_roads(), [short, long], 13).aired == [short]
+}
+
+test "lesser stories only get the room that no major one can use" (
+  parts: List<(Kind, Stretch, u16, Bool)>,
+  limit: u8,
+) {
+  roads = three_roads()
+  told = parts.map(((kind, stretch, seconds, is_big)) => {
+    Story { ..story(kind, stretch, seconds), is_major: is_big and not kind.is_closure }
+  })
+
+  aired = write(roads, told, limit).aired
+  expect aired.map(it => (not it.kind.is_closure, not it.is_major, it.kind.rank)).is_sorted()
+
+  greater = aired.filter(it => it.kind.is_closure or it.is_major)
+  room = Int(limit) - greater.sum(it => line_of(roads, it).words().count())
+  for left in told.filter(it => it.is_major and not aired.has(it)) {
+    expect aired == greater or line_of(roads, left).words().count() > room
+  }
+}

@@ -13,6 +13,9 @@ pub fn has_fallen(last_figure: Int, seconds: Int) -> Bool {
   fall >= eased_seconds and 4 * fall >= last_figure
 }
 
+// To the nearest minute.
+pub fn in_minutes(seconds: Int) -> Int { (seconds + 30) / 60 }
+
 // A lower rank is read earlier.
 pub table Kind | rank: Int | is_closure: Bool {
   closed       | 0         | true
@@ -42,8 +45,9 @@ pub fn has_expired(last_seen: Moment, now: Moment) -> Bool {
 pub data Story {
   kind: Kind,
   span: Span,
-  seconds: Int = 0,              // the delay that's found now
-  last_figure: Int = 0,          // the delay that listeners were last given as news
+  seconds: Int = 0,      // the delay that's found now
+  last_figure: Int = 0,  // the delay that listeners were last given as news
+  is_major: Bool = false,
   last_read: Moment? = none,     // a closure's turn, unless some of it has never been read out
   if_aired: Told? = none,        // what to remember for the next bulletin
   if_left_out: List<Told> = [],  // what listeners had already heard of this trouble

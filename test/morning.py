@@ -23,6 +23,9 @@ CORE_COUNTS = [1, 2, 3, 4, 7]
 BULLETINS = [(0, 9000), (10, 10**9), (20, 90), (30, 20_000), (40, 10**9), (44, 10**9), (135, 10**9),
              (160, 9000)]
 
+# The bulletins that have --major, by their minute.
+MAJOR = {30: 8, 44: 15, 160: 5}
+
 rng = random.Random(1)
 
 
@@ -125,12 +128,14 @@ os.mkdir("uncached")
 for number, (minute, word_limit) in enumerate(BULLETINS):
     rows = make_rows(number)
     write_readings(rows, minute)
-    aired, left_out, dropped = reporter.bulletin(rows, minute, word_limit)
+    aired, left_out, dropped = reporter.bulletin(rows, minute, word_limit, MAJOR.get(minute))
     seen.update([(it.kind, "aired") for it in aired] + [(it.kind, "left out") for it in left_out])
     script = "".join(" ".join(reporter.words(it)) + "\n" for it in aired)
     expected = (script, expected_notes(rows, left_out, dropped))
 
     options, memories = f"--now {clock(minute)} --words {word_limit}", set()
+    if minute in MAJOR:
+        options += f" --major {MAJOR[minute]}"
     for cores in CORE_COUNTS:
         for readings in ["ordered.csv", "shuffled.csv", "-"]:
             for state in ["uncached", f"state{cores}"]:

@@ -11,7 +11,7 @@ Row = namedtuple("Row", "kmh vehicles age")
 
 # `first` and `last` are stretches, and `seen` is in minutes.
 Trouble = namedtuple("Trouble", "first last seconds seen")
-Story = namedtuple("Story", "kind about if_aired if_left_out")
+Story = namedtuple("Story", "kind about if_aired if_left_out is_major", defaults=[False])
 
 # Each kind's rank and words.
 KINDS = {
@@ -24,6 +24,7 @@ KINDS = {
     "eased": (4, "Delays have eased to {minutes} minutes on {road} {place}."),
     "eased_away": (4, "Delays have eased on {road} {place}."),
     "continuing": (5, "Delays continue on {road} {place}."),
+    "continuing_at": (5, "Delays of {minutes} minutes continue on {road} {place}."),
     "unconfirmed": (6, "Earlier delays may remain on {road} {place}."),
 }
 
@@ -75,6 +76,22 @@ def added_up(troubles):
 
 def last_figure(story):
     return sum(it.seconds for it in story.if_left_out)
+
+
+def nearest_minute(seconds):
+    return int(Fraction(seconds, 60) + Fraction(1, 2))
+
+
+def most_to_ease(figure):
+    return min(figure - 300, figure * Fraction(3, 4))
+
+
+def with_major(story, major):
+    figure, delay = last_figure(story), story.about.seconds
+    if major is None or story.kind == "unconfirmed" or nearest_minute(max(figure, delay)) < major:
+        return story
+    has_figure = story.kind == "continuing" and delay > most_to_ease(figure)
+    return story._replace(kind="continuing_at" if has_figure else story.kind, is_major=True)
 
 
 class Reporter:
@@ -136,7 +153,7 @@ class Reporter:
         for at in range(self.stretches[first][0], self.stretches[last][-1] + 1):
             kmh = rows[at].kmh if trust(since(before.seen, rows[at], now)) >= 1500 else 0
             worst_case += extra_seconds(self.segments[at], Row(kmh, vehicles=5, age=0))
-        return (worst_case <= min(before.seconds - 300, before.seconds * Fraction(3, 4))
+        return (worst_case <= most_to_ease(before.seconds)
                 and closed.isdisjoint(range(first, last + 1)))
 
     def closure_stories(self, rows, now):
@@ -197,7 +214,7 @@ class Reporter:
 
     def words(self, story):
         (road, start, _), (_, _, end) = self.names(story.about.first), self.names(story.about.last)
-        minutes = int(Fraction(story.about.seconds, 60) + Fraction(1, 2))
+        minutes = nearest_minute(story.about.seconds)
         place = f"between {start} and {end.strip()}"
         words = KINDS[story.kind][1].format(road=road, place=place, minutes=minutes).split()
         return [words[0][0].upper() + words[0][1:]] + words[1:]
@@ -205,12 +222,12 @@ class Reporter:
     def order(self, story):
         rank = KINDS[story.kind][0]
         if story.kind in ("cleared", "eased", "eased_away"):
-            return (1, rank, -last_figure(story))
+            return (1, not story.is_major, rank, -last_figure(story))
         if not is_closure(story):
-            return (1, rank, -story.about.seconds)
+            return (1, not story.is_major, rank, -story.about.seconds)
         return (0, min(self.last_read.get(at, -inf) for at in stretches_of(story.about)), rank)
 
-    def bulletin(self, rows, now, word_limit):
+    def bulletin(self, rows, now, word_limit, major):
         """Takes a row or None for each segment. Returns the stories that are aired, the rest, and
         the closures that have expired unconfirmed."""
         dropped = [it.about for it in self.closure_stories(rows, now)
@@ -221,7 +238,7 @@ class Reporter:
         self.last_read = {at: self.last_read[at] for it in self.told_closures
                           for at in stretches_of(it)}
         closures = list(self.closure_stories(rows, now))
-        jams = list(self.jam_stories(closures, rows, now))
+        jams = [with_major(it, major) for it in self.jam_stories(closures, rows, now)]
 
         aired, left_out, is_closure_left = [], [], False
         for story in sorted(closures + jams, key=self.order):
