@@ -171,6 +171,13 @@ pub spec fn Readings.at_since(self, segment: Int, seen: Moment) -> Reading {
   if 1000 * taken_ms < seen.micros() { Reading {} } else { @at(segment) }
 }
 
+// What counts in a jam's worst case. Half of full trust is as good as all of it, and anything less
+// is a standstill.
+pub spec fn Readings.worst_at(self, segment: Int, seen: Moment) -> Reading {
+  reading = @at_since(segment, seen)
+  Reading { kmh: if reading.plain_trust() >= 1500 { reading.kmh } else { 0 }, vehicles: 5 }
+}
+
 pub fn Readings.of(take blocks: List<List<Entry>>, now: Moment) -> Readings {
   claim result.entries == blocks.flat_map(block => block) and result.now == now
 
@@ -207,9 +214,13 @@ pub fn Readings.get_since(self, segment: Size, seen: Moment) -> Reading {
   claim result == @at_since(segment, seen)
 
   reading = @get(segment)
-  age_ms = 1000 * Int(reading.age) + reading.extra_ms
-  if 1000 * (@now.ms() - age_ms) >= seen.micros() { reading } else { Reading {} }
+  if reading.age_ms() <= @ms_since(seen) { reading } else { Reading {} }
 }
+
+inline fn Reading.age_ms(self) -> Int { 1000 * Int(@age) + @extra_ms }
+
+// The greatest age of a reading that isn't from before `seen`.
+fn Readings.ms_since(self, seen: Moment) -> Int { @now.ms() - seen.micros().ceil_div(1000) }
 
 pub fn Readings.entries_in(self, start: Size, end: Size) -> List<Entry> {
   require start <= end <= @size()
@@ -222,6 +233,21 @@ pub fn Readings.entries_in(self, start: Size, end: Size) -> List<Entry> {
   }
 
   entries
+}
+
+pub simd fn Readings.worst_in(self, start: Size, end: Size, seen: Moment) -> List<Entry> {
+  claim result.size == end - start
+  claim every at, entry in result { Reading.of(entry) == @worst_at(start + at, seen) }
+
+  max_age_ms = @ms_since(seen)
+  var entries = @entries_in(start, end)
+  for at in 0..entries.size { entries[at] = at_worst(Reading.of(entries[at]), max_age_ms) }
+  entries
+}
+
+inline fn at_worst(reading: Reading, max_age_ms: Int) -> Entry {
+  counts = reading.is_evidence() and reading.age_ms() <= max_age_ms
+  Entry(pack(if counts { reading.kmh } else { 0 }, enough_vehicles, 0, 0))
 }
 
 // From 0 to full_trust.
@@ -287,11 +313,6 @@ pub fn Reading.is_evidence(self) -> Bool {
   claim result == (@plain_trust() >= 1500)
 
   2 * @trust() >= full_trust
-}
-
-// A fully trusted reading of the same speed if this one is evidence, and otherwise of a standstill.
-pub fn Reading.at_worst(self) -> Reading {
-  Reading { kmh: if @is_evidence() { @kmh } else { 0 }, vehicles: enough_vehicles }
 }
 
 // A reading that gets thinner or older never shows anything that it didn't before.

@@ -15,16 +15,12 @@ pub spec fn worst_case_of(
 }
 
 spec fn worst_seconds_at(roads: Roads, readings: Readings, seen: Moment, segment: Int) -> Int {
-  reading = readings.at_since(segment, seen)
-  kmh = if reading.plain_trust() >= 1500 { reading.kmh } else { 0 }
-  trusted = speeds.Reading { kmh, vehicles: 5 }
-  trusted.plain_seconds(roads.metres_at(segment), roads.usual_at(segment))
+  readings.worst_at(segment, seen).plain_seconds(roads.metres_at(segment), roads.usual_at(segment))
 }
 
 pub fn worst_case(roads: Roads, readings: Readings, seen: Moment, start: Size, end: Size) -> Int {
   claim result == worst_case_of(roads, readings, seen, start, end)
 
-  entries =
-    List.filled_by(end - start, at => readings.get_since(start + at, seen).at_worst().entry())
+  entries = readings.worst_in(start, end, seen)
   total(speeds.measure(roads.metres_in(start, end), roads.usual_in(start, end), entries))
 }
