@@ -1,4 +1,5 @@
 // Compares the jams with those that listeners have been told about.
+import parallel
 import ./easing
 import ./queues { Queue, Span }
 import ./roads { Roads }
@@ -39,7 +40,7 @@ pub fn find_stories(
   claim forgets_nothing(result, told, roads, readings)
 
   incidents = find_incidents(jams, told, now)
-  found = incidents.map(incident => {
+  found = parallel.map(incidents, incident => {
     story = story_of(roads, readings, closed, incident)
     Story { ..story, is_major: is_major(story, major) }
   })
