@@ -78,6 +78,7 @@ pub fn find_stories(roads: Roads, feed: Feed, told: Memory, now: Moment) -> List
   claim has_every_closure(result, roads, feed.readings)
   claim every story in result { is_backed(story, roads, feed, told) }
   claim every story in result { story.adds_nothing_unheard(told.closures) }
+  claim every story in result { not story.is_major }
   claim forgets_nothing(result, told.closures)
   claim are_offered(result, told, roads, feed.readings)
   claim every story in result {

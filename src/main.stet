@@ -143,7 +143,10 @@ fn compose(survey: Survey, told: Memory, word_limit: Size, major: MajorMinutes?)
       and script.puts_closures_first(result.script.aired, result.found)
       and result.script.fills_the_slot(survey.roads, result.found, word_limit)
       and result.script.takes_turns(survey.roads, result.found)
+      and result.script.puts_major_first(survey.roads, result.found)
   }
+
+  claim every story in result.found { story.is_major == news.is_big_news(story, major) }
 
   // Nothing else is read out while a closed segment goes unmentioned.
   claim if result.script.aired.any(story => not story.kind.is_closure) {
@@ -243,15 +246,15 @@ fn read_memory(folder: Path, survey: Survey, edit known: Network) -> Memory {
 }
 
 fn run(options: Options) {
-  // All that's printed for a bulletin is one script, which is composed for --words and is within
-  // it.
+  // All that's printed for a bulletin is one script, which is composed for --major and --words,
+  // and is within that.
   claim never uses Stdout except [io.write_stdout]
   claim io.write_stdout.calls.size <= 1
   claim if succeeds { io.write_stdout returned _ }
   claim before io.write_stdout(text) {
     options.queues
       or (script.word_count(text) <= options.words
-        and last compose(word_limit: options.words) returned bulletin
+        and last compose(word_limit: options.words, major: options.major) returned bulletin
         and text == bulletin.script.text.bytes)
   }
 

@@ -36,6 +36,7 @@ pub fn find_stories(
     any story in result { tells_of(story, jam) }
   }
 
+  claim every story in result { story.is_major == is_big_news(story, major) }
   claim adds_up(result, jams)
   claim forgets_nothing(result, told, roads, readings)
 
@@ -51,6 +52,12 @@ pub fn find_stories(
 fn is_major(story: Story, major: MajorMinutes?) -> Bool {
   least = major else return false
   story.kind is not :unconfirmed and in_minutes(max(story.seconds, story.last_figure)) >= least
+}
+
+pub spec fn is_big_news(story: Story, major: MajorMinutes?) -> Bool {
+  story.kind is :new | :worse | :continuing | :eased | :eased_away | :cleared
+    and major is some(minutes)
+    and (story.seconds >= 60 * minutes - 30 or story.last_figure >= 60 * minutes - 30)
 }
 
 pub spec fn is_about_jam(story: Story) -> Bool {
@@ -84,13 +91,15 @@ spec fn is_span_of(span: Span, jams: [Queue]) -> Bool {
     and any jam in jams { jam.span.last == span.last }
 }
 
-// What's remembered of a story that's left out. A new jam leaves no trace, and a worse one keeps a
-// figure that it's still worse than.
+// What's remembered of a story that's left out. A new jam leaves no trace, and any other keeps its
+// last figure, which a worse one is still worse than.
 pub spec fn stays_news(story: Story) -> Bool {
-  if story.if_left_out.is_empty() { return story.kind is :new }
   kept = story.if_left_out.sum(it => it.seconds)
+  if kept != story.last_figure { return false }
+  if story.if_left_out.is_empty() { return story.kind is :new }
   growth = story.seconds - kept
-  story.kind is not :new and (story.kind is :worse) == (growth >= 120 and 4 * growth >= kept)
+  story.kind is not :new
+    and (story.kind is :worse) == (is_about_jam(story) and growth >= 120 and 4 * growth >= kept)
 }
 
 // No part of a jam that listeners know of is forgotten until it has shown normal traffic since the

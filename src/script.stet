@@ -64,6 +64,20 @@ pub spec fn Script.takes_turns(self, roads: Roads, stories: [Story]) -> Bool {
   }
 }
 
+// Closures aside, no lesser story is read while a major one is left out, and would fit in its
+// place.
+pub spec fn Script.puts_major_first(self, roads: Roads, stories: [Story]) -> Bool {
+  every left in stories {
+    if left.is_major and not @aired.has(left) {
+      every read in @aired {
+        if not read.is_major and not read.kind.is_closure {
+          space_count(line_of(roads, left)) > @words_left + space_count(line_of(roads, read))
+        }
+      }
+    }
+  }
+}
+
 spec fn has_waited_longer(story: Story, other: Story) -> Bool {
   other.last_read is some(later) and if story.last_read is some(earlier) { earlier < later }
 }
@@ -75,6 +89,7 @@ pub fn write(roads: Roads, stories: [Story], word_limit: Size) -> Script {
   claim puts_closures_first(result.aired, stories)
   claim result.fills_the_slot(roads, stories, word_limit)
   claim result.takes_turns(roads, stories)
+  claim result.puts_major_first(roads, stories)
 
   var script = Script { words_left: word_limit }, has_every_closure = true
   ranked = stories.sorted_by(story => {
@@ -103,6 +118,8 @@ pub fn write(roads: Roads, stories: [Story], word_limit: Size) -> Script {
     invariant every it in script.aired { stories.has(it) }
     invariant has_closures(script.aired, stories) and puts_closures_first(script.aired, stories)
     invariant every done in ranked[..at] { script.has_tried(roads, done) }
+    invariant script.puts_major_first(roads, ranked[..at])
+    invariant every it in script.aired { it.kind.is_closure or ranked[..at].has(it) }
 
     if not story.kind.is_closure { _ = script.add(roads, story) }
   }
@@ -112,7 +129,9 @@ pub fn write(roads: Roads, stories: [Story], word_limit: Size) -> Script {
 }
 
 // Closures take turns, and those that have never been read out go first.
-fn waiting_since(story: Story) -> Int { story.last_read?.micros() else Int.min_value() }
+fn waiting_since(story: Story) -> Int {
+  if story.kind.is_closure and story.last_read is some(it) { it.micros() } else { Int.min_value() }
+}
 
 // Within a rank, the greater weight comes first. Good news goes by how bad things were.
 fn weight(story: Story) -> Int {
