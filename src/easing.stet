@@ -4,8 +4,55 @@ import ./roads { Roads }
 import ./speeds { Readings }
 import ./stories { Story, Told, has_fallen }
 
+spec fn is_far_below(seconds: Int, last_figure: Int) -> Bool {
+  seconds <= last_figure - 5 * 60 and 4 * seconds <= 3 * last_figure
+}
+
+// The worst case of just the segments between the jam's places is far below its last figure.
+pub spec fn is_seen_to_ease(roads: Roads, readings: Readings, jam: Told) -> Bool {
+  opaque
+
+  any start in 0..=roads.segments() {
+    any end in 0..=roads.segments() {
+      (every it in 0..roads.segments() {
+        (start <= it < end) == jam.span.has(roads.stretch_at(it))
+      })
+        and is_far_below(
+          queues.worst_case_of(roads, readings, jam.last_seen, start, end),
+          jam.seconds,
+        )
+    }
+  }
+}
+
+// Whatever the readings that are missing, thin or stale would have shown, the delay from any
+// segment to any other between the places of a jam that has eased is far below its last figure.
+pub proof fn losing_data_eases_no_jam(
+  roads: Roads,
+  full: Readings,
+  less: Readings,
+  jam: Told,
+  first: Int,
+  last: Int,
+) {
+  require queues.is_part_of(roads, less, full), is_seen_to_ease(roads, less, jam)
+  require 0 <= first <= last < roads.segments()
+  require jam.span.has(roads.stretch_at(first)), jam.span.has(roads.stretch_at(last))
+  claim is_far_below(queues.delay_of(roads, full, first, last), jam.seconds)
+
+  queues.nothing_is_worse(roads, full, less, jam.last_seen, first, last)
+}
+
+pub spec fn is_said_closed(stories: [Story], stretch: Int) -> Bool {
+  any story in stories { story.kind.is_closure and story.span.has(stretch) }
+}
+
 // Returns each stretch that an "is closed" or "was closed" story covers.
 pub fn closed_stretches(about_closures: [Story]) -> Set<Size> {
+  claim every stretch: Size {
+    result.has(stretch) == is_said_closed(about_closures, stretch)
+  }
+
   var closed = Set<Size>()
   for story in about_closures {
     if not story.kind.is_closure { continue }
@@ -17,7 +64,13 @@ pub fn closed_stretches(about_closures: [Story]) -> Set<Size> {
 
 // `jam` has its outermost places, its last figure, and when any of it was last seen.
 pub fn has_eased(roads: Roads, readings: Readings, closed: Set<Size>, jam: Told) -> Bool {
+  claim if result {
+    is_seen_to_ease(roads, readings, jam) and every it in closed { not jam.span.has(it) }
+  }
+
   for stretch in jam.span.first..jam.span.last + 1 {
+    invariant every it in closed { not (jam.span.first <= it < stretch) }
+
     if closed.has(stretch) { return false }
   }
 

@@ -171,6 +171,14 @@ fn compose(survey: Survey, told: Memory, word_limit: Size, major: MajorMinutes?)
     )
   }
 
+  claim last easing.closed_stretches returned closed
+    and (every stretch: Size {
+      closed.has(stretch) == easing.is_said_closed(result.found, stretch)
+    })
+    and every story in result.found {
+      news.may_say_eased(story, survey.roads, survey.feed.readings, told.jams, closed)
+    }
+
   claim closures.are_offered(result.found, told, survey.roads, survey.feed.readings)
   claim closures.forgets_nothing(result.found, told.closures)
   claim news.forgets_nothing(result.found, told.jams, survey.roads, survey.feed.readings)

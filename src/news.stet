@@ -37,6 +37,7 @@ pub fn find_stories(
   }
 
   claim every story in result { story.is_major == is_big_news(story, major) }
+  claim every story in result { may_say_eased(story, roads, readings, told, closed) }
   claim adds_up(result, jams)
   claim forgets_nothing(result, told, roads, readings)
 
@@ -86,6 +87,32 @@ pub spec fn is_backed(story: Story, roads: Roads, readings: Readings, jams: [Que
   }
 }
 
+// A story only says "eased" if the whole of its jam is seen to ease, and none of that is closed.
+pub spec fn may_say_eased(
+  story: Story,
+  roads: Roads,
+  readings: Readings,
+  told: [Told],
+  closed: Set<Size>,
+) -> Bool {
+  story.kind is not :eased | :eased_away or any whole: Told {
+    is_whole_of(whole, story, told)
+      and easing.is_seen_to_ease(roads, readings, whole)
+      and every it in closed { not whole.span.has(it) }
+  }
+}
+
+// It has the story's places and last figure, and takes in each earlier jam that the story follows.
+spec fn is_whole_of(whole: Told, story: Story, told: [Told]) -> Bool {
+  whole.span.covers(story.span)
+    and whole.seconds == story.last_figure
+    and every left in story.if_left_out {
+      whole.span.covers(left.span) and any before in told {
+        before.span == left.span and before.last_seen <= whole.last_seen
+      }
+    }
+}
+
 spec fn is_span_of(span: Span, jams: [Queue]) -> Bool {
   (any jam in jams { jam.span.first == span.first })
     and any jam in jams { jam.span.last == span.last }
@@ -127,6 +154,7 @@ spec fn keeps(story: Story, before: Told, roads: Roads, readings: Readings) -> B
 
 fn story_of(roads: Roads, readings: Readings, closed: Set<Size>, incident: Incident) -> Story {
   claim stays_news(result)
+  claim may_say_eased(result, roads, readings, incident.told, closed)
   claim every before in incident.told { keeps(result, before, roads, readings) }
   claim every left in result.if_left_out {
     any before in incident.told { left.span == before.span }

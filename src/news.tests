@@ -130,3 +130,19 @@ test "whatever is called clear with data missing is clear with all of it" (size:
 
   expect stories_on(road, told).map(it => it.kind) == List.filled(told.size, Kind.unconfirmed)
 }
+
+test "whatever has eased with data missing has really fallen that far" (size: Count) {
+  road = any_roads(size)
+  first = stories_on(road.map(it => Segment { ..it, kmh: sim.one_of([0, 8, 90]), vehicles: 9 }), [])
+  told = stories.remember(first, first).jams
+  real = with_any_readings(road)
+  (roads, _) = fixtures.parse_both(real)
+  for story in stories_on(with_data_lost(real), told) {
+    if story.kind is not :eased | :eased_away { continue }
+    var span = story.span
+    for it in story.if_left_out { span = span.with_span(it.span) }
+
+    delay = real[roads.start_of(span.first)..roads.end_of(span.last)].sum(it => it.extra_seconds())
+    expect delay <= story.last_figure - 300 and 4 * delay <= 3 * story.last_figure
+  }
+}

@@ -343,6 +343,14 @@ pub proof fn less_data_adds_no_delay(
   faster_takes_less(Int(metres), Int(usual), full.believed_speed(usual), less.believed_speed(usual))
 }
 
+// No reading has more delay than a fully trusted one that's at least as slow.
+pub proof fn trusting_it_adds_delay(it: Reading, worst: Reading, metres: Metres, usual: UsualKmh) {
+  require worst.plain_trust() == 3000, worst.kmh <= it.kmh
+  claim it.plain_seconds(metres, usual) <= worst.plain_seconds(metres, usual)
+
+  faster_takes_less(Int(metres), Int(usual), worst.believed_speed(usual), it.believed_speed(usual))
+}
+
 // A gap, and traffic that's no slower than usual, cost nothing.
 pub proof fn usual_traffic_is_no_delay(it: Reading, metres: Metres, usual: UsualKmh) {
   require it.plain_trust() == 0 or it.kmh >= usual
