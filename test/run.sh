@@ -13,10 +13,10 @@ END
 # The morning that README.md shows.
 bulletin() {
   "$PROGRAM" "$example/roads.csv" "$example/$1$2.csv" --usual rush_hour --words 45 --state state \
-    --now "2027-01-08T$1:$2:00Z"
+    --major 10 --now "2027-01-08T$1:$2:00Z"
 }
 
-{ bulletin 08 00; bulletin 08 20; bulletin 08 40; } > out
+{ bulletin 08 00; bulletin 08 20; bulletin 08 40; bulletin 09 00; bulletin 09 20; } > out
 diff - out <<'END'
 New delays of 7 minutes on the Ring Road clockwise between the hospital and Station Road.
 New delays of 5 minutes on the M7 eastbound between Ashby and Cedar Park.
@@ -25,6 +25,10 @@ Delays have grown to 17 minutes on the M7 eastbound between Ashby and Cedar Park
 The Ring Road clockwise is back to normal between the hospital and Station Road.
 Castle Street has reopened between the market and the river.
 Earlier delays may remain on the M7 eastbound between Ashby and Cedar Park.
+Delays of 15 minutes continue on the M7 eastbound between Ashby and Cedar Park.
+New delays of 3 minutes on Castle Street between the market and the river.
+Delays have eased to 6 minutes on the M7 eastbound between Birch Cross and Cedar Park.
+Delays have grown to 5 minutes on Castle Street between the market and the river.
 END
 
 # The bridge is as slow as ever, which would only be news at midday.
