@@ -1,16 +1,16 @@
 # Notes
 
 ## Open questions about the spec
-- **Should a big jam's all-clear be major once it has eased?** Today it goes by the last figure, as the ticket says. So with `--major 10`, a 38-minute jam that's heard to ease to 6 minutes, or to no figure, gets an all-clear that side streets can crowd out.
-- **Should gaps just beyond a jam's places stop it easing?** Today only the segments between them count, as the ticket says. So a jam that has moved into an outage has "eased" at its old places, even where a hidden queue across them holds back the all-clear.
+- **Should a sign-off ever be read in place of a closure?** The ticket makes it the last line, but rule 6 says that nothing else is read while a closure is left out. So today it's only read if it fits after every closure. Otherwise it's left out, and the reporter is told.
+- **Should a sign-off count towards `--words`?** The ticket doesn't say, but it's part of the script, so by rule 5 it does. It can crowd out any story but a closure, and one that's longer than `--words` is never read.
 
 ## Rules that must always hold
 1. A road that's no slower than usual isn't news, however slow that is.
 2. A queue's delay is exactly the sum of its segments' whole seconds, and the vector code gives the same seconds as the plain version.
 3. Missing data alone never creates a jam.
 4. Missing data alone never announces that a jam has cleared, or that a road has reopened.
-5. The script never runs over its word limit.
-6. Closures come first, and nothing else is read out while a closure is left out.
+5. The script never runs over its word limit, which includes any sign-off.
+6. Closures come first, and nothing else is read out while a closure is left out, not even a sign-off.
 7. News that didn't fit isn't lost: it's still news next time.
 8. Neither the cache nor the number of cores changes a bulletin.
 9. A reading from before the last bulletin that saw some trouble never ends that trouble.
@@ -18,6 +18,7 @@
 11. A closure that may still be there never expires without the reporter being told.
 12. Missing data alone never says that a jam has eased. Whatever the lost readings would have shown, the delay between its places has fallen that far.
 13. Closures aside, no lesser story is read while a major one that would have fitted in its place is left out.
+14. A sign-off is never cut short or reworded, and nothing follows it.
 
 ## Other rules that a user would notice
 - Trouble that was last seen over two hours after the bulletin's time expires too, and a closure is then noted in the same way. Trouble whose end segments have left the roads file, or are no longer on one unbroken road, is forgotten without a word, even if it's a closure.
@@ -37,6 +38,8 @@
 - A road that has reopened is never major, so it follows the major stories.
 - With no stories, the script says that no unusual delays have been reported, but only if over half of the segments have a closure or a reading with half of full trust. Otherwise it says that information is limited.
 - If nothing fits, the script is empty. Stories that were left out are counted on standard error, and the exit code is still 0.
+- If there's room for the sign-off or for the line that says there are no stories, but not for both, the script is just the sign-off.
+- A sign-off's control characters are those that names can't hold, which include Unicode's line and paragraph separators and its direction marks. One that isn't UTF-8 is refused in the same way. It's checked even with `--queues`.
 - Delays are read to the nearest minute. A word is anything between spaces.
 - A malformed row, or a segment that's listed twice, stops the command. Cells that aren't used aren't checked: `vehicles` beside a blank speed or `closed`, and the usual speeds that weren't chosen. Readings for unknown segments are counted and ignored, and an empty readings file is all gaps.
 - Names can't be blank or hold control characters, and no cell can hold a line break.
