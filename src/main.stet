@@ -16,6 +16,7 @@ import ./roads { Roads }
 import ./rows { BadLine }
 import ./saved
 import ./script { Script }
+import ./sign_off { SignOff }
 import ./stories { Memory, Story }
 
 // Thirty seconds, at a newsreader's three words a second.
@@ -27,6 +28,7 @@ data Options {
   readings: cli.FileOrDash,
   words: Size = default_words,  // the most words that fit the slot, at about three a second
   major: MajorMinutes?,  // read jams of at least this many minutes straight after closures
+  sign_off: SignOff?,  // the script's last line, which counts towards --words
   state: cli.File?,  // a folder that remembers earlier bulletins. Without it, every jam is new
   dry_run: Bool,  // don't remember this bulletin
   usual: Text?,  // the column of usual speeds, if the roads file has several
@@ -39,7 +41,8 @@ Options is cli.Cli {
   readings as "READINGS",
   usual as "--usual COLUMN",
   now as "--now TIME",
-  major as "--major MINUTES"
+  major as "--major MINUTES",
+  sign_off as "--sign-off TEXT"
 }
 
 data Failure { exit_code: u8, message: Text }
@@ -135,7 +138,13 @@ fn take_survey(readings: cli.FileOrDash, edit known: Network, given: Moment?) ->
 
 data Bulletin { found: List<Story>, script: Script }
 
-fn compose(survey: Survey, told: Memory, word_limit: Size, major: MajorMinutes?) -> Bulletin {
+fn compose(
+  survey: Survey,
+  told: Memory,
+  word_limit: Size,
+  major: MajorMinutes?,
+  given_sign_off: SignOff? = none,
+) -> Bulletin {
   claim script.word_count(result.script.text) <= word_limit
   claim closures.has_every_closure(result.found, survey.roads, survey.feed.readings)
   claim if not result.found.is_empty() {
@@ -183,7 +192,8 @@ fn compose(survey: Survey, told: Memory, word_limit: Size, major: MajorMinutes?)
   claim closures.forgets_nothing(result.found, told.closures)
   claim news.forgets_nothing(result.found, told.jams, survey.roads, survey.feed.readings)
 
-  claim if result.found.is_empty() and result.script.text == script.all_quiet {
+  claim if result.found.is_empty()
+      and result.script.text.bytes == script.all_quiet.bytes + result.script.ending.bytes {
     2 * survey.feed.known > survey.roads.segments()
   }
 
@@ -194,16 +204,16 @@ fn compose(survey: Survey, told: Memory, word_limit: Size, major: MajorMinutes?)
     survey.roads, survey.feed.readings, survey.jams, told.jams, closed, major, survey.now,
   )
   written = if found.is_empty() {
-    script.write_quiet(survey.feed.known, survey.roads.size(), word_limit)
+    script.write_quiet(survey.feed.known, survey.roads.size(), word_limit, given_sign_off)
   } else {
-    script.write(survey.roads, found, word_limit)
+    script.write(survey.roads, found, word_limit, given_sign_off)
   }
 
   Bulletin { found, script: written }
 }
 
 // Prints the script, and returns what listeners will know once it's been read.
-fn announce(survey: Survey, recalled: Memory, word_limit: Size, major: MajorMinutes?) -> Memory {
+fn announce(survey: Survey, recalled: Memory, options: Options) -> Memory {
   claim if succeeds {
     last compose returned bulletin
       and last stories.remember returned kept
@@ -230,7 +240,8 @@ fn announce(survey: Survey, recalled: Memory, word_limit: Size, major: MajorMinu
       and closures.are_remembered(result, dropped, recalled, survey.roads, survey.feed.readings)
   }
 
-  bulletin = compose(survey, recalled.unexpired(survey.now), word_limit, major)
+  told = recalled.unexpired(survey.now)
+  bulletin = compose(survey, told, options.words, options.major, options.sign_off)
   print(bulletin.script.text)
   note_left_out(bulletin.found, bulletin.script)
   memory = stories.remember(bulletin.found, bulletin.script.aired)
@@ -276,12 +287,12 @@ fn run(options: Options) {
   }
 
   folder = options.state?.path() else {
-    _ = announce(survey, Memory {}, options.words, options.major)
+    _ = announce(survey, Memory {}, options)
     return
   }
 
   if options.dry_run {
-    _ = announce(survey, read_memory(folder, survey, edit known), options.words, options.major)
+    _ = announce(survey, read_memory(folder, survey, edit known), options)
     return
   }
 
@@ -290,7 +301,7 @@ fn run(options: Options) {
   recalled = read_memory(folder, survey, edit known)
 
   // The script is printed first. If the save then fails, news is repeated, which beats losing it.
-  memory = announce(survey, recalled, options.words, options.major)
+  memory = announce(survey, recalled, options)
   text = saved.encode(survey.roads, memory, ends => known.ask(it => it.ids_of(ends)))
   io.save(memory_file(folder), text)
 }

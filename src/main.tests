@@ -1,4 +1,5 @@
 // These tests run the real main on a simulated machine.
+import shlex
 import sim
 import tasks
 import server/scenarios { CommandResult, read_file, run_command, start_command, write_file }
@@ -844,5 +845,79 @@ test "--major takes a whole number from 1 to 999, and leaves --queues alone" wit
 
     expect run_command("{command} --queues --major {each(1, 999)}")
       == run_command("{command} --queues")
+  })
+}
+
+const more_news = "More travel news in twenty minutes.\n"
+const signing_off = `--sign-off "More travel news in twenty minutes."`
+
+test "the sign-off ends the script, and isn't remembered" with scenarios {
+  with_town(() => {
+    write_file(
+      "roads.csv",
+      """
+        segment,road,from,to,metres,usual
+        1,Castle Street,the market,the river,400,30
+        2,Quay Road,the docks,the bridge,1000,30
+        3,the M7 eastbound,Ashby,Cedar Park,1000,90
+        4,the M7 eastbound,Cedar Park,the airport,1000,90
+        """,
+    )
+    m7 = "on the M7 eastbound between Ashby and Cedar Park.\n"
+    expect in_town("08:00:00", town_rows("30 30 6 90", "07:59:00"), signing_off)
+      == CommandResult { stdout: "New delays of 9 minutes {m7}{more_news}" }
+
+    credit = "Travel news with Ashby Tyres, open until six."
+    preview = "--major 5 --dry-run --sign-off '{credit}'"
+    expect in_town("08:20:00", town_rows("closed 12 6 90", "08:19:00"), preview).stdout
+      == "{castle_is_closed}Delays of 9 minutes continue {m7}"
+        + "New delays of 3 minutes on Quay Road between the docks and the bridge.\n{credit}\n"
+    expect in_town("08:20:00", town_rows("30 30 6 90", "08:19:00")).stdout == "Delays continue {m7}"
+  })
+}
+
+test "the sign-off follows a script with no stories, and leaves --queues alone" with scenarios {
+  with_road("..", () => {
+    expect run_command("{command} --sign-off '  iTravel,   on 96.4\u{a0}FM '").stdout
+      == "No unusual delays have been reported.\niTravel, on 96.4 FM\n"
+    show("??")
+    expect run_command("{command} {signing_off}").stdout
+      == "Traffic information is limited just now.\n{more_news}"
+    show("S.")
+    expect run_command("{command} --queues {signing_off}") == run_command("{command} --queues")
+  })
+}
+
+test "a sign-off that's blank or holds a control character is refused" with scenarios {
+  with_road("S", () => {
+    for text in [
+      "",
+      "   ",
+      "\u{a0}\u{2003}",
+      "More travel news\nin twenty minutes.",
+      "a\tb",
+      "a\n",
+      "\ra",
+      "\u{1b}[2J",
+      "a\u{7f}",
+      "a\u{85}b",
+      "a\u{2028}b",
+      "\u{202e}a",
+    ] {
+      result = run_command("{remembering} {shlex.join(["--sign-off", text])}")
+      expect result.exit_code == 2 and result.stdout == "" and result.stderr.contains("--sign-off")
+    }
+
+    expect read_file("state/told.json") is none
+  })
+}
+
+test "a jam gives way to the sign-off, and is still news next time" with scenarios {
+  with_road("S", () => {
+    jam = "New delays of 6 minutes on the M1 between A and B.\n"
+    expect run_command("{remembering} {signing_off} --words 17")
+      == CommandResult { stdout: more_news, stderr: "jamnews: no room for 1 story\n" }
+    expect run_command("{remembering} {signing_off} --words 18")
+      == CommandResult { stdout: jam + more_news }
   })
 }

@@ -3,6 +3,7 @@ part proofs/script
 
 import unicode
 import ./roads { Roads }
+import ./sign_off { SignOff }
 import ./stories { Story, has_fallen, in_minutes }
 
 // The text has one space or line end after each word.
@@ -10,16 +11,17 @@ pub type Script {
   pub readonly text: Text = "",
   pub readonly aired: List<Story> = [],
   pub readonly lines: ProofOnly<List<Text>> = proof_only([]),
+  pub readonly ending: Text = "",  // the sign-off's line, if it's read
   words_left: Size,
 }
-  claim @text.bytes == @lines.flat_map(line => line.bytes)
+  claim @text.bytes == @lines.flat_map(line => line.bytes) + @ending.bytes
   claim @text.is_empty() or @text[@text.size - 1] == '\n'
 
 pub spec fn word_count(text: [u8]) -> Int { text.word_list().size }
 
 spec fn space_count(text: [u8]) -> Int { text.count(byte => byte.is_space()) }
 
-// Whether the text is each aired story's line, in order, and nothing else.
+// Whether the text is each aired story's line, in order, and nothing else before the ending.
 pub spec fn Script.reads_out(self, roads: Roads) -> Bool {
   @lines.size == @aired.size and every at, story in @aired { @lines[at] == line_of(roads, story) }
 }
@@ -83,7 +85,7 @@ spec fn has_waited_longer(story: Story, other: Story) -> Bool {
 }
 
 // A story that's too long for the words that are left is skipped, and shorter ones are still tried.
-pub fn write(roads: Roads, stories: [Story], word_limit: Size) -> Script {
+pub fn write(roads: Roads, stories: [Story], word_limit: Size, given: SignOff? = none) -> Script {
   claim word_count(result.text) <= word_limit
   claim result.reads_out(roads) and every story in result.aired { stories.has(story) }
   claim puts_closures_first(result.aired, stories)
@@ -113,8 +115,12 @@ pub fn write(roads: Roads, stories: [Story], word_limit: Size) -> Script {
 
   proof a_space_follows_each_word(script.text)
   if not has_every_closure { return script }
+
+  // The sign-off gives way to closures, but every other story gives way to it.
+  ending = script.keep_room_for(given)
   for at, story in ranked {
-    invariant space_count(script.text) + script.words_left == word_limit and script.reads_out(roads)
+    invariant space_count(script.text) + script.words_left + space_count(ending) == word_limit
+    invariant script.reads_out(roads)
     invariant every it in script.aired { stories.has(it) }
     invariant has_closures(script.aired, stories) and puts_closures_first(script.aired, stories)
     invariant every done in ranked[..at] { script.has_tried(roads, done) }
@@ -124,6 +130,7 @@ pub fn write(roads: Roads, stories: [Story], word_limit: Size) -> Script {
     if not story.kind.is_closure { _ = script.add(roads, story) }
   }
 
+  script.end_with(ending)
   proof a_space_follows_each_word(script.text)
   script
 }
@@ -141,15 +148,17 @@ fn weight(story: Story) -> Int {
 pub const all_quiet = "No unusual delays have been reported.\n"
 
 // The script for when there are no stories. With few readings, quiet roads are only a guess.
-pub fn write_quiet(known: Int, segments: Size, word_limit: Size) -> Script {
+pub fn write_quiet(known: Int, segments: Size, word_limit: Size, given: SignOff? = none) -> Script {
   claim word_count(result.text) <= word_limit and result.aired.is_empty()
-  claim if result.text == all_quiet { 2 * known > segments }
+  claim if result.text.bytes == all_quiet.bytes + result.ending.bytes { 2 * known > segments }
 
   var script = Script { words_left: word_limit }
+  ending = script.keep_room_for(given)
   _ = script.add_line(
     if 2 * known > segments { all_quiet } else { "Traffic information is limited just now.\n" }
   )
 
+  script.end_with(ending)
   proof a_space_follows_each_word(script.text)
   script
 }
@@ -163,12 +172,28 @@ fn Script.add(edit self, roads: Roads, story: Story) -> Bool {
 fn Script.add_line(edit self, line: Str) -> Bool {
   proved require line.size > 0 and line[line.size - 1] == '\n'
 
-  words = line.bytes.count(byte => byte.is_space())
-  if words > @words_left { return false }
-  @words_left -= words
+  if not @take_room(line) { return false }
   @text.add(line)
   @lines = proof_only(@lines + [line])
   true
+}
+
+fn Script.take_room(edit self, line: Str) -> Bool {
+  words = line.bytes.count(byte => byte.is_space())
+  if words > @words_left { return false }
+  @words_left -= words
+  true
+}
+
+// Returns the line to end with, which is empty if there's no sign-off or it doesn't fit.
+fn Script.keep_room_for(edit self, given: SignOff?) -> Text {
+  line = sign_off.line_of(given else return "")
+  if @take_room(line) { line } else { "" }
+}
+
+fn Script.end_with(edit self, ending: Str) {
+  @text.add(ending)
+  @ending = ending
 }
 
 // No sentence has fewer words, so once the slot is full, the rest needn't be worded.

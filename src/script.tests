@@ -90,3 +90,25 @@ test "lesser stories only get the room that no major one can use" (
     expect aired == greater or line_of(roads, left).words().count() > room
   }
 }
+
+test "the sign-off gives way to closures, and other stories give way to it" {
+  told = [Story { ..story(:new, 0, 120), is_major: true }, story(:closed, 0)]
+  closed = "A1 is closed between Ash and Birch.\n"
+  jam = "New delays of 2 minutes on A1 between Ash and Birch.\n"
+  expect write(three_roads(), told, 20, "Drive safely").text == "{closed}{jam}Drive safely\n"
+  expect write(three_roads(), told, each(9..20), "Drive safely").text == "{closed}Drive safely\n"
+  expect write(three_roads(), told, each(7, 8), "Drive safely").text == closed
+  expect write(three_roads(), told, each(0..7), "Drive safely").text == ""
+}
+
+test "a sign-off that doesn't fit takes no room" {
+  told = [story(:new, 0, 120)]
+  expect write(three_roads(), told, 11, "a b c d e f g h i j k l").aired == told
+  expect write_quiet(1, 1, 6, "a b c d e f g").text == all_quiet
+}
+
+test "a quiet script keeps to the word limit with its sign-off" {
+  expect write_quiet(1, 1, 8, "Drive safely").text == "{all_quiet}Drive safely\n"
+  expect write_quiet(1, 1, each(2..8), "Drive safely").text == "Drive safely\n"
+  expect write_quiet(1, 1, 1, "Drive safely").text == ""
+}
