@@ -244,6 +244,10 @@ fn announce(survey: Survey, recalled: Memory, options: Options) -> Memory {
   bulletin = compose(survey, told, options.words, options.major, options.sign_off)
   print(bulletin.script.text)
   note_left_out(bulletin.found, bulletin.script)
+  if options.sign_off is not none and bulletin.script.ending.is_empty() {
+    note("no room for the sign-off")
+  }
+
   memory = stories.remember(bulletin.found, bulletin.script.aired)
   expired = closures.find_dropped(survey.roads, survey.feed, recalled, survey.now)
   if note_dropped(survey.roads, expired) { memory } else { memory.with_unnoted(expired) }

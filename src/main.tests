@@ -921,3 +921,49 @@ test "a jam gives way to the sign-off, and is still news next time" with scenari
       == CommandResult { stdout: jam + more_news }
   })
 }
+
+test "the reporter is told when the sign-off is left out" with scenarios {
+  with_road("X/X", () => {
+    (first, second) = ("The M1 is closed between A and B.\n", "The M1 is closed between C and D.\n")
+    no_room = "jamnews: no room for the sign-off\n"
+    expect run_command("{command} {signing_off} --words 22")
+      == CommandResult { stdout: first + second + more_news }
+    expect run_command("{command} {signing_off} --words 21")
+      == CommandResult { stdout: first + second, stderr: no_room }
+
+    // Here it would fit, but a closure doesn't.
+    expect run_command("{command} {signing_off} --words 15") == CommandResult {
+      stdout: first,
+      stderr: "jamnews: no room for 1 story, including 1 closure\n{no_room}",
+    }
+
+    show(".")
+    expect run_command("{command} {signing_off} --words 5") == CommandResult { stderr: no_room }
+  })
+}
+
+test "a sign-off changes a morning only by the words that it takes" (_run: u8) with scenarios {
+  with_road(".", () => {
+    for _ in 0..4 {
+      show(any_picture(". ././.", "..sSS?X"))
+      limit = Sim.below(50)
+      words = 1 + Sim.below(14)
+      text = List.filled(words, "la").join(" ")
+
+      unsigned = run_command("{command} --state plain --words 1000 --dry-run").stdout
+      closure_words =
+        unsigned.lines().filter(it => it.contains(" closed ")).join(" ").words().count()
+      fits = closure_words + words <= limit
+      shorter =
+        run_command("{command} --state plain --words {limit - if fits { words } else { 0 }}")
+      expect run_command("{remembering} --words {limit} --sign-off '{text}'")
+        == if fits {
+          CommandResult { ..shorter, stdout: "{shorter.stdout}{text}\n" }
+        } else {
+          CommandResult { ..shorter, stderr: "{shorter.stderr}jamnews: no room for the sign-off\n" }
+        }
+
+      expect read_file("state/told.json") == read_file("plain/told.json")
+    }
+  })
+}
