@@ -4,6 +4,7 @@ script with the plain version's. It does that on several numbers of cores, with 
 cache, and with the readings in order, shuffled and on standard input."""
 import os
 import random
+import shlex
 import shutil
 import subprocess
 import sys
@@ -25,6 +26,9 @@ BULLETINS = [(0, 9000), (10, 10**9), (20, 90), (30, 20_000), (40, 10**9), (44, 1
 
 # The bulletins that have --major, by their minute.
 MAJOR = {30: 8, 44: 15, 160: 5}
+
+# Those that have --sign-off. At 20, the closures leave no room for it.
+SIGN_OFFS = {20: "Drive safely.", 30: " iTravel,   on 96.4\u00a0FM " * 10, 40: "à bientôt"}
 
 rng = random.Random(1)
 
@@ -90,7 +94,7 @@ def write_readings(rows, minute):
         rng.shuffle(lines)
 
 
-def expected_notes(rows, left_out, dropped):
+def expected_notes(rows, left_out, dropped, is_sign_off_left):
     def count(number, one, many):
         return f"{number:,} {one if number == 1 else many}"
 
@@ -100,6 +104,8 @@ def expected_notes(rows, left_out, dropped):
     including = f", including {count(closures, 'closure', 'closures')}" if closures else ""
     if left_out:
         notes += f"jamnews: no room for {count(len(left_out), 'story', 'stories')}{including}\n"
+    if is_sign_off_left:
+        notes += "jamnews: no room for the sign-off\n"
     for it in dropped:
         (road, start, _), (_, _, end) = reporter.names(it.first), reporter.names(it.last)
         notes += f"jamnews: dropped an unconfirmed closure: {road} between {start} and {end}\n"
@@ -108,8 +114,8 @@ def expected_notes(rows, left_out, dropped):
 
 def check(expected, cores, readings, options):
     with open("shuffled.csv") as file:
-        result = subprocess.run([os.environ["PROGRAM"], "roads.csv", readings, *options.split()],
-                                stdin=file, capture_output=True, encoding="utf-8",
+        command = [os.environ["PROGRAM"], "roads.csv", readings, *shlex.split(options)]
+        result = subprocess.run(command, stdin=file, capture_output=True, encoding="utf-8",
                                 env={**os.environ, "STET_CORES": str(cores)})
     assert result.returncode == 0, result.stderr
     for found, wanted in zip([result.stdout, result.stderr], expected):
@@ -128,14 +134,18 @@ os.mkdir("uncached")
 for number, (minute, word_limit) in enumerate(BULLETINS):
     rows = make_rows(number)
     write_readings(rows, minute)
-    aired, left_out, dropped = reporter.bulletin(rows, minute, word_limit, MAJOR.get(minute))
+    major, sign_off = MAJOR.get(minute), SIGN_OFFS.get(minute)
+    aired, left_out, dropped, ending = reporter.bulletin(rows, minute, word_limit, major, sign_off)
+    assert bool(ending) == (minute in (30, 40))
     seen.update([(it.kind, "aired") for it in aired] + [(it.kind, "left out") for it in left_out])
     script = "".join(" ".join(reporter.words(it)) + "\n" for it in aired)
-    expected = (script, expected_notes(rows, left_out, dropped))
+    expected = (script + ending, expected_notes(rows, left_out, dropped, sign_off and not ending))
 
     options, memories = f"--now {clock(minute)} --words {word_limit}", set()
-    if minute in MAJOR:
-        options += f" --major {MAJOR[minute]}"
+    if major:
+        options += f" --major {major}"
+    if sign_off:
+        options += f" --sign-off {shlex.quote(sign_off)}"
     for cores in CORE_COUNTS:
         for readings in ["ordered.csv", "shuffled.csv", "-"]:
             for state in ["uncached", f"state{cores}"]:

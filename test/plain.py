@@ -227,9 +227,9 @@ class Reporter:
             return (1, not story.is_major, rank, -story.about.seconds)
         return (0, min(self.last_read.get(at, -inf) for at in stretches_of(story.about)), rank)
 
-    def bulletin(self, rows, now, word_limit, major):
-        """Takes a row or None for each segment. Returns the stories that are aired, the rest, and
-        the closures that have expired unconfirmed."""
+    def bulletin(self, rows, now, word_limit, major, sign_off):
+        """Takes a row or None for each segment. Returns the stories that are aired, the rest, the
+        closures that have expired unconfirmed, and the sign-off's line if it's read."""
         dropped = [it.about for it in self.closure_stories(rows, now)
                    if it.kind == "was_closed" and now - it.about.seen > 120]
         self.told_closures = [it for it in self.told_closures if now - it.seen <= 120]
@@ -239,6 +239,11 @@ class Reporter:
                           for at in stretches_of(it)}
         closures = list(self.closure_stories(rows, now))
         jams = [with_major(it, major) for it in self.jam_stories(closures, rows, now)]
+
+        ending, closure_words = "", sum(len(self.words(it)) for it in closures if is_closure(it))
+        if sign_off and closure_words + len(sign_off.split()) <= word_limit:
+            word_limit -= len(sign_off.split())
+            ending = " ".join(sign_off.split()) + "\n"
 
         aired, left_out, is_closure_left = [], [], False
         for story in sorted(closures + jams, key=self.order):
@@ -256,4 +261,4 @@ class Reporter:
             [kept for it in stories for kept in (it.if_aired if it in heard else it.if_left_out)]
             for stories in (closures, jams))
         self.unread_closures = [it.about for it in left_out if is_closure(it)]
-        return aired, left_out, dropped
+        return aired, left_out, dropped, ending

@@ -31,6 +31,25 @@ Delays have eased to 6 minutes on the M7 eastbound between Birch Cross and Cedar
 Delays have grown to 5 minutes on Castle Street between the market and the river.
 END
 
+# The sign-off that README.md shows, and one that isn't UTF-8.
+sign_off() {
+  "$PROGRAM" "$example/roads.csv" "$example/0800.csv" --usual rush_hour \
+    --now 2027-01-08T08:00:00Z --sign-off "$1"
+}
+
+sign_off "More travel news in twenty minutes." > out
+diff - out <<'END'
+New delays of 7 minutes on the Ring Road clockwise between the hospital and Station Road.
+New delays of 5 minutes on the M7 eastbound between Ashby and Cedar Park.
+More travel news in twenty minutes.
+END
+
+code=0
+sign_off "$(printf 'caf\351')" > out 2> notes || code=$?
+test "$code" = 2
+test ! -s out
+grep -q -e --sign-off notes
+
 # The bridge is as slow as ever, which would only be news at midday.
 cat "$example/0800.csv" | "$PROGRAM" "$example/roads.csv" - --usual midday --now 2027-01-08T08:00:00Z > out
 grep -q "New delays of 3 minutes on the Harbour Bridge" out
