@@ -155,6 +155,7 @@ fn compose(
       and result.script.puts_major_first(survey.roads, result.found)
   }
 
+  claim result.script.signs_off(result.found, word_limit, given_sign_off)
   claim every story in result.found { story.is_major == news.is_big_news(story, major) }
 
   // Nothing else is read out while a closed segment goes unmentioned.
@@ -269,15 +270,19 @@ fn read_memory(folder: Path, survey: Survey, edit known: Network) -> Memory {
 }
 
 fn run(options: Options) {
-  // All that's printed for a bulletin is one script, which is composed for --major and --words,
-  // and is within that.
+  // All that's printed for a bulletin is one script, which is composed for --major, --sign-off
+  // and --words, and is within that.
   claim never uses Stdout except [io.write_stdout]
   claim io.write_stdout.calls.size <= 1
   claim if succeeds { io.write_stdout returned _ }
   claim before io.write_stdout(text) {
     options.queues
       or (script.word_count(text) <= options.words
-        and last compose(word_limit: options.words, major: options.major) returned bulletin
+        and last compose(
+          word_limit: options.words,
+          major: options.major,
+          given_sign_off: options.sign_off,
+        ) returned bulletin
         and text == bulletin.script.text.bytes)
   }
 

@@ -84,6 +84,22 @@ spec fn has_waited_longer(story: Story, other: Story) -> Bool {
   other.last_read is some(later) and if story.last_read is some(earlier) { earlier < later }
 }
 
+// The text ends with the whole sign-off, unless a closure is left out or it doesn't fit after them.
+pub spec fn Script.signs_off(self, stories: [Story], word_limit: Int, given: SignOff?) -> Bool {
+  some(wording) = given else return @ending.is_empty()
+  line = sign_off.line_of(wording)
+  if @ending.is_empty() {
+    closure_count(@aired) < closure_count(stories)
+      or @closure_words() + space_count(line) > word_limit
+  } else {
+    @ending == line and @text.bytes.ends_with(line) and has_closures(@aired, stories)
+  }
+}
+
+spec fn Script.closure_words(self) -> Int {
+  space_count(@lines.first_items(closure_count(@aired)).flat_map(line => line.bytes))
+}
+
 // A story that's too long for the words that are left is skipped, and shorter ones are still tried.
 pub fn write(roads: Roads, stories: [Story], word_limit: Size, given: SignOff? = none) -> Script {
   claim word_count(result.text) <= word_limit
@@ -92,6 +108,7 @@ pub fn write(roads: Roads, stories: [Story], word_limit: Size, given: SignOff? =
   claim result.fills_the_slot(roads, stories, word_limit)
   claim result.takes_turns(roads, stories)
   claim result.puts_major_first(roads, stories)
+  claim result.signs_off(stories, word_limit, given)
 
   var script = Script { words_left: word_limit }, has_every_closure = true
   ranked = stories.sorted_by(story => {
@@ -100,6 +117,7 @@ pub fn write(roads: Roads, stories: [Story], word_limit: Size, given: SignOff? =
 
   for at, story in ranked {
     invariant space_count(script.text) + script.words_left == word_limit and script.reads_out(roads)
+    invariant script.ending.is_empty()
     invariant every it in script.aired { it.kind.is_closure and stories.has(it) }
     invariant closure_count(script.aired) + Int(not has_every_closure)
       <= closure_count(ranked[..at])
@@ -117,10 +135,15 @@ pub fn write(roads: Roads, stories: [Story], word_limit: Size, given: SignOff? =
   if not has_every_closure { return script }
 
   // The sign-off gives way to closures, but every other story gives way to it.
+  spec closure_lines = script.lines
+  prove closure_count(script.aired) == closure_lines.size
+  prove space_count(closure_lines.flat_map(line => line.bytes)) + script.words_left == word_limit
   ending = script.keep_room_for(given)
   for at, story in ranked {
     invariant space_count(script.text) + script.words_left + space_count(ending) == word_limit
-    invariant script.reads_out(roads)
+    invariant script.reads_out(roads) and script.ending.is_empty()
+    invariant closure_count(script.aired) == closure_lines.size <= script.lines.size
+    invariant script.lines[..closure_lines.size] == closure_lines
     invariant every it in script.aired { stories.has(it) }
     invariant has_closures(script.aired, stories) and puts_closures_first(script.aired, stories)
     invariant every done in ranked[..at] { script.has_tried(roads, done) }
@@ -130,6 +153,7 @@ pub fn write(roads: Roads, stories: [Story], word_limit: Size, given: SignOff? =
     if not story.kind.is_closure { _ = script.add(roads, story) }
   }
 
+  prove script.closure_words() == space_count(closure_lines.flat_map(line => line.bytes))
   script.end_with(ending)
   proof a_space_follows_each_word(script.text)
   script
@@ -151,6 +175,7 @@ pub const all_quiet = "No unusual delays have been reported.\n"
 pub fn write_quiet(known: Int, segments: Size, word_limit: Size, given: SignOff? = none) -> Script {
   claim word_count(result.text) <= word_limit and result.aired.is_empty()
   claim if result.text.bytes == all_quiet.bytes + result.ending.bytes { 2 * known > segments }
+  claim result.signs_off([], word_limit, given)
 
   var script = Script { words_left: word_limit }
   ending = script.keep_room_for(given)
@@ -164,13 +189,17 @@ pub fn write_quiet(known: Int, segments: Size, word_limit: Size, given: SignOff?
 }
 
 fn Script.add(edit self, roads: Roads, story: Story) -> Bool {
+  proved require @ending.is_empty()
+  claim @words_left == old @words_left - if result { space_count(line_of(roads, story)) } else { 0 }
+  claim @aired == if result { old @aired + [story] } else { old @aired }
+
   if @words_left < shortest_story or not @add_line(line_of(roads, story)) { return false }
   @aired.push(story)
   true
 }
 
 fn Script.add_line(edit self, line: Str) -> Bool {
-  proved require line.size > 0 and line[line.size - 1] == '\n'
+  proved require @ending.is_empty() and line.size > 0 and line[line.size - 1] == '\n'
 
   if not @take_room(line) { return false }
   @text.add(line)
@@ -192,6 +221,8 @@ fn Script.keep_room_for(edit self, given: SignOff?) -> Text {
 }
 
 fn Script.end_with(edit self, ending: Str) {
+  proved require @ending.is_empty() and (ending.is_empty() or ending[ending.size - 1] == '\n')
+
   @text.add(ending)
   @ending = ending
 }
