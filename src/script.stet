@@ -155,7 +155,6 @@ pub fn write(roads: Roads, stories: [Story], word_limit: Size, given: SignOff? =
 
   prove script.closure_words() == space_count(closure_lines.flat_map(line => line.bytes))
   script.end_with(ending)
-  proof a_space_follows_each_word(script.text)
   script
 }
 
@@ -184,7 +183,6 @@ pub fn write_quiet(known: Int, segments: Size, word_limit: Size, given: SignOff?
   )
 
   script.end_with(ending)
-  proof a_space_follows_each_word(script.text)
   script
 }
 
@@ -222,9 +220,11 @@ fn Script.keep_room_for(edit self, given: SignOff?) -> Text {
 
 fn Script.end_with(edit self, ending: Str) {
   proved require @ending.is_empty() and (ending.is_empty() or ending[ending.size - 1] == '\n')
+  claim word_count(@text) <= space_count(old @text) + space_count(ending)
 
   @text.add(ending)
   @ending = ending
+  proof a_space_follows_each_word(@text)
 }
 
 // No sentence has fewer words, so once the slot is full, the rest needn't be worded.
