@@ -47,3 +47,47 @@ Each of these was seen, and could hurt a user, but is documented or could be mea
 - Two million segments as one stretch, as one road and as two million roads, all jammed, eased, closed, lost and expired. The slowest bulletin took 4.4 s, and printed three million lines.
 - Sign-offs with odd spaces, emoji, control characters and dashes, and word limits on each side of a fit. One that's only a zero-width space is accepted, and prints a line that looks blank.
 - Readings and memory files cut short, 200 damaged caches, a roads file rewritten during a run with its size and time kept, linked files and folders, twelve runs at once, a full or closed standard output, and the program piped into itself.
+
+## 2027-01-09, a second look, at 492b9a6
+One new bug was seen. The code is the same as above, so those two stand. The cases are set up as above, and a row is dated at its bulletin's time unless the case says otherwise.
+
+### Bugs
+
+**3. If a stretch's rows aren't next to each other, it's called closed and reopened at once, and its jams are missed.** This roads file is sorted by id, and each direction is a road of its own, in driving order:
+
+    segment,road,from,to,metres,rush_hour,midday
+    1,the M7 eastbound,Ashby,Birch Cross,500,95,105
+    2,the M7 westbound,Birch Cross,Ashby,500,95,105
+    3,the M7 eastbound,Ashby,Birch Cross,500,95,105
+    4,the M7 westbound,Birch Cross,Ashby,500,95,105
+    5,the M7 eastbound,Ashby,Birch Cross,500,95,105
+    6,the M7 westbound,Birch Cross,Ashby,500,95,105
+
+Only 1 is `closed` at 08:00, and only 3 at 08:20. The second run exits with 0, has no note, and prints:
+
+    The M7 eastbound is closed between Ashby and Birch Cross.
+    The M7 eastbound has reopened between Ashby and Birch Cross.
+
+It should print just the first line. README.md says that "the segments between the same two places are a stretch", and NOTES.md that "one closed segment closes its whole stretch".
+
+With a fresh state, give 1, 3 and 5 a speed of 15 km/h. That's one jam of 303 seconds, but the script is "No unusual delays have been reported." At 5 km/h, the same 6-minute story is read three times, in place of one of 17 minutes.
+
+With the eastbound rows put together, the closure and the 303 seconds come out right. If "in driving order" is meant to rule this file out, it should be refused with code 1, since no page says that a road's rows must be together. One row is enough to do it: add `211,the M7 eastbound,Ashby,Birch Cross,500,95,105` at the end of the example's roads, and close 211 and then 203, for the same two lines.
+
+### For the owner to decide
+Each of these was seen, and could hurt a user, but is documented or could be meant. The worst come first.
+- **A standstill can be "No unusual delays", with no note.** 201 to 203 at 0 km/h are a 29-minute jam. If the rows are six minutes old, it's read as 6 minutes, and if they have four vehicles each, as 3. With three vehicles each, or if all the rows are nine minutes old, the script is "No unusual delays have been reported." Those readings aren't counted as "little or no data", and are trusted enough to end a jam. It follows from README.md's rule for trust.
+- **"Eased to" can give a tenth of the delay.** 201 to 210 at 5 km/h are read as 55 minutes. At 08:20 they're at 7 km/h, which is 38 minutes, but from three vehicles each. The script says "Delays have eased to 4 minutes", with no note. At 08:40 the same speeds from 20 vehicles give "Delays have grown to 38 minutes". Rows that are eight minutes old do much the same. NOTES.md warns only that gaps can make this figure too low, and here there are none.
+- **The memory follows ids, even on to another road.** 401 is `closed` at 08:00. A run at 08:05 has the same `--state`, and a roads file in which 401 and 402 are Quay Road, as after renumbering or for another town. It says "Quay Road has reopened", and Castle Street's closure is lost. A small edit does it too: while 206 is closed, move 204 into the stretch before it. The M7 then "has reopened between Ashby and Birch Cross", where it was never closed, or "was closed" there if 201 has no row.
+- **A jam that had no room is lost if its sensors then fail.** With `--words 20`, a closure crowds out a new 29-minute jam on 201 to 203. Their rows then stop, and once the closure is over, the script is "No unusual delays have been reported." An unread closure is kept, but an unread jam "leaves no trace", despite NOTES.md's rule 7.
+- **A reopening that had no room can expire unsaid.** 401 is `closed` at 08:00. At 09:00 it's open, but a jam fills `--words 20`. At 10:01 there's room, but no story and no note, so the last that listeners heard is that it's closed.
+- **An older file brings back trouble that has ended.** 401 is `closed` at 07:50, and "has reopened" at 08:00. At 08:02 the feed falls back to the 07:50 rows, and it "is closed" again. README.md allows this.
+- **One bad row costs the whole bulletin,** closures included. That goes for a dead sensor's `401,,,`, and for `Closed` with a capital. The run exits with 1 and names the line.
+
+### What else was tried, and held
+- Known answers on 2.2, 4.3 and 9 million segments, with 19-digit and evenly spaced ids, and readings in order, reversed, shuffled and piped. Every jam's ends and seconds were exact, and the slowest run took 4.5 s.
+- 3,000 random mornings of 16 bulletins in which the roads file was edited, `--usual` changed and the clock jumped both ways. They were checked for harm, and not against test/plain.py: a panic, too many words, a missed closure, or two lines that disagree about a stretch. Only bug 1 came up, 15 times.
+- 26 forms of time, with the years 0 to 9999, through both kinds of reader. Lone quotes and CRs, odd names, and memory files that were edited by hand.
+- 300 runs that were sent a signal at a random moment, as they made the cache and the memory. The next run always had all the news.
+- Both inputs replaced by renaming, all through 300 runs. A readings file that was rewritten in place gave the right story or was refused.
+- A limit on file size, a closed standard error or input, roads from a pipe, and state folders that were links, files or oddly named.
