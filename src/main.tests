@@ -967,3 +967,15 @@ test "a sign-off changes a morning only by the words that it takes" (_run: u8) w
     }
   })
 }
+
+test "a standstill is a jam, on readings that are trusted enough to end one" with scenarios {
+  with_town(() => {
+    (taken, vehicles) = each(("07:54:00", 20), ("07:51:00", 20), ("07:59:00", 3))
+    standstill = town_rows("30 30 0 0", taken).replace(",20,", ",{vehicles},")
+    m7 = "on the M7 eastbound between Ashby and Cedar Park.\n"
+    expect in_town("08:00:00", standstill)
+      == CommandResult { stdout: "New delays of 39 minutes {m7}" }
+    expect in_town("08:20:00", town_rows("30 30 7 7", "08:12:00")).stdout
+      == "Delays have eased to 16 minutes {m7}"
+  })
+}
