@@ -315,6 +315,15 @@ pub fn Reading.is_evidence(self) -> Bool {
   2 * @trust() >= full_trust
 }
 
+// A reading that's trusted enough to end a jam counts in full towards one.
+pub proof fn evidence_counts_in_full(it: Reading, metres: Metres, usual: UsualKmh) {
+  require it.is_evidence()
+
+  spec fresh = Reading { kmh: it.kmh, vehicles: 5 }
+  claim it.plain_is_slow(usual) == fresh.plain_is_slow(usual)
+  claim it.plain_seconds(metres, usual) == fresh.plain_seconds(metres, usual)
+}
+
 // A reading that gets thinner or older never shows anything that it didn't before.
 pub proof fn less_data_says_less(full: Reading, less: Reading, usual: UsualKmh) {
   require less.kmh == full.kmh, less.vehicles <= full.vehicles, less.age >= full.age
