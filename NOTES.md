@@ -19,6 +19,7 @@
 12. Missing data alone never says that a jam has eased. Whatever the lost readings would have shown, the delay between its places has fallen that far.
 13. Closures aside, no lesser story is read while a major one that would have fitted in its place is left out.
 14. A sign-off is never cut short or reworded, and nothing follows it.
+15. A reading that's trusted enough to end a jam counts in full towards one.
 
 ## Other rules that a user would notice
 - Trouble that was last seen over two hours after the bulletin's time expires too, and a closure is then noted in the same way. Trouble whose end segments have left the roads file, or are no longer on one unbroken road, is forgotten without a word, even if it's a closure.
@@ -34,7 +35,7 @@
 - A jam whose delay falls keeps its last figure until it's heard to have eased, so till then it isn't worse again unless it passes that. If its last figure is zero and it's found again, it has "grown".
 - A jam's heard places are those that are remembered: its last story's, and any earlier ones that it hadn't been seen to leave by then.
 - A bulletin that finds a jam has seen it, even if it has no room to say that it has eased. The next one then needs readings from that time on to say so.
-- It's the worst case that has to fall for a jam to ease. The figure in "eased to" is the delay that's found, which gaps can make too low, as in any other story.
+- It's the worst case that has to fall for a jam to ease. The figure in "eased to" is the delay that's found, which gaps and weak readings can make too low, as in any other story.
 - A road that has reopened is never major, so it follows the major stories.
 - With no stories, the script says that no unusual delays have been reported, but only if over half of the segments have a closure or a reading with half of full trust. Otherwise it says that information is limited.
 - If nothing fits, the script is empty. Stories that were left out are counted on standard error, and the exit code is still 0.

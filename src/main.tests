@@ -781,7 +781,7 @@ test "listeners are kept up to date on a big jam" with scenarios {
     thin =
       town_rows("7 30 6 6 6 6", "08:39:00").replace("3,6,20", "3,6,3").replace("4,6,20", "4,6,3")
     expect in_town("08:40:00", thin, "--major 10").stdout
-      == "Delays continue {m7}\n{quay_is_clear}\nDelays continue {castle}\n"
+      == "Delays of 30 minutes continue {m7}\n{quay_is_clear}\nDelays continue {castle}\n"
     expect in_town("09:00:00", town_rows("30 12 90 90 10", "08:59:00")).stdout
       == "New delays of 3 minutes {quay}\nDelays have eased to 5 minutes {m7_end}\n"
         + "Castle Street is back to normal between the market and the river.\n"

@@ -24,6 +24,7 @@ fn Segment.trust(self) -> Int {
 // In 3,000ths of a km/h.
 fn Segment.believed_speed(self) -> Int {
   seen = min(max(@kmh, 3), @usual)
+  if @trust() >= 1500 { return 3000 * seen }
   @trust() * seen + (3000 - @trust()) * @usual
 }
 

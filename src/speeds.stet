@@ -1,8 +1,8 @@
 // Compares each segment's reading with its usual speed.
 //
-// A reading earns trust from the vehicles behind it, and loses it with age. The speed that we
-// believe lies between the usual speed and the reading, in proportion to that trust. So a gap,
-// which has no trust at all, counts as the usual speed.
+// A reading earns trust from the vehicles behind it, and loses it with age. With half of full trust
+// it's believed. With less, the speed that we believe lies between the usual speed and the reading,
+// in proportion to that trust. So a gap, which has no trust at all, counts as the usual speed.
 part proofs/speeds
 
 pub type Metres = u16 where it >= 1
@@ -50,6 +50,7 @@ pub spec fn Reading.believed_speed(self, usual: UsualKmh) -> Int {
   claim 3000 <= result <= 3000 * Int(usual)
 
   seen = min(max(Int(@kmh), 3), Int(usual))
+  if @plain_trust() >= 1500 { return 3000 * seen }
   @plain_trust() * seen + (3000 - @plain_trust()) * Int(usual)
 }
 
@@ -261,7 +262,8 @@ inline fn Reading.trust(self) -> i32 {
 inline fn Reading.speed_lost(self, usual: UsualKmh) -> i32 {
   claim result == 3000 * Int(usual) - @believed_speed(usual)
 
-  @trust() * max(i32(usual) - max(i32(@kmh), crawl_kmh), 0)
+  weight = if @is_evidence() { full_trust } else { @trust() }
+  weight * max(i32(usual) - max(i32(@kmh), crawl_kmh), 0)
 }
 
 // Whether the speed that we believe is at most two thirds of the usual one.
@@ -273,8 +275,8 @@ pub inline fn Reading.is_slow(self, usual: UsualKmh) -> Bool {
     @vehicles >= 2 and @age < 900 and 3 * Int(@kmh) <= 2 * Int(usual)
   }
 
-  // A fresh reading from enough vehicles is taken at its word.
-  claim if @vehicles >= 5 and @age <= 300 { result == (3 * max(Int(@kmh), 3) <= 2 * Int(usual)) }
+  // A reading with half of full trust is taken at its word.
+  claim if @plain_trust() >= 1500 { result == (3 * max(Int(@kmh), 3) <= 2 * Int(usual)) }
 
   3 * @speed_lost(usual) >= full_trust * i32(usual)
 }
@@ -308,8 +310,8 @@ pub fn Reading.is_moving(self) -> Bool {
   @is_evidence() and @kmh > crawl_kmh
 }
 
-// It takes half the full trust to say that all is well.
-pub fn Reading.is_evidence(self) -> Bool {
+// It takes half the full trust to say that all is well, or to be believed in full.
+pub inline fn Reading.is_evidence(self) -> Bool {
   claim result == (@plain_trust() >= 1500)
 
   2 * @trust() >= full_trust

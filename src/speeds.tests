@@ -36,9 +36,11 @@ test kilometre {
   20, 5, 300 => (144, true)
   20, 900, 0 => (144, true)
   0, 5, 0    => (1164, true)  // A standstill counts as 3 km/h.
-  20, 5, 600 => (24, true)    // With half the trust, this is taken for 60 km/h.
-  20, 2, 0   => (17, false)   // And this for 68 km/h.
-  0, 1, 0    => (9, false)    // One parked van.
+  20, 5, 600 => (144, true)   // This has just half of full trust.
+  20, 3, 0   => (144, true)
+  20, 5, 601 => (24, true)   // With a little less, this is taken for 60 km/h.
+  20, 2, 0   => (17, false)  // And this for 68 km/h.
+  0, 1, 0    => (9, false)   // One parked van.
   20, 5, 900 => (0, false)
   0, 0, 0    => (0, false)
 }

@@ -48,6 +48,8 @@ def write_files(segments):
 def believed_speed(segment):
     _, _, usual, kmh, vehicles, age = segment
     trust = Fraction(min(vehicles, 5), 5) * Fraction(min(max(900 - age, 0), 600), 600)
+    if trust >= Fraction(1, 2):
+        trust = Fraction(1)
     return trust * min(max(kmh, 3), usual) + (1 - trust) * usual
 
 

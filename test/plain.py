@@ -53,6 +53,8 @@ def believed_speed(segment, row):
     if trust(row) == 0 or row.kmh >= segment.usual:
         return segment.usual
     seen = min(max(row.kmh, 3), segment.usual)
+    if trust(row) >= 1500:
+        return seen
     return Fraction(trust(row) * seen + (3000 - trust(row)) * segment.usual, 3000)
 
 
