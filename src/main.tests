@@ -979,3 +979,17 @@ test "a standstill is a jam, on readings that are trusted enough to end one" wit
       == "Delays have eased to 16 minutes {m7}"
   })
 }
+
+test "a jam isn't back to normal while its road was closed at last report" with scenarios {
+  with_town(() => {
+    _ = in_town("07:40:00", town_rows("3 30 90 90", "07:39:00"))
+    _ = in_town("08:00:00", town_rows("closed 30 90 90", "07:59:00"), "--words {each(0, 90)}")
+    castle = "Castle Street between the market and the river.\n"
+    expect in_town("08:02:00", town_rows("30 30 90 90", "07:55:00")).stdout
+      == "{castle_was_closed}Earlier delays may remain on {castle}"
+    expect in_town("08:20:00", town_rows("30 30 90 90", "08:19:00")).stdout.lines() == [
+      "Castle Street has reopened between the market and the river.",
+      "Castle Street is back to normal between the market and the river.",
+    ]
+  })
+}
