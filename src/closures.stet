@@ -41,6 +41,34 @@ spec fn may_be_closed(last: Memory, roads: Roads, readings: Readings, stretch: I
     or (last.has_closure(stretch) and not has_ended(last, roads, readings, stretch))
 }
 
+// No road is called back to normal or reopened where it's closed, or was at last report.
+pub spec fn is_true_to_closures(
+  story: Story,
+  last: Memory,
+  roads: Roads,
+  readings: Readings,
+) -> Bool {
+  story.kind is not :cleared | :reopened or every stretch in 0..roads.stretches() {
+    not (story.span.has(stretch) and may_be_closed(last, roads, readings, stretch))
+  }
+}
+
+pub proof fn reopened_roads_are_open(story: Story, told: Memory, roads: Roads, feed: Feed) {
+  require is_backed(story, roads, feed, told)
+  claim is_true_to_closures(story, told, roads, feed.readings)
+
+  prove every stretch in 0..roads.stretches() {
+    if story.kind is :reopened and story.span.has(stretch) {
+      not may_be_closed(told, roads, feed.readings, stretch)
+    }
+  } by {
+    prove is_shown(story.kind, stretch, roads, feed, told)
+    prove has_ended(told, roads, feed.readings, stretch)
+    prove every it in told.closures { (told.closures + told.unread_closures).has(it) }
+    prove not is_seen_closed(roads, feed.readings, stretch)
+  }
+}
+
 // The stretch has shown traffic since each time that it's remembered as closed.
 spec fn has_ended(last: Memory, roads: Roads, readings: Readings, stretch: Int) -> Bool {
   every before in last.closures + last.unread_closures {

@@ -189,6 +189,10 @@ fn compose(
       news.may_say_eased(story, survey.roads, survey.feed.readings, told.jams, closed)
     }
 
+  claim every story in result.found {
+    closures.is_true_to_closures(story, told, survey.roads, survey.feed.readings)
+  }
+
   claim closures.are_offered(result.found, told, survey.roads, survey.feed.readings)
   claim closures.forgets_nothing(result.found, told.closures)
   claim news.forgets_nothing(result.found, told.jams, survey.roads, survey.feed.readings)
@@ -200,6 +204,12 @@ fn compose(
 
   about_closures = closures.find_stories(survey.roads, survey.feed, told, survey.now)
   prove every story in about_closures { story.kind is :closed | :was_closed | :reopened }
+  prove every story in about_closures {
+    closures.is_true_to_closures(story, told, survey.roads, survey.feed.readings)
+  } by {
+    closures.reopened_roads_are_open(story, told, survey.roads, survey.feed)
+  }
+
   closed = easing.closed_stretches(about_closures)
   found = about_closures + news.find_stories(
     survey.roads, survey.feed.readings, survey.jams, told.jams, closed, major, survey.now,
