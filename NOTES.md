@@ -20,6 +20,7 @@
 13. Closures aside, no lesser story is read while a major one that would have fitted in its place is left out.
 14. A sign-off is never cut short or reworded, and nothing follows it.
 15. A reading that's trusted enough to end a jam counts in full towards one.
+16. No road is called back to normal or reopened where it's closed, or was at last report.
 
 ## Other rules that a user would notice
 - Trouble that was last seen over two hours after the bulletin's time expires too, and a closure is then noted in the same way. Trouble whose end segments have left the roads file, or are no longer on one unbroken road, is forgotten without a word, even if it's a closure.

@@ -68,12 +68,7 @@ pub fn has_eased(roads: Roads, readings: Readings, closed: Set<Size>, jam: Told)
     is_seen_to_ease(roads, readings, jam) and every it in closed { not jam.span.has(it) }
   }
 
-  for stretch in jam.span.first..jam.span.last + 1 {
-    invariant every it in closed { not (jam.span.first <= it < stretch) }
-
-    if closed.has(stretch) { return false }
-  }
-
+  if jam.span.has_any(closed) { return false }
   (start, end) = (roads.start_of(jam.span.first), roads.end_of(jam.span.last))
   has_fallen(jam.seconds, queues.worst_case(roads, readings, jam.last_seen, start, end))
 }

@@ -187,6 +187,7 @@ fn compose(
     })
     and every story in result.found {
       news.may_say_eased(story, survey.roads, survey.feed.readings, told.jams, closed)
+        and news.clears_nothing_closed(story, closed)
     }
 
   claim every story in result.found {

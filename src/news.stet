@@ -38,6 +38,7 @@ pub fn find_stories(
 
   claim every story in result { story.is_major == is_big_news(story, major) }
   claim every story in result { may_say_eased(story, roads, readings, told, closed) }
+  claim every story in result { clears_nothing_closed(story, closed) }
   claim adds_up(result, jams)
   claim forgets_nothing(result, told, roads, readings)
 
@@ -85,6 +86,10 @@ pub spec fn is_backed(story: Story, roads: Roads, readings: Readings, jams: [Que
     :eased_away | :unconfirmed => story.if_aired?.span == story.span
     :closed | :was_closed | :reopened => false
   }
+}
+
+pub spec fn clears_nothing_closed(story: Story, closed: Set<Size>) -> Bool {
+  story.kind is not :cleared or every it in closed { not story.span.has(it) }
 }
 
 // A story only says "eased" if the whole of its jam is seen to ease, and none of that is closed.
@@ -155,6 +160,7 @@ spec fn keeps(story: Story, before: Told, roads: Roads, readings: Readings) -> B
 fn story_of(roads: Roads, readings: Readings, closed: Set<Size>, incident: Incident) -> Story {
   claim stays_news(result)
   claim may_say_eased(result, roads, readings, incident.told, closed)
+  claim clears_nothing_closed(result, closed)
   claim every before in incident.told { keeps(result, before, roads, readings) }
   claim every left in result.if_left_out {
     any before in incident.told { left.span == before.span }
@@ -308,6 +314,7 @@ fn follow_up(kind: Kind, before: Told, current: Told, affected: Span) -> Story {
 // The story of a jam that's no longer found.
 fn last_story(roads: Roads, readings: Readings, closed: Set<Size>, before: Told) -> Story {
   is_cleared = is_flowing(roads, readings, before.last_seen, before.span)
+    and not before.span.has_any(closed)
     and not queues.could_hide_queue(roads, readings, before.last_seen, before.span)
   (span, last_figure) = (before.span, before.seconds)
   if is_cleared {

@@ -196,7 +196,8 @@ class Reporter:
                 yield Story("new", added_up(new), (added_up(new),), ())
             elif not new:
                 before = added_up(old)
-                if not unclear and not self.could_hide_queue(first, last, rows, before.seen, now):
+                if (not unclear and closed.isdisjoint(stretches_of(before))
+                        and not self.could_hide_queue(first, last, rows, before.seen, now)):
                     yield Story("cleared", before, (), tuple(old))
                 elif self.has_eased(first, last, before, closed, rows, now):
                     yield Story("eased_away", before, (before._replace(seconds=0),), tuple(old))
