@@ -993,3 +993,31 @@ test "a jam isn't back to normal while its road was closed at last report" with 
     ]
   })
 }
+
+test "a roads file in which a stretch comes back is refused with its line" with scenarios {
+  with_town(() => {
+    _ = in_town("07:40:00", town_rows("closed 30 90 90", "07:39:00"))
+    memory = read_file("state/told.json")
+    write_file(
+      "roads.csv",
+      """
+        segment,road,from,to,metres,usual
+        1,the M7 eastbound,Ashby,Birch Cross,500,95
+        2,the M7 westbound,Birch Cross,Ashby,500,95
+        3,the M7 eastbound,Ashby,Birch Cross,500,95
+        4,the M7 westbound,Birch Cross,Ashby,500,95
+        """,
+    )
+    result = run_command(
+      "roads.csv - --now 2027-01-08T08:00:00Z --state state {each("", "--queues")}",
+      input: "segment,kmh,vehicles,time\n" + town_rows("closed 95 95 95", "07:59:00"),
+    )
+    expect result == CommandResult {
+      exit_code: 1,
+      stderr: "jamnews: roads.csv: line 4: the rows for the M7 eastbound between Ashby and Birch "
+        + "Cross have to be next to each other\n",
+    }
+
+    expect read_file("state/told.json") == memory
+  })
+}

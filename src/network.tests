@@ -2,6 +2,7 @@ import sim
 import system { FakeDisk }
 import tasks
 import ./fixtures { roads_text, sketch }
+import ./section
 
 with Fs, Disk, FileInfo, FileControl = FakeDisk.new()
 
@@ -69,6 +70,23 @@ test "a file that goes bad is refused, and leaves nothing behind" {
   settle()
   expect open_roads() fails rows.BadLine { line: 4, problem: "segment 7 is listed twice" }
   expect io.list_names("state") == ["roads.cache"]
+}
+
+test "so is one whose stretch comes back, though an earlier version has cached it" {
+  io.save("roads.csv", roads_text(sketch(". .") + sketch(".")))
+  settle()
+  var builder = section.Builder.new()
+  for (id, from, to) in [(0, "A", "B"), (1, "B", "C"), (2, "A", "B")] {
+    builder.enter("the M1", from, to)
+    builder.add_segments([id], [500], [90])
+  }
+
+  io.make_folders("state")
+  var draft = catalog.Draft.new(Store.in_file(io.create_new(cache_file, replacing: none)))
+  draft.add(catalog.Packed.of(builder.section(), builder.ids))
+  label = label_of(Source.open("roads.csv"), none)
+  draft.finish().seal("4" + label.trim_prefix("{cache_version}"))
+  expect open_roads(each(true, false)) fails rows.BadLine { line: 4, .. }
 }
 
 test "damage anywhere in a cache changes no answer, and is mended" {
