@@ -79,6 +79,44 @@ test "and one at any limit" {
   expect fast_roads(text, "a", default_section_bytes) == plain_roads(text, "a")
 }
 
+// Some of these differ only in where one name ends and the next begins, or in their quotes.
+const few_names: List<Text> = ["A,B,C", `A,"B",C`, "A,C,B", "A,C,D", "AB,C,D", "A,BC,D", "D,B,C"]
+
+test "no two stretches have the same names, or else the first row to come back is refused" (
+  size: Count,
+) {
+  var text = "{header}\n", names = copy few_names[0], seen = List<Text>(), line = 1
+  var first_back: Int? = none
+  for id in 0..size {
+    if Sim.below(size) < 4 { names = few_names[Sim.below(few_names.size)] }
+    blank_lines = Sim.below(8) / 7
+    text.add("\n".repeat(blank_lines) + "{id},{names},400,90,90,90\n")
+    line += blank_lines + 1
+
+    unquoted = names.replace(`"`, "")
+    if seen.last() == unquoted { continue }
+    if seen.has(unquoted) { first_back = first_back else line }
+    seen.push(unquoted)
+  }
+
+  fast = fast_roads(text, "a", sim.one_of([default_section_bytes, 100, 20]))
+  if first_back is some(wanted) {
+    _ = fixtures.parse_listing(text, "a") catch bad {
+      expect bad.line == wanted and fast is none
+      return
+    }
+  }
+
+  found = Roads.of(fixtures.parse_listing(text, "a").sections)
+  named = List.filled_by(found.stretch_count(), at => {
+    place = found.place(at)
+    "{place.road},{place.from},{place.to}"
+  })
+
+  expect Set.of(named).size == named.size
+  expect named == seen and fast == plain_roads(text, "a")
+}
+
 test "a file with no segments is given up on" {
   expect fast_roads(header + each("", "\n", "\n\n"), "a", default_section_bytes) is none
 }
