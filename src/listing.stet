@@ -29,7 +29,9 @@ pub type Parser {
   builder: Builder = Builder.new(),
   sections: List<Section> = [],
   ids: List<Int> = [],
-  lines: List<Int> = [],  // each segment's line in the file
+  lines: List<Int> = [],             // each segment's line in the file
+  stretches: Set<List<u8>> = Set(),  // each one's three names
+  last_stretch: List<u8> = [],
 }
 
 pub fn Parser.new(take usual_name: Text?, section_size: Size = 8192) -> Parser {
@@ -41,11 +43,26 @@ pub fn Parser.new(take usual_name: Text?, section_size: Size = 8192) -> Parser {
 pub fn Parser.add(edit self, row: Row) {
   if @layout is some(layout) {
     if @builder.ids.size == @section_size { @end_section() }
+    stretch_count = @builder.hashes.size
     @builder.add_row(row, layout)
     @lines.push(row.line)
+    if @builder.hashes.size > stretch_count { @check_stretch(row) }
   } else {
     @layout = section.read_header(row, @usual_name)
   }
+}
+
+// The row is the first of a stretch, or of a section.
+fn Parser.check_stretch(edit self, row: Row) {
+  names = concat([row.cell(1), "\n", row.cell(2), "\n", row.cell(3)])
+  if names != @last_stretch and not @stretches.add(names) {
+    _ = index_of(@ids + @builder.ids, @lines)  // An id that's listed twice is the earlier mistake.
+    cells = row.cells()
+    place = "{cells[1]} between {cells[2]} and {cells[3]}"
+    fail row.error("the rows for {place} have to be next to each other")
+  }
+
+  @last_stretch = names
 }
 
 fn Parser.end_section(edit self) {
@@ -60,10 +77,14 @@ pub fn Parser.finish(take self) -> Listing {
   }
 
   @end_section()
-  index = IdIndex.of(take @ids) catch repeated {
-    problem = "segment {repeated.id} is listed twice"
-    fail BadLine { line: @lines[repeated.position], problem }
-  }
+  Listing { sections: take @sections, index: index_of(take @ids, @lines) }
+}
 
-  Listing { sections: take @sections, index }
+fn index_of(take ids: List<Int>, lines: [Int]) -> IdIndex {
+  IdIndex.of(ids) catch repeated {
+    fail BadLine {
+      line: lines[repeated.position],
+      problem: "segment {repeated.id} is listed twice",
+    }
+  }
 }

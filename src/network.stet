@@ -10,7 +10,7 @@ import ./rows
 import ./store { Damaged, Store }
 
 // Raise this with any change to what a catalog's parts hold, or to which roads files are accepted.
-const cache_version = 4
+const cache_version = 5
 
 // A disk's clock may tick only every two seconds, so a file that has just changed could change
 // again and keep its times. Such a file isn't cached.

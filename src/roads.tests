@@ -77,6 +77,14 @@ test refusal {
   "segment,road,from,to,metres,a,a" => "1: two columns have the same name"
 }
 
+test "a stretch that comes back is refused, unless an earlier line has a mistake" {
+  (other, back) = ("A1,Birch,Elm,400,90", "A1,Ash,Birch,400,90")
+  expect row_refusal("2,{other}\n3,{back}\n3,{back}\n4")
+    == "4: the rows for A1 between Ash and Birch have to be next to each other"
+  expect row_refusal("1,{other}\n3,{back}") == "3: segment 1 is listed twice"
+  expect row_refusal("2,{other}\n1,{back}") == "4: segment 1 is listed twice"
+}
+
 test row_refusal {
   "1,A1,Ash,Birch,400,90"                     => "3: segment 1 is listed twice"
   "2,A1,Ash,Birch,400"                        => "3: expected 6 cells, but found 5"

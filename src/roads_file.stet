@@ -4,6 +4,7 @@ import masks
 import cpu/simd512
 import ./catalog { Catalog, Draft, Packed }
 import ./digits { eight_to_number, find_non_digits }
+import ./id_index { IdIndex }
 import ./lines { GaveUp, Share, Source, Window }
 import ./rows
 import ./section { Builder, Layout }
@@ -26,22 +27,31 @@ pub fn read(
   source.read_header(row => { header = section.read_header(row, usual_name) })
   layout = header else panic("there's a header")
 
-  draft = cores.fold(
+  var (draft, hashes) = cores.fold(
     catalog.numbers_below((source.end - source.start).ceil_div(section_bytes)),
     :in_order,
-    Draft.new(parts),
+    (Draft.new(parts), List<Int>()),
     number => {
       start = source.start + number * section_bytes
       read_section(source, Share { start, end: min(start + section_bytes, source.end) }, layout)
     },
-    (edit so_far, take packed) => so_far.add(packed),
+    (edit so_far, take next) => {
+      so_far.0.add(take next.0)
+      so_far.1.extend(next.1)
+    },
   )
 
   if draft.is_empty() { fail GaveUp {} }
+
+  // A stretch may run on from one section into the next. Any other repeat is probably one that has
+  // come back, which only its names can settle.
+  hashes.dedup()
+  _ = IdIndex.of(hashes) catch _ { fail GaveUp {} }
   draft.finish()
 }
 
-fn read_section(source: Source, share: Share, layout: Layout) -> Packed {
+// Also returns its stretches' hashes.
+fn read_section(source: Source, share: Share, layout: Layout) -> (Packed, List<Int>) {
   window_size = (share.end - share.start).ceil_div(windows_per_section)
   var window = Window.new(), builder = Builder.new(), waiting = Waiting {}
   for start in share.start..share.end by window_size {
@@ -51,7 +61,7 @@ fn read_section(source: Source, share: Share, layout: Layout) -> Packed {
     add_rows(edit builder, edit waiting, window, layout)
   }
 
-  Packed.of(builder.section(), builder.ids)
+  (Packed.of(builder.section(), builder.ids), builder.hashes)
 }
 
 simd fn add_rows(edit builder: Builder, edit waiting: Waiting, window: Window, layout: Layout) {

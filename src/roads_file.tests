@@ -35,13 +35,25 @@ type Count = Int where 1 <= it <= 50
 test "any roads are read as the plain reader does" (size: Count) {
   ending = sim.one_of(["\n", "\r\n"])
   var text = sim.one_of(["", "\u{feff}"]) + header, road = "A1", from = "Ash", to = "Elm"
+  var stretches = List<Text>(), has_come_back = false
   for id in fixtures.any_ids(size) {
+    before = (copy road, copy from, copy to)
     match Sim.below(8) {
       1 => road = sim.one_of(["A1", "A11", "the road ".repeat(7), "the road ".repeat(12)])
       2 => from = places[Sim.below(places.size)]
       3 | 4 => (from, to) = (copy to, copy places[Sim.below(places.size)])
       5 => text.add(ending)
       else => {}
+    }
+
+    // A stretch that comes back gets the file refused, so few are let through.
+    stretch = "{road},{from},{to}".replace(`"Ash"`, "Ash")
+    if stretches.last() == stretch or not stretches.has(stretch) {
+      stretches.push(stretch)
+    } else if Sim.below(20) == 19 {
+      has_come_back = true
+    } else {
+      (road, from, to) = before
     }
 
     metres = sim.one_of(["400", "1", "65535", "0012", "000000012", `"7"`])
@@ -51,7 +63,7 @@ test "any roads are read as the plain reader does" (size: Count) {
 
   usual = sim.one_of(["a", "c"])
   expected = plain_roads(text, usual)
-  expect expected is not none
+  expect (expected is none) == has_come_back
   expect fast_roads(text, usual, sim.one_of([default_section_bytes, 300, 20])) == expected
 }
 

@@ -1,6 +1,7 @@
 // A section is some thousands of consecutive rows of the roads file. Each is read without the
 // others, so that all cores can share the file.
 import unicode
+import xxh
 import ./rows { Row }
 import ./speeds { Metres, UsualKmh }
 
@@ -249,10 +250,11 @@ pub fn read_header(row: Row, usual_name: Text?) -> Layout {
 }
 
 // Where a name is in a section's `names`.
-data Name { start: Size = 0, end: Size = 0 }
+data Name { start: Size = 0, end: Size = 0, hash: u64 = 0 }
 
 pub type Builder {
   pub readonly ids: List<Int> = [],
+  pub readonly hashes: List<Int> = [],  // of each stretch's three names
   metres: List<Metres> = [],
   usual: List<UsualKmh> = [],
   stretches: List<Stretch> = [],
@@ -326,6 +328,7 @@ pub fn Builder.enter(edit self, road: [u8], from: [u8], to: [u8], waiting: Size 
   @to = @add_name(read_name(to, "to"))
   first_segment = u16(@ids.size + waiting)
   @stretches.push(Stretch { first_segment, road_start, from_at: u32(@from.start) })
+  @hashes.push(Int.wrap(@road.hash ^ @from.hash.rotate_left(21) ^ @to.hash.rotate_left(42)))
 }
 
 inline fn Builder.name(self, name: Name) -> [u8] { @names.bytes[name.start..name.end] }
@@ -342,7 +345,7 @@ fn Builder.add_name(edit self, name: Str) -> Name {
   start = @names.size
   @names.add(name)
   @names.push('\n')
-  Name { start, end: start + name.size }
+  Name { start, end: start + name.size, hash: xxh.xxh64(name) }
 }
 
 const printable = ascii_set_where(byte => byte is ' '..='~')

@@ -132,3 +132,11 @@ with open("roads.csv", "r+b") as file:
     file.write(edited)
 os.utime("roads.csv", ns=(before.st_atime_ns, before.st_mtime_ns))
 assert run(unlimited) == continuing.replace("Route", "Drive")
+
+# A stretch that comes back is refused, however far off its other rows are.
+with open("roads.csv", "a") as file:
+    file.write(f"2000000000,{names(0, 0).replace('Route', 'Drive')},400,90\n")
+refused = subprocess.run([os.environ["PROGRAM"], "roads.csv", "ordered.csv", "--state", "state"],
+                         capture_output=True, text=True)
+assert (refused.returncode, refused.stdout) == (1, "")
+assert f"line {SEGMENTS + 2}: the rows for Drive 0 " in refused.stderr
