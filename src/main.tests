@@ -1021,3 +1021,14 @@ test "a roads file in which a stretch comes back is refused with its line" with 
     expect read_file("state/told.json") == memory
   })
 }
+
+test "a short jam gets its all-clear between two closures" with scenarios {
+  with_road(". . .", () => {
+    _ = bulletin(". S .")
+    expect bulletin_at("08:20", "X . X", "08:19").lines() == [
+      "The M1 is closed between A and B.",
+      "The M1 is closed between C and D.",
+      "The M1 is back to normal between B and C.",
+    ]
+  })
+}
