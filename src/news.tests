@@ -131,6 +131,34 @@ test "whatever is called clear with data missing is clear with all of it" (size:
   expect stories_on(road, told).map(it => it.kind) == List.filled(told.size, Kind.unconfirmed)
 }
 
+fn is_cleared(segments: [Segment], jam: Told) -> Bool {
+  stories_on(segments, [jam]).any(it => it.kind is :cleared)
+}
+
+test "beside a jam, a closed row is as good as normal traffic, unless it's stale or older" (
+  size: Count,
+) {
+  road = any_roads(size).map(it => Segment { ..it, kmh: 90, vehicles: 9 })
+  (roads, _) = fixtures.parse_both(road)
+  since = sim.one_of([0, 400, 2000])
+  real = road.map(it => match Sim.below(4) {
+    1 => Segment { ..it, vehicles: 0 }
+    2 => Segment { ..it, is_closed: true, age: sim.one_of([0, since, since + 1, 899, 900]) }
+    else => it
+  })
+
+  for stretch in 0..roads.stretch_count() {
+    plain = List.filled_by(size, at => {
+      if not real[at].is_closed { return real[at] }
+      counts = roads.stretch_of(at) != stretch and real[at].age <= min(since, 899)
+      Segment { ..road[at], vehicles: if counts { 9 } else { 0 } }
+    })
+
+    jam = Told { span: Span.of(stretch), seconds: 600, last_seen: eight_o_clock() - 1s * since }
+    expect is_cleared(real, jam) == is_cleared(plain, jam)
+  }
+}
+
 test "whatever has eased with data missing has really fallen that far" (size: Count) {
   road = any_roads(size)
   first = stories_on(road.map(it => Segment { ..it, kmh: sim.one_of([0, 8, 90]), vehicles: 9 }), [])
