@@ -12,7 +12,7 @@ fn Status.was_told(self) -> Bool { @last_read is not none }
 // Whether each closed segment is in a story that says so.
 pub spec fn has_every_closure(stories: [Story], roads: Roads, readings: Readings) -> Bool {
   every segment, entry in readings.entries {
-    if entry == speeds.closed {
+    if speeds.is_closed(entry) {
       any story in stories {
         story.kind is :closed and story.span.has(roads.stretch_at(segment))
       }
@@ -381,7 +381,7 @@ spec fn was_seen_at(told: Memory, seen: Moment, stretch: Int) -> Bool {
 
 spec fn is_seen_closed(roads: Roads, readings: Readings, stretch: Int) -> Bool {
   any segment, entry in readings.entries {
-    entry == speeds.closed and roads.stretch_at(segment) == stretch
+    speeds.is_closed(entry) and roads.stretch_at(segment) == stretch
   }
 }
 

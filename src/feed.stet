@@ -9,7 +9,7 @@ import ./speeds { Age, Entry, Reading, Readings }
 const columns: List<Text> = ["segment", "kmh", "vehicles", "time"]
 
 pub type Feed {
-  pub readonly readings: Readings,  // A closed segment has a gap here.
+  pub readonly readings: Readings,  // A closed segment has no vehicles here, like a gap.
   pub readonly closed: List<Size>,
   pub readonly known: Int,
   pub readonly ignored: Int,  // how many rows were for segments that the roads file doesn't have
@@ -19,13 +19,13 @@ pub type Feed {
 
 // The list has the position of each entry that's closed, and no other.
 pub spec fn lists_closed(closed: [Size], entries: [Entry]) -> Bool {
-  (every at in closed { entries.get(at) == speeds.closed })
-    and every at, entry in entries { entry != speeds.closed or closed.has(at) }
+  (every at in closed { at < entries.size and speeds.is_closed(entries[at]) })
+    and every at, entry in entries { not speeds.is_closed(entry) or closed.has(at) }
 }
 
 // A closure, or a reading with half of full trust.
 spec fn is_known(entry: Entry) -> Bool {
-  entry == speeds.closed or Reading.of(entry).plain_trust() >= 1500
+  speeds.is_closed(entry) or Reading.of(entry).plain_trust() >= 1500
 }
 
 pub fn Feed.of(take blocks: List<Block>, ignored: Int, now: Moment) -> Feed {
@@ -73,9 +73,9 @@ pub simd fn Block.of(take entries: List<Entry>) -> Block {
   }
 
   var closed = List<Size>(), at = 0
-  while entries[at..].find(speeds.closed) is some(ahead) {
+  while first_closed(entries[at..]) is some(ahead) {
     invariant at <= entries.size and lists_closed(closed, entries[..at])
-    invariant closed.size == entries[..at].count(it => it == speeds.closed)
+    invariant closed.size == entries[..at].count(it => speeds.is_closed(it))
 
     closed.push(at + ahead)
     at += ahead + 1
@@ -85,9 +85,20 @@ pub simd fn Block.of(take entries: List<Entry>) -> Block {
   Block { known: evidence + closed.size, entries, closed, listed }
 }
 
+simd fn first_closed(entries: [Entry]) -> Size? {
+  claim result == entries.find_where(it => speeds.is_closed(it))
+
+  simd512.enable()
+  for at, entry in entries {
+    if speeds.is_closed(entry) { return at }
+  }
+
+  none
+}
+
 proof fn known_is_closed_or_evidence(entries: [Entry]) {
   claim entries.count(it => is_known(it))
-    == entries.count(it => it == speeds.closed) + entries.count(it => Reading.of(it).is_evidence())
+    == entries.count(it => speeds.is_closed(it)) + entries.count(it => Reading.of(it).is_evidence())
 }
 
 // A pipe can take any time to end, so the rows' ages aren't worked out until it has.
@@ -161,7 +172,7 @@ pub spec fn is_entry_for(entry: Int, kmh: [u8], vehicles: [u8], age: Int, age_ms
   seconds = age.floor_div(1_000_000)
   is_current = -60_000_000 <= age < 900_000_000
   if is_current and kmh == "closed".bytes {
-    entry == speeds.closed
+    speeds.holds_closure(entry, seconds, age_ms - 1000 * seconds)
   } else if not is_current or kmh.is_empty() or vehicles.is_empty() {
     entry == speeds.gap
   } else if vehicles.parse_digits(10) == 0 {
@@ -194,6 +205,13 @@ pub proof fn older_rows_are_gaps(
   claim if taken < seen { readings.at_since(segment, seen) == Reading {} }
   claim if 1000 * taken.ms() >= seen.micros() {
     readings.at_since(segment, seen) == readings.at(segment)
+  }
+
+  // That goes for a closure too, which is otherwise no place for a queue to end.
+  claim if readings.is_closed_at(segment) {
+    every usual: speeds.UsualKmh {
+      readings.may_be_slow_at(segment, seen, usual) == (1000 * taken.ms() < seen.micros())
+    }
   }
 }
 
@@ -242,11 +260,11 @@ fn parse_row(row: Row) -> (Int, Dated) {
 
 fn Dated.entry(self, now: Moment) -> Entry {
   age = usable_age(@taken, now) else return speeds.gap
+  extra_ms = speeds.extra_ms_between(@taken, now)
   match @report {
     :gap => speeds.gap
-    :closed => speeds.closed
-    :speed(kmh, vehicles) =>
-      Reading { kmh, vehicles, age, extra_ms: speeds.extra_ms_between(@taken, now) }.entry()
+    :closed => speeds.closure(age, extra_ms)
+    :speed(kmh, vehicles) => Reading { kmh, vehicles, age, extra_ms }.entry()
   }
 }
 

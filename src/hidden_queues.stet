@@ -19,7 +19,7 @@ pub spec fn may_be_bridged(roads: Roads, readings: Readings, seen: Moment, span:
 }
 
 spec fn may_be_slow_at(roads: Roads, readings: Readings, seen: Moment, segment: Int) -> Bool {
-  readings.at_since(segment, seen).may_be_slow(roads.usual_at(segment))
+  readings.may_be_slow_at(segment, seen, roads.usual_at(segment))
 }
 
 // Only the nearest segment that's in doubt on each side has to be tried.
@@ -49,7 +49,7 @@ fn doubt_before(roads: Roads, readings: Readings, seen: Moment, start: Size) -> 
   for segment in reverse 0..start {
     invariant metres == metres_between(roads, segment - 1, start)
 
-    if readings.get_since(segment, seen).may_be_slow(roads.usual_of(segment)) { return segment }
+    if readings.may_be_slow(segment, seen, roads.usual_of(segment)) { return segment }
     metres += roads.metres_of(segment)
 
     if metres > max_bridge_metres { return none }
@@ -72,13 +72,18 @@ fn doubt_from(roads: Roads, readings: Readings, seen: Moment, end: Size) -> Size
   for segment in end..roads.size() {
     invariant metres == metres_between(roads, end - 1, segment)
 
-    if readings.get_since(segment, seen).may_be_slow(roads.usual_of(segment)) { return segment }
+    if readings.may_be_slow(segment, seen, roads.usual_of(segment)) { return segment }
     metres += roads.metres_of(segment)
 
     if metres > max_bridge_metres { return none }
   }
 
   none
+}
+
+// Losing data never makes a row say `closed`.
+pub spec fn adds_no_closure(less: Readings, full: Readings) -> Bool {
+  every it in 0..less.entries.size { not less.is_closed_at(it) or full.is_closed_at(it) }
 }
 
 // Whatever data is missing, no jam reaches a span that has no slow segment and can't be bridged.
@@ -90,7 +95,7 @@ pub proof fn no_jam_is_hidden(
   span: Span,
   jam: Queue,
 ) {
-  require is_part_of(roads, less, full), jam.is_right(roads, full)
+  require is_part_of(roads, less, full), adds_no_closure(less, full), jam.is_right(roads, full)
   require span.first <= span.last < roads.stretches(), not may_be_bridged(roads, less, seen, span)
   require every it in 0..roads.segments() {
     not (span.has(roads.stretch_at(it)) and may_be_slow_at(roads, less, seen, it))

@@ -1032,3 +1032,45 @@ test "a short jam gets its all-clear between two closures" with scenarios {
     ]
   })
 }
+
+test "a morning with a standstill, and jams that give way to closures" with scenarios {
+  with_town(() => {
+    write_file(
+      "roads.csv",
+      """
+        segment,road,from,to,metres,usual
+        1,the M7 eastbound,Ashby,Birch Cross,500,95
+        2,the M7 eastbound,Ashby,Birch Cross,500,95
+        3,the M7 eastbound,Ashby,Birch Cross,500,95
+        4,Castle Street,the market,the river,200,25
+        5,Castle Street,the market,the river,200,25
+        6,High Street,the station,the bank,400,30
+        7,High Street,the bank,the church,400,30
+        8,High Street,the church,the park,400,30
+        """,
+    )
+    m7 = "on the M7 eastbound between Ashby and Birch Cross.\n"
+    castle = "between the market and the river.\n"
+    high = "between the bank and the church.\n"
+    high_is_closed = "High Street is closed between the station and the bank.\n"
+      + "High Street is closed between the church and the park.\n"
+    may_remain = "Earlier delays may remain on Castle Street {castle}"
+
+    standstill = town_rows("0 0 0", "07:39:00").replace(",20,", ",3,")
+    expect in_town("07:40:00", standstill + town_rows("3 3 30 4 30", "07:39:00", first: 4)).stdout
+      == "New delays of 29 minutes {m7}New delays of 7 minutes on Castle Street {castle}"
+        + "New delays of 5 minutes on High Street {high}"
+
+    closing = town_rows("closed 25 closed 30 closed", "07:59:00", first: 4)
+    expect in_town("08:00:00", town_rows("7 7 7", "07:52:00") + closing).stdout
+      == "{castle_is_closed}{high_is_closed}Delays have eased to 12 minutes {m7}"
+        + "High Street is back to normal {high}{may_remain}"
+
+    speeds = "7 7 7 25 25 closed 30 closed"
+    expect in_town("08:02:00", town_rows(speeds, "07:55:00")).stdout
+      == "{high_is_closed}{castle_was_closed}Delays continue {m7}{may_remain}"
+    expect in_town("08:20:00", town_rows(speeds, "08:19:00")).stdout
+      == "{high_is_closed}Castle Street has reopened {castle}"
+        + "Castle Street is back to normal {castle}Delays continue {m7}"
+  })
+}

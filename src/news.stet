@@ -364,8 +364,8 @@ pub proof fn losing_data_clears_no_jam(
   span: Span,
   jam: Queue,
 ) {
-  require queues.is_part_of(roads, less, full), jam.is_right(roads, full)
-  require is_seen_clear(roads, less, seen, span)
+  require queues.is_part_of(roads, less, full), queues.adds_no_closure(less, full)
+  require jam.is_right(roads, full), is_seen_clear(roads, less, seen, span)
   claim jam.span.last < span.first or span.last < jam.span.first
 
   queues.no_jam_is_hidden(roads, full, less, seen, span, jam)

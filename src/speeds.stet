@@ -79,17 +79,34 @@ spec fn seconds_lost(metres: Int, usual: Int, believed: Int) -> Int {
 
 // What the readings file says about a segment, in `entry_bits` bits: 8 for the speed, then 10 for
 // the age, 3 for the vehicles and 10 for the extra milliseconds. An entry with no vehicles is one
-// of the three constants below.
+// of the two constants below, or a closure, which has `closure_mark` in place of a speed.
 pub type Entry = u32
 
 pub const entry_bits = 31
 pub const no_row: Entry = 0
 pub const gap: Entry = 1
-pub const closed: Entry = 2
+const closure_mark = 2
+
+pub inline fn is_closed(entry: Entry) -> Bool {
+  claim result == (Reading.of(entry).vehicles == 0 and Reading.of(entry).kmh == closure_mark)
+
+  entry & (7 << 18 | 0xff) == closure_mark
+}
+
+pub spec fn holds_closure(entry: Int, age: Int, extra_ms: Int) -> Bool {
+  holds(entry, closure_mark, 0, age, extra_ms)
+}
+
+pub fn closure(age: Age, extra_ms: Millis) -> Entry {
+  require age < stale_age
+  claim holds_closure(result, age, extra_ms)
+
+  Entry(pack(closure_mark, 0, age, extra_ms))
+}
 
 // Whether the entry reads back as this speed, count and age, and so isn't one of the constants.
 pub spec fn holds(entry: Int, kmh: Int, vehicles: Int, age: Int, extra_ms: Int) -> Bool {
-  closed < entry < 1 << entry_bits
+  gap < entry < 1 << entry_bits
     and Reading.of(Entry(entry)).kmh == kmh
     and Reading.of(Entry(entry)).vehicles == vehicles
     and Reading.of(Entry(entry)).age == age
@@ -97,7 +114,10 @@ pub spec fn holds(entry: Int, kmh: Int, vehicles: Int, age: Int, extra_ms: Int) 
 }
 
 pub inline fn pack(kmh: u64, vehicles: u64, age: Int, extra_ms: Millis) -> u64 {
-  claim if kmh < 256 and 1 <= vehicles < 8 and -60 <= age < 900 {
+  claim if kmh < 256
+      and vehicles < 8
+      and (vehicles > 0 or kmh == closure_mark)
+      and -60 <= age < 900 {
     holds(result, kmh, vehicles, age, extra_ms)
   }
 
@@ -128,9 +148,9 @@ pub proof fn packing_loses_nothing(it: Reading, metres: Metres, usual: UsualKmh)
 }
 
 pub inline fn Reading.of(entry: Entry) -> Reading {
-  claim if entry == no_row or entry == gap or entry == closed { result == Reading {} }
+  claim if entry == no_row or entry == gap { result == Reading {} }
 
-  bits = if entry > closed { entry } else { max_lead << 8 }
+  bits = if entry > gap { entry } else { max_lead << 8 }
   Reading {
     kmh: u8(bits & 0xff),
     vehicles: u16((bits >> 18) & 7),
@@ -168,8 +188,25 @@ pub spec fn Readings.at(self, segment: Int) -> Reading {
 // What counts in deciding whether trouble is over, if a bulletin last saw it at `seen`. A reading
 // from before then is a gap.
 pub spec fn Readings.at_since(self, segment: Int, seen: Moment) -> Reading {
+  if @is_from_before(segment, seen) { Reading {} } else { @at(segment) }
+}
+
+spec fn Readings.is_from_before(self, segment: Int, seen: Moment) -> Bool {
   taken_ms = @now.ms() - 1000 * @at(segment).age - @at(segment).extra_ms
-  if 1000 * taken_ms < seen.micros() { Reading {} } else { @at(segment) }
+  1000 * taken_ms < seen.micros()
+}
+
+pub spec fn Readings.is_closed_at(self, segment: Int) -> Bool {
+  is_closed(@entries.get(segment) else no_row)
+}
+
+// Whether a queue could have an end here. A closure is no gap, unless it's from before `seen`.
+pub spec fn Readings.may_be_slow_at(self, segment: Int, seen: Moment, usual: UsualKmh) -> Bool {
+  if @is_closed_at(segment) {
+    @is_from_before(segment, seen)
+  } else {
+    @at_since(segment, seen).may_be_slow(usual)
+  }
 }
 
 // What counts in a jam's worst case. Half of full trust is as good as all of it, and anything less
@@ -216,6 +253,15 @@ pub fn Readings.get_since(self, segment: Size, seen: Moment) -> Reading {
 
   reading = @get(segment)
   if reading.age_ms() <= @ms_since(seen) { reading } else { Reading {} }
+}
+
+pub fn Readings.may_be_slow(self, segment: Size, seen: Moment, usual: UsualKmh) -> Bool {
+  require segment < @size()
+  claim result == @may_be_slow_at(segment, seen, usual)
+
+  entry = @entries_from(segment)[0]
+  reading = Reading.of(entry)
+  reading.age_ms() > @ms_since(seen) or (not is_closed(entry) and reading.may_be_slow(usual))
 }
 
 inline fn Reading.age_ms(self) -> Int { 1000 * Int(@age) + @extra_ms }

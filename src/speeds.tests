@@ -64,7 +64,7 @@ expect not Reading { kmh: 50, vehicles: 2 }.is_moving()
 test "an entry shows all that its reading did" (reading: Reading, age: Recent, usual: UsualKmh) {
   before = each(reading, Reading { ..reading, age })
   after = Reading.of(before.entry())
-  expect no_row < before.entry() < 1 << entry_bits and before.entry() != closed
+  expect no_row < before.entry() < 1 << entry_bits and not is_closed(before.entry())
   expect after.speed_lost(usual) == before.speed_lost(usual)
   expect after.is_flowing(usual) == before.is_flowing(usual)
   expect after.is_moving() == before.is_moving()

@@ -142,9 +142,13 @@ class Reporter:
                    for at in self.stretches[stretch])
 
     def could_hide_queue(self, first, last, rows, seen, now):
+        def may_be_slow(at):
+            row = since(seen, rows[at], now)
+            return not is_closed(row) and (trust(row) == 0
+                                           or 3 * row.kmh <= 2 * self.segments[at].usual)
+
         def in_doubt(segments):
-            return next((at for at in segments if trust(since(seen, rows[at], now)) == 0
-                         or 3 * rows[at].kmh <= 2 * self.segments[at].usual), None)
+            return next(filter(may_be_slow, segments), None)
 
         before = in_doubt(reversed(range(self.stretches[first][0])))
         after = in_doubt(range(self.stretches[last][-1] + 1, len(rows)))
