@@ -1074,3 +1074,60 @@ test "a morning with a standstill, and jams that give way to closures" with scen
         + "Castle Street is back to normal {castle}Delays continue {m7}"
   })
 }
+
+fn write_ring_road() {
+  write_file(
+    "roads.csv",
+    """
+      segment,road,from,to,metres,usual
+      1,the Ring Road clockwise,Mill Lane,the hospital,400,50
+      2,the Ring Road clockwise,the hospital,Station Road,1200,50
+      3,the Ring Road clockwise,Station Road,Mill Lane,400,50
+      4,the Ring Road anticlockwise,Mill Lane,Station Road,400,50
+      5,the Ring Road anticlockwise,Station Road,the hospital,1200,50
+      6,the Ring Road anticlockwise,the hospital,Mill Lane,400,50
+      """,
+  )
+}
+
+test "a queue across a ring's first row is listed whole, where it starts" with scenarios {
+  with_town(() => {
+    write_file(
+      "roads.csv",
+      """
+        segment,road,from,to,metres,usual
+        1,North Road,Ashby,Elm,1000,90
+        2,South Road,Ashby,Elm,1000,90
+        3,East Road,Ashby,Elm,1000,90
+        4,West Road,Ashby,Elm,1000,90
+        5,the Ring Road clockwise,Mill Lane,the hospital,400,50
+        6,the Ring Road clockwise,the hospital,Station Road,1200,50
+        7,the Ring Road clockwise,Station Road,Mill Lane,400,50
+        """,
+    )
+    readings = "1,6,5,2027-01-08T07:50:00Z\n2,6,5,2027-01-08T07:49:59Z\n"
+      + "3,6,3,2027-01-08T07:59:00Z\n4,6,2,2027-01-08T07:59:00Z\n"
+      + town_rows("10 50 10", "07:59:00", first: 5)
+    expect in_town("08:00:00", readings, "--queues").stdout.lines() == [
+      "road,from,to,first_segment,last_segment,seconds",
+      "North Road,Ashby,Elm,1,1,560",
+      "East Road,Ashby,Elm,3,3,560",
+      "the Ring Road clockwise,Station Road,the hospital,7,5,230",
+    ]
+  })
+}
+
+test "trouble across a ring's first row is one story, and so is its end" with scenarios {
+  with_town(() => {
+    write_ring_road()
+    expect in_town("08:00:00", town_rows("3 50 3 closed 50 closed", "07:59:00")).stdout.lines() == [
+      "The Ring Road anticlockwise is closed between the hospital and Station Road.",
+      "New delays of 15 minutes on the Ring Road clockwise between Station Road and the hospital.",
+    ]
+
+    expect in_town("08:20:00", town_rows("50 50 50 50 50 50", "08:19:00")).stdout.lines() == [
+      "The Ring Road anticlockwise has reopened between the hospital and Station Road.",
+      "The Ring Road clockwise is back to normal between Station Road and the hospital.",
+    ]
+  })
+}
