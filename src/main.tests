@@ -1131,3 +1131,56 @@ test "trouble across a ring's first row is one story, and so is its end" with sc
     ]
   })
 }
+
+// Returns a ring's segments. The first and the last are too long for a queue to join across them.
+fn any_ring(size: Int) -> List<plain.Segment> {
+  var place = 0
+  segments = List.filled_by(size + 2, at => {
+    if at > 0 and (at == size + 1 or Sim.below(3) < 2) { place += 1 }
+    metres = if at == 0 or at == size + 1 { 251 } else { sim.one_of([250, 100, 251, 500, 501]) }
+    plain.Segment { road: "Ring", from: "P{place}", to: "P{place + 1}", metres, usual: 90 }
+  })
+
+  segments.map(it => if it.from == "P{place}" { plain.Segment { ..it, to: "P0" } } else { it })
+}
+
+// Any readings, except that the first and last segments are neither slow nor closed.
+fn any_ring_readings(ring: [plain.Segment]) -> List<plain.Segment> {
+  speeds = sim.one_of([[90, 90, 90, 90], [90, 90, 70, 8], [90, 40, 8, 0]])
+  List.filled_by(ring.size, at => {
+    is_inner = 0 < at < ring.size - 1
+    plain.Segment {
+      ..ring[at],
+      kmh: if is_inner { sim.one_of(speeds) } else { 90 },
+      vehicles: sim.one_of([9, 9, 9, 9, 9, 9, 2, 0]),
+      is_closed: is_inner and Sim.below(12) == 11,
+    }
+  })
+}
+
+type RingSize = Int where 1 <= it <= 12
+
+test "unless trouble goes all the way round, where a ring's rows start changes no story" (
+  size: RingSize,
+) {
+  set_time_limit(120s)
+  ring = any_ring(size)
+  morning = List.filled_by(6, _ => (any_ring_readings(ring), sim.one_of([1000, 1000, 1000, 0])))
+  (before, after) = (sketch(sim.one_of(["", "S", "? X"])), sketch("//////S ?"))
+  var outcomes = List<List<Text>>()
+  for start in 0..ring.size {
+    if start > 0 and ring[start].from == ring[start - 1].from { continue }
+    var told = Memory {}, said = List<Text>()
+    for number, (segments, words) in morning {
+      survey = survey_of(before + segments[start..] + segments[..start] + after)
+      composed = compose(survey, told, words, 5)
+      told = memory_after(composed, survey.roads)
+      listed = queues.to_csv(survey.roads, survey.jams, ends => ends.map(_ => 0))
+      for line in (composed.script.text + listed).lines() { said.push("{number}: {line}") }
+    }
+
+    outcomes.push(said.sorted())
+  }
+
+  for it in outcomes { expect it == outcomes[0] }
+}
