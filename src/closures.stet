@@ -1,7 +1,7 @@
 // Finds the stories about closed roads. Unlike a jam, a closure is offered in every bulletin.
 import ./feed { Feed }
-import ./queues { Span }
 import ./roads { Roads }
+import ./spans { Span }
 import ./speeds { Readings }
 import ./stories { Kind, Memory, Story, Told, has_expired, has_stretch }
 

@@ -5,6 +5,7 @@ import tasks
 import server/scenarios { CommandResult, read_file, run_command, start_command, write_file }
 import ./fixtures { any_roads, eight_o_clock, sketch, with_any_readings, with_data_lost }
 import ./plain
+import ./spans { Span }
 
 const command = "roads.csv now.csv --now 2027-01-08T08:00:00Z"
 const remembering = "{command} --state state"
@@ -286,7 +287,7 @@ test "after any morning, the news that's left is just what didn't fit" (size: Co
   }
 }
 
-fn stretches_in(spans: [queues.Span]) -> Set<Int> {
+fn stretches_in(spans: [Span]) -> Set<Int> {
   Set.of(spans.flat_map(span => List.filled_by(span.last + 1 - span.first, at => span.first + at)))
 }
 

@@ -1,8 +1,9 @@
 // Compares the jams with those that listeners have been told about.
 import parallel
 import ./easing
-import ./queues { Queue, Span }
+import ./queues { Queue }
 import ./roads { Roads }
+import ./spans { Span }
 import ./speeds { Readings }
 import ./stories { Kind, Story, Told, has_fallen, has_stretch, in_minutes }
 

@@ -7,6 +7,7 @@ part hidden_queues, worst_case, proofs/queues, proofs/lost_data, proofs/hidden_q
 import csv
 import parallel
 import ./roads { Roads, stretches_are_in_order }
+import ./spans { Span }
 import ./speeds { Readings }
 
 // Slow segments join across this much road, and across any length inside one stretch, where a
@@ -15,32 +16,6 @@ const max_bridge_metres = 500
 
 // A queue that costs this many seconds is a jam.
 const jam_seconds = 120
-
-// The stretches from `first` to `last`, inclusive.
-pub data Span { first: Size, last: Size }
-
-pub fn Span.of(stretch: Size) -> Span { Span { first: stretch, last: stretch } }
-
-pub spec fn Span.has(self, stretch: Int) -> Bool { @first <= stretch <= @last }
-
-pub spec fn Span.covers(self, other: Span) -> Bool { @first <= other.first and other.last <= @last }
-
-pub fn Span.has_any(self, stretches: Set<Size>) -> Bool {
-  claim result == any it in stretches { @has(it) }
-
-  for stretch in @first..@last + 1 {
-    invariant every it in stretches { not (@first <= it < stretch) }
-
-    if stretches.has(stretch) { return true }
-  }
-
-  false
-}
-
-// The smallest span that covers both.
-pub fn Span.with_span(self, other: Span) -> Span {
-  Span { first: min(@first, other.first), last: max(@last, other.last) }
-}
 
 // It begins and ends with a slow segment, and its delay includes any segments between them.
 pub data Queue { first: Size, last: Size, span: Span, seconds: Int }

@@ -1,8 +1,8 @@
 // The file that carries what listeners know from one bulletin to the next. It names segments by
 // their ids, so that the roads file can be edited in between.
 import json { Json }
-import ./queues { Span }
 import ./roads { Roads }
+import ./spans { Span }
 import ./stories { Memory, Told }
 
 data Entry {

@@ -1,5 +1,5 @@
 import ./fixtures { parse_roads }
-import ./queues { Span }
+import ./spans { Span }
 import ./stories { Kind }
 
 fn three_roads() -> Roads {

@@ -1,5 +1,5 @@
 // What there is to say in a bulletin, and what listeners will know once it's been read.
-import ./queues { Span }
+import ./spans { Span }
 
 // Trouble that hasn't been seen for this long is dropped. Otherwise one dead sensor would keep it
 // in the script for ever.
