@@ -70,7 +70,8 @@ pub fn feed_text(segments: [Segment]) -> Text {
 }
 
 // Makes a road with a letter for each 500 m segment. A space is a
-// junction, and they're named A, B, C and so on. A slash is a piece of road that isn't covered.
+// junction, and they're named A, B, C and so on. A slash is a piece of road that isn't covered, and
+// an at sign leads the road before it back to where that began.
 //
 //   .  as usual     s  60 seconds more     S  340 seconds more     X  closed     ?  no reading
 pub fn sketch(picture: Str) -> List<Segment> {
@@ -89,6 +90,7 @@ pub fn sketch(picture: Str) -> List<Segment> {
     match letter {
       ' ' => place += 1
       '/' => place += 2
+      '@' => close_ring(edit segments)
       '.' => segments.push(usual)
       's' => segments.push(Segment { ..usual, usual: 60, kmh: 20 })
       'S' => segments.push(Segment { ..usual, kmh: 5 })
@@ -99,6 +101,16 @@ pub fn sketch(picture: Str) -> List<Segment> {
   }
 
   segments
+}
+
+// Changes the last place of the last unbroken road to its first.
+pub fn close_ring(edit segments: List<Segment>) {
+  last = segments.last() else return
+  (first, _) = plain.road_around(segments, segments.size - 1)
+  (start, from) = (copy segments[first].from, copy last.from)
+  for edit it in segments[first..] {
+    if it.from == from { it.to = start }
+  }
 }
 
 // Makes roads with no readings, whose lengths lie around the rules' limits.

@@ -43,12 +43,23 @@ fn is_same_stretch(a: Segment, b: Segment) -> Bool {
   (a.road, a.from, a.to) == (b.road, b.from, b.to)
 }
 
+fn leads_into(a: Segment, b: Segment) -> Bool {
+  is_same_stretch(a, b) or (a.road == b.road and a.to == b.from)
+}
+
+// The first and last segments of the unbroken road that has this one.
+pub fn road_around(segments: [Segment], at: Int) -> (Int, Int) {
+  var first = at, last = at
+  while first > 0 and leads_into(segments[first - 1], segments[first]) { first -= 1 }
+  while last + 1 < segments.size and leads_into(segments[last], segments[last + 1]) { last += 1 }
+  (first, last)
+}
+
 // Whether the slow segments at the two ends of this piece of road are in one queue.
 fn are_joined(piece: [Segment]) -> Bool {
   if piece.all(segment => is_same_stretch(segment, piece[0])) { return true }
   for at in 1..piece.size {
-    (a, b) = (piece[at - 1], piece[at])
-    if not (is_same_stretch(a, b) or (a.road == b.road and a.to == b.from)) { return false }
+    if not leads_into(piece[at - 1], piece[at]) { return false }
   }
 
   piece[1..piece.size - 1].sum(segment => segment.metres) <= 500

@@ -3,6 +3,7 @@
 part proofs/roads
 
 import ./section { Place, Section }
+import ./spans { Ring }
 import ./speeds { Metres, UsualKmh }
 
 // Where a section lies among the others. Its first stretch may be the last of the section before.
@@ -14,8 +15,9 @@ data Extent {
   follows_on: Bool,  // whether its first stretch follows the last of the section before
 }
 
-pub type Roads { sections: List<Section>, extents: List<Extent> }
+pub type Roads { sections: List<Section>, extents: List<Extent>, pub readonly rings: List<Ring> }
   claim @extents.size == @sections.size and are_laid_out(@sections, @extents)
+  claim are_whole_roads(@rings, @sections, @extents)
 
 // The sections lie end to end, and each begins in the last stretch of the one before, or the next.
 spec fn are_laid_out(sections: [Section], extents: [Extent]) -> Bool {
@@ -37,6 +39,24 @@ spec fn are_laid_out(sections: [Section], extents: [Extent]) -> Bool {
           and extents[at].end_stretch - 1 <= extents[later].first_stretch
       }
     }
+}
+
+// No road leads into any of these, or out of one.
+spec fn are_whole_roads(rings: [Ring], sections: [Section], extents: [Extent]) -> Bool {
+  spans.are_in_order(rings) and every it in rings {
+    it.first < it.last < (extents.last()?.end_stretch else 0)
+      and (it.first == 0 or not follows_in(sections, extents, it.first))
+      and not follows_in(sections, extents, it.last + 1)
+  }
+}
+
+spec fn follows_in(sections: [Section], extents: [Extent], stretch: Int) -> Bool {
+  opaque
+
+  at = extents.find_where(it => it.end_stretch > stretch) else return false
+  offset = stretch - extents[at].first_stretch
+  if offset == 0 { return extents[at].follows_on }
+  sections.get(at) is some(it) and it.road_start_at(offset) != offset
 }
 
 // Claims describe the roads by the functions from here to `Roads.of`, which say what the sections
@@ -85,9 +105,16 @@ pub spec fn Roads.stretch_at(self, segment: Int) -> Int {
 pub spec fn Roads.follows_at(self, stretch: Int) -> Bool {
   opaque
 
-  at = @extents.find_where(it => it.end_stretch > stretch) else return false
-  offset = stretch - @extents[at].first_stretch
-  if offset == 0 { @extents[at].follows_on } else { @sections[at].road_start_at(offset) != offset }
+  follows_in(@sections, @extents, stretch)
+}
+
+pub spec fn Roads.ring_at(self, stretch: Int) -> Ring? {
+  opaque
+
+  claim if result is some(it) { @rings.has(it) and it.has(stretch) }
+  claim every it in @rings { not it.has(stretch) or result == it }
+
+  @rings.first_where(it => it.has(stretch))
 }
 
 pub fn Roads.of(take sections: List<Section>) -> Roads {
@@ -112,7 +139,56 @@ pub fn Roads.of(take sections: List<Section>) -> Roads {
     (first_segment, first_stretch) = (end_segment, end_stretch)
   }
 
-  Roads { sections, extents }
+  Roads { rings: find_rings(sections, extents), sections, extents }
+}
+
+// A section has found the rings that are inside it, which leaves the roads that reach its ends.
+fn find_rings(sections: [Section], extents: [Extent]) -> List<Ring> {
+  proved require extents.size == sections.size and are_laid_out(sections, extents)
+  claim are_whole_roads(result, sections, extents)
+
+  // The road that has been reached starts at the stretch `first`, and the place `from`.
+  var rings = List<Ring>(), first: Size = 0, from = (sections.first() else return []).place(0).from
+  for at, it in sections {
+    invariant are_whole_roads(rings, sections, extents)
+    invariant every ring in rings { ring.last < first }
+    invariant first == 0 or not follows_in(sections, extents, first)
+    invariant at == sections.size or first <= extents[at].first_stretch
+
+    Extent { first_stretch, end_stretch, .. } = extents[at]
+    last_road = it.road_start(it.stretch_count - 1)
+    if last_road > 0 {
+      proof road_starts_follow_nothing(sections, extents, at)
+      second_road = it.second_road()
+      last = first_stretch + second_road - 1
+      if first < last and it.place(second_road - 1).to == from { rings.push(Ring { first, last }) }
+      for number, ring in it.rings {
+        invariant are_whole_roads(rings, sections, extents)
+        invariant every done in rings {
+          done.last < first_stretch + (it.rings.get(number)?.first else last_road)
+        }
+
+        rings.push(Ring { first: first_stretch + ring.first, last: first_stretch + ring.last })
+      }
+
+      (first, from) = (first_stretch + last_road, it.place(last_road).from)
+    }
+
+    if extents.get(at + 1) is some(next) and (next.first_stretch < end_stretch or next.follows_on) {
+      continue
+    }
+
+    prove not follows_in(sections, extents, end_stretch)
+    last = end_stretch - 1
+    if first < last and it.place(it.stretch_count - 1).to == from {
+      rings.push(Ring { first, last })
+    }
+
+    first = end_stretch
+    if sections.get(at + 1) is some(next) { from = next.place(0).from }
+  }
+
+  rings
 }
 
 pub fn Roads.size(self) -> Size {
@@ -239,6 +315,13 @@ pub fn Roads.follows_on(self, stretch: Size) -> Bool {
   (at, offset) = @locate_stretch(stretch)
   if offset == 0 { return @extents[at].follows_on }
   @sections[at].road_start(offset) != offset
+}
+
+pub fn Roads.ring_of(self, stretch: Size) -> Ring? {
+  claim result == @ring_at(stretch)
+
+  ring = try @rings.get(@rings.partition_point(it => it.last < stretch))
+  if ring.first <= stretch { ring } else { none }
 }
 
 pub fn Roads.place(self, stretch: Size) -> Place {

@@ -1,3 +1,4 @@
+import sim
 import ./fixtures { parse_roads }
 import ./plain
 import ./rows
@@ -51,6 +52,32 @@ test "the roads are what the rows say, wherever the sections end" (size: Count, 
   }
 
   expect roads.stretch_count() == stretch + 1 and roads.size() == size
+}
+
+test "a ring is an unbroken road that ends where it starts, wherever the sections end" (
+  size: Count,
+  part: Count,
+) {
+  var segments = List<plain.Segment>()
+  for number in 0..1 + size / 6 {
+    segments.extend(fixtures.any_roads(1 + Sim.below(9))
+      .map(it => { plain.Segment { ..it, road: "{number} {it.road}" } }))
+    if Sim.below(3) < 2 { fixtures.close_ring(edit segments) }
+  }
+
+  roads = Roads.of(fixtures.parse_listing(fixtures.roads_text(segments), none, part).sections)
+  for at in 0..segments.size {
+    (start, end) = plain.road_around(segments, at)
+    (first, last) = (roads.stretch_of(start), roads.stretch_of(end))
+    is_ring = first < last and segments[start].from == segments[end].to
+    expect roads.ring_of(roads.stretch_of(at)) == if is_ring { Ring { first, last } } else { none }
+  }
+}
+
+test "a road that only passes its first place again is no ring" {
+  rows_text = "1,A1,Ash,Birch,400,90\n2,A1,Birch,Ash,400,90\n"
+  expect parse_roads(header + rows_text).ring_of(0) == Ring { first: 0, last: 1 }
+  expect parse_roads(header + rows_text + "3,A1,Ash,Elm,400,90").rings.is_empty()
 }
 
 test "the usual speed can be chosen from several" {

@@ -3,6 +3,7 @@
 import unicode
 import xxh
 import ./rows { Row }
+import ./spans { Ring }
 import ./speeds { Metres, UsualKmh }
 
 const fixed_columns: List<Text> = ["segment", "road", "from", "to", "metres"]
@@ -34,8 +35,11 @@ pub type Section {
   pub readonly bytes: List<u8>,
   pub readonly size: Size,
   pub readonly stretch_count: Size,
+  // but for its first and last roads, which may run on outside it
+  pub readonly rings: List<Ring> = [],
 }
   claim is_well_formed(@bytes, @size, @stretch_count)
+  claim are_inner_roads(@rings, @bytes, @stretch_count)
 
 // Each stretch has some segments, and each segment is in one stretch. The road that a stretch is on
 // starts with it, or with an earlier one.
@@ -48,6 +52,14 @@ spec fn is_well_formed(bytes: [u8], size: Int, count: Int) -> Bool {
       every it in 0..later { u16_at(bytes, it) < u16_at(bytes, later) }
     })
     and (count == 0 or starts_road(bytes, count, u16_at(bytes, 2 * count - 1)))
+}
+
+spec fn are_inner_roads(rings: [Ring], bytes: [u8], count: Int) -> Bool {
+  spans.are_in_order(rings) and every it in rings {
+    0 < it.first < it.last < u16_at(bytes, 2 * count - 1)
+      and starts_road(bytes, count, it.first)
+      and starts_road(bytes, count, it.last + 1)
+  }
 }
 
 spec fn starts_road(bytes: [u8], count: Int, stretch: Int) -> Bool {
@@ -115,7 +127,28 @@ pub fn Section.of(take bytes: List<u8>) -> Section {
 
   (size, stretch_count) = (bytes.load_le32(0), bytes.load_le32(4))
   if not check_stretches(bytes, size, stretch_count) { panic("a builder made these bytes") }
-  Section { bytes, size, stretch_count }
+  var section = Section { bytes, size, stretch_count }
+  section.rings = section.find_rings()
+  section
+}
+
+fn Section.find_rings(self) -> List<Ring> {
+  claim are_inner_roads(result, @bytes, @stretch_count)
+
+  if @stretch_count == 0 { return [] }
+  var rings = List<Ring>(), first: Size = 0
+  for next in 1..@road_start(@stretch_count - 1) + 1 {
+    invariant first < next and (first == 0 or starts_road(@bytes, @stretch_count, first))
+    invariant are_inner_roads(rings, @bytes, @stretch_count)
+    invariant every it in rings { it.last < first }
+
+    if @road_start(next) != next { continue }
+    last = next - 1
+    if 0 < first < last and @from_name(first) == @to_name(last) { rings.push(Ring { first, last }) }
+    first = next
+  }
+
+  rings
 }
 
 // The bytes may have come from the cache, where no proof can follow them.
@@ -165,6 +198,18 @@ pub fn Section.road_start(self, stretch: Size) -> Size {
   claim result == @road_start_at(stretch)
 
   @stretch_bytes().load_le16(2 * (@stretch_count + stretch))
+}
+
+// Where the first road that starts after the first stretch does.
+pub fn Section.second_road(self) -> Size {
+  claim 0 < result < @stretch_count and @road_start_at(result) == result
+  claim every it in 1..result { @road_start_at(it) != it }
+
+  for stretch in 1..@stretch_count {
+    if @road_start(stretch) == stretch { return stretch }
+  }
+
+  panic("the section has several roads")
 }
 
 fn Section.from_at(self, stretch: Size) -> Size {
@@ -220,11 +265,18 @@ pub fn Section.metres_in(self, start: Size, end: Size) -> List<Metres> {
 
 pub fn Section.place(self, stretch: Size) -> Place {
   (before, after) = @names()[..@from_at(@road_start(stretch)) - 1].cut_last('\n')
-  (from, some(rest)) = @names()[@from_at(stretch)..].cut('\n') else {
-    panic("each name has a line end")
+  Place {
+    road: as_text(after else before),
+    from: as_text(@from_name(stretch)),
+    to: as_text(@to_name(stretch)),
   }
+}
 
-  Place { road: as_text(after else before), from: as_text(from), to: as_text(rest.cut('\n').0) }
+fn Section.from_name(self, stretch: Size) -> [u8] { @names()[@from_at(stretch)..].cut('\n').0 }
+
+fn Section.to_name(self, stretch: Size) -> [u8] {
+  rest = @names()[@from_at(stretch)..].cut('\n').1 else panic("each name has a line end")
+  rest.cut('\n').0
 }
 
 fn as_text(name: [u8]) -> Str { name.utf8() else panic("a name is checked as it's added") }

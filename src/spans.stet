@@ -1,5 +1,16 @@
 // Pieces of road, in whole stretches.
 
+// An unbroken road of several stretches, whose last leads into its first.
+pub data Ring { first: Size, last: Size }
+
+pub spec fn Ring.has(self, stretch: Int) -> Bool { @first <= stretch <= @last }
+
+pub spec fn are_in_order(rings: [Ring]) -> Bool {
+  every later in 0..rings.size {
+    every at in 0..later { rings[at].last < rings[later].first }
+  }
+}
+
 // The stretches from `first` to `last`, inclusive.
 pub data Span { first: Size, last: Size }
 

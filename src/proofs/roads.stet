@@ -23,3 +23,11 @@ proof fn road_starts_at_break(roads: Roads, at: Int, offset: Int) {
 
   stretch_starts_here(roads, at, offset)
 }
+
+proof fn road_starts_follow_nothing(sections: [Section], extents: [Extent], at: Int) {
+  require extents.size == sections.size, are_laid_out(sections, extents), 0 <= at < extents.size
+  claim every stretch in extents[at].first_stretch + 1..extents[at].end_stretch {
+    offset = stretch - extents[at].first_stretch
+    follows_in(sections, extents, stretch) == (sections[at].road_start_at(offset) != offset)
+  }
+}
