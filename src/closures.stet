@@ -23,8 +23,8 @@ pub spec fn has_every_closure(stories: [Story], roads: Roads, readings: Readings
 // A closure that listeners know of is only forgotten once they've heard that it has reopened.
 pub spec fn forgets_nothing(stories: [Story], told: [Told]) -> Bool {
   every before in told {
-    every stretch in before.span.first..=before.span.last {
-      any story in stories {
+    every stretch: Size {
+      not before.span.has(stretch) or any story in stories {
         story.kind is :closed | :was_closed | :reopened
           and story.span.has(stretch)
           and is_kept(story, stretch)
@@ -112,13 +112,14 @@ pub fn find_stories(roads: Roads, feed: Feed, told: Memory, now: Moment) -> List
   claim every story in result {
     if story.kind.is_closure and story.if_aired is some(it) {
       it.span == story.span
-        and (story.kind is :closed or every stretch in story.span.first..=story.span.last {
-          is_unconfirmed(told, roads, feed.readings, it.last_seen, stretch)
+        and (story.kind is :closed or every stretch: Size {
+          not story.span.has(stretch)
+            or is_unconfirmed(told, roads, feed.readings, it.last_seen, stretch)
         })
     }
   }
 
-  statuses = find_statuses(roads, feed, told, now)
+  statuses = in_driving_order(roads, find_statuses(roads, feed, told, now))
   var found = List<Story>(), start = 0
   for end in 1..=statuses.size {
     invariant start < end and (end <= statuses.size or start == statuses.size)
@@ -129,14 +130,9 @@ pub fn find_stories(roads: Roads, feed: Feed, told: Memory, now: Moment) -> List
     invariant every at in start..min(end, statuses.size) {
       statuses[at].kind == statuses[start].kind
         and statuses[at].last_seen == statuses[start].last_seen
-        and statuses[at].stretch == statuses[start].stretch + at - start
     }
 
     if end < statuses.size and is_one_story(roads, statuses[end - 1], statuses[end]) { continue }
-    prove every stretch in statuses[start].stretch..=statuses[end - 1].stretch {
-      statuses[start + stretch - statuses[start].stretch].stretch == stretch
-    }
-
     story = story_of(statuses[start..end], now)
     found.push(story)
     start = end
@@ -193,8 +189,9 @@ fn find_statuses(roads: Roads, feed: Feed, told: Memory, now: Moment) -> List<St
   }
 
   claim every before in told.closures {
-    every stretch in before.span.first..=before.span.last {
-      any status in result { status.was_told() and status.stretch == stretch }
+    every stretch: Size {
+      not before.span.has(stretch)
+        or any status in result { status.was_told() and status.stretch == stretch }
     }
   }
 
@@ -242,16 +239,16 @@ fn find_statuses(roads: Roads, feed: Feed, told: Memory, now: Moment) -> List<St
 // the roads file can join two, so it goes by the one that was seen last, and the one read first.
 fn recall(told: Memory) -> Map<Size, Status> {
   claim are_recalled(result, told)
-  claim every before in told.closures + told.unread_closures {
-    has_each(result, before, before.span.last + 1)
-  }
+  claim every before in told.closures + told.unread_closures { has_each(result, before) }
 
   var statuses = Map<Size, Status>()
   all = told.closures + told.unread_closures
   for at, before in all {
-    for stretch in before.span.first..before.span.last + 1 {
-      invariant are_recalled(statuses, told) and has_each(statuses, before, stretch)
-      invariant every done in all[..at] { has_each(statuses, done, done.span.last + 1) }
+    stretches = before.span.stretches()
+    for count, stretch in stretches {
+      invariant are_recalled(statuses, told)
+      invariant every it in stretches[..count] { has_status(statuses, before, it) }
+      invariant every done in all[..at] { has_each(statuses, done) }
 
       first = Status { stretch, kind: :was_closed, last_seen: before.last_seen }
       edit status = statuses.get_or_insert(stretch, first)
@@ -266,15 +263,33 @@ fn recall(told: Memory) -> Map<Size, Status> {
   statuses
 }
 
+// Takes statuses in the file's order. Where a story leads into a ring's first row, this moves the
+// rest of it to the end of the ring, unless it goes all the way round.
+fn in_driving_order(roads: Roads, take statuses: List<Status>) -> List<Status> {
+  claim is_permutation(result, old statuses)
+
+  for last in 0..statuses.size {
+    ring = roads.ring_of(statuses[last].stretch) else continue
+    if statuses[last].stretch < ring.last { continue }
+    first = statuses[..last].partition_point(it => it.stretch < ring.first)
+    if not is_one_story(roads, statuses[last], statuses[first]) { continue }
+
+    var end = first + 1
+    while end <= last and is_one_story(roads, statuses[end - 1], statuses[end]) { end += 1 }
+    statuses[first..=last].rotate_left(end - first)
+  }
+
+  statuses
+}
+
 fn is_one_story(roads: Roads, before: Status, after: Status) -> Bool {
-  after.stretch == before.stretch + 1
-    and roads.follows_on(after.stretch)
+  roads.leads_into(before.stretch, after.stretch)
     and after.kind == before.kind
     and after.last_seen == before.last_seen
 }
 
 fn story_of(run: [Status], now: Moment) -> Story {
-  span = Span { first: run[0].stretch, last: run[run.size - 1].stretch }
+  span = span_of(run)
   last_seen = run[0].last_seen
   Story {
     kind: run[0].kind,
@@ -285,6 +300,23 @@ fn story_of(run: [Status], now: Moment) -> Story {
       .filter(it => it.was_told())
       .map(it => heard(Span.of(it.stretch), last_seen, it.last_read)),
   }
+}
+
+fn span_of(run: [Status]) -> Span {
+  claim every stretch: Size {
+    result.has(stretch) == any it in run { it.stretch == stretch }
+  }
+
+  var span = Span.of(run[0].stretch)
+  for at in 1..run.size {
+    invariant every stretch: Size {
+      span.has(stretch) == any it in run[..at] { it.stretch == stretch }
+    }
+
+    span = span.followed_by(run[at].stretch)
+  }
+
+  span
 }
 
 // A story goes by the stretch that would come first.
@@ -298,8 +330,8 @@ fn heard(span: Span, last_seen: Moment, last_read: Moment?) -> Told {
 }
 
 pub spec fn is_backed(story: Story, roads: Roads, feed: Feed, told: Memory) -> Bool {
-  story.span.first <= story.span.last and every stretch in story.span.first..=story.span.last {
-    is_shown(story.kind, stretch, roads, feed, told)
+  every stretch: Size {
+    not story.span.has(stretch) or is_shown(story.kind, stretch, roads, feed, told)
   }
 }
 
@@ -339,10 +371,14 @@ spec fn are_recalled(statuses: Map<Size, Status>, told: Memory) -> Bool {
   }
 }
 
-// The closure's stretches up to `end` each have a status, which is no older than it is.
-spec fn has_each(statuses: Map<Size, Status>, before: Told, end: Int) -> Bool {
-  every stretch in before.span.first..end {
-    statuses.get(stretch) is some(status) and before.last_seen <= status.last_seen
+// The stretch has a status, which is no older than the closure.
+spec fn has_status(statuses: Map<Size, Status>, before: Told, stretch: Size) -> Bool {
+  statuses.get(stretch) is some(status) and before.last_seen <= status.last_seen
+}
+
+spec fn has_each(statuses: Map<Size, Status>, before: Told) -> Bool {
+  every stretch: Size {
+    not before.span.has(stretch) or has_status(statuses, before, stretch)
   }
 }
 

@@ -29,6 +29,19 @@ test "each part of a closure has its own story" {
   expect bulletins("X/X . X") == "closed 0-0, closed 1-1, closed 3-3"
 }
 
+test "a closure runs on past a ring's first row, and comes where it starts" {
+  expect bulletins("X X . X . X@/X") == "closed 3-3, closed 5-1, closed 6-6"
+  expect bulletins("X . X@|? . ?@|. . .@") == "closed 2-0|was_closed 2-0|reopened 2-0"
+  expect bulletins("X . X@|X . .@") == "closed 2-0|closed 0-0, reopened 2-2"
+  expect bulletins("-X . X@|? . ?@") == "closed 2-0|was_closed 2-0"
+  expect bulletins("X . X@/X . X@") == "closed 2-0, closed 5-3"
+}
+
+test "only one that goes all the way round is cut there" {
+  expect bulletins("X X X@|X . X@") == "closed 0-2|reopened 1-1, closed 2-0"
+  expect bulletins("X@") == "closed 0-0"
+}
+
 test "a closure that had no room is kept through an outage, but doesn't reopen unheard" {
   expect bulletins("-X|-?|?|.") == "closed 0-0|was_closed 0-0|was_closed 0-0|reopened 0-0"
   expect bulletins("-X|-?|.") == "closed 0-0|was_closed 0-0|"

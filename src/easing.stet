@@ -56,7 +56,7 @@ pub fn closed_stretches(about_closures: [Story]) -> Set<Size> {
   var closed = Set<Size>()
   for story in about_closures {
     if not story.kind.is_closure { continue }
-    for stretch in story.span.first..story.span.last + 1 { closed.add(stretch) }
+    closed.extend(story.span.stretches())
   }
 
   closed

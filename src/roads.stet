@@ -317,6 +317,12 @@ pub fn Roads.follows_on(self, stretch: Size) -> Bool {
   @sections[at].road_start(offset) != offset
 }
 
+// Whether drivers go straight from one stretch into the other.
+pub fn Roads.leads_into(self, stretch: Size, next: Size) -> Bool {
+  if next == stretch + 1 { return @follows_on(next) }
+  next < stretch and @ring_of(stretch) == Ring { first: next, last: stretch }
+}
+
 pub fn Roads.ring_of(self, stretch: Size) -> Ring? {
   claim result == @ring_at(stretch)
 

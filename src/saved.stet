@@ -74,7 +74,11 @@ pub fn decode<E>(roads: Roads, bytes: [u8], find_all: fn([Int]) -> List<Size?> f
 fn span_between(roads: Roads, first_segment: Size?, last_segment: Size?) -> Span? {
   first = roads.stretch_of(try first_segment)
   last = roads.stretch_of(try last_segment)
-  if first > last { return none }
+  if first > last {
+    ring = try roads.ring_of(first)
+    return if ring.first <= last { Span { first, last, ring } } else { none }
+  }
+
   for stretch in first + 1..=last {
     if not roads.follows_on(stretch) { return none }
   }

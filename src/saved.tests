@@ -32,6 +32,15 @@ test "it follows its segments when the roads file changes, or else is dropped" {
   expect recalled(each(". .. .", ". ../.."), 0s) == Memory {}
 }
 
+test "trouble past a ring's first row reads back, for as long as that's a ring" {
+  span = Span { first: 3, last: 1, ring: spans.Ring { first: 1, last: 3 } }
+  memory = Memory { jams: [Told { span, last_seen: eight_o_clock() }] }
+  text = encode(road("./. .. .@"), memory, segments => segments.map(it => Int(it)))
+  expect decode(road("./. .. .@"), text, ids => ids.map(id => Size.of(id))) == memory
+  expect decode(road(each("./. .. .", "././.. .@")), text, ids => ids.map(id => Size.of(id)))
+    == Memory {}
+}
+
 test "a file with no unread closures is just as earlier builds wrote it" {
   entry = `"first_segment":1,"last_segment":4,"seconds":300,"last_seen":"2027-01-08T08:00:00.000Z"`
   text = "\{\"jams\":[\{{entry}}],\"closures\":[]}\n"

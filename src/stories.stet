@@ -84,7 +84,7 @@ pub spec fn has_stretch(trouble: [Told], stretch: Int) -> Bool {
 // If the story is left out, listeners aren't taken to know of any more places than they did.
 pub spec fn Story.adds_nothing_unheard(self, told: [Told]) -> Bool {
   every kept in @if_left_out {
-    every stretch in kept.span.first..=kept.span.last { has_stretch(told, stretch) }
+    every stretch: Size { not kept.span.has(stretch) or has_stretch(told, stretch) }
   }
 }
 
