@@ -12,35 +12,16 @@ spec fn is_far_below(seconds: Int, last_figure: Int) -> Bool {
 pub spec fn is_seen_to_ease(roads: Roads, readings: Readings, jam: Told) -> Bool {
   opaque
 
-  any start in 0..=roads.segments() {
-    any end in 0..=roads.segments() {
-      (every it in 0..roads.segments() {
-        (start <= it < end) == jam.span.has(roads.stretch_at(it))
-      })
-        and is_far_below(
-          queues.worst_case_of(roads, readings, jam.last_seen, start, end),
-          jam.seconds,
-        )
-    }
-  }
+  is_far_below(queues.worst_case_on(roads, readings, jam.last_seen, jam.span), jam.seconds)
 }
 
-// Whatever the readings that are missing, thin or stale would have shown, the delay from any
-// segment to any other between the places of a jam that has eased is far below its last figure.
-pub proof fn losing_data_eases_no_jam(
-  roads: Roads,
-  full: Readings,
-  less: Readings,
-  jam: Told,
-  first: Int,
-  last: Int,
-) {
+// Whatever the readings that are missing, thin or stale would have shown, the delay of all the
+// segments between the places of a jam that has eased is far below its last figure.
+pub proof fn losing_data_eases_no_jam(roads: Roads, full: Readings, less: Readings, jam: Told) {
   require queues.is_part_of(roads, less, full), is_seen_to_ease(roads, less, jam)
-  require 0 <= first <= last < roads.segments()
-  require jam.span.has(roads.stretch_at(first)), jam.span.has(roads.stretch_at(last))
-  claim is_far_below(queues.delay_of(roads, full, first, last), jam.seconds)
+  claim is_far_below(queues.delay_on(roads, full, jam.span), jam.seconds)
 
-  queues.nothing_is_worse(roads, full, less, jam.last_seen, first, last)
+  queues.nothing_is_worse(roads, full, less, jam.last_seen, jam.span)
 }
 
 pub spec fn is_said_closed(stories: [Story], stretch: Int) -> Bool {
@@ -69,6 +50,5 @@ pub fn has_eased(roads: Roads, readings: Readings, closed: Set<Size>, jam: Told)
   }
 
   if jam.span.has_any(closed) { return false }
-  (start, end) = (roads.start_of(jam.span.first), roads.end_of(jam.span.last))
-  has_fallen(jam.seconds, queues.worst_case(roads, readings, jam.last_seen, start, end))
+  has_fallen(jam.seconds, queues.worst_case(roads, readings, jam.last_seen, jam.span))
 }

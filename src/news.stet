@@ -1,6 +1,7 @@
 // Compares the jams with those that listeners have been told about.
 import parallel
 import ./easing
+import ./incidents { Incident, is_span_of }
 import ./queues { Queue }
 import ./roads { Roads }
 import ./spans { Span }
@@ -11,11 +12,6 @@ import ./stories { Kind, Story, Told, has_fallen, has_stretch, in_minutes }
 const worse_seconds = 120
 
 pub type MajorMinutes = Int where 1 <= it <= 999
-
-// Old and current jams that share stretches. Queues creep, split and merge, and a gap can cut one
-// in two, so they're compared as a whole. `current` has the span and total delay of the current
-// ones.
-data Incident { span: Span, told: List<Told> = [], current: Told? = none }
 
 // `closed` has the stretches that are said to be closed, or to have been at last report.
 pub fn find_stories(
@@ -43,8 +39,7 @@ pub fn find_stories(
   claim adds_up(result, jams)
   claim forgets_nothing(result, told, roads, readings)
 
-  incidents = find_incidents(jams, told, now)
-  found = parallel.map(incidents, incident => {
+  found = parallel.map(incidents.find(jams, told, now), incident => {
     story = story_of(roads, readings, closed, incident)
     Story { ..story, is_major: is_major(story, major) }
   })
@@ -119,11 +114,6 @@ spec fn is_whole_of(whole: Told, story: Story, told: [Told]) -> Bool {
     }
 }
 
-spec fn is_span_of(span: Span, jams: [Queue]) -> Bool {
-  (any jam in jams { jam.span.first == span.first })
-    and any jam in jams { jam.span.last == span.last }
-}
-
 // What's remembered of a story that's left out. A new jam leaves no trace, and any other keeps its
 // last figure, which a worse one is still worse than.
 pub spec fn stays_news(story: Story) -> Bool {
@@ -152,13 +142,15 @@ spec fn keeps(story: Story, before: Told, roads: Roads, readings: Readings) -> B
   story.kind is not :closed | :was_closed | :reopened
     and (any left in story.if_left_out { left.span == before.span })
     and (story.kind is not :cleared or is_seen_clear(roads, readings, before.last_seen, story.span))
-    and every stretch in before.span.first..=before.span.last {
-      (story.if_aired is some(aired) and aired.span.has(stretch))
+    and every stretch: Size {
+      not before.span.has(stretch)
+        or (story.if_aired is some(aired) and aired.span.has(stretch))
         or is_seen_flowing(roads, readings, before.last_seen, Span.of(stretch))
     }
 }
 
 fn story_of(roads: Roads, readings: Readings, closed: Set<Size>, incident: Incident) -> Story {
+  proved require incident.is_covered()
   claim stays_news(result)
   claim may_say_eased(result, roads, readings, incident.told, closed)
   claim clears_nothing_closed(result, closed)
@@ -173,14 +165,10 @@ fn story_of(roads: Roads, readings: Readings, closed: Set<Size>, incident: Incid
     none => is_backed(result, roads, readings, []) and not is_about_jam(result)
   }
 
-  match (added_up(incident.told), incident.current) {
+  match (added_up(incident), incident.current) {
     (none, some(current)) => new_story(current)
     (some(before), some(current)) => {
-      var affected = current.span
-      for it in incident.told {
-        affected = affected.with_span(still_affected(roads, readings, it, current.span))
-      }
-
+      affected = still_affected(roads, readings, incident, current.span)
       unchanged = incident.told.map(it => Told { ..it, last_seen: current.last_seen })
       kind = trend_of(roads, readings, closed, before, current)
       Story { ..follow_up(kind, before, current, affected), if_left_out: unchanged }
@@ -193,85 +181,20 @@ fn story_of(roads: Roads, readings: Readings, closed: Set<Size>, incident: Incid
   }
 }
 
-spec fn Incident.is_made_of(self, jams: [Queue], told: [Told]) -> Bool {
-  (every before in @told { told.has(before) })
-    and if @current is some(current) { is_span_of(current.span, jams) }
-}
-
-spec fn Incident.has(self, span: Span) -> Bool { @current is some(it) and it.span.covers(span) }
-
-spec fn delay_in(incidents: [Incident]) -> Int { incidents.sum(it => it.current?.seconds else 0) }
-
-fn find_incidents(jams: [Queue], told: [Told], now: Moment) -> List<Incident> {
-  claim every incident in result { incident.is_made_of(jams, told) }
-  claim delay_in(result) == jams.sum(jam => jam.seconds)
-  claim every jam in jams {
-    any incident in result { incident.has(jam.span) }
-  }
-
-  claim every before in told {
-    any incident in result { incident.told.has(before) }
-  }
-
-  var parts = told.map(before => Incident { span: before.span, told: [before] })
-  for at, jam in jams {
-    invariant delay_in(parts) == jams[..at].sum(done => done.seconds)
-    invariant every part in parts { part.is_made_of(jams, told) }
-    invariant every done in jams[..at] {
-      any part in parts { part.current?.span == done.span }
-    }
-
-    current = Told { span: jam.span, seconds: jam.seconds, last_seen: now }
-    parts.push(Incident { span: jam.span, current })
-  }
-
-  parts.sort_by_int(part => part.span.first)
-  var incidents = List<Incident>()
-  for at, part in parts {
-    invariant every done in parts[..at] {
-      if done.current is some(current) {
-        any incident in incidents { incident.has(current.span) }
-      }
-    }
-
-    invariant every done in parts[..at] {
-      every before in done.told {
-        any incident in incidents { incident.told.has(before) }
-      }
-    }
-
-    if edit incidents.last() is some(incident) and part.span.first <= incident.span.last {
-      incident.span = incident.span.with_span(part.span)
-      incident.told.extend(part.told)
-      incident.current = combine(incident.current, part.current)
-    } else {
-      incidents.push(part)
-    }
-  }
-
-  incidents
-}
-
-fn added_up(jams: [Told]) -> Told? {
-  claim (result is none) == jams.is_empty()
+// Returns its outermost places, heard or found now, its last figure and when it was last seen.
+fn added_up(incident: Incident) -> Told? {
+  claim (result is none) == incident.told.is_empty()
   claim if result is some(all) {
-    all.seconds == jams.sum(it => it.seconds)
-      and (every it in jams { all.span.covers(it.span) and it.last_seen <= all.last_seen })
-      and any it in jams { it.last_seen == all.last_seen }
+    all.span.covers(incident.span)
+      and all.seconds == incident.told.sum(it => it.seconds)
+      and (every it in incident.told { it.last_seen <= all.last_seen })
+      and any it in incident.told { it.last_seen == all.last_seen }
   }
 
-  var all: Told? = none
-  for it in jams { all = combine(all, it) }
-  all
-}
-
-fn combine(first: Told?, second: Told?) -> Told? {
-  a = first else return second
-  b = second else return first
   Told {
-    span: a.span.with_span(b.span),
-    seconds: a.seconds + b.seconds,
-    last_seen: max(a.last_seen, b.last_seen),
+    span: incident.ring_around().map(ring => ring.from(ring.first)) else incident.span,
+    seconds: incident.told.sum(it => it.seconds),
+    last_seen: (try incident.told.max_by(it => it.last_seen)).last_seen,
   }
 }
 
@@ -292,8 +215,7 @@ fn trend_of(
 
   // The worst case is never below the delay that's found, so few jams need theirs worked out.
   if not has_fallen(before.seconds, current.seconds) { return :continuing }
-  whole = Told { ..before, span: before.span.with_span(current.span) }
-  if easing.has_eased(roads, readings, closed, whole) { :eased } else { :continuing }
+  if easing.has_eased(roads, readings, closed, before) { :eased } else { :continuing }
 }
 
 // The remembered delay changes only when it's said to have grown or eased. So slow growth adds up,
@@ -327,31 +249,49 @@ fn last_story(roads: Roads, readings: Readings, closed: Set<Size>, before: Told)
   }
 }
 
-// Drops the stretches at each end that a jam has been seen to leave.
-fn still_affected(roads: Roads, readings: Readings, before: Told, jammed: Span) -> Span {
+// Drops the stretches at each end that the incident's jams have been seen to leave.
+fn still_affected(roads: Roads, readings: Readings, incident: Incident, jammed: Span) -> Span {
+  proved require incident.is_covered() and incident.span.covers(jammed)
   claim result.covers(jammed)
 
   // A stretch is only dropped if it shows normal traffic.
-  claim every stretch in before.span.first..=before.span.last {
-    result.has(stretch) or is_seen_flowing(roads, readings, before.last_seen, Span.of(stretch))
+  claim every before in incident.told {
+    every stretch: Size {
+      not before.span.has(stretch)
+        or result.has(stretch)
+        or is_seen_flowing(roads, readings, before.last_seen, Span.of(stretch))
+    }
   }
 
-  seen = before.last_seen
-  var span = before.span.with_span(jammed)
-  while span.first < jammed.first and is_flowing(roads, readings, seen, Span.of(span.first)) {
-    span.first += 1
+  var unclear = Set<Size>()
+  for before in incident.told {
+    for it in before.span.stretches() {
+      if not jammed.contains(it)
+          and not is_flowing(roads, readings, before.last_seen, Span.of(it)) {
+        unclear.add(it)
+      }
+    }
   }
 
-  while span.last > jammed.last and is_flowing(roads, readings, seen, Span.of(span.last)) {
-    span.last -= 1
+  // If they join up all the way round, their ends are at a stretch that they've left.
+  var span = incident.span
+  if incident.ring_around() is some(ring) {
+    left = ring.from(ring.first).stretches().first_where(it => has_left(jammed, unclear, it))
+    span = ring.from(left else ring.first)
   }
+
+  while has_left(jammed, unclear, span.first) { span = span.without_first() }
+  while has_left(jammed, unclear, span.last) { span = span.without_last() }
 
   span
 }
 
+fn has_left(jammed: Span, unclear: Set<Size>, stretch: Size) -> Bool {
+  not jammed.contains(stretch) and not unclear.has(stretch)
+}
+
 spec fn is_seen_clear(roads: Roads, readings: Readings, seen: Moment, span: Span) -> Bool {
-  span.first <= span.last
-    and is_seen_flowing(roads, readings, seen, span)
+  is_seen_flowing(roads, readings, seen, span)
     and not queues.may_be_bridged(roads, readings, seen, span)
 }
 
@@ -387,6 +327,15 @@ spec fn is_seen_flowing(roads: Roads, readings: Readings, seen: Moment, span: Sp
 }
 
 fn is_flowing(roads: Roads, readings: Readings, seen: Moment, span: Span) -> Bool {
+  claim result == is_seen_flowing(roads, readings, seen, span)
+
+  (head, tail) = span.parts()
+  is_part_flowing(roads, readings, seen, head)
+    and if tail is some(it) { is_part_flowing(roads, readings, seen, it) } else { true }
+}
+
+fn is_part_flowing(roads: Roads, readings: Readings, seen: Moment, span: Span) -> Bool {
+  proved require span.ring is none
   claim result == is_seen_flowing(roads, readings, seen, span)
 
   for segment in roads.start_of(span.first)..roads.end_of(span.last) {

@@ -11,6 +11,10 @@ fn stories_on(segments: [Segment], told: [Told]) -> List<Story> {
   find_stories(roads, feed.readings, jams, told, closed, none, eight_o_clock())
 }
 
+fn headlines(found: [Story]) -> Text {
+  found.map(it => "{it.kind} {it.span.first}-{it.span.last}").join(", ")
+}
+
 // Takes a picture for each bulletin, and returns each one's kinds of story and their stretches.
 // Nothing is aired after a picture that starts with a minus.
 fn bulletins(pictures: Str) -> Text {
@@ -18,7 +22,7 @@ fn bulletins(pictures: Str) -> Text {
   for picture in pictures.split('|') {
     found = stories_on(sketch(picture.trim_prefix("-")), told)
     told = stories.remember(found, if picture.starts_with("-") { [] } else { found }).jams
-    said.push(found.map(it => "{it.kind} {it.span.first}-{it.span.last}").join(", "))
+    said.push(headlines(found))
   }
 
   said.join("|")
@@ -111,6 +115,24 @@ test "a jam can't ease while a stretch between its places is closed" {
 test "easing that's left out leaves the last figure alone" {
   expect bulletins("SS|-S.|SS|-s.|S.")
     == "new 0-0|eased 0-0|continuing 0-0|eased_away 0-0|eased 0-0"
+}
+
+// The stories on a ring of five stretches, if listeners heard of a jam on its last and its first.
+fn after_jam_across(picture: Str) -> Text {
+  span = Span { first: 4, last: 0, ring: spans.Ring { first: 0, last: 4 } }
+  headlines(stories_on(sketch(picture), [Told { span, seconds: 680, last_seen: eight_o_clock() }]))
+}
+
+test after_jam_across {
+  ". .. .. .. .@"   => "cleared 4-0"
+  "? .. .. .. .@"   => "unconfirmed 4-0"
+  ". .. .. .. X@"   => "unconfirmed 4-0"
+  "s .. .. .. .@"   => "eased_away 4-0"
+  "S .. .. .. .@"   => "eased 0-0"
+  "S .. .. .. ?@"   => "continuing 0-0"
+  "S .. S. .. .@"   => "eased 0-0, new 2-2"
+  ". .. S. .. S@"   => "new 2-2, eased 4-4"
+  "..S .. .. .. S@" => "continuing 4-0"
 }
 
 type Count = Int where 1 <= it <= 40

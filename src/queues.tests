@@ -49,14 +49,18 @@ test "a road that's as slow as usual has no jam" (size: Count) {
   expect jams_on(segments.map(it => Segment { ..it, usual: max(it.kmh, 1) })).is_empty()
 }
 
-fn worst_case_on(segments: [Segment], since: Duration) -> Int {
+fn worst_case_for(segments: [Segment], since: Duration) -> Int {
   (roads, feed) = fixtures.parse_both(segments)
-  worst_case(roads, feed.readings, fixtures.eight_o_clock() - since, 0, segments.size)
+  all = Span { first: 0, last: roads.stretch_count() - 1 }
+  worst_case(roads, feed.readings, fixtures.eight_o_clock() - since, all)
 }
 
 // A kilometre that usually takes 36 seconds.
 fn worst_kilometre(kmh: Int, vehicles: Int, age: Int, since: Duration) -> Int {
-  worst_case_on([Segment { ..sketch(".")[0], metres: 1000, usual: 100, kmh, vehicles, age }], since)
+  worst_case_for(
+    [Segment { ..sketch(".")[0], metres: 1000, usual: 100, kmh, vehicles, age }],
+    since,
+  )
 }
 
 test worst_kilometre {
@@ -74,6 +78,6 @@ test worst_kilometre {
 test "losing data never lowers the worst case, which is never below the real delay" (size: Count) {
   real = with_any_readings(any_roads(size))
   since = each(0s, 500s, 1h)
-  expect real.sum(it => it.extra_seconds()) <= worst_case_on(real, since)
-  expect worst_case_on(real, since) <= worst_case_on(with_data_lost(real), since)
+  expect real.sum(it => it.extra_seconds()) <= worst_case_for(real, since)
+  expect worst_case_for(real, since) <= worst_case_for(with_data_lost(real), since)
 }

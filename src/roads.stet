@@ -102,6 +102,28 @@ pub spec fn Roads.stretch_at(self, segment: Int) -> Int {
   @extents[at].first_stretch + @sections[at].stretch_at(segment - @extents[at].first_segment)
 }
 
+// The first segment that's in this stretch or a later one.
+pub spec fn Roads.start_at(self, stretch: Int) -> Int {
+  opaque
+
+  claim 0 <= result <= @segments()
+  claim every it in 0..@segments() { (it < result) == (@stretch_at(it) < stretch) }
+
+  @first_from(stretch, @segments())
+}
+
+// The same, among the segments before `end`.
+spec fn Roads.first_from(self, stretch: Int, end: Int) -> Int {
+  require 0 <= end <= @segments()
+  decreases end
+  claim 0 <= result <= end
+  claim every it in 0..end { (it < result) == (@stretch_at(it) < stretch) } by {
+    stretches_are_in_order(self, it, end - 1)
+  }
+
+  if end > 0 and @stretch_at(end - 1) >= stretch { @first_from(stretch, end - 1) } else { end }
+}
+
 pub spec fn Roads.follows_at(self, stretch: Int) -> Bool {
   opaque
 
@@ -293,6 +315,7 @@ pub fn Roads.stretch_of(self, segment: Size) -> Size {
 pub fn Roads.start_of(self, stretch: Size) -> Size {
   claim result < @segments() and @stretch_at(result) == stretch
   claim every it in 0..@segments() { (it < result) == (@stretch_at(it) < stretch) }
+  claim result == @start_at(stretch)
 
   (at, offset) = @locate_stretch(stretch)
   proof stretch_starts_here(self, at, offset)
@@ -304,6 +327,7 @@ pub fn Roads.end_of(self, stretch: Size) -> Size {
   require stretch < @stretch_count()
   claim result <= @segments()
   claim every it in 0..@segments() { (it < result) == (@stretch_at(it) <= stretch) }
+  claim result == @start_at(stretch + 1)
 
   if stretch + 1 < @stretch_count() { @start_of(stretch + 1) } else { @size() }
 }

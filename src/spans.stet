@@ -40,6 +40,13 @@ pub spec fn Span.covers(self, other: Span) -> Bool {
   @has_all(other.first, ring.last) and @has_all(ring.first, other.last)
 }
 
+pub fn Span.contains(self, stretch: Size) -> Bool {
+  claim result == @has(stretch)
+
+  (head, tail) = @parts()
+  head.first <= stretch <= head.last or (tail is some(it) and it.first <= stretch <= it.last)
+}
+
 pub fn Span.stretches(self) -> List<Size> {
   claim every it in result { @has(it) }
   claim every it: Size { not @has(it) or result.has(it) }
@@ -83,7 +90,56 @@ pub fn Span.followed_by(self, next: Size) -> Span {
   }
 }
 
-// The smallest span that covers both.
+// The smallest span that covers both, if they start on the same side of any ring's first row.
 pub fn Span.with_span(self, other: Span) -> Span {
-  Span { first: min(@first, other.first), last: max(@last, other.last) }
+  require @is_on(other.ring) and other.is_on(@ring)
+  claim result.covers(self) and result.covers(other)
+
+  Span {
+    first: min(@first, other.first),
+    last: if @ring == other.ring {
+      max(@last, other.last)
+    } else if @ring is none {
+      other.last
+    } else {
+      @last
+    },
+    ring: @ring else other.ring,
+  }
+}
+
+// The same, if the other starts once this has led into the ring's first row.
+pub fn Span.with_next_lap(self, other: Span, ring: Ring) -> Span {
+  require @is_on(ring) and other.is_on(ring) and other.ring is none
+  claim result.covers(self) and result.covers(other)
+
+  Span {
+    first: @first,
+    last: if @ring is none { other.last } else { max(@last, other.last) },
+    ring,
+  }
+}
+
+// It's true if there's no ring.
+fn Span.is_on(self, given: Ring?) -> Bool {
+  ring = given else return true
+  ring.first <= @first and @last <= ring.last and (@ring else ring) == ring
+}
+
+// All of the ring, from this stretch on.
+pub fn Ring.from(self, stretch: Size) -> Span {
+  require @first <= stretch <= @last
+
+  if stretch == @first { return Span { first: @first, last: @last } }
+  Span { first: stretch, last: stretch - 1, ring: self }
+}
+
+pub fn Span.without_first(self) -> Span {
+  if @ring is some(it) and @first == it.last { return Span { first: it.first, last: @last } }
+  Span { ..self, first: @first + 1 }
+}
+
+pub fn Span.without_last(self) -> Span {
+  if @ring is some(it) and @last == it.first { return Span { first: @first, last: it.last } }
+  Span { ..self, last: @last - 1 }
 }

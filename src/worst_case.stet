@@ -1,49 +1,62 @@
 // The most delay that a piece of road could have, going by its readings from `seen` on.
 part of queues
 
-// The plain version, for the segments from `start` up to `end`.
-pub spec fn worst_case_of(
-  roads: Roads,
-  readings: Readings,
-  seen: Moment,
-  start: Int,
-  end: Int,
-) -> Int {
+// The plain version, for the segments between the span's places.
+pub spec fn worst_case_on(roads: Roads, readings: Readings, seen: Moment, span: Span) -> Int {
   opaque
 
-  range_list(start, end).sum(segment => worst_seconds_at(roads, readings, seen, segment))
+  (head, tail) = span.parts()
+  worst_case_along(roads, readings, seen, head)
+    + if tail is some(it) { worst_case_along(roads, readings, seen, it) } else { 0 }
+}
+
+spec fn worst_case_along(roads: Roads, readings: Readings, seen: Moment, part: Span) -> Int {
+  range_list(roads.start_at(part.first), roads.start_at(part.last + 1))
+    .sum(segment => worst_seconds_at(roads, readings, seen, segment))
 }
 
 spec fn worst_seconds_at(roads: Roads, readings: Readings, seen: Moment, segment: Int) -> Int {
   readings.worst_at(segment, seen).plain_seconds(roads.metres_at(segment), roads.usual_at(segment))
 }
 
-pub fn worst_case(roads: Roads, readings: Readings, seen: Moment, start: Size, end: Size) -> Int {
-  claim result == worst_case_of(roads, readings, seen, start, end)
+pub fn worst_case(roads: Roads, readings: Readings, seen: Moment, span: Span) -> Int {
+  claim result == worst_case_on(roads, readings, seen, span)
 
+  (head, tail) = span.parts()
+  worst_case_of_part(roads, readings, seen, head)
+    + if tail is some(it) { worst_case_of_part(roads, readings, seen, it) } else { 0 }
+}
+
+fn worst_case_of_part(roads: Roads, readings: Readings, seen: Moment, part: Span) -> Int {
+  claim result == worst_case_along(roads, readings, seen, part)
+
+  (start, end) = (roads.start_of(part.first), roads.end_of(part.last))
   entries = readings.worst_in(start, end, seen)
   total(speeds.measure(roads.metres_in(start, end), roads.usual_in(start, end), entries))
 }
 
-// Whatever the readings that are missing, thin or stale would have shown, no part of the road has
-// more delay than the worst case.
+// The delay of all the segments between the span's places.
+pub spec fn delay_on(roads: Roads, readings: Readings, span: Span) -> Int {
+  (head, tail) = span.parts()
+  delay_along(roads, readings, head)
+    + if tail is some(it) { delay_along(roads, readings, it) } else { 0 }
+}
+
+spec fn delay_along(roads: Roads, readings: Readings, part: Span) -> Int {
+  delay_of(roads, readings, roads.start_at(part.first), roads.start_at(part.last + 1) - 1)
+}
+
+// Whatever the readings that are missing, thin or stale would have shown, the road has no more
+// delay than the worst case.
 pub proof fn nothing_is_worse(
   roads: Roads,
   full: Readings,
   less: Readings,
   seen: Moment,
-  first: Int,
-  last: Int,
+  span: Span,
 ) {
-  require is_part_of(roads, less, full), 0 <= first <= last < roads.segments()
-  claim every start in 0..=first {
-    every end in last + 1..=roads.segments() {
-      delay_of(roads, full, first, last) <= worst_case_of(roads, less, seen, start, end)
-    }
-  } by {
-    prove worst_case_of(roads, less, seen, first, last + 1)
-      <= worst_case_of(roads, less, seen, start, end)
-  }
+  require is_part_of(roads, less, full)
+  claim delay_on(roads, full, span) <= worst_case_on(roads, less, seen, span)
 
   prove every it in 0..roads.segments() {
     seconds_at(roads, full, it) <= worst_seconds_at(roads, less, seen, it)
@@ -56,5 +69,9 @@ pub proof fn nothing_is_worse(
     )
   }
 
-  prove delay_of(roads, full, first, last) <= worst_case_of(roads, less, seen, first, last + 1)
+  (head, tail) = span.parts()
+  prove delay_along(roads, full, head) <= worst_case_along(roads, less, seen, head)
+  if tail is some(it) {
+    prove delay_along(roads, full, it) <= worst_case_along(roads, less, seen, it)
+  }
 }
