@@ -113,11 +113,13 @@ pub fn close_ring(edit segments: List<Segment>) {
   }
 }
 
-// Makes roads with no readings, whose lengths lie around the rules' limits.
+// Makes roads with no readings, whose lengths lie around the rules' limits. Some are rings.
 pub fn any_roads(size: Int) -> List<Segment> {
   var segments = List<Segment>(), road = 0, place = 0
   for _ in 0..size {
-    match Sim.below(12) {
+    step = Sim.below(12)
+    if step < 2 and Sim.below(2) == 1 { close_ring(edit segments) }
+    match step {
       0 => (road, place) = (road + 1, place + 1)
       1 => place += 2
       2..=6 => place += 1
@@ -133,6 +135,7 @@ pub fn any_roads(size: Int) -> List<Segment> {
     })
   }
 
+  if Sim.below(2) == 1 { close_ring(edit segments) }
   segments
 }
 

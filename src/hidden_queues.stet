@@ -7,7 +7,16 @@ part of queues
 pub spec fn may_be_bridged(roads: Roads, readings: Readings, seen: Moment, span: Span) -> Bool {
   opaque
 
-  any before in 0..roads.segments() {
+  may_be_bridged_along(roads, readings, seen, span)
+    or (roads.ring_at(span.first) is some(ring)
+      and may_be_bridged_across(roads, readings, seen, span, ring))
+}
+
+// They'd join by rows that are next to each other in the file.
+spec fn may_be_bridged_along(roads: Roads, readings: Readings, seen: Moment, span: Span) -> Bool {
+  opaque
+
+  span.ring is none and any before in 0..roads.segments() {
     any later in 0..roads.segments() {
       roads.stretch_at(before) < span.first
         and span.last < roads.stretch_at(later)
@@ -18,21 +27,87 @@ pub spec fn may_be_bridged(roads: Roads, readings: Readings, seen: Moment, span:
   }
 }
 
+// They'd join past the ring's first row, which is before the span, after it or inside it.
+spec fn may_be_bridged_across(
+  roads: Roads,
+  readings: Readings,
+  seen: Moment,
+  span: Span,
+  ring: Ring,
+) -> Bool {
+  (start, end) = (roads.start_at(span.first), roads.start_at(span.last + 1))
+  if span.ring is not none {
+    return has_doubts_across(roads, readings, seen, ring, end, start)
+  }
+
+  has_doubts_across(roads, readings, seen, ring, end, roads.ring_end(ring))
+    or has_doubts_across(roads, readings, seen, ring, roads.ring_start(ring), start)
+}
+
+// Two of the segments from `start` up to `end` may be slow, and would join past the first row.
+spec fn has_doubts_across(
+  roads: Roads,
+  readings: Readings,
+  seen: Moment,
+  ring: Ring,
+  start: Int,
+  end: Int,
+) -> Bool {
+  opaque
+
+  any before in start..end {
+    any later in start..end {
+      may_be_slow_at(roads, readings, seen, before)
+        and may_be_slow_at(roads, readings, seen, later)
+        and are_near_across(roads, ring, before, later)
+    }
+  }
+}
+
 spec fn may_be_slow_at(roads: Roads, readings: Readings, seen: Moment, segment: Int) -> Bool {
   readings.may_be_slow_at(segment, seen, roads.usual_at(segment))
 }
 
-// Only the nearest segment that's in doubt on each side has to be tried.
 pub fn could_hide_queue(roads: Roads, readings: Readings, seen: Moment, span: Span) -> Bool {
-  require span.first <= span.last
   claim result == may_be_bridged(roads, readings, seen, span)
 
+  if could_hide_along(roads, readings, seen, span) { return true }
+  ring = roads.ring_of(span.first) else return false
+  (start, end) = (roads.start_of(span.first), roads.end_of(span.last))
+  if span.ring is not none {
+    return could_hide_across(roads, readings, seen, ring, end, start)
+  }
+
+  could_hide_across(roads, readings, seen, ring, end, roads.end_of(ring.last))
+    or could_hide_across(roads, readings, seen, ring, roads.start_of(ring.first), start)
+}
+
+// Only the nearest segment that's in doubt on each side has to be tried.
+fn could_hide_along(roads: Roads, readings: Readings, seen: Moment, span: Span) -> Bool {
+  claim result == may_be_bridged_along(roads, readings, seen, span)
+
+  if span.ring is not none { return false }
   (start, end) = (roads.start_of(span.first), roads.end_of(span.last))
   proof only_near_doubts_count(roads, readings, seen, span, start, end)
   before = doubt_before(roads, readings, seen, start) else return false
   later = doubt_from(roads, readings, seen, end) else return false
   proof nearest_doubts_decide(roads, readings, seen, span, start, end, before, later)
   joined_stretch(roads, before, roads.stretch_of(before), later) is not none
+}
+
+fn could_hide_across(
+  roads: Roads,
+  readings: Readings,
+  seen: Moment,
+  ring: Ring,
+  start: Size,
+  end: Size,
+) -> Bool {
+  claim result == has_doubts_across(roads, readings, seen, ring, start, end)
+
+  before = doubt_before(roads, readings, seen, end) else return false
+  later = doubt_from(roads, readings, seen, start) else return false
+  joins_across(roads, ring, before, later)
 }
 
 // Returns the last segment before `start` that may be slow, unless it's too far away to bridge.

@@ -125,7 +125,7 @@ fn print(text: Str) {
 // The state of the roads at the bulletin's time.
 type Survey { now: Moment, roads: Roads, feed: Feed, jams: List<Queue> }
   claim every jam in @jams { jam.is_right(@roads, @feed.readings) }
-  claim queues.has_all(@jams, @roads, @feed.readings, 0, @roads.segments())
+  claim queues.has_all(@jams, @roads, @feed.readings)
 
 fn take_survey(readings: cli.FileOrDash, edit known: Network, given: Moment?) -> Survey {
   (current, now) = read_feed(readings, edit known, given)

@@ -288,7 +288,7 @@ test "after any morning, the news that's left is just what didn't fit" (size: Co
 }
 
 fn stretches_in(spans: [Span]) -> Set<Int> {
-  Set.of(spans.flat_map(span => List.filled_by(span.last + 1 - span.first, at => span.first + at)))
+  Set.of(spans.flat_map(span => span.stretches().map(it => Int(it))))
 }
 
 test "a bulletin only follows up what listeners have really heard" (size: Count) {

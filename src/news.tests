@@ -61,6 +61,30 @@ test "a short stretch isn't clear while a queue across it could be hidden" {
   expect bulletins(". S/.|? ./?") == "new 1-1|cleared 1-1"
 }
 
+test "nor is it on a ring, wherever the first row is" {
+  expect bulletins("S . .. .@|. ? .. ?@|. . .. ?@") == "new 0-0|eased_away 0-0|cleared 0-0"
+  expect bulletins(". .. . S@|? .. ? .@|? .. . .@") == "new 3-3|eased_away 3-3|cleared 3-3"
+
+  // It takes two segments to make a queue across it.
+  expect bulletins("S .@|. ?@") == "new 0-0|cleared 0-0"
+}
+
+test "a jam that creeps or merges past a ring's first row is the same jam" {
+  expect bulletins(". .. S S@|S .. . S@|S S. . .@|. .. . .@")
+    == "new 2-3|continuing 3-0|continuing 0-1|cleared 0-1"
+  expect bulletins("S. .. .S@|Ss .. sS@|.. .. ..@") == "new 2-0|continuing 2-0|cleared 2-0"
+  expect bulletins(".S .. S.@|sS .. Ss@") == "new 0-0, new 2-2|continuing 2-0"
+  expect bulletins("SS .. SS@|S? .. ?S@|S? .. ??@") == "new 2-0|continuing 2-0|continuing 0-0"
+  expect bulletins("SS .. SS@|?S .. S?@|.. .. ..@") == "new 2-0|continuing 2-0|cleared 2-0"
+}
+
+test "one that went all the way round is cut at the first row, until it has left some of the ring" {
+  expect bulletins("S SS SS S@|. .. .. .@") == "new 0-3|cleared 0-3"
+  expect bulletins("S SS SS S@|S .. .. S@|. .. .. .@") == "new 0-3|eased 3-0|cleared 3-0"
+  expect bulletins("S SS SS S@|S .. ?? S@|. .. .. .@") == "new 0-3|continuing 3-0|cleared 2-0"
+  expect bulletins("S SS SS S@|S ?? ?? S@|. .. .. .@") == "new 0-3|continuing 3-0|cleared 0-3"
+}
+
 test "jams that creep or merge are the same jams" {
   expect bulletins("S S .|. S S|. . .") == "new 0-1|continuing 1-2|cleared 1-2"
   expect bulletins("S .. S|S s. S") == "new 0-0, new 2-2|continuing 0-2"
@@ -189,10 +213,12 @@ test "whatever has eased with data missing has really fallen that far" (size: Co
   (roads, _) = fixtures.parse_both(real)
   for story in stories_on(with_data_lost(real), told) {
     if story.kind is not :eased | :eased_away { continue }
-    var span = story.span
-    for it in story.if_left_out { span = span.with_span(it.span) }
+    places =
+      Set.of((story.if_left_out.map(it => it.span) + [story.span]).flat_map(it => it.stretches()))
+    delay = places.keys().sum(it => {
+      real[roads.start_of(it)..roads.end_of(it)].sum(segment => segment.extra_seconds())
+    })
 
-    delay = real[roads.start_of(span.first)..roads.end_of(span.last)].sum(it => it.extra_seconds())
     expect delay <= story.last_figure - 300 and 4 * delay <= 3 * story.last_figure
   }
 }

@@ -65,7 +65,28 @@ fn are_joined(piece: [Segment]) -> Bool {
   piece[1..piece.size - 1].sum(segment => segment.metres) <= 500
 }
 
+// On a ring, `last` may be before `first`.
 pub data Jam { first: Int, last: Int, seconds: Int }
+
+// The positions from one segment to another, in driving order.
+pub fn path(segments: [Segment], first: Int, last: Int) -> List<Int> {
+  (start, end) = road_around(segments, first)
+  var found: List<Int> = [first], at = first
+  while at != last {
+    at = if at == end { start } else { at + 1 }
+    found.push(at)
+  }
+
+  found
+}
+
+// Whether the slow segments are on a ring, and in one queue by way of its first row.
+fn are_joined_across(segments: [Segment], before: Int, later: Int) -> Bool {
+  (start, end) = road_around(segments, before)
+  start <= later < before
+    and segments[start].from == segments[end].to
+    and (segments[before + 1..end + 1] + segments[start..later]).sum(it => it.metres) <= 500
+}
 
 pub fn jams(segments: [Segment]) -> List<Jam> {
   var queues = List<Jam>()
@@ -78,9 +99,19 @@ pub fn jams(segments: [Segment]) -> List<Jam> {
     }
   }
 
-  for edit queue in queues {
-    queue.seconds = segments[queue.first..queue.last + 1].sum(segment => segment.extra_seconds())
+  var whole = List<Jam>()
+  for queue in queues {
+    if whole.find_where(it => are_joined_across(segments, queue.last, it.first)) is some(at) {
+      opening = whole.remove(at)
+      whole.push(Jam { ..queue, last: opening.last })
+    } else {
+      whole.push(queue)
+    }
   }
 
-  queues.filter(queue => queue.seconds >= 120)
+  for edit queue in whole {
+    queue.seconds = path(segments, queue.first, queue.last).sum(at => segments[at].extra_seconds())
+  }
+
+  whole.filter(queue => queue.seconds >= 120)
 }

@@ -2,12 +2,12 @@
 //
 // Whether two slow segments join depends only on the road between them, and never on its readings.
 // If gaps were bridged more readily than free-flowing road, losing a reading could make a jam.
-part hidden_queues, worst_case, proofs/queues, proofs/lost_data, proofs/hidden_queues
+part ring_queues, hidden_queues, worst_case, proofs/queues, proofs/lost_data, proofs/hidden_queues
 
 import csv
 import parallel
 import ./roads { Roads, stretches_are_in_order }
-import ./spans { Span }
+import ./spans { Ring, Span }
 import ./speeds { Readings }
 
 // Slow segments join across this much road, and across any length inside one stretch, where a
@@ -17,12 +17,14 @@ const max_bridge_metres = 500
 // A queue that costs this many seconds is a jam.
 const jam_seconds = 120
 
-// It begins and ends with a slow segment, and its delay includes any segments between them.
+// It begins and ends with a slow segment, and its delay includes any segments between them. If it
+// runs on past a ring's first row, `last` is before `first`.
 pub data Queue { first: Size, last: Size, span: Span, seconds: Int }
 
 // The plain version, in README.md's words. A queue begins and ends with a slow segment, is bridged
-// all the way along, and isn't bridged to anything before or after it.
-pub spec fn is_queue(roads: Roads, readings: Readings, first: Int, last: Int) -> Bool {
+// all the way along, and isn't bridged to anything before or after it. This takes the rows in the
+// file's order, and `is_whole_queue` allows for rings.
+spec fn is_queue(roads: Roads, readings: Readings, first: Int, last: Int) -> Bool {
   0 <= first <= last < roads.segments()
     and is_slow_at(roads, readings, first)
     and is_slow_at(roads, readings, last)
@@ -78,21 +80,23 @@ spec fn seconds_at(roads: Roads, readings: Readings, segment: Int) -> Int {
 pub spec fn is_jam(roads: Roads, readings: Readings, first: Int, last: Int) -> Bool {
   opaque
 
-  is_queue(roads, readings, first, last) and delay_of(roads, readings, first, last) >= 120
+  is_whole_queue(roads, readings, first, last) and whole_delay(roads, readings, first, last) >= 120
 }
 
 pub spec fn Queue.is_right(self, roads: Roads, readings: Readings) -> Bool {
-  @first <= @last
-    and is_jam(roads, readings, @first, @last)
-    and @seconds == delay_of(roads, readings, @first, @last)
-    and @span.first == roads.stretch_at(@first)
-    and @span.last == roads.stretch_at(@last)
+  is_jam(roads, readings, @first, @last) and @is_measured(roads, readings)
 }
 
-// Whether the list has every jam that begins from `start` up to `end`.
-pub spec fn has_all(jams: [Queue], roads: Roads, readings: Readings, start: Int, end: Int) -> Bool {
-  every first in start..end {
-    every last in first..roads.segments() {
+spec fn Queue.is_measured(self, roads: Roads, readings: Readings) -> Bool {
+  @seconds == whole_delay(roads, readings, @first, @last)
+    and @span.first == roads.stretch_at(@first)
+    and @span.last == roads.stretch_at(@last)
+    and @span.ring == if @first <= @last { none } else { roads.ring_at(@span.first) }
+}
+
+pub spec fn has_all(jams: [Queue], roads: Roads, readings: Readings) -> Bool {
+  every first in 0..roads.segments() {
+    every last in 0..roads.segments() {
       if is_jam(roads, readings, first, last) {
         any jam in jams { jam.first == first and jam.last == last }
       }
@@ -100,9 +104,9 @@ pub spec fn has_all(jams: [Queue], roads: Roads, readings: Readings, start: Int,
   }
 }
 
-spec fn are_in_order(jams: [Queue]) -> Bool {
-  every later in 0..jams.size {
-    every at in 0..later { jams[at].last < jams[later].first }
+spec fn are_in_order(queues: [Queue]) -> Bool {
+  every later in 0..queues.size {
+    every at in 0..later { max(queues[at].first, queues[at].last) < queues[later].first }
   }
 }
 
@@ -112,11 +116,12 @@ pub fn find_jams(roads: Roads, readings: Readings) -> List<Queue> {
 
   // These are exactly the plain version's jams, each once and in the order of the roads file.
   claim every jam in result { jam.is_right(roads, readings) }
-  claim has_all(result, roads, readings, 0, roads.segments())
+  claim has_all(result, roads, readings)
   claim are_in_order(result)
 
   claim every jam in result {
-    jam.last < readings.size()
+    jam.first < readings.size()
+      and jam.last < readings.size()
       and readings.get(jam.first).is_slow(roads.usual_of(jam.first))
       and readings.get(jam.last).is_slow(roads.usual_of(jam.last))
   } by {
@@ -124,10 +129,19 @@ pub fn find_jams(roads: Roads, readings: Readings) -> List<Queue> {
   }
 
   breaks = roads.breaks()
-  parts =
-    parallel.filled_by(breaks.size - 1, at => jams_in(roads, readings, breaks[at], breaks[at + 1]))
+  parts = parallel.filled_by(breaks.size - 1, at => {
+    queues_in(roads, readings, breaks[at], breaks[at + 1])
+  })
+
   proof parts_add_up(roads, readings, breaks, parts, parts.size)
-  parts.flatten()
+  found = parts.flatten()
+  whole = parallel.filled_by(found.size, at => whole_queue(roads, readings, found, at))
+  var jams = List<Queue>()
+  for queue in whole {
+    if queue is some(it) and it.seconds >= jam_seconds { jams.push(it) }
+  }
+
+  jams
 }
 
 // However slow it is, a road has no jam if each segment has a gap or its usual speed.
@@ -170,35 +184,56 @@ pub spec fn is_part_of(roads: Roads, less: Readings, full: Readings) -> Bool {
   every segment in 0..roads.segments() { less.at(segment).is_part_of(full.at(segment)) }
 }
 
-spec fn are_jams_in(jams: [Queue], roads: Roads, readings: Readings, start: Int, end: Int) -> Bool {
+// They're just the queues that begin from `start` up to `end`, with no ring joined up.
+spec fn are_queues_in(
+  queues: [Queue],
+  roads: Roads,
+  readings: Readings,
+  start: Int,
+  end: Int,
+) -> Bool {
   opaque
 
-  (every jam in jams {
-    jam.is_right(roads, readings) and start <= jam.first and jam.last < end
+  (every it in queues {
+    it.is_found(roads, readings) and start <= it.first and it.last < end
   })
-    and has_all(jams, roads, readings, start, end)
-    and are_in_order(jams)
+    and are_in_order(queues)
+    and every first in start..end {
+      every last in first..roads.segments() {
+        if is_queue(roads, readings, first, last) {
+          any it in queues { it.first == first and it.last == last }
+        }
+      }
+    }
 }
 
-fn jams_in(roads: Roads, readings: Readings, start: Size, end: Size) -> List<Queue> {
+spec fn Queue.is_found(self, roads: Roads, readings: Readings) -> Bool {
+  is_queue(roads, readings, @first, @last)
+    and @seconds == delay_of(roads, readings, @first, @last)
+    and @span.first == roads.stretch_at(@first)
+    and @span.last == roads.stretch_at(@last)
+    and @span.ring is none
+}
+
+fn queues_in(roads: Roads, readings: Readings, start: Size, end: Size) -> List<Queue> {
   require start <= end <= readings.size(), readings.size() == roads.size()
   proved require roads.is_break(start), roads.is_break(end)
-  claim are_jams_in(result, roads, readings, start, end)
+  claim are_queues_in(result, roads, readings, start, end)
 
   roads.prefetch(start, end)
   is_slow = find_slow_in(roads, readings, start, end)
-  var jams = List<Queue>(), next = next_slow(is_slow, 0)
+  var queues = List<Queue>(), next = next_slow(is_slow, 0)
   spec var done = Int(start)
   proof break_is_not_bridged(roads, readings, end)
   while next is some(offset) {
-    // Every jam before `done` has been found, and nothing is slow from there to the next queue.
+    // Every queue before `done` has been found, and nothing is slow from there to the next queue.
     invariant start <= done <= start + (next else is_slow.size) <= end
     invariant if next is some(it) {
       it < is_slow.size and is_slow_at(roads, readings, start + it)
     }
 
     invariant is_clear(roads, readings, done, start + (next else is_slow.size))
-    invariant are_jams_in(jams, roads, readings, start, done)
+    invariant are_queues_in(queues, roads, readings, start, done)
       and not is_bridged(roads, readings, done)
 
     first = start + offset
@@ -227,12 +262,12 @@ fn jams_in(roads: Roads, readings: Readings, start: Size, end: Size) -> List<Que
     seconds = total(seconds_in(roads, readings, first, last + 1))
     span = Span { first: first_stretch, last: last_stretch }
     queue = Queue { first, last, span, seconds }
-    proof queue_comes_next(roads, readings, jams, start, done, queue)
+    proof queue_comes_next(roads, readings, queues, start, done, queue)
     spec done = last + 1
-    if seconds >= jam_seconds { jams.push(queue) }
+    queues.push(queue)
   }
 
-  jams
+  queues
 }
 
 fn find_slow_in(roads: Roads, readings: Readings, start: Size, end: Size) -> List<Bool> {
@@ -285,21 +320,31 @@ fn joined_stretch(roads: Roads, last: Size, last_stretch: Size, next: Size) -> S
   claim if result is some(stretch) { stretch == roads.stretch_at(next) }
 
   proof unfold are_near(roads, last, next)
-  var metres = 0
-  for segment in last + 1..next {
-    invariant metres == metres_between(roads, last, segment) and metres <= 500
-
-    metres += roads.metres_of(segment)
-    proof less_road_is_shorter(roads, last, next, last, segment + 1)
-    if metres > max_bridge_metres { return none }
-  }
-
+  if bridge_metres(roads, last + 1, next) is none { return none }
   next_stretch = roads.stretch_of(next)
   for stretch in last_stretch + 1..=next_stretch {
     if not roads.follows_on(stretch) { return none }
   }
 
   next_stretch
+}
+
+// Returns the length of the segments from `start` up to `end`, unless it's too long to bridge.
+fn bridge_metres(roads: Roads, start: Size, end: Size) -> Int? {
+  proved require start <= end
+  claim (result is none) == (metres_between(roads, start - 1, end) > 500)
+  claim if result is some(it) { it == metres_between(roads, start - 1, end) }
+
+  var metres = 0
+  for segment in start..end {
+    invariant metres == metres_between(roads, start - 1, segment) and metres <= 500
+
+    metres += roads.metres_of(segment)
+    proof less_road_is_shorter(roads, start - 1, end, start - 1, segment + 1)
+    if metres > max_bridge_metres { return none }
+  }
+
+  metres
 }
 
 // `ids_of` returns the id of each segment.

@@ -5,7 +5,9 @@ fn jams_on(segments: [Segment]) -> List<Jam> {
   (roads, feed) = fixtures.parse_both(segments)
   jams = find_jams(roads, feed.readings)
   for jam in jams {
-    expect jam.span == Span { first: roads.stretch_of(jam.first), last: roads.stretch_of(jam.last) }
+    (first, last) = (roads.stretch_of(jam.first), roads.stretch_of(jam.last))
+    ring = if jam.last < jam.first { roads.ring_of(first) } else { none }
+    expect jam.span == Span { first, last, ring }
   }
 
   jams.map(jam => Jam { first: jam.first, last: jam.last, seconds: jam.seconds })
@@ -27,6 +29,16 @@ test sketched_jams {
   "S/S"     => "0-0: 340, 1-1: 340"
 }
 
+test "a queue runs on past a ring's first row, unless it goes all the way round" {
+  expect sketched_jams("s .. s@") == "3-0: 120"
+  expect sketched_jams("?s .. s@") == "4-1: 120"
+  expect sketched_jams(".s .. s.@") == ""
+  expect sketched_jams("S .. S .. S@/S") == "3-3: 340, 6-0: 680, 7-7: 340"
+  expect sketched_jams("S .. S") == "0-0: 340, 3-3: 340"
+  expect sketched_jams(". S S@") == "1-2: 680"
+  expect sketched_jams("S..S@") == "0-3: 680"
+}
+
 type Count = Int where 1 <= it <= 80
 
 test "the jams and their seconds are the plain version's" (size: Count) {
@@ -38,9 +50,11 @@ test "losing data never makes a jam, or makes one longer or slower" (size: Count
   segments = with_any_readings(any_roads(size))
   real = jams_on(segments)
   for jam in jams_on(with_data_lost(segments)) {
-    expect real.any(
-      it => it.first <= jam.first and jam.last <= it.last and jam.seconds <= it.seconds
-    )
+    members = plain.path(segments, jam.first, jam.last)
+    expect real.any(it => {
+      Set.of(plain.path(segments, it.first, it.last)).has_all(Set.of(members))
+        and jam.seconds <= it.seconds
+    })
   }
 }
 

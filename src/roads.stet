@@ -139,6 +139,11 @@ pub spec fn Roads.ring_at(self, stretch: Int) -> Ring? {
   @rings.first_where(it => it.has(stretch))
 }
 
+// The ring's segments are those from its start up to its end.
+pub spec fn Roads.ring_start(self, ring: Ring) -> Int { @start_at(ring.first) }
+
+pub spec fn Roads.ring_end(self, ring: Ring) -> Int { @start_at(ring.last + 1) }
+
 pub fn Roads.of(take sections: List<Section>) -> Roads {
   require every it in sections { it.size > 0 }
   claim result.sections == sections

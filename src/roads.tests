@@ -1,4 +1,3 @@
-import sim
 import ./fixtures { parse_roads }
 import ./plain
 import ./rows
@@ -58,13 +57,7 @@ test "a ring is an unbroken road that ends where it starts, wherever the section
   size: Count,
   part: Count,
 ) {
-  var segments = List<plain.Segment>()
-  for number in 0..1 + size / 6 {
-    segments.extend(fixtures.any_roads(1 + Sim.below(9))
-      .map(it => { plain.Segment { ..it, road: "{number} {it.road}" } }))
-    if Sim.below(3) < 2 { fixtures.close_ring(edit segments) }
-  }
-
+  segments = fixtures.any_roads(size)
   roads = Roads.of(fixtures.parse_listing(fixtures.roads_text(segments), none, part).sections)
   for at in 0..segments.size {
     (start, end) = plain.road_around(segments, at)

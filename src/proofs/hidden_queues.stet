@@ -20,12 +20,10 @@ spec fn is_sure_from(roads: Roads, readings: Readings, seen: Moment, end: Int) -
 
 // The span's segments are those from `start` up to `end`.
 spec fn lies_at(roads: Roads, span: Span, start: Int, end: Int) -> Bool {
-  span.first <= span.last
-    and 0 <= start < end <= roads.segments()
-    and every it in 0..roads.segments() {
-      (it < start) == (roads.stretch_at(it) < span.first)
-        and (it < end) == (roads.stretch_at(it) <= span.last)
-    }
+  span.ring is none and 0 <= start < end <= roads.segments() and every it in 0..roads.segments() {
+    (it < start) == (roads.stretch_at(it) < span.first)
+      and (it < end) == (roads.stretch_at(it) <= span.last)
+  }
 }
 
 proof fn only_near_doubts_count(
@@ -39,7 +37,7 @@ proof fn only_near_doubts_count(
   require lies_at(roads, span, start, end)
   claim if is_sure_before(roads, readings, seen, start)
       or is_sure_from(roads, readings, seen, end) {
-    not may_be_bridged(roads, readings, seen, span)
+    not may_be_bridged_along(roads, readings, seen, span)
   }
 }
 
@@ -57,7 +55,7 @@ proof fn nearest_doubts_decide(
   require may_be_slow_at(roads, readings, seen, before),
     is_sure(roads, readings, seen, before + 1, start)
   require may_be_slow_at(roads, readings, seen, later), is_sure(roads, readings, seen, end, later)
-  claim may_be_bridged(roads, readings, seen, span) == are_near(roads, before, later)
+  claim may_be_bridged_along(roads, readings, seen, span) == are_near(roads, before, later)
 
   prove every a in 0..before + 1 {
     every b in later..roads.segments() {

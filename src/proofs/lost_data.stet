@@ -58,8 +58,7 @@ proof fn no_segment_gets_worse(roads: Roads, full: Readings, less: Readings) {
 
 proof fn jam_is_real(roads: Roads, full: Readings, less: Readings, jam: Queue, all: [Queue]) {
   require is_part_of(roads, less, full), jam.is_right(roads, less)
-  require has_all(all, roads, full, 0, roads.segments()),
-    every it in all { it.is_right(roads, full) }
+  require has_all(all, roads, full), every it in all { it.is_right(roads, full) }
   claim any real in all {
     real.first <= jam.first and jam.last <= real.last and jam.seconds <= real.seconds
   }

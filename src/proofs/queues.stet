@@ -1,5 +1,5 @@
 // Why a search that only looks at each slow segment and the next one finds the plain version's
-// jams.
+// queues.
 part of queues
 
 // No segment from `start` up to `end` is slow.
@@ -55,25 +55,18 @@ proof fn neighbors_decide(roads: Roads, readings: Readings, last: Int, next: Int
 proof fn queue_comes_next(
   roads: Roads,
   readings: Readings,
-  jams: [Queue],
+  queues: [Queue],
   start: Int,
   done: Int,
   queue: Queue,
 ) {
   require start <= done <= queue.first, is_clear(roads, readings, done, queue.first)
-  require are_jams_in(jams, roads, readings, start, done)
-  require is_queue(roads, readings, queue.first, queue.last)
-  require queue.seconds == delay_of(roads, readings, queue.first, queue.last)
-  require queue.span.first == roads.stretch_at(queue.first),
-    queue.span.last == roads.stretch_at(queue.last)
-  claim if queue.seconds >= 120 {
-    are_jams_in(jams + [queue], roads, readings, start, queue.last + 1)
-  } else {
-    are_jams_in(jams, roads, readings, start, queue.last + 1)
-  }
+  require are_queues_in(queues, roads, readings, start, done)
+  require queue.is_found(roads, readings)
+  claim are_queues_in(queues + [queue], roads, readings, start, queue.last + 1)
 }
 
-proof fn jams_join(
+proof fn queues_join(
   roads: Roads,
   readings: Readings,
   a: [Queue],
@@ -83,9 +76,9 @@ proof fn jams_join(
   end: Int,
 ) {
   require start <= middle <= end
-  require are_jams_in(a, roads, readings, start, middle),
-    are_jams_in(b, roads, readings, middle, end)
-  claim are_jams_in(a + b, roads, readings, start, end)
+  require are_queues_in(a, roads, readings, start, middle),
+    are_queues_in(b, roads, readings, middle, end)
+  claim are_queues_in(a + b, roads, readings, start, end)
 }
 
 proof fn parts_add_up(
@@ -98,15 +91,15 @@ proof fn parts_add_up(
   require 0 <= count <= parts.size, breaks.size == parts.size + 1, breaks[0] == 0
   require every at in 0..parts.size {
     breaks[at] <= breaks[at + 1]
-      and are_jams_in(parts[at], roads, readings, breaks[at], breaks[at + 1])
+      and are_queues_in(parts[at], roads, readings, breaks[at], breaks[at + 1])
   }
 
   decreases count
-  claim are_jams_in(parts[..count].flat_map(it => it), roads, readings, 0, breaks[count])
+  claim are_queues_in(parts[..count].flat_map(it => it), roads, readings, 0, breaks[count])
 
   if count > 0 {
     parts_add_up(roads, readings, breaks, parts, count - 1)
-    jams_join(
+    queues_join(
       roads,
       readings,
       parts[..count - 1].flat_map(it => it),
@@ -120,7 +113,7 @@ proof fn parts_add_up(
 
 proof fn ends_are_slow(roads: Roads, readings: Readings, jam: Queue) {
   require jam.is_right(roads, readings)
-  claim jam.last < roads.segments()
+  claim jam.first < roads.segments() and jam.last < roads.segments()
   claim readings.at(jam.first).plain_is_slow(roads.usual_at(jam.first))
   claim readings.at(jam.last).plain_is_slow(roads.usual_at(jam.last))
 }

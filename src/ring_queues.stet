@@ -1,0 +1,83 @@
+// Joins the queue at the end of a ring's rows to the one at their start.
+part of queues
+
+// The plain version. Where a ring's last slow segment joins its first, so do their queues. If
+// that's one queue, it goes all the way round, and is left cut at the first row.
+pub spec fn is_whole_queue(roads: Roads, readings: Readings, first: Int, last: Int) -> Bool {
+  ring = joined_ring(roads, readings, first) else return is_queue(roads, readings, first, last)
+  (opening, closing) = (first_slow(roads, readings, ring), last_slow(roads, readings, ring))
+  if first <= last {
+    is_queue(roads, readings, first, last) and (first == opening) == (last == closing)
+  } else {
+    is_queue(roads, readings, first, closing) and is_queue(roads, readings, opening, last)
+  }
+}
+
+pub spec fn whole_delay(roads: Roads, readings: Readings, first: Int, last: Int) -> Int {
+  ring = joined_ring(roads, readings, first) else return delay_of(roads, readings, first, last)
+  (start, end) = (roads.ring_start(ring), roads.ring_end(ring))
+  if first <= last {
+    delay_of(roads, readings, first, last)
+  } else {
+    delay_of(roads, readings, first, end - 1) + delay_of(roads, readings, start, last)
+  }
+}
+
+// The segment's ring, if its last slow segment joins its first.
+spec fn joined_ring(roads: Roads, readings: Readings, segment: Int) -> Ring? {
+  ring = try roads.ring_at(roads.stretch_at(segment))
+  (opening, closing) = (first_slow(roads, readings, ring), last_slow(roads, readings, ring))
+  if are_near_across(roads, ring, closing, opening) { ring } else { none }
+}
+
+// It's the ring's end if there's none.
+spec fn first_slow(roads: Roads, readings: Readings, ring: Ring) -> Int {
+  opaque
+
+  (start, end) = (roads.ring_start(ring), roads.ring_end(ring))
+  range_list(start, end).first_where(it => is_slow_at(roads, readings, it)) else end
+}
+
+// It's just before the ring's start if there's none.
+spec fn last_slow(roads: Roads, readings: Readings, ring: Ring) -> Int {
+  opaque
+
+  (start, end) = (roads.ring_start(ring), roads.ring_end(ring))
+  range_list(start, end).last_where(it => is_slow_at(roads, readings, it)) else start - 1
+}
+
+// From one segment of the ring, it's at most 500 m past the first row to the other.
+spec fn are_near_across(roads: Roads, ring: Ring, before: Int, later: Int) -> Bool {
+  (start, end) = (roads.ring_start(ring), roads.ring_end(ring))
+  start <= later < before < end
+    and metres_between(roads, before, end) + metres_between(roads, start - 1, later) <= 500
+}
+
+fn joins_across(roads: Roads, ring: Ring, before: Size, later: Size) -> Bool {
+  claim result == are_near_across(roads, ring, before, later)
+
+  (start, end) = (roads.start_of(ring.first), roads.end_of(ring.last))
+  if not (start <= later < before < end) { return false }
+  to_end = bridge_metres(roads, before + 1, end) else return false
+  from_start = bridge_metres(roads, start, later) else return false
+  to_end + from_start <= max_bridge_metres
+}
+
+// Returns the whole of the queue at `at`, or none if that began at the end of its ring's rows.
+fn whole_queue(roads: Roads, readings: Readings, queues: [Queue], at: Size) -> Queue? {
+  queue = queues[at]
+  ring = roads.ring_of(queue.span.first) else return queue
+  (start, end) = (roads.start_of(ring.first), roads.end_of(ring.last))
+  opening = queues[queues.partition_point(it => it.first < start)]
+  closing = queues[queues.partition_point(it => it.first < end) - 1]
+  if queue != opening and queue != closing { return queue }
+  if opening == closing or not joins_across(roads, ring, closing.last, opening.first) {
+    return queue
+  }
+
+  if queue == opening { return none }
+  seconds = total(seconds_in(roads, readings, closing.first, end))
+    + total(seconds_in(roads, readings, start, opening.last + 1))
+  span = Span { first: closing.span.first, last: opening.span.last, ring }
+  Queue { first: closing.first, last: opening.last, span, seconds }
+}
