@@ -1,8 +1,7 @@
 # Notes
 
 ## Open questions about the spec
-- **Should a sign-off ever be read in place of a closure?** The ticket makes it the last line, but rule 6 says that nothing else is read while a closure is left out. So today it's only read if it fits after every closure. Otherwise it's left out, and the reporter is told.
-- **Should a sign-off count towards `--words`?** The ticket doesn't say, but it's part of the script, so by rule 5 it does. It can crowd out any story but a closure, and one that's longer than `--words` is never read.
+- **Should a queue that goes all the way round a ring always count the whole ring?** The ticket cuts it at the first row, which leaves out any mild delay between its last slow segment and its first. A gap elsewhere on the ring would bring that delay in, and could make a jam, against rule 3. So today that road counts just when the queue is under two minutes without it. Counting it always would be simpler, and would keep a gap from ever adding those seconds.
 
 ## Rules that must always hold
 1. A road that's no slower than usual isn't news, however slow that is.
@@ -21,12 +20,16 @@
 14. A sign-off is never cut short or reworded, and nothing follows it.
 15. A reading that's trusted enough to end a jam counts in full towards one.
 16. No road is called back to normal or reopened where it's closed, or was at last report.
+17. Unless trouble goes all the way round, where a ring's rows start changes no story's places or minutes.
 
 ## Other rules that a user would notice
 - Trouble that was last seen over two hours after the bulletin's time expires too, and a closure is then noted in the same way. Trouble whose end segments have left the roads file, or are no longer on one unbroken road, is forgotten without a word, even if it's a closure.
 - If the note on an expired closure can't be written, the next run writes it. The script and the exit code are the same.
 - A closure is offered in every bulletin. If its rows go missing or stale, the road "was closed at last report", which still ranks as a closure. That goes for one that hasn't had room to be read yet, too.
 - A closure keeps its turn until listeners hear that it has reopened, or it's forgotten. If a memory file has no time that a heard closure was read, that's when it was last seen.
+- A ring is the whole of an unbroken road. One that comes back to its first place and carries on, or that ends in a loop, isn't a ring. One that goes out and back under a single name is.
+- On a ring, it takes two segments in doubt to hide a queue across a jam's places, and not one that's on both sides.
+- If heard and found jams only go all the way round a ring together, the story still has the places that are found. Several are taken in the order of the rows where they start. What's remembered is cut at the first stretch in the file that they've been seen to leave, or else at the first row.
 - One closed segment closes its whole stretch, and neighboring closed stretches are one story.
 - A row that's 15 minutes old, or dated over a minute ahead, is a gap, even if it says `closed`.
 - In ending trouble, a reading's date is rounded down to the millisecond. So if a bulletin's time is finer than that, a reading from the same millisecond counts as before it.
@@ -43,7 +46,7 @@
 - If there's room for the sign-off or for the line that says there are no stories, but not for both, the script is just the sign-off.
 - A sign-off's control characters are those that names can't hold, which include Unicode's line and paragraph separators and its direction marks. One that isn't UTF-8 is refused in the same way. It's checked even with `--queues`.
 - Delays are read to the nearest minute. A word is anything between spaces.
-- A malformed row, or a segment that's listed twice, stops the command. Cells that aren't used aren't checked: `vehicles` beside a blank speed or `closed`, and the usual speeds that weren't chosen. Readings for unknown segments are counted and ignored, and an empty readings file is all gaps.
+- A malformed row, or a segment that's listed twice, stops the command. If a segment is listed twice no later than a stretch comes back, that's the mistake that's named. Cells that aren't used aren't checked: `vehicles` beside a blank speed or `closed`, and the usual speeds that weren't chosen. Readings for unknown segments are counted and ignored, and an empty readings file is all gaps.
 - Names can't be blank or hold control characters, and no cell can hold a line break.
 - A script is remembered after it's printed, so a failed save repeats news. A damaged memory file stops the command, and is left alone.
 - `--queues` neither reads nor changes the memory, and doesn't list closures.

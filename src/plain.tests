@@ -88,6 +88,17 @@ fn are_joined_across(segments: [Segment], before: Int, later: Int) -> Bool {
     and (segments[before + 1..end + 1] + segments[start..later]).sum(it => it.metres) <= 500
 }
 
+// Whether its ends are in different stretches of a ring, and join up behind it.
+pub fn goes_round(segments: [Segment], queue: Jam) -> Bool {
+  not is_same_stretch(segments[queue.first], segments[queue.last])
+    and are_joined_across(segments, queue.last, queue.first)
+}
+
+pub fn whole_road(segments: [Segment], queue: Jam) -> Jam {
+  (first, last) = road_around(segments, queue.first)
+  Jam { first, last, seconds: segments[first..last + 1].sum(it => it.extra_seconds()) }
+}
+
 pub fn jams(segments: [Segment]) -> List<Jam> {
   var queues = List<Jam>()
   for at, segment in segments {
@@ -111,6 +122,9 @@ pub fn jams(segments: [Segment]) -> List<Jam> {
 
   for edit queue in whole {
     queue.seconds = path(segments, queue.first, queue.last).sum(at => segments[at].extra_seconds())
+    if queue.seconds < 120 and goes_round(segments, queue) {
+      queue.seconds = whole_road(segments, queue).seconds
+    }
   }
 
   whole.filter(queue => queue.seconds >= 120)

@@ -1,3 +1,4 @@
+import sim
 import ./fixtures { any_roads, sketch, with_any_readings, with_data_lost }
 import ./plain { Jam, Segment }
 
@@ -46,16 +47,42 @@ test "the jams and their seconds are the plain version's" (size: Count) {
   expect jams_on(segments) == plain.jams(segments)
 }
 
-test "losing data never makes a jam, or makes one longer or slower" (size: Count) {
-  segments = with_any_readings(any_roads(size))
+fn expect_no_jam_from_lost_data(segments: [Segment]) {
   real = jams_on(segments)
   for jam in jams_on(with_data_lost(segments)) {
-    members = plain.path(segments, jam.first, jam.last)
+    members = Set.of(plain.path(segments, jam.first, jam.last))
     expect real.any(it => {
-      Set.of(plain.path(segments, it.first, it.last)).has_all(Set.of(members))
-        and jam.seconds <= it.seconds
+      // One that goes all the way round has the whole ring, though it's cut at the first row.
+      most = if plain.goes_round(segments, it) { plain.whole_road(segments, it) } else { it }
+      Set.of(plain.path(segments, most.first, most.last)).has_all(members)
+        and jam.seconds <= most.seconds
     })
   }
+}
+
+test "losing data never makes a jam, or makes one longer or slower" (size: Count) {
+  expect_no_jam_from_lost_data(with_any_readings(any_roads(size)))
+}
+
+// Each segment is a stretch of 300 m, which usually takes 36 seconds.
+fn small_ring(speeds: [Int]) -> List<Segment> {
+  List.filled_by(speeds.size, at => {
+    (from, to) = ("P{at}", "P{(at + 1) % speeds.size}")
+    Segment { road: "Ring", from, to, metres: 300, usual: 30, kmh: speeds[at], vehicles: 9 }
+  })
+}
+
+test "nor does it on a ring whose queue is only just a jam" (_run: u8) {
+  segments = small_ring(List.filled_by(3 + Sim.below(5), _ => 19 + Sim.below(4)))
+  expect jams_on(segments) == plain.jams(segments)
+  expect_no_jam_from_lost_data(segments)
+}
+
+test "a queue all round a ring counts the road at the first row, if that makes it a jam" {
+  expect jams_on(small_ring([21, 19, 21, 19, 19, 21, 20]))
+    == [Jam { first: 1, last: 6, seconds: 126 }]
+  expect jams_on(small_ring([21, 19, 21, 19, 19, 19, 19]))
+    == [Jam { first: 1, last: 6, seconds: 120 }]
 }
 
 test "a road that's as slow as usual has no jam" (size: Count) {

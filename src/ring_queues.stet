@@ -14,13 +14,22 @@ pub spec fn is_whole_queue(roads: Roads, readings: Readings, first: Int, last: I
 }
 
 pub spec fn whole_delay(roads: Roads, readings: Readings, first: Int, last: Int) -> Int {
-  ring = joined_ring(roads, readings, first) else return delay_of(roads, readings, first, last)
+  along = delay_of(roads, readings, first, last)
+  ring = joined_ring(roads, readings, first) else return along
   (start, end) = (roads.ring_start(ring), roads.ring_end(ring))
-  if first <= last {
-    delay_of(roads, readings, first, last)
-  } else {
+  if last < first {
     delay_of(roads, readings, first, end - 1) + delay_of(roads, readings, start, last)
+  } else if along < 120 and goes_round(roads, readings, ring, first, last) {
+    delay_of(roads, readings, start, end - 1)
+  } else {
+    along
   }
+}
+
+spec fn goes_round(roads: Roads, readings: Readings, ring: Ring, first: Int, last: Int) -> Bool {
+  first == first_slow(roads, readings, ring)
+    and last == last_slow(roads, readings, ring)
+    and roads.stretch_at(first) < roads.stretch_at(last)
 }
 
 // The segment's ring, if its last slow segment joins its first.
@@ -71,8 +80,13 @@ fn whole_queue(roads: Roads, readings: Readings, queues: [Queue], at: Size) -> Q
   opening = queues[queues.partition_point(it => it.first < start)]
   closing = queues[queues.partition_point(it => it.first < end) - 1]
   if queue != opening and queue != closing { return queue }
-  if opening == closing or not joins_across(roads, ring, closing.last, opening.first) {
-    return queue
+  if not joins_across(roads, ring, closing.last, opening.first) { return queue }
+  if opening == closing {
+    if queue.seconds >= jam_seconds or queue.span.first == queue.span.last { return queue }
+
+    // The cut leaves out the road at the first row. A gap elsewhere would bring that in, so if it's
+    // enough to make a jam, it has to count now, or missing data alone would make one.
+    return Queue { ..queue, seconds: total(seconds_in(roads, readings, start, end)) }
   }
 
   if queue == opening { return none }
