@@ -34,17 +34,22 @@ rng = random.Random(1)
 
 
 def make_segments():
-    """One road is longer than two of the program's sections, and some have pieces missing."""
+    """One road is a ring that's longer than two of the program's sections. Many of the others are
+    small rings, and some have pieces missing."""
     ids = rng.sample(range(10**12), SEGMENTS)
     segments, number = [], 0
     while len(segments) < SEGMENTS:
         number += 1
         road = rng.choice(["the A{}", "école\u00a0 {}", " B{}", "Route {}, north"]).format(number)
+        is_small_ring = number != 100 and rng.random() < 0.8
+        count = 6000 if number == 100 else rng.randint(1, 6 if is_small_ring else 40)
         place = 0
-        for _ in range(6000 if number == 100 else rng.randint(1, 40)):
+        for left in reversed(range(count)):
             place += 2 if number != 100 and rng.random() < 0.05 else 1
-            names = (road, f"Exit {place}", f"Exit {place + 1}")
-            for _ in range(min(rng.randint(1, 12), SEGMENTS - len(segments))):
+            end = 1 if left == 0 and (is_small_ring or number == 100) else place + 1
+            names = (road, f"Exit {place}", f"Exit {end}")
+            size = rng.randint(1, 3 if is_small_ring else 12)
+            for _ in range(min(size, SEGMENTS - len(segments))):
                 metres = rng.choice([250, 251, 500, 501, rng.randint(1, 900)])
                 segments.append(Segment(ids[len(segments)], names, metres, rng.randint(20, 130)))
     return segments
@@ -53,9 +58,15 @@ def make_segments():
 def make_trouble():
     """Returns the first segment, the length, the bulletins and the kind of each."""
     kinds = ["slow"] * 6 + ["closed", "outage"]
-    starts = [rng.randint(-2, len(BULLETINS)) for _ in range(SEGMENTS // 25)]
-    return [(rng.randrange(SEGMENTS), rng.randint(1, 12), range(at, at + 3), rng.choice(kinds))
-            for at in starts]
+    places = [[(rng.randrange(SEGMENTS), rng.randint(1, 12))] for _ in range(SEGMENTS // 25)]
+
+    # Some is on each side of a ring's first row.
+    rings = sorted({(it[0], it[-1]) for it in reporter.ring_of.values()})
+    for first, last in rng.sample(rings, len(rings) // 4):
+        places.append([(reporter.stretches[first][0], 1), (reporter.stretches[last][-1], 1)])
+
+    timed = [(parts, rng.randint(-2, len(BULLETINS)), rng.choice(kinds)) for parts in places]
+    return [(*part, range(at, at + 3), kind) for parts, at, kind in timed for part in parts]
 
 
 def make_row(segment, kind):
@@ -129,7 +140,8 @@ with open("roads.csv", "w", encoding="utf-8") as file:
     file.writelines(cells(it.id, *it.names, it.metres, it.usual) for it in segments)
 time.sleep(3.1)  # A roads file is only cached once it has stopped changing.
 
-troubles, reporter, seen = make_trouble(), Reporter(segments), Counter()
+reporter = Reporter(segments)
+troubles, seen, across = make_trouble(), Counter(), set()
 os.mkdir("uncached")
 for number, (minute, word_limit) in enumerate(BULLETINS):
     rows = make_rows(number)
@@ -138,6 +150,7 @@ for number, (minute, word_limit) in enumerate(BULLETINS):
     aired, left_out, dropped, ending = reporter.bulletin(rows, minute, word_limit, major, sign_off)
     assert bool(ending) == (minute in (30, 40))
     seen.update([(it.kind, "aired") for it in aired] + [(it.kind, "left out") for it in left_out])
+    across.update(it.kind for it in aired + left_out if it.about.last < it.about.first)
     script = "".join(" ".join(reporter.words(it)) + "\n" for it in aired)
     expected = (script + ending, expected_notes(rows, left_out, dropped, sign_off and not ending))
 
@@ -162,3 +175,4 @@ for number, (minute, word_limit) in enumerate(BULLETINS):
 assert os.listdir("uncached") == ["told.json"]
 assert dropped, "no closure expired in the last bulletin"
 assert len(seen) == 2 * len(KINDS), f"some kind wasn't both aired and left out: {seen}"
+assert len(across) == len(KINDS), f"some kind never ran past a ring's first row: {across}"

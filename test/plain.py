@@ -2,14 +2,14 @@
 the words of README.md and NOTES.md, in exact fractions, and is given values in place of files."""
 from collections import namedtuple
 from fractions import Fraction
-from itertools import groupby
+from itertools import groupby, takewhile
 from math import inf
 
 # `names` has the road and its two places. `kmh` may be "closed", and a blank cell is None.
 Segment = namedtuple("Segment", "id names metres usual")
 Row = namedtuple("Row", "kmh vehicles age")
 
-# `first` and `last` are stretches, and `seen` is in minutes.
+# `first` and `last` are stretches, in driving order, and `seen` is in minutes.
 Trouble = namedtuple("Trouble", "first last seconds seen")
 Story = namedtuple("Story", "kind about if_aired if_left_out is_major", defaults=[False])
 
@@ -67,13 +67,8 @@ def is_closure(story):
     return story.kind in ("closed", "was_closed")
 
 
-def stretches_of(trouble):
-    return range(trouble.first, trouble.last + 1)
-
-
-def added_up(troubles):
-    first, last, seconds, seen = zip(*troubles)
-    return Trouble(min(first), max(last), sum(seconds), max(seen))
+def added_up(troubles, first, last):
+    return Trouble(first, last, sum(it.seconds for it in troubles), max(it.seen for it in troubles))
 
 
 def last_figure(story):
@@ -105,32 +100,103 @@ class Reporter:
         self.told_closures, self.told_jams, self.unread_closures = [], [], []
         self.last_read = {}  # the minute, for each stretch that listeners know to be closed
 
+        # The stretch that each one leads into, and the stretches of its ring if it's on one.
+        self.next, self.ring_of, road = {}, {}, []
+        for stretch in range(len(self.stretches)):
+            road.append(stretch)
+            if stretch + 1 < len(self.stretches) and self.meets(stretch, stretch + 1):
+                self.next[stretch] = stretch + 1
+                continue
+            if len(road) > 1 and self.meets(stretch, road[0]):
+                self.next[stretch] = road[0]
+                self.ring_of.update(dict.fromkeys(road, road))
+            road = []
+        self.previous = {after: stretch for stretch, after in self.next.items()}
+
     def names(self, stretch):
         return self.segments[self.stretches[stretch][0]].names
 
-    def follows_on(self, stretch):
-        (road, _, end), (next_road, start, _) = self.names(stretch - 1), self.names(stretch)
+    def meets(self, stretch, after):
+        (road, _, end), (next_road, start, _) = self.names(stretch), self.names(after)
         return (road, end) == (next_road, start)
 
-    def are_joined(self, a, b):
-        entered = range(self.stretch_of[a] + 1, self.stretch_of[b] + 1)
-        between = sum(it.metres for it in self.segments[a + 1:b])
-        return not entered or (between <= 500 and all(map(self.follows_on, entered)))
+    def stretches_of(self, trouble):
+        found = [trouble.first]
+        while found[-1] != trouble.last:
+            found.append(self.next[found[-1]])
+        return found
+
+    def runs(self, stretches, is_tied):
+        """Groups the stretches that are each tied to the next, in the order that they start."""
+        def starts(at):
+            if at in self.ring_of and all(map(is_tied, self.ring_of[at])):
+                return at == self.ring_of[at][0]
+            return at not in self.previous or not is_tied(self.previous[at])
+
+        for first in filter(starts, sorted(stretches)):
+            run = [first]
+            while is_tied(run[-1]) and self.next[run[-1]] != first:
+                run.append(self.next[run[-1]])
+            yield run
+
+    def walk(self, at, step):
+        """Yields the segments ahead of this one, or behind it, once round any ring."""
+        here = at
+        while True:
+            stretch = self.stretch_of[here]
+            if here + step in self.stretches[stretch]:
+                here += step
+            else:
+                entered = (self.next if step == 1 else self.previous).get(stretch)
+                if entered is None:
+                    return
+                here = self.stretches[entered][0 if step == 1 else -1]
+            if here == at:
+                return
+            yield here
+
+    def between(self, a, b):
+        return list(takewhile(lambda at: at != b, self.walk(a, 1)))
+
+    def is_near(self, a, b):
+        """Whether it's at most 500 m by road from one segment to the other."""
+        metres = 0
+        for at in self.walk(a, 1):
+            if at == b or metres > 500:
+                return metres <= 500
+            metres += self.segments[at].metres
+        return False
 
     def jams(self, rows, now):
         queues = []
         for at, segment in enumerate(self.segments):
             if 3 * believed_speed(segment, rows[at]) <= 2 * segment.usual:
-                if queues and self.are_joined(queues[-1][-1], at):
+                last = queues[-1][-1] if queues else None
+                if queues and (self.stretch_of[last] == self.stretch_of[at]
+                               or self.is_near(last, at)):
                     queues[-1].append(at)
                 else:
                     queues.append([at])
 
-        for slow in queues:
-            members = range(slow[0], slow[-1] + 1)
-            seconds = sum(extra_seconds(self.segments[at], rows[at]) for at in members)
-            if seconds >= 120:
-                yield Trouble(self.stretch_of[slow[0]], self.stretch_of[slow[-1]], seconds, now)
+        def delay(members):
+            return sum(extra_seconds(self.segments[at], rows[at]) for at in members)
+
+        def ring_of(queue):
+            return self.ring_of.get(self.stretch_of[queue[0]])
+
+        for ring, group in groupby(queues, ring_of):
+            group = list(group)
+            is_joined = ring and self.is_near(group[-1][-1], group[0][0])
+            goes_round = is_joined and len(group) == 1
+            if is_joined and not goes_round:
+                group = group[1:-1] + [group[-1] + group[0]]
+            for a, b in ((slow[0], slow[-1]) for slow in group):
+                first, last = self.stretch_of[a], self.stretch_of[b]
+                seconds = delay([a] if a == b else [a, *self.between(a, b), b])
+                if goes_round and seconds < 120 and first != last:
+                    seconds = delay([a, *self.walk(a, 1)])
+                if seconds >= 120:
+                    yield Trouble(first, last, seconds, now)
 
     def is_moving(self, stretch, rows, seen, now):
         return all(trust(since(seen, rows[at], now)) >= 1500 and rows[at].kmh > 3
@@ -141,80 +207,82 @@ class Reporter:
                    and 5 * rows[at].kmh >= 4 * self.segments[at].usual
                    for at in self.stretches[stretch])
 
-    def could_hide_queue(self, first, last, rows, seen, now):
+    def could_hide_queue(self, places, rows, seen, now):
         def may_be_slow(at):
             row = since(seen, rows[at], now)
             return not is_closed(row) and (trust(row) == 0
                                            or 3 * row.kmh <= 2 * self.segments[at].usual)
 
         def in_doubt(segments):
-            return next(filter(may_be_slow, segments), None)
+            outside = takewhile(lambda at: self.stretch_of[at] not in places, segments)
+            return next(filter(may_be_slow, outside), None)
 
-        before = in_doubt(reversed(range(self.stretches[first][0])))
-        after = in_doubt(range(self.stretches[last][-1] + 1, len(rows)))
-        return before is not None and after is not None and self.are_joined(before, after)
+        before = in_doubt(self.walk(self.stretches[places[0]][0], -1))
+        after = in_doubt(self.walk(self.stretches[places[-1]][-1], 1))
+        return before is not None and after is not None and self.is_near(before, after)
 
-    def has_eased(self, first, last, before, closed, rows, now):
+    def has_eased(self, places, before, closed, rows, now):
         worst_case = 0
-        for at in range(self.stretches[first][0], self.stretches[last][-1] + 1):
+        for at in (at for stretch in places for at in self.stretches[stretch]):
             kmh = rows[at].kmh if trust(since(before.seen, rows[at], now)) >= 1500 else 0
             worst_case += extra_seconds(self.segments[at], Row(kmh, vehicles=5, age=0))
-        return (worst_case <= most_to_ease(before.seconds)
-                and closed.isdisjoint(range(first, last + 1)))
+        return worst_case <= most_to_ease(before.seconds) and closed.isdisjoint(places)
 
     def closure_stories(self, rows, now):
-        told = {stretch: it.seen for it in self.told_closures for stretch in stretches_of(it)}
+        told = {stretch: it.seen for it in self.told_closures for stretch in self.stretches_of(it)}
         states = {stretch: ("was_closed", it.seen) for it in self.unread_closures
-                  for stretch in stretches_of(it)
+                  for stretch in self.stretches_of(it)
                   if not self.is_moving(stretch, rows, it.seen, now)}
         for stretch, seen in told.items():
             is_over = self.is_moving(stretch, rows, seen, now)
             states[stretch] = ("reopened" if is_over else "was_closed", seen)
         states.update({self.stretch_of[at]: ("closed", now)
                        for at, row in enumerate(rows) if is_closed(row)})
-        for first in sorted(states):
-            if states.get(first - 1) == states[first] and self.follows_on(first):
-                continue
-            last = first
-            while states.get(last + 1) == states[first] and self.follows_on(last + 1):
-                last += 1
-            kind, seen = states[first]
-            it = Trouble(first, last, 0, seen)
-            heard = tuple(Trouble(at, at, 0, seen) for at in stretches_of(it) if at in told)
+
+        def is_tied(at):
+            return at in states and states.get(self.next.get(at)) == states[at]
+
+        for run in self.runs(states, is_tied):
+            kind, seen = states[run[0]]
+            it = Trouble(run[0], run[-1], 0, seen)
+            heard = tuple(Trouble(at, at, 0, seen) for at in run if at in told)
             yield Story(kind, it, () if kind == "reopened" else (it,), heard)
 
     def jam_stories(self, closures, rows, now):
-        closed = {at for it in closures if is_closure(it) for at in stretches_of(it.about)}
+        closed = {at for it in closures if is_closure(it) for at in self.stretches_of(it.about)}
         jams = list(self.jams(rows, now))
-        covered = {stretch for it in jams + self.told_jams for stretch in stretches_of(it)}
-        tied_to_next = {stretch for it in jams + self.told_jams for stretch in stretches_of(it)[:-1]}
-        for first in sorted(it for it in covered if it - 1 not in tied_to_next):
-            last = first
-            while last in tied_to_next:
-                last += 1
-            old, new = ([it for it in side if first <= it.first <= last]
+        covered = {at for it in jams + self.told_jams for at in self.stretches_of(it)}
+        tied_to_next = {at for it in jams + self.told_jams for at in self.stretches_of(it)[:-1]}
+        for places in self.runs(covered, tied_to_next.__contains__):
+            order = {stretch: at for at, stretch in enumerate(places)}
+            old, new = (sorted((it for it in side if it.first in order),
+                               key=lambda it: order[it.first])
                         for side in (self.told_jams, jams))
-            unclear = [at for it in old for at in stretches_of(it)
-                       if not self.is_flowing(at, rows, it.seen, now)]
+            unclear = {at for it in old for at in self.stretches_of(it)
+                       if not self.is_flowing(at, rows, it.seen, now)}
+            before = old and added_up(old, places[0], places[-1])
+            jam = new and added_up(new, new[0].first, new[-1].last)
             if not old:
-                yield Story("new", added_up(new), (added_up(new),), ())
+                yield Story("new", jam, (jam,), ())
             elif not new:
-                before = added_up(old)
-                if (not unclear and closed.isdisjoint(stretches_of(before))
-                        and not self.could_hide_queue(first, last, rows, before.seen, now)):
+                if (not unclear and closed.isdisjoint(places)
+                        and not self.could_hide_queue(places, rows, before.seen, now)):
                     yield Story("cleared", before, (), tuple(old))
-                elif self.has_eased(first, last, before, closed, rows, now):
+                elif self.has_eased(places, before, closed, rows, now):
                     yield Story("eased_away", before, (before._replace(seconds=0),), tuple(old))
                 else:
                     yield Story("unconfirmed", before, (before,), tuple(old))
             else:
-                before, jam = added_up(old), added_up(new)
-                unclear += [jam.first, jam.last]
-                unchanged = Trouble(min(unclear), max(unclear), before.seconds, now)
+                unclear.update(self.stretches_of(jam))
+                cut = 0
+                if places[-1] in tied_to_next:
+                    cut = next((order[at] for at in places if at not in unclear), 0)
+                kept = [at for at in places[cut:] + places[:cut] if at in unclear]
+                unchanged = Trouble(kept[0], kept[-1], before.seconds, now)
                 heard = tuple(it._replace(seen=now) for it in old)
                 if jam.seconds >= max(before.seconds + 120, before.seconds * Fraction(5, 4)):
                     yield Story("worse", jam, (unchanged._replace(seconds=jam.seconds),), heard)
-                elif self.has_eased(first, last, before, closed, rows, now):
+                elif self.has_eased(places, before, closed, rows, now):
                     yield Story("eased", jam, (unchanged._replace(seconds=jam.seconds),), heard)
                 else:
                     yield Story("continuing", jam, (unchanged,), heard)
@@ -232,7 +300,8 @@ class Reporter:
             return (1, not story.is_major, rank, -last_figure(story))
         if not is_closure(story):
             return (1, not story.is_major, rank, -story.about.seconds)
-        return (0, min(self.last_read.get(at, -inf) for at in stretches_of(story.about)), rank)
+        turn = min(self.last_read.get(at, -inf) for at in self.stretches_of(story.about))
+        return (0, turn, rank)
 
     def bulletin(self, rows, now, word_limit, major, sign_off):
         """Takes a row or None for each segment. Returns the stories that are aired, the rest, the
@@ -243,9 +312,10 @@ class Reporter:
         self.told_jams = [it for it in self.told_jams if now - it.seen <= 120]
         self.unread_closures = [it for it in self.unread_closures if now - it.seen <= 120]
         self.last_read = {at: self.last_read[at] for it in self.told_closures
-                          for at in stretches_of(it)}
+                          for at in self.stretches_of(it)}
         closures = list(self.closure_stories(rows, now))
         jams = [with_major(it, major) for it in self.jam_stories(closures, rows, now)]
+        jams.sort(key=lambda it: it.about.first)
 
         ending, closure_words = "", sum(len(self.words(it)) for it in closures if is_closure(it))
         if sign_off and closure_words + len(sign_off.split()) <= word_limit:
@@ -262,7 +332,7 @@ class Reporter:
                 is_closure_left |= is_closure(story)
 
         self.last_read.update({at: now for it in aired if is_closure(it)
-                               for at in stretches_of(it.about)})
+                               for at in self.stretches_of(it.about)})
         heard = set(aired)
         self.told_closures, self.told_jams = (
             [kept for it in stories for kept in (it.if_aired if it in heard else it.if_left_out)]
