@@ -188,10 +188,9 @@ fn find_statuses(roads: Roads, feed: Feed, told: Memory, now: Moment) -> List<St
     }
   }
 
-  claim every before in told.closures {
-    every stretch: Size {
-      not before.span.has(stretch)
-        or any status in result { status.was_told() and status.stretch == stretch }
+  claim every stretch: Size {
+    if has_stretch(told.closures, stretch) {
+      any status in result { status.was_told() and status.stretch == stretch }
     }
   }
 
@@ -203,9 +202,7 @@ fn find_statuses(roads: Roads, feed: Feed, told: Memory, now: Moment) -> List<St
 
   var statuses = recall(told)
   spec recalled = statuses
-  prove every stretch in 0..roads.stretches() {
-    not told.has_closure(stretch) or recalled.has(stretch)
-  }
+  prove every stretch: Size { not told.has_closure(stretch) or recalled.has(stretch) }
 
   for _, edit status in statuses {
     if is_moving(roads, feed.readings, status.last_seen, status.stretch) { status.kind = :reopened }
@@ -266,9 +263,12 @@ fn recall(told: Memory) -> Map<Size, Status> {
 // Takes statuses in the file's order. Where a story leads into a ring's first row, this moves the
 // rest of it to the end of the ring, unless it goes all the way round.
 fn in_driving_order(roads: Roads, take statuses: List<Status>) -> List<Status> {
-  claim is_permutation(result, old statuses)
+  claim every it in result { (old statuses).has(it) }
+  claim every it in old statuses { result.has(it) }
 
   for last in 0..statuses.size {
+    invariant is_permutation(statuses, old statuses)
+
     ring = roads.ring_of(statuses[last].stretch) else continue
     if statuses[last].stretch < ring.last { continue }
     first = statuses[..last].partition_point(it => it.stretch < ring.first)
@@ -289,6 +289,15 @@ fn is_one_story(roads: Roads, before: Status, after: Status) -> Bool {
 }
 
 fn story_of(run: [Status], now: Moment) -> Story {
+  claim every status in run { status.kind != run[0].kind or status.is_in(result) }
+  claim every stretch: Size {
+    not result.span.has(stretch) or any it in run { it.stretch == stretch }
+  }
+
+  claim every kept in result.if_left_out {
+    any it in run { it.was_told() and kept.span == Span.of(it.stretch) }
+  }
+
   span = span_of(run)
   last_seen = run[0].last_seen
   Story {

@@ -68,7 +68,15 @@ spec fn may_be_slow_at(roads: Roads, readings: Readings, seen: Moment, segment: 
   readings.may_be_slow_at(segment, seen, roads.usual_at(segment))
 }
 
+// It doesn't lead on to a ring or off one, and any ring that it has is really there.
+pub spec fn keeps_to_rings(roads: Roads, span: Span) -> Bool {
+  roads.ring_at(span.first) == roads.ring_at(span.last)
+    and (span.ring is none or span.ring == roads.ring_at(span.first))
+}
+
 pub fn could_hide_queue(roads: Roads, readings: Readings, seen: Moment, span: Span) -> Bool {
+  require roads.ring_of(span.first) == roads.ring_of(span.last)
+  require span.ring is none or span.ring == roads.ring_of(span.first)
   claim result == may_be_bridged(roads, readings, seen, span)
 
   if could_hide_along(roads, readings, seen, span) { return true }
@@ -103,10 +111,13 @@ fn could_hide_across(
   start: Size,
   end: Size,
 ) -> Bool {
+  proved require roads.ring_start(ring) <= start, end <= roads.ring_end(ring)
   claim result == has_doubts_across(roads, readings, seen, ring, start, end)
 
+  proof only_near_doubts_count_across(roads, readings, seen, ring, start, end)
   before = doubt_before(roads, readings, seen, end) else return false
   later = doubt_from(roads, readings, seen, start) else return false
+  proof nearest_doubts_decide_across(roads, readings, seen, ring, start, end, before, later)
   joins_across(roads, ring, before, later)
 }
 
@@ -156,6 +167,24 @@ fn doubt_from(roads: Roads, readings: Readings, seen: Moment, end: Size) -> Size
   none
 }
 
+// A later time puts more segments in doubt.
+pub proof fn later_is_no_surer(
+  roads: Roads,
+  readings: Readings,
+  seen: Moment,
+  later: Moment,
+  span: Span,
+) {
+  require seen <= later
+  claim if may_be_bridged(roads, readings, seen, span) {
+    may_be_bridged(roads, readings, later, span)
+  }
+
+  prove every it in 0..roads.segments() {
+    not may_be_slow_at(roads, readings, seen, it) or may_be_slow_at(roads, readings, later, it)
+  }
+}
+
 // Losing data never makes a row say `closed`.
 pub spec fn adds_no_closure(less: Readings, full: Readings) -> Bool {
   every it in 0..less.entries.size { not less.is_closed_at(it) or full.is_closed_at(it) }
@@ -171,26 +200,24 @@ pub proof fn no_jam_is_hidden(
   jam: Queue,
 ) {
   require is_part_of(roads, less, full), adds_no_closure(less, full), jam.is_right(roads, full)
-  require span.first <= span.last < roads.stretches(), not may_be_bridged(roads, less, seen, span)
+  require keeps_to_rings(roads, span), not may_be_bridged(roads, less, seen, span)
   require every it in 0..roads.segments() {
     not (span.has(roads.stretch_at(it)) and may_be_slow_at(roads, less, seen, it))
   }
 
-  claim jam.span.last < span.first or span.last < jam.span.first
+  claim every stretch: Size { not (jam.span.has(stretch) and span.has(stretch)) }
 
   prove every it in 0..roads.segments() {
     not is_slow_at(roads, full, it) or may_be_slow_at(roads, less, seen, it)
   }
 
-  if jam.span.first < span.first and span.last < jam.span.last {
-    cut = first_beyond(roads, span.last, jam.first, jam.last)
-    prove is_bridged(roads, full, cut)
-    prove every it in 0..roads.segments() { (it < cut) == (roads.stretch_at(it) <= span.last) } by {
-      if it < cut {
-        stretches_are_in_order(roads, it, cut - 1)
-      } else {
-        stretches_are_in_order(roads, cut, it)
-      }
-    }
+  unfold is_jam(roads, full, jam.first, jam.last)
+  if jam.first <= jam.last {
+    queue_misses_span(roads, full, less, seen, span, jam.first, jam.last)
+  } else if joined_ring(roads, full, jam.first) is some(ring) {
+    (opening, closing) = (first_slow(roads, full, ring), last_slow(roads, full, ring))
+    queue_misses_span(roads, full, less, seen, span, jam.first, closing)
+    queue_misses_span(roads, full, less, seen, span, opening, jam.last)
+    join_misses_span(roads, less, seen, span, ring, closing, opening)
   }
 }

@@ -34,22 +34,29 @@ pub spec fn delay_in(incidents: [Incident]) -> Int {
   incidents.sum(it => it.current?.seconds else 0)
 }
 
+// The incidents have just these jams, old and current.
+pub spec fn are_of(incidents: [Incident], jams: [Queue], told: [Told]) -> Bool {
+  (every incident in incidents { incident.is_made_of(jams, told) and incident.is_covered() })
+    and delay_in(incidents) == jams.sum(jam => jam.seconds)
+    and (every jam in jams {
+      any incident in incidents { incident.has(jam.span) }
+    })
+    and every before in told {
+      any incident in incidents { incident.told.has(before) }
+    }
+}
+
 // They're in the order of the rows where their stories start.
 pub fn find(jams: [Queue], told: [Told], now: Moment) -> List<Incident> {
-  claim every incident in result { incident.is_made_of(jams, told) and incident.is_covered() }
-  claim delay_in(result) == jams.sum(jam => jam.seconds)
-  claim every jam in jams {
-    any incident in result { incident.has(jam.span) }
-  }
-
-  claim every before in told {
-    any incident in result { incident.told.has(before) }
-  }
+  claim are_of(result, jams, told)
 
   var parts = told.map(before => Incident { span: before.span, told: [before] })
   for at, jam in jams {
     invariant delay_in(parts) == jams[..at].sum(done => done.seconds)
-    invariant every part in parts { part.is_made_of(jams, told) }
+    invariant every part in parts {
+      part.is_made_of(jams, told) and part.is_covered() and part.starts_first()
+    }
+
     invariant every done in jams[..at] {
       any part in parts { part.current?.span == done.span }
     }
@@ -60,21 +67,40 @@ pub fn find(jams: [Queue], told: [Told], now: Moment) -> List<Incident> {
 
   // What's past a ring's first row gathers the jams there, which are then joined to the rest.
   tails = parts.filter_map(part => part.span.parts().1)
-  parts.extend(tails.map(span => Incident { span }))
+  for span in tails { parts.push(Incident { span }) }
+  prove are_of(parts, jams, told)
   parts.sort_by_int(part => part.span.first)
+  incidents = join_along(parts, jams, told)
+  if tails.is_empty() { incidents } else { join_across(incidents, jams, told) }
+}
+
+spec fn Incident.starts_first(self) -> Bool {
+  if @current is some(it) { @span.first <= it.span.first }
+}
+
+// The incidents have everything that the parts do.
+spec fn take_in(incidents: [Incident], parts: [Incident]) -> Bool {
+  delay_in(incidents) == delay_in(parts) and every part in parts {
+    any incident in incidents { incident.takes_in(part) }
+  }
+}
+
+spec fn Incident.takes_in(self, other: Incident) -> Bool {
+  (every before in other.told { @told.has(before) })
+    and if other.current is some(it) { @has(it.span) }
+}
+
+fn join_along(parts: [Incident], jams: [Queue], told: [Told]) -> List<Incident> {
+  proved require are_of(parts, jams, told), every it in parts { it.starts_first() }
+  claim are_of(result, jams, told) and every it in result { it.starts_first() }
+
   var incidents = List<Incident>()
   for at, part in parts {
-    invariant every done in parts[..at] {
-      if done.current is some(current) {
-        any incident in incidents { incident.has(current.span) }
-      }
+    invariant every it in incidents {
+      it.is_made_of(jams, told) and it.is_covered() and it.starts_first()
     }
 
-    invariant every done in parts[..at] {
-      every before in done.told {
-        any incident in incidents { incident.told.has(before) }
-      }
-    }
+    invariant take_in(incidents, parts[..at])
 
     if edit incidents.last() is some(incident) and incident.span.contains(part.span.first) {
       incident.add(part, none)
@@ -83,28 +109,50 @@ pub fn find(jams: [Queue], told: [Told], now: Moment) -> List<Incident> {
     }
   }
 
-  if tails.is_empty() { incidents } else { join_across_rings(incidents) }
+  incidents
 }
 
-fn join_across_rings(take incidents: List<Incident>) -> List<Incident> {
-  var joined = List<Incident>()
-  for next in take incidents {
-    var incident = next
-    if incident.span.ring is some(ring) and incident.ring_around() is none {
-      at = joined.find_last_where(it => it.span.first == ring.first)
+fn join_across(parts: [Incident], jams: [Queue], told: [Told]) -> List<Incident> {
+  proved require are_of(parts, jams, told), every it in parts { it.starts_first() }
+  claim are_of(result, jams, told)
+
+  var incidents = List<Incident>()
+  for at, part in parts {
+    invariant every it in incidents { it.is_made_of(jams, told) and it.is_covered() }
+    invariant take_in(incidents, parts[..at])
+
+    var incident = part
+    if part.span.ring is some(ring) and part.ring_around() is none {
+      opening = incidents.find_last_where(it => it.span.first == ring.first)
         else panic("its tail is in an incident")
-      incident.add(joined.remove(at), ring)
+      incident.add(incidents.remove(opening), ring)
     }
 
-    joined.push(incident)
+    incidents.push(incident)
   }
 
-  joined.sort_by_int(it => (it.current?.span else it.span).first)
-  joined
+  prove are_of(incidents, jams, told)
+  incidents.sort_by_int(it => (it.current?.span else it.span).first)
+  incidents
 }
 
 // `across` is the ring, if the other starts past its first row.
 fn Incident.add(edit self, other: Incident, across: Ring?) {
+  claim @told == old @told + other.told
+  claim (@current?.seconds else 0)
+    == ((old self).current?.seconds else 0) + (other.current?.seconds else 0)
+  claim @takes_in(old self) and @takes_in(other)
+  claim if (old self).is_covered() and other.is_covered() and (old self).starts_first() {
+    if across is not none or other.starts_first() { @is_covered() }
+  }
+
+  claim if across is none and (old self).starts_first() and other.starts_first() { @starts_first() }
+  claim if @current is some(it) {
+    (it.span.first == (old self).current?.span.first or it.span.first == other.current?.span.first)
+      and (it.span.last == (old self).current?.span.last
+        or it.span.last == other.current?.span.last)
+  }
+
   @span = join(@span, other.span, across)
   @told.extend(other.told)
   later = other.current else return

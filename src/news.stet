@@ -173,9 +173,15 @@ fn story_of(roads: Roads, readings: Readings, closed: Set<Size>, incident: Incid
       kind = trend_of(roads, readings, closed, before, current)
       Story { ..follow_up(kind, before, current, affected), if_left_out: unchanged }
     }
-    (some(before), none) => Story {
-      ..last_story(roads, readings, closed, before),
-      if_left_out: incident.told,
+    (some(before), none) => {
+      prove every it in incident.told {
+        not is_seen_clear(roads, readings, before.last_seen, before.span)
+          or is_seen_clear(roads, readings, it.last_seen, before.span)
+      } by {
+        queues.later_is_no_surer(roads, readings, it.last_seen, before.last_seen, before.span)
+      }
+
+      Story { ..last_story(roads, readings, closed, before), if_left_out: incident.told }
     }
     (none, none) => panic("an incident has a jam")
   }
@@ -236,6 +242,11 @@ fn follow_up(kind: Kind, before: Told, current: Told, affected: Span) -> Story {
 
 // The story of a jam that's no longer found.
 fn last_story(roads: Roads, readings: Readings, closed: Set<Size>, before: Told) -> Story {
+  claim result.kind is :cleared | :eased_away | :unconfirmed and result.span == before.span
+  claim if result.kind is :cleared {
+    is_seen_clear(roads, readings, before.last_seen, before.span)
+  }
+
   is_cleared = is_flowing(roads, readings, before.last_seen, before.span)
     and not before.span.has_any(closed)
     and not queues.could_hide_queue(roads, readings, before.last_seen, before.span)
@@ -263,15 +274,7 @@ fn still_affected(roads: Roads, readings: Readings, incident: Incident, jammed: 
     }
   }
 
-  var unclear = Set<Size>()
-  for before in incident.told {
-    for it in before.span.stretches() {
-      if not jammed.contains(it)
-          and not is_flowing(roads, readings, before.last_seen, Span.of(it)) {
-        unclear.add(it)
-      }
-    }
-  }
+  unclear = find_unclear(roads, readings, incident.told, jammed)
 
   // If they join up all the way round, their ends are at a stretch that they've left.
   var span = incident.span
@@ -280,10 +283,37 @@ fn still_affected(roads: Roads, readings: Readings, incident: Incident, jammed: 
     span = ring.from(left else ring.first)
   }
 
-  while has_left(jammed, unclear, span.first) { span = span.without_first() }
-  while has_left(jammed, unclear, span.last) { span = span.without_last() }
+  while has_left(jammed, unclear, span.first) {
+    invariant span.covers(jammed) and every it in unclear { span.has(it) }
+
+    span = span.without_first()
+  }
+
+  while has_left(jammed, unclear, span.last) {
+    invariant span.covers(jammed) and every it in unclear { span.has(it) }
+
+    span = span.without_last()
+  }
 
   span
+}
+
+// Returns the stretches that listeners were told of, outside `jammed`, that don't show normal
+// traffic.
+fn find_unclear(roads: Roads, readings: Readings, told: [Told], jammed: Span) -> Set<Size> {
+  claim every it in result { has_stretch(told, it) }
+  claim every before in told {
+    every it: Size {
+      not before.span.has(it)
+        or jammed.has(it)
+        or result.has(it)
+        or is_seen_flowing(roads, readings, before.last_seen, Span.of(it))
+    }
+  }
+
+  Set.of(told.flat_map(before => before.span.stretches().filter(it => {
+    not jammed.contains(it) and not is_flowing(roads, readings, before.last_seen, Span.of(it))
+  })))
 }
 
 fn has_left(jammed: Span, unclear: Set<Size>, stretch: Size) -> Bool {
@@ -292,6 +322,7 @@ fn has_left(jammed: Span, unclear: Set<Size>, stretch: Size) -> Bool {
 
 spec fn is_seen_clear(roads: Roads, readings: Readings, seen: Moment, span: Span) -> Bool {
   is_seen_flowing(roads, readings, seen, span)
+    and queues.keeps_to_rings(roads, span)
     and not queues.may_be_bridged(roads, readings, seen, span)
 }
 
@@ -307,7 +338,7 @@ pub proof fn losing_data_clears_no_jam(
 ) {
   require queues.is_part_of(roads, less, full), queues.adds_no_closure(less, full)
   require jam.is_right(roads, full), is_seen_clear(roads, less, seen, span)
-  claim jam.span.last < span.first or span.last < jam.span.first
+  claim every stretch: Size { not (jam.span.has(stretch) and span.has(stretch)) }
 
   queues.no_jam_is_hidden(roads, full, less, seen, span, jam)
 }

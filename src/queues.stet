@@ -2,11 +2,17 @@
 //
 // Whether two slow segments join depends only on the road between them, and never on its readings.
 // If gaps were bridged more readily than free-flowing road, losing a reading could make a jam.
-part ring_queues, hidden_queues, worst_case, proofs/queues, proofs/lost_data, proofs/hidden_queues
+part ring_queues
+part hidden_queues
+part worst_case
+part proofs/queues
+part proofs/ring_queues
+part proofs/lost_data
+part proofs/hidden_queues
 
 import csv
 import parallel
-import ./roads { Roads, stretches_are_in_order }
+import ./roads { Roads, ring_is_unbroken, ring_lies_between_breaks, stretches_are_in_order }
 import ./spans { Ring, Span }
 import ./speeds { Readings }
 
@@ -95,11 +101,13 @@ spec fn Queue.is_measured(self, roads: Roads, readings: Readings) -> Bool {
 }
 
 pub spec fn has_all(jams: [Queue], roads: Roads, readings: Readings) -> Bool {
-  every first in 0..roads.segments() {
-    every last in 0..roads.segments() {
-      if is_jam(roads, readings, first, last) {
-        any jam in jams { jam.first == first and jam.last == last }
-      }
+  every first in 0..roads.segments() { has_jam_from(jams, roads, readings, first) }
+}
+
+spec fn has_jam_from(jams: [Queue], roads: Roads, readings: Readings, first: Int) -> Bool {
+  every last in 0..roads.segments() {
+    if is_jam(roads, readings, first, last) {
+      any jam in jams { jam.first == first and jam.last == last }
     }
   }
 }
@@ -135,12 +143,29 @@ pub fn find_jams(roads: Roads, readings: Readings) -> List<Queue> {
 
   proof parts_add_up(roads, readings, breaks, parts, parts.size)
   found = parts.flatten()
-  whole = parallel.filled_by(found.size, at => whole_queue(roads, readings, found, at))
+  pick_jams(roads, readings, found)
+}
+
+fn pick_jams(roads: Roads, readings: Readings, queues: [Queue]) -> List<Queue> {
+  proved require are_queues_in(queues, roads, readings, 0, roads.segments())
+  claim every jam in result { jam.is_right(roads, readings) }
+  claim has_all(result, roads, readings)
+  claim are_in_order(result)
+
+  whole = parallel.filled_by(queues.size, at => whole_queue(roads, readings, queues, at))
+  prove are_in_order(queues) and every it in queues { it.first <= it.last }
   var jams = List<Queue>()
-  for queue in whole {
+  for at, queue in whole {
+    invariant every jam in jams { jam.is_right(roads, readings) }
+    invariant are_in_order(jams)
+    invariant at == queues.size or every jam in jams { max(jam.first, jam.last) < queues[at].first }
+    invariant every done in 0..at { has_jam_from(jams, roads, readings, queues[done].first) }
+
+    prove is_whole_of(queue, queues[at], roads, readings)
     if queue is some(it) and it.seconds >= jam_seconds { jams.push(it) }
   }
 
+  proof each_jam_starts_a_queue(roads, readings, queues)
   jams
 }
 
@@ -163,21 +188,39 @@ pub proof fn losing_data_makes_no_jam(roads: Roads, full: Readings, less: Readin
   require is_part_of(roads, less, full)
   claim if find_jams(roads, less) returns found and find_jams(roads, full) returns all {
     every jam in found {
-      any real in all {
-        real.first <= jam.first and jam.last <= real.last and jam.seconds <= real.seconds
-      }
+      any real in all { jam.lies_in(roads, full, real.first, real.last) }
     }
   }
 
   if find_jams(roads, less) returns found and find_jams(roads, full) returns all {
     prove every jam in found {
-      any real in all {
-        real.first <= jam.first and jam.last <= real.last and jam.seconds <= real.seconds
-      }
+      any real in all { jam.lies_in(roads, full, real.first, real.last) }
     } by {
       jam_is_real(roads, full, less, jam, all)
     }
   }
+}
+
+// The queue between these segments has each of this one's, and at least its delay. One that goes
+// all the way round has the whole ring, though it's cut at the first row.
+spec fn Queue.lies_in(self, roads: Roads, readings: Readings, first: Int, last: Int) -> Bool {
+  opaque
+
+  if joined_ring(roads, readings, first) is some(ring)
+      and goes_round(roads, readings, ring, first, last) {
+    return ring.has(@span.first) and @seconds <= ring_delay(roads, readings, ring)
+  }
+
+  @seconds <= whole_delay(roads, readings, first, last) and every it in 0..roads.segments() {
+    not is_on_way(roads, @first, @last, it) or is_on_way(roads, first, last, it)
+  }
+}
+
+// Whether drivers pass the segment on their way from `first` to `last`, inclusive.
+spec fn is_on_way(roads: Roads, first: Int, last: Int, segment: Int) -> Bool {
+  if first <= last { return first <= segment <= last }
+  roads.ring_at(roads.stretch_at(first)) is some(ring)
+    and (first <= segment < roads.ring_end(ring) or roads.ring_start(ring) <= segment <= last)
 }
 
 pub spec fn is_part_of(roads: Roads, less: Readings, full: Readings) -> Bool {

@@ -20,10 +20,14 @@ pub spec fn whole_delay(roads: Roads, readings: Readings, first: Int, last: Int)
   if last < first {
     delay_of(roads, readings, first, end - 1) + delay_of(roads, readings, start, last)
   } else if along < 120 and goes_round(roads, readings, ring, first, last) {
-    delay_of(roads, readings, start, end - 1)
+    ring_delay(roads, readings, ring)
   } else {
     along
   }
+}
+
+spec fn ring_delay(roads: Roads, readings: Readings, ring: Ring) -> Int {
+  delay_of(roads, readings, roads.ring_start(ring), roads.ring_end(ring) - 1)
 }
 
 spec fn goes_round(roads: Roads, readings: Readings, ring: Ring, first: Int, last: Int) -> Bool {
@@ -41,18 +45,36 @@ spec fn joined_ring(roads: Roads, readings: Readings, segment: Int) -> Ring? {
 
 // It's the ring's end if there's none.
 spec fn first_slow(roads: Roads, readings: Readings, ring: Ring) -> Int {
-  opaque
-
-  (start, end) = (roads.ring_start(ring), roads.ring_end(ring))
-  range_list(start, end).first_where(it => is_slow_at(roads, readings, it)) else end
+  first_slow_in(roads, readings, roads.ring_start(ring), roads.ring_end(ring))
 }
 
 // It's just before the ring's start if there's none.
 spec fn last_slow(roads: Roads, readings: Readings, ring: Ring) -> Int {
+  last_slow_in(roads, readings, roads.ring_start(ring), roads.ring_end(ring))
+}
+
+spec fn first_slow_in(roads: Roads, readings: Readings, start: Int, end: Int) -> Int {
   opaque
 
-  (start, end) = (roads.ring_start(ring), roads.ring_end(ring))
-  range_list(start, end).last_where(it => is_slow_at(roads, readings, it)) else start - 1
+  decreases end - start
+  claim result == end or (start <= result < end and is_slow_at(roads, readings, result))
+  claim is_clear(roads, readings, start, result)
+
+  if start >= end { return end }
+  if is_slow_at(roads, readings, start) { return start }
+  first_slow_in(roads, readings, start + 1, end)
+}
+
+spec fn last_slow_in(roads: Roads, readings: Readings, start: Int, end: Int) -> Int {
+  opaque
+
+  decreases end - start
+  claim result == start - 1 or (start <= result < end and is_slow_at(roads, readings, result))
+  claim is_clear(roads, readings, result + 1, end)
+
+  if start >= end { return start - 1 }
+  if is_slow_at(roads, readings, end - 1) { return end - 1 }
+  last_slow_in(roads, readings, start, end - 1)
 }
 
 // From one segment of the ring, it's at most 500 m past the first row to the other.
@@ -72,13 +94,37 @@ fn joins_across(roads: Roads, ring: Ring, before: Size, later: Size) -> Bool {
   to_end + from_start <= max_bridge_metres
 }
 
+// Returns the first and last queues on the ring, which has the one at `at`.
+fn outermost(
+  roads: Roads,
+  readings: Readings,
+  queues: [Queue],
+  ring: Ring,
+  at: Size,
+) -> (Queue, Queue) {
+  proved require are_queues_in(queues, roads, readings, 0, roads.segments()), at < queues.size
+  proved require roads.rings.has(ring), ring.has(queues[at].span.first)
+  claim result.0.is_found(roads, readings) and result.0.first == first_slow(roads, readings, ring)
+  claim result.1.is_found(roads, readings) and result.1.last == last_slow(roads, readings, ring)
+
+  (start, end) = (roads.start_of(ring.first), roads.end_of(ring.last))
+  prove are_in_order(queues) and every it in queues { it.first <= it.last }
+  opening = queues.partition_point(it => it.first < start)
+  closing = queues.partition_point(it => it.first < end) - 1
+  proof outermost_queues_have_slow_ends(roads, readings, queues, ring, opening, closing)
+  (queues[opening], queues[closing])
+}
+
 // Returns the whole of the queue at `at`, or none if that began at the end of its ring's rows.
 fn whole_queue(roads: Roads, readings: Readings, queues: [Queue], at: Size) -> Queue? {
+  proved require are_queues_in(queues, roads, readings, 0, roads.segments()), at < queues.size
+  claim is_whole_of(result, queues[at], roads, readings)
+
   queue = queues[at]
+  prove queue.is_found(roads, readings)
   ring = roads.ring_of(queue.span.first) else return queue
   (start, end) = (roads.start_of(ring.first), roads.end_of(ring.last))
-  opening = queues[queues.partition_point(it => it.first < start)]
-  closing = queues[queues.partition_point(it => it.first < end) - 1]
+  (opening, closing) = outermost(roads, readings, queues, ring, at)
   if queue != opening and queue != closing { return queue }
   if not joins_across(roads, ring, closing.last, opening.first) { return queue }
   if opening == closing {

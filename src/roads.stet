@@ -2,7 +2,7 @@
 // module, a segment or a stretch is known by its position in the whole roads file.
 part proofs/roads
 
-import ./section { Place, Section }
+import ./section { Outline, Place, Section }
 import ./spans { Ring }
 import ./speeds { Metres, UsualKmh }
 
@@ -41,13 +41,19 @@ spec fn are_laid_out(sections: [Section], extents: [Extent]) -> Bool {
     }
 }
 
-// No road leads into any of these, or out of one.
+// Each is an unbroken road, which no other leads into or out of.
 spec fn are_whole_roads(rings: [Ring], sections: [Section], extents: [Extent]) -> Bool {
   spans.are_in_order(rings) and every it in rings {
     it.first < it.last < (extents.last()?.end_stretch else 0)
-      and (it.first == 0 or not follows_in(sections, extents, it.first))
+      and is_road_start(sections, extents, it.first, it.last + 1)
       and not follows_in(sections, extents, it.last + 1)
   }
+}
+
+// A road starts with the stretch `first`, and is unbroken up to `end`.
+spec fn is_road_start(sections: [Section], extents: [Extent], first: Int, end: Int) -> Bool {
+  (first == 0 or not follows_in(sections, extents, first))
+    and every it in first + 1..end { follows_in(sections, extents, it) }
 }
 
 spec fn follows_in(sections: [Section], extents: [Extent], stretch: Int) -> Bool {
@@ -179,20 +185,20 @@ fn find_rings(sections: [Section], extents: [Extent]) -> List<Ring> {
   for at, it in sections {
     invariant are_whole_roads(rings, sections, extents)
     invariant every ring in rings { ring.last < first }
-    invariant first == 0 or not follows_in(sections, extents, first)
-    invariant at == sections.size or first <= extents[at].first_stretch
+    invariant at == sections.size
+      or (first <= extents[at].first_stretch
+        and is_road_start(sections, extents, first, extents[at].first_stretch + 1))
 
     Extent { first_stretch, end_stretch, .. } = extents[at]
-    last_road = it.road_start(it.stretch_count - 1)
+    Outline { second_road, last_road, rings: inner } = it.outline
+    proof road_starts_follow_nothing(sections, extents, at)
     if last_road > 0 {
-      proof road_starts_follow_nothing(sections, extents, at)
-      second_road = it.second_road()
       last = first_stretch + second_road - 1
       if first < last and it.place(second_road - 1).to == from { rings.push(Ring { first, last }) }
-      for number, ring in it.rings {
+      for number, ring in inner {
         invariant are_whole_roads(rings, sections, extents)
         invariant every done in rings {
-          done.last < first_stretch + (it.rings.get(number)?.first else last_road)
+          done.last < first_stretch + (inner.get(number)?.first else last_road)
         }
 
         rings.push(Ring { first: first_stretch + ring.first, last: first_stretch + ring.last })
@@ -201,6 +207,7 @@ fn find_rings(sections: [Section], extents: [Extent]) -> List<Ring> {
       (first, from) = (first_stretch + last_road, it.place(last_road).from)
     }
 
+    prove is_road_start(sections, extents, first, end_stretch)
     if extents.get(at + 1) is some(next) and (next.first_stretch < end_stretch or next.follows_on) {
       continue
     }
@@ -398,4 +405,18 @@ pub fn Roads.breaks(self) -> List<Size> {
 pub proof fn stretches_are_in_order(roads: Roads, earlier: Int, later: Int) {
   require 0 <= earlier <= later < roads.segments()
   claim roads.stretch_at(earlier) <= roads.stretch_at(later)
+}
+
+pub proof fn ring_lies_between_breaks(roads: Roads, ring: Ring) {
+  require roads.rings.has(ring)
+  claim roads.is_break(roads.ring_start(ring)) and roads.is_break(roads.ring_end(ring))
+  claim roads.ring_start(ring) <= roads.ring_end(ring)
+
+  stretch_has_start(roads, ring.first)
+  if ring.last + 1 < roads.stretches() { stretch_has_start(roads, ring.last + 1) }
+}
+
+pub proof fn ring_is_unbroken(roads: Roads, ring: Ring) {
+  require roads.rings.has(ring)
+  claim every it in ring.first + 1..ring.last + 1 { roads.follows_at(it) }
 }

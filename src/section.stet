@@ -36,10 +36,14 @@ pub type Section {
   pub readonly size: Size,
   pub readonly stretch_count: Size,
   // but for its first and last roads, which may run on outside it
-  pub readonly rings: List<Ring> = [],
+  pub readonly outline: Outline,
 }
   claim is_well_formed(@bytes, @size, @stretch_count)
-  claim are_inner_roads(@rings, @bytes, @stretch_count)
+  claim @outline.is_right(@bytes, @stretch_count, @stretch_count)
+
+// Where a section's second and last unbroken roads start, which are both zero if it has only one.
+// Its first and last roads may run on outside it, so `rings` has only those among the others.
+pub data Outline { second_road: Size = 0, last_road: Size = 0, rings: List<Ring> = [] }
 
 // Each stretch has some segments, and each segment is in one stretch. The road that a stretch is on
 // starts with it, or with an earlier one.
@@ -54,12 +58,25 @@ spec fn is_well_formed(bytes: [u8], size: Int, count: Int) -> Bool {
     and (count == 0 or starts_road(bytes, count, u16_at(bytes, 2 * count - 1)))
 }
 
-spec fn are_inner_roads(rings: [Ring], bytes: [u8], count: Int) -> Bool {
-  spans.are_in_order(rings) and every it in rings {
-    0 < it.first < it.last < u16_at(bytes, 2 * count - 1)
-      and starts_road(bytes, count, it.first)
-      and starts_road(bytes, count, it.last + 1)
-  }
+// It's right for the stretches before `end`.
+spec fn Outline.is_right(self, bytes: [u8], count: Int, end: Int) -> Bool {
+  spans.are_in_order(@rings)
+    and (every it in @rings {
+      @second_road <= it.first < it.last < @last_road
+        and is_one_road(bytes, count, it.first, it.last + 1)
+        and starts_road(bytes, count, it.first)
+        and starts_road(bytes, count, it.last + 1)
+    })
+    and is_one_road(bytes, count, @last_road, end)
+    and (@last_road == 0
+      or (0 < @second_road <= @last_road < end
+        and is_one_road(bytes, count, 0, @second_road)
+        and starts_road(bytes, count, @second_road)
+        and starts_road(bytes, count, @last_road)))
+}
+
+spec fn is_one_road(bytes: [u8], count: Int, first: Int, end: Int) -> Bool {
+  every it in first + 1..end { not starts_road(bytes, count, it) }
 }
 
 spec fn starts_road(bytes: [u8], count: Int, stretch: Int) -> Bool {
@@ -127,28 +144,30 @@ pub fn Section.of(take bytes: List<u8>) -> Section {
 
   (size, stretch_count) = (bytes.load_le32(0), bytes.load_le32(4))
   if not check_stretches(bytes, size, stretch_count) { panic("a builder made these bytes") }
-  var section = Section { bytes, size, stretch_count }
-  section.rings = section.find_rings()
-  section
+  Section { outline: outline_of(bytes, size, stretch_count), bytes, size, stretch_count }
 }
 
-fn Section.find_rings(self) -> List<Ring> {
-  claim are_inner_roads(result, @bytes, @stretch_count)
+fn outline_of(bytes: [u8], size: Size, count: Size) -> Outline {
+  proved require is_well_formed(bytes, size, count)
+  claim result.is_right(bytes, count, count)
 
-  if @stretch_count == 0 { return [] }
-  var rings = List<Ring>(), first: Size = 0
-  for next in 1..@road_start(@stretch_count - 1) + 1 {
-    invariant first < next and (first == 0 or starts_road(@bytes, @stretch_count, first))
-    invariant are_inner_roads(rings, @bytes, @stretch_count)
-    invariant every it in rings { it.last < first }
+  road_starts = bytes[header_size + 2 * count..][..2 * count]
+  var outline = Outline {}
+  for next in 1..count {
+    invariant outline.is_right(bytes, count, next)
 
-    if @road_start(next) != next { continue }
-    last = next - 1
-    if 0 < first < last and @from_name(first) == @to_name(last) { rings.push(Ring { first, last }) }
-    first = next
+    if road_starts.load_le16(2 * next) != next { continue }
+    (first, last) = (outline.last_road, next - 1)
+    if first == 0 {
+      outline.second_road = next
+    } else if first < last and ends_of(bytes, first).0 == ends_of(bytes, last).1 {
+      outline.rings.push(Ring { first, last })
+    }
+
+    outline.last_road = next
   }
 
-  rings
+  outline
 }
 
 // The bytes may have come from the cache, where no proof can follow them.
@@ -184,8 +203,6 @@ inline fn Section.segment_bytes(self) -> [u8] {
   @bytes[header_size + 8 * @stretch_count..][..3 * @size]
 }
 
-fn Section.names(self) -> [u8] { @bytes[header_size + 8 * @stretch_count + 3 * @size..] }
-
 pub inline fn Section.start_of(self, stretch: Size) -> Size {
   require stretch < @stretch_count
   claim result == @start_at(stretch)
@@ -198,22 +215,6 @@ pub fn Section.road_start(self, stretch: Size) -> Size {
   claim result == @road_start_at(stretch)
 
   @stretch_bytes().load_le16(2 * (@stretch_count + stretch))
-}
-
-// Where the first road that starts after the first stretch does.
-pub fn Section.second_road(self) -> Size {
-  claim 0 < result < @stretch_count and @road_start_at(result) == result
-  claim every it in 1..result { @road_start_at(it) != it }
-
-  for stretch in 1..@stretch_count {
-    if @road_start(stretch) == stretch { return stretch }
-  }
-
-  panic("the section has several roads")
-}
-
-fn Section.from_at(self, stretch: Size) -> Size {
-  @stretch_bytes().load_le32(4 * (@stretch_count + stretch))
 }
 
 pub fn Section.stretch_of(self, segment: Size) -> Size {
@@ -264,19 +265,27 @@ pub fn Section.metres_in(self, start: Size, end: Size) -> List<Metres> {
 }
 
 pub fn Section.place(self, stretch: Size) -> Place {
-  (before, after) = @names()[..@from_at(@road_start(stretch)) - 1].cut_last('\n')
-  Place {
-    road: as_text(after else before),
-    from: as_text(@from_name(stretch)),
-    to: as_text(@to_name(stretch)),
-  }
+  (before, after) = names_in(@bytes)[..from_at(@bytes, @road_start(stretch)) - 1].cut_last('\n')
+  (from, to) = ends_of(@bytes, stretch)
+  Place { road: as_text(after else before), from: as_text(from), to: as_text(to) }
 }
 
-fn Section.from_name(self, stretch: Size) -> [u8] { @names()[@from_at(stretch)..].cut('\n').0 }
+// These three take a section's bytes, since its outline needs them before it's made.
+fn names_in(bytes: [u8]) -> [u8] {
+  bytes[header_size + 8 * Int(bytes.load_le32(4)) + 3 * Int(bytes.load_le32(0))..]
+}
 
-fn Section.to_name(self, stretch: Size) -> [u8] {
-  rest = @names()[@from_at(stretch)..].cut('\n').1 else panic("each name has a line end")
-  rest.cut('\n').0
+fn from_at(bytes: [u8], stretch: Size) -> Size {
+  bytes.load_le32(header_size + 4 * (bytes.load_le32(4) + stretch))
+}
+
+// The names of the stretch's two places.
+fn ends_of(bytes: [u8], stretch: Size) -> ([u8], [u8]) {
+  (from, some(rest)) = names_in(bytes)[from_at(bytes, stretch)..].cut('\n') else {
+    panic("each name has a line end")
+  }
+
+  (from, rest.cut('\n').0)
 }
 
 fn as_text(name: [u8]) -> Str { name.utf8() else panic("a name is checked as it's added") }

@@ -66,15 +66,118 @@ proof fn nearest_doubts_decide(
   }
 }
 
-// Where the road between two segments leaves the stretches up to this one.
-spec fn first_beyond(roads: Roads, stretch: Int, from: Int, to: Int) -> Int {
-  require from <= to, roads.stretch_at(from) <= stretch < roads.stretch_at(to)
-  decreases to - from
-  claim from < result <= to and roads.stretch_at(result - 1) <= stretch < roads.stretch_at(result)
+proof fn only_near_doubts_count_across(
+  roads: Roads,
+  readings: Readings,
+  seen: Moment,
+  ring: Ring,
+  start: Int,
+  end: Int,
+) {
+  require roads.ring_start(ring) <= start, end <= roads.ring_end(ring)
+  claim if is_sure_before(roads, readings, seen, end)
+      or is_sure_from(roads, readings, seen, start) {
+    not has_doubts_across(roads, readings, seen, ring, start, end)
+  }
 
-  if roads.stretch_at(from + 1) > stretch {
-    from + 1
-  } else {
-    first_beyond(roads, stretch, from + 1, to)
+  prove every before in start..end {
+    every later in start..end {
+      if are_near_across(roads, ring, before, later) {
+        metres_between(roads, before, end) <= 500 and metres_between(roads, start - 1, later) <= 500
+      }
+    }
+  } by {
+    less_road_is_shorter(roads, before, roads.ring_end(ring), before, end)
+    less_road_is_shorter(roads, roads.ring_start(ring) - 1, later, start - 1, later)
+  }
+}
+
+proof fn nearest_doubts_decide_across(
+  roads: Roads,
+  readings: Readings,
+  seen: Moment,
+  ring: Ring,
+  start: Int,
+  end: Int,
+  before: Int,
+  later: Int,
+) {
+  require roads.ring_start(ring) <= start <= later, before < end <= roads.ring_end(ring)
+  require may_be_slow_at(roads, readings, seen, before),
+    is_sure(roads, readings, seen, before + 1, end)
+  require may_be_slow_at(roads, readings, seen, later), is_sure(roads, readings, seen, start, later)
+  claim has_doubts_across(roads, readings, seen, ring, start, end)
+    == are_near_across(roads, ring, before, later)
+
+  prove every a in start..before + 1 {
+    every b in later..end {
+      if are_near_across(roads, ring, a, b) { are_near_across(roads, ring, before, later) }
+    }
+  } by {
+    nearer_across(roads, ring, a, b, before, later)
+  }
+}
+
+// No segment of the span is in doubt, and no queue could bridge it.
+spec fn is_ruled_out(roads: Roads, readings: Readings, seen: Moment, span: Span) -> Bool {
+  keeps_to_rings(roads, span)
+    and not may_be_bridged(roads, readings, seen, span)
+    and every it in 0..roads.segments() {
+      not (span.has(roads.stretch_at(it)) and may_be_slow_at(roads, readings, seen, it))
+    }
+}
+
+proof fn queue_misses_span(
+  roads: Roads,
+  full: Readings,
+  less: Readings,
+  seen: Moment,
+  span: Span,
+  first: Int,
+  last: Int,
+) {
+  require is_queue(roads, full, first, last), is_ruled_out(roads, less, seen, span)
+  require every it in 0..roads.segments() {
+    not is_slow_at(roads, full, it) or may_be_slow_at(roads, less, seen, it)
+  }
+
+  claim every it in roads.stretch_at(first)..=roads.stretch_at(last) { not span.has(it) }
+
+  prove not span.has(roads.stretch_at(first)) and not span.has(roads.stretch_at(last))
+
+  if span.ring is some(ring) {
+    queue_keeps_to_ring(roads, full, ring, first, last)
+  } else if roads.stretch_at(first) < span.first and span.last < roads.stretch_at(last) {
+    cut = roads.start_at(span.last + 1)
+    prove first < cut <= last and is_bridged(roads, full, cut)
+    prove may_be_bridged_along(roads, less, seen, span)
+  }
+}
+
+proof fn join_misses_span(
+  roads: Roads,
+  readings: Readings,
+  seen: Moment,
+  span: Span,
+  ring: Ring,
+  before: Int,
+  later: Int,
+) {
+  require roads.rings.has(ring), are_near_across(roads, ring, before, later)
+  require may_be_slow_at(roads, readings, seen, before),
+    may_be_slow_at(roads, readings, seen, later)
+  require is_ruled_out(roads, readings, seen, span)
+  claim every it in roads.stretch_at(before)..=ring.last { not span.has(it) }
+  claim every it in ring.first..=roads.stretch_at(later) { not span.has(it) }
+
+  prove not span.has(roads.stretch_at(before)) and not span.has(roads.stretch_at(later))
+  prove ring.has(roads.stretch_at(before)) and ring.has(roads.stretch_at(later))
+  prove ring.has(span.first) == ring.has(span.last)
+
+  if ring.has(span.first) {
+    prove not may_be_bridged_across(roads, readings, seen, span, ring)
+    prove span.ring is none
+      and roads.stretch_at(later) < span.first
+      and span.last < roads.stretch_at(before)
   }
 }

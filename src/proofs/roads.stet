@@ -31,3 +31,12 @@ proof fn road_starts_follow_nothing(sections: [Section], extents: [Extent], at: 
     follows_in(sections, extents, stretch) == (sections[at].road_start_at(offset) != offset)
   }
 }
+
+proof fn stretch_has_start(roads: Roads, stretch: Int) {
+  require 0 <= stretch < roads.stretches()
+  claim roads.start_at(stretch) < roads.segments()
+  claim roads.stretch_at(roads.start_at(stretch)) == stretch
+
+  at = roads.extents.find_where(it => it.end_stretch > stretch) else never
+  stretch_starts_here(roads, at, stretch - roads.extents[at].first_stretch)
+}
