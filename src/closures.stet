@@ -63,9 +63,6 @@ pub proof fn reopened_roads_are_open(story: Story, told: Memory, roads: Roads, f
     }
   } by {
     prove is_shown(story.kind, stretch, roads, feed, told)
-    prove has_ended(told, roads, feed.readings, stretch)
-    prove every it in told.closures { (told.closures + told.unread_closures).has(it) }
-    prove not is_seen_closed(roads, feed.readings, stretch)
   }
 }
 
@@ -317,14 +314,7 @@ fn span_of(run: [Status]) -> Span {
   }
 
   var span = Span.of(run[0].stretch)
-  for at in 1..run.size {
-    invariant every stretch: Size {
-      span.has(stretch) == any it in run[..at] { it.stretch == stretch }
-    }
-
-    span = span.followed_by(run[at].stretch)
-  }
-
+  for at in 1..run.size { span = span.followed_by(run[at].stretch) }
   span
 }
 

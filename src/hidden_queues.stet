@@ -114,7 +114,6 @@ fn could_hide_across(
   proved require roads.ring_start(ring) <= start, end <= roads.ring_end(ring)
   claim result == has_doubts_across(roads, readings, seen, ring, start, end)
 
-  proof only_near_doubts_count_across(roads, readings, seen, ring, start, end)
   before = doubt_before(roads, readings, seen, end) else return false
   later = doubt_from(roads, readings, seen, start) else return false
   proof nearest_doubts_decide_across(roads, readings, seen, ring, start, end, before, later)
@@ -207,11 +206,6 @@ pub proof fn no_jam_is_hidden(
 
   claim every stretch: Size { not (jam.span.has(stretch) and span.has(stretch)) }
 
-  prove every it in 0..roads.segments() {
-    not is_slow_at(roads, full, it) or may_be_slow_at(roads, less, seen, it)
-  }
-
-  unfold is_jam(roads, full, jam.first, jam.last)
   if jam.first <= jam.last {
     queue_misses_span(roads, full, less, seen, span, jam.first, jam.last)
   } else if joined_ring(roads, full, jam.first) is some(ring) {

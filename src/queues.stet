@@ -12,7 +12,7 @@ part proofs/hidden_queues
 
 import csv
 import parallel
-import ./roads { Roads, ring_is_unbroken, ring_lies_between_breaks, stretches_are_in_order }
+import ./roads { Roads, ring_lies_between_breaks, stretches_are_in_order }
 import ./spans { Ring, Span }
 import ./speeds { Readings }
 
@@ -362,7 +362,6 @@ fn joined_stretch(roads: Roads, last: Size, last_stretch: Size, next: Size) -> S
   claim (result is not none) == are_near(roads, last, next)
   claim if result is some(stretch) { stretch == roads.stretch_at(next) }
 
-  proof unfold are_near(roads, last, next)
   if bridge_metres(roads, last + 1, next) is none { return none }
   next_stretch = roads.stretch_of(next)
   for stretch in last_stretch + 1..=next_stretch {
@@ -383,7 +382,6 @@ fn bridge_metres(roads: Roads, start: Size, end: Size) -> Int? {
     invariant metres == metres_between(roads, start - 1, segment) and metres <= 500
 
     metres += roads.metres_of(segment)
-    proof less_road_is_shorter(roads, start - 1, end, start - 1, segment + 1)
     if metres > max_bridge_metres { return none }
   }
 

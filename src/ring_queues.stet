@@ -121,7 +121,6 @@ fn whole_queue(roads: Roads, readings: Readings, queues: [Queue], at: Size) -> Q
   claim is_whole_of(result, queues[at], roads, readings)
 
   queue = queues[at]
-  prove queue.is_found(roads, readings)
   ring = roads.ring_of(queue.span.first) else return queue
   (start, end) = (roads.start_of(ring.first), roads.end_of(ring.last))
   (opening, closing) = outermost(roads, readings, queues, ring, at)

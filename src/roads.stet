@@ -191,7 +191,6 @@ fn find_rings(sections: [Section], extents: [Extent]) -> List<Ring> {
 
     Extent { first_stretch, end_stretch, .. } = extents[at]
     Outline { second_road, last_road, rings: inner } = it.outline
-    proof road_starts_follow_nothing(sections, extents, at)
     if last_road > 0 {
       last = first_stretch + second_road - 1
       if first < last and it.place(second_road - 1).to == from { rings.push(Ring { first, last }) }
@@ -207,7 +206,6 @@ fn find_rings(sections: [Section], extents: [Extent]) -> List<Ring> {
       (first, from) = (first_stretch + last_road, it.place(last_road).from)
     }
 
-    prove is_road_start(sections, extents, first, end_stretch)
     if extents.get(at + 1) is some(next) and (next.first_stretch < end_stretch or next.follows_on) {
       continue
     }
@@ -414,9 +412,4 @@ pub proof fn ring_lies_between_breaks(roads: Roads, ring: Ring) {
 
   stretch_has_start(roads, ring.first)
   if ring.last + 1 < roads.stretches() { stretch_has_start(roads, ring.last + 1) }
-}
-
-pub proof fn ring_is_unbroken(roads: Roads, ring: Ring) {
-  require roads.rings.has(ring)
-  claim every it in ring.first + 1..ring.last + 1 { roads.follows_at(it) }
 }

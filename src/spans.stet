@@ -63,13 +63,7 @@ fn Span.add_to(self, edit stretches: List<Size>) {
     stretches.has(it) == ((old stretches).has(it) or @first <= it <= @last)
   }
 
-  for stretch in @first..@last + 1 {
-    invariant every it: Size {
-      stretches.has(it) == ((old stretches).has(it) or @first <= it < stretch)
-    }
-
-    stretches.push(stretch)
-  }
+  for stretch in @first..@last + 1 { stretches.push(stretch) }
 }
 
 pub fn Span.has_any(self, stretches: Set<Size>) -> Bool {

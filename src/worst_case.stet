@@ -68,10 +68,4 @@ pub proof fn nothing_is_worse(
       roads.usual_at(it),
     )
   }
-
-  (head, tail) = span.parts()
-  prove delay_along(roads, full, head) <= worst_case_along(roads, less, seen, head)
-  if tail is some(it) {
-    prove delay_along(roads, full, it) <= worst_case_along(roads, less, seen, it)
-  }
 }

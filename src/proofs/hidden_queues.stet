@@ -66,32 +66,6 @@ proof fn nearest_doubts_decide(
   }
 }
 
-proof fn only_near_doubts_count_across(
-  roads: Roads,
-  readings: Readings,
-  seen: Moment,
-  ring: Ring,
-  start: Int,
-  end: Int,
-) {
-  require roads.ring_start(ring) <= start, end <= roads.ring_end(ring)
-  claim if is_sure_before(roads, readings, seen, end)
-      or is_sure_from(roads, readings, seen, start) {
-    not has_doubts_across(roads, readings, seen, ring, start, end)
-  }
-
-  prove every before in start..end {
-    every later in start..end {
-      if are_near_across(roads, ring, before, later) {
-        metres_between(roads, before, end) <= 500 and metres_between(roads, start - 1, later) <= 500
-      }
-    }
-  } by {
-    less_road_is_shorter(roads, before, roads.ring_end(ring), before, end)
-    less_road_is_shorter(roads, roads.ring_start(ring) - 1, later, start - 1, later)
-  }
-}
-
 proof fn nearest_doubts_decide_across(
   roads: Roads,
   readings: Readings,
@@ -113,8 +87,6 @@ proof fn nearest_doubts_decide_across(
     every b in later..end {
       if are_near_across(roads, ring, a, b) { are_near_across(roads, ring, before, later) }
     }
-  } by {
-    nearer_across(roads, ring, a, b, before, later)
   }
 }
 
@@ -143,14 +115,11 @@ proof fn queue_misses_span(
 
   claim every it in roads.stretch_at(first)..=roads.stretch_at(last) { not span.has(it) }
 
-  prove not span.has(roads.stretch_at(first)) and not span.has(roads.stretch_at(last))
-
   if span.ring is some(ring) {
     queue_keeps_to_ring(roads, full, ring, first, last)
   } else if roads.stretch_at(first) < span.first and span.last < roads.stretch_at(last) {
     cut = roads.start_at(span.last + 1)
     prove first < cut <= last and is_bridged(roads, full, cut)
-    prove may_be_bridged_along(roads, less, seen, span)
   }
 }
 
@@ -171,13 +140,8 @@ proof fn join_misses_span(
   claim every it in ring.first..=roads.stretch_at(later) { not span.has(it) }
 
   prove not span.has(roads.stretch_at(before)) and not span.has(roads.stretch_at(later))
-  prove ring.has(roads.stretch_at(before)) and ring.has(roads.stretch_at(later))
-  prove ring.has(span.first) == ring.has(span.last)
 
   if ring.has(span.first) {
     prove not may_be_bridged_across(roads, readings, seen, span, ring)
-    prove span.ring is none
-      and roads.stretch_at(later) < span.first
-      and span.last < roads.stretch_at(before)
   }
 }

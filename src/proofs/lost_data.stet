@@ -69,7 +69,6 @@ proof fn less_has_less_delay(
   claim delay_of(roads, less, first, last) <= delay_of(roads, full, start, end)
 
   no_segment_gets_worse(roads, full, less)
-  prove delay_of(roads, less, first, last) <= delay_of(roads, full, first, last)
   prove delay_of(roads, full, first, last) <= delay_of(roads, full, start, end)
 }
 
@@ -79,8 +78,6 @@ proof fn delays_add_up(roads: Roads, readings: Readings, start: Int, a: Int, b: 
   claim delay_of(roads, readings, start, a) + delay_of(roads, readings, b, end)
     <= delay_of(roads, readings, start, end)
 
-  prove delay_of(roads, readings, start, a) + delay_of(roads, readings, a + 1, end)
-    == delay_of(roads, readings, start, end)
   prove delay_of(roads, readings, b, end) <= delay_of(roads, readings, a + 1, end)
 }
 
@@ -90,11 +87,7 @@ proof fn queue_is_real(roads: Roads, full: Readings, less: Readings, first: Int,
   claim every cut in first + 1..last + 1 { is_bridged(roads, full, cut) }
 
   no_segment_gets_worse(roads, full, less)
-  prove every cut in first + 1..last + 1 { is_bridged(roads, full, cut) } by {
-    prove is_bridged(roads, less, cut)
-    unfold is_bridged(roads, less, cut)
-    unfold is_bridged(roads, full, cut)
-  }
+  prove every cut in first + 1..last + 1 { is_bridged(roads, full, cut) }
 }
 
 // With all of the data, the ring's slow ends are no further apart, and join those that are found.
@@ -113,22 +106,13 @@ proof fn ring_is_still_joined(roads: Roads, full: Readings, less: Readings, ring
   claim every cut in real_opening + 1..opening + 1 { is_bridged(roads, full, cut) }
   claim every cut in closing + 1..real_closing + 1 { is_bridged(roads, full, cut) }
 
-  (start, end) = (roads.ring_start(ring), roads.ring_end(ring))
   (a, z) = (first_slow(roads, less, ring), last_slow(roads, less, ring))
   (real_a, real_z) = (first_slow(roads, full, ring), last_slow(roads, full, ring))
   no_segment_gets_worse(roads, full, less)
   prove is_slow_at(roads, full, a) and is_slow_at(roads, full, z)
-  prove start <= real_a <= a and z <= real_z < end
   nearer_across(roads, ring, z, a, real_z, real_a)
-  if real_a < a {
-    less_road_is_shorter(roads, start - 1, a, real_a, a)
-    near_on_ring(roads, full, ring, real_a, a)
-  }
-
-  if z < real_z {
-    less_road_is_shorter(roads, z, end, z, real_z)
-    near_on_ring(roads, full, ring, z, real_z)
-  }
+  if real_a < a { near_on_ring(roads, full, ring, real_a, a) }
+  if z < real_z { near_on_ring(roads, full, ring, z, real_z) }
 }
 
 proof fn near_on_ring(roads: Roads, readings: Readings, ring: Ring, before: Int, later: Int) {
@@ -136,9 +120,6 @@ proof fn near_on_ring(roads: Roads, readings: Readings, ring: Ring, before: Int,
   require is_slow_at(roads, readings, before), is_slow_at(roads, readings, later)
   require metres_between(roads, before, later) <= 500
   claim every cut in before + 1..later + 1 { is_bridged(roads, readings, cut) }
-
-  ring_is_unbroken(roads, ring)
-  prove are_near(roads, before, later)
 }
 
 proof fn jam_is_real(roads: Roads, full: Readings, less: Readings, jam: Queue, all: [Queue]) {

@@ -56,7 +56,6 @@ proof fn outermost_queues_have_slow_ends(
   claim queues[opening].first == first_slow(roads, readings, ring)
   claim queues[closing].last == last_slow(roads, readings, ring)
 
-  prove every it in queues { it.is_found(roads, readings) }
   prove are_in_order(queues)
   prove every it in queues {
     (it.first < roads.ring_start(ring)) == (it.last < roads.ring_start(ring))
@@ -66,7 +65,6 @@ proof fn outermost_queues_have_slow_ends(
   }
 
   prove first_slow(roads, readings, ring) <= queues[opening].first
-  prove queues[closing].last <= last_slow(roads, readings, ring)
 
   slow_segment_has_queue(roads, readings, queues, first_slow(roads, readings, ring))
   slow_segment_has_queue(roads, readings, queues, last_slow(roads, readings, ring))
@@ -80,8 +78,6 @@ proof fn each_jam_starts_a_queue(roads: Roads, readings: Readings, queues: [Queu
         any it in queues { it.first == first }
       }
     }
-  } by {
-    prove is_whole_queue(roads, readings, first, last)
   }
 }
 
@@ -90,7 +86,6 @@ proof fn nearer_across(roads: Roads, ring: Ring, before: Int, later: Int, from: 
   require before <= from < roads.ring_end(ring), roads.ring_start(ring) <= to <= later
   claim are_near_across(roads, ring, from, to)
 
-  less_road_is_shorter(roads, before, roads.ring_end(ring), from, roads.ring_end(ring))
   less_road_is_shorter(roads, roads.ring_start(ring) - 1, later, roads.ring_start(ring) - 1, to)
 }
 
@@ -126,7 +121,4 @@ proof fn queues_share_no_stretch(roads: Roads, readings: Readings, last: Int, fi
   require 0 <= last < first < roads.segments(), not is_bridged(roads, readings, first)
   require is_slow_at(roads, readings, last), is_slow_at(roads, readings, first)
   claim roads.stretch_at(last) < roads.stretch_at(first)
-
-  stretches_are_in_order(roads, last, first)
-  prove not are_near(roads, last, first)
 }

@@ -12,8 +12,6 @@ proof fn stretch_starts_here(roads: Roads, at: Int, offset: Int) {
 
   claim 0 <= start < roads.segments() and roads.stretch_at(start) == stretch
   claim every it in 0..roads.segments() { (it < start) == (roads.stretch_at(it) < stretch) }
-
-  unfold roads.stretch_at(start)
 }
 
 proof fn road_starts_at_break(roads: Roads, at: Int, offset: Int) {
@@ -22,14 +20,6 @@ proof fn road_starts_at_break(roads: Roads, at: Int, offset: Int) {
   claim roads.is_break(roads.extents[at].first_segment + roads.sections[at].start_at(offset))
 
   stretch_starts_here(roads, at, offset)
-}
-
-proof fn road_starts_follow_nothing(sections: [Section], extents: [Extent], at: Int) {
-  require extents.size == sections.size, are_laid_out(sections, extents), 0 <= at < extents.size
-  claim every stretch in extents[at].first_stretch + 1..extents[at].end_stretch {
-    offset = stretch - extents[at].first_stretch
-    follows_in(sections, extents, stretch) == (sections[at].road_start_at(offset) != offset)
-  }
 }
 
 proof fn stretch_has_start(roads: Roads, stretch: Int) {
