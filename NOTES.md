@@ -46,7 +46,7 @@
 - If there's room for the sign-off or for the line that says there are no stories, but not for both, the script is just the sign-off.
 - A sign-off's control characters are those that names can't hold, which include Unicode's line and paragraph separators and its direction marks. One that isn't UTF-8 is refused in the same way. It's checked even with `--queues`.
 - Delays are read to the nearest minute. A word is anything between spaces.
-- A malformed row, or a segment that's listed twice, stops the command. If a segment is listed twice no later than a stretch comes back, that's the mistake that's named. Cells that aren't used aren't checked: `vehicles` beside a blank speed or `closed`, and the usual speeds that weren't chosen. Readings for unknown segments are counted and ignored, and an empty readings file is all gaps.
+- A malformed row, or a segment that's listed twice, stops the command. If a segment is listed twice no later than a stretch comes back, that's the mistake that's named. Names are compared exactly, once any quotes are off. Cells that aren't used aren't checked: `vehicles` beside a blank speed or `closed`, and the usual speeds that weren't chosen. Readings for unknown segments are counted and ignored, and an empty readings file is all gaps.
 - Names can't be blank or hold control characters, and no cell can hold a line break.
 - A script is remembered after it's printed, so a failed save repeats news. A damaged memory file stops the command, and is left alone.
 - `--queues` neither reads nor changes the memory, and doesn't list closures.

@@ -1,5 +1,7 @@
 # Reviews
 
+Bugs 1 to 3 below have been fixed, and so have the second look's first two cases for the owner.
+
 ## 2027-01-09, at 1a86437
 Two bugs were seen. Neither is in the sign-off.
 
