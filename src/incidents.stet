@@ -5,7 +5,7 @@ import ./stories { Told }
 
 // Old and current jams that share stretches. Queues creep, split and merge, and a gap can cut one
 // in two, so they're compared as a whole. `current` has the span and total delay of the current
-// ones.
+// ones. If they go all the way round a ring, `span` starts at its first row and runs on past that.
 pub data Incident { span: Span, told: List<Told> = [], current: Told? = none }
 
 // Returns its ring, if its jams join up all the way round that.
@@ -65,7 +65,7 @@ pub fn find(jams: [Queue], told: [Told], now: Moment) -> List<Incident> {
     parts.push(Incident { span: jam.span, current })
   }
 
-  // What's past a ring's first row gathers the jams there, which are then joined to the rest.
+  // A span's tail gathers the jams at the start of its ring, for `join_across` to find.
   tails = parts.filter_map(part => part.span.parts().1)
   for span in tails { parts.push(Incident { span }) }
   prove are_of(parts, jams, told)
@@ -90,6 +90,7 @@ spec fn Incident.takes_in(self, other: Incident) -> Bool {
     and if other.current is some(it) { @has(it.span) }
 }
 
+// Takes parts in the order of the rows where they start.
 fn join_along(parts: [Incident], jams: [Queue], told: [Told]) -> List<Incident> {
   proved require are_of(parts, jams, told), every it in parts { it.starts_first() }
   claim are_of(result, jams, told) and every it in result { it.starts_first() }
@@ -112,6 +113,7 @@ fn join_along(parts: [Incident], jams: [Queue], told: [Told]) -> List<Incident> 
   incidents
 }
 
+// Adds the incident at the start of a ring's rows to the one that runs into it from their end.
 fn join_across(parts: [Incident], jams: [Queue], told: [Told]) -> List<Incident> {
   proved require are_of(parts, jams, told), every it in parts { it.starts_first() }
   claim are_of(result, jams, told)

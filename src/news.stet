@@ -208,7 +208,7 @@ fn new_story(current: Told) -> Story {
   Story { kind: :new, span: current.span, seconds: current.seconds, if_aired: current }
 }
 
-// The kind of story for a jam that's still found.
+// The kind of story for a jam that's still found. `before` takes in the places that it has now.
 fn trend_of(
   roads: Roads,
   readings: Readings,

@@ -227,7 +227,7 @@ pub spec fn is_part_of(roads: Roads, less: Readings, full: Readings) -> Bool {
   every segment in 0..roads.segments() { less.at(segment).is_part_of(full.at(segment)) }
 }
 
-// They're just the queues that begin from `start` up to `end`, with no ring joined up.
+// They're exactly the queues that begin from `start` up to `end`, with no ring joined up.
 spec fn are_queues_in(
   queues: [Queue],
   roads: Roads,

@@ -13,6 +13,7 @@ pub spec fn is_whole_queue(roads: Roads, readings: Readings, first: Int, last: I
   }
 }
 
+// A queue that goes all the way round counts the whole ring, if it's no jam without that.
 pub spec fn whole_delay(roads: Roads, readings: Readings, first: Int, last: Int) -> Int {
   along = delay_of(roads, readings, first, last)
   ring = joined_ring(roads, readings, first) else return along

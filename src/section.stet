@@ -35,7 +35,6 @@ pub type Section {
   pub readonly bytes: List<u8>,
   pub readonly size: Size,
   pub readonly stretch_count: Size,
-  // but for its first and last roads, which may run on outside it
   pub readonly outline: Outline,
 }
   claim is_well_formed(@bytes, @size, @stretch_count)
@@ -270,7 +269,7 @@ pub fn Section.place(self, stretch: Size) -> Place {
   Place { road: as_text(after else before), from: as_text(from), to: as_text(to) }
 }
 
-// These three take a section's bytes, since its outline needs them before it's made.
+// These three take a section's bytes, since the outline is worked out before there's a section.
 fn names_in(bytes: [u8]) -> [u8] {
   bytes[header_size + 8 * Int(bytes.load_le32(4)) + 3 * Int(bytes.load_le32(0))..]
 }

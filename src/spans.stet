@@ -102,7 +102,7 @@ pub fn Span.with_span(self, other: Span) -> Span {
   }
 }
 
-// The same, if the other starts once this has led into the ring's first row.
+// The same, if drivers pass the ring's first row between this one's start and the other's.
 pub fn Span.with_next_lap(self, other: Span, ring: Ring) -> Span {
   require @is_on(ring) and other.is_on(ring) and other.ring is none
   claim result.covers(self) and result.covers(other)
@@ -114,7 +114,7 @@ pub fn Span.with_next_lap(self, other: Span, ring: Ring) -> Span {
   }
 }
 
-// It's true if there's no ring.
+// Whether it keeps to the ring, if one is given.
 fn Span.is_on(self, given: Ring?) -> Bool {
   ring = given else return true
   ring.first <= @first and @last <= ring.last and (@ring else ring) == ring
