@@ -135,6 +135,13 @@ pub fn find_stories(roads: Roads, feed: Feed, told: Memory, now: Moment) -> List
     start = end
   }
 
+  // Each closed segment has a status, and each status is in a story.
+  prove every segment in feed.closed {
+    any story in found {
+      story.kind is :closed and story.span.has(roads.stretch_at(segment))
+    }
+  }
+
   found
 }
 

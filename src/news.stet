@@ -41,7 +41,13 @@ pub fn find_stories(
 
   found = parallel.map(incidents.find(jams, told, now), incident => {
     story = story_of(roads, readings, closed, incident)
-    Story { ..story, is_major: is_major(story, major) }
+    marked = Story { ..story, is_major: is_major(story, major) }
+
+    // The incident's earlier jams are among those that were told.
+    prove may_say_eased(marked, roads, readings, incident.told, closed)
+    prove every it in incident.told { told.has(it) }
+    prove may_say_eased(marked, roads, readings, told, closed)
+    marked
   })
 
   found
