@@ -58,10 +58,10 @@ pub fn roads_text(segments: [Segment], ids: [Int] = []) -> Text {
   text
 }
 
-pub fn feed_text(segments: [Segment]) -> Text {
+pub fn feed_text(segments: [Segment], now: Moment = eight_o_clock()) -> Text {
   var text = "segment,kmh,vehicles,time\n"
   for id, segment in reverse segments {
-    taken = eight_o_clock() - Duration.from_seconds(segment.age)
+    taken = now - Duration.from_seconds(segment.age)
     kmh = if segment.is_closed { "closed" } else { "{segment.kmh}" }
     if segment.vehicles > 0 { text.add("{id},{kmh},{segment.vehicles},{taken}\n") }
   }

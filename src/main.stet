@@ -326,7 +326,7 @@ fn run(options: Options) {
   io.save(memory_file(folder), text)
 }
 
-fn main() -> u8 {
+pub fn main() -> u8 {
   cores.use_huge_pages()
   options = cli.read<Options>("jamnews") catch e { return cli.report(e) }
   run(options) catch e {
