@@ -4,6 +4,7 @@ import sim
 import tasks
 import server/scenarios { CommandResult, read_file, run_command, start_command, write_file }
 import ./fixtures { any_roads, eight_o_clock, sketch, with_any_readings, with_data_lost }
+import ./mornings { headline }
 import ./plain
 import ./scenes {
   any_picture, bulletin, castle_is_closed, castle_was_closed, command, dated_rows, told_json,
@@ -246,8 +247,9 @@ fn is_news(story: Story) -> Bool {
   story.kind is :new | :worse | :eased | :eased_away | :cleared | :reopened
 }
 
-fn headlines(found: [Story]) -> List<Text> {
-  found.map(it => "{it.kind} {it.span.first}-{it.span.last} {it.seconds} {it.last_figure}")
+// Each story's headline and figures, in an order of their own.
+fn summaries(found: [Story]) -> List<Text> {
+  found.map(it => "{headline(it)} {it.seconds} {it.last_figure}").sorted()
 }
 
 type Count = Int where 1 <= it <= 30
@@ -262,9 +264,9 @@ test "after any morning, the news that's left is just what didn't fit" (size: Co
 
     waiting = said.found.filter(it => is_news(it) and not said.script.aired.has(it))
     again = compose(survey, told, 1000, any_major()).script.aired
-    expect headlines(again.filter(is_news)).sorted() == headlines(waiting).sorted()
-    expect headlines(again.filter(it => it.kind.is_closure)).sorted()
-      == headlines(said.found.filter(it => it.kind.is_closure)).sorted()
+    expect summaries(again.filter(is_news)) == summaries(waiting)
+    expect summaries(again.filter(it => it.kind.is_closure))
+      == summaries(said.found.filter(it => it.kind.is_closure))
   }
 }
 
