@@ -4,14 +4,14 @@ import cores
 import io
 import json
 import system
+import ./bulletins { Survey, compose }
 import ./closures
-import ./easing
 import ./feed { Feed }
 import ./feed_file
 import ./id_index { IdIndex }
 import ./network { Cache, Network }
 import ./news { MajorMinutes }
-import ./queues { Queue }
+import ./queues
 import ./roads { Roads }
 import ./rows { BadLine }
 import ./saved
@@ -122,110 +122,16 @@ fn print(text: Str) {
   }
 }
 
-// The state of the roads at the bulletin's time.
-type Survey { now: Moment, roads: Roads, feed: Feed, jams: List<Queue> }
-  claim every jam in @jams { jam.is_right(@roads, @feed.readings) }
-  claim queues.has_all(@jams, @roads, @feed.readings)
-
 fn take_survey(readings: cli.FileOrDash, edit known: Network, given: Moment?) -> Survey {
   (current, now) = read_feed(readings, edit known, given)
   note_coverage(current)
 
-  all_roads = known.ask(it => it.roads())
-  jams = queues.find_jams(all_roads, current.readings)
-  Survey { now, roads: all_roads, feed: current, jams }
-}
-
-data Bulletin { found: List<Story>, script: Script }
-
-fn compose(
-  survey: Survey,
-  told: Memory,
-  word_limit: Size,
-  major: MajorMinutes?,
-  given_sign_off: SignOff? = none,
-) -> Bulletin {
-  claim script.word_count(result.script.text) <= word_limit
-  claim closures.has_every_closure(result.found, survey.roads, survey.feed.readings)
-  claim if not result.found.is_empty() {
-    result.script.reads_out(survey.roads)
-      and script.puts_closures_first(result.script.aired, result.found)
-      and result.script.fills_the_slot(survey.roads, result.found, word_limit)
-      and result.script.takes_turns(survey.roads, result.found)
-      and result.script.puts_major_first(survey.roads, result.found)
-  }
-
-  claim result.script.signs_off(result.found, word_limit, given_sign_off)
-  claim every story in result.found { story.is_major == news.is_big_news(story, major) }
-
-  // Nothing else is read out while a closed segment goes unmentioned.
-  claim if result.script.aired.any(story => not story.kind.is_closure) {
-    closures.has_every_closure(result.script.aired, survey.roads, survey.feed.readings)
-  }
-
-  // Every jam has a story, and every story is backed by the readings.
-  claim every jam in survey.jams {
-    any story in result.found { news.tells_of(story, jam) }
-  }
-
-  claim news.adds_up(result.found, survey.jams)
-  claim every story in result.found {
-    closures.is_backed(story, survey.roads, survey.feed, told)
-      or (news.is_backed(story, survey.roads, survey.feed.readings, survey.jams)
-        and news.stays_news(story))
-  }
-
-  claim every story in result.found {
-    story.adds_nothing_unheard(
-      if story.kind is :closed | :was_closed | :reopened { told.closures } else { told.jams }
-    )
-  }
-
-  claim last easing.closed_stretches returned closed
-    and (every stretch: Size {
-      closed.has(stretch) == easing.is_said_closed(result.found, stretch)
-    })
-    and every story in result.found {
-      news.may_say_eased(story, survey.roads, survey.feed.readings, told.jams, closed)
-        and news.clears_nothing_closed(story, closed)
-    }
-
-  claim every story in result.found {
-    closures.is_true_to_closures(story, told, survey.roads, survey.feed.readings)
-  }
-
-  claim closures.are_offered(result.found, told, survey.roads, survey.feed.readings)
-  claim closures.forgets_nothing(result.found, told.closures)
-  claim news.forgets_nothing(result.found, told.jams, survey.roads, survey.feed.readings)
-
-  claim if result.found.is_empty()
-      and result.script.text.bytes == script.all_quiet.bytes + result.script.ending.bytes {
-    2 * survey.feed.known > survey.roads.segments()
-  }
-
-  about_closures = closures.find_stories(survey.roads, survey.feed, told, survey.now)
-  prove every story in about_closures { story.kind is :closed | :was_closed | :reopened }
-  prove every story in about_closures {
-    closures.is_true_to_closures(story, told, survey.roads, survey.feed.readings)
-  } by {
-    closures.reopened_roads_are_open(story, told, survey.roads, survey.feed)
-  }
-
-  closed = easing.closed_stretches(about_closures)
-  found = about_closures + news.find_stories(
-    survey.roads, survey.feed.readings, survey.jams, told.jams, closed, major, survey.now,
-  )
-  written = if found.is_empty() {
-    script.write_quiet(survey.feed.known, survey.roads.size(), word_limit, given_sign_off)
-  } else {
-    script.write(survey.roads, found, word_limit, given_sign_off)
-  }
-
-  Bulletin { found, script: written }
+  Survey.of(known.ask(it => it.roads()), current, now)
 }
 
 // Prints the script, and returns what listeners will know once it's been read.
 fn announce(survey: Survey, recalled: Memory, options: Options) -> Memory {
+  // A story only counts as told if it was in the script.
   claim if succeeds {
     last compose returned bulletin
       and last stories.remember returned kept

@@ -224,8 +224,7 @@ test "a jam that shrinks unheard clears where listeners heard that it was" with 
 
 fn survey_of(segments: [plain.Segment]) -> Survey {
   (roads, current) = fixtures.parse_both(segments)
-  jams = queues.find_jams(roads, current.readings)
-  Survey { now: eight_o_clock(), roads, feed: current, jams }
+  Survey.of(roads, current, eight_o_clock())
 }
 
 fn any_survey(road: [plain.Segment]) -> Survey {
@@ -237,7 +236,7 @@ fn any_survey(road: [plain.Segment]) -> Survey {
 fn any_major() -> MajorMinutes? { MajorMinutes.of(sim.one_of([0, 1, 5, 15])) }
 
 // What the next run reads from the memory file. A segment's id is its position.
-fn memory_after(said: Bulletin, roads: Roads) -> Memory {
+fn memory_after(said: bulletins.Bulletin, roads: Roads) -> Memory {
   memory = stories.remember(said.found, said.script.aired)
   text = saved.encode(roads, memory, segments => segments.map(it => Int(it)))
   saved.decode(roads, text, ids => ids.map(id => Size.of(id)))
