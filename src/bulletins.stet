@@ -1,7 +1,6 @@
 // Makes a bulletin from the state of the roads and what listeners know. The claims on `compose` are
 // the program's main promises.
 import ./closures
-import ./easing
 import ./feed { Feed }
 import ./news { MajorMinutes }
 import ./queues { Queue }
@@ -65,9 +64,9 @@ pub fn compose(
 
   // Missing data alone eases no jam. And a bulletin doesn't contradict itself: no jam eases or
   // clears where another of its stories says "is closed" or "was closed".
-  claim last easing.closed_stretches returned closed
+  claim last closures.closed_stretches returned closed
     and (every stretch: Size {
-      closed.has(stretch) == easing.is_said_closed(result.found, stretch)
+      closed.has(stretch) == closures.is_said_closed(result.found, stretch)
     })
     and every story in result.found {
       news.may_say_eased(story, survey.roads, survey.feed.readings, told.jams, closed)
@@ -131,7 +130,7 @@ pub fn compose(
     closures.reopened_roads_are_open(story, told, survey.roads, survey.feed)
   }
 
-  closed = easing.closed_stretches(about_closures)
+  closed = closures.closed_stretches(about_closures)
   found = about_closures + news.find_stories(
     survey.roads, survey.feed.readings, survey.jams, told.jams, closed, major, survey.now,
   )

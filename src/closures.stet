@@ -174,6 +174,25 @@ pub fn find_dropped(roads: Roads, feed: Feed, recalled: Memory, now: Moment) -> 
   )
 }
 
+pub spec fn is_said_closed(stories: [Story], stretch: Int) -> Bool {
+  any story in stories { story.kind.is_closure and story.span.has(stretch) }
+}
+
+// Returns each stretch that an "is closed" or "was closed" story covers.
+pub fn closed_stretches(about_closures: [Story]) -> Set<Size> {
+  claim every stretch: Size {
+    result.has(stretch) == is_said_closed(about_closures, stretch)
+  }
+
+  var closed = Set<Size>()
+  for story in about_closures {
+    if not story.kind.is_closure { continue }
+    closed.extend(story.span.stretches())
+  }
+
+  closed
+}
+
 // Returns each stretch that's closed or may still be, or that listeners were told is, in order.
 fn find_statuses(roads: Roads, feed: Feed, told: Memory, now: Moment) -> List<Status> {
   claim every status in result { is_shown(status.kind, status.stretch, roads, feed, told) }

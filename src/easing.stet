@@ -2,7 +2,7 @@
 import ./queues
 import ./roads { Roads }
 import ./speeds { Readings }
-import ./stories { Story, Told, has_fallen }
+import ./stories { Told, has_fallen }
 
 spec fn is_far_below(seconds: Int, last_figure: Int) -> Bool {
   seconds <= last_figure - 5 * 60 and 4 * seconds <= 3 * last_figure
@@ -22,25 +22,6 @@ pub proof fn losing_data_eases_no_jam(roads: Roads, full: Readings, less: Readin
   claim is_far_below(queues.delay_on(roads, full, jam.span), jam.seconds)
 
   queues.nothing_is_worse(roads, full, less, jam.last_seen, jam.span)
-}
-
-pub spec fn is_said_closed(stories: [Story], stretch: Int) -> Bool {
-  any story in stories { story.kind.is_closure and story.span.has(stretch) }
-}
-
-// Returns each stretch that an "is closed" or "was closed" story covers.
-pub fn closed_stretches(about_closures: [Story]) -> Set<Size> {
-  claim every stretch: Size {
-    result.has(stretch) == is_said_closed(about_closures, stretch)
-  }
-
-  var closed = Set<Size>()
-  for story in about_closures {
-    if not story.kind.is_closure { continue }
-    closed.extend(story.span.stretches())
-  }
-
-  closed
 }
 
 // `jam` has its outermost places, its last figure, and when any of it was last seen.

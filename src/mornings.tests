@@ -1,6 +1,5 @@
 // Helpers for the tests that follow stories from one bulletin to the next, without running main.
 import ./closures
-import ./easing
 import ./fixtures { eight_o_clock, sketch }
 import ./news
 import ./plain { Segment }
@@ -15,7 +14,7 @@ pub fn headlines(found: [Story]) -> Text { found.map(headline).join(", ") }
 pub fn jam_stories(segments: [Segment], told: [Told]) -> List<Story> {
   (roads, feed) = fixtures.parse_both(segments)
   jams = queues.find_jams(roads, feed.readings)
-  closed = easing.closed_stretches(closures.find_stories(roads, feed, Memory {}, eight_o_clock()))
+  closed = closures.closed_stretches(closures.find_stories(roads, feed, Memory {}, eight_o_clock()))
   news.find_stories(roads, feed.readings, jams, told, closed, none, eight_o_clock())
 }
 

@@ -1,12 +1,13 @@
-// Compares the jams with those that listeners have been told about.
+// Chooses each jam's story, by comparing it with those that listeners have been told about.
 import parallel
+import ./all_clear { is_seen_clear, is_seen_flowing }
 import ./easing
 import ./incidents { Incident, is_span_of }
 import ./queues { Queue }
 import ./roads { Roads }
 import ./spans { Span }
 import ./speeds { Readings }
-import ./stories { Kind, Story, Told, has_fallen, has_stretch, in_minutes }
+import ./stories { Kind, Story, Told, has_fallen, in_minutes }
 
 // A jam is worse once it has grown by this many seconds, and by a quarter.
 const worse_seconds = 120
@@ -174,7 +175,7 @@ fn story_of(roads: Roads, readings: Readings, closed: Set<Size>, incident: Incid
   match (added_up(incident), incident.current) {
     (none, some(current)) => new_story(current)
     (some(before), some(current)) => {
-      affected = still_affected(roads, readings, incident, current.span)
+      affected = all_clear.still_affected(roads, readings, incident, current.span)
       unchanged = incident.told.map(it => Told { ..it, last_seen: current.last_seen })
       kind = trend_of(roads, readings, closed, before, current)
       Story { ..follow_up(kind, before, current, affected), if_left_out: unchanged }
@@ -253,131 +254,12 @@ fn last_story(roads: Roads, readings: Readings, closed: Set<Size>, before: Told)
     is_seen_clear(roads, readings, before.last_seen, before.span)
   }
 
-  is_cleared = is_flowing(roads, readings, before.last_seen, before.span)
-    and not before.span.has_any(closed)
-    and not queues.could_hide_queue(roads, readings, before.last_seen, before.span)
   (span, last_figure) = (before.span, before.seconds)
-  if is_cleared {
+  if all_clear.has_cleared(roads, readings, closed, before) {
     Story { kind: :cleared, span, last_figure }
   } else if easing.has_eased(roads, readings, closed, before) {
     Story { kind: :eased_away, span, last_figure, if_aired: Told { ..before, seconds: 0 } }
   } else {
     Story { kind: :unconfirmed, span, last_figure, if_aired: before }
   }
-}
-
-// Drops the stretches at each end that the incident's jams have been seen to leave.
-fn still_affected(roads: Roads, readings: Readings, incident: Incident, jammed: Span) -> Span {
-  proved require incident.is_covered() and incident.span.covers(jammed)
-  claim result.covers(jammed)
-
-  // A stretch is only dropped if it shows normal traffic.
-  claim every before in incident.told {
-    every stretch: Size {
-      not before.span.has(stretch)
-        or result.has(stretch)
-        or is_seen_flowing(roads, readings, before.last_seen, Span.of(stretch))
-    }
-  }
-
-  unclear = find_unclear(roads, readings, incident.told, jammed)
-
-  // If they join up all the way round, their ends are at a stretch that they've left.
-  var span = incident.span
-  if incident.ring_around() is some(ring) {
-    left = ring.from(ring.first).stretches().first_where(it => has_left(jammed, unclear, it))
-    span = ring.from(left else ring.first)
-  }
-
-  while has_left(jammed, unclear, span.first) {
-    invariant span.covers(jammed) and every it in unclear { span.has(it) }
-
-    span = span.without_first()
-  }
-
-  while has_left(jammed, unclear, span.last) {
-    invariant span.covers(jammed) and every it in unclear { span.has(it) }
-
-    span = span.without_last()
-  }
-
-  span
-}
-
-// Returns the stretches that listeners were told of, outside `jammed`, that don't show normal
-// traffic.
-fn find_unclear(roads: Roads, readings: Readings, told: [Told], jammed: Span) -> Set<Size> {
-  claim every it in result { has_stretch(told, it) }
-  claim every before in told {
-    every it: Size {
-      not before.span.has(it)
-        or jammed.has(it)
-        or result.has(it)
-        or is_seen_flowing(roads, readings, before.last_seen, Span.of(it))
-    }
-  }
-
-  Set.of(told.flat_map(before => before.span.stretches().filter(it => {
-    not jammed.contains(it) and not is_flowing(roads, readings, before.last_seen, Span.of(it))
-  })))
-}
-
-fn has_left(jammed: Span, unclear: Set<Size>, stretch: Size) -> Bool {
-  not jammed.contains(stretch) and not unclear.has(stretch)
-}
-
-spec fn is_seen_clear(roads: Roads, readings: Readings, seen: Moment, span: Span) -> Bool {
-  is_seen_flowing(roads, readings, seen, span)
-    and queues.keeps_to_rings(roads, span)
-    and not queues.may_be_bridged(roads, readings, seen, span)
-}
-
-// No jam reaches a piece of road that's called clear, whatever the readings that are missing, thin
-// or stale would have shown.
-pub proof fn losing_data_clears_no_jam(
-  roads: Roads,
-  full: Readings,
-  less: Readings,
-  seen: Moment,
-  span: Span,
-  jam: Queue,
-) {
-  require queues.is_part_of(roads, less, full), queues.adds_no_closure(less, full)
-  require jam.is_right(roads, full), is_seen_clear(roads, less, seen, span)
-  claim every stretch: Size { not (jam.span.has(stretch) and span.has(stretch)) }
-
-  queues.no_jam_is_hidden(roads, full, less, seen, span, jam)
-}
-
-// Every segment between the two places that a script would name has a reading of normal traffic,
-// from `seen` or later.
-spec fn is_seen_flowing(roads: Roads, readings: Readings, seen: Moment, span: Span) -> Bool {
-  opaque
-
-  span.first < roads.stretches()
-    and span.last < roads.stretches()
-    and every segment in 0..roads.segments() {
-      if span.has(roads.stretch_at(segment)) {
-        readings.at_since(segment, seen).is_flowing(roads.usual_at(segment))
-      }
-    }
-}
-
-fn is_flowing(roads: Roads, readings: Readings, seen: Moment, span: Span) -> Bool {
-  claim result == is_seen_flowing(roads, readings, seen, span)
-
-  (head, tail) = span.parts()
-  is_part_flowing(roads, readings, seen, head)
-    and if tail is some(it) { is_part_flowing(roads, readings, seen, it) } else { true }
-}
-
-fn is_part_flowing(roads: Roads, readings: Readings, seen: Moment, span: Span) -> Bool {
-  proved require span.ring is none
-  claim result == is_seen_flowing(roads, readings, seen, span)
-
-  for segment in roads.start_of(span.first)..roads.end_of(span.last) {
-    if not readings.get_since(segment, seen).is_flowing(roads.usual_of(segment)) { return false }
-  }
-
-  true
 }
