@@ -1,9 +1,12 @@
 // Helpers for the tests that follow stories from one bulletin to the next, without running main.
+import ./bulletins { Bulletin, Survey }
 import ./closures
 import ./fixtures { eight_o_clock, sketch }
 import ./news
 import ./plain { Segment }
 import ./queues
+import ./roads { Roads }
+import ./saved
 import ./stories { Memory, Story, Told }
 
 // Its kind and its stretches.
@@ -40,4 +43,16 @@ pub fn closure_news(pictures: Str) -> Text {
     (roads, feed) = fixtures.parse_both(segments)
     closures.find_stories(roads, feed, memory, eight_o_clock())
   })
+}
+
+pub fn survey_of(segments: [Segment]) -> Survey {
+  (roads, current) = fixtures.parse_both(segments)
+  Survey.of(roads, current, eight_o_clock())
+}
+
+// What the next run reads from the memory file. A segment's id is its position.
+pub fn memory_after(said: Bulletin, roads: Roads) -> Memory {
+  memory = stories.remember(said.found, said.script.aired)
+  text = saved.encode(roads, memory, segments => segments.map(it => Int(it)))
+  saved.decode(roads, text, ids => ids.map(id => Size.of(id)))
 }

@@ -1,4 +1,7 @@
+import sim
+import server/scenarios { CommandResult, read_file, run_command, write_file }
 import ./fixtures { eight_o_clock, parse_roads, roads_text, sketch }
+import ./scenes { command, told_json, trouble, with_sketch, write_memory }
 
 fn road(picture: Str) -> Roads { parse_roads(roads_text(sketch(picture))) }
 
@@ -47,4 +50,63 @@ test "a file with no unread closures is just as earlier builds wrote it" {
   (roads, memory) = (road(". .. .."), Memory { jams: memory_of(1, 2).jams })
   expect decode(roads, text, ids => ids.map(id => Size.of(id))) == memory
   expect encode(roads, memory, segments => segments.map(it => Int(it))) == text
+}
+
+test "a damaged memory is reported, and left alone" with scenarios {
+  with_sketch("S", () => {
+    write_file(told_json, "[")
+    result = run_command(command())
+    expect result.exit_code == 1 and result.stdout == ""
+    expect result.stderr.starts_with("jamnews: state/told.json: ")
+    expect read_file(told_json) == "["
+  })
+}
+
+test "so is one whose delays are too long to add up" with scenarios {
+  with_sketch("S", () => {
+    write_memory(jams: [trouble(0, 0, 1 << 56), trouble(0, 0, 1 << 56)])
+    expect run_command(command()) == CommandResult {
+      exit_code: 1,
+      stderr: "jamnews: state/told.json: its delays are too long to be real\n",
+    }
+  })
+}
+
+// Returns a list for the memory file, and the sum of its delays.
+fn any_troubles() -> (List<Text>, Int) {
+  var troubles = List<Text>(), total = 0
+  for _ in 0..Sim.below(4) {
+    ids = List.filled_by(2, _ => sim.one_of([0, 0, 1, 2, 3, 4, -1, Int.max_value()]))
+    seconds = sim.one_of([300, 0, 1 << 55, 1 << 56])
+    seen = sim.one_of(["2027-01-08T08", "2027-01-08T09", "0000-01-01T00", "9999-12-31T23"])
+    troubles.push(trouble(ids[0], ids[1], seconds, "{seen}:00:00Z"))
+    total += seconds
+  }
+
+  (troubles, total)
+}
+
+test "any numbers in a memory file give a bulletin, unless they can't be added up" (_run: u8)
+    with scenarios {
+  with_sketch(sim.one_of(["S S ./X", "? S S/.", ". . ./."]), () => {
+    ((jams, total), (closures, _), (unread, _)) = (any_troubles(), any_troubles(), any_troubles())
+    write_memory(jams, closures, unread)
+    text = read_file(told_json)
+    result = run_command(command(options: sim.one_of(["", "--words 0", "--major 999"])))
+    if total <= 1 << 56 {
+      expect result.exit_code == 0
+    } else {
+      expect result.exit_code == 1 and result.stdout == "" and read_file(told_json) == text
+    }
+  })
+}
+
+test "two bulletins at once act as if one came after the other" with scenarios {
+  with_sketch("S X", () => scenarios.check_concurrent(command(), command()))
+}
+
+test "whatever fails, the memory is the old one or the new one" with scenarios {
+  with_sketch("S X", () => {
+    scenarios.check_all_or_nothing(command(), reads: [command(options: "--dry-run")])
+  })
 }
