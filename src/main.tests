@@ -63,6 +63,20 @@ test "a standstill is a jam, on readings that are trusted enough to end one" wit
   })
 }
 
+test "files can have a byte-order mark, quotes, CR LF and a time zone" with scenarios {
+  roads_csv = "\u{feff}segment,road,from,to,metres,rush_hour,midday\r\n"
+    + "1,\"the Harbour Bridge, northbound\",the docks,the tolls,1000,15,60\r\n"
+  with_roads(roads_csv, () => {
+    taken = "2027-01-08T12:59:00+01:00"
+    write_file("now.csv", "segment,kmh,vehicles,time\r\n99,0,20,{taken}\r\n1,15,20,{taken}\r\n")
+    expect bulletin(today("12:00"), options: "--usual midday", state: none) == CommandResult {
+      stdout: "New delays of 3 minutes on the Harbour Bridge, northbound between the docks and the "
+        + "tolls.\n",
+      stderr: "jamnews: ignored 1 row for unknown segments\n",
+    }
+  })
+}
+
 test "readings can come from standard input" with scenarios {
   with_sketch(".", () => {
     result = bulletin(rows: speed_rows("5 90", "08:00", first: 0), state: none)
@@ -131,6 +145,16 @@ test "a file that's wrong or missing stops the command" with scenarios {
     expect run_command("x now.csv")
       == CommandResult { exit_code: 2, stderr: "jamnews: \"x\": no such file or folder\n" }
     expect run_command("--help").stdout.contains("usage")
+  })
+}
+
+test "one bad row costs the whole bulletin, closures included" with scenarios {
+  with_roads(town, () => {
+    input = "segment,kmh,vehicles,time\n1,closed,,2027-01-08T07:59:00Z\n2,,,\n"
+    expect run_command(command(state: none, readings: "-"), input: input) == CommandResult {
+      exit_code: 1,
+      stderr: "jamnews: -: line 3: time has to be like 2027-01-08T08:00:00Z\n",
+    }
   })
 }
 

@@ -36,6 +36,30 @@ test "a queue across a ring's first row is listed whole, where it starts" with s
   })
 }
 
+test "a queue all round a ring is listed once, but a road that carries on is no ring"
+    with scenarios {
+  roads_csv = """
+    segment,road,from,to,metres,usual
+    1,the Ring Road clockwise,Mill Lane,the hospital,400,30
+    2,the Ring Road clockwise,the hospital,Station Road,900,30
+    3,the Ring Road clockwise,Station Road,Mill Lane,900,30
+    4,Loop Road,Ashby,Elm,400,50
+    5,Loop Road,Elm,Oak,1200,50
+    6,Loop Road,Oak,Ashby,400,50
+    7,Loop Road,Ashby,Fir,100,50
+    """
+
+  with_roads(roads_csv, () => {
+    readings = speed_rows("21 20 20 3 50 3 50", "07:59")
+    expect bulletin(today("08:00"), readings, "--queues", state: none).stdout.lines() == [
+      "road,from,to,first_segment,last_segment,seconds",
+      "the Ring Road clockwise,the hospital,Mill Lane,2,3,129",
+      "Loop Road,Ashby,Elm,4,4,451",
+      "Loop Road,Oak,Ashby,6,6,451",
+    ]
+  })
+}
+
 const ring_road = """
   segment,road,from,to,metres,usual
   1,the Ring Road clockwise,Mill Lane,the hospital,400,50
@@ -57,6 +81,24 @@ test "trouble across a ring's first row is one story, and so is its end" with sc
     expect bulletin(today("08:20"), speed_rows("50 50 50 50 50 50", "08:19")).stdout.lines() == [
       "The Ring Road anticlockwise has reopened between the hospital and Station Road.",
       "The Ring Road clockwise is back to normal between Station Road and the hospital.",
+    ]
+  })
+}
+
+test "trouble all the way round starts and ends at the first place, until some of it is over"
+    with scenarios {
+  with_roads(ring_road, () => {
+    all_round = speed_rows("5 5 5 closed closed closed", "07:59")
+    expect bulletin(today("08:00"), all_round).stdout.lines() == [
+      "The Ring Road anticlockwise is closed between Mill Lane and Mill Lane.",
+      "New delays of 22 minutes on the Ring Road clockwise between Mill Lane and Mill Lane.",
+    ]
+
+    partly_over = speed_rows("5 50 5 closed 50 closed", "08:19")
+    expect bulletin(today("08:20"), partly_over).stdout.lines() == [
+      "The Ring Road anticlockwise is closed between the hospital and Station Road.",
+      "The Ring Road anticlockwise has reopened between Station Road and the hospital.",
+      "Delays have eased to 9 minutes on the Ring Road clockwise between Station Road and the hospital.",
     ]
   })
 }

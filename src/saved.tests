@@ -53,12 +53,13 @@ test "a file with no unread closures is just as earlier builds wrote it" {
 }
 
 test "a damaged memory is reported, and left alone" with scenarios {
-  with_sketch("S", () => {
-    write_file(told_json, "[")
+  (picture, damaged) = each(("S", "["), ("X .", `{"jams":[`))
+  with_sketch(picture, () => {
+    write_file(told_json, damaged)
     result = run_command(command())
     expect result.exit_code == 1 and result.stdout == ""
     expect result.stderr.starts_with("jamnews: state/told.json: ")
-    expect read_file(told_json) == "["
+    expect read_file(told_json) == damaged
   })
 }
 

@@ -2,8 +2,8 @@ import shlex
 import sim
 import server/scenarios { CommandResult, read_file, run_command }
 import ./scenes {
-  any_picture, bulletin, castle_is_closed, command, show, speed_rows, today, told_json, with_roads,
-  with_sketch,
+  any_picture, bulletin, castle_is_closed, command, show, speed_rows, today, told_json, town,
+  with_roads, with_sketch,
 }
 
 expect line_of("More travel news in twenty minutes.") == "More travel news in twenty minutes.\n"
@@ -102,6 +102,14 @@ test "the reporter is told when the sign-off is left out" with scenarios {
     show(".")
     expect bulletin(options: "{signing_off} --words 5", state: none)
       == CommandResult { stderr: no_room }
+  })
+}
+
+test "it's left out if it's one word too long to follow a closure" with scenarios {
+  with_roads(town, () => {
+    readings = speed_rows("closed 30 90 90", "07:59")
+    expect bulletin(today("08:00"), readings, "--words 15 {signing_off}", state: none)
+      == CommandResult { stdout: castle_is_closed, stderr: "jamnews: no room for the sign-off\n" }
   })
 }
 
