@@ -59,17 +59,10 @@ pub fn has_cleared(roads: Roads, readings: Readings, closed: Set<Size>, jam: Tol
 fn is_flowing(roads: Roads, readings: Readings, seen: Moment, span: Span) -> Bool {
   claim result == is_seen_flowing(roads, readings, seen, span)
 
-  (head, tail) = span.parts()
-  is_part_flowing(roads, readings, seen, head)
-    and if tail is some(it) { is_part_flowing(roads, readings, seen, it) } else { true }
-}
-
-fn is_part_flowing(roads: Roads, readings: Readings, seen: Moment, span: Span) -> Bool {
-  proved require span.ring is none
-  claim result == is_seen_flowing(roads, readings, seen, span)
-
-  for segment in roads.start_of(span.first)..roads.end_of(span.last) {
-    if not readings.get_since(segment, seen).is_flowing(roads.usual_of(segment)) { return false }
+  for (start, end) in roads.pieces_of(span) {
+    for segment in start..end {
+      if not readings.get_since(segment, seen).is_flowing(roads.usual_of(segment)) { return false }
+    }
   }
 
   true
@@ -94,7 +87,7 @@ pub fn still_affected(roads: Roads, readings: Readings, incident: Incident, jamm
   // If they join up all the way round, their ends are at a stretch that they've left.
   var span = incident.span
   if incident.ring_around() is some(ring) {
-    left = ring.from(ring.first).stretches().first_where(it => has_left(jammed, unclear, it))
+    left = ring.whole().stretches().first_where(it => has_left(jammed, unclear, it))
     span = ring.from(left else ring.first)
   }
 

@@ -457,7 +457,8 @@ spec fn is_seen_moving(roads: Roads, readings: Readings, seen: Moment, stretch: 
 fn is_moving(roads: Roads, readings: Readings, seen: Moment, stretch: Size) -> Bool {
   claim result == is_seen_moving(roads, readings, seen, stretch)
 
-  for segment in roads.start_of(stretch)..roads.end_of(stretch) {
+  (start, end) = roads.bounds_of(Span.of(stretch))
+  for segment in start..end {
     if not readings.get_since(segment, seen).is_moving() { return false }
   }
 

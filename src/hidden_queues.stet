@@ -27,7 +27,8 @@ spec fn may_be_bridged_along(roads: Roads, readings: Readings, seen: Moment, spa
   }
 }
 
-// They'd join past the ring's first row, which is before the span, after it or inside it.
+// They'd join past the ring's first row, which is before the span, after it or inside it. If it's
+// inside, the rest of the ring lies from the span's end up to its start.
 spec fn may_be_bridged_across(
   roads: Roads,
   readings: Readings,
@@ -81,13 +82,18 @@ pub fn could_hide_queue(roads: Roads, readings: Readings, seen: Moment, span: Sp
 
   if could_hide_along(roads, readings, seen, span) { return true }
   ring = roads.ring_of(span.first) else return false
-  (start, end) = (roads.start_of(span.first), roads.end_of(span.last))
+  (start, end) = roads.bounds_of(span)
+
+  // A span that has the first row has both ends of the ring's rows, so in the file, the rest of the
+  // ring lies from its end up to its start.
   if span.ring is not none {
-    return could_hide_across(roads, readings, seen, ring, end, start)
+    return could_hide_across(roads, readings, seen, ring, from: end, to: start)
   }
 
-  could_hide_across(roads, readings, seen, ring, end, roads.end_of(ring.last))
-    or could_hide_across(roads, readings, seen, ring, roads.start_of(ring.first), start)
+  // Any other has some of the ring on each side, and both segments have to be on the same one.
+  (ring_start, ring_end) = roads.bounds_of(ring.whole())
+  could_hide_across(roads, readings, seen, ring, from: end, to: ring_end)
+    or could_hide_across(roads, readings, seen, ring, from: ring_start, to: start)
 }
 
 // Only the nearest segment that's in doubt on each side has to be tried.
@@ -95,7 +101,7 @@ fn could_hide_along(roads: Roads, readings: Readings, seen: Moment, span: Span) 
   claim result == may_be_bridged_along(roads, readings, seen, span)
 
   if span.ring is not none { return false }
-  (start, end) = (roads.start_of(span.first), roads.end_of(span.last))
+  (start, end) = roads.bounds_of(span)
   proof only_near_doubts_count(roads, readings, seen, span, start, end)
   before = doubt_before(roads, readings, seen, start) else return false
   later = doubt_from(roads, readings, seen, end) else return false
@@ -103,20 +109,21 @@ fn could_hide_along(roads: Roads, readings: Readings, seen: Moment, span: Span) 
   joined_stretch(roads, before, roads.stretch_of(before), later) is not none
 }
 
+// Looks among the segments from `from` up to `to` for two that would join past the first row.
 fn could_hide_across(
   roads: Roads,
   readings: Readings,
   seen: Moment,
   ring: Ring,
-  start: Size,
-  end: Size,
+  from: Size,
+  to: Size,
 ) -> Bool {
-  proved require roads.ring_start(ring) <= start, end <= roads.ring_end(ring)
-  claim result == has_doubts_across(roads, readings, seen, ring, start, end)
+  proved require roads.ring_start(ring) <= from, to <= roads.ring_end(ring)
+  claim result == has_doubts_across(roads, readings, seen, ring, from, to)
 
-  before = doubt_before(roads, readings, seen, end) else return false
-  later = doubt_from(roads, readings, seen, start) else return false
-  proof nearest_doubts_decide_across(roads, readings, seen, ring, start, end, before, later)
+  before = doubt_before(roads, readings, seen, to) else return false
+  later = doubt_from(roads, readings, seen, from) else return false
+  proof nearest_doubts_decide_across(roads, readings, seen, ring, from, to, before, later)
   joins_across(roads, ring, before, later)
 }
 

@@ -88,7 +88,7 @@ spec fn are_near_across(roads: Roads, ring: Ring, before: Int, later: Int) -> Bo
 fn joins_across(roads: Roads, ring: Ring, before: Size, later: Size) -> Bool {
   claim result == are_near_across(roads, ring, before, later)
 
-  (start, end) = (roads.start_of(ring.first), roads.end_of(ring.last))
+  (start, end) = roads.bounds_of(ring.whole())
   if not (start <= later < before < end) { return false }
   to_end = bridge_metres(roads, before + 1, end) else return false
   from_start = bridge_metres(roads, start, later) else return false
@@ -108,7 +108,7 @@ fn outermost(
   claim result.0.is_found(roads, readings) and result.0.first == first_slow(roads, readings, ring)
   claim result.1.is_found(roads, readings) and result.1.last == last_slow(roads, readings, ring)
 
-  (start, end) = (roads.start_of(ring.first), roads.end_of(ring.last))
+  (start, end) = roads.bounds_of(ring.whole())
   prove are_in_order(queues) and every it in queues { it.first <= it.last }
   opening = queues.partition_point(it => it.first < start)
   closing = queues.partition_point(it => it.first < end) - 1
@@ -123,7 +123,7 @@ fn whole_queue(roads: Roads, readings: Readings, queues: [Queue], at: Size) -> Q
 
   queue = queues[at]
   ring = roads.ring_of(queue.span.first) else return queue
-  (start, end) = (roads.start_of(ring.first), roads.end_of(ring.last))
+  (start, end) = roads.bounds_of(ring.whole())
   (opening, closing) = outermost(roads, readings, queues, ring, at)
   if queue != opening and queue != closing { return queue }
   if not joins_across(roads, ring, closing.last, opening.first) { return queue }

@@ -3,7 +3,7 @@
 part proofs/roads
 
 import ./section { Outline, Place, Section }
-import ./spans { Ring }
+import ./spans { Ring, Span }
 import ./speeds { Metres, UsualKmh }
 
 // Where a section lies among the others. Its first stretch may be the last of the section before.
@@ -340,6 +340,19 @@ pub fn Roads.end_of(self, stretch: Size) -> Size {
   claim result == @start_at(stretch + 1)
 
   if stretch + 1 < @stretch_count() { @start_of(stretch + 1) } else { @size() }
+}
+
+// Returns the span's first segment, and the position after its last. If it runs on past a ring's
+// first row, that end isn't after the start.
+pub inline fn Roads.bounds_of(self, span: Span) -> (Size, Size) {
+  (@start_of(span.first), @end_of(span.last))
+}
+
+// Returns the bounds of the span's segments before a ring's first row, and of those from there on.
+// The second piece is empty unless the span runs on past that row.
+pub inline fn Roads.pieces_of(self, span: Span) -> [(Size, Size); 2] {
+  (head, tail) = span.parts()
+  [@bounds_of(head), if tail is some(it) { @bounds_of(it) } else { (0, 0) }]
 }
 
 // Whether drivers enter the stretch from the one before it in the file.

@@ -25,7 +25,7 @@ Saved is Json {
 // `ids_of` returns the id of each segment.
 pub fn encode<E>(roads: Roads, memory: Memory, ids_of: fn([Size]) -> List<Int> fails E) -> Text {
   all = memory.jams + memory.closures + memory.unread_closures
-  ids = ids_of(all.flat_map(it => [roads.start_of(it.span.first), roads.end_of(it.span.last) - 1]))
+  ids = ids_of(all.flat_map(it => end_segments(roads, it.span)))
   var jams = List.filled_by(all.size, at => Entry {
     first_segment: ids[2 * at],
     last_segment: ids[2 * at + 1],
@@ -37,6 +37,11 @@ pub fn encode<E>(roads: Roads, memory: Memory, ids_of: fn([Size]) -> List<Int> f
   var closures = jams.split_off(memory.jams.size)
   unread_closures = closures.split_off(memory.closures.size)
   json.encode(Saved { jams, closures, unread_closures }) + "\n"
+}
+
+fn end_segments(roads: Roads, span: Span) -> List<Size> {
+  (start, end) = roads.bounds_of(span)
+  [start, end - 1]
 }
 
 // Jams that merge are saved with their delays added up, so the sum has to fit an entry too.

@@ -120,11 +120,14 @@ fn Span.is_on(self, given: Ring?) -> Bool {
   ring.first <= @first and @last <= ring.last and (@ring else ring) == ring
 }
 
-// All of the ring, from this stretch on.
+// All of the ring, cut at its first row.
+pub fn Ring.whole(self) -> Span { Span { first: @first, last: @last } }
+
+// The same, cut just before this stretch.
 pub fn Ring.from(self, stretch: Size) -> Span {
   require @first <= stretch <= @last
 
-  if stretch == @first { return Span { first: @first, last: @last } }
+  if stretch == @first { return @whole() }
   Span { first: stretch, last: stretch - 1, ring: self }
 }
 

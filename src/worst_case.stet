@@ -11,8 +11,23 @@ pub spec fn worst_case_on(roads: Roads, readings: Readings, seen: Moment, span: 
 }
 
 spec fn worst_case_along(roads: Roads, readings: Readings, seen: Moment, part: Span) -> Int {
-  range_list(roads.start_at(part.first), roads.start_at(part.last + 1))
-    .sum(segment => worst_seconds_at(roads, readings, seen, segment))
+  worst_case_between(
+    roads,
+    readings,
+    seen,
+    roads.start_at(part.first),
+    roads.start_at(part.last + 1),
+  )
+}
+
+spec fn worst_case_between(
+  roads: Roads,
+  readings: Readings,
+  seen: Moment,
+  start: Int,
+  end: Int,
+) -> Int {
+  range_list(start, end).sum(segment => worst_seconds_at(roads, readings, seen, segment))
 }
 
 spec fn worst_seconds_at(roads: Roads, readings: Readings, seen: Moment, segment: Int) -> Int {
@@ -22,17 +37,20 @@ spec fn worst_seconds_at(roads: Roads, readings: Readings, seen: Moment, segment
 pub fn worst_case(roads: Roads, readings: Readings, seen: Moment, span: Span) -> Int {
   claim result == worst_case_on(roads, readings, seen, span)
 
-  (head, tail) = span.parts()
-  worst_case_of_part(roads, readings, seen, head)
-    + if tail is some(it) { worst_case_of_part(roads, readings, seen, it) } else { 0 }
-}
+  pieces = roads.pieces_of(span)
+  var seconds = 0
+  for at, (start, end) in pieces {
+    invariant seconds
+      == pieces[..at].sum(it => worst_case_between(roads, readings, seen, it.0, it.1))
 
-fn worst_case_of_part(roads: Roads, readings: Readings, seen: Moment, part: Span) -> Int {
-  claim result == worst_case_along(roads, readings, seen, part)
+    if start == end { continue }
+    entries = readings.worst_in(start, end, seen)
+    seconds += total(
+      speeds.measure(roads.metres_in(start, end), roads.usual_in(start, end), entries)
+    )
+  }
 
-  (start, end) = (roads.start_of(part.first), roads.end_of(part.last))
-  entries = readings.worst_in(start, end, seen)
-  total(speeds.measure(roads.metres_in(start, end), roads.usual_in(start, end), entries))
+  seconds
 }
 
 // The delay of all the segments between the span's places.
