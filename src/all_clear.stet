@@ -86,8 +86,8 @@ pub fn still_affected(roads: Roads, readings: Readings, incident: Incident, jamm
 
   // If they join up all the way round, their ends are at a stretch that they've left.
   var span = incident.span
-  if incident.ring_around() is some(ring) {
-    left = ring.whole().stretches().first_where(it => has_left(jammed, unclear, it))
+  if incident.round is some(ring) {
+    left = span.stretches().first_where(it => has_left(jammed, unclear, it))
     span = ring.from(left else ring.first)
   }
 

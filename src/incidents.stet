@@ -5,17 +5,18 @@ import ./stories { Told }
 
 // Old and current jams that share stretches. Queues creep, split and merge, and a gap can cut one
 // in two, so they're compared as a whole. `current` has the span and total delay of the current
-// ones. If they go all the way round a ring, `span` starts at its first row and runs on past that.
-pub data Incident { span: Span, told: List<Told> = [], current: Told? = none }
+// ones. If they join up all the way `round` a ring, `span` is the whole of that.
+pub data Incident { span: Span, round: Ring? = none, told: List<Told> = [], current: Told? = none }
 
-// Returns its ring, if its jams join up all the way round that.
-pub fn Incident.ring_around(self) -> Ring? {
-  if @span.ring is some(it) and @span.first == it.first { it } else { none }
-}
+// Returns its ring, if it runs on past the first row.
+fn Incident.ring(self) -> Ring? { @round else @span.ring }
 
 pub spec fn Incident.is_covered(self) -> Bool {
   (every before in @told { @span.covers(before.span) })
-    and if @current is some(current) { @span.covers(current.span) }
+    and (if @current is some(current) { @span.covers(current.span) })
+    and if @round is some(ring) {
+      (@span.first, @span.last, @span.ring) == (ring.first, ring.last, none)
+    }
 }
 
 pub spec fn Incident.is_made_of(self, jams: [Queue], told: [Told]) -> Bool {
@@ -65,13 +66,14 @@ pub fn find(jams: [Queue], told: [Told], now: Moment) -> List<Incident> {
     parts.push(Incident { span: jam.span, current })
   }
 
-  // A span's tail gathers the jams at the start of its ring, for `join_across` to find.
-  tails = parts.filter_map(part => part.span.parts().1)
-  for span in tails { parts.push(Incident { span }) }
   prove are_of(parts, jams, told)
   parts.sort_by_int(part => part.span.first)
   incidents = join_along(parts, jams, told)
-  if tails.is_empty() { incidents } else { join_across(incidents, jams, told) }
+  if incidents.all(it => it.ring() is none) {
+    incidents
+  } else {
+    join_across(incidents, jams, told)
+  }
 }
 
 spec fn Incident.starts_first(self) -> Bool {
@@ -113,29 +115,77 @@ fn join_along(parts: [Incident], jams: [Queue], told: [Told]) -> List<Incident> 
   incidents
 }
 
-// Adds the incident at the start of a ring's rows to the one that runs into it from their end.
+// An incident that runs on past a ring's first row is the last on that ring, so any that it reaches
+// come before it.
 fn join_across(parts: [Incident], jams: [Queue], told: [Told]) -> List<Incident> {
   proved require are_of(parts, jams, told), every it in parts { it.starts_first() }
   claim are_of(result, jams, told)
 
-  var incidents = List<Incident>()
+  var incidents = List<Incident>(), start = 0
   for at, part in parts {
+    invariant 0 <= start <= at
     invariant every it in incidents { it.is_made_of(jams, told) and it.is_covered() }
-    invariant take_in(incidents, parts[..at])
+    invariant take_in(incidents, parts[..start])
 
-    var incident = part
-    if part.span.ring is some(ring) and part.ring_around() is none {
-      opening = incidents.find_last_where(it => it.span.first == ring.first)
-        else panic("its tail is in an incident")
-      incident.add(incidents.remove(opening), ring)
-    }
-
-    incidents.push(incident)
+    if part.ring() is none { continue }
+    incidents.append(join_to_last(parts[start..at], part, jams, told))
+    start = at + 1
   }
 
+  incidents.extend(parts[start..])
   prove are_of(incidents, jams, told)
   incidents.sort_by_int(it => (it.current?.span else it.span).first)
   incidents
+}
+
+// Joins `last` to those of the earlier incidents that it reaches, and leaves the others alone.
+fn join_to_last(
+  earlier: [Incident],
+  last: Incident,
+  jams: [Queue],
+  told: [Told],
+) -> List<Incident> {
+  proved require every it in earlier + [last] {
+    it.is_made_of(jams, told) and it.is_covered() and it.starts_first()
+  }
+
+  claim every it in result { it.is_made_of(jams, told) and it.is_covered() }
+  claim take_in(result, earlier + [last])
+
+  var incidents = List<Incident>(), reached: Incident? = none
+  for at, part in earlier {
+    invariant every it in incidents + listed(reached) {
+      it.is_made_of(jams, told) and it.is_covered() and it.starts_first()
+    }
+
+    invariant take_in(incidents + listed(reached), earlier[..at])
+
+    if not last.span.contains(part.span.first) {
+      incidents.push(part)
+    } else if edit reached is some(so_far) {
+      so_far.add(part, none)
+    } else {
+      reached = part
+    }
+  }
+
+  // Its jams are added in driving order. All the way round, that's from the first row.
+  var whole = last
+  if take reached is some(opening) {
+    if last.round is none {
+      whole.add(opening, last.span.ring)
+    } else {
+      whole = opening
+      whole.add(last, none)
+    }
+  }
+
+  incidents.push(whole)
+  incidents
+}
+
+spec fn listed(incident: Incident?) -> List<Incident> {
+  if incident is some(it) { [it] } else { [] }
 }
 
 // `across` is the ring, if the other starts past its first row.
@@ -145,7 +195,9 @@ fn Incident.add(edit self, other: Incident, across: Ring?) {
     == ((old self).current?.seconds else 0) + (other.current?.seconds else 0)
   claim @takes_in(old self) and @takes_in(other)
   claim if (old self).is_covered() and other.is_covered() and (old self).starts_first() {
-    if across is not none or other.starts_first() { @is_covered() }
+    if (across is none and other.starts_first()) or (across is not none and (old @round) is none) {
+      @is_covered()
+    }
   }
 
   claim if across is none and (old self).starts_first() and other.starts_first() { @starts_first() }
@@ -155,7 +207,16 @@ fn Incident.add(edit self, other: Incident, across: Ring?) {
         or it.span.last == other.current?.span.last)
   }
 
-  @span = join(@span, other.span, across)
+  if across is none {
+    @round = @round else other.round else @span.ring_closed_by(other.span)
+  }
+
+  @span = if @round is some(ring) {
+    ring.around(@span, other.span)
+  } else {
+    join(@span, other.span, across)
+  }
+
   @told.extend(other.told)
   later = other.current else return
   @current = match @current {

@@ -205,7 +205,7 @@ fn added_up(incident: Incident) -> Told? {
   }
 
   Told {
-    span: incident.ring_around().map(ring => ring.whole()) else incident.span,
+    span: incident.span,
     seconds: incident.told.sum(it => it.seconds),
     last_seen: (try incident.told.max_by(it => it.last_seen)).last_seen,
   }

@@ -12,13 +12,10 @@ pub spec fn are_in_order(rings: [Ring]) -> Bool {
 }
 
 // The stretches from `first` to `last` inclusive, in driving order. If that leads from a ring's
-// last row into its first, it has the `ring`.
+// last row into its first, it has the `ring`. It never has a stretch twice, so one that goes all
+// the way round is cut somewhere.
 pub data Span { first: Size, last: Size, ring: Ring? = none }
-  where if ring is some(it) {
-    it.first <= first <= it.last and it.first <= last <= it.last
-  } else {
-    first <= last
-  }
+  where if ring is some(it) { it.first <= last < first <= it.last } else { first <= last }
 
 pub fn Span.of(stretch: Size) -> Span { Span { first: stretch, last: stretch } }
 
@@ -84,6 +81,11 @@ pub fn Span.followed_by(self, next: Size) -> Span {
   }
 }
 
+// Returns the ring, if the other runs on past its first row and as far as this one's start.
+pub fn Span.ring_closed_by(self, other: Span) -> Ring? {
+  if other.last >= @first { other.ring } else { none }
+}
+
 // The smallest span that covers both, if they start on the same side of any ring's first row.
 pub fn Span.with_span(self, other: Span) -> Span {
   require @is_on(other.ring) and other.is_on(@ring)
@@ -123,7 +125,15 @@ fn Span.is_on(self, given: Ring?) -> Bool {
 // All of the ring, cut at its first row.
 pub fn Ring.whole(self) -> Span { Span { first: @first, last: @last } }
 
-// The same, cut just before this stretch.
+// The same, for two spans that join up all the way round it.
+pub fn Ring.around(self, span: Span, other: Span) -> Span {
+  require span.is_on(self) and other.is_on(self)
+  claim result.covers(span) and result.covers(other)
+
+  @whole()
+}
+
+// All of the ring, cut just before this stretch.
 pub fn Ring.from(self, stretch: Size) -> Span {
   require @first <= stretch <= @last
 
