@@ -180,8 +180,8 @@ fn find_rings(sections: [Section], extents: [Extent]) -> List<Ring> {
   proved require extents.size == sections.size and are_laid_out(sections, extents)
   claim are_whole_roads(result, sections, extents)
 
-  // The road that has been reached starts at the stretch `first`, and the place `from`.
-  var rings = List<Ring>(), first: Size = 0, from = (sections.first() else return []).place(0).from
+  // The road that has been reached starts at the stretch `first`.
+  var rings = List<Ring>(), first: Size = 0
   for at, it in sections {
     invariant are_whole_roads(rings, sections, extents)
     invariant every ring in rings { ring.last < first }
@@ -192,8 +192,7 @@ fn find_rings(sections: [Section], extents: [Extent]) -> List<Ring> {
     Extent { first_stretch, end_stretch, .. } = extents[at]
     Outline { second_road, last_road, rings: inner } = it.outline
     if last_road > 0 {
-      last = first_stretch + second_road - 1
-      if first < last and it.place(second_road - 1).to == from { rings.push(Ring { first, last }) }
+      add_if_ring(edit rings, sections, extents, first, first_stretch + second_road - 1)
       for number, ring in inner {
         invariant are_whole_roads(rings, sections, extents)
         invariant every done in rings {
@@ -203,7 +202,7 @@ fn find_rings(sections: [Section], extents: [Extent]) -> List<Ring> {
         rings.push(Ring { first: first_stretch + ring.first, last: first_stretch + ring.last })
       }
 
-      (first, from) = (first_stretch + last_road, it.place(last_road).from)
+      first = first_stretch + last_road
     }
 
     if extents.get(at + 1) is some(next) and (next.first_stretch < end_stretch or next.follows_on) {
@@ -211,16 +210,27 @@ fn find_rings(sections: [Section], extents: [Extent]) -> List<Ring> {
     }
 
     prove not follows_in(sections, extents, end_stretch)
-    last = end_stretch - 1
-    if first < last and it.place(it.stretch_count - 1).to == from {
-      rings.push(Ring { first, last })
-    }
-
+    add_if_ring(edit rings, sections, extents, first, end_stretch - 1)
     first = end_stretch
-    if sections.get(at + 1) is some(next) { from = next.place(0).from }
   }
 
   rings
+}
+
+// Takes an unbroken road by its first and last stretches, which may be in different sections.
+fn add_if_ring(
+  edit rings: List<Ring>,
+  sections: [Section],
+  extents: [Extent],
+  first: Size,
+  last: Size,
+) {
+  found = Ring.of_road(first, last, stretch => {
+    at = extents.partition_point(it => it.end_stretch <= stretch)
+    sections[at].ends_of(stretch - extents[at].first_stretch)
+  })
+
+  if found is some(ring) { rings.push(ring) }
 }
 
 pub fn Roads.size(self) -> Size {

@@ -159,8 +159,8 @@ fn outline_of(bytes: [u8], size: Size, count: Size) -> Outline {
     (first, last) = (outline.last_road, next - 1)
     if first == 0 {
       outline.second_road = next
-    } else if first < last and ends_of(bytes, first).0 == ends_of(bytes, last).1 {
-      outline.rings.push(Ring { first, last })
+    } else if Ring.of_road(first, last, it => ends_of(bytes, it)) is some(ring) {
+      outline.rings.push(ring)
     }
 
     outline.last_road = next
@@ -268,6 +268,8 @@ pub fn Section.place(self, stretch: Size) -> Place {
   (from, to) = ends_of(@bytes, stretch)
   Place { road: as_text(after else before), from: as_text(from), to: as_text(to) }
 }
+
+pub fn Section.ends_of(self, stretch: Size) -> ([u8], [u8]) { ends_of(@bytes, stretch) }
 
 // These three take a section's bytes, since the outline is worked out before there's a section.
 fn names_in(bytes: [u8]) -> [u8] {

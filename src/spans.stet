@@ -3,6 +3,12 @@
 // An unbroken road of several stretches, whose last leads into its first.
 pub data Ring { first: Size, last: Size }
 
+// Returns the unbroken road from `first` to `last`, if it ends where it starts. `ends_of` gives the
+// names of a stretch's two places.
+pub inline fn Ring.of_road(first: Size, last: Size, ends_of: fn(Size) -> ([u8], [u8])) -> Ring? {
+  if first < last and ends_of(first).0 == ends_of(last).1 { Ring { first, last } } else { none }
+}
+
 pub spec fn Ring.has(self, stretch: Int) -> Bool { @first <= stretch <= @last }
 
 pub spec fn are_in_order(rings: [Ring]) -> Bool {
