@@ -1,8 +1,9 @@
 // Reads the roads file a row at a time, and says which line has its first mistake.
 import ./catalog { Catalog, Draft, Packed }
 import ./id_index { IdIndex }
+import ./roads_csv { Layout }
 import ./rows { BadLine, Row }
-import ./section { Builder, Layout, Section }
+import ./section { Builder, Section }
 import ./store { Store }
 
 pub data Listing { sections: List<Section>, index: IdIndex }
@@ -43,12 +44,11 @@ pub fn Parser.new(take usual_name: Text?, section_size: Size = 8192) -> Parser {
 pub fn Parser.add(edit self, row: Row) {
   if @layout is some(layout) {
     if @builder.ids.size == @section_size { @end_section() }
-    stretch_count = @builder.hashes.size
-    @builder.add_row(row, layout)
+    starts_stretch = roads_csv.add_row(edit @builder, row, layout)
     @lines.push(row.line)
-    if @builder.hashes.size > stretch_count { @check_stretch(row) }
+    if starts_stretch { @check_stretch(row) }
   } else {
-    @layout = section.read_header(row, @usual_name)
+    @layout = roads_csv.read_header(row, @usual_name)
   }
 }
 

@@ -77,7 +77,7 @@ test "so is one whose stretch comes back, though an earlier version has cached i
   settle()
   var builder = section.Builder.new()
   for (id, from, to) in [(0, "A", "B"), (1, "B", "C"), (2, "A", "B")] {
-    builder.enter("the M1", from, to)
+    _ = builder.enter("the M1", from, to)
     builder.add_segments([id], [500], [90])
   }
 

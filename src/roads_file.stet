@@ -6,8 +6,9 @@ import ./catalog { Catalog, Draft, Packed }
 import ./digits { eight_to_number, find_non_digits }
 import ./id_index { IdIndex }
 import ./lines { GaveUp, Share, Source, Window }
+import ./roads_csv { Layout }
 import ./rows
-import ./section { Builder, Layout }
+import ./section { Builder }
 import ./speeds { Metres, UsualKmh }
 import ./store { Store }
 
@@ -24,7 +25,7 @@ pub fn read(
   section_bytes: Size = default_section_bytes,
 ) -> Catalog {
   var header: Layout? = none
-  source.read_header(row => { header = section.read_header(row, usual_name) })
+  source.read_header(row => { header = roads_csv.read_header(row, usual_name) })
   layout = header else panic("there's a header")
 
   var (draft, hashes) = cores.fold(
@@ -75,7 +76,7 @@ simd fn add_rows(edit builder: Builder, edit waiting: Waiting, window: Window, l
     end = ends[at + 1] - Int(text[ends[at + 1] - 1] == '\r')
     if not add_unquoted(edit builder, edit waiting, text, start, end, edit names, layout) {
       waiting.move_to(edit builder)
-      rows.split_line(window.line(at), row => builder.add_row(row, layout))
+      rows.split_line(window.line(at), row => { _ = roads_csv.add_row(edit builder, row, layout) })
       names = Names {}
     }
   }
@@ -155,7 +156,7 @@ inline fn add_unquoted(
     numbers = next_cell(text, to, end) else return false
     (waiting.metres[at], waiting.usual[at]) =
       load_numbers(text, numbers, end, layout) else return false
-    builder.enter(text[road..from - 1], text[from..to - 1], text[to..numbers - 1], waiting: at)
+    _ = builder.enter(text[road..from - 1], text[from..to - 1], text[to..numbers - 1], waiting: at)
     names = Names { start: road, size: numbers - road }
   }
 
@@ -190,10 +191,10 @@ inline fn load_numbers(text: [u8], start: Size, end: Int, layout: Layout) -> (u6
   // Each cell gets a bit for the comma or the line end after it.
   var cell_ends = (find_byte(text, start, ',') & inside) | (u64(1) << size)
   has_quote = (find_byte(text, start, '"') & inside) != 0
-  if has_quote or cell_ends.count_ones() != layout.size - section.metres_column { return none }
+  if has_quote or cell_ends.count_ones() != layout.size - roads_csv.metres_column { return none }
 
   metres_size = masks.first_set_bit(cell_ends)
-  for _ in section.metres_column + 1..layout.usual_column {
+  for _ in roads_csv.metres_column + 1..layout.usual_column {
     cell_ends = masks.clear_first_set_bit(cell_ends)
   }
 

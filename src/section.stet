@@ -1,14 +1,11 @@
 // A section is some thousands of consecutive rows of the roads file. Each is read without the
 // others, so that all cores can share the file.
-import unicode
+part outline
+
 import xxh
-import ./rows { Row }
+import ./names { read_name }
 import ./spans { Ring }
 import ./speeds { Metres, UsualKmh }
-
-const fixed_columns: List<Text> = ["segment", "road", "from", "to", "metres"]
-
-pub const metres_column = 4
 
 // A section's segments and stretches are numbered by u16s.
 pub const max_segments = 1 << 16
@@ -40,10 +37,6 @@ pub type Section {
   claim is_well_formed(@bytes, @size, @stretch_count)
   claim @outline.is_right(@bytes, @stretch_count, @stretch_count)
 
-// Where a section's second and last unbroken roads start, which are both zero if it has only one.
-// Its first and last roads may run on outside it, so `rings` has only those among the others.
-pub data Outline { second_road: Size = 0, last_road: Size = 0, rings: List<Ring> = [] }
-
 // Each stretch has some segments, and each segment is in one stretch. The road that a stretch is on
 // starts with it, or with an earlier one.
 spec fn is_well_formed(bytes: [u8], size: Int, count: Int) -> Bool {
@@ -55,27 +48,6 @@ spec fn is_well_formed(bytes: [u8], size: Int, count: Int) -> Bool {
       every it in 0..later { u16_at(bytes, it) < u16_at(bytes, later) }
     })
     and (count == 0 or starts_road(bytes, count, u16_at(bytes, 2 * count - 1)))
-}
-
-// It's right for the stretches before `end`.
-spec fn Outline.is_right(self, bytes: [u8], count: Int, end: Int) -> Bool {
-  spans.are_in_order(@rings)
-    and (every it in @rings {
-      @second_road <= it.first < it.last < @last_road
-        and is_one_road(bytes, count, it.first, it.last + 1)
-        and starts_road(bytes, count, it.first)
-        and starts_road(bytes, count, it.last + 1)
-    })
-    and is_one_road(bytes, count, @last_road, end)
-    and (@last_road == 0
-      or (0 < @second_road <= @last_road < end
-        and is_one_road(bytes, count, 0, @second_road)
-        and starts_road(bytes, count, @second_road)
-        and starts_road(bytes, count, @last_road)))
-}
-
-spec fn is_one_road(bytes: [u8], count: Int, first: Int, end: Int) -> Bool {
-  every it in first + 1..end { not starts_road(bytes, count, it) }
 }
 
 spec fn starts_road(bytes: [u8], count: Int, stretch: Int) -> Bool {
@@ -144,29 +116,6 @@ pub fn Section.of(take bytes: List<u8>) -> Section {
   (size, stretch_count) = (bytes.load_le32(0), bytes.load_le32(4))
   if not check_stretches(bytes, size, stretch_count) { panic("a builder made these bytes") }
   Section { outline: outline_of(bytes, size, stretch_count), bytes, size, stretch_count }
-}
-
-fn outline_of(bytes: [u8], size: Size, count: Size) -> Outline {
-  proved require is_well_formed(bytes, size, count)
-  claim result.is_right(bytes, count, count)
-
-  road_starts = bytes[header_size + 2 * count..][..2 * count]
-  var outline = Outline {}
-  for next in 1..count {
-    invariant outline.is_right(bytes, count, next)
-
-    if road_starts.load_le16(2 * next) != next { continue }
-    (first, last) = (outline.last_road, next - 1)
-    if first == 0 {
-      outline.second_road = next
-    } else if Ring.of_road(first, last, it => ends_of(bytes, it)) is some(ring) {
-      outline.rings.push(ring)
-    }
-
-    outline.last_road = next
-  }
-
-  outline
 }
 
 // The bytes may have come from the cache, where no proof can follow them.
@@ -291,26 +240,6 @@ fn ends_of(bytes: [u8], stretch: Size) -> ([u8], [u8]) {
 
 fn as_text(name: [u8]) -> Str { name.utf8() else panic("a name is checked as it's added") }
 
-pub data Layout { size: Size, usual_column: Size }
-
-// `usual_name` chooses a column of usual speeds, and is only needed if the file has several.
-pub fn read_header(row: Row, usual_name: Text?) -> Layout {
-  names = row.cells()
-  if names.size <= fixed_columns.size or names[..fixed_columns.size] != fixed_columns {
-    fail row.error("the header has to be {fixed_columns.join(",")} and then the usual speeds")
-  }
-
-  choices = names[fixed_columns.size..]
-  if Set.of(choices).size < choices.size { fail row.error("two columns have the same name") }
-  chosen = match usual_name {
-    some(name) => choices.find(name)
-    none => if choices.size == 1 { 0 } else { none }
-  }
-
-  at = chosen else fail row.error("--usual has to be one of: {choices.join(", ")}")
-  Layout { size: names.size, usual_column: fixed_columns.size + at }
-}
-
 // Where a name is in a section's `names`.
 data Name { start: Size = 0, end: Size = 0, hash: u64 = 0 }
 
@@ -361,22 +290,11 @@ pub simd fn Builder.section(self) -> Section {
   Section.of(bytes)
 }
 
-pub fn Builder.add_row(edit self, row: Row, layout: Layout) {
-  row.check_size(layout.size)
-  id = row.number(0, "segment", 0, Int.max_value())
-  metres = row.number(metres_column, "metres", 1, u16.max_value())
-  usual = row.number(layout.usual_column, "the usual speed", 1, u8.max_value())
-  @enter(row.cell(1), row.cell(2), row.cell(3)) catch bad { fail row.error(bad.problem) }
-  @add_segments([id], [Metres(metres)], [UsualKmh(usual)])
-}
-
-pub data BadName { problem: Text }
-
-// Says where a segment is. That starts a stretch, unless it has the last one's names. It's the next
-// segment, after `waiting` others that are still to be added.
-pub fn Builder.enter(edit self, road: [u8], from: [u8], to: [u8], waiting: Size = 0) {
+// Says where a segment is, and returns whether it starts a stretch, as it does unless it has the
+// last one's names. It's the next segment, after `waiting` others that are still to be added.
+pub fn Builder.enter(edit self, road: [u8], from: [u8], to: [u8], waiting: Size = 0) -> Bool {
   is_same_road = @stretches.size > 0 and road == @name(@road)
-  if is_same_road and to == @name(@to) and from == @name(@from) { return }
+  if is_same_road and to == @name(@to) and from == @name(@from) { return false }
 
   var road_start = u16(@stretches.size)
   if is_same_road and from == @name(@to) {
@@ -391,6 +309,7 @@ pub fn Builder.enter(edit self, road: [u8], from: [u8], to: [u8], waiting: Size 
   first_segment = u16(@ids.size + waiting)
   @stretches.push(Stretch { first_segment, road_start, from_at: u32(@from.start) })
   @hashes.push(Int.wrap(@road.hash ^ @from.hash.rotate_left(21) ^ @to.hash.rotate_left(42)))
+  true
 }
 
 inline fn Builder.name(self, name: Name) -> [u8] { @names.bytes[name.start..name.end] }
@@ -408,19 +327,4 @@ fn Builder.add_name(edit self, name: Str) -> Name {
   @names.add(name)
   @names.push('\n')
   Name { start, end: start + name.size, hash: xxh.xxh64(name) }
-}
-
-const printable = ascii_set_where(byte => byte is ' '..='~')
-
-fn read_name(cell: [u8], column: Str) -> Str {
-  plain = cell.span(printable)
-  if plain.size == cell.size and cell.first() is some('!'..='~') { return plain.as_str() }
-
-  name = cell.utf8() else fail BadName { problem: "{column} isn't UTF-8" }
-  if unicode.trim(name).is_empty() { fail BadName { problem: "{column} is blank" } }
-  for char in name.chars {
-    if char.is_unsafe_to_print() { fail BadName { problem: "{column} has a control character" } }
-  }
-
-  name
 }
