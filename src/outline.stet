@@ -30,7 +30,8 @@ fn outline_of(bytes: [u8], size: Size, count: Size) -> Outline {
   proved require is_well_formed(bytes, size, count)
   claim result.is_right(bytes, count, count)
 
-  road_starts = bytes[header_size + 2 * count..][..2 * count]
+  offsets = Offsets.of(size, count)
+  road_starts = bytes[offsets.road_starts..offsets.from_ats]
   var outline = Outline {}
   for next in 1..count {
     invariant outline.is_right(bytes, count, next)
@@ -39,7 +40,7 @@ fn outline_of(bytes: [u8], size: Size, count: Size) -> Outline {
     (first, last) = (outline.last_road, next - 1)
     if first == 0 {
       outline.second_road = next
-    } else if Ring.of_road(first, last, it => ends_of(bytes, it)) is some(ring) {
+    } else if Ring.of_road(first, last, it => ends_in(bytes, offsets, it)) is some(ring) {
       outline.rings.push(ring)
     }
 

@@ -37,6 +37,8 @@ pub type Section {
   claim is_well_formed(@bytes, @size, @stretch_count)
   claim @outline.is_right(@bytes, @stretch_count, @stretch_count)
 
+// The spec functions add up their own offsets, so a slip in `Offsets` can't change them too.
+
 // Each stretch has some segments, and each segment is in one stretch. The road that a stretch is on
 // starts with it, or with an earlier one.
 spec fn is_well_formed(bytes: [u8], size: Int, count: Int) -> Bool {
@@ -106,8 +108,26 @@ pub spec fn Section.stretch_at(self, segment: Int) -> Int {
   @last_started(segment, @stretch_count)
 }
 
-const header_size = 8
 const cache_line = 64
+
+// Where each list starts in a section's bytes, after the two counts.
+data Offsets {
+  first_segments: Int,
+  road_starts: Int,
+  from_ats: Int,
+  usual: Int,
+  metres: Int,
+  names: Int,
+}
+
+inline fn Offsets.of(size: Size, stretch_count: Size) -> Offsets {
+  first_segments = 8
+  road_starts = first_segments + 2 * stretch_count
+  from_ats = road_starts + 2 * stretch_count
+  usual = from_ats + 4 * stretch_count
+  metres = usual + size
+  Offsets { first_segments, road_starts, from_ats, usual, metres, names: metres + 2 * size }
+}
 
 pub fn Section.of(take bytes: List<u8>) -> Section {
   claim result.bytes == bytes
@@ -122,10 +142,11 @@ pub fn Section.of(take bytes: List<u8>) -> Section {
 simd fn check_stretches(bytes: [u8], size: Size, count: Size) -> Bool {
   claim if result { is_well_formed(bytes, size, count) }
 
-  if count > size or header_size + 8 * count + 3 * size > bytes.size { return false }
+  offsets = Offsets.of(size, count)
+  if count > size or offsets.names > bytes.size { return false }
   if count == 0 { return size == 0 }
 
-  starts = bytes[header_size..][..2 * count].load_le16s(start => start)
+  starts = bytes[offsets.first_segments..offsets.road_starts].load_le16s(start => start)
   var is_rising = true
   for at in 1..starts.size {
     invariant if is_rising {
@@ -137,7 +158,7 @@ simd fn check_stretches(bytes: [u8], size: Size, count: Size) -> Bool {
     is_rising &= starts[at - 1] < starts[at]
   }
 
-  road_starts = bytes[header_size + 2 * count..][..2 * count]
+  road_starts = bytes[offsets.road_starts..offsets.from_ats]
   last_road = road_starts.load_le16(2 * (count - 1))
   is_rising
     and starts[0] == 0
@@ -145,24 +166,24 @@ simd fn check_stretches(bytes: [u8], size: Size, count: Size) -> Bool {
     and road_starts.le16(2 * Int(last_road)) == last_road
 }
 
-inline fn Section.stretch_bytes(self) -> [u8] { @bytes[header_size..][..8 * @stretch_count] }
+inline fn Section.offsets(self) -> Offsets { Offsets.of(@size, @stretch_count) }
 
-inline fn Section.segment_bytes(self) -> [u8] {
-  @bytes[header_size + 8 * @stretch_count..][..3 * @size]
-}
+inline fn Section.usual_bytes(self) -> [u8] { @bytes[@offsets().usual..@offsets().metres] }
+
+inline fn Section.metres_bytes(self) -> [u8] { @bytes[@offsets().metres..@offsets().names] }
 
 pub inline fn Section.start_of(self, stretch: Size) -> Size {
   require stretch < @stretch_count
   claim result == @start_at(stretch)
 
-  @stretch_bytes().load_le16(2 * stretch)
+  @bytes.load_le16(@offsets().first_segments + 2 * stretch)
 }
 
 pub fn Section.road_start(self, stretch: Size) -> Size {
   require stretch < @stretch_count
   claim result == @road_start_at(stretch)
 
-  @stretch_bytes().load_le16(2 * (@stretch_count + stretch))
+  @bytes.load_le16(@offsets().road_starts + 2 * stretch)
 }
 
 pub fn Section.stretch_of(self, segment: Size) -> Size {
@@ -183,59 +204,57 @@ pub fn Section.stretch_of(self, segment: Size) -> Size {
 
 // Fetches all that `stretch_of` searches, which is quicker than missing the cache at each step.
 pub fn Section.prefetch_stretches(self) {
-  for at in 0..4 * @stretch_count by cache_line { @stretch_bytes().prefetch(at) }
+  for at in @offsets().first_segments..@offsets().from_ats by cache_line { @bytes.prefetch(at) }
 }
 
 pub fn Section.usual_of(self, segment: Size) -> UsualKmh {
   claim result == @usual_at(segment)
 
-  @segment_bytes()[..@size][segment]
+  @usual_bytes()[segment]
 }
 
 pub fn Section.metres_of(self, segment: Size) -> Metres {
   claim result == @metres_at(segment)
 
-  @segment_bytes()[@size..].load_le16(2 * segment)
+  @metres_bytes().load_le16(2 * segment)
 }
 
 pub simd fn Section.usual_in(self, start: Size, end: Size) -> List<UsualKmh> {
   claim result.size == end - start
   claim every at, it in result { it == @usual_at(start + at) }
 
-  @segment_bytes()[..@size][start..end].map(kmh => UsualKmh(kmh))
+  @usual_bytes()[start..end].map(kmh => UsualKmh(kmh))
 }
 
 pub fn Section.metres_in(self, start: Size, end: Size) -> List<Metres> {
   claim result.size == end - start
   claim every at, it in result { it == @metres_at(start + at) }
 
-  @segment_bytes()[@size..][2 * start..2 * end].load_le16s(metres => Metres(metres))
+  @metres_bytes()[2 * start..2 * end].load_le16s(metres => Metres(metres))
 }
 
 pub fn Section.place(self, stretch: Size) -> Place {
-  (before, after) = names_in(@bytes)[..from_at(@bytes, @road_start(stretch)) - 1].cut_last('\n')
-  (from, to) = ends_of(@bytes, stretch)
+  road_end = from_at(@bytes, @offsets(), @road_start(stretch)) - 1
+  (before, after) = @bytes[@offsets().names..road_end].cut_last('\n')
+  (from, to) = @ends_of(stretch)
   Place { road: as_text(after else before), from: as_text(from), to: as_text(to) }
 }
 
-pub fn Section.ends_of(self, stretch: Size) -> ([u8], [u8]) { ends_of(@bytes, stretch) }
-
-// These three take a section's bytes, since the outline is worked out before there's a section.
-fn names_in(bytes: [u8]) -> [u8] {
-  bytes[header_size + 8 * Int(bytes.load_le32(4)) + 3 * Int(bytes.load_le32(0))..]
-}
-
-fn from_at(bytes: [u8], stretch: Size) -> Size {
-  bytes.load_le32(header_size + 4 * (bytes.load_le32(4) + stretch))
-}
-
 // The names of the stretch's two places.
-fn ends_of(bytes: [u8], stretch: Size) -> ([u8], [u8]) {
-  (from, some(rest)) = names_in(bytes)[from_at(bytes, stretch)..].cut('\n') else {
+pub fn Section.ends_of(self, stretch: Size) -> ([u8], [u8]) { ends_in(@bytes, @offsets(), stretch) }
+
+// These two take a section's bytes, since the outline is worked out before there's a section.
+fn ends_in(bytes: [u8], offsets: Offsets, stretch: Size) -> ([u8], [u8]) {
+  (from, some(rest)) = bytes[from_at(bytes, offsets, stretch)..].cut('\n') else {
     panic("each name has a line end")
   }
 
   (from, rest.cut('\n').0)
+}
+
+// Where the name of the stretch's first place is in the bytes.
+fn from_at(bytes: [u8], offsets: Offsets, stretch: Size) -> Int {
+  offsets.names + bytes.load_le32(offsets.from_ats + 4 * stretch)
 }
 
 fn as_text(name: [u8]) -> Str { name.utf8() else panic("a name is checked as it's added") }
@@ -278,7 +297,7 @@ pub simd fn Builder.section(self) -> Section {
   }
 
   var bytes = List<u8>()
-  bytes.reserve_exact(header_size + 8 * @stretches.size + 3 * @usual.size + @names.size)
+  bytes.reserve_exact(Offsets.of(@usual.size, @stretches.size).names + @names.size)
   bytes.put_le32(u32(@usual.size))
   bytes.put_le32(u32(@stretches.size))
   bytes.put_le16s(@stretches, it => it.first_segment)
