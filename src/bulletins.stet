@@ -85,7 +85,7 @@ pub fn compose(
   // A story that's left out adds no place to those that listeners know of.
   claim every story in result.found {
     story.adds_nothing_unheard(
-      if story.kind is :closed | :was_closed | :reopened { told.closures } else { told.jams }
+      if story.kind.is_about_closure() { told.closures } else { told.jams }
     )
   }
 
@@ -109,7 +109,7 @@ pub fn compose(
   }
 
   // Nothing else is read out while a closed segment goes unmentioned.
-  claim if result.script.aired.any(story => not story.kind.is_closure) {
+  claim if result.script.aired.any(story => not story.kind.says_closed) {
     closures.has_every_closure(result.script.aired, survey.roads, survey.feed.readings)
   }
 
@@ -123,7 +123,7 @@ pub fn compose(
   }
 
   about_closures = closures.find_stories(survey.roads, survey.feed, told, survey.now)
-  prove every story in about_closures { story.kind is :closed | :was_closed | :reopened }
+  prove every story in about_closures { story.kind.is_about_closure() }
   prove every story in about_closures {
     closures.is_true_to_closures(story, told, survey.roads, survey.feed.readings)
   } by {

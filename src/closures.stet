@@ -25,9 +25,7 @@ pub spec fn forgets_nothing(stories: [Story], told: [Told]) -> Bool {
   every before in told {
     every stretch: Size {
       not before.span.has(stretch) or any story in stories {
-        story.kind is :closed | :was_closed | :reopened
-          and story.span.has(stretch)
-          and is_kept(story, stretch)
+        story.kind.is_about_closure() and story.span.has(stretch) and is_kept(story, stretch)
       }
     }
   }
@@ -92,7 +90,7 @@ pub spec fn are_offered(stories: [Story], last: Memory, roads: Roads, readings: 
   every stretch in 0..roads.stretches() {
     if may_be_closed(last, roads, readings, stretch) {
       any story in stories {
-        story.kind.is_closure and story.if_aired is some(it) and it.span.has(stretch)
+        story.kind.says_closed and story.if_aired is some(it) and it.span.has(stretch)
       }
     }
   }
@@ -107,7 +105,7 @@ pub fn find_stories(roads: Roads, feed: Feed, told: Memory, now: Moment) -> List
   claim forgets_nothing(result, told.closures)
   claim are_offered(result, told, roads, feed.readings)
   claim every story in result {
-    if story.kind.is_closure and story.if_aired is some(it) {
+    if story.kind.says_closed and story.if_aired is some(it) {
       it.span == story.span
         and (story.kind is :closed or every stretch: Size {
           not story.span.has(stretch)
@@ -175,7 +173,7 @@ pub fn find_dropped(roads: Roads, feed: Feed, recalled: Memory, now: Moment) -> 
 }
 
 pub spec fn is_said_closed(stories: [Story], stretch: Int) -> Bool {
-  any story in stories { story.kind.is_closure and story.span.has(stretch) }
+  any story in stories { story.kind.says_closed and story.span.has(stretch) }
 }
 
 // Returns each stretch that an "is closed" or "was closed" story covers.
@@ -186,7 +184,7 @@ pub fn closed_stretches(about_closures: [Story]) -> Set<Size> {
 
   var closed = Set<Size>()
   for story in about_closures {
-    if not story.kind.is_closure { continue }
+    if not story.kind.says_closed { continue }
     closed.extend(story.span.stretches())
   }
 
@@ -219,7 +217,7 @@ fn find_statuses(roads: Roads, feed: Feed, told: Memory, now: Moment) -> List<St
 
   claim every stretch in 0..roads.stretches() {
     if may_be_closed(told, roads, feed.readings, stretch) {
-      any status in result { status.stretch == stretch and status.kind.is_closure }
+      any status in result { status.stretch == stretch and status.kind.says_closed }
     }
   }
 
@@ -245,13 +243,13 @@ fn find_statuses(roads: Roads, feed: Feed, told: Memory, now: Moment) -> List<St
 
   prove every stretch in 0..roads.stretches() {
     if may_be_closed(told, roads, feed.readings, stretch) {
-      statuses.get(stretch) is some(status) and status.kind.is_closure
+      statuses.get(stretch) is some(status) and status.kind.says_closed
     }
   }
 
   // A closure that ends before anyone has heard of it is dropped without a word.
   statuses.values()
-    .filter(status => status.was_told() or status.kind.is_closure)
+    .filter(status => status.was_told() or status.kind.says_closed)
     .sorted_by(status => status.stretch)
 }
 
@@ -326,7 +324,7 @@ fn story_of(run: [Status], now: Moment) -> Story {
   Story {
     kind: run[0].kind,
     span,
-    last_read: if run[0].kind.is_closure { longest_wait(run) } else { none },
+    last_read: if run[0].kind.says_closed { longest_wait(run) } else { none },
     if_aired: if run[0].kind is :reopened { none } else { heard(span, last_seen, now) },
     if_left_out: run
       .filter(it => it.was_told())

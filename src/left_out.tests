@@ -122,8 +122,8 @@ test "after any morning, the news that's left is just what didn't fit" (size: Co
     waiting = said.found.filter(it => is_news(it) and not said.script.aired.has(it))
     again = compose(survey, told, 1000, any_major()).script.aired
     expect summaries(again.filter(is_news)) == summaries(waiting)
-    expect summaries(again.filter(it => it.kind.is_closure))
-      == summaries(said.found.filter(it => it.kind.is_closure))
+    expect summaries(again.filter(it => it.kind.says_closed))
+      == summaries(said.found.filter(it => it.kind.says_closed))
   }
 }
 

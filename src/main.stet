@@ -100,7 +100,7 @@ fn note_coverage(current: Feed) {
 
 fn note_left_out(found: [Story], bulletin: Script) {
   left = found.size - bulletin.aired.size
-  closed = found.count(it => it.kind.is_closure) - bulletin.aired.count(it => it.kind.is_closure)
+  closed = found.count(it => it.kind.says_closed) - bulletin.aired.count(it => it.kind.says_closed)
   including = if closed > 0 { ", including {closed.with_noun("closure", "closures")}" } else { "" }
   if left > 0 {
     note("no room for {left.with_noun("story", "stories")}{including}")

@@ -87,7 +87,7 @@ pub spec fn is_backed(story: Story, roads: Roads, readings: Readings, jams: [Que
       is_seen_clear(roads, readings, before.last_seen, story.span)
     }
     :eased_away | :unconfirmed => story.if_aired?.span == story.span
-    :closed | :was_closed | :reopened => false
+    else => false
   }
 }
 
@@ -146,7 +146,7 @@ pub spec fn forgets_nothing(
 }
 
 spec fn keeps(story: Story, before: Told, roads: Roads, readings: Readings) -> Bool {
-  story.kind is not :closed | :was_closed | :reopened
+  not story.kind.is_about_closure()
     and (any left in story.if_left_out { left.span == before.span })
     and (story.kind is not :cleared or is_seen_clear(roads, readings, before.last_seen, story.span))
     and every stretch: Size {

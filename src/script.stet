@@ -29,15 +29,15 @@ pub spec fn Script.reads_out(self, roads: Roads) -> Bool {
 // Nothing is aired ahead of a closure, or in place of one.
 pub spec fn puts_closures_first(aired: [Story], stories: [Story]) -> Bool {
   (every at in 1..aired.size {
-    not aired[at].kind.is_closure or aired[at - 1].kind.is_closure
-  }) and (aired.all(story => story.kind.is_closure) or has_closures(aired, stories))
+    not aired[at].kind.says_closed or aired[at - 1].kind.says_closed
+  }) and (aired.all(story => story.kind.says_closed) or has_closures(aired, stories))
 }
 
 spec fn has_closures(aired: [Story], stories: [Story]) -> Bool {
-  every story in stories { not story.kind.is_closure or aired.has(story) }
+  every story in stories { not story.kind.says_closed or aired.has(story) }
 }
 
-spec fn closure_count(stories: [Story]) -> Int { stories.count(story => story.kind.is_closure) }
+spec fn closure_count(stories: [Story]) -> Int { stories.count(story => story.kind.says_closed) }
 
 // Whether the story is aired, or is too long for the words that are left.
 spec fn Script.has_tried(self, roads: Roads, story: Story) -> Bool {
@@ -47,7 +47,7 @@ spec fn Script.has_tried(self, roads: Roads, story: Story) -> Bool {
 // A story is only left out for lack of room, or because a closure is.
 pub spec fn Script.fills_the_slot(self, roads: Roads, stories: [Story], word_limit: Int) -> Bool {
   @words_left == word_limit - space_count(@text) and every story in stories {
-    if story.kind.is_closure or closure_count(@aired) == closure_count(stories) {
+    if story.kind.says_closed or closure_count(@aired) == closure_count(stories) {
       @has_tried(roads, story)
     }
   }
@@ -56,7 +56,7 @@ pub spec fn Script.fills_the_slot(self, roads: Roads, stories: [Story], word_lim
 // No closure is read while one that has waited longer is left out, and would fit in its place.
 pub spec fn Script.takes_turns(self, roads: Roads, stories: [Story]) -> Bool {
   every left in stories {
-    if left.kind.is_closure and not @aired.has(left) {
+    if left.kind.says_closed and not @aired.has(left) {
       every read in @aired {
         if has_waited_longer(left, read) {
           space_count(line_of(roads, left)) > @words_left + space_count(line_of(roads, read))
@@ -72,7 +72,7 @@ pub spec fn Script.puts_major_first(self, roads: Roads, stories: [Story]) -> Boo
   every left in stories {
     if left.is_major and not @aired.has(left) {
       every read in @aired {
-        if not read.is_major and not read.kind.is_closure {
+        if not read.is_major and not read.kind.says_closed {
           space_count(line_of(roads, left)) > @words_left + space_count(line_of(roads, read))
         }
       }
@@ -118,17 +118,17 @@ pub fn write(roads: Roads, stories: [Story], word_limit: Size, given: SignOff? =
   for at, story in ranked {
     invariant space_count(script.text) + script.words_left == word_limit and script.reads_out(roads)
     invariant script.ending.is_empty()
-    invariant every it in script.aired { it.kind.is_closure and stories.has(it) }
+    invariant every it in script.aired { it.kind.says_closed and stories.has(it) }
     invariant closure_count(script.aired) + Int(not has_every_closure)
       <= closure_count(ranked[..at])
     invariant if has_every_closure { has_closures(script.aired, ranked[..at]) }
     invariant script.takes_turns(roads, ranked[..at])
     invariant every it in script.aired { ranked[..at].has(it) }
     invariant every done in ranked[..at] {
-      not done.kind.is_closure or script.has_tried(roads, done)
+      not done.kind.says_closed or script.has_tried(roads, done)
     }
 
-    if story.kind.is_closure and not script.add(roads, story) { has_every_closure = false }
+    if story.kind.says_closed and not script.add(roads, story) { has_every_closure = false }
   }
 
   proof a_space_follows_each_word(script.text)
@@ -148,9 +148,9 @@ pub fn write(roads: Roads, stories: [Story], word_limit: Size, given: SignOff? =
     invariant has_closures(script.aired, stories) and puts_closures_first(script.aired, stories)
     invariant every done in ranked[..at] { script.has_tried(roads, done) }
     invariant script.puts_major_first(roads, ranked[..at])
-    invariant every it in script.aired { it.kind.is_closure or ranked[..at].has(it) }
+    invariant every it in script.aired { it.kind.says_closed or ranked[..at].has(it) }
 
-    if not story.kind.is_closure { _ = script.add(roads, story) }
+    if not story.kind.says_closed { _ = script.add(roads, story) }
   }
 
   prove script.closure_words() == space_count(closure_lines.flat_map(line => line.bytes))
@@ -160,7 +160,7 @@ pub fn write(roads: Roads, stories: [Story], word_limit: Size, given: SignOff? =
 
 // Closures take turns, and those that have never been read out go first.
 fn waiting_since(story: Story) -> Int {
-  if story.kind.is_closure and story.last_read is some(it) { it.micros() } else { Int.min_value() }
+  if story.kind.says_closed and story.last_read is some(it) { it.micros() } else { Int.min_value() }
 }
 
 // Within a rank, the greater weight comes first. Good news goes by how bad things were.

@@ -57,10 +57,10 @@ test "the script fits, with closures first, and wastes no room" (
   expect script.aired.map(it => it.kind.rank).is_sorted()
 
   closures_left =
-    told.count(it => it.kind.is_closure) - script.aired.count(it => it.kind.is_closure)
-  if closures_left > 0 { expect script.aired.all(it => it.kind.is_closure) }
+    told.count(it => it.kind.says_closed) - script.aired.count(it => it.kind.says_closed)
+  if closures_left > 0 { expect script.aired.all(it => it.kind.says_closed) }
   for left in told.filter(it => not script.aired.has(it)) {
-    if left.kind.is_closure or closures_left == 0 {
+    if left.kind.says_closed or closures_left == 0 {
       expect words + as_line(sentence(roads, left)).words().count() > limit
     }
   }
@@ -78,13 +78,13 @@ test "lesser stories only get the room that no major one can use" (
 ) {
   roads = three_roads()
   told = parts.map(((kind, stretch, seconds, is_big)) => {
-    Story { ..story(kind, stretch, seconds), is_major: is_big and not kind.is_closure }
+    Story { ..story(kind, stretch, seconds), is_major: is_big and not kind.says_closed }
   })
 
   aired = write(roads, told, limit).aired
-  expect aired.map(it => (not it.kind.is_closure, not it.is_major, it.kind.rank)).is_sorted()
+  expect aired.map(it => (not it.kind.says_closed, not it.is_major, it.kind.rank)).is_sorted()
 
-  greater = aired.filter(it => it.kind.is_closure or it.is_major)
+  greater = aired.filter(it => it.kind.says_closed or it.is_major)
   room = Int(limit) - greater.sum(it => line_of(roads, it).words().count())
   for left in told.filter(it => it.is_major and not aired.has(it)) {
     expect aired == greater or line_of(roads, left).words().count() > room

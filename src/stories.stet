@@ -16,8 +16,9 @@ pub fn has_fallen(last_figure: Int, seconds: Int) -> Bool {
 // To the nearest minute.
 pub fn in_minutes(seconds: Int) -> Int { (seconds + 30) / 60 }
 
-// A lower rank is read earlier.
-pub table Kind | rank: Int | is_closure: Bool {
+// A script goes by closures' turns, then by which stories are major, and only then by `rank`, from
+// the lowest. The stories that say a road is or was closed are the ones that have to come first.
+pub table Kind | rank: Int | says_closed: Bool {
   closed       | 0         | true
   was_closed   | 1         | true  // It's no longer reported, but the readings don't show traffic there.
   new          | 2         | false
@@ -29,6 +30,9 @@ pub table Kind | rank: Int | is_closure: Bool {
   continuing   | 5         | false
   unconfirmed  | 6         | false  // It's no longer found, but the readings don't show that it's gone.
 }
+
+// The other kinds are about jams.
+pub spec fn Kind.is_about_closure(self) -> Bool { self is :closed | :was_closed | :reopened }
 
 // Trouble that listeners have heard about, with the last delay that they were given for it. A
 // closure that they've heard was read out at `last_read`, or if that's none, when it was last seen.
@@ -100,7 +104,7 @@ pub spec fn is_kept_of(memory: Memory, stories: [Story], aired: [Story]) -> Bool
 
 spec fn kept_of(stories: [Story], aired: [Story], of_closures: Bool) -> List<Told> {
   stories
-    .filter(story => (story.kind is :closed | :was_closed | :reopened) == of_closures)
+    .filter(story => story.kind.is_about_closure() == of_closures)
     .flat_map(story => if aired.has(story) { story.kept_if_aired() } else { story.if_left_out })
 }
 
@@ -111,7 +115,7 @@ spec fn Story.kept_if_aired(self) -> List<Told> {
 pub fn remember(stories: [Story], aired: [Story]) -> Memory {
   claim is_kept_of(result, stories, aired)
   claim every story in stories {
-    if story.kind.is_closure and story.if_aired is some(it) {
+    if story.kind.says_closed and story.if_aired is some(it) {
       result.closures.has(it) or result.unread_closures.has(it.unread())
     }
   }
@@ -121,13 +125,13 @@ pub fn remember(stories: [Story], aired: [Story]) -> Memory {
   for at, story in stories {
     invariant is_kept_of(memory, stories[..at], aired)
 
-    is_jam = not (story.kind.is_closure or story.kind is :reopened)
+    is_jam = not (story.kind.says_closed or story.kind is :reopened)
     edit kept = if is_jam { memory.jams } else { memory.closures }
     if was_aired.has(story) {
       if story.if_aired is some(told) { kept.push(told) }
     } else {
       kept.extend(story.if_left_out)
-      if story.kind.is_closure and story.if_aired is some(it) {
+      if story.kind.says_closed and story.if_aired is some(it) {
         memory.unread_closures.push(it.unread())
       }
     }
