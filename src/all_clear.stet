@@ -1,5 +1,5 @@
 // Decides whether a jam can be said to have cleared, and which of its stretches it has left.
-import ./incidents { Incident }
+import ./incidents { Baseline, Incident }
 import ./queues { Queue }
 import ./roads { Roads }
 import ./spans { Span }
@@ -45,7 +45,7 @@ pub proof fn losing_data_clears_no_jam(
 }
 
 // `closed` has the stretches that are said to be closed, or to have been at last report.
-pub fn has_cleared(roads: Roads, readings: Readings, closed: Set<Size>, jam: Told) -> Bool {
+pub fn has_cleared(roads: Roads, readings: Readings, closed: Set<Size>, jam: Baseline) -> Bool {
   claim if result {
     is_seen_clear(roads, readings, jam.last_seen, jam.span)
       and every it in closed { not jam.span.has(it) }

@@ -3,10 +3,34 @@ import ./queues { Queue }
 import ./spans { Ring, Span }
 import ./stories { Told }
 
+// The places and total delay of some jams that are found now.
+pub data Found { span: Span, seconds: Int }
+
 // Old and current jams that share stretches. Queues creep, split and merge, and a gap can cut one
-// in two, so they're compared as a whole. `current` has the span and total delay of the current
-// ones. If they join up all the way `round` a ring, `span` is the whole of that.
-pub data Incident { span: Span, round: Ring? = none, told: List<Told> = [], current: Told? = none }
+// in two, so they're compared as a whole. If they join up all the way `round` a ring, `span` is the
+// whole of that.
+pub data Incident { span: Span, round: Ring? = none, told: List<Told> = [], current: Found? = none }
+
+// What an incident is measured against: its outermost places, heard or found now, its old jams'
+// figures added up, and when any of those was last seen.
+pub data Baseline { span: Span, last_figure: Int, last_seen: Moment }
+
+// Returns none if listeners haven't heard of it.
+pub fn Incident.baseline(self) -> Baseline? {
+  claim (result is none) == @told.is_empty()
+  claim if result is some(all) {
+    all.span == @span
+      and all.last_figure == @told.sum(it => it.seconds)
+      and (every it in @told { it.last_seen <= all.last_seen })
+      and any it in @told { it.last_seen == all.last_seen }
+  }
+
+  Baseline {
+    span: @span,
+    last_figure: @told.sum(it => it.seconds),
+    last_seen: (try @told.max_by(it => it.last_seen)).last_seen,
+  }
+}
 
 // Returns its ring, if it runs on past the first row.
 fn Incident.ring(self) -> Ring? { @round else @span.ring }
@@ -48,7 +72,7 @@ pub spec fn are_of(incidents: [Incident], jams: [Queue], told: [Told]) -> Bool {
 }
 
 // They're in the order of the rows where their stories start.
-pub fn find(jams: [Queue], told: [Told], now: Moment) -> List<Incident> {
+pub fn find(jams: [Queue], told: [Told]) -> List<Incident> {
   claim are_of(result, jams, told)
 
   var parts = told.map(before => Incident { span: before.span, told: [before] })
@@ -62,7 +86,7 @@ pub fn find(jams: [Queue], told: [Told], now: Moment) -> List<Incident> {
       any part in parts { part.current?.span == done.span }
     }
 
-    current = Told { span: jam.span, seconds: jam.seconds, last_seen: now }
+    current = Found { span: jam.span, seconds: jam.seconds }
     parts.push(Incident { span: jam.span, current })
   }
 
@@ -220,8 +244,7 @@ fn Incident.add(edit self, other: Incident, across: Ring?) {
   @told.extend(other.told)
   later = other.current else return
   @current = match @current {
-    some(it) => Told {
-      ..it,
+    some(it) => Found {
       span: join(it.span, later.span, across),
       seconds: it.seconds + later.seconds,
     }

@@ -2,7 +2,7 @@
 import parallel
 import ./all_clear { is_seen_clear, is_seen_flowing }
 import ./easing
-import ./incidents { Incident, is_span_of }
+import ./incidents { Baseline, Found, Incident, is_span_of }
 import ./queues { Queue }
 import ./roads { Roads }
 import ./spans { Span }
@@ -40,8 +40,8 @@ pub fn find_stories(
   claim adds_up(result, jams)
   claim forgets_nothing(result, told, roads, readings)
 
-  found = parallel.map(incidents.find(jams, told, now), incident => {
-    story = story_of(roads, readings, closed, incident)
+  found = parallel.map(incidents.find(jams, told), incident => {
+    story = story_of(roads, readings, closed, incident, now)
     marked = Story { ..story, is_major: is_major(story, major) }
 
     // The incident's earlier jams are among those that were told.
@@ -103,7 +103,7 @@ pub spec fn may_say_eased(
   told: [Told],
   closed: Set<Size>,
 ) -> Bool {
-  story.kind is not :eased | :eased_away or any whole: Told {
+  story.kind is not :eased | :eased_away or any whole: Baseline {
     is_whole_of(whole, story, told)
       and easing.is_seen_to_ease(roads, readings, whole)
       and every it in closed { not whole.span.has(it) }
@@ -111,9 +111,9 @@ pub spec fn may_say_eased(
 }
 
 // It has the story's places and last figure, and takes in each earlier jam that the story follows.
-spec fn is_whole_of(whole: Told, story: Story, told: [Told]) -> Bool {
+spec fn is_whole_of(whole: Baseline, story: Story, told: [Told]) -> Bool {
   whole.span.covers(story.span)
-    and whole.seconds == story.last_figure
+    and whole.last_figure == story.last_figure
     and every left in story.if_left_out {
       whole.span.covers(left.span) and any before in told {
         before.span == left.span and before.last_seen <= whole.last_seen
@@ -156,7 +156,13 @@ spec fn keeps(story: Story, before: Told, roads: Roads, readings: Readings) -> B
     }
 }
 
-fn story_of(roads: Roads, readings: Readings, closed: Set<Size>, incident: Incident) -> Story {
+fn story_of(
+  roads: Roads,
+  readings: Readings,
+  closed: Set<Size>,
+  incident: Incident,
+  now: Moment,
+) -> Story {
   proved require incident.is_covered()
   claim stays_news(result)
   claim may_say_eased(result, roads, readings, incident.told, closed)
@@ -172,13 +178,13 @@ fn story_of(roads: Roads, readings: Readings, closed: Set<Size>, incident: Incid
     none => is_backed(result, roads, readings, []) and not is_about_jam(result)
   }
 
-  match (added_up(incident), incident.current) {
-    (none, some(current)) => new_story(current)
+  match (incident.baseline(), incident.current) {
+    (none, some(current)) => new_story(current, now)
     (some(before), some(current)) => {
       affected = all_clear.still_affected(roads, readings, incident, current.span)
-      unchanged = incident.told.map(it => Told { ..it, last_seen: current.last_seen })
+      unchanged = incident.told.map(it => Told { ..it, last_seen: now })
       kind = trend_of(roads, readings, closed, before, current)
-      Story { ..follow_up(kind, before, current, affected), if_left_out: unchanged }
+      Story { ..follow_up(kind, before, current, affected, now), if_left_out: unchanged }
     }
     (some(before), none) => {
       prove every it in incident.told {
@@ -194,72 +200,57 @@ fn story_of(roads: Roads, readings: Readings, closed: Set<Size>, incident: Incid
   }
 }
 
-// Returns its outermost places, heard or found now, its last figure and when it was last seen.
-fn added_up(incident: Incident) -> Told? {
-  claim (result is none) == incident.told.is_empty()
-  claim if result is some(all) {
-    all.span.covers(incident.span)
-      and all.seconds == incident.told.sum(it => it.seconds)
-      and (every it in incident.told { it.last_seen <= all.last_seen })
-      and any it in incident.told { it.last_seen == all.last_seen }
-  }
-
-  Told {
-    span: incident.span,
-    seconds: incident.told.sum(it => it.seconds),
-    last_seen: (try incident.told.max_by(it => it.last_seen)).last_seen,
-  }
+fn new_story(current: Found, now: Moment) -> Story {
+  Found { span, seconds } = current
+  Story { kind: :new, span, seconds, if_aired: Told { span, seconds, last_seen: now } }
 }
 
-fn new_story(current: Told) -> Story {
-  Story { kind: :new, span: current.span, seconds: current.seconds, if_aired: current }
-}
-
-// The kind of story for a jam that's still found. `before` takes in the places that it has now.
+// The kind of story for a jam that's still found.
 fn trend_of(
   roads: Roads,
   readings: Readings,
   closed: Set<Size>,
-  before: Told,
-  current: Told,
+  before: Baseline,
+  current: Found,
 ) -> Kind {
-  growth = current.seconds - before.seconds
-  if growth >= worse_seconds and 4 * growth >= before.seconds { return :worse }
+  growth = current.seconds - before.last_figure
+  if growth >= worse_seconds and 4 * growth >= before.last_figure { return :worse }
 
   // The worst case is never below the delay that's found, so few jams need theirs worked out.
-  if not has_fallen(before.seconds, current.seconds) { return :continuing }
+  if not has_fallen(before.last_figure, current.seconds) { return :continuing }
   if easing.has_eased(roads, readings, closed, before) { :eased } else { :continuing }
 }
 
 // The remembered delay changes only when it's said to have grown or eased. So slow growth adds up,
 // and a delay that dips while readings are missing isn't "worse" when they return.
-fn follow_up(kind: Kind, before: Told, current: Told, affected: Span) -> Story {
+fn follow_up(kind: Kind, before: Baseline, current: Found, affected: Span, now: Moment) -> Story {
   Story {
     kind,
     span: current.span,
     seconds: current.seconds,
-    last_figure: before.seconds,
+    last_figure: before.last_figure,
     if_aired: Told {
-      ..current,
       span: affected,
-      seconds: if kind is :continuing { before.seconds } else { current.seconds },
+      seconds: if kind is :continuing { before.last_figure } else { current.seconds },
+      last_seen: now,
     },
   }
 }
 
 // The story of a jam that's no longer found.
-fn last_story(roads: Roads, readings: Readings, closed: Set<Size>, before: Told) -> Story {
+fn last_story(roads: Roads, readings: Readings, closed: Set<Size>, before: Baseline) -> Story {
   claim result.kind is :cleared | :eased_away | :unconfirmed and result.span == before.span
   claim if result.kind is :cleared {
     is_seen_clear(roads, readings, before.last_seen, before.span)
   }
 
-  (span, last_figure) = (before.span, before.seconds)
+  Baseline { span, last_figure, last_seen } = before
   if all_clear.has_cleared(roads, readings, closed, before) {
     Story { kind: :cleared, span, last_figure }
   } else if easing.has_eased(roads, readings, closed, before) {
-    Story { kind: :eased_away, span, last_figure, if_aired: Told { ..before, seconds: 0 } }
+    Story { kind: :eased_away, span, last_figure, if_aired: Told { span, seconds: 0, last_seen } }
   } else {
-    Story { kind: :unconfirmed, span, last_figure, if_aired: before }
+    unchanged = Told { span, seconds: last_figure, last_seen }
+    Story { kind: :unconfirmed, span, last_figure, if_aired: unchanged }
   }
 }
