@@ -30,7 +30,7 @@ pub data Bulletin { found: List<Story>, script: Script }
 
 pub fn compose(
   survey: Survey,
-  told: Memory,
+  memory: Memory,
   word_limit: Size,
   major: MajorMinutes?,
   given_sign_off: SignOff? = none,
@@ -40,7 +40,7 @@ pub fn compose(
   // Every closed segment is in a story that says so, and a closure is offered until it's seen to
   // end.
   claim closures.has_every_closure(result.found, survey.roads, survey.feed.readings)
-  claim closures.are_offered(result.found, told, survey.roads, survey.feed.readings)
+  claim closures.are_offered(result.found, memory, survey.roads, survey.feed.readings)
 
   // Every jam has a story, and no second of its delay is lost or counted twice.
   claim every jam in survey.jams {
@@ -57,7 +57,7 @@ pub fn compose(
   // Every story is backed by the readings, so missing data alone neither makes trouble nor ends it.
   // A jam's story is still news next time if it's left out.
   claim every story in result.found {
-    closures.is_backed(story, survey.roads, survey.feed, told)
+    closures.is_backed(story, survey.roads, survey.feed, memory)
       or (news.is_backed(story, survey.roads, survey.feed.readings, survey.jams)
         and news.stays_news(story))
   }
@@ -69,7 +69,7 @@ pub fn compose(
       closed.has(stretch) == closures.is_said_closed(result.found, stretch)
     })
     and every story in result.found {
-      news.may_say_eased(story, survey.roads, survey.feed.readings, told.jams, closed)
+      news.may_say_eased(story, survey.roads, survey.feed.readings, memory.jams, closed)
         and news.clears_nothing_closed(story, closed)
     }
 
@@ -77,7 +77,7 @@ pub fn compose(
   // above on purpose. That one goes by the other stories, and this by the readings and the memory,
   // so it doesn't rely on those stories being right.
   claim every story in result.found {
-    closures.is_true_to_closures(story, told, survey.roads, survey.feed.readings)
+    closures.is_true_to_closures(story, memory, survey.roads, survey.feed.readings)
   }
 
   // What's kept for the next bulletin.
@@ -85,13 +85,13 @@ pub fn compose(
   // A story that's left out adds no place to those that listeners know of.
   claim every story in result.found {
     story.adds_nothing_unheard(
-      if story.kind.is_about_closure() { told.closures } else { told.jams }
+      if story.kind.is_about_closure() { memory.closures } else { memory.jams }
     )
   }
 
   // No place that they know of is forgotten until it's seen to be clear, and its story is aired.
-  claim closures.forgets_nothing(result.found, told.closures)
-  claim news.forgets_nothing(result.found, told.jams, survey.roads, survey.feed.readings)
+  claim closures.forgets_nothing(result.found, memory.closures)
+  claim news.forgets_nothing(result.found, memory.jams, survey.roads, survey.feed.readings)
 
   // What's read out.
 
@@ -122,17 +122,17 @@ pub fn compose(
     2 * survey.feed.known > survey.roads.segments()
   }
 
-  about_closures = closures.find_stories(survey.roads, survey.feed, told, survey.now)
+  about_closures = closures.find_stories(survey.roads, survey.feed, memory, survey.now)
   prove every story in about_closures { story.kind.is_about_closure() }
   prove every story in about_closures {
-    closures.is_true_to_closures(story, told, survey.roads, survey.feed.readings)
+    closures.is_true_to_closures(story, memory, survey.roads, survey.feed.readings)
   } by {
-    closures.reopened_roads_are_open(story, told, survey.roads, survey.feed)
+    closures.reopened_roads_are_open(story, memory, survey.roads, survey.feed)
   }
 
   closed = closures.closed_stretches(about_closures)
   found = about_closures + news.find_stories(
-    survey.roads, survey.feed.readings, survey.jams, told.jams, closed, major, survey.now,
+    survey.roads, survey.feed.readings, survey.jams, memory.jams, closed, major, survey.now,
   )
   written = if found.is_empty() {
     script.write_quiet(survey.feed.known, survey.roads.size(), word_limit, given_sign_off)

@@ -3,8 +3,9 @@ import ./feed { Feed }
 import ./roads { Roads }
 import ./spans { Span }
 import ./speeds { Readings }
-import ./stories { Kind, Memory, Story, Told, has_expired, has_stretch }
+import ./stories { Kind, Memory, Sighting, Story, Told, has_expired, has_stretch }
 
+// `last_read` is none if listeners haven't heard that the stretch is closed.
 data Status { stretch: Size, kind: Kind, last_seen: Moment, last_read: Moment? = none }
 
 fn Status.was_told(self) -> Bool { @last_read is not none }
@@ -51,22 +52,22 @@ pub spec fn is_true_to_closures(
   }
 }
 
-pub proof fn reopened_roads_are_open(story: Story, told: Memory, roads: Roads, feed: Feed) {
-  require is_backed(story, roads, feed, told)
-  claim is_true_to_closures(story, told, roads, feed.readings)
+pub proof fn reopened_roads_are_open(story: Story, memory: Memory, roads: Roads, feed: Feed) {
+  require is_backed(story, roads, feed, memory)
+  claim is_true_to_closures(story, memory, roads, feed.readings)
 
   prove every stretch in 0..roads.stretches() {
     if story.kind is :reopened and story.span.has(stretch) {
-      not may_be_closed(told, roads, feed.readings, stretch)
+      not may_be_closed(memory, roads, feed.readings, stretch)
     }
   } by {
-    prove is_shown(story.kind, stretch, roads, feed, told)
+    prove is_shown(story.kind, stretch, roads, feed, memory)
   }
 }
 
 // The stretch has shown traffic since each time that it's remembered as closed.
 spec fn has_ended(last: Memory, roads: Roads, readings: Readings, stretch: Int) -> Bool {
-  every before in last.closures + last.unread_closures {
+  every before in last.sightings() {
     not before.span.has(stretch) or is_seen_moving(roads, readings, before.last_seen, stretch)
   }
 }
@@ -97,24 +98,24 @@ pub spec fn are_offered(stories: [Story], last: Memory, roads: Roads, readings: 
 }
 
 // A stretch is closed if any of its segments is. Neighbors in the same state make one story.
-pub fn find_stories(roads: Roads, feed: Feed, told: Memory, now: Moment) -> List<Story> {
+pub fn find_stories(roads: Roads, feed: Feed, memory: Memory, now: Moment) -> List<Story> {
   claim has_every_closure(result, roads, feed.readings)
-  claim every story in result { is_backed(story, roads, feed, told) }
-  claim every story in result { story.adds_nothing_unheard(told.closures) }
+  claim every story in result { is_backed(story, roads, feed, memory) }
+  claim every story in result { story.adds_nothing_unheard(memory.closures) }
   claim every story in result { not story.is_major }
-  claim forgets_nothing(result, told.closures)
-  claim are_offered(result, told, roads, feed.readings)
+  claim forgets_nothing(result, memory.closures)
+  claim are_offered(result, memory, roads, feed.readings)
   claim every story in result {
     if story.kind.says_closed and story.if_aired is some(it) {
       it.span == story.span
         and (story.kind is :closed or every stretch: Size {
           not story.span.has(stretch)
-            or is_unconfirmed(told, roads, feed.readings, it.last_seen, stretch)
+            or is_unconfirmed(memory, roads, feed.readings, it.last_seen, stretch)
         })
     }
   }
 
-  statuses = in_driving_order(roads, find_statuses(roads, feed, told, now))
+  statuses = in_driving_order(roads, find_statuses(roads, feed, memory, now))
   var found = List<Story>(), start = 0
   for end in 1..=statuses.size {
     invariant start < end and (end <= statuses.size or start == statuses.size)
@@ -161,9 +162,7 @@ pub fn find_dropped(roads: Roads, feed: Feed, recalled: Memory, now: Moment) -> 
     }
   }
 
-  if not (recalled.closures + recalled.unread_closures).any(it => has_expired(it.last_seen, now)) {
-    return []
-  }
+  if not all_closures(recalled).any(it => has_expired(it.last_seen, now)) { return [] }
 
   find_stories(roads, feed, recalled, now).filter(
     story => story.kind is :was_closed
@@ -192,15 +191,15 @@ pub fn closed_stretches(about_closures: [Story]) -> Set<Size> {
 }
 
 // Returns each stretch that's closed or may still be, or that listeners were told is, in order.
-fn find_statuses(roads: Roads, feed: Feed, told: Memory, now: Moment) -> List<Status> {
-  claim every status in result { is_shown(status.kind, status.stretch, roads, feed, told) }
+fn find_statuses(roads: Roads, feed: Feed, memory: Memory, now: Moment) -> List<Status> {
+  claim every status in result { is_shown(status.kind, status.stretch, roads, feed, memory) }
   claim every status in result {
-    not status.was_told() or has_stretch(told.closures, status.stretch)
+    not status.was_told() or has_stretch(memory.closures, status.stretch)
   }
 
   claim every status in result {
     status.kind is not :was_closed
-      or is_unconfirmed(told, roads, feed.readings, status.last_seen, status.stretch)
+      or is_unconfirmed(memory, roads, feed.readings, status.last_seen, status.stretch)
   }
 
   claim every segment in feed.closed {
@@ -210,27 +209,27 @@ fn find_statuses(roads: Roads, feed: Feed, told: Memory, now: Moment) -> List<St
   }
 
   claim every stretch: Size {
-    if has_stretch(told.closures, stretch) {
+    if has_stretch(memory.closures, stretch) {
       any status in result { status.was_told() and status.stretch == stretch }
     }
   }
 
   claim every stretch in 0..roads.stretches() {
-    if may_be_closed(told, roads, feed.readings, stretch) {
+    if may_be_closed(memory, roads, feed.readings, stretch) {
       any status in result { status.stretch == stretch and status.kind.says_closed }
     }
   }
 
-  var statuses = recall(told)
+  var statuses = recall(memory)
   spec recalled = statuses
-  prove every stretch: Size { not told.has_closure(stretch) or recalled.has(stretch) }
+  prove every stretch: Size { not memory.has_closure(stretch) or recalled.has(stretch) }
 
   for _, edit status in statuses {
     if is_moving(roads, feed.readings, status.last_seen, status.stretch) { status.kind = :reopened }
   }
 
   for at, segment in feed.closed {
-    invariant are_shown(statuses, roads, feed, told)
+    invariant are_shown(statuses, roads, feed, memory)
     invariant every stretch, _ in recalled { statuses.has(stretch) }
     invariant every done in feed.closed[..at] {
       statuses.get(roads.stretch_at(done)) is some(status) and status.kind is :closed
@@ -242,7 +241,7 @@ fn find_statuses(roads: Roads, feed: Feed, told: Memory, now: Moment) -> List<St
   }
 
   prove every stretch in 0..roads.stretches() {
-    if may_be_closed(told, roads, feed.readings, stretch) {
+    if may_be_closed(memory, roads, feed.readings, stretch) {
       statuses.get(stretch) is some(status) and status.kind.says_closed
     }
   }
@@ -255,30 +254,37 @@ fn find_statuses(roads: Roads, feed: Feed, told: Memory, now: Moment) -> List<St
 
 // Returns each stretch that's remembered as closed. It can be both heard and unread, and an edit to
 // the roads file can join two, so it goes by the one that was seen last, and the one read first.
-fn recall(told: Memory) -> Map<Size, Status> {
-  claim are_recalled(result, told)
-  claim every before in told.closures + told.unread_closures { has_each(result, before) }
+fn recall(memory: Memory) -> Map<Size, Status> {
+  claim are_recalled(result, memory)
+  claim every before in memory.sightings() { has_each(result, before) }
 
   var statuses = Map<Size, Status>()
-  all = told.closures + told.unread_closures
+  all = all_closures(memory)
   for at, before in all {
     stretches = before.span.stretches()
     for count, stretch in stretches {
-      invariant are_recalled(statuses, told)
+      invariant are_recalled(statuses, memory)
       invariant every it in stretches[..count] { has_status(statuses, before, it) }
       invariant every done in all[..at] { has_each(statuses, done) }
 
       first = Status { stretch, kind: :was_closed, last_seen: before.last_seen }
       edit status = statuses.get_or_insert(stretch, first)
       status.last_seen = max(status.last_seen, before.last_seen)
-      if at < told.closures.size {
-        last_read = before.last_read else before.last_seen
+      if memory.closures.get(at) is some(heard) {
+        last_read = heard.last_read else panic("a closure that was heard has been read out")
         status.last_read = min(last_read, status.last_read else last_read)
       }
     }
   }
 
   statuses
+}
+
+// Those that listeners have heard come first.
+fn all_closures(memory: Memory) -> List<Sighting> {
+  claim result == memory.sightings()
+
+  memory.closures.map(it => it.sighting()) + memory.unread_closures
 }
 
 // Takes statuses in the file's order. Where a story leads into a ring's first row, this moves the
@@ -325,10 +331,14 @@ fn story_of(run: [Status], now: Moment) -> Story {
     kind: run[0].kind,
     span,
     last_read: if run[0].kind.says_closed { longest_wait(run) } else { none },
-    if_aired: if run[0].kind is :reopened { none } else { heard(span, last_seen, now) },
+    if_aired: if run[0].kind is :reopened {
+      none
+    } else {
+      Told { span, last_seen, last_read: now }
+    },
     if_left_out: run
       .filter(it => it.was_told())
-      .map(it => heard(Span.of(it.stretch), last_seen, it.last_read)),
+      .map(it => Told { span: Span.of(it.stretch), last_seen, last_read: it.last_read }),
   }
 }
 
@@ -347,26 +357,21 @@ fn longest_wait(run: [Status]) -> Moment? {
   if run.all(it => it.was_told()) { run.filter_map(it => it.last_read).min() } else { none }
 }
 
-// Leaves `last_read` out where it can, which keeps it out of the memory file.
-fn heard(span: Span, last_seen: Moment, last_read: Moment?) -> Told {
-  Told { span, last_seen, last_read: if last_read == last_seen { none } else { last_read } }
-}
-
-pub spec fn is_backed(story: Story, roads: Roads, feed: Feed, told: Memory) -> Bool {
+pub spec fn is_backed(story: Story, roads: Roads, feed: Feed, memory: Memory) -> Bool {
   every stretch: Size {
-    not story.span.has(stretch) or is_shown(story.kind, stretch, roads, feed, told)
+    not story.span.has(stretch) or is_shown(story.kind, stretch, roads, feed, memory)
   }
 }
 
 // What it takes to say this of a stretch.
-spec fn is_shown(kind: Kind, stretch: Int, roads: Roads, feed: Feed, told: Memory) -> Bool {
+spec fn is_shown(kind: Kind, stretch: Int, roads: Roads, feed: Feed, memory: Memory) -> Bool {
   opaque
 
   match kind {
     :closed => is_seen_closed(roads, feed.readings, stretch)
-    :was_closed => told.has_closure(stretch)
+    :was_closed => memory.has_closure(stretch)
     :reopened =>
-      has_stretch(told.closures, stretch) and has_ended(told, roads, feed.readings, stretch)
+      has_stretch(memory.closures, stretch) and has_ended(memory, roads, feed.readings, stretch)
     else => false
   }
 }
@@ -385,43 +390,43 @@ spec fn Status.is_in(self, story: Story) -> Bool {
     and (not @was_told() or is_kept(story, @stretch))
 }
 
-spec fn are_recalled(statuses: Map<Size, Status>, told: Memory) -> Bool {
+spec fn are_recalled(statuses: Map<Size, Status>, memory: Memory) -> Bool {
   every stretch, status in statuses {
     status.stretch == stretch
       and status.kind is :was_closed
-      and was_seen_at(told, status.last_seen, stretch)
-      and status.was_told() == has_stretch(told.closures, stretch)
+      and was_seen_at(memory, status.last_seen, stretch)
+      and status.was_told() == has_stretch(memory.closures, stretch)
   }
 }
 
 // The stretch has a status, which is no older than the closure.
-spec fn has_status(statuses: Map<Size, Status>, before: Told, stretch: Size) -> Bool {
+spec fn has_status(statuses: Map<Size, Status>, before: Sighting, stretch: Size) -> Bool {
   statuses.get(stretch) is some(status) and before.last_seen <= status.last_seen
 }
 
-spec fn has_each(statuses: Map<Size, Status>, before: Told) -> Bool {
+spec fn has_each(statuses: Map<Size, Status>, before: Sighting) -> Bool {
   every stretch: Size {
     not before.span.has(stretch) or has_status(statuses, before, stretch)
   }
 }
 
-spec fn are_shown(statuses: Map<Size, Status>, roads: Roads, feed: Feed, told: Memory) -> Bool {
+spec fn are_shown(statuses: Map<Size, Status>, roads: Roads, feed: Feed, memory: Memory) -> Bool {
   every stretch, status in statuses {
     status.stretch == stretch
-      and status.was_told() == has_stretch(told.closures, stretch)
+      and status.was_told() == has_stretch(memory.closures, stretch)
       and (status.kind is not :was_closed
-        or is_unconfirmed(told, roads, feed.readings, status.last_seen, stretch))
+        or is_unconfirmed(memory, roads, feed.readings, status.last_seen, stretch))
       and if status.kind is :reopened {
-        has_ended(told, roads, feed.readings, stretch)
+        has_ended(memory, roads, feed.readings, stretch)
       } else {
-        is_shown(status.kind, stretch, roads, feed, told)
+        is_shown(status.kind, stretch, roads, feed, memory)
       }
   }
 }
 
 // The stretch is remembered as closed at `seen`, and hasn't shown traffic since.
 spec fn is_unconfirmed(
-  told: Memory,
+  memory: Memory,
   roads: Roads,
   readings: Readings,
   seen: Moment,
@@ -429,13 +434,11 @@ spec fn is_unconfirmed(
 ) -> Bool {
   opaque
 
-  was_seen_at(told, seen, stretch) and not is_seen_moving(roads, readings, seen, stretch)
+  was_seen_at(memory, seen, stretch) and not is_seen_moving(roads, readings, seen, stretch)
 }
 
-spec fn was_seen_at(told: Memory, seen: Moment, stretch: Int) -> Bool {
-  any before in told.closures + told.unread_closures {
-    before.span.has(stretch) and before.last_seen == seen
-  }
+spec fn was_seen_at(memory: Memory, seen: Moment, stretch: Int) -> Bool {
+  any before in memory.sightings() { before.span.has(stretch) and before.last_seen == seen }
 }
 
 spec fn is_seen_closed(roads: Roads, readings: Readings, stretch: Int) -> Bool {

@@ -158,8 +158,8 @@ fn announce(survey: Survey, recalled: Memory, options: Options) -> Memory {
       and closures.are_remembered(result, dropped, recalled, survey.roads, survey.feed.readings)
   }
 
-  told = recalled.unexpired(survey.now)
-  bulletin = compose(survey, told, options.words, options.major, options.sign_off)
+  unexpired = recalled.unexpired(survey.now)
+  bulletin = compose(survey, unexpired, options.words, options.major, options.sign_off)
   print(bulletin.script.text)
   note_left_out(bulletin.found, bulletin.script)
   if options.sign_off is not none and bulletin.script.ending.is_empty() {

@@ -3,14 +3,14 @@
 import json { Json }
 import ./roads { Roads }
 import ./spans { Span }
-import ./stories { Memory, Told }
+import ./stories { Memory, Sighting, Told }
 
 data Entry {
   first_segment: Int,
   last_segment: Int,
   seconds: Size,
   last_seen: Moment,
-  last_read: Moment? = none,
+  last_read: Moment? = none,  // a heard closure's, unless it's the same as `last_seen`
 }
 
 Entry is Json { omits_defaults = true }
@@ -24,19 +24,38 @@ Saved is Json {
 
 // `ids_of` returns the id of each segment.
 pub fn encode<E>(roads: Roads, memory: Memory, ids_of: fn([Size]) -> List<Int> fails E) -> Text {
-  all = memory.jams + memory.closures + memory.unread_closures
-  ids = ids_of(all.flat_map(it => end_segments(roads, it.span)))
-  var jams = List.filled_by(all.size, at => Entry {
-    first_segment: ids[2 * at],
-    last_segment: ids[2 * at + 1],
-    seconds: all[at].seconds,
-    last_seen: all[at].last_seen,
-    last_read: all[at].last_read,
+  ends = memory.jams.flat_map(it => end_segments(roads, it.span))
+    + memory.closures.flat_map(it => end_segments(roads, it.span))
+    + memory.unread_closures.flat_map(it => end_segments(roads, it.span))
+  ids = ids_of(ends)
+
+  // Each list's ids follow those of the one before.
+  closure_ids = ids[2 * memory.jams.size..]
+  unread_ids = closure_ids[2 * memory.closures.size..]
+  jams = List.filled_by(memory.jams.size, at => entry_of(memory.jams[at], ids[2 * at..]))
+  closures = List.filled_by(memory.closures.size, at => {
+    entry_of(memory.closures[at], closure_ids[2 * at..])
   })
 
-  var closures = jams.split_off(memory.jams.size)
-  unread_closures = closures.split_off(memory.closures.size)
+  unread_closures = List.filled_by(memory.unread_closures.size, at => Entry {
+    first_segment: unread_ids[2 * at],
+    last_segment: unread_ids[2 * at + 1],
+    seconds: 0,
+    last_seen: memory.unread_closures[at].last_seen,
+  })
+
   json.encode(Saved { jams, closures, unread_closures }) + "\n"
+}
+
+// `ids` starts with those of its end segments.
+fn entry_of(told: Told, ids: [Int]) -> Entry {
+  Entry {
+    first_segment: ids[0],
+    last_segment: ids[1],
+    seconds: told.seconds,
+    last_seen: told.last_seen,
+    last_read: if told.last_read == told.last_seen { none } else { told.last_read },
+  }
 }
 
 fn end_segments(roads: Roads, span: Span) -> List<Size> {
@@ -56,19 +75,13 @@ pub fn decode<E>(roads: Roads, bytes: [u8], find_all: fn([Int]) -> List<Size?> f
   var memory = Memory {}
   for at, entry in entries {
     span = span_between(roads, segments[2 * at], segments[2 * at + 1]) else continue
-    told = Told {
-      span,
-      seconds: entry.seconds,
-      last_seen: entry.last_seen,
-      last_read: entry.last_read,
-    }
-
+    Entry { seconds, last_seen, last_read, .. } = entry
     if at < saved.jams.size {
-      memory.jams.push(told)
+      memory.jams.push(Told { span, seconds, last_seen })
     } else if at < saved.jams.size + saved.closures.size {
-      memory.closures.push(told)
+      memory.closures.push(Told { span, last_seen, last_read: last_read else last_seen })
     } else {
-      memory.unread_closures.push(told)
+      memory.unread_closures.push(Sighting { span, last_seen })
     }
   }
 

@@ -10,7 +10,7 @@ fn memory_of(first: Size, last: Size) -> Memory {
   Memory {
     jams: [told],
     closures: [Told { ..told, seconds: 0, last_read: eight_o_clock() - 1h }],
-    unread_closures: [Told { ..told, seconds: 1 }],
+    unread_closures: [told.sighting()],
   }
 }
 
@@ -50,6 +50,14 @@ test "a file with no unread closures is just as earlier builds wrote it" {
   (roads, memory) = (road(". .. .."), Memory { jams: memory_of(1, 2).jams })
   expect decode(roads, text, ids => ids.map(id => Size.of(id))) == memory
   expect encode(roads, memory, segments => segments.map(it => Int(it))) == text
+}
+
+test "a closure that was read when it was last seen has only that time in the file" {
+  told = Told { span: Span.of(0), last_seen: eight_o_clock(), last_read: eight_o_clock() }
+  (roads, memory) = (road("."), Memory { closures: [told] })
+  text = encode(roads, memory, segments => segments.map(it => Int(it)))
+  expect not text.contains("last_read")
+  expect decode(roads, text, ids => ids.map(id => Size.of(id))) == memory
 }
 
 test "a damaged memory is reported, and left alone" with scenarios {

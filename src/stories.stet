@@ -34,11 +34,18 @@ pub table Kind | rank: Int | says_closed: Bool {
 // The other kinds are about jams.
 pub spec fn Kind.is_about_closure(self) -> Bool { self is :closed | :was_closed | :reopened }
 
-// Trouble that listeners have heard about, with the last delay that they were given for it. A
-// closure that they've heard was read out at `last_read`, or if that's none, when it was last seen.
-pub data Told { span: Span, seconds: Int = 0, last_seen: Moment, last_read: Moment? = none }
+// Trouble that listeners have heard about.
+pub data Told {
+  span: Span,
+  seconds: Int = 0,  // a jam's last figure
+  last_seen: Moment,
+  last_read: Moment? = none,  // when it was last read out as a closure, which a jam never is
+}
 
-fn Told.unread(self) -> Told { Told { ..self, last_read: none } }
+// Where a closure was last seen, and when. Listeners may not have heard of it.
+pub data Sighting { span: Span, last_seen: Moment }
+
+pub fn Told.sighting(self) -> Sighting { Sighting { span: @span, last_seen: @last_seen } }
 
 // Trouble from the future expires too, or a single run with a wrong clock would leave it there for
 // years.
@@ -60,7 +67,7 @@ pub data Story {
 pub data Memory {
   jams: List<Told> = [],
   closures: List<Told> = [],
-  unread_closures: List<Told> = [],  // those that the last bulletin had no room for
+  unread_closures: List<Sighting> = [],  // those that the last bulletin had no room for
 }
 
 pub fn Memory.unexpired(self, now: Moment) -> Memory {
@@ -73,12 +80,17 @@ pub fn Memory.unexpired(self, now: Moment) -> Memory {
 
 // Keeps expired closures that the reporter couldn't be told of, for the next run to drop.
 pub fn Memory.with_unnoted(self, dropped: [Story]) -> Memory {
-  unnoted = dropped.filter_map(story => story.if_aired.map(it => it.unread()))
+  unnoted = dropped.filter_map(story => story.if_aired.map(it => it.sighting()))
   Memory { ..self, unread_closures: @unread_closures + unnoted }
 }
 
 pub spec fn Memory.has_closure(self, stretch: Int) -> Bool {
-  has_stretch(@closures, stretch) or has_stretch(@unread_closures, stretch)
+  has_stretch(@closures, stretch) or any it in @unread_closures { it.span.has(stretch) }
+}
+
+// Every closure, heard or not.
+pub spec fn Memory.sightings(self) -> List<Sighting> {
+  @closures.map(it => it.sighting()) + @unread_closures
 }
 
 pub spec fn has_stretch(trouble: [Told], stretch: Int) -> Bool {
@@ -99,7 +111,7 @@ pub spec fn is_kept_of(memory: Memory, stories: [Story], aired: [Story]) -> Bool
     and memory.unread_closures
       == stories
         .filter(story => story.kind is :closed | :was_closed and not aired.has(story))
-        .filter_map(story => story.if_aired.map(it => it.unread()))
+        .filter_map(story => story.if_aired.map(it => it.sighting()))
 }
 
 spec fn kept_of(stories: [Story], aired: [Story], of_closures: Bool) -> List<Told> {
@@ -116,7 +128,7 @@ pub fn remember(stories: [Story], aired: [Story]) -> Memory {
   claim is_kept_of(result, stories, aired)
   claim every story in stories {
     if story.kind.says_closed and story.if_aired is some(it) {
-      result.closures.has(it) or result.unread_closures.has(it.unread())
+      result.closures.has(it) or result.unread_closures.has(it.sighting())
     }
   }
 
@@ -132,7 +144,7 @@ pub fn remember(stories: [Story], aired: [Story]) -> Memory {
     } else {
       kept.extend(story.if_left_out)
       if story.kind.says_closed and story.if_aired is some(it) {
-        memory.unread_closures.push(it.unread())
+        memory.unread_closures.push(it.sighting())
       }
     }
   }
