@@ -13,7 +13,7 @@ pub type Width = Int where 0 <= it <= 8
 pub fn width_of(largest: u64) -> Width { largest.bit_width().ceil_div(8) }
 
 // Ones in the lowest `width` bytes.
-pub fn mask_of(width: Width) -> u64 {
+fn mask_of(width: Width) -> u64 {
   if width == 8 { u64.max_value() } else { (1 << (8 * width)) - 1 }
 }
 

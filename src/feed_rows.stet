@@ -195,9 +195,9 @@ simd fn parse_usual(text: [u8], ends: [u32], day: Day, edit ids: [u64], edit ent
         bad[done] != 0 or is_report(words[2][done], kmh[done], vehicles[done])
       }
 
-      report = read_report(words[2][row])
-      (kmh[row], vehicles[row], after_id[row]) = (report.kmh, report.vehicles, report.bits)
-      bad[row] |= report.bad
+      cells = read_speed_cells(words[2][row])
+      (kmh[row], vehicles[row], after_id[row]) = (cells.kmh, cells.vehicles, cells.bits)
+      bad[row] |= cells.bad
     }
 
     for row in 0..group_size {
@@ -318,10 +318,10 @@ inline fn read_age(month: u64, date: u64, clock: u64, zone: u64, day: Day) -> (I
 }
 
 // `vehicles` is 0 if either cell is blank. `bits` is the size of the cells, with their commas.
-data Report { kmh: u64, vehicles: u64, bits: u64, bad: u64 }
+data SpeedCells { kmh: u64, vehicles: u64, bits: u64, bad: u64 }
 
 // The word ends with the speed and the vehicles.
-inline fn read_report(word: u64) -> Report {
+inline fn read_speed_cells(word: u64) -> SpeedCells {
   claim if result.bad == 0 { is_report(word, result.kmh, result.vehicles) }
 
   digits = word ^ zero_digits
@@ -346,7 +346,7 @@ inline fn read_report(word: u64) -> Report {
 
   // Any tens or hundreds come out above the units, so they make it more than enough.
   counted = min(vehicles.rotate_left(8), speeds.enough_vehicles)
-  Report {
+  SpeedCells {
     kmh,
     vehicles: if kmh_bits == 0 { 0 } else { counted },
     bits: vehicle_bits +% kmh_bits +% 16,

@@ -43,7 +43,7 @@ pub spec fn Incident.is_covered(self) -> Bool {
     }
 }
 
-pub spec fn Incident.is_made_of(self, jams: [Queue], told: [Told]) -> Bool {
+spec fn Incident.is_made_of(self, jams: [Queue], told: [Told]) -> Bool {
   (every before in @told { told.has(before) })
     and if @current is some(current) { is_span_of(current.span, jams) }
 }
@@ -53,14 +53,12 @@ pub spec fn is_span_of(span: Span, jams: [Queue]) -> Bool {
     and any jam in jams { jam.span.last == span.last }
 }
 
-pub spec fn Incident.has(self, span: Span) -> Bool { @current is some(it) and it.span.covers(span) }
+spec fn Incident.has(self, span: Span) -> Bool { @current is some(it) and it.span.covers(span) }
 
-pub spec fn delay_in(incidents: [Incident]) -> Int {
-  incidents.sum(it => it.current?.seconds else 0)
-}
+spec fn delay_in(incidents: [Incident]) -> Int { incidents.sum(it => it.current?.seconds else 0) }
 
 // The incidents have just these jams, old and current.
-pub spec fn are_of(incidents: [Incident], jams: [Queue], told: [Told]) -> Bool {
+spec fn are_of(incidents: [Incident], jams: [Queue], told: [Told]) -> Bool {
   (every incident in incidents { incident.is_made_of(jams, told) and incident.is_covered() })
     and delay_in(incidents) == jams.sum(jam => jam.seconds)
     and (every jam in jams {

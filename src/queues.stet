@@ -275,7 +275,7 @@ fn queues_in(roads: Roads, readings: Readings, start: Size, end: Size) -> List<Q
       it < is_slow.size and is_slow_at(roads, readings, start + it)
     }
 
-    invariant is_clear(roads, readings, done, start + (next else is_slow.size))
+    invariant has_nothing_slow(roads, readings, done, start + (next else is_slow.size))
     invariant are_queues_in(queues, roads, readings, start, done)
       and not is_bridged(roads, readings, done)
 

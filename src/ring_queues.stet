@@ -59,7 +59,7 @@ spec fn first_slow_in(roads: Roads, readings: Readings, start: Int, end: Int) ->
 
   decreases end - start
   claim result == end or (start <= result < end and is_slow_at(roads, readings, result))
-  claim is_clear(roads, readings, start, result)
+  claim has_nothing_slow(roads, readings, start, result)
 
   if start >= end { return end }
   if is_slow_at(roads, readings, start) { return start }
@@ -71,7 +71,7 @@ spec fn last_slow_in(roads: Roads, readings: Readings, start: Int, end: Int) -> 
 
   decreases end - start
   claim result == start - 1 or (start <= result < end and is_slow_at(roads, readings, result))
-  claim is_clear(roads, readings, result + 1, end)
+  claim has_nothing_slow(roads, readings, result + 1, end)
 
   if start >= end { return start - 1 }
   if is_slow_at(roads, readings, end - 1) { return end - 1 }

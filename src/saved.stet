@@ -5,7 +5,7 @@ import ./roads { Roads }
 import ./spans { Span }
 import ./stories { Memory, Sighting, Told }
 
-data Entry {
+data Trouble {
   first_segment: Int,
   last_segment: Int,
   seconds: Size,
@@ -13,9 +13,9 @@ data Entry {
   last_read: Moment? = none,  // a heard closure's, unless it's the same as `last_seen`
 }
 
-Entry is Json { omits_defaults = true }
+Trouble is Json { omits_defaults = true }
 
-data Saved { jams: List<Entry>, closures: List<Entry>, unread_closures: List<Entry> = [] }
+data Saved { jams: List<Trouble>, closures: List<Trouble>, unread_closures: List<Trouble> = [] }
 
 Saved is Json {
   is_saved = true
@@ -32,12 +32,12 @@ pub fn encode<E>(roads: Roads, memory: Memory, ids_of: fn([Size]) -> List<Int> f
   // Each list's ids follow those of the one before.
   closure_ids = ids[2 * memory.jams.size..]
   unread_ids = closure_ids[2 * memory.closures.size..]
-  jams = List.filled_by(memory.jams.size, at => entry_of(memory.jams[at], ids[2 * at..]))
+  jams = List.filled_by(memory.jams.size, at => trouble_of(memory.jams[at], ids[2 * at..]))
   closures = List.filled_by(memory.closures.size, at => {
-    entry_of(memory.closures[at], closure_ids[2 * at..])
+    trouble_of(memory.closures[at], closure_ids[2 * at..])
   })
 
-  unread_closures = List.filled_by(memory.unread_closures.size, at => Entry {
+  unread_closures = List.filled_by(memory.unread_closures.size, at => Trouble {
     first_segment: unread_ids[2 * at],
     last_segment: unread_ids[2 * at + 1],
     seconds: 0,
@@ -48,8 +48,8 @@ pub fn encode<E>(roads: Roads, memory: Memory, ids_of: fn([Size]) -> List<Int> f
 }
 
 // `ids` starts with those of its end segments.
-fn entry_of(told: Told, ids: [Int]) -> Entry {
-  Entry {
+fn trouble_of(told: Told, ids: [Int]) -> Trouble {
+  Trouble {
     first_segment: ids[0],
     last_segment: ids[1],
     seconds: told.seconds,
@@ -63,19 +63,19 @@ fn end_segments(roads: Roads, span: Span) -> List<Size> {
   [start, end - 1]
 }
 
-// Jams that merge are saved with their delays added up, so the sum has to fit an entry too.
+// Jams that merge are saved with their delays added up, so the sum has to fit the file too.
 pub data TooMuchDelay {}
 
 // `find_all` returns the segment that has each id.
 pub fn decode<E>(roads: Roads, bytes: [u8], find_all: fn([Int]) -> List<Size?> fails E) -> Memory {
   saved = json.decode_saved<Saved>(bytes)
   if saved.jams.sum(it => i128(it.seconds)) > Size.largest() { fail TooMuchDelay {} }
-  entries = saved.jams + saved.closures + saved.unread_closures
-  segments = find_all(entries.flat_map(entry => [entry.first_segment, entry.last_segment]))
+  all = saved.jams + saved.closures + saved.unread_closures
+  segments = find_all(all.flat_map(trouble => [trouble.first_segment, trouble.last_segment]))
   var memory = Memory {}
-  for at, entry in entries {
+  for at, trouble in all {
     span = span_between(roads, segments[2 * at], segments[2 * at + 1]) else continue
-    Entry { seconds, last_seen, last_read, .. } = entry
+    Trouble { seconds, last_seen, last_read, .. } = trouble
     if at < saved.jams.size {
       memory.jams.push(Told { span, seconds, last_seen })
     } else if at < saved.jams.size + saved.closures.size {

@@ -56,7 +56,20 @@ proof fn no_segment_gets_worse(roads: Roads, full: Readings, less: Readings) {
   }
 }
 
-proof fn less_has_less_delay(
+proof fn less_road_has_less_delay(
+  roads: Roads,
+  readings: Readings,
+  first: Int,
+  last: Int,
+  start: Int,
+  end: Int,
+) {
+  require 0 <= start <= first <= last <= end
+  claim delay_of(roads, readings, first, last) <= delay_of(roads, readings, start, end)
+}
+
+// With some data lost, the same road or any part of it has no more delay.
+proof fn less_data_has_less_delay(
   roads: Roads,
   full: Readings,
   less: Readings,
@@ -69,7 +82,7 @@ proof fn less_has_less_delay(
   claim delay_of(roads, less, first, last) <= delay_of(roads, full, start, end)
 
   no_segment_gets_worse(roads, full, less)
-  prove delay_of(roads, full, first, last) <= delay_of(roads, full, start, end)
+  less_road_has_less_delay(roads, full, first, last, start, end)
 }
 
 proof fn delays_add_up(roads: Roads, readings: Readings, start: Int, a: Int, b: Int, end: Int) {
@@ -150,7 +163,7 @@ spec fn real_jam_of(roads: Roads, full: Readings, less: Readings, jam: Queue) ->
   }
 
   queue_is_real(roads, full, less, first, last)
-  less_has_less_delay(roads, full, less, first, last, start, end)
+  less_data_has_less_delay(roads, full, less, first, last, start, end)
   prove is_queue(roads, full, start, end) and jam.seconds <= delay_of(roads, full, start, end)
   whole_around(roads, full, jam, start, end)
 }
@@ -176,15 +189,15 @@ spec fn whole_around(
   (opening, closing) = (first_slow(roads, readings, ring), last_slow(roads, readings, ring))
   (from, to) = (roads.ring_start(ring), roads.ring_end(ring) - 1)
   queue_keeps_to_ring(roads, readings, ring, start, end)
-  less_has_less_delay(roads, readings, readings, start, end, from, to)
+  less_road_has_less_delay(roads, readings, start, end, from, to)
   if (start == opening) == (end == closing) { return (start, end) }
 
   (first, last) = (queue_start(roads, readings, closing), queue_end(roads, readings, opening))
   ring_ends_are_queue_ends(roads, readings, ring)
   prove last < first and ((start, end) == (opening, last) or (start, end) == (first, closing))
   prove joined_ring(roads, readings, first) == ring
-  less_has_less_delay(roads, readings, readings, opening, last, from, last)
-  less_has_less_delay(roads, readings, readings, first, closing, first, to)
+  less_road_has_less_delay(roads, readings, opening, last, from, last)
+  less_road_has_less_delay(roads, readings, first, closing, first, to)
   delays_add_up(roads, readings, from, last, first, to)
   (first, last)
 }
@@ -219,8 +232,8 @@ spec fn real_ring_jam_of(
   prove first <= jam.first and jam.last <= last
   prove joined_ring(roads, full, first) == ring
   if last < first {
-    less_has_less_delay(roads, full, less, jam.first, to, first, to)
-    less_has_less_delay(roads, full, less, from, jam.last, from, last)
+    less_data_has_less_delay(roads, full, less, jam.first, to, first, to)
+    less_data_has_less_delay(roads, full, less, from, jam.last, from, last)
     return (first, last)
   }
 
@@ -231,12 +244,12 @@ spec fn real_ring_jam_of(
     stretches_are_in_order(roads, first, jam.last)
     stretches_are_in_order(roads, jam.first, last)
   } else {
-    less_has_less_delay(roads, full, less, jam.first, jam.last, from, to)
+    less_data_has_less_delay(roads, full, less, jam.first, jam.last, from, to)
     stretches_are_in_order(roads, first, jam.first)
     stretches_are_in_order(roads, jam.last, last)
   }
 
-  less_has_less_delay(roads, full, less, from, to, from, to)
+  less_data_has_less_delay(roads, full, less, from, to, from, to)
   prove goes_round(roads, full, ring, first, last) and jam.seconds <= ring_delay(roads, full, ring)
   (first, last)
 }

@@ -3,7 +3,7 @@
 part of queues
 
 // No segment from `start` up to `end` is slow.
-spec fn is_clear(roads: Roads, readings: Readings, start: Int, end: Int) -> Bool {
+spec fn has_nothing_slow(roads: Roads, readings: Readings, start: Int, end: Int) -> Bool {
   every segment in start..end { not is_slow_at(roads, readings, segment) }
 }
 
@@ -34,7 +34,7 @@ proof fn break_is_not_bridged(roads: Roads, readings: Readings, cut: Int) {
 
 // If two neighboring slow segments don't join, no others join across them.
 proof fn neighbors_decide(roads: Roads, readings: Readings, last: Int, next: Int) {
-  require 0 <= last < next < roads.segments(), is_clear(roads, readings, last + 1, next)
+  require 0 <= last < next < roads.segments(), has_nothing_slow(roads, readings, last + 1, next)
   require is_slow_at(roads, readings, last), is_slow_at(roads, readings, next)
   claim every cut in last + 1..next + 1 {
     is_bridged(roads, readings, cut) == are_near(roads, last, next)
@@ -60,7 +60,7 @@ proof fn queue_comes_next(
   done: Int,
   queue: Queue,
 ) {
-  require start <= done <= queue.first, is_clear(roads, readings, done, queue.first)
+  require start <= done <= queue.first, has_nothing_slow(roads, readings, done, queue.first)
   require are_queues_in(queues, roads, readings, start, done)
   require queue.is_found(roads, readings)
   claim are_queues_in(queues + [queue], roads, readings, start, queue.last + 1)
