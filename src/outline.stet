@@ -31,7 +31,7 @@ fn outline_of(bytes: [u8], size: Size, count: Size) -> Outline {
   claim result.is_right(bytes, count, count)
 
   offsets = Offsets.of(size, count)
-  road_starts = bytes[offsets.road_starts..offsets.from_ats]
+  road_starts = bytes[offsets.road_starts..][..2 * count]
   var outline = Outline {}
   for next in 1..count {
     invariant outline.is_right(bytes, count, next)

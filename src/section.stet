@@ -146,7 +146,7 @@ simd fn check_stretches(bytes: [u8], size: Size, count: Size) -> Bool {
   if count > size or offsets.names > bytes.size { return false }
   if count == 0 { return size == 0 }
 
-  starts = bytes[offsets.first_segments..offsets.road_starts].load_le16s(start => start)
+  starts = bytes[offsets.first_segments..][..2 * count].load_le16s(start => start)
   var is_rising = true
   for at in 1..starts.size {
     invariant if is_rising {
@@ -158,7 +158,7 @@ simd fn check_stretches(bytes: [u8], size: Size, count: Size) -> Bool {
     is_rising &= starts[at - 1] < starts[at]
   }
 
-  road_starts = bytes[offsets.road_starts..offsets.from_ats]
+  road_starts = bytes[offsets.road_starts..][..2 * count]
   last_road = road_starts.load_le16(2 * (count - 1))
   is_rising
     and starts[0] == 0
@@ -168,22 +168,31 @@ simd fn check_stretches(bytes: [u8], size: Size, count: Size) -> Bool {
 
 inline fn Section.offsets(self) -> Offsets { Offsets.of(@size, @stretch_count) }
 
-inline fn Section.usual_bytes(self) -> [u8] { @bytes[@offsets().usual..@offsets().metres] }
+// Each list is sliced by its length, which lets the compiler drop the guards on its items.
+inline fn Section.start_bytes(self) -> [u8] {
+  @bytes[@offsets().first_segments..][..2 * @stretch_count]
+}
 
-inline fn Section.metres_bytes(self) -> [u8] { @bytes[@offsets().metres..@offsets().names] }
+inline fn Section.road_start_bytes(self) -> [u8] {
+  @bytes[@offsets().road_starts..][..2 * @stretch_count]
+}
+
+inline fn Section.usual_bytes(self) -> [u8] { @bytes[@offsets().usual..][..@size] }
+
+inline fn Section.metres_bytes(self) -> [u8] { @bytes[@offsets().metres..][..2 * @size] }
 
 pub inline fn Section.start_of(self, stretch: Size) -> Size {
   require stretch < @stretch_count
   claim result == @start_at(stretch)
 
-  @bytes.load_le16(@offsets().first_segments + 2 * stretch)
+  @start_bytes().load_le16(2 * stretch)
 }
 
 pub fn Section.road_start(self, stretch: Size) -> Size {
   require stretch < @stretch_count
   claim result == @road_start_at(stretch)
 
-  @bytes.load_le16(@offsets().road_starts + 2 * stretch)
+  @road_start_bytes().load_le16(2 * stretch)
 }
 
 pub fn Section.stretch_of(self, segment: Size) -> Size {
