@@ -90,7 +90,7 @@ pub spec fn Memory.has_closure(self, stretch: Int) -> Bool {
 
 // Every closure, heard or not.
 pub spec fn Memory.sightings(self) -> List<Sighting> {
-  @closures.map(it => it.sighting()) + @unread_closures
+  @closures.map(it => Sighting { span: it.span, last_seen: it.last_seen }) + @unread_closures
 }
 
 pub spec fn has_stretch(trouble: [Told], stretch: Int) -> Bool {
