@@ -10,7 +10,14 @@ the M7 eastbound,Ashby,Cedar Park,203,207,305
 the Ring Road clockwise,the hospital,Station Road,304,306,390
 END
 
-# The morning that README.md shows.
+# The first bulletin that README.md shows, which has no notes.
+"$PROGRAM" "$example/roads.csv" "$example/0820.csv" --usual rush_hour --now 2027-01-08T08:20:00Z > out 2>&1
+diff - out <<'END'
+Castle Street is closed between the market and the river.
+New delays of 17 minutes on the M7 eastbound between Ashby and Cedar Park.
+END
+
+# The morning that README.md begins, here in a tighter slot and with a major jam.
 bulletin() {
   "$PROGRAM" "$example/roads.csv" "$example/$1$2.csv" --usual rush_hour --words 45 --state state \
     --major 10 --now "2027-01-08T$1:$2:00Z"
@@ -31,7 +38,7 @@ Delays have eased to 6 minutes on the M7 eastbound between Birch Cross and Cedar
 Delays have grown to 5 minutes on Castle Street between the market and the river.
 END
 
-# The sign-off that README.md shows, and one that isn't UTF-8.
+# A sign-off, and one that isn't UTF-8.
 sign_off() {
   "$PROGRAM" "$example/roads.csv" "$example/0800.csv" --usual rush_hour \
     --now 2027-01-08T08:00:00Z --sign-off "$1"
