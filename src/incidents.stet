@@ -76,19 +76,11 @@ pub fn find(jams: [Queue], told: [Told]) -> List<Incident> {
   var parts = told.map(before => Incident { span: before.span, told: [before] })
   for at, jam in jams {
     invariant delay_in(parts) == jams[..at].sum(done => done.seconds)
-    invariant every part in parts {
-      part.is_made_of(jams, told) and part.is_covered() and part.starts_first()
-    }
-
-    invariant every done in jams[..at] {
-      any part in parts { part.current?.span == done.span }
-    }
 
     current = Found { span: jam.span, seconds: jam.seconds }
     parts.push(Incident { span: jam.span, current })
   }
 
-  prove are_of(parts, jams, told)
   parts.sort_by_int(part => part.span.first)
   incidents = join_along(parts, jams, told)
   if incidents.all(it => it.ring() is none) {

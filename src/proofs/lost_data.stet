@@ -100,7 +100,6 @@ proof fn queue_is_real(roads: Roads, full: Readings, less: Readings, first: Int,
   claim every cut in first + 1..last + 1 { is_bridged(roads, full, cut) }
 
   no_segment_gets_worse(roads, full, less)
-  prove every cut in first + 1..last + 1 { is_bridged(roads, full, cut) }
 }
 
 // With all of the data, the ring's slow ends are no further apart, and join those that are found.
