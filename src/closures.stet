@@ -228,6 +228,11 @@ fn find_statuses(roads: Roads, feed: Feed, memory: Memory, now: Moment) -> List<
     if is_moving(roads, feed.readings, status.last_seen, status.stretch) { status.kind = :reopened }
   }
 
+  // A stretch that has moved since it was last seen closed has moved since each earlier time too.
+  prove every stretch, status in statuses {
+    status.kind is not :reopened or has_ended(memory, roads, feed.readings, stretch)
+  }
+
   for at, segment in feed.closed {
     invariant are_shown(statuses, roads, feed, memory)
     invariant every stretch, _ in recalled { statuses.has(stretch) }
